@@ -1,0 +1,18 @@
+# Notes
+
+## Open questions
+- **Does one trace carry on from another?** The spec doesn't say. Each trace is replayed by itself,
+  with every block free at its start. If blocks taken at startup are still held during an alarm
+  flood, the flood's trace has to include those requests, or the counts will be too low.
+- **May a pool end up above its own peak?** The spec speaks of trimming, but only limits the bytes.
+  It may, when that saves bytes overall: one more large block can replace a hundred small ones.
+
+## Rules that must always hold
+1. With the recommended counts, no request in any of my traces is refused.
+2. A request borrows only when its proper pool is empty, and then takes the next larger block that's
+   free. It never gets a block that's too small.
+3. The recommendation never needs more bytes than sizing each pool for its own peak.
+4. No block is given to two requests at once, and a freed block goes back to the pool it came from.
+5. A moment that's said to limit a pool really does: with one block fewer there, that request is
+   refused.
+6. A trace with a mistake in it gets an error that names the line, and never a recommendation.
