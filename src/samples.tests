@@ -1,0 +1,15 @@
+// Builds the workloads that the tests share.
+import ./sizes { Sizes }
+import ./trace { Trace }
+import ./workload { Workload }
+
+// A semicolon in a trace stands for a line break. The traces are named t1, t2 and so on.
+pub fn workload_of(size_list: Str, texts: List<Text>) -> Workload {
+  sizes = Sizes.parse(size_list)
+  var traces = List<Trace>()
+  for at, text in texts {
+    traces.push(Trace.parse("t{at + 1}", text.replace(";", "\n").bytes, sizes))
+  }
+
+  Workload { sizes, traces }
+}
