@@ -1,4 +1,5 @@
 // Builds the workloads that the tests share.
+import ./model
 import ./sizes { Sizes }
 import ./trace { Trace }
 import ./workload { Workload }
@@ -12,4 +13,17 @@ pub fn workload_of(size_list: Str, texts: List<Text>) -> Workload {
   }
 
   Workload { sizes, traces }
+}
+
+fn line_text(line: model.Line) -> Text {
+  match line {
+    :alloc(id, bytes) => "alloc {id} {bytes}"
+    :free(id) => "free {id}"
+  }
+}
+
+// Writes the model's traces as text, and has the program read them.
+pub fn model_workload(traces: [List<model.Line>]) -> Workload {
+  size_list = model.block_sizes.map(size => "{size}").join(",")
+  workload_of(size_list, traces.map(lines => lines.map(line_text).join("\n")))
 }

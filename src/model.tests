@@ -1,0 +1,47 @@
+// A slow, plain model of the spec. It calls none of the program's code.
+
+pub const block_sizes = [2, 3, 5, 8]
+
+pub type RequestBytes = Int where 0 <= it <= 8
+pub type SmallCount = u32 where it <= 3
+
+// What a test generates. A free's number picks one of the requests that are live.
+pub type Step = alloc(RequestBytes) | free(u8)
+pub type Line = alloc(id: Int, bytes: Int) | free(id: Int)
+
+pub fn lines_of(steps: [Step]) -> List<Line> {
+  var lines = List<Line>(), live = List<Int>()
+  for id, step in steps {
+    match step {
+      :alloc(bytes) => {
+        live.push(id)
+        lines.push(:alloc(id, bytes))
+      }
+      :free(pick) => if not live.is_empty() {
+        lines.push(:free(live.remove(Int(pick) % live.size)))
+      }
+    }
+  }
+
+  lines
+}
+
+// Lays out every block from the smallest up, and gives each request the first free one that fits.
+pub fn first_refusal(counts: [u32], lines: [Line]) -> Size? {
+  var blocks = List<(Int, Int?)>()
+  for pool, size in block_sizes { blocks.grow_by(counts[pool], (size, none)) }
+  for at, line in lines {
+    match line {
+      :alloc(id, bytes) => {
+        found =
+          blocks.find_where(((size, holder)) => size >= bytes and holder is none) else return at
+        blocks[found].1 = id
+      }
+      :free(id) => for edit block in blocks {
+        if block.1 == id { block.1 = none }
+      }
+    }
+  }
+
+  none
+}
