@@ -3,6 +3,7 @@ import cli
 import io
 import system
 import ./report
+import ./search
 import ./sizes { Sizes }
 import ./trace { Trace }
 import ./workload { Workload }
@@ -33,7 +34,7 @@ fn run(options: Options) {
   }
 
   workload = Workload { sizes, traces: options.traces.map(file => read_trace(file, sizes)) }
-  output = report.describe(workload)
+  output = report.describe(workload, search.plan(workload))
   io.with_stdout(printer => printer(output)) catch e {
     fail Failure.write_failed("the output is incomplete: {e.text()}")
   }

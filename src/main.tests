@@ -19,9 +19,14 @@ test "the whole report" with scenarios {
     startup         3            2
     flood           3            2
 
-    block size  own peak
-            32         3
-           128         2
+    block size  own peak  recommended  bytes
+            32         3            1     32
+           128         2            2    256
+
+    bytes for own peaks  352
+    bytes recommended    288
+    bytes saved           64
+    candidates tried       8
 
     """
   with_tool(() => {

@@ -45,3 +45,33 @@ pub fn first_refusal(counts: [u32], lines: [Line]) -> Size? {
 
   none
 }
+
+pub fn serves_all(counts: [u32], traces: [List<Line>]) -> Bool {
+  traces.all(lines => first_refusal(counts, lines) is none)
+}
+
+pub fn total_bytes(counts: [u32]) -> Int {
+  var total = 0
+  for pool, size in block_sizes { total += size * counts[pool] }
+  total
+}
+
+// Counts the requests that these lines leave live, and that fit the pool but no smaller one.
+pub fn live_requests(lines: [Line], pool: Size) -> Int {
+  lines.count(
+    line => line is :alloc(id, bytes)
+      and block_sizes.count(size => size < bytes) == pool
+      and not lines.has(:free(id))
+  )
+}
+
+pub fn own_peaks(traces: [List<Line>]) -> List<u32> {
+  List.filled_by(block_sizes.size, pool => {
+    var peak = 0
+    for lines in traces {
+      for end in 0..=lines.size { peak = max(peak, live_requests(lines[..end], pool)) }
+    }
+
+    u32(peak)
+  })
+}

@@ -1,0 +1,63 @@
+// Looks for the counts that serve every trace in the fewest bytes.
+//
+// Adding a block can cause a refusal, since it changes who borrows what. So no result is inferred
+// from a neighbor's, as a bisection would, and a candidate is adopted only after its own replay.
+import ./replay
+import ./sizes { Count }
+import ./workload { Workload }
+
+pub type Plan { pub readonly counts: List<Count>, pub readonly candidates_tried: Int = 0 }
+
+// No pool of the result can lose a block without a refusal.
+pub fn plan(workload: Workload) -> Plan {
+  var best = Plan { counts: workload.own_peaks() }
+  best.trim(workload)
+  best
+}
+
+// Returns the numbers of blocks to try taking from a pool: all of them, then a third fewer each
+// time, and lastly 1.
+fn cuts(count: Count) -> List<Count> {
+  var found = List<Count>(), cut = count
+  while cut > 0 {
+    found.push(cut)
+    cut -= max(cut / 3, 1)
+  }
+
+  found
+}
+
+fn without_blocks(counts: [Count], pool: Size, cut: Count) -> List<Count> {
+  var candidate = copy counts
+  candidate[pool] -= cut
+  candidate
+}
+
+// Takes blocks from one pool at a time until none can spare any. The largest save most, so they go
+// first.
+fn Plan.trim(edit self, workload: Workload) {
+  var has_shrunk = true
+  while has_shrunk {
+    has_shrunk = false
+    for pool in reverse 0..@counts.size {
+      while @adopt_first(trims(@counts, pool), workload) { has_shrunk = true }
+    }
+  }
+}
+
+fn trims(counts: [Count], pool: Size) -> List<List<Count>> {
+  cuts(counts[pool]).map(cut => without_blocks(counts, pool, cut))
+}
+
+// Adopts the first candidate that serves every trace. Returns false if none does.
+fn Plan.adopt_first(edit self, candidates: [List<Count>], workload: Workload) -> Bool {
+  for candidate in candidates {
+    @candidates_tried += 1
+    if replay.serves_all(candidate, workload.traces) {
+      @counts = candidate
+      return true
+    }
+  }
+
+  false
+}
