@@ -1,5 +1,5 @@
 // These tests run the real main on a simulated machine.
-import server/scenarios { CommandResult, run_command, start_command }
+import server/scenarios { CommandResult, run_command, start_command, write_file }
 
 const startup = "0.1 alloc screen 100\n0.2 alloc font 128\n0.3 alloc tag 8\n0.9 free font\n"
 const flood = "# alarms\n6:00 alloc a 20\n6:01 alloc b 20\n6:02 alloc c 20\n6:03 free a\n"
@@ -28,9 +28,41 @@ test "the whole report" with scenarios {
     bytes saved           64
     candidates tried       8
 
+    32-byte pool, with 0 instead of 1:
+      refused at startup:3: 0.3 alloc tag 8
+        live requests: 2 x 128
+      refused at flood:4: 6:02 alloc c 20
+        live requests: 2 x 32
+
+    128-byte pool, with 1 instead of 2:
+      refused at startup:2: 0.2 alloc font 128
+        live requests: 1 x 128
+      refused at flood:4: 6:02 alloc c 20
+        live requests: 2 x 32
+
     """
   with_tool(() => {
     expect run_command("--sizes 128,32 startup flood") == CommandResult { stdout }
+  })
+}
+
+test "a later refusal names the borrower, without passing on a trace's control codes"
+    with scenarios {
+  with_tool(() => {
+    write_file("shift", "alloc a\u{1b}[2J 8\nalloc b 100\n")
+    expect run_command("-s 32,128,512 shift").stdout.ends_with("""
+      32-byte pool, with 0 instead of 1:
+        refused at shift:2: alloc b 100
+          pool last found empty at shift:1: alloc a\u{fffd}[2J 8
+          live requests: 1 x 32
+
+      128-byte pool, with 0 instead of 1:
+        refused at shift:2: alloc b 100
+          live requests: 1 x 32
+
+      512-byte pool needs no blocks.
+
+      """)
   })
 }
 

@@ -1,7 +1,10 @@
 // Words the results for the engineer.
+import printf
 import unicode
+import ./moments { LimitingMoment, limiting_moment }
 import ./search { Plan }
 import ./sizes { Count, Sizes }
+import ./trace { Trace }
 import ./workload { Workload }
 
 // The blocks that are never freed are shown because the other traces may have to include them.
@@ -38,12 +41,45 @@ fn totals(sizes: Sizes, peaks: [Count], plan: Plan) -> Text {
   unicode.format_table(rows, [:left, :right])
 }
 
+fn live_list(sizes: Sizes, live_requests: [Count]) -> Text {
+  var items = List<Text>()
+  for pool, live in live_requests {
+    if live > 0 { items.push("{live} x {sizes.bytes[pool]}") }
+  }
+
+  if items.is_empty() { "none" } else { items.join(", ") }
+}
+
+fn moment_lines(sizes: Sizes, trace: Trace, moment: LimitingMoment) -> Text {
+  var lines: List<Text> = ["  refused at {trace.quote(moment.refused_at)}"]
+  if moment.found_empty_at != moment.refused_at {
+    lines.push("    pool last found empty at {trace.quote(moment.found_empty_at)}")
+  }
+
+  lines.push("    live requests: {live_list(sizes, moment.live_requests)}")
+  lines.map(line => "{printf.replace_control_chars(line)}\n").join("")
+}
+
+fn pool_limits(workload: Workload, counts: [Count], pool: Size) -> Text {
+  name = "{workload.sizes.bytes[pool]}-byte pool"
+  if counts[pool] == 0 { return "{name} needs no blocks.\n" }
+
+  var text = "{name}, with {counts[pool] - 1} instead of {counts[pool]}:\n"
+  for trace in workload.traces {
+    moment = limiting_moment(counts, pool, trace) else continue
+    text.add(moment_lines(workload.sizes, trace, moment))
+  }
+
+  text
+}
+
 pub fn describe(workload: Workload, plan: Plan) -> Text {
   peaks = workload.own_peaks()
-  sections = [
+  var sections: List<Text> = [
     trace_table(workload),
     count_table(workload.sizes, peaks, plan.counts),
     totals(workload.sizes, peaks, plan),
   ]
+  for pool in 0..peaks.size { sections.push(pool_limits(workload, plan.counts, pool)) }
   sections.join("\n")
 }

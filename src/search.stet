@@ -3,7 +3,7 @@
 // Adding a block can cause a refusal, since it changes who borrows what. So no result is inferred
 // from a neighbor's, as a bisection would, and a candidate is adopted only after its own replay.
 import ./replay
-import ./sizes { Count }
+import ./sizes { Count, without_blocks }
 import ./workload { Workload }
 
 pub type Plan { pub readonly counts: List<Count>, pub readonly candidates_tried: Int = 0 }
@@ -25,12 +25,6 @@ fn cuts(count: Count) -> List<Count> {
   }
 
   found
-}
-
-fn without_blocks(counts: [Count], pool: Size, cut: Count) -> List<Count> {
-  var candidate = copy counts
-  candidate[pool] -= cut
-  candidate
 }
 
 // Takes blocks from one pool at a time until none can spare any. The largest save most, so they go

@@ -5,6 +5,12 @@ pub type BlockSize = Int where it >= 1
 // How many blocks a pool has. A configuration is a list of these, with one for each pool.
 pub type Count = u32
 
+pub fn without_blocks(counts: [Count], pool: Size, cut: Count) -> List<Count> {
+  var candidate = copy counts
+  candidate[pool] -= cut
+  candidate
+}
+
 pub type Sizes { pub readonly bytes: List<BlockSize> } where bytes.size > 0 and is_rising(bytes)
 
 pub table Problem | message: Str {
