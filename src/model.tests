@@ -75,3 +75,19 @@ pub fn own_peaks(traces: [List<Line>]) -> List<u32> {
     u32(peak)
   })
 }
+
+// Tries every way to finish `chosen` in fewer bytes than `best`, and returns the fewest that serve.
+pub fn fewest_bytes(traces: [List<Line>], chosen: List<u32>, best: Int) -> Int {
+  var counts = copy chosen
+  counts.grow_to(block_sizes.size, 0)
+  if total_bytes(counts) >= best { return best }
+  if serves_all(counts, traces) { return total_bytes(counts) }
+  block_size = block_sizes.get(chosen.size) else return best
+
+  var fewest = best
+  for count in 0..=best / block_size {
+    fewest = fewest_bytes(traces, chosen + [u32(count)], fewest)
+  }
+
+  fewest
+}

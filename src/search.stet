@@ -12,6 +12,7 @@ pub type Plan { pub readonly counts: List<Count>, pub readonly candidates_tried:
 pub fn plan(workload: Workload) -> Plan {
   var best = Plan { counts: workload.own_peaks() }
   best.trim(workload)
+  while best.trade(workload) {}
   best
 }
 
@@ -41,6 +42,39 @@ fn Plan.trim(edit self, workload: Workload) {
 
 fn trims(counts: [Count], pool: Size) -> List<List<Count>> {
   cuts(counts[pool]).map(cut => without_blocks(counts, pool, cut))
+}
+
+// Trimming alone gets stuck where a pool could only shrink if another grew. This tries such trades
+// from each pool in turn, and returns whether any worked.
+fn Plan.trade(edit self, workload: Workload) -> Bool {
+  var has_traded = false
+  for donor in reverse 0..@counts.size {
+    if @adopt_first(trades(@counts, donor, workload), workload) {
+      @trim(workload)
+      has_traded = true
+    }
+  }
+
+  has_traded
+}
+
+// Each candidate takes blocks from the donor, and gives another pool as many as it can while still
+// saving a byte. That gives the trade its best chance, and trimming takes back what wasn't needed.
+fn trades(counts: [Count], donor: Size, workload: Workload) -> List<List<Count>> {
+  most_useful = workload.most_live_requests()
+  var candidates = List<List<Count>>()
+  for cut in cuts(counts[donor]) {
+    budget = workload.sizes.pool_bytes(donor, cut) - 1
+    for receiver, block_size in workload.sizes.bytes {
+      grown = Count(min(counts[receiver] + budget / block_size, most_useful))
+      if receiver == donor or grown <= counts[receiver] { continue }
+      var candidate = without_blocks(counts, donor, cut)
+      candidate[receiver] = grown
+      candidates.push(candidate)
+    }
+  }
+
+  candidates
 }
 
 // Adopts the first candidate that serves every trace. Returns false if none does.

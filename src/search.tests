@@ -1,3 +1,4 @@
+import random
 import ./model
 import ./samples { model_workload, workload_of }
 
@@ -32,4 +33,38 @@ test "nothing is trimmed when the peaks coincide" {
 test "one pool needs its peak, and no requests need no blocks" {
   expect plan(workload_of("8", ["alloc a 8; alloc b 8; free a; alloc c 8"])).counts == [2]
   expect plan(workload_of("8,64", [""])).counts == [0, 0]
+}
+
+test "a pool grows past its own peak when that lets a smaller one go" {
+  // The last of a burst of small requests is still live when the large ones come.
+  text = "alloc a 8; alloc b 8; alloc c 8; free a; free b; alloc x 16; alloc y 16; alloc z 16"
+  workload = workload_of("8,16", [text])
+  expect workload.own_peaks() == [3, 3]
+  expect plan(workload).counts == [0, 4]
+}
+
+test "a trade between the most extreme sizes doesn't overflow" {
+  workload = workload_of("1,9223372036854775807", ["alloc a 1; alloc b 2; alloc c 2"])
+  expect plan(workload).counts == [1, 2]
+}
+
+fn random_lines(edit rng: random.Rng) -> List<model.Line> {
+  var steps = List<model.Step>()
+  for _ in 0..30 {
+    steps.push(if rng.below(2) == 0 { :alloc(rng.below(9)) } else { :free(u8(rng.below(256))) })
+  }
+
+  model.lines_of(steps)
+}
+
+// The search makes no promise to be optimal. This notices a change that makes it worse.
+test "the search usually finds the fewest bytes possible" {
+  var rng = random.new(1), optimal = 0
+  for _ in 0..100 {
+    traces = [random_lines(edit rng), random_lines(edit rng)]
+    found = model.total_bytes(plan(model_workload(traces)).counts)
+    if model.fewest_bytes(traces, [], found) == found { optimal += 1 }
+  }
+
+  expect optimal >= 98
 }

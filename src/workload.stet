@@ -23,3 +23,8 @@ pub fn Workload.own_peaks(self) -> List<Count> {
 
   peaks
 }
+
+// No pool can use more blocks than this.
+pub fn Workload.most_live_requests(self) -> Size {
+  @traces.map(trace => trace.slot_count).max() else 0
+}
