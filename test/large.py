@@ -1,0 +1,76 @@
+#!/usr/bin/env python3
+"""Plans three long traces with the built program, $PROGRAM, and checks what it prints against a
+replay written here. It runs in an empty folder. An argument sets the requests in each trace."""
+import heapq
+import os
+import random
+import re
+import subprocess
+import sys
+
+SIZES = [16, 32, 64, 128, 256, 512, 1024, 4096]
+REQUESTS = int(sys.argv[1]) if len(sys.argv) > 1 else 100_000
+
+# How often each pool is asked for a block, in each phase of a trace.
+PHASES = {
+    "startup": [[1, 1, 2, 2, 3, 4, 2, 1], [4, 4, 6, 2, 1, 1, 1, 0]],
+    "shift": [[3, 3, 3, 9, 2, 1, 0, 0], [2, 2, 2, 2, 8, 1, 1, 0.1]],
+    "flood": [[9, 4, 2, 1, 1, 0, 0, 0], [5, 20, 9, 1, 0, 0, 0, 0], [1, 2, 3, 4, 2, 1, 1, 0.2]],
+}
+
+
+def record(name, phases, rng):
+    """Writes a trace, and returns its lines as (id, bytes), where a free has None for its bytes."""
+    events, due = [], []
+    for tick in range(REQUESTS):
+        while due and due[0][0] <= tick:
+            events.append((heapq.heappop(due)[1], None))
+        [size] = rng.choices(SIZES, phases[tick * len(phases) // REQUESTS])
+        events.append((tick, rng.randint(size // 2 + 1, size)))
+        heapq.heappush(due, (tick + rng.expovariate(1 / (1000 * len(phases))), tick))
+    with open(name, "w") as file:
+        for request, size in events:
+            file.write(f"free {request:#x}\n" if size is None else f"alloc {request:#x} {size}\n")
+    return events
+
+
+def refused_line(counts, events):
+    free, held = list(counts), {}
+    for line, (request, size) in enumerate(events, 1):
+        if size is None:
+            free[held.pop(request)] += 1
+            continue
+        for pool, block_size in enumerate(SIZES):
+            if block_size >= size and free[pool] > 0:
+                free[pool] -= 1
+                held[request] = pool
+                break
+        else:
+            return line
+    return None
+
+
+rng = random.Random(1)
+traces = {name: record(name, phases, rng) for name, phases in PHASES.items()}
+command = [os.environ["PROGRAM"], "--sizes", ",".join(map(str, SIZES)), *traces]
+report = subprocess.check_output(command, text=True, timeout=60)
+
+
+def figure(label):
+    return int(re.search(rf"^{label} +(\d+)$", report, re.M)[1])
+
+
+counts = [int(count) for count in re.findall(r"^ +\d+ +\d+ +(\d+) +\d+$", report, re.M)]
+assert all(refused_line(counts, events) is None for events in traces.values()), report
+assert figure("bytes recommended") == sum(map(int.__mul__, SIZES, counts)), report
+assert figure("bytes recommended") < figure("bytes for own peaks"), report
+assert figure("candidates tried") >= 2000, report
+
+for pool, section in enumerate(report.split("\n\n")[-len(SIZES):]):
+    if counts[pool] == 0:
+        continue
+    fewer = list(counts)
+    fewer[pool] -= 1
+    lines = {name: refused_line(fewer, events) for name, events in traces.items()}
+    expected = [(name, str(line)) for name, line in lines.items() if line]
+    assert expected and re.findall(r"refused at (\w+):(\d+):", section) == expected, section
