@@ -26,7 +26,7 @@ test "the whole report" with scenarios {
     bytes for own peaks  352
     bytes recommended    288
     bytes saved           64
-    candidates tried      10
+    candidates tried      11
 
     32-byte pool, with 0 instead of 1:
       refused at startup:3: 0.3 alloc tag 8

@@ -3,6 +3,7 @@
 // Adding a block can cause a refusal, since it changes who borrows what. So no result is inferred
 // from a neighbor's, as a bisection would, and a candidate is adopted only after its own replay.
 import ./replay
+import ./screen
 import ./sizes { Count, without_blocks }
 import ./workload { Workload }
 
@@ -79,9 +80,10 @@ fn trades(counts: [Count], donor: Size, workload: Workload) -> List<List<Count>>
 
 // Adopts the first candidate that serves every trace. Returns false if none does.
 fn Plan.adopt_first(edit self, candidates: [List<Count>], workload: Workload) -> Bool {
-  for candidate in candidates {
-    @candidates_tried += 1
-    if replay.serves_all(candidate, workload.traces) {
+  @candidates_tried += candidates.size
+  is_promising = screen.passes(candidates, workload.traces)
+  for at, candidate in candidates {
+    if is_promising[at] and replay.serves_all(candidate, workload.traces) {
       @counts = candidate
       return true
     }
