@@ -23,10 +23,11 @@ test "the whole report" with scenarios {
             32         3            1     32
            128         2            2    256
 
-    bytes for own peaks  352
-    bytes recommended    288
-    bytes saved           64
-    candidates tried      11
+    bytes for own peaks   352
+    bytes recommended     288
+    bytes saved            64
+    lower bound in bytes  288
+    candidates tried       11
 
     32-byte pool, with 0 instead of 1:
       refused at startup:3: 0.3 alloc tag 8

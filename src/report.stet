@@ -1,6 +1,7 @@
 // Words the results for the engineer.
 import printf
 import unicode
+import ./floor
 import ./moments { LimitingMoment, limiting_moment }
 import ./search { Plan }
 import ./sizes { Count, Sizes }
@@ -29,13 +30,14 @@ fn count_table(sizes: Sizes, peaks: [Count], counts: [Count]) -> Text {
   unicode.format_table(rows, [:right, :right, :right, :right])
 }
 
-fn totals(sizes: Sizes, peaks: [Count], plan: Plan) -> Text {
-  bytes = sizes.total_bytes(plan.counts)
-  peak_bytes = sizes.total_bytes(peaks)
+fn totals(workload: Workload, peaks: [Count], plan: Plan) -> Text {
+  bytes = workload.sizes.total_bytes(plan.counts)
+  peak_bytes = workload.sizes.total_bytes(peaks)
   rows: List<List<Text>> = [
     ["bytes for own peaks", "{peak_bytes}"],
     ["bytes recommended", "{bytes}"],
     ["bytes saved", "{peak_bytes - bytes}"],
+    ["lower bound in bytes", "{floor.lower_bound_bytes(workload)}"],
     ["candidates tried", "{plan.candidates_tried}"],
   ]
   unicode.format_table(rows, [:left, :right])
@@ -78,7 +80,7 @@ pub fn describe(workload: Workload, plan: Plan) -> Text {
   var sections: List<Text> = [
     trace_table(workload),
     count_table(workload.sizes, peaks, plan.counts),
-    totals(workload.sizes, peaks, plan),
+    totals(workload, peaks, plan),
   ]
   for pool in 0..peaks.size { sections.push(pool_limits(workload, plan.counts, pool)) }
   sections.join("\n")

@@ -64,6 +64,7 @@ counts = [int(count) for count in re.findall(r"^ +\d+ +\d+ +(\d+) +\d+$", report
 assert all(refused_line(counts, events) is None for events in traces.values()), report
 assert figure("bytes recommended") == sum(map(int.__mul__, SIZES, counts)), report
 assert figure("bytes recommended") < figure("bytes for own peaks"), report
+assert figure("bytes recommended") >= figure("lower bound in bytes"), report
 assert figure("candidates tried") >= 2000, report
 
 for pool, section in enumerate(report.split("\n\n")[-len(SIZES):]):
