@@ -15,10 +15,19 @@ pub data LimitingMoment {
 // The counts have to serve the trace. Returns none if they still do without one of the pool's
 // blocks.
 pub fn limiting_moment(counts: [Count], pool: Size, trace: Trace) -> LimitingMoment? {
+  require pool < counts.size, counts[pool] > 0
+  spec fewer = counts.with_item_at(pool, counts[pool] - 1)
+  claim match result {
+    some(moment) => replay.is_refused_at(fewer, trace, moment.refused_at)
+    none => replay.serves(fewer, trace)
+  }
+
   var pools = Pools.new(without_blocks(counts, pool, 1), trace.slot_count)
   var live_requests = List.filled(counts.size, Count(0))
   var last_miss: Size? = none
   for at, event in trace.events {
+    invariant pools.counts == fewer and replay.sources_after(fewer, trace, at) == pools.sources
+
     is_served = replay.apply(edit pools, event)
     if event.action is :release {
       live_requests[event.proper_pool] -= 1
