@@ -4,14 +4,21 @@
 // from a neighbor's, as a bisection would, and a candidate is adopted only after its own replay.
 import ./replay
 import ./screen
-import ./sizes { Count, without_blocks }
+import ./sizes { Count, bytes_after_change, without_blocks }
 import ./workload { Workload }
 
 pub type Plan { pub readonly counts: List<Count>, pub readonly candidates_tried: Int = 0 }
 
 // No pool of the result can lose a block without a refusal.
 pub fn plan(workload: Workload) -> Plan {
+  claim serves_workload(result.counts, workload)
+  claim bytes_of(result.counts, workload) <= bytes_of(workload.own_peaks(), workload)
+
   var best = Plan { counts: workload.own_peaks() }
+  if not replay.serves_all(best.counts, workload.traces) {
+    panic("pools that are sized for their own peaks never run out")
+  }
+
   best.trim(workload)
   while best.trade(workload) {}
   best
@@ -20,6 +27,8 @@ pub fn plan(workload: Workload) -> Plan {
 // Returns the numbers of blocks to try taking from a pool: all of them, then a third fewer each
 // time, and lastly 1.
 fn cuts(count: Count) -> List<Count> {
+  claim every cut in result { 1 <= cut <= count }
+
   var found = List<Count>(), cut = count
   while cut > 0 {
     found.push(cut)
@@ -32,22 +41,41 @@ fn cuts(count: Count) -> List<Count> {
 // Takes blocks from one pool at a time until none can spare any. The largest save most, so they go
 // first.
 fn Plan.trim(edit self, workload: Workload) {
+  proved require serves_workload(@counts, workload)
+  claim serves_workload(@counts, workload)
+  claim bytes_of(@counts, workload) <= bytes_of(old @counts, workload)
+
   var has_shrunk = true
   while has_shrunk {
     has_shrunk = false
     for pool in reverse 0..@counts.size {
-      while @adopt_first(trims(@counts, pool), workload) { has_shrunk = true }
+      while @adopt_first(trims(@counts, pool, workload), workload) { has_shrunk = true }
     }
   }
 }
 
-fn trims(counts: [Count], pool: Size) -> List<List<Count>> {
-  cuts(counts[pool]).map(cut => without_blocks(counts, pool, cut))
+fn trims(counts: [Count], pool: Size, workload: Workload) -> List<List<Count>> {
+  require pool < counts.size, counts.size == workload.sizes.pool_count()
+  claim every candidate in result { is_cheaper(candidate, counts, workload) }
+
+  var candidates = List<List<Count>>()
+  for cut in cuts(counts[pool]) {
+    invariant every candidate in candidates { is_cheaper(candidate, counts, workload) }
+
+    proof bytes_after_change(workload.sizes, counts, pool, counts[pool] - cut)
+    candidates.push(without_blocks(counts, pool, cut))
+  }
+
+  candidates
 }
 
 // Trimming alone gets stuck where a pool could only shrink if another grew. This tries such trades
 // from each pool in turn, and returns whether any worked.
 fn Plan.trade(edit self, workload: Workload) -> Bool {
+  proved require serves_workload(@counts, workload)
+  claim serves_workload(@counts, workload)
+  claim bytes_of(@counts, workload) <= bytes_of(old @counts, workload)
+
   var has_traded = false
   for donor in reverse 0..@counts.size {
     if @adopt_first(trades(@counts, donor, workload), workload) {
@@ -62,14 +90,23 @@ fn Plan.trade(edit self, workload: Workload) -> Bool {
 // Each candidate takes blocks from the donor, and gives another pool as many as it can while still
 // saving a byte. That gives the trade its best chance, and trimming takes back what wasn't needed.
 fn trades(counts: [Count], donor: Size, workload: Workload) -> List<List<Count>> {
+  require donor < counts.size, counts.size == workload.sizes.pool_count()
+  claim every candidate in result { is_cheaper(candidate, counts, workload) }
+
   most_useful = workload.most_live_requests()
   var candidates = List<List<Count>>()
   for cut in cuts(counts[donor]) {
+    invariant every candidate in candidates { is_cheaper(candidate, counts, workload) }
+
+    proof bytes_after_change(workload.sizes, counts, donor, counts[donor] - cut)
     budget = workload.sizes.pool_bytes(donor, cut) - 1
     for receiver, block_size in workload.sizes.bytes {
+      invariant every candidate in candidates { is_cheaper(candidate, counts, workload) }
+
       grown = Count(min(counts[receiver] + budget / block_size, most_useful))
       if receiver == donor or grown <= counts[receiver] { continue }
       var candidate = without_blocks(counts, donor, cut)
+      proof bytes_after_change(workload.sizes, candidate, receiver, grown)
       candidate[receiver] = grown
       candidates.push(candidate)
     }
@@ -80,6 +117,11 @@ fn trades(counts: [Count], donor: Size, workload: Workload) -> List<List<Count>>
 
 // Adopts the first candidate that serves every trace. Returns false if none does.
 fn Plan.adopt_first(edit self, candidates: [List<Count>], workload: Workload) -> Bool {
+  proved require every candidate in candidates { is_cheaper(candidate, @counts, workload) }
+  proved require serves_workload(@counts, workload)
+  claim serves_workload(@counts, workload)
+  claim bytes_of(@counts, workload) <= bytes_of(old @counts, workload)
+
   @candidates_tried += candidates.size
   is_promising = screen.passes(candidates, workload.traces)
   for at, candidate in candidates {
@@ -90,4 +132,17 @@ fn Plan.adopt_first(edit self, candidates: [List<Count>], workload: Workload) ->
   }
 
   false
+}
+
+pub spec fn serves_workload(counts: [Count], workload: Workload) -> Bool {
+  counts.size == workload.sizes.pool_count()
+    and every trace in workload.traces { replay.serves(counts, trace) }
+}
+
+pub spec fn bytes_of(counts: [Count], workload: Workload) -> Int {
+  workload.sizes.exact_bytes(counts)
+}
+
+spec fn is_cheaper(candidate: [Count], counts: [Count], workload: Workload) -> Bool {
+  candidate.size == counts.size and bytes_of(candidate, workload) < bytes_of(counts, workload)
 }

@@ -65,5 +65,18 @@ pub fn Sizes.total_bytes(self, counts: [Count]) -> i128 {
 }
 
 pub spec fn Sizes.exact_bytes(self, counts: [Count]) -> Int {
-  range_list(0, counts.size).sum(pool => (@bytes.get(pool) else 0) * (counts.get(pool) else 0))
+  claim result >= 0
+
+  last = counts.last() else return 0
+  @exact_bytes(counts[..counts.size - 1]) + (@bytes.get(counts.size - 1) else 0) * last
+}
+
+pub proof fn bytes_after_change(sizes: Sizes, counts: [Count], pool: Size, count: Count) {
+  require pool < counts.size <= sizes.bytes.size
+  claim sizes.exact_bytes(counts.with_item_at(pool, count))
+    == sizes.exact_bytes(counts) + sizes.bytes[pool] * (count - counts[pool])
+
+  if pool < counts.size - 1 {
+    bytes_after_change(sizes, counts[..counts.size - 1], pool, count)
+  }
 }
