@@ -20,7 +20,10 @@ pub fn plan(workload: Workload) -> Plan {
   }
 
   best.trim(workload)
-  while best.trade(workload) {}
+  while best.trade(workload) {
+    decreases bytes_of(best.counts, workload)
+  }
+
   best
 }
 
@@ -47,9 +50,15 @@ fn Plan.trim(edit self, workload: Workload) {
 
   var has_shrunk = true
   while has_shrunk {
+    decreases bytes_of(@counts, workload) + Int(has_shrunk)
+
     has_shrunk = false
     for pool in reverse 0..@counts.size {
-      while @adopt_first(trims(@counts, pool, workload), workload) { has_shrunk = true }
+      while @adopt_first(trims(@counts, pool, workload), workload) {
+        decreases bytes_of(@counts, workload)
+
+        has_shrunk = true
+      }
     }
   }
 }
@@ -75,6 +84,7 @@ fn Plan.trade(edit self, workload: Workload) -> Bool {
   proved require serves_workload(@counts, workload)
   claim serves_workload(@counts, workload)
   claim bytes_of(@counts, workload) <= bytes_of(old @counts, workload)
+  claim result == (bytes_of(@counts, workload) < bytes_of(old @counts, workload))
 
   var has_traded = false
   for donor in reverse 0..@counts.size {
@@ -121,6 +131,7 @@ fn Plan.adopt_first(edit self, candidates: [List<Count>], workload: Workload) ->
   proved require serves_workload(@counts, workload)
   claim serves_workload(@counts, workload)
   claim bytes_of(@counts, workload) <= bytes_of(old @counts, workload)
+  claim result == (bytes_of(@counts, workload) < bytes_of(old @counts, workload))
 
   @candidates_tried += candidates.size
   is_promising = screen.passes(candidates, workload.traces)
