@@ -29,6 +29,9 @@ test "the whole report" with scenarios {
     lower bound in bytes  288
     candidates tried       11
 
+    Put any safety margin in the largest pool. An extra block in a smaller
+    one can change who borrows, and so cause a refusal.
+
     32-byte pool, with 0 instead of 1:
       refused at startup:3: 0.3 alloc tag 8
         live requests: 2 x 128

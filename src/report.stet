@@ -8,6 +8,12 @@ import ./sizes { Count, Sizes }
 import ./trace { Trace }
 import ./workload { Workload }
 
+const margin_advice = """
+  Put any safety margin in the largest pool. An extra block in a smaller
+  one can change who borrows, and so cause a refusal.
+
+  """
+
 // The blocks that are never freed are shown because the other traces may have to include them.
 fn trace_table(workload: Workload) -> Text {
   var rows: List<List<Text>> = [["trace", "requests", "never freed"]]
@@ -81,6 +87,7 @@ pub fn describe(workload: Workload, plan: Plan) -> Text {
     trace_table(workload),
     count_table(workload.sizes, peaks, plan.counts),
     totals(workload, peaks, plan),
+    margin_advice,
   ]
   for pool in 0..peaks.size { sections.push(pool_limits(workload, plan.counts, pool)) }
   sections.join("\n")

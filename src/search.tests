@@ -21,6 +21,16 @@ test "by the model, a plan serves every trace, costs no more than the peaks, and
   }
 }
 
+test "a margin in the largest pool is always safe" (
+  steps: List<model.Step>,
+  margin: model.SmallCount,
+) {
+  traces = [model.lines_of(steps)]
+  var counts = copy plan(model_workload(traces)).counts
+  counts[counts.size - 1] += margin
+  expect model.serves_all(counts, traces)
+}
+
 test "small requests use the large blocks that another trace needs anyway" {
   workload = workload_of("8,64", ["alloc a 64; alloc b 64", "alloc a 8; alloc b 8; alloc c 8"])
   expect plan(workload).counts == [1, 2]
