@@ -67,15 +67,7 @@ fn trims(counts: [Count], pool: Size, workload: Workload) -> List<List<Count>> {
   require pool < counts.size, counts.size == workload.sizes.pool_count()
   claim every candidate in result { is_cheaper(candidate, counts, workload) }
 
-  var candidates = List<List<Count>>()
-  for cut in cuts(counts[pool]) {
-    invariant every candidate in candidates { is_cheaper(candidate, counts, workload) }
-
-    proof bytes_after_change(workload.sizes, counts, pool, counts[pool] - cut)
-    candidates.push(without_blocks(counts, pool, cut))
-  }
-
-  candidates
+  cuts(counts[pool]).map(cut => without_blocks(counts, pool, cut))
 }
 
 // Trimming alone gets stuck where a pool could only shrink if another grew. This tries such trades

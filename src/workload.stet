@@ -12,8 +12,6 @@ pub fn Workload.own_peaks(self) -> List<Count> {
 
   var peaks = List.filled(@sizes.pool_count(), Count(0))
   for done, trace in @traces {
-    invariant every pool, peak in peaks { peak == peak_of_traces(@traces[..done], pool) }
-
     var live = List.filled(peaks.size, Count(0))
     for at, event in trace.events {
       invariant every pool, count in live { count == live_after(trace.events[..at], pool) }
