@@ -16,3 +16,15 @@
 5. A moment that's said to limit a pool really does: with one block fewer there, that request is
    refused.
 6. A trace with a mistake in it gets an error that names the line, and never a recommendation.
+
+## Other rules
+- A borrower keeps its larger block until it's freed, even if its proper pool gets one back.
+- Bytes are block size times count. Any header or alignment has to be included in the sizes and the
+  requests.
+- Block sizes may come in any order, but none may be listed twice.
+- A request for 0 bytes takes a block of the smallest pool.
+- A request larger than the largest block, a free of an id that holds nothing, and an alloc of an id
+  that already holds a block are mistakes in the trace. Only the first mistake is reported.
+- A block that's never freed is held until its trace ends. A trace may be empty.
+- A pool may be recommended no blocks at all.
+- The same input always gives the same report, on any number of cores.
