@@ -15,6 +15,12 @@ pub type Pools {
 
   // No block is lost or made up.
   claim every pool, count in @counts { @free_lists[pool].size + in_use(@sources, pool) == count }
+  claim every pool, count in @counts {
+    every block in @free_lists[pool] { block < count }
+  }
+  claim every slot, source in @sources {
+    if source is some(pool) { pool < @counts.size and @blocks[slot] < @counts[pool] }
+  }
 
   // A block that's held isn't free, and has only one holder.
   claim every slot, source in @sources {
@@ -56,7 +62,7 @@ pub fn Pools.new(counts: [Count], slot_count: Size) -> Pools {
 // Returns false if the request is refused.
 pub fn Pools.acquire(edit self, slot: Slot, proper: Size) -> Bool {
   require slot < @sources.size, @sources[slot] is none
-  claim @counts == old @counts
+  claim @counts == old @counts and @blocks == (old @blocks).with_item_at(slot, @blocks[slot])
   claim if result {
     @sources[slot] is some(source)
       and source >= proper
@@ -81,7 +87,8 @@ pub fn Pools.acquire(edit self, slot: Slot, proper: Size) -> Bool {
 // Returns the slot's block to the pool that it came from.
 pub fn Pools.release(edit self, slot: Slot) {
   require slot < @sources.size
-  claim @counts == old @counts and @sources == (old @sources).with_item_at(slot, none)
+  claim @counts == old @counts and @blocks == old @blocks
+  claim @sources == (old @sources).with_item_at(slot, none)
   claim (old @sources)[slot] is some(pool) and @free_lists[pool].has((old @blocks)[slot])
 
   pool = @sources[slot].take() else panic("only a slot that holds a block is released")
