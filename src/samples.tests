@@ -1,5 +1,7 @@
 // Builds the workloads that the tests share.
+import random
 import ./model
+import ./plain
 import ./sizes { Sizes }
 import ./trace { Trace }
 import ./workload { Workload }
@@ -26,4 +28,43 @@ fn line_text(line: model.Line) -> Text {
 pub fn model_workload(traces: [List<model.Line>]) -> Workload {
   size_list = model.block_sizes.map(size => "{size}").join(",")
   workload_of(size_list, traces.map(lines => lines.map(line_text).join("\n")))
+}
+
+// A trace whose phases differ in how many requests are live, and in the sizes that they favor.
+pub fn phased_text(edit rng: random.Rng, largest: Int, phase_lines: Int) -> Text {
+  var text = "", live = List<Int>(), spare = List<Int>(), next_id = 0
+  for _ in 0..=rng.below(4) {
+    level = 1 + rng.below(phase_lines / 3)
+    favored = 1 + rng.below(largest)
+    for _ in 0..phase_lines {
+      if rng.below(level + live.size) >= level {
+        id = live.swap_remove(rng.below(live.size))
+        spare.push(id)
+        text.add("6:00 free 0x{id.hex(4)}\n")
+        continue
+      }
+
+      next_id += 1
+      id = spare.pop() else next_id
+      if rng.below(30) > 0 { live.push(id) }
+      bytes = 1 + rng.below(if rng.below(4) == 0 { largest } else { favored })
+      text.add("6:00 alloc 0x{id.hex(4)} {bytes}\n")
+    }
+  }
+
+  text
+}
+
+// The same traces, as the program reads them and as the plain version does.
+pub data Sample { workload: Workload, plain_traces: List<List<plain.Event>> }
+
+pub fn phased_sample(edit rng: random.Rng, pool_count: Size, phase_lines: Int = 60) -> Sample {
+  size_list = List.filled_by(pool_count, pool => "{8 * (pool + 1)}").join(",")
+  var texts = List<Text>(), plain_traces = List<List<plain.Event>>()
+  for at in 0..=rng.below(3) {
+    texts.push(phased_text(edit rng, 8 * pool_count, phase_lines))
+    plain_traces.push(plain.parse("t{at + 1}", texts[at], Sizes.parse(size_list)))
+  }
+
+  Sample { workload: workload_of(size_list, texts), plain_traces }
 }

@@ -1,6 +1,16 @@
 import random
 import ./model
-import ./samples { model_workload, workload_of }
+import ./plain
+import ./samples { model_workload, phased_sample, workload_of }
+
+test "the search takes the same path as the plain one" (seed: u64) {
+  var rng = random.new(seed)
+  pool_count = 1 + rng.below(7)
+  sample = phased_sample(edit rng, pool_count)
+  found = plan(sample.workload)
+  expect plain.plan(sample.workload.sizes, sample.plain_traces)
+    == plain.Plan { counts: found.counts, candidates_tried: found.candidates_tried }
+}
 
 test "by the model, a plan serves every trace, costs no more than the peaks, and has no spare block" (
   steps: [List<model.Step>; 3],

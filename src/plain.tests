@@ -1,0 +1,154 @@
+// The planner as it would be written with no thought for speed. The tests compare the two. It
+// shares only the block sizes and the names of mistakes with the program.
+import ./sizes { Count, Sizes }
+import ./trace { InvalidLine, Problem }
+
+// `request` is the index of the event that made the request.
+pub data Event { is_release: Bool, request: Size, pool: Size, quote: Text }
+
+pub data Refusal { at: Size, last_misses: List<Size?>, live_requests: List<Count> }
+
+pub data Plan { counts: List<Count>, candidates_tried: Int = 0 }
+
+fn proper_pool(digits: [u8], sizes: Sizes) -> Size {
+  if not digits.all(byte => byte.is_digit()) { fail Problem.not_a_size }
+  bytes = digits.parse_digits(10) else fail Problem.too_large
+  sizes.bytes.find_where(size => size >= bytes) else fail Problem.too_large
+}
+
+type Parser { held: Map<List<u8>, Size> = Map(), events: List<Event> = [] }
+
+fn Parser.add(edit self, line: [u8], quote: Str, sizes: Sizes) {
+  match line.words().list() {
+    ["alloc", id, bytes] | [_, "alloc", id, bytes] => {
+      pool = proper_pool(bytes, sizes)
+      if @held.has(id) { fail Problem.already_held }
+      @held[id] = @events.size
+      @events.push(Event { is_release: false, request: @events.size, pool, quote })
+    }
+    ["free", id] | [_, "free", id] => {
+      request = @held.swap_remove(id) else fail Problem.not_held
+      @events.push(Event { is_release: true, request, pool: @events[request].pool, quote })
+    }
+    else => fail Problem.not_an_event
+  }
+}
+
+pub fn parse(name: Str, text: [u8], sizes: Sizes) -> List<Event> {
+  var parser = Parser {}, line_number = 0
+  for line in (text.strip_prefix("\u{feff}") else text).split('\n') {
+    line_number += 1
+    if line.trim().is_empty() or line.trim().starts_with("#") { continue }
+    words = line.words().map(word => word.utf8_lossy()).join(" ")
+    parser.add(line, "{name}:{line_number}: {words}", sizes) catch problem {
+      fail InvalidLine { line_number, problem }
+    }
+  }
+
+  take parser.events
+}
+
+pub fn first_refusal(counts: [Count], events: [Event]) -> Refusal? {
+  var free = copy counts, sources = List.filled(events.size, 0)
+  var last_misses = List<Size?>.filled(counts.size, none)
+  var live_requests = List.filled(counts.size, Count(0))
+  for at, event in events {
+    if event.is_release {
+      free[sources[event.request]] += 1
+      live_requests[event.pool] -= 1
+      continue
+    }
+
+    var source: Size = event.pool
+    while free[source] == 0 {
+      last_misses[source] = at
+      source += 1
+      if source == counts.size { return Refusal { at, last_misses, live_requests } }
+    }
+
+    free[source] -= 1
+    sources[at] = source
+    live_requests[event.pool] += 1
+  }
+
+  none
+}
+
+// The most requests that are live at once, of those whose proper pool is from `low` to `high`.
+pub fn peak(traces: [List<Event>], low: Size, high: Size) -> Count {
+  var most = 0
+  for events in traces {
+    var live = 0
+    for event in events {
+      if low <= event.pool <= high {
+        live += if event.is_release { -1 } else { 1 }
+      }
+
+      most = max(most, live)
+    }
+  }
+
+  Count(most)
+}
+
+pub fn plan(sizes: Sizes, traces: [List<Event>]) -> Plan {
+  most_live = peak(traces, 0, sizes.pool_count())
+  var best = Plan { counts: List.filled_by(sizes.pool_count(), pool => peak(traces, pool, pool)) }
+  var has_traded = true
+  best.trim(traces)
+  while has_traded {
+    has_traded = false
+    for donor in reverse 0..sizes.pool_count() {
+      if best.adopt_first(trades(best.counts, donor, sizes, most_live), traces) {
+        best.trim(traces)
+        has_traded = true
+      }
+    }
+  }
+
+  best
+}
+
+fn Plan.trim(edit self, traces: [List<Event>]) {
+  var has_shrunk = true
+  while has_shrunk {
+    has_shrunk = false
+    for pool in reverse 0..@counts.size {
+      while @adopt_first(trims(@counts, pool), traces) { has_shrunk = true }
+    }
+  }
+}
+
+fn trims(counts: [Count], pool: Size) -> List<List<Count>> {
+  var candidates = List<List<Count>>(), cut = counts[pool]
+  while cut > 0 {
+    var candidate = copy counts
+    candidate[pool] -= cut
+    candidates.push(candidate)
+    cut -= max(cut / 3, 1)
+  }
+
+  candidates
+}
+
+fn trades(counts: [Count], donor: Size, sizes: Sizes, most_live: Count) -> List<List<Count>> {
+  var candidates = List<List<Count>>()
+  for trimmed in trims(counts, donor) {
+    budget = sizes.pool_bytes(donor, counts[donor] - trimmed[donor]) - 1
+    for receiver, block_size in sizes.bytes {
+      var candidate = copy trimmed
+      candidate[receiver] = Count(min(counts[receiver] + budget / block_size, most_live))
+      if receiver != donor and candidate[receiver] > counts[receiver] { candidates.push(candidate) }
+    }
+  }
+
+  candidates
+}
+
+fn Plan.adopt_first(edit self, candidates: [List<Count>], traces: [List<Event>]) -> Bool {
+  @candidates_tried += candidates.size
+  @counts = candidates.first_where(
+    counts => traces.all(events => first_refusal(counts, events) is none)
+  ) else return false
+  true
+}
