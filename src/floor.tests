@@ -14,10 +14,12 @@ test "counts that serve the traces are never below the floor" (
   })
 
   expect lower_bound_bytes(model_workload(traces)) <= model.total_bytes(counts)
+  expect Floor.new(model_workload(traces)).allows(counts)
 }
 
 test "large blocks make up for small ones, but not the other way round" {
   workload = workload_of("8,16,64", ["alloc a 64; alloc b 64", "alloc a 8; alloc b 16; alloc c 8"])
   expect ideal_counts(workload) == [1, 0, 2]
   expect lower_bound_bytes(workload) == 136
+  expect Floor.new(workload).allows([0, 0, 3]) and not Floor.new(workload).allows([9, 9, 1])
 }

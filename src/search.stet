@@ -2,8 +2,8 @@
 //
 // Adding a block can cause a refusal, since it changes who borrows what. So no result is inferred
 // from a neighbor's, as a bisection would, and a candidate is adopted only after its own replay.
+import ./judge { Judge }
 import ./replay
-import ./screen
 import ./sizes { Count, bytes_after_change, without_blocks }
 import ./workload { Workload }
 
@@ -11,7 +11,7 @@ pub type Plan { pub readonly counts: List<Count>, pub readonly candidates_tried:
 
 // No pool of the result can lose a block without a refusal.
 pub fn plan(workload: Workload) -> Plan {
-  claim serves_workload(result.counts, workload)
+  tested claim serves_workload(result.counts, workload)
   claim bytes_of(result.counts, workload) <= bytes_of(workload.own_peaks(), workload)
 
   var best = Plan { counts: workload.own_peaks() }
@@ -19,8 +19,9 @@ pub fn plan(workload: Workload) -> Plan {
     panic("pools that are sized for their own peaks never run out")
   }
 
-  best.trim(workload)
-  while best.trade(workload) {
+  var judge = Judge.new(workload)
+  best.trim(workload, edit judge)
+  while best.trade(workload, edit judge) {
     decreases bytes_of(best.counts, workload)
   }
 
@@ -43,9 +44,10 @@ fn cuts(count: Count) -> List<Count> {
 
 // Takes blocks from one pool at a time until none can spare any. The largest save most, so they go
 // first.
-fn Plan.trim(edit self, workload: Workload) {
-  proved require serves_workload(@counts, workload)
-  claim serves_workload(@counts, workload)
+fn Plan.trim(edit self, workload: Workload, edit judge: Judge) {
+  proved require @counts.size == workload.sizes.pool_count()
+  claim @counts.size == workload.sizes.pool_count()
+  tested claim if serves_workload(old @counts, workload) { serves_workload(@counts, workload) }
   claim bytes_of(@counts, workload) <= bytes_of(old @counts, workload)
 
   var has_shrunk = true
@@ -54,7 +56,7 @@ fn Plan.trim(edit self, workload: Workload) {
 
     has_shrunk = false
     for pool in reverse 0..@counts.size {
-      while @adopt_first(trims(@counts, pool, workload), workload) {
+      while @adopt_first(trims(@counts, pool, workload), pool, workload, edit judge) {
         decreases bytes_of(@counts, workload)
 
         has_shrunk = true
@@ -72,16 +74,17 @@ fn trims(counts: [Count], pool: Size, workload: Workload) -> List<List<Count>> {
 
 // Trimming alone gets stuck where a pool could only shrink if another grew. This tries such trades
 // from each pool in turn, and returns whether any worked.
-fn Plan.trade(edit self, workload: Workload) -> Bool {
-  proved require serves_workload(@counts, workload)
-  claim serves_workload(@counts, workload)
+fn Plan.trade(edit self, workload: Workload, edit judge: Judge) -> Bool {
+  proved require @counts.size == workload.sizes.pool_count()
+  claim @counts.size == workload.sizes.pool_count()
+  tested claim if serves_workload(old @counts, workload) { serves_workload(@counts, workload) }
   claim bytes_of(@counts, workload) <= bytes_of(old @counts, workload)
   claim result == (bytes_of(@counts, workload) < bytes_of(old @counts, workload))
 
   var has_traded = false
   for donor in reverse 0..@counts.size {
-    if @adopt_first(trades(@counts, donor, workload), workload) {
-      @trim(workload)
+    if @adopt_first(trades(@counts, donor, workload), donor, workload, edit judge) {
+      @trim(workload, edit judge)
       has_traded = true
     }
   }
@@ -118,23 +121,24 @@ fn trades(counts: [Count], donor: Size, workload: Workload) -> List<List<Count>>
 }
 
 // Adopts the first candidate that serves every trace. Returns false if none does.
-fn Plan.adopt_first(edit self, candidates: [List<Count>], workload: Workload) -> Bool {
+fn Plan.adopt_first(
+  edit self,
+  candidates: [List<Count>],
+  donor: Size,
+  workload: Workload,
+  edit judge: Judge,
+) -> Bool {
   proved require every candidate in candidates { is_cheaper(candidate, @counts, workload) }
-  proved require serves_workload(@counts, workload)
-  claim serves_workload(@counts, workload)
+  proved require @counts.size == workload.sizes.pool_count()
+  claim @counts.size == workload.sizes.pool_count()
+  tested claim if serves_workload(old @counts, workload) { serves_workload(@counts, workload) }
   claim bytes_of(@counts, workload) <= bytes_of(old @counts, workload)
   claim result == (bytes_of(@counts, workload) < bytes_of(old @counts, workload))
 
   @candidates_tried += candidates.size
-  is_promising = screen.passes(candidates, workload.traces)
-  for at, candidate in candidates {
-    if is_promising[at] and replay.serves_all(candidate, workload.traces) {
-      @counts = candidate
-      return true
-    }
-  }
-
-  false
+  at = judge.first_serving(candidates, donor, workload) else return false
+  @counts = candidates[at]
+  true
 }
 
 pub spec fn serves_workload(counts: [Count], workload: Workload) -> Bool {
