@@ -1,7 +1,8 @@
 // Replays traces in real pools. This is what decides whether a configuration is good enough.
 import ./pools { Pools, in_use }
 import ./sizes { Count }
-import ./trace { Event, Trace }
+import ./timeline { Event }
+import ./trace { Trace }
 
 // Returns false if the event is a request that's refused.
 pub fn apply(edit pools: Pools, event: Event) -> Bool {

@@ -18,9 +18,7 @@ const margin_advice = """
 fn trace_table(workload: Workload) -> Text {
   var rows: List<List<Text>> = [["trace", "requests", "never freed"]]
   for trace in workload.traces {
-    requests = trace.request_count()
-    frees = trace.events.size - requests
-    rows.push([trace.name, "{requests}", "{requests - frees}"])
+    rows.push([trace.name, "{trace.timeline.request_count()}", "{trace.timeline.never_freed()}"])
   }
 
   unicode.format_table(rows, [:left, :right, :right])

@@ -6,12 +6,13 @@ import ./sizes { Sizes }
 import ./trace { Trace }
 import ./workload { Workload }
 
-// A semicolon in a trace stands for a line break. The traces are named t1, t2 and so on.
-pub fn workload_of(size_list: Str, texts: List<Text>) -> Workload {
+// A semicolon in a trace stands for a line break. The traces are named t1, t2 and so on. Their
+// stretches are short, so that even a small trace has several.
+pub fn workload_of(size_list: Str, texts: List<Text>, stretch_size: Size = 3) -> Workload {
   sizes = Sizes.parse(size_list)
   var traces = List<Trace>()
   for at, text in texts {
-    traces.push(Trace.parse("t{at + 1}", text.replace(";", "\n").bytes, sizes))
+    traces.push(Trace.parse("t{at + 1}", text.replace(";", "\n").bytes, sizes, stretch_size))
   }
 
   Workload { sizes, traces }
@@ -66,5 +67,5 @@ pub fn phased_sample(edit rng: random.Rng, pool_count: Size, phase_lines: Int = 
     plain_traces.push(plain.parse("t{at + 1}", texts[at], Sizes.parse(size_list)))
   }
 
-  Sample { workload: workload_of(size_list, texts), plain_traces }
+  Sample { workload: workload_of(size_list, texts, 1 + rng.below(20)), plain_traces }
 }

@@ -2,16 +2,15 @@
 //
 // Ids and sizes are resolved here, once, so that a replay only indexes small tables. A freed slot
 // is used again, which keeps those tables no longer than the most requests that are live at once.
-import ./pools { Slot }
+import ./codes { Codes, Slot, request_code }
 import ./sizes { Sizes }
+import ./timeline { Event, Timeline }
 
 const byte_order_mark: [u8; 3] = [0xef, 0xbb, 0xbf]
 
-pub type Action = acquire | release
-pub data Event { action: Action, slot: Slot, proper_pool: u32 }
-
 pub type Trace {
   pub readonly name: Text,
+  pub readonly timeline: Timeline,
   pub readonly events: List<Event>,
   pub readonly slot_count: Size,
   text: List<u8>,
@@ -29,13 +28,16 @@ pub table Problem | message: Str {
 pub data InvalidLine { line_number: Int, problem: Problem }
 
 // The requests that hold a block at this point in the trace.
-type Holders { by_id: Map<List<u8>, Event> = Map(), spare_slots: List<Slot> = [] }
-
-fn Holders.slot_count(self) -> Size { @by_id.size + @spare_slots.size }
+type Holders {
+  by_id: Map<List<u8>, Event> = Map(),
+  spare_slots: List<List<Slot>>,
+  proper_pools: List<u32> = [],
+}
 
 fn Holders.acquire(edit self, id: [u8], proper_pool: u32) -> Event {
   if @by_id.has(id) { fail Problem.already_held }
-  slot = @spare_slots.pop() else { u32(@by_id.size) }
+  slot = @spare_slots[proper_pool].pop() else { u32(@proper_pools.size) }
+  if slot == @proper_pools.size { @proper_pools.push(proper_pool) }
   event = Event { action: :acquire, slot, proper_pool }
   @by_id[id] = event
   event
@@ -43,7 +45,7 @@ fn Holders.acquire(edit self, id: [u8], proper_pool: u32) -> Event {
 
 fn Holders.release(edit self, id: [u8]) -> Event {
   request = @by_id.swap_remove(id) else fail Problem.not_held
-  @spare_slots.push(request.slot)
+  @spare_slots[request.proper_pool].push(request.slot)
   Event { ..request, action: :release }
 }
 
@@ -62,10 +64,16 @@ fn parse_event(line: [u8], sizes: Sizes, edit holders: Holders) -> Event {
   }
 }
 
-pub fn Trace.parse(name: Str, take text: List<u8>, sizes: Sizes) -> Trace {
+pub fn Trace.parse(
+  name: Str,
+  take text: List<u8>,
+  sizes: Sizes,
+  stretch_size: Size? = none,
+) -> Trace {
   if text.starts_with(byte_order_mark) { text.remove_range(0, byte_order_mark.size) }
 
-  var holders = Holders {}, events = List<Event>(), line_starts = List<Size>(), start: Size = 0
+  var holders = Holders { spare_slots: List.filled(sizes.pool_count(), []) }
+  var events = List<Event>(), line_starts = List<Size>(), start: Size = 0
   for line in text.split('\n') {
     content = line.trim()
     if not content.is_empty() and not content.starts_with("#") {
@@ -80,7 +88,14 @@ pub fn Trace.parse(name: Str, take text: List<u8>, sizes: Sizes) -> Trace {
     start += line.size + 1
   }
 
-  Trace { name, events, slot_count: holders.slot_count(), text, line_starts }
+  slot_count = holders.proper_pools.size
+  var codes: Codes = :narrow([])
+  codes.extend(
+    events.map(event => request_code(event.slot) + u32(event.action is :release)),
+    slot_count,
+  )
+  timeline = Timeline.new(codes, holders.proper_pools, sizes.pool_count(), stretch_size)
+  Trace { name, timeline, events, slot_count, text, line_starts }
 }
 
 fn line_number_at(text: [u8], offset: Size) -> Int {
@@ -93,5 +108,3 @@ pub fn Trace.quote(self, event_index: Size) -> Text {
   (line, _) = @text[start..].cut('\n')
   "{@name}:{line_number_at(@text, start)}: {line.words().map(word => word.utf8_lossy()).join(" ")}"
 }
-
-pub fn Trace.request_count(self) -> Size { @events.count(event => event.action is :acquire) }

@@ -1,15 +1,15 @@
 fn parse_text(text: Str) -> Trace { Trace.parse("t", text.bytes, Sizes.parse("32,128")) }
 
-test "ids become slots, which are used again once they're freed" {
+test "ids become slots, which their pool uses again once they're freed" {
   parsed = parse_text("alloc a 32\nalloc b 33\nfree a\nalloc c 128\nfree b\nalloc a 0")
-  expect parsed.slot_count == 2 and parsed.request_count() == 4
+  expect parsed.slot_count == 3 and parsed.timeline.request_count() == 4
   expect parsed.events == [
     Event { action: :acquire, slot: 0, proper_pool: 0 },
     Event { action: :acquire, slot: 1, proper_pool: 1 },
     Event { action: :release, slot: 0, proper_pool: 0 },
-    Event { action: :acquire, slot: 0, proper_pool: 1 },
+    Event { action: :acquire, slot: 2, proper_pool: 1 },
     Event { action: :release, slot: 1, proper_pool: 1 },
-    Event { action: :acquire, slot: 1, proper_pool: 0 },
+    Event { action: :acquire, slot: 0, proper_pool: 0 },
   ]
 }
 

@@ -1,6 +1,7 @@
 // All that the pools have to serve. Each trace starts with every block free.
 import ./sizes { Count, Sizes }
-import ./trace { Event, Trace }
+import ./timeline { Timeline }
+import ./trace { Trace }
 
 pub data Workload { sizes: Sizes, traces: List<Trace> }
 
@@ -8,47 +9,40 @@ pub data Workload { sizes: Sizes, traces: List<Trace> }
 // that are live at once, in any trace.
 pub fn Workload.own_peaks(self) -> List<Count> {
   claim result.size == @sizes.pool_count()
-  claim every pool, peak in result { peak == peak_of_traces(@traces, pool) }
+  tested claim every pool, peak in result {
+    peak == (@traces.map(trace => own_peak(trace.timeline, pool)).max() else 0)
+  }
 
+  @highest((timeline, pool) => timeline.own_peaks()[pool])
+}
+
+// Returns, for each pool, the most requests that are live at once for it and all larger pools.
+pub fn Workload.peaks_upward(self) -> List<Count> {
+  @highest((timeline, pool) => timeline.peaks_upward[pool])
+}
+
+inline fn Workload.highest(self, peak: fn(Timeline, Size) -> Count) -> List<Count> {
   var peaks = List.filled(@sizes.pool_count(), Count(0))
-  for done, trace in @traces {
-    var live = List.filled(peaks.size, Count(0))
-    for at, event in trace.events {
-      invariant every pool, count in live { count == live_after(trace.events[..at], pool) }
-      invariant every pool, peak in peaks {
-        peak == max(peak_of_traces(@traces[..done], pool), peak_of_events(trace.events[..at], pool))
-      }
-
-      pool = event.proper_pool
-      match event.action {
-        :acquire => live[pool] += 1
-        :release => live[pool] -= 1
-      }
-
-      peaks[pool] = max(peaks[pool], live[pool])
-    }
+  for trace in @traces {
+    for pool, edit highest in peaks { highest = max(highest, peak(trace.timeline, pool)) }
   }
 
   peaks
 }
 
 // No pool can use more blocks than this.
-pub fn Workload.most_live_requests(self) -> Size {
-  @traces.map(trace => trace.slot_count).max() else 0
-}
+pub fn Workload.most_live_requests(self) -> Size { @peaks_upward()[0] }
 
-// The pool's own requests, less those that have been freed.
-spec fn live_after(events: [Event], pool: Int) -> Int {
-  events.count(event => event.proper_pool == pool and event.action is :acquire)
-    - events.count(event => event.proper_pool == pool and event.action is :release)
-}
+spec fn own_peak(timeline: Timeline, pool: Int) -> Int {
+  var live = 0, peak = 0
+  for at in 0..timeline.event_count() {
+    event = timeline.event(at)
+    if event.proper_pool == pool {
+      live += if event.action is :acquire { 1 } else { -1 }
+    }
 
-spec fn peak_of_events(events: [Event], pool: Int) -> Int {
-  if events.size == 0 { return 0 }
-  max(peak_of_events(events[..events.size - 1], pool), live_after(events, pool))
-}
+    peak = max(peak, live)
+  }
 
-spec fn peak_of_traces(traces: [Trace], pool: Int) -> Int {
-  last = traces.last() else return 0
-  max(peak_of_traces(traces[..traces.size - 1], pool), peak_of_events(last.events, pool))
+  peak
 }
