@@ -52,19 +52,31 @@ pub fn Codes.translate(edit self, new_codes: [Code]) {
   }
 }
 
-// Visits the codes from `start` up to `end`, in order, but leaves out those below `least`.
+// Visits the codes from `start` up to `end`, in order, but leaves out those below `least`. Each
+// piece comes with the index that it was picked from.
 pub inline fn Codes.each_piece<E>(
   self,
   start: Size,
   end: Size,
   least: Code,
-  visit: fn([Code]) fails E,
+  visit: fn(Size, [Code]) fails E,
 ) {
   var piece = [Code(0); piece_size]
   for at in start..end by piece_size {
     count = @select(at, min(at + piece_size, end), least, edit piece)
-    visit(piece[..count])
+    visit(at, piece[..count])
   }
+}
+
+// Returns the index of a piece's code, given its position in the piece.
+pub fn Codes.index_of(self, piece_start: Size, least: Code, position: Size) -> Size {
+  var seen = 0
+  for index in piece_start..@count() {
+    seen += Int(@at(index) >= least)
+    if seen > position { return index }
+  }
+
+  panic("a piece's codes were picked from these")
 }
 
 // Returns how many codes it has put in `kept`.

@@ -13,7 +13,13 @@ test "the pieces have just the codes that were asked for, at either width" (seed
   end = start + rng.below(all.size - start + 1)
   least = all[rng.below(all.size)]
   var visited = List<Code>()
-  stored.each_piece(start, end, least, piece => visited.extend(piece))
+  stored.each_piece(start, end, least, (at, piece) => {
+    visited.extend(piece)
+    if piece.is_empty() { return }
+    index = stored.index_of(at, least, piece.size - 1)
+    expect all[index] >= least and all[at..=index].filter(code => code >= least) == piece
+  })
+
   expect visited == all[start..end].filter(code => code >= least)
   expect stored.count() == all.size and stored.at(start) == all[start]
 }

@@ -1,5 +1,4 @@
 // Finds the moments that limit a pool, by replaying each trace with one block fewer there.
-import ./pools { Pools }
 import ./replay
 import ./sizes { Count, without_blocks }
 import ./trace { Trace }
@@ -17,32 +16,16 @@ pub data LimitingMoment {
 pub fn limiting_moment(counts: [Count], pool: Size, trace: Trace) -> LimitingMoment? {
   require pool < counts.size, counts[pool] > 0
   spec fewer = counts.with_item_at(pool, counts[pool] - 1)
-  claim match result {
+  tested claim match result {
     some(moment) => replay.is_refused_at(fewer, trace, moment.refused_at)
     none => replay.serves(fewer, trace)
   }
 
-  var pools = Pools.new(without_blocks(counts, pool, 1), trace.slot_count)
-  var live_requests = List.filled(counts.size, Count(0))
-  var last_miss: Size? = none
-  for at, event in trace.events {
-    invariant pools.counts == fewer and replay.sources_after(fewer, trace, at) == pools.sources
-
-    is_served = replay.apply(edit pools, event)
-    if event.action is :release {
-      live_requests[event.proper_pool] -= 1
-      continue
-    }
-
-    got_larger_block = pools.sources[event.slot] is some(source) and source > pool
-    if event.proper_pool <= pool and (got_larger_block or not is_served) { last_miss = at }
-    if not is_served {
-      found_empty_at = last_miss else panic("a block that nobody missed can't cause a refusal")
-      return LimitingMoment { refused_at: at, found_empty_at, live_requests }
-    }
-
-    live_requests[event.proper_pool] += 1
+  refusal = try replay.first_refusal(without_blocks(counts, pool, 1), trace, watched_pool: pool)
+  LimitingMoment {
+    refused_at: refusal.at,
+    found_empty_at: refusal.missed_at
+      else panic("a block that nobody missed can't cause a refusal"),
+    live_requests: trace.timeline.live_before(refusal.at),
   }
-
-  none
 }

@@ -1,42 +1,71 @@
 // Replays traces in real pools. This is what decides whether a configuration is good enough.
-import ./pools { Pools, in_use }
+import ./pools { Pools }
+import ./shortages { next_shortage }
 import ./sizes { Count }
 import ./timeline { Event }
 import ./trace { Trace }
 
-// Returns false if the event is a request that's refused.
-pub fn apply(edit pools: Pools, event: Event) -> Bool {
-  claim pools.counts == old pools.counts
-  claim match after_event(pools.counts, old pools.sources, event) {
-    some(sources) => result and pools.sources == sources
-    none => not result
-  }
+// `missed_at` is the last request up to the refusal that looked in the watched pool in vain.
+pub data Refusal { at: Size, missed_at: Size? }
 
-  match event.action {
-    :acquire => pools.acquire(event.slot, event.proper_pool)
-    :release => {
-      pools.release(event.slot)
-      true
-    }
-  }
+// An event in a piece. Its index takes a scan to find, so that's only done for those reported.
+type Place { piece_start: Size, lowest: Size, position: Size }
+
+fn Place.index(self, trace: Trace) -> Size {
+  trace.timeline.codes.index_of(@piece_start, trace.timeline.least_code(@lowest), @position)
 }
 
-// Returns the index of the first event that's refused.
-pub fn first_refusal(counts: [Count], trace: Trace) -> Size? {
-  claim if result is some(at) { is_refused_at(counts, trace, at) } else { serves(counts, trace) }
+pub fn first_refusal(counts: [Count], trace: Trace, watched_pool: Size? = none) -> Refusal? {
+  tested claim match result {
+    some(refusal) => is_refused_at(counts, trace, refusal.at)
+    none => serves(counts, trace)
+  }
 
-  var pools = Pools.new(counts, trace.slot_count)
-  for at, event in trace.events {
-    invariant pools.counts == counts and sources_after(counts, trace, at) == pools.sources
-
-    if not apply(edit pools, event) { return at }
+  var last_miss: Place? = none
+  replay(counts, trace, watched_pool, edit last_miss) catch refused {
+    return Refusal { at: refused.index(trace), missed_at: last_miss.map(miss => miss.index(trace)) }
   }
 
   none
 }
 
+// Fails with the place of the first request that's refused.
+fn replay(counts: [Count], trace: Trace, watched_pool: Size?, edit last_miss: Place?) {
+  timeline = trace.timeline
+  var stretch: Size = 0
+  while next_shortage(timeline, stretch, counts) is some(shortage) {
+    lowest = shortage.lowest
+    stretch = shortage.start
+    var pools = Pools.new(counts, timeline.proper_pools, watched_pool)
+    _ = pools.run(timeline.live_codes(stretch, lowest))  // These all fit in their proper pools.
+    loop {
+      timeline.each_piece(stretch, lowest, (piece_start, piece) => {
+        outcome = pools.run(piece)
+        if outcome.missed_at is some(position) {
+          last_miss = Place { piece_start, lowest, position }
+        }
+
+        if outcome.refused_at is some(position) { fail Place { piece_start, lowest, position } }
+      })
+
+      stretch += 1
+      is_over = shortage.is_over(
+        timeline,
+        stretch,
+        counts,
+        free: pool => pools.free_count(pool),
+        borrowers: pool => pools.borrower_count(
+          timeline.first_slots[pool],
+          timeline.first_slots[pool + 1],
+        ),
+      )
+      if is_over { break }
+    }
+  }
+}
+
 pub fn serves_all(counts: [Count], traces: [Trace]) -> Bool {
-  claim if result {
+  tested claim if result {
     every trace in traces { serves(counts, trace) }
   }
 
@@ -47,7 +76,7 @@ pub fn serves_all(counts: [Count], traces: [Trace]) -> Bool {
 // each slot has a block from, or none once a request has been refused.
 
 pub spec fn serves(counts: [Count], trace: Trace) -> Bool {
-  sources_after(counts, trace, trace.events.size) is not none
+  sources_after(counts, trace, trace.timeline.event_count()) is not none
 }
 
 // Whether this event is the first to be refused.
@@ -56,10 +85,13 @@ pub spec fn is_refused_at(counts: [Count], trace: Trace, at: Int) -> Bool {
 }
 
 pub spec fn sources_after(counts: [Count], trace: Trace, event_count: Int) -> List<Size?>? {
-  if event_count <= 0 { return range_list(0, trace.slot_count).map(_ => none) }
+  if event_count <= 0 {
+    return range_list(0, trace.timeline.slot_count()).map(_ => none)
+  }
+
   before = try sources_after(counts, trace, event_count - 1)
-  event = trace.events.get(event_count - 1) else return before
-  after_event(counts, before, event)
+  if event_count > trace.timeline.event_count() { return before }
+  after_event(counts, before, trace.timeline.event(event_count - 1))
 }
 
 pub spec fn after_event(counts: [Count], sources: [Size?], event: Event) -> List<Size?>? {
@@ -68,6 +100,11 @@ pub spec fn after_event(counts: [Count], sources: [Size?], event: Event) -> List
     :acquire => sources.with_item_at(event.slot, try next_free(counts, sources, event.proper_pool))
     :release => sources.with_item_at(event.slot, none)
   }
+}
+
+// How many of a pool's blocks are held.
+spec fn in_use(sources: [Size?], pool: Int) -> Int {
+  sources.count(source => source is some(held) and held == pool)
 }
 
 // The first pool, from the proper one upward, whose blocks aren't all in use.

@@ -1,5 +1,30 @@
+import random
 import ./model
-import ./samples { model_workload, workload_of }
+import ./plain
+import ./samples { model_workload, phased_sample, workload_of }
+
+// With many pools, a borrower may have to look past a whole window of empty ones.
+test "a replay that skips stretches finds what a plain one does" (seed: u64, has_many_pools: Bool) {
+  var rng = random.new(seed)
+  pool_count = 1 + rng.below(if has_many_pools { 50 } else { 5 })
+  sample = phased_sample(edit rng, pool_count)
+  counts = samples.tight_counts(edit rng, sample.workload)
+  watched = rng.below(pool_count)
+  for at, trace in sample.workload.traces {
+    expected = plain.first_refusal(counts, sample.plain_traces[at])
+    expect first_refusal(counts, trace, watched)
+      == expected.map(found => Refusal { at: found.at, missed_at: found.last_misses[watched] })
+    if expected is some(found) {
+      expect trace.timeline.live_before(found.at) == found.live_requests
+    }
+  }
+}
+
+test "a loan still counts after a long calm" {
+  calm = "alloc c 8; free c;".repeat(10)
+  trace = workload_of("8,16", ["alloc a 8; alloc b 8; free a; {calm} alloc d 16"]).traces[0]
+  expect first_refusal([1, 1], trace)?.at == 23
+}
 
 test "a replay refuses the request that the model does" (
   steps: List<model.Step>,
@@ -7,7 +32,7 @@ test "a replay refuses the request that the model does" (
 ) {
   counts = small_counts.map(count => Count(count))
   lines = model.lines_of(steps)
-  expect first_refusal(counts, model_workload([lines]).traces[0])
+  expect first_refusal(counts, model_workload([lines]).traces[0])?.at
     == model.first_refusal(counts, lines)
 }
 

@@ -2,7 +2,7 @@
 import random
 import ./model
 import ./plain
-import ./sizes { Sizes }
+import ./sizes { Count, Sizes }
 import ./trace { Trace }
 import ./workload { Workload }
 
@@ -68,4 +68,13 @@ pub fn phased_sample(edit rng: random.Rng, pool_count: Size, phase_lines: Int = 
   }
 
   Sample { workload: workload_of(size_list, texts, 1 + rng.below(20)), plain_traces }
+}
+
+// Counts near the own peaks, where the blocks of a run of pools may have moved to the next one up.
+pub fn tight_counts(edit rng: random.Rng, workload: Workload) -> List<Count> {
+  var counts = workload.own_peaks().map(peak => Count(max(Int(peak) + 2 - rng.below(7), 0)))
+  first = rng.below(counts.size)
+  for pool in first..rng.below(counts.size) { counts[pool + 1] += replace(edit counts[pool], 0) }
+
+  counts
 }

@@ -25,7 +25,7 @@ pub fn summarize(
     live = copy tally.live
     tally.peaks = live
     end = min(start + stretch_size, codes.count())
-    codes.each_piece(start, end, 0, piece => tally.add(piece, proper_pools))
+    codes.each_piece(start, end, 0, (_, piece) => tally.add(piece, proper_pools))
     stretches.push(Stretch { live_slots, live, peaks: tally.peaks, later_peaks: tally.peaks })
   }
 

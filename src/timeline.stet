@@ -1,4 +1,5 @@
 // A trace's events, with a summary of each stretch of them.
+import masks
 import ./codes { Code, Codes, Slot, is_release, request_code, slot_of }
 import ./sizes { Count }
 import ./stretches { Stretch, summarize }
@@ -76,10 +77,47 @@ pub fn Timeline.start_of(self, stretch: Size) -> Size {
   min(stretch * @stretch_size, @event_count())
 }
 
+// The codes of the pools from `lowest` upward are this one and those above it.
+pub fn Timeline.least_code(self, lowest: Size) -> Code { request_code(@first_slots[lowest]) }
+
 // Visits a stretch's events for the pools from `lowest` upward.
-pub inline fn Timeline.each_piece<E>(self, stretch: Size, lowest: Size, visit: fn([Code]) fails E) {
-  least = request_code(@first_slots[lowest])
-  @codes.each_piece(@start_of(stretch), @start_of(stretch + 1), least, visit)
+pub inline fn Timeline.each_piece<E>(
+  self,
+  stretch: Size,
+  lowest: Size,
+  visit: fn(Size, [Code]) fails E,
+) {
+  @codes.each_piece(@start_of(stretch), @start_of(stretch + 1), @least_code(lowest), visit)
+}
+
+// Returns the requests that are live as a stretch starts, for the pools from `lowest` upward.
+pub fn Timeline.live_codes(self, stretch: Size, lowest: Size) -> List<Code> {
+  var requests = List<Code>()
+  words = @stretches[stretch].live_slots
+  for word in @first_slots[lowest] / 64..words.size {
+    var mask = words[word]
+    while mask != 0 {
+      slot = Slot(64 * word + masks.first_set_bit(mask))
+      if slot >= @first_slots[lowest] { requests.push(request_code(slot)) }
+      mask = masks.clear_first_set_bit(mask)
+    }
+  }
+
+  requests
+}
+
+// Counts the requests that are live just before an event, by their proper pool.
+pub fn Timeline.live_before(self, at: Size) -> List<Count> {
+  stretch = at / @stretch_size
+  var live = copy @stretches[stretch].live
+  @codes.each_piece(@start_of(stretch), at, 0, (_, piece) => {
+    for code in piece {
+      edit count = live[@proper_pools[slot_of(code)]]
+      count = count + 1 - 2 * Count(is_release(code))
+    }
+  })
+
+  live
 }
 
 // Each slot is requested and released in turn, and the summaries are what the events add up to.
