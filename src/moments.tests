@@ -8,11 +8,12 @@ test "each pool of a plan has a limiting moment, and it's the model's first refu
   traces = steps.map(trace_steps => model.lines_of(trace_steps))
   workload = model_workload(traces)
   counts = search.plan(workload).counts
+  all_moments = limiting_moments(counts, workload.traces)
   for pool, count in counts {
     if count == 0 { continue }
     var fewer = copy counts
     fewer[pool] = count - 1
-    moments = workload.traces.map(trace => limiting_moment(counts, pool, trace))
+    moments = all_moments[pool]
     expect moments.any(moment => moment is not none)
     for at, lines in traces {
       expect moments[at]?.refused_at == model.first_refusal(fewer, lines)

@@ -2,7 +2,7 @@
 import printf
 import unicode
 import ./floor
-import ./moments { LimitingMoment, limiting_moment }
+import ./moments { LimitingMoment, limiting_moments }
 import ./search { Plan }
 import ./sizes { Count, Sizes }
 import ./trace { Trace }
@@ -66,13 +66,13 @@ fn moment_lines(sizes: Sizes, trace: Trace, moment: LimitingMoment) -> Text {
   lines.map(line => "{printf.replace_control_chars(line)}\n").join("")
 }
 
-fn pool_limits(workload: Workload, counts: [Count], pool: Size) -> Text {
+fn pool_limits(workload: Workload, counts: [Count], pool: Size, found: [LimitingMoment?]) -> Text {
   name = "{workload.sizes.bytes[pool]}-byte pool"
   if counts[pool] == 0 { return "{name} needs no blocks.\n" }
 
   var text = "{name}, with {counts[pool] - 1} instead of {counts[pool]}:\n"
-  for trace in workload.traces {
-    moment = limiting_moment(counts, pool, trace) else continue
+  for index, trace in workload.traces {
+    moment = found[index] else continue
     text.add(moment_lines(workload.sizes, trace, moment))
   }
 
@@ -87,6 +87,9 @@ pub fn describe(workload: Workload, plan: Plan) -> Text {
     totals(workload, peaks, plan),
     margin_advice,
   ]
-  for pool in 0..peaks.size { sections.push(pool_limits(workload, plan.counts, pool)) }
+  for pool, found in limiting_moments(plan.counts, workload.traces) {
+    sections.push(pool_limits(workload, plan.counts, pool, found))
+  }
+
   sections.join("\n")
 }

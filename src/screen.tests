@@ -1,7 +1,47 @@
 import random
 import ./model
+import ./plain
 import ./replay
 import ./samples { model_workload, workload_of }
+import ./trace { Trace }
+
+// Screens the whole of every trace.
+fn passes(candidates: [List<Count>], traces: [Trace]) -> List<Bool> {
+  var verdicts = List<Bool>()
+  for batch in candidates.chunks(batch_size) {
+    var refused: u32 = 0
+    for trace in traces {
+      scope = Scope { event_count: trace.timeline.event_count(), top: batch[0].size - 1 }
+      refused |= refused_lanes(batch, trace.timeline, scope)
+    }
+
+    for lane in 0..batch.size { verdicts.push((refused >> lane) & 1 == 0) }
+  }
+
+  verdicts
+}
+
+test "a whole scope finds every refusal, and no scope makes one up" (seed: u64) {
+  var rng = random.new(seed)
+  pool_count = 1 + rng.below(12)
+  sample = samples.phased_sample(edit rng, pool_count)
+  batch =
+    List.filled_by(1 + rng.below(batch_size), _ => samples.tight_counts(edit rng, sample.workload))
+  events = sample.plain_traces[0]
+  expected = batch.map(counts => plain.first_refusal(counts, events) is none)
+  expect passes(batch, sample.workload.traces[..1]) == expected
+
+  scope = Scope { event_count: rng.below(events.size + 1), top: rng.below(pool_count) }
+  refused = refused_lanes(batch, sample.workload.traces[0].timeline, scope)
+  for lane, serves in expected { expect not serves or (refused >> lane) & 1 == 0 }
+}
+
+test "a pool may have more blocks than a lane can count" {
+  requests = List.filled_by(33_000, id => "alloc {id} 8").join(";")
+  traces = workload_of("8,16", [requests], stretch_size: 40_000).traces
+  expect passes([[33_000, 0], [32_999, 0], [32_990, 10], [10, 32_989]], traces)
+    == [true, false, true, false]
+}
 
 type CandidateCount = Int where 0 <= it <= 100
 

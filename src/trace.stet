@@ -11,8 +11,6 @@ const byte_order_mark: [u8; 3] = [0xef, 0xbb, 0xbf]
 pub type Trace {
   pub readonly name: Text,
   pub readonly timeline: Timeline,
-  pub readonly events: List<Event>,
-  pub readonly slot_count: Size,
   text: List<u8>,
   line_starts: List<Size>,  // where each event's line begins in the text
 }
@@ -95,7 +93,7 @@ pub fn Trace.parse(
     slot_count,
   )
   timeline = Timeline.new(codes, holders.proper_pools, sizes.pool_count(), stretch_size)
-  Trace { name, timeline, events, slot_count, text, line_starts }
+  Trace { name, timeline, text, line_starts }
 }
 
 fn line_number_at(text: [u8], offset: Size) -> Int {
