@@ -1,18 +1,25 @@
 // Reads a recorded workload, in which each line is `[TIME] alloc ID BYTES` or `[TIME] free ID`.
 //
-// Ids and sizes are resolved here, once, so that a replay only indexes small tables. A freed slot
-// is used again, which keeps those tables no longer than the most requests that are live at once.
-import ./codes { Codes, Slot, request_code }
+// Ids and sizes are resolved here, once, so that a replay only indexes small tables.
+import ./codes { Code, Codes }
+import ./holders { Holders }
 import ./sizes { Sizes }
-import ./timeline { Event, Timeline }
+import ./timeline { Timeline }
+import ./tokens { Key, Scanner, Token, short_key }
 
 const byte_order_mark: [u8; 3] = [0xef, 0xbb, 0xbf]
+
+// How many lines are scanned before their ids are looked up.
+const run_size = 256
+
+// Some whole lines that were read together. An event's line is found by reading its page again.
+pub data Page { start: Size, end: Size, first_line_number: Int, first_event: Size }
 
 pub type Trace {
   pub readonly name: Text,
   pub readonly timeline: Timeline,
+  pages: List<Page>,
   text: List<u8>,
-  line_starts: List<Size>,  // where each event's line begins in the text
 }
 
 pub table Problem | message: Str {
@@ -25,42 +32,108 @@ pub table Problem | message: Str {
 
 pub data InvalidLine { line_number: Int, problem: Problem }
 
-// The requests that hold a block at this point in the trace.
-type Holders {
-  by_id: Map<List<u8>, Event> = Map(),
-  spare_slots: List<List<Slot>>,
-  proper_pools: List<u32> = [],
+pub type Parser {
+  scanner: Scanner,
+  holders: Holders,
+  pool_count: Size,
+  long_ids: Map<List<u8>, Key> = Map(),  // those that hold a block, and have no key of their own
+  codes: Codes = :narrow([]),
+  pages: List<Page> = [],
+  line_number: Int = 1,
 }
 
-fn Holders.acquire(edit self, id: [u8], proper_pool: u32) -> Event {
-  if @by_id.has(id) { fail Problem.already_held }
-  slot = @spare_slots[proper_pool].pop() else { u32(@proper_pools.size) }
-  if slot == @proper_pools.size { @proper_pools.push(proper_pool) }
-  event = Event { action: :acquire, slot, proper_pool }
-  @by_id[id] = event
-  event
+pub fn Parser.new(sizes: Sizes) -> Parser {
+  pool_count = sizes.pool_count()
+  Parser { scanner: Scanner.new(sizes), holders: Holders.new(pool_count), pool_count }
 }
 
-fn Holders.release(edit self, id: [u8]) -> Event {
-  request = @by_id.swap_remove(id) else fail Problem.not_held
-  @spare_slots[request.proper_pool].push(request.slot)
-  Event { ..request, action: :release }
+// Each page but the last has to end with a line break.
+pub fn Parser.add_page(edit self, text: [u8]) {
+  offset = @pages.last()?.end else 0
+  var at: Size = if offset == 0 and text.starts_with(byte_order_mark) {
+    byte_order_mark.size
+  } else {
+    0
+  }
+
+  @pages.push(Page {
+    start: offset + at,
+    end: offset + text.size,
+    first_line_number: @line_number,
+    first_event: @codes.count(),
+  })
+
+  var run = [Token { key: Key { low: 0, high: 0 }, pool: 0, released: 0 }; run_size]
+  var run_codes = [Code(0); run_size]
+  while at < text.size {
+    (count, size) = @scanner.scan(text[at..], edit run)
+    if count > 0 {
+      @add_tokens(run[..count], edit run_codes[..count])
+      at += size
+      continue
+    }
+
+    (line, _) = text[at..].cut('\n')
+    at += line.size + 1
+    if has_event(line) {
+      token = @parse_line(line) catch problem {
+        fail InvalidLine { line_number: @line_number, problem }
+      }
+
+      @add_tokens([token], edit run_codes[..1])
+    } else {
+      @line_number += 1
+    }
+  }
 }
 
-fn parse_proper_pool(digits: [u8], sizes: Sizes) -> u32 {
-  if not digits.all(byte => byte.is_digit()) { fail Problem.not_a_size }
-  bytes = digits.parse_digits(10) else fail Problem.too_large
-  u32(sizes.proper_pool(bytes) else fail Problem.too_large)
+// The tokens are from lines that follow one another. `new_codes` is scratch space.
+fn Parser.add_tokens(edit self, run: [Token], edit new_codes: [Code]) {
+  if @holders.resolve(run, edit new_codes) is some(at) {
+    problem: Problem = if run[at].released == 1 { :not_held } else { :already_held }
+    fail InvalidLine { line_number: @line_number + at, problem }
+  }
+
+  @codes.extend(new_codes, @holders.proper_pools.size)
+  @line_number += run.size
 }
 
-fn parse_event(line: [u8], sizes: Sizes, edit holders: Holders) -> Event {
+fn has_event(line: [u8]) -> Bool { line.trim_start().first() is some(byte) and byte != '#' }
+
+fn Parser.parse_line(edit self, line: [u8]) -> Token {
+  // No short id starts with a zero, and no two lines have the same number.
+  new_key = Key { low: 0, high: u64(@line_number) }
   match line.words().list() {
-    ["alloc", id, bytes] | [_, "alloc", id, bytes] =>
-      holders.acquire(id, parse_proper_pool(bytes, sizes))
-    ["free", id] | [_, "free", id] => holders.release(id)
+    ["alloc", id, bytes] | [_, "alloc", id, bytes] => {
+      pool = @parse_proper_pool(bytes)
+      Token { key: short_key(id) else @long_ids.get_or_insert(id, new_key), pool, released: 0 }
+    }
+    ["free", id] | [_, "free", id] => Token {
+      key: short_key(id) else @long_ids.swap_remove(id) else new_key,
+      pool: 0,
+      released: 1,
+    }
     else => fail Problem.not_an_event
   }
 }
+
+fn Parser.parse_proper_pool(self, digits: [u8]) -> u32 {
+  if not digits.all(byte => byte.is_digit()) { fail Problem.not_a_size }
+  bytes = digits.parse_digits(10) else fail Problem.too_large
+  @scanner.proper_pool(bytes) else fail Problem.too_large
+}
+
+pub fn Parser.finish(
+  take self,
+  name: Str,
+  take text: List<u8>,
+  stretch_size: Size? = none,
+) -> Trace {
+  timeline = Timeline.new(take @codes, @holders.proper_pools, @pool_count, stretch_size)
+  Trace { name, timeline, pages: take @pages, text }
+}
+
+pub const page_size = 65_536
 
 pub fn Trace.parse(
   name: Str,
@@ -68,41 +141,33 @@ pub fn Trace.parse(
   sizes: Sizes,
   stretch_size: Size? = none,
 ) -> Trace {
-  if text.starts_with(byte_order_mark) { text.remove_range(0, byte_order_mark.size) }
-
-  var holders = Holders { spare_slots: List.filled(sizes.pool_count(), []) }
-  var events = List<Event>(), line_starts = List<Size>(), start: Size = 0
-  for line in text.split('\n') {
-    content = line.trim()
-    if not content.is_empty() and not content.starts_with("#") {
-      event = parse_event(content, sizes, edit holders) catch problem {
-        fail InvalidLine { line_number: line_number_at(text, start), problem }
-      }
-
-      events.push(event)
-      line_starts.push(start)
-    }
-
-    start += line.size + 1
+  var parser = Parser.new(sizes), start: Size = 0
+  while start < text.size {
+    least_end = min(start + page_size, text.size)
+    end = min(least_end + text[least_end..].find_or_end('\n') + 1, text.size)
+    parser.add_page(text[start..end])
+    start = end
   }
 
-  slot_count = holders.proper_pools.size
-  var codes: Codes = :narrow([])
-  codes.extend(
-    events.map(event => request_code(event.slot) + u32(event.action is :release)),
-    slot_count,
-  )
-  timeline = Timeline.new(codes, holders.proper_pools, sizes.pool_count(), stretch_size)
-  Trace { name, timeline, text, line_starts }
+  parser.finish(name, text, stretch_size)
 }
 
-fn line_number_at(text: [u8], offset: Size) -> Int {
-  1 + text[..offset].count(byte => byte == '\n')
+pub fn Trace.page_of(self, event_index: Size) -> Page {
+  @pages[@pages.partition_point(page => page.first_event <= event_index) - 1]
 }
 
 // Returns an event's place and its line, as in "flood.trace:12: 06:00:01 alloc a7 24".
 pub fn Trace.quote(self, event_index: Size) -> Text {
-  start = @line_starts[event_index]
-  (line, _) = @text[start..].cut('\n')
-  "{@name}:{line_number_at(@text, start)}: {line.words().map(word => word.utf8_lossy()).join(" ")}"
+  page = @page_of(event_index)
+  var line_number = page.first_line_number, next_event = page.first_event
+  for line in @text[page.start..page.end].split('\n') {
+    next_event += Int(has_event(line))
+    if next_event > event_index {
+      return "{@name}:{line_number}: {line.words().map(word => word.utf8_lossy()).join(" ")}"
+    }
+
+    line_number += 1
+  }
+
+  panic("an event is on its page")
 }

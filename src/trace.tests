@@ -1,3 +1,77 @@
+import random
+import ./plain
+import ./timeline { Event }
+
+// The sizes are on both sides of the largest that the scanner looks up.
+const size_list = "8,100,16384,16385,20000000"
+
+fn expect_same_as_plain(text: [u8]) {
+  sizes = Sizes.parse(size_list)
+  events = plain.parse("t", text, sizes) catch mistake {
+    expect Trace.parse("t", text, sizes) fails InvalidLine { .. }
+    _ = Trace.parse("t", text, sizes) catch found { expect found == mistake }
+    return
+  }
+
+  parsed = Trace.parse("t", text, sizes)
+  expect parsed.timeline.event_count() == events.size
+  for at, event in events {
+    action: timeline.Action = if event.is_release { :release } else { :acquire }
+    slot = parsed.timeline.event(event.request).slot
+    expect parsed.timeline.event(at) == Event { action, slot, proper_pool: u32(event.pool) }
+    expect parsed.quote(at) == event.quote
+  }
+}
+
+// Usually the first choice.
+fn mostly(edit rng: random.Rng, choices: [Str]) -> Text {
+  choices[if rng.below(6) == 0 { rng.below(choices.size) } else { 0 }]
+}
+
+fn any_line(edit rng: random.Rng, edit live: List<Text>) -> Text {
+  var words = [
+    mostly(edit rng, ["06:02:47.681", "", "t1", "free", "é", "1".repeat(20 + rng.below(50))]),
+  ][..].map(word => copy word)
+  words.retain(word => not word.is_empty())
+  id = "7".repeat(rng.below(18)) + mostly(edit rng, ["a", "b", "\0", "a\0", "\u{b}", "é", "#"])
+  if live.has(id) or (rng.below(2) == 0 and not live.is_empty()) {
+    words += ["free", live.swap_remove(rng.below(live.size))]
+  } else {
+    bytes =
+      mostly(edit rng, ["{rng.below(200)}", "16384", "16385", "0000101", "00000009", "19999999"])
+    words += ["alloc", id, bytes]
+    live.push(id)
+  }
+
+  mostly(edit rng, ["", " ", "\n", "# alloc a 1\n", "#1 free a\n"])
+    + words.join(mostly(edit rng, [" ", "  ", "\t"]))
+    + mostly(edit rng, ["\n", "\r\n", " \n", "\r\r\n"])
+}
+
+test "lines of any shape, whole or damaged, are read as the plain parser reads them" (seed: u64) {
+  var rng = random.new(seed), live = List<Text>(), text = List<u8>()
+  for _ in 0..=rng.below(60) { text.extend(any_line(edit rng, edit live)) }
+  expect_same_as_plain(text)
+
+  strays = " \n\r\t\0#/:09af".bytes
+  text[rng.below(text.size)] = strays.get(rng.below(16)) else u8(rng.below(256))
+  expect_same_as_plain(text)
+}
+
+// The comment keeps the line far enough from the end for the scanner to take it.
+test "any four words are read as the plain parser reads them" {
+  words = ["", "alloc ", "free ", "8 "]
+  line =
+    "{words[each(0..4)]}{words[each(0..4)]}{words[each(0..4)]}{each("", "free", "8", "9", "9:")}"
+  expect_same_as_plain("alloc 8 8\n{line}\n{"#".repeat(80)}")
+}
+
+test "line numbers carry on from page to page" {
+  comment = "#".repeat(page_size)
+  text = "\u{feff}alloc a 1\n{comment}\n{comment}\n\u{feff} alloc b 9\n\nfree a\n{comment}\n"
+  expect_same_as_plain(text + each("free b", "free a"))
+}
+
 fn parse_text(text: Str) -> Trace { Trace.parse("t", text.bytes, Sizes.parse("32,128")) }
 
 test "ids become slots, which their pool uses again once they're freed" {
