@@ -2,10 +2,10 @@
 import cli
 import io
 import system
+import ./files { InvalidTrace, read_traces }
 import ./report
 import ./search
 import ./sizes { Sizes }
-import ./trace { Trace }
 import ./workload { Workload }
 
 // Finds how many blocks each fixed pool needs, when small requests may borrow from larger pools.
@@ -21,11 +21,12 @@ Options is cli.Cli { sizes as "-s --sizes LIST", traces as "TRACE" }
 // The ways that a run can fail. Each one holds the message for the user.
 type Failure = invalid_trace(Text) | invalid_argument(Text) | write_failed(Text)
 
-fn read_trace(file: cli.File, sizes: Sizes) -> Trace {
-  text = io.read(file.path()) catch e { fail Failure.invalid_argument("{e}") }
-  Trace.parse("{file}", text, sizes) catch e {
-    fail Failure.invalid_trace("{file}:{e.line_number}: {e.problem.message}")
-  }
+fn plan_and_describe(trace_files: [cli.File], sizes: Sizes) -> Text {
+  (traces, sources) = read_traces(trace_files, sizes)
+  workload = Workload { sizes, traces }
+  report.describe(workload, search.plan(workload), quote: (at, event_index) => {
+    sources[at].quote(trace_files[at], workload.traces[at], event_index)
+  })
 }
 
 fn run(options: Options) {
@@ -33,8 +34,14 @@ fn run(options: Options) {
     fail Failure.invalid_argument("--sizes: {e.message}")
   }
 
-  workload = Workload { sizes, traces: options.traces.map(file => read_trace(file, sizes)) }
-  output = report.describe(workload, search.plan(workload))
+  output = plan_and_describe(options.traces, sizes) catch e {
+    match e {
+      InvalidTrace { name, mistake } =>
+        fail Failure.invalid_trace("{name}:{mistake.line_number}: {mistake.problem.message}")
+      io.Error(unreadable) => fail Failure.invalid_argument("{unreadable}")
+    }
+  }
+
   io.with_stdout(printer => printer(output)) catch e {
     fail Failure.write_failed("the output is incomplete: {e.text()}")
   }

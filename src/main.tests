@@ -77,6 +77,23 @@ test "a mistake in any trace means no recommendation" with scenarios {
   })
 }
 
+test "a long file is read a page at a time, even past a line that's longer" with scenarios {
+  padding = "{"#".repeat(999)}\n".repeat(100) + "#".repeat(200_000)
+  with_tool(() => {
+    write_file("long", "\u{feff}1 alloc a 8\n{padding}\n2 alloc b 100")
+    expect run_command("-s 32,128 long").stdout.contains("""
+        refused at long:103: 2 alloc b 100
+          pool last found empty at long:1: 1 alloc a 8
+      """)
+
+    // The first file with anything wrong is the one that's reported, however each is read.
+    expect run_command("-s 32 long x bad").stderr
+      == "poolplan: long:103: the request is larger than the largest block\n"
+    expect run_command("-s 32 bad long").stderr == "poolplan: bad:2: this id doesn't hold a block\n"
+    expect run_command("-s 32 x long").stderr == "poolplan: \"x\": no such file or folder\n"
+  })
+}
+
 test "a wrong command line exits with 2" with scenarios {
   with_tool(() => {
     expect run_command("-s 128 startup x")

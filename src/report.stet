@@ -5,7 +5,6 @@ import ./floor
 import ./moments { LimitingMoment, limiting_moments }
 import ./search { Plan }
 import ./sizes { Count, Sizes }
-import ./trace { Trace }
 import ./workload { Workload }
 
 const margin_advice = """
@@ -56,30 +55,37 @@ fn live_list(sizes: Sizes, live_requests: [Count]) -> Text {
   if items.is_empty() { "none" } else { items.join(", ") }
 }
 
-fn moment_lines(sizes: Sizes, trace: Trace, moment: LimitingMoment) -> Text {
-  var lines: List<Text> = ["  refused at {trace.quote(moment.refused_at)}"]
+fn moment_lines<E>(sizes: Sizes, moment: LimitingMoment, quote: fn(Size) -> Text fails E) -> Text {
+  var lines: List<Text> = ["  refused at {quote(moment.refused_at)}"]
   if moment.found_empty_at != moment.refused_at {
-    lines.push("    pool last found empty at {trace.quote(moment.found_empty_at)}")
+    lines.push("    pool last found empty at {quote(moment.found_empty_at)}")
   }
 
   lines.push("    live requests: {live_list(sizes, moment.live_requests)}")
   lines.map(line => "{printf.replace_control_chars(line)}\n").join("")
 }
 
-fn pool_limits(workload: Workload, counts: [Count], pool: Size, found: [LimitingMoment?]) -> Text {
+fn pool_limits<E>(
+  workload: Workload,
+  counts: [Count],
+  pool: Size,
+  found: [LimitingMoment?],
+  quote: fn(Size, Size) -> Text fails E,
+) -> Text {
   name = "{workload.sizes.bytes[pool]}-byte pool"
   if counts[pool] == 0 { return "{name} needs no blocks.\n" }
 
   var text = "{name}, with {counts[pool] - 1} instead of {counts[pool]}:\n"
-  for index, trace in workload.traces {
+  for index in 0..found.size {
     moment = found[index] else continue
-    text.add(moment_lines(workload.sizes, trace, moment))
+    text.add(moment_lines(workload.sizes, moment, event_index => quote(index, event_index)))
   }
 
   text
 }
 
-pub fn describe(workload: Workload, plan: Plan) -> Text {
+// `quote` is given the indexes of a trace and of one of its events.
+pub fn describe<E>(workload: Workload, plan: Plan, quote: fn(Size, Size) -> Text fails E) -> Text {
   peaks = workload.own_peaks()
   var sections: List<Text> = [
     trace_table(workload),
@@ -88,7 +94,7 @@ pub fn describe(workload: Workload, plan: Plan) -> Text {
     margin_advice,
   ]
   for pool, found in limiting_moments(plan.counts, workload.traces) {
-    sections.push(pool_limits(workload, plan.counts, pool, found))
+    sections.push(pool_limits(workload, plan.counts, pool, found, quote))
   }
 
   sections.join("\n")

@@ -15,12 +15,7 @@ const run_size = 256
 // Some whole lines that were read together. An event's line is found by reading its page again.
 pub data Page { start: Size, end: Size, first_line_number: Int, first_event: Size }
 
-pub type Trace {
-  pub readonly name: Text,
-  pub readonly timeline: Timeline,
-  pages: List<Page>,
-  text: List<u8>,
-}
+pub type Trace { pub readonly name: Text, pub readonly timeline: Timeline, pages: List<Page> }
 
 pub table Problem | message: Str {
   not_an_event    | "expected `[TIME] alloc ID BYTES` or `[TIME] free ID`"
@@ -123,24 +118,14 @@ fn Parser.parse_proper_pool(self, digits: [u8]) -> u32 {
   @scanner.proper_pool(bytes) else fail Problem.too_large
 }
 
-pub fn Parser.finish(
-  take self,
-  name: Str,
-  take text: List<u8>,
-  stretch_size: Size? = none,
-) -> Trace {
+pub fn Parser.finish(take self, name: Str, stretch_size: Size? = none) -> Trace {
   timeline = Timeline.new(take @codes, @holders.proper_pools, @pool_count, stretch_size)
-  Trace { name, timeline, pages: take @pages, text }
+  Trace { name, timeline, pages: take @pages }
 }
 
 pub const page_size = 65_536
 
-pub fn Trace.parse(
-  name: Str,
-  take text: List<u8>,
-  sizes: Sizes,
-  stretch_size: Size? = none,
-) -> Trace {
+pub fn Trace.parse(name: Str, text: [u8], sizes: Sizes, stretch_size: Size? = none) -> Trace {
   var parser = Parser.new(sizes), start: Size = 0
   while start < text.size {
     least_end = min(start + page_size, text.size)
@@ -149,18 +134,19 @@ pub fn Trace.parse(
     start = end
   }
 
-  parser.finish(name, text, stretch_size)
+  parser.finish(name, stretch_size)
 }
 
 pub fn Trace.page_of(self, event_index: Size) -> Page {
   @pages[@pages.partition_point(page => page.first_event <= event_index) - 1]
 }
 
-// Returns an event's place and its line, as in "flood.trace:12: 06:00:01 alloc a7 24".
-pub fn Trace.quote(self, event_index: Size) -> Text {
+// Returns an event's place and its line, as in "flood.trace:12: 06:00:01 alloc a7 24". Returns
+// none if the text isn't the page's after all, and lacks the event.
+pub fn Trace.quote(self, event_index: Size, page_text: [u8]) -> Text? {
   page = @page_of(event_index)
   var line_number = page.first_line_number, next_event = page.first_event
-  for line in @text[page.start..page.end].split('\n') {
+  for line in page_text.split('\n') {
     next_event += Int(has_event(line))
     if next_event > event_index {
       return "{@name}:{line_number}: {line.words().map(word => word.utf8_lossy()).join(" ")}"
@@ -169,5 +155,5 @@ pub fn Trace.quote(self, event_index: Size) -> Text {
     line_number += 1
   }
 
-  panic("an event is on its page")
+  none
 }

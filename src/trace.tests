@@ -5,6 +5,11 @@ import ./timeline { Event }
 // The sizes are on both sides of the largest that the scanner looks up.
 const size_list = "8,100,16384,16385,20000000"
 
+fn Trace.quote_from(self, text: [u8], event_index: Size) -> Text {
+  page = @page_of(event_index)
+  @quote(event_index, text[page.start..page.end]) else panic("an event is on its page")
+}
+
 fn expect_same_as_plain(text: [u8]) {
   sizes = Sizes.parse(size_list)
   events = plain.parse("t", text, sizes) catch mistake {
@@ -19,7 +24,7 @@ fn expect_same_as_plain(text: [u8]) {
     action: timeline.Action = if event.is_release { :release } else { :acquire }
     slot = parsed.timeline.event(event.request).slot
     expect parsed.timeline.event(at) == Event { action, slot, proper_pool: u32(event.pool) }
-    expect parsed.quote(at) == event.quote
+    expect parsed.quote_from(text, at) == event.quote
   }
 }
 
@@ -88,11 +93,11 @@ test "ids become slots, which their pool uses again once they're freed" {
 }
 
 test "an event is quoted with its own line number, past comments, blank lines and CR LF" {
-  parsed =
-    parse_text("\u{feff}# startup\r\n\r\n 9:00\talloc  tag#1 8\r\n  # later\n8:00 free tag#1")
+  text = "\u{feff}# startup\r\n\r\n 9:00\talloc  tag#1 8\r\n  # later\n8:00 free tag#1"
+  parsed = parse_text(text)
   expect parsed.timeline.event_count() == 2
-  expect parsed.quote(0) == "t:3: 9:00 alloc tag#1 8"
-  expect parsed.quote(1) == "t:5: 8:00 free tag#1"
+  expect parsed.quote_from(text, 0) == "t:3: 9:00 alloc tag#1 8"
+  expect parsed.quote_from(text, 1) == "t:5: 8:00 free tag#1"
 }
 
 test "an id may be a keyword" {
@@ -128,5 +133,7 @@ test "a damaged trace is read or refused, without a panic" (position: u8, new_by
   at = Int(position) % text.size
   if new_byte is some(byte) { text[at] = byte } else { text.truncate(at) }
   parsed = Trace.parse("t", text, Sizes.parse("32,128")) catch InvalidLine(_) { return }
-  for index in 0..parsed.timeline.event_count() { expect parsed.quote(index).starts_with("t:") }
+  for index in 0..parsed.timeline.event_count() {
+    expect parsed.quote_from(text, index).starts_with("t:")
+  }
 }

@@ -30,3 +30,19 @@ expect_text err 'no such file or folder'
 
 expect_exit 0 "$PROGRAM" --help
 expect_text out usage
+
+{ cat good; yes '# padding' | head -n 20000; } > long
+cat long | expect_exit 0 "$PROGRAM" --sizes 32,128 /dev/stdin
+expect_text out 'refused at /dev/stdin:1: alloc a 8'
+
+# A pipe is opened after the long files have been read, so its writer can change one at that point.
+mkfifo pipe
+{ echo 'free b' >> long; } > pipe &
+expect_exit 0 "$PROGRAM" --sizes 32,128 long pipe
+expect_text out 'refused at long:1: alloc a 8'
+wait
+
+{ echo 'alloc z 1' > long; } > pipe &
+expect_exit 2 "$PROGRAM" --sizes 32,128 long pipe
+expect_text err 'changed'
+wait
