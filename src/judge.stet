@@ -4,65 +4,116 @@
 // The floor and the screen only ever rule a candidate out. It takes real pools to accept one.
 import parallel
 import ./floor { Floor }
-import ./replay
-import ./screen { Scope, batch_size }
+import ./probes { Probe }
+import ./replay { Refusal }
+import ./screen { batch_size }
 import ./sizes { Count }
 import ./workload { Workload }
 
+// A lane or a core that would be idle screens for nothing, so this many batches are filled up with
+// candidates that may come up next.
+const batches_at_once = 4
+
+// Candidates that all take blocks from the same pool, in order of preference.
+pub data Group { donor: Size, candidates: List<List<Count>> }
+
 pub type Judge {
   floor: Floor,
-  suspects: List<List<Size>>,  // for each pool, the traces that have refused a cut to it
-  scopes: List<Scope>,         // for each trace, enough to see the refusals that it has had
+  probes: List<Probe>,         // for each trace
+  suspects: List<List<Size>>,  // for each pool, the traces to screen a cut to it against
 }
 
 pub fn Judge.new(workload: Workload) -> Judge {
   Judge {
     floor: Floor.new(workload),
+    probes: workload.traces.map(trace => Probe.new(trace.timeline.own_peaks())),
     suspects: List.filled(workload.sizes.pool_count(), []),
-    scopes: List.filled(workload.traces.size, Scope { event_count: 0, top: 0 }),
   }
 }
 
-// The donor is the pool that the candidates cut. It affects only how quickly the answer is found.
+// `upcoming` gives the first, second and later groups that are likely to be asked about next. Like
+// the donor, it affects only how quickly answers are found.
 pub fn Judge.first_serving(
   edit self,
-  candidates: [List<Count>],
-  donor: Size,
+  group: Group,
   workload: Workload,
+  upcoming: fn(Size) -> Group?,
 ) -> Size? {
-  claim if result is some(at) { at < candidates.size }
+  claim if result is some(at) { at < group.candidates.size }
   tested claim if result is some(at) {
-    every trace in workload.traces { replay.serves(candidates[at], trace) }
+    every trace in workload.traces { replay.serves(group.candidates[at], trace) }
   }
 
-  var open = List.filled_by(candidates.size, at => Size(at)), screened = 0
-  open.retain(at => @floor.allows(candidates[at]))
-  loop {
-    for suspect in @suspects[donor][screened..] {
-      batches = open.chunks(batch_size).map(batch => batch.map(at => candidates[at]))
-      masks = parallel.map(
-        batches,
-        batch => screen.refused_lanes(batch, workload.traces[suspect].timeline, @scopes[suspect]),
-      )
-      var lane = -1
-      open.retain(_ => {
-        lane += 1
-        (masks[lane / batch_size] >> (lane % batch_size)) & 1 == 0
-      })
+  for edit probe in @probes { probe.forget_if_full() }
+  for at, counts in group.candidates {
+    var verdict = @verdict(counts, group.donor)
+    while verdict is :unscreened(_) {
+      @screen(group, workload, upcoming)
+      verdict = @verdict(counts, group.donor)
     }
 
-    screened = @suspects[donor].size
-    if open.is_empty() { return none }
-    first = open.remove(0)
-    refusals =
-      parallel.map(workload.traces, trace => replay.first_refusal(candidates[first], trace))
-    refuser = refusals.find_where(refusal => refusal is not none) else return first
-    @suspects[donor].push_unique(refuser)
-    for index, edit scope in @scopes {
-      refusal = refusals[index] else continue
-      pool = workload.traces[index].timeline.event(refusal.at).proper_pool
-      scope.event_count = max(scope.event_count, refusal.at + 1)
-      scope.top = min(max(scope.top, pool), screen.most_pools - 1)
+    if verdict is :refused_by(trace) { @suspect(trace, group.donor) }
+    if verdict is :promising and @replay(counts, group.donor, workload) { return at }
+  }
+
+  none
+}
+
+// The search goes on to the next smaller pool, where the same trace is likely to be the limit.
+fn Judge.suspect(edit self, trace: Size, donor: Size) {
+  edit suspects = @suspects[donor]
+  if not suspects.has(trace) { suspects.insert(0, trace) }
+  if donor > 0 { @suspects[donor - 1].push_unique(trace) }
+}
+
+type Verdict = below_floor | refused_by(Size) | unscreened(Size) | promising
+
+fn Judge.verdict(self, counts: [Count], donor: Size) -> Verdict {
+  if not @floor.allows(counts) { return :below_floor }
+  var verdict: Verdict = :promising
+  for trace in @suspects[donor] {
+    match @probes[trace].refuses(counts) {
+      some(true) => return :refused_by(trace)
+      some(false) => {}
+      none => if verdict is :promising { verdict = :unscreened(trace) }
     }
   }
+
+  verdict
+}
+
+fn Judge.screen(edit self, group: Group, workload: Workload, upcoming: fn(Size) -> Group?) {
+  @enqueue(group)
+  var ahead: Size = 0
+  while @probes.sum(probe => probe.queue.size) < (batches_at_once - 1) * batch_size
+      and upcoming(ahead) is some(later) {
+    @enqueue(later)
+    ahead += 1
+  }
+
+  probes.screen_queues(edit @probes, workload.traces)
+}
+
+fn Judge.enqueue(edit self, group: Group) {
+  for counts in group.candidates {
+    if @verdict(counts, group.donor) is :unscreened(trace) { @probes[trace].enqueue(counts) }
+  }
+}
+
+// Returns whether the counts serve every trace in real pools, and learns from any that they don't.
+fn Judge.replay(edit self, counts: [Count], donor: Size, workload: Workload) -> Bool {
+  refusals = parallel.filled_by(@probes.size, trace => {
+    if @probes[trace].was_served(counts) {
+      none
+    } else {
+      replay.first_refusal(counts, workload.traces[trace])
+    }
+  })
+
+  for trace, refusal in refusals {
+    @probes[trace].learn(counts, refusal)
+    if refusal is not none { @suspect(trace, donor) }
+  }
+
+  refusals.all(refusal => refusal is none)
 }

@@ -47,6 +47,13 @@ pub simd fn Pools.new(counts: [Count], proper_pools: [u32], watched_pool: Size? 
 
 pub fn Pools.free_count(self, pool: Size) -> Count { @tops[pool] - @bottoms[pool] }
 
+// The pools from this one upward have no free block.
+pub fn Pools.empty_from(self) -> Size {
+  var pool = @tops.size
+  while pool > 0 and @free_count(pool - 1) == 0 { pool -= 1 }
+  pool
+}
+
 // Counts the slots in a range that hold a borrowed block.
 pub simd fn Pools.borrower_count(self, first: Slot, end: Slot) -> Count {
   var count: Count = 0

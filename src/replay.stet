@@ -5,8 +5,9 @@ import ./sizes { Count }
 import ./timeline { Event }
 import ./trace { Trace }
 
-// `missed_at` is the last request up to the refusal that looked in the watched pool in vain.
-pub data Refusal { at: Size, missed_at: Size? }
+// `missed_at` is the last request up to the refusal that looked in the watched pool in vain. The
+// pools from `empty_from` upward had no free block at the refusal.
+pub data Refusal { at: Size, missed_at: Size?, empty_from: Size }
 
 // An event in a piece. Its index takes a scan to find, so that's only done for those reported.
 type Place { piece_start: Size, lowest: Size, position: Size }
@@ -22,14 +23,20 @@ pub fn first_refusal(counts: [Count], trace: Trace, watched_pool: Size? = none) 
   }
 
   var last_miss: Place? = none
-  replay(counts, trace, watched_pool, edit last_miss) catch refused {
-    return Refusal { at: refused.index(trace), missed_at: last_miss.map(miss => miss.index(trace)) }
+  replay(counts, trace, watched_pool, edit last_miss) catch stop {
+    return Refusal {
+      at: stop.place.index(trace),
+      missed_at: last_miss.map(miss => miss.index(trace)),
+      empty_from: stop.empty_from,
+    }
   }
 
   none
 }
 
-// Fails with the place of the first request that's refused.
+type Stop { place: Place, empty_from: Size }
+
+// Fails at the first request that's refused.
 fn replay(counts: [Count], trace: Trace, watched_pool: Size?, edit last_miss: Place?) {
   timeline = trace.timeline
   var stretch: Size = 0
@@ -45,7 +52,12 @@ fn replay(counts: [Count], trace: Trace, watched_pool: Size?, edit last_miss: Pl
           last_miss = Place { piece_start, lowest, position }
         }
 
-        if outcome.refused_at is some(position) { fail Place { piece_start, lowest, position } }
+        if outcome.refused_at is some(position) {
+          fail Stop {
+            place: Place { piece_start, lowest, position },
+            empty_from: pools.empty_from(),
+          }
+        }
       })
 
       stretch += 1

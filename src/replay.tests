@@ -12,8 +12,8 @@ test "a replay that skips stretches finds what a plain one does" (seed: u64, has
   watched = rng.below(pool_count)
   for at, trace in sample.workload.traces {
     expected = plain.first_refusal(counts, sample.plain_traces[at])
-    expect first_refusal(counts, trace, watched)
-      == expected.map(found => Refusal { at: found.at, missed_at: found.last_misses[watched] })
+    expect first_refusal(counts, trace, watched).map(found => (found.at, found.missed_at))
+      == expected.map(found => (found.at, found.last_misses[watched]))
     if expected is some(found) {
       expect trace.timeline.live_before(found.at) == found.live_requests
     }

@@ -2,7 +2,7 @@
 //
 // Adding a block can cause a refusal, since it changes who borrows what. So no result is inferred
 // from a neighbor's, as a bisection would, and a candidate is adopted only after its own replay.
-import ./judge { Judge }
+import ./judge { Group, Judge }
 import ./replay
 import ./sizes { Count, bytes_after_change, without_blocks }
 import ./workload { Workload }
@@ -56,7 +56,12 @@ fn Plan.trim(edit self, workload: Workload, edit judge: Judge) {
 
     has_shrunk = false
     for pool in reverse 0..@counts.size {
-      while @adopt_first(trims(@counts, pool, workload), pool, workload, edit judge) {
+      while @adopt_first(
+        trims(@counts, pool, workload),
+        workload,
+        edit judge,
+        (counts, ahead) => trims_ahead(counts, pool, ahead, workload),
+      ) {
         decreases bytes_of(@counts, workload)
 
         has_shrunk = true
@@ -65,11 +70,25 @@ fn Plan.trim(edit self, workload: Workload, edit judge: Judge) {
   }
 }
 
-fn trims(counts: [Count], pool: Size, workload: Workload) -> List<List<Count>> {
+fn trims(counts: [Count], pool: Size, workload: Workload) -> Group {
   require pool < counts.size, counts.size == workload.sizes.pool_count()
-  claim every candidate in result { is_cheaper(candidate, counts, workload) }
+  claim every candidate in result.candidates { is_cheaper(candidate, counts, workload) }
 
-  cuts(counts[pool]).map(cut => without_blocks(counts, pool, cut))
+  Group {
+    donor: pool,
+    candidates: cuts(counts[pool]).map(cut => without_blocks(counts, pool, cut)),
+  }
+}
+
+// At first a pool is cut several times over, so its other small cuts are what's likely to come up.
+// Once the smaller pools have left their own peaks too, a cut seldom works, and theirs come next.
+fn trims_ahead(counts: [Count], pool: Size, ahead: Size, workload: Workload) -> Group? {
+  if counts[..pool] != workload.own_peaks()[..pool] {
+    return trims(counts, try Size.of(pool - 1 - ahead), workload)
+  }
+
+  if ahead >= counts[pool] or ahead >= 100 { return none }
+  Group { donor: pool, candidates: [without_blocks(counts, pool, Count(ahead + 1))] }
 }
 
 // Trimming alone gets stuck where a pool could only shrink if another grew. This tries such trades
@@ -83,7 +102,12 @@ fn Plan.trade(edit self, workload: Workload, edit judge: Judge) -> Bool {
 
   var has_traded = false
   for donor in reverse 0..@counts.size {
-    if @adopt_first(trades(@counts, donor, workload), donor, workload, edit judge) {
+    if @adopt_first(
+      trades(@counts, donor, workload),
+      workload,
+      edit judge,
+      (counts, ahead) => Size.of(donor - 1 - ahead).map(next => trades(counts, next, workload)),
+    ) {
       @trim(workload, edit judge)
       has_traded = true
     }
@@ -94,9 +118,9 @@ fn Plan.trade(edit self, workload: Workload, edit judge: Judge) -> Bool {
 
 // Each candidate takes blocks from the donor, and gives another pool as many as it can while still
 // saving a byte. That gives the trade its best chance, and trimming takes back what wasn't needed.
-fn trades(counts: [Count], donor: Size, workload: Workload) -> List<List<Count>> {
+fn trades(counts: [Count], donor: Size, workload: Workload) -> Group {
   require donor < counts.size, counts.size == workload.sizes.pool_count()
-  claim every candidate in result { is_cheaper(candidate, counts, workload) }
+  claim every candidate in result.candidates { is_cheaper(candidate, counts, workload) }
 
   most_useful = workload.most_live_requests()
   var candidates = List<List<Count>>()
@@ -117,27 +141,27 @@ fn trades(counts: [Count], donor: Size, workload: Workload) -> List<List<Count>>
     }
   }
 
-  candidates
+  Group { donor, candidates }
 }
 
 // Adopts the first candidate that serves every trace. Returns false if none does.
 fn Plan.adopt_first(
   edit self,
-  candidates: [List<Count>],
-  donor: Size,
+  group: Group,
   workload: Workload,
   edit judge: Judge,
+  upcoming: fn([Count], Size) -> Group?,
 ) -> Bool {
-  proved require every candidate in candidates { is_cheaper(candidate, @counts, workload) }
+  proved require every candidate in group.candidates { is_cheaper(candidate, @counts, workload) }
   proved require @counts.size == workload.sizes.pool_count()
   claim @counts.size == workload.sizes.pool_count()
   tested claim if serves_workload(old @counts, workload) { serves_workload(@counts, workload) }
   claim bytes_of(@counts, workload) <= bytes_of(old @counts, workload)
   claim result == (bytes_of(@counts, workload) < bytes_of(old @counts, workload))
 
-  @candidates_tried += candidates.size
-  at = judge.first_serving(candidates, donor, workload) else return false
-  @counts = candidates[at]
+  @candidates_tried += group.candidates.size
+  at = judge.first_serving(group, workload, ahead => upcoming(@counts, ahead)) else return false
+  @counts = group.candidates[at]
   true
 }
 
