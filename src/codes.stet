@@ -82,7 +82,10 @@ pub fn Codes.index_of(self, piece_start: Size, least: Code, position: Size) -> S
 // Returns how many codes it has put in `kept`.
 simd fn Codes.select(self, start: Size, end: Size, least: Code, edit kept: [Code]) -> Size {
   match self {
-    :narrow(codes) => select_from(codes[start..end], code => Code(code), least, edit kept)
+    :narrow(codes) => {
+      for ahead in end..min(end + piece_size, codes.size) by 32 { codes.prefetch(ahead) }
+      select_from(codes[start..end], code => Code(code), least, edit kept)
+    }
     :wide(codes) => select_from(codes[start..end], code => code, least, edit kept)
   }
 }

@@ -6,13 +6,12 @@ import parallel
 import ./floor { Floor }
 import ./probes { Probe }
 import ./replay { Refusal }
-import ./screen { batch_size }
 import ./sizes { Count }
 import ./workload { Workload }
 
-// A lane or a core that would be idle screens for nothing, so this many batches are filled up with
-// candidates that may come up next.
-const batches_at_once = 4
+// A lane or a core that would be idle screens for nothing. So candidates that may come up next are
+// added, until there are this many.
+const enough_to_screen = 200
 
 // Candidates that all take blocks from the same pool, in order of preference.
 pub data Group { donor: Size, candidates: List<List<Count>> }
@@ -85,7 +84,7 @@ fn Judge.verdict(self, counts: [Count], donor: Size) -> Verdict {
 fn Judge.screen(edit self, group: Group, workload: Workload, upcoming: fn(Size) -> Group?) {
   @enqueue(group)
   var ahead: Size = 0
-  while @probes.sum(probe => probe.queue.size) < (batches_at_once - 1) * batch_size
+  while @probes.sum(probe => probe.queue.size) < enough_to_screen
       and upcoming(ahead) is some(later) {
     @enqueue(later)
     ahead += 1

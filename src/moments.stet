@@ -1,8 +1,10 @@
-// Finds the moments that limit a pool, by replaying each trace with one block fewer there.
-import parallel
+// Finds the moments that limit a pool, by screening each trace with one block fewer there.
+import ./lane_pools { most_pools }
+import ./pools { Pools }
 import ./replay
-import ./screen { Scope, batch_size }
+import ./screen { Scope, Sighting, batch_sizes }
 import ./sizes { Count, without_blocks }
+import ./timeline { Place, Timeline }
 import ./trace { Trace }
 
 // The two events differ when a request borrows because the pool is empty, and the refusal comes
@@ -13,48 +15,59 @@ pub data LimitingMoment {
   live_requests: List<Count>,  // how many hold a block at the refusal, by their proper pool
 }
 
-// Returns a list for each pool, with its moment in each trace. The counts have to serve them all.
-pub fn limiting_moments(counts: [Count], traces: [Trace]) -> List<List<LimitingMoment?>> {
-  limited = parallel.map(traces, trace => pools_limited_by(counts, trace))
-  moments = parallel.filled_by(counts.size * traces.size, job => {
-    (pool, index) = (job / traces.size, job % traces.size)
-    if limited[index][pool] { limiting_moment(counts, pool, traces[index]) } else { none }
-  })
+// Returns each pool's moment, or none if it has no blocks or the trace can do without one. The
+// counts have to serve the trace.
+pub fn limiting_moments(counts: [Count], trace: Trace) -> List<LimitingMoment?> {
+  tested claim every pool, count in counts {
+    count == 0 or match result[pool] {
+      some(moment) =>
+        replay.is_refused_at(counts.with_item_at(pool, count - 1), trace, moment.refused_at)
+      none => replay.serves(counts.with_item_at(pool, count - 1), trace)
+    }
+  }
 
-  List.filled_by(counts.size, pool => copy moments.chunk(pool, traces.size))
-}
-
-// A pool is false if it has no blocks, or the trace is sure to do without one.
-fn pools_limited_by(counts: [Count], trace: Trace) -> List<Bool> {
-  var is_limited = counts.map(count => count > 0)
-  if counts.size > screen.most_pools { return is_limited }
+  if counts.size > most_pools {
+    return List.filled_by(counts.size, pool => replayed_moment(counts, pool, trace.timeline))
+  }
 
   whole_trace = Scope { event_count: trace.timeline.event_count(), top: counts.size - 1 }
-  pools = List.filled_by(counts.size, pool => Size(pool)).filter(pool => counts[pool] > 0)
-  for group in pools.chunks(batch_size) {
-    batch = group.map(pool => without_blocks(counts, pool, 1))
-    refused = screen.refused_lanes(batch, trace.timeline, whole_trace)
-    for lane, pool in group { is_limited[pool] = (refused >> lane) & 1 == 1 }
+  stocked = List.filled_by(counts.size, pool => Size(pool)).filter(pool => counts[pool] > 0)
+  var moments = List<LimitingMoment?>.filled(counts.size, none)
+  for watched in stocked.chunks(batch_sizes[batch_sizes.size - 1]) {
+    batch = watched.map(pool => without_blocks(counts, pool, 1))
+    for lane, sighting in screen.run(batch, trace.timeline, whole_trace, watched) {
+      moments[watched[lane]] = moment_of(sighting, trace.timeline)
+    }
   }
 
-  is_limited
+  moments
 }
 
-// The counts have to serve the trace. Returns none if they still do without one of the pool's
-// blocks.
-pub fn limiting_moment(counts: [Count], pool: Size, trace: Trace) -> LimitingMoment? {
-  require pool < counts.size, counts[pool] > 0
-  spec fewer = counts.with_item_at(pool, counts[pool] - 1)
-  tested claim match result {
-    some(moment) => replay.is_refused_at(fewer, trace, moment.refused_at)
-    none => replay.serves(fewer, trace)
+fn moment_of(sighting: Sighting, timeline: Timeline) -> LimitingMoment? {
+  refused_at = timeline.index_of(try sighting.refusal)
+  miss = sighting.last_miss else panic("a block that nobody missed can't cause a refusal")
+  LimitingMoment {
+    refused_at,
+    found_empty_at: timeline.index_of(miss),
+    live_requests: timeline.live_before(refused_at),
+  }
+}
+
+// The slow way, for any number of pools.
+fn replayed_moment(counts: [Count], pool: Size, timeline: Timeline) -> LimitingMoment? {
+  if counts[pool] == 0 { return none }
+  var pools = Pools.new(without_blocks(counts, pool, 1), timeline.first_slots), seen = Sighting {}
+  for at in 0..timeline.event_count() {
+    event = timeline.event(at)
+    place = Place { piece_start: at, lowest: 0, position: 0 }
+    var source: Size = event.proper_pool
+    while source <= pool and pools.free_count(source) == 0 { source += 1 }
+    if event.action is :acquire and event.proper_pool <= pool < source { seen.last_miss = place }
+    if pools.run([timeline.codes.at(at)]) is not none {
+      seen.refusal = place
+      break
+    }
   }
 
-  refusal = try replay.first_refusal(without_blocks(counts, pool, 1), trace, watched_pool: pool)
-  LimitingMoment {
-    refused_at: refusal.at,
-    found_empty_at: refusal.missed_at
-      else panic("a block that nobody missed can't cause a refusal"),
-    live_requests: trace.timeline.live_before(refusal.at),
-  }
+  moment_of(seen, timeline)
 }

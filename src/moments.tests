@@ -1,6 +1,25 @@
+import random
 import ./model
+import ./plain
 import ./samples { model_workload, workload_of }
 import ./search
+
+// The pools fill part of a vector, or more than one.
+test "the moments are those that plain replays find" (seed: u64, has_many_pools: Bool) {
+  var rng = random.new(seed)
+  pool_count = 1 + rng.below(if has_many_pools { 50 } else { 5 })
+  sample = samples.phased_sample(edit rng, pool_count)
+  events = sample.plain_traces[0]
+  var counts = samples.tight_counts(edit rng, sample.workload).map(count => max(count, 1))
+  while plain.first_refusal(counts, events) is not none { counts[pool_count - 1] += 1 }
+
+  for pool, moment in limiting_moments(counts, sample.workload.traces[0]) {
+    expected = plain.first_refusal(without_blocks(counts, pool, 1), events)
+    expect moment.map(found => (found.refused_at, some(found.found_empty_at), found.live_requests))
+      == expected.map(found => (found.at, found.last_misses[pool], found.live_requests))
+    expect replayed_moment(counts, pool, sample.workload.traces[0].timeline) == moment
+  }
+}
 
 test "each pool of a plan has a limiting moment, and it's the model's first refusal" (
   steps: [List<model.Step>; 2],
@@ -8,12 +27,12 @@ test "each pool of a plan has a limiting moment, and it's the model's first refu
   traces = steps.map(trace_steps => model.lines_of(trace_steps))
   workload = model_workload(traces)
   counts = search.plan(workload).counts
-  all_moments = limiting_moments(counts, workload.traces)
+  all_moments = workload.traces.map(trace => limiting_moments(counts, trace))
   for pool, count in counts {
     if count == 0 { continue }
     var fewer = copy counts
     fewer[pool] = count - 1
-    moments = all_moments[pool]
+    moments = all_moments.map(by_pool => by_pool[pool])
     expect moments.any(moment => moment is not none)
     for at, lines in traces {
       expect moments[at]?.refused_at == model.first_refusal(fewer, lines)
@@ -27,12 +46,12 @@ test "each pool of a plan has a limiting moment, and it's the model's first refu
 
 test "a small pool can be limited by a large request that comes later" {
   text = "alloc a 8; alloc b 8; free b; alloc c 8; free a; alloc d 8; alloc e 64"
-  expect limiting_moment([2, 1], 0, workload_of("8,64", [text]).traces[0])
+  expect limiting_moments([2, 1], workload_of("8,64", [text]).traces[0])[0]
     == LimitingMoment { refused_at: 6, found_empty_at: 3, live_requests: [2, 0] }
 }
 
 test "a pool is also found empty by a smaller request on its way up" {
   trace = workload_of("8,16,64", ["alloc a 8; alloc b 64"]).traces[0]
-  expect limiting_moment([0, 1, 1], 1, trace)
+  expect limiting_moments([0, 1, 1], trace)[1]
     == LimitingMoment { refused_at: 1, found_empty_at: 0, live_requests: [1, 0, 0] }
 }

@@ -1,48 +1,57 @@
 // Fixed pools of blocks, with a free list each, where a request borrows from a larger pool when its
 // own is empty. A block is only a number, since no trace reads or writes its bytes.
 import masks
-import ./codes { Code, Slot, slot_of }
+import ./codes { Code, Slot, is_release }
 import ./sizes { Count }
 
-// Blocks are numbered from 1, through all the pools. This marks the bottom of a free list.
-const no_block = 0
+// What an event hands in. Its low half is twice a pool, plus 1 for a release. A request names its
+// proper pool. A release is a block itself, and has that block's number in its high half.
+type Ticket = u64
 
-// How many pools a borrower looks at in one step.
-const window = 16
+// In place of a block, for a slot that holds none.
+const no_block: Ticket = 0
+
+inline fn request_ticket(pool: Size) -> Ticket { u64(2 * pool) }
+
+inline fn block_ticket(pool: Size, number: Count) -> Ticket {
+  (u64(number) << 32) | u64(2 * pool + 1)
+}
+
+inline fn pool_of(ticket: Ticket) -> Size { u32.wrap(ticket) >> 1 }
 
 pub type Pools {
-  // The free lists are stacks, which lie one after another. Each runs from its bottom to its top,
-  // and both lists of those are padded with a window of empty pools.
-  stacks: List<u32>,
+  // The free lists are stacks, which lie one after another, with a spare place on each side. A
+  // pool's free blocks are those from its bottom up to its top.
+  stacks: List<Ticket>,
   bottoms: List<u32>,
   tops: List<u32>,
-  // For each code, the pool that it goes to: a request's proper pool, or where a release's block
-  // came from.
-  targets: List<u32>,
-  blocks: List<u32>,  // the block that each slot holds, or `no_block`
-  watched_pool: Int,
+  tickets: List<Ticket>,  // for each code
 }
-  // No block is lost, made up or in two places, and each is counted to the pool that it belongs to.
+  // No block is lost, made up, in two places or on another pool's free list.
   tested claim is_sound(self)
 
-// The positions are in the events that were run. `missed_at` is the last request that looked in the
-// watched pool in vain.
-pub data Outcome { refused_at: Size?, missed_at: Size? }
+// Each pool's own slots start at its entry in `first_slots`, and end at the next.
+pub simd fn Pools.new(counts: [Count], first_slots: [Slot]) -> Pools {
+  require counts.size > 0, first_slots.size == counts.size + 1
 
-// `proper_pools` has one for each slot.
-pub simd fn Pools.new(counts: [Count], proper_pools: [u32], watched_pool: Size? = none) -> Pools {
-  var bottoms = List.filled(counts.size + window, u32(0)), tops = copy bottoms, size: u32 = 0
+  var bottoms = List<u32>(), tops = List<u32>(), size: u32 = 1
+  var stacks = List.filled(1 + counts.sum(count => Int(count) + 1), no_block)
+  var tickets = List.filled(2 * Int(first_slots[counts.size]), no_block)
   for pool, count in counts {
-    (bottoms[pool], tops[pool]) = (size, size + count)
-    size += count + 2  // `run` may write just above a full stack.
+    bottoms.push(size)
+    tops.push(size + count)
+    for number, edit place in stacks[size..size + count] {
+      place = block_ticket(pool, Count(number))
+    }
+
+    for slot in first_slots[pool]..first_slots[pool + 1] {
+      tickets[2 * Int(slot)] = request_ticket(pool)
+    }
+
+    size += count + 1
   }
 
-  var stacks = List.filled_by(size, at => u32(at))
-  for bottom in bottoms { stacks[bottom] = no_block }
-  var targets = List.filled(2 * proper_pools.size, u32(0))
-  for slot, pool in proper_pools { (targets[2 * slot], targets[2 * slot + 1]) = (pool, pool) }
-  blocks = List.filled(proper_pools.size, u32(no_block))
-  Pools { stacks, bottoms, tops, targets, blocks, watched_pool: watched_pool else -1 }
+  Pools { stacks, bottoms, tops, tickets }
 }
 
 pub fn Pools.free_count(self, pool: Size) -> Count { @tops[pool] - @bottoms[pool] }
@@ -56,79 +65,129 @@ pub fn Pools.empty_from(self) -> Size {
 
 // Counts the slots in a range that hold a borrowed block.
 pub simd fn Pools.borrower_count(self, first: Slot, end: Slot) -> Count {
-  var count: Count = 0
-  targets = @targets[2 * Int(first)..2 * Int(end)]
-  for at, block in @blocks[first..end] {
-    count += Count((block != no_block) & (targets[2 * at] != targets[2 * at + 1]))
+  var count = 0
+  tickets = @tickets[2 * Int(first)..2 * Int(end)]
+  for slot in 0..tickets.size / 2 {
+    count += Int(pool_of(tickets[2 * slot + 1]) > pool_of(tickets[2 * slot]))
   }
 
-  count
+  Count(count)
 }
 
-// Serves the events until one is refused.
-//
-// Requests and releases come in no order that a processor could predict, so both take the same
-// path: a slot's block is put above the stack, and the top then moves up or down.
-pub simd fn Pools.run(edit self, events: [Code]) -> Outcome {
-  edit stacks = @stacks[..]
-  edit tops = @tops[..]
-  edit blocks = @blocks[..]
-  edit targets = @targets[..2 * blocks.size]
-  var missed_at = -1
+// Serves the events until one is refused, and returns that one's position.
+pub fn Pools.run(edit self, events: [Code]) -> Size? {
+  if @tops.size <= mask_size { return @run_by_masks(events) }
   for at, code in events {
-    slot = slot_of(code)
-    released = code & 1
-    var pool = Int(targets[code]), top = Int(tops[pool])
-    if stacks[top] | released == no_block {
-      proper = pool
-      pool = next_with_free_block(tops, @bottoms, proper)
-      if (proper <= @watched_pool) & (@watched_pool < pool) { missed_at = at }
-      if pool >= tops.size - window {
-        return Outcome { refused_at: at, missed_at: Size.of(missed_at) }
-      }
-
-      top = tops[pool]
-    }
-
-    stacks[top + 1] = blocks[slot]
-    blocks[slot] = stacks[top] & (released -% 1)
-    tops[pool] = u32(top + 2 * Int(released) - 1)
-    targets[2 * Int(slot) + 1] = u32(pool)
+    if not @serve(code) { return at }
   }
 
-  Outcome { refused_at: none, missed_at: Size.of(missed_at) }
+  none
 }
 
-// Returns a number past the last pool if there's none.
-inline fn next_with_free_block(tops: [u32], bottoms: [u32], proper: Size) -> Size {
-  var first: Size = proper + 1
-  while first + window <= tops.size {
-    (near_tops, near_bottoms) = (tops[first..first + window], bottoms[first..first + window])
-    has_block = masks.bitmask_x16(pool => near_tops[pool] != near_bottoms[pool])
-    if has_block != 0 { return first + has_block.trailing_zeros() }
-    first += window
+// Returns false if the event is a request that's refused.
+inline fn Pools.serve(edit self, code: Code) -> Bool {
+  named = pool_of(@tickets[code])
+  if is_release(code) {
+    @stacks[@tops[named]] = replace(edit @tickets[code], no_block)
+    @tops[named] += 1
+    return true
   }
 
-  first
+  for pool in named..@tops.size {
+    if @tops[pool] == @bottoms[pool] { continue }
+    @tops[pool] -= 1
+    @tickets[code + 1] = @stacks[@tops[pool]]
+    return true
+  }
+
+  false
+}
+
+const mask_size = 64
+
+// What a ticket's low half asks for: masks of the pools that may serve it and of the one that must,
+// and the change to that pool's level.
+data Actions {
+  may_serve: [u64; 2 * mask_size],
+  must_serve: [u64; 2 * mask_size],
+  steps: [Int; 2 * mask_size],
+}
+
+const actions = all_actions()
+
+fn all_actions() -> Actions {
+  var all = Actions {
+    may_serve: [0; 2 * mask_size],
+    must_serve: [0; 2 * mask_size],
+    steps: [0; 2 * mask_size],
+  }
+
+  for pool in 0..mask_size {
+    all.may_serve[2 * pool] = u64.max_value() <<% pool
+    all.must_serve[2 * pool + 1] = u64(1) << pool
+    (all.steps[2 * pool], all.steps[2 * pool + 1]) = (-(1 << 32) - 1, (1 << 32) + 1)
+  }
+
+  all
+}
+
+// Does what `serve` does, for pools that are few enough to have a bit each.
+//
+// No processor could predict which events are releases, or which borrow, so all take the same path.
+// The ticket is put above its pool's stack, the top block is read, and the top moves up or down.
+simd fn Pools.run_by_masks(edit self, events: [Code]) -> Size? {
+  // A level has a pool's top in its low half, and is negative if fewer than two blocks are free.
+  // Knowing those pools in advance lets the next event start before this one's level is loaded.
+  var levels = [0; mask_size], stocked: u64 = 0, scarce: u64 = 0
+  for pool, top in @tops {
+    levels[pool] = (Int(@free_count(pool)) - 2) * (1 << 32) + top
+    stocked |= u64(@free_count(pool) > 0) << pool
+    scarce |= u64(@free_count(pool) < 2) << pool
+  }
+
+  refused_at = serve_by_masks(events, edit @tickets, edit @stacks, edit levels, stocked, scarce)
+  for pool, edit top in @tops { top = u32.wrap(levels[pool]) }
+  refused_at
+}
+
+inline fn serve_by_masks(
+  events: [Code],
+  edit tickets: [Ticket],
+  edit stacks: [Ticket],
+  edit levels: [Int; mask_size],
+  take stocked: u64,
+  take scarce: u64,
+) -> Size? {
+  for at, code in events {
+    ticket = tickets[code]
+    kind = u32.wrap(ticket) % (2 * mask_size)
+    choices = (stocked & actions.may_serve[kind]) | actions.must_serve[kind]
+    if choices == 0 { return at }
+
+    chosen = choices & (0 -% choices)
+    stocked = (stocked & ~(chosen & scarce)) | actions.must_serve[kind]
+    edit level = levels[masks.first_set_bit(choices)]
+    top = Int(u32.wrap(level))
+    step = actions.steps[kind]
+    level += step
+    scarce = (scarce & ~chosen) | (chosen & u64.wrap(level >> 63))
+    stacks[top] = ticket
+    tickets[code | 1] = stacks[top - 1] & u64.wrap(step >> 63)
+  }
+
+  none
 }
 
 spec fn is_sound(pools: Pools) -> Bool {
-  pool_count = pools.tops.size - window
-  if pool_count < 1 or pools.bottoms.size != pools.tops.size { return false }
-  if pools.targets.size != 2 * pools.blocks.size { return false }
-  for pool in 0..pool_count {
-    (bottom, top) = (Int(pools.bottoms[pool]), Int(pools.tops[pool]))
-    end = if pool + 1 < pool_count { Int(pools.bottoms[pool + 1]) } else { pools.stacks.size }
-    if not (bottom <= top < end <= pools.stacks.size) or pools.stacks[bottom] != no_block {
-      return false
-    }
+  if pools.tops.is_empty() or pools.bottoms.size != pools.tops.size { return false }
+  for pool, top in pools.tops {
+    bottom = Int(pools.bottoms[pool])
+    end = if pool + 1 < pools.tops.size { Int(pools.bottoms[pool + 1]) } else { pools.stacks.size }
+    if not (0 < bottom <= top < end <= pools.stacks.size) { return false }
 
-    var found = pools.stacks[bottom + 1..top + 1].map(block => Int(block))
-    for slot, block in pools.blocks {
-      if block != no_block and pools.targets[2 * slot + 1] == pool { found.push(block) }
-    }
-
-    if found.sorted() != range_list(bottom + 1, end - 1) { return false }
+    held = pools.tickets.filter(ticket => ticket % 2 == 1 and pool_of(ticket) == pool)
+    all_blocks = range_list(0, end - 1 - bottom).map(number => block_ticket(pool, Count(number)))
+    if (held + copy pools.stacks[bottom..top]).sorted() != all_blocks { return false }
   }
 
   true

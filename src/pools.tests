@@ -3,28 +3,29 @@ import ./codes { request_code }
 import ./replay
 import ./samples
 
-fn Pools.acquire(edit self, slot: Slot) -> Bool { @run([request_code(slot)]).refused_at is none }
+fn Pools.acquire(edit self, slot: Slot) -> Bool { @run([request_code(slot)]) is none }
 
 fn Pools.release(edit self, slot: Slot) { _ = @run([request_code(slot) + 1]) }
 
+fn Pools.blocks(self) -> List<Ticket> {
+  List.filled_by(@tickets.size / 2, slot => @tickets[2 * slot + 1])
+}
+
 fn Pools.sources(self) -> List<Size?> {
-  List.filled_by(@blocks.size, slot => if @blocks[slot] == no_block {
-    none
-  } else {
-    Size(@targets[2 * slot + 1])
-  })
+  @blocks().map(block => if block == no_block { none } else { pool_of(block) })
 }
 
 test "each event leaves every slot with a block from the pool that the rule gives" (seed: u64) {
+  set_time_limit(120s)
   var rng = random.new(seed)
-  pool_count = 1 + rng.below(20)
+  pool_count = [1, 2, 3, 4, 5, 20, mask_size, mask_size + 1][rng.below(8)]
   workload = samples.phased_sample(edit rng, pool_count, phase_lines: 15).workload
   counts = samples.tight_counts(edit rng, workload)
   timeline = workload.traces[0].timeline
-  var pools = Pools.new(counts, timeline.proper_pools)
+  var pools = Pools.new(counts, timeline.first_slots)
   for at in 0..timeline.event_count() {
     before = pools.sources()
-    if pools.run([timeline.codes.at(at)]).refused_at is not none {
+    if pools.run([timeline.codes.at(at)]) is not none {
       claim replay.after_event(counts, before, timeline.event(at)) is none
       expect pools.sources() == before
       return
@@ -35,14 +36,14 @@ test "each event leaves every slot with a block from the pool that the rule give
 }
 
 test "a request takes its proper pool's blocks, then the next larger ones, and is then refused" {
-  var pools = Pools.new([1, 1, 0, 1, 1], [1, 1, 1, 1])
+  var pools = Pools.new([1, 1, 0, 1, 1], [0, 0, 4, 4, 4, 4])
   for slot in 0..3 { expect pools.acquire(u32(slot)) }
   expect not pools.acquire(3)
   expect pools.sources() == [some(1), some(3), some(4), none]
 }
 
 test "a borrowed block goes back to the pool that lent it" {
-  var pools = Pools.new([0, 1], [0, 1])
+  var pools = Pools.new([0, 1], [0, 1, 2])
   expect pools.acquire(0)
   expect not pools.acquire(1)
   pools.release(0)
@@ -50,7 +51,7 @@ test "a borrowed block goes back to the pool that lent it" {
 }
 
 test "a borrower keeps its large block when a small one comes free" {
-  var pools = Pools.new([1, 1], [0, 0, 1])
+  var pools = Pools.new([1, 1], [0, 2, 3])
   expect pools.acquire(0)
   expect pools.acquire(1)
   pools.release(0)
@@ -58,7 +59,7 @@ test "a borrower keeps its large block when a small one comes free" {
 }
 
 test "each block is given out once" {
-  var pools = Pools.new([3], [0, 0, 0])
+  var pools = Pools.new([3], [0, 3])
   for slot in 0..3 { expect pools.acquire(u32(slot)) }
-  expect pools.blocks.sorted() == [1, 2, 3]
+  expect pools.blocks().map(block => block >> 32).sorted() == [0, 1, 2]
 }

@@ -1,7 +1,7 @@
 // Remembers what one trace has made of earlier candidates, and screens new ones against it.
 import parallel
 import ./replay { Refusal }
-import ./screen { Scope, batch_size }
+import ./screen { Scope, batch_sizes }
 import ./shortages { first_short_pool }
 import ./sizes { Count }
 import ./trace { Trace }
@@ -9,6 +9,9 @@ import ./trace { Trace }
 // Past this many, the verdicts are forgotten. Most are about counts that the search has left
 // behind.
 const most_verdicts = 3000
+
+// Batches are as narrow as they can be without making more jobs than this, which suits a few cores.
+const jobs_at_once = 4
 
 pub type Probe {
   own_peaks: List<Count>,
@@ -52,7 +55,7 @@ pub fn Probe.learn(edit self, counts: [Count], refusal: Refusal?) {
     return
   }
 
-  top = min(max(@scope.top, found.empty_from), screen.most_pools - 1)
+  top = max(@scope.top, found.empty_from)
   wider = Scope { event_count: max(@scope.event_count, found.at + 1), top }
   if wider.top != @scope.top { @verdicts.clear() }
   if wider != @scope { @verdicts.retain((_, is_refused) => is_refused) }
@@ -61,20 +64,23 @@ pub fn Probe.learn(edit self, counts: [Count], refusal: Refusal?) {
 
 // Gives every queued candidate a verdict. There's a probe for each trace.
 pub fn screen_queues(edit probes: [Probe], traces: [Trace]) {
+  batch_size = batch_sizes.first_where(
+    size => probes.sum(probe => probe.queue.size.ceil_div(size)) <= jobs_at_once
+  ) else batch_sizes[batch_sizes.size - 1]
   var jobs = List<(Size, List<List<Count>>)>()
   for trace, edit probe in probes {
     for batch in probe.queue.values().chunks(batch_size) { jobs.push((trace, copy batch)) }
     probe.queue.clear()
   }
 
-  masks = parallel.map(
+  seen = parallel.map(
     jobs,
-    ((trace, batch)) => screen.refused_lanes(batch, traces[trace].timeline, probes[trace].scope),
+    ((trace, batch)) => screen.run(batch, traces[trace].timeline, probes[trace].scope),
   )
   for job, (trace, batch) in jobs {
     edit probe = probes[trace]
     for lane, counts in batch {
-      probe.verdicts[probe.key(counts)] = (masks[job] >> lane) & 1 == 1
+      probe.verdicts[probe.key(counts)] = seen[job][lane].refusal is not none
     }
   }
 }

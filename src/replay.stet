@@ -2,62 +2,37 @@
 import ./pools { Pools }
 import ./shortages { next_shortage }
 import ./sizes { Count }
-import ./timeline { Event }
+import ./timeline { Event, Place, Timeline }
 import ./trace { Trace }
 
-// `missed_at` is the last request up to the refusal that looked in the watched pool in vain. The
-// pools from `empty_from` upward had no free block at the refusal.
-pub data Refusal { at: Size, missed_at: Size?, empty_from: Size }
+// The pools from `empty_from` upward had no free block at the refusal.
+pub data Refusal { at: Size, empty_from: Size }
 
-// An event in a piece. Its index takes a scan to find, so that's only done for those reported.
-type Place { piece_start: Size, lowest: Size, position: Size }
-
-fn Place.index(self, trace: Trace) -> Size {
-  trace.timeline.codes.index_of(@piece_start, trace.timeline.least_code(@lowest), @position)
-}
-
-pub fn first_refusal(counts: [Count], trace: Trace, watched_pool: Size? = none) -> Refusal? {
+pub fn first_refusal(counts: [Count], trace: Trace) -> Refusal? {
   tested claim match result {
     some(refusal) => is_refused_at(counts, trace, refusal.at)
     none => serves(counts, trace)
   }
 
-  var last_miss: Place? = none
-  replay(counts, trace, watched_pool, edit last_miss) catch stop {
-    return Refusal {
-      at: stop.place.index(trace),
-      missed_at: last_miss.map(miss => miss.index(trace)),
-      empty_from: stop.empty_from,
-    }
-  }
-
+  replay(counts, trace.timeline) catch refusal { return refusal }
   none
 }
 
-type Stop { place: Place, empty_from: Size }
-
-// Fails at the first request that's refused.
-fn replay(counts: [Count], trace: Trace, watched_pool: Size?, edit last_miss: Place?) {
-  timeline = trace.timeline
+fn replay(counts: [Count], timeline: Timeline) {
   var stretch: Size = 0
   while next_shortage(timeline, stretch, counts) is some(shortage) {
     lowest = shortage.lowest
     stretch = shortage.start
-    var pools = Pools.new(counts, timeline.proper_pools, watched_pool)
-    _ = pools.run(timeline.live_codes(stretch, lowest))  // These all fit in their proper pools.
+    var pools = Pools.new(counts, timeline.first_slots)
+    for pool in lowest..counts.size {
+      _ = pools.run(timeline.live_codes(stretch, pool))  // These all fit in their proper pool.
+    }
+
     loop {
       timeline.each_piece(stretch, lowest, (piece_start, piece) => {
-        outcome = pools.run(piece)
-        if outcome.missed_at is some(position) {
-          last_miss = Place { piece_start, lowest, position }
-        }
-
-        if outcome.refused_at is some(position) {
-          fail Stop {
-            place: Place { piece_start, lowest, position },
-            empty_from: pools.empty_from(),
-          }
-        }
+        position = pools.run(piece) else return
+        at = timeline.index_of(Place { piece_start, lowest, position })
+        fail Refusal { at, empty_from: pools.empty_from() }
       })
 
       stretch += 1

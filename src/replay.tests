@@ -3,17 +3,15 @@ import ./model
 import ./plain
 import ./samples { model_workload, phased_sample, workload_of }
 
-// With many pools, a borrower may have to look past a whole window of empty ones.
+// There may be more pools than a mask has bits.
 test "a replay that skips stretches finds what a plain one does" (seed: u64, has_many_pools: Bool) {
   var rng = random.new(seed)
-  pool_count = 1 + rng.below(if has_many_pools { 50 } else { 5 })
+  pool_count = 1 + rng.below(if has_many_pools { 90 } else { 5 })
   sample = phased_sample(edit rng, pool_count)
   counts = samples.tight_counts(edit rng, sample.workload)
-  watched = rng.below(pool_count)
   for at, trace in sample.workload.traces {
     expected = plain.first_refusal(counts, sample.plain_traces[at])
-    expect first_refusal(counts, trace, watched).map(found => (found.at, found.missed_at))
-      == expected.map(found => (found.at, found.last_misses[watched]))
+    expect first_refusal(counts, trace)?.at == expected?.at
     if expected is some(found) {
       expect trace.timeline.live_before(found.at) == found.live_requests
     }

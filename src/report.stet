@@ -1,4 +1,5 @@
 // Words the results for the engineer.
+import parallel
 import printf
 import unicode
 import ./floor
@@ -93,7 +94,9 @@ pub fn describe<E>(workload: Workload, plan: Plan, quote: fn(Size, Size) -> Text
     totals(workload, peaks, plan),
     margin_advice,
   ]
-  for pool, found in limiting_moments(plan.counts, workload.traces) {
+  by_trace = parallel.map(workload.traces, trace => limiting_moments(plan.counts, trace))
+  for pool in 0..peaks.size {
+    found = by_trace.map(by_pool => by_pool[pool])
     sections.push(pool_limits(workload, plan.counts, pool, found, quote))
   }
 

@@ -1,40 +1,65 @@
 // Rules out candidates quickly, so that only a promising one needs a replay in real pools.
 //
 // Whether a request is refused depends only on how many blocks are free, and not on which. So this
-// keeps just those numbers, and runs a batch of candidates through a trace side by side, one in
-// each vector lane.
-import masks
-import ./codes { Code, piece_size, slot_of }
-import ./shortages { next_shortage }
+// keeps just those numbers, and runs a batch of candidates through a trace side by side.
+import ./codes { Code }
+import ./lane_pools { LanePools, most_pools }
+import ./shortages { Shortage, next_shortage }
 import ./sizes { Count }
-import ./timeline { Timeline }
+import ./timeline { Place, Timeline }
 
-pub const batch_size = 32
-
-// A lane can't tell more pools apart. Past that, a scope has to merge the rest.
-pub const most_pools = 32_000
+// A wider batch takes longer, but less time for each candidate.
+pub const batch_sizes = [32, 64, 128]
 
 // How much of a trace to screen. The pools from `top` upward are merged into one, which is quicker,
 // and can hide a refusal but never cause one.
 pub data Scope { event_count: Size, top: Size where it < most_pools }
 
-// Returns a mask with a bit set for each candidate that's seen to refuse a request.
-pub fn refused_lanes(batch: [List<Count>], timeline: Timeline, scope: Scope) -> u32 {
-  require 1 <= batch.size <= batch_size
+// A candidate's first refusal, and the last request up to then that found its watched pool empty.
+pub data Sighting { refusal: Place? = none, last_miss: Place? = none }
 
-  all_lanes = u32.max_value() >> (batch_size - batch.size)
-  var refused: u32 = 0, stretch: Size = 0, least = least_counts(batch, refused)
+// Returns what's seen of each candidate. `watched` is empty, or has a pool for each.
+pub fn run(
+  batch: [List<Count>],
+  timeline: Timeline,
+  scope: Scope,
+  watched: [Size] = [],
+) -> List<Sighting> {
+  require 1 <= batch.size <= 128
+
+  match batch.size {
+    1..=32 => run_in_lanes<32>(batch, timeline, scope, watched)
+    33..=64 => run_in_lanes<64>(batch, timeline, scope, watched)
+    else => run_in_lanes<128>(batch, timeline, scope, watched)
+  }
+}
+
+fn run_in_lanes<n>(
+  batch: [List<Count>],
+  timeline: Timeline,
+  scope: Scope,
+  watched: [Size],
+) -> List<Sighting> {
+  first_slots = timeline.first_slots
+  slot_ends = copy first_slots[1..=scope.top] + [u32(timeline.slot_count())]
+  var seen = List.filled(batch.size, Sighting {}), stretch: Size = 0
+  var least = least_counts(batch, seen)
   while next_shortage(timeline, stretch, least) is some(found) {
-    shortage = shortages.Shortage { ..found, lowest: min(found.lowest, scope.top) }
+    shortage = Shortage { ..found, lowest: min(found.lowest, scope.top) }
     stretch = shortage.start
-    var pools = LanePools.new(batch, timeline, stretch, scope.top, refused | ~all_lanes)
+    free = free_counts(batch, seen, timeline.stretches[stretch].live, scope.top)
+    var pools = LanePools.new<n>(free, watched, slot_ends)
     loop {
-      if timeline.start_of(stretch) >= scope.event_count { return refused }
-      timeline.each_piece(stretch, shortage.lowest, (_, piece) => pools.run(piece))
-      if pools.refused & all_lanes != refused {
-        refused = pools.refused & all_lanes
-        if refused == all_lanes { return refused }
-        least = least_counts(batch, refused)
+      if timeline.start_of(stretch) >= scope.event_count { return seen }
+      refused_before = copy pools.refused
+      timeline.each_piece(stretch, shortage.lowest, (piece_start, piece) => {
+        first = Place { piece_start, lowest: shortage.lowest, position: 0 }
+        run_piece(edit pools, piece, first, watched.size, edit seen)
+      })
+
+      if pools.refused != refused_before {
+        if seen.all(sighting => sighting.refusal is not none) { return seen }
+        least = least_counts(batch, seen)
       }
 
       stretch += 1
@@ -43,189 +68,64 @@ pub fn refused_lanes(batch: [List<Count>], timeline: Timeline, scope: Scope) -> 
         stretch,
         least,
         free: pool => pools.least_free(min(pool, scope.top)),
-        borrowers: pool => pools.borrowers[pool],
+        borrowers: pool => pools.borrower_count(first_slots[pool], first_slots[pool + 1]),
       )
       if is_over { break }
     }
   }
 
-  refused
+  seen
 }
 
-// Each pool's smallest count, among the candidates that are still in the running.
-fn least_counts(batch: [List<Count>], refused: u32) -> List<Count> {
+fn run_piece<n>(
+  edit pools: LanePools<n>,
+  piece: [Code],
+  first: Place,
+  watchers: Size,
+  edit seen: [Sighting],
+) {
+  var start: Size = 0
+  loop {
+    refused_at = pools.run(piece[start..])
+    for lane, miss in pools.last_misses[..watchers] {
+      if miss >= 0 {
+        seen[lane].last_miss = Place { ..first, position: start + miss }
+      }
+    }
+
+    position = start + (refused_at else return)
+    for lane, edit sighting in seen {
+      if pools.refused[lane] < 0 and sighting.refusal is none {
+        sighting.refusal = Place { ..first, position }
+      }
+    }
+
+    start = position + 1
+  }
+}
+
+// Each pool's smallest count, among the candidates that haven't been refused.
+simd fn least_counts(batch: [List<Count>], seen: [Sighting]) -> List<Count> {
   var least = List.filled(batch[0].size, Count.max_value())
   for lane, counts in batch {
-    if (refused >> lane) & 1 == 1 { continue }
-    for pool, edit count in least { count = min(count, counts[pool]) }
+    if seen[lane].refusal is not none { continue }
+    for pool, count in counts[..least.size] { least[pool] = min(least[pool], count) }
   }
 
   least
 }
 
-// One number for each candidate in a batch.
-type Lanes = [i16; batch_size]
-
-// A lane has at most this many of a pool's free blocks at hand, and the rest in reserve. It's
-// restocked within as many events, so it neither runs out early nor wraps.
-const stock = 16_000
-
-// How many pools a borrower looks at in one step.
-const window = 4
-
-// `loan` is an index into `hops`, or 0 if no lane has borrowed. Its lenders are all below `reach`.
-data Holder { pool: u16, reach: u16 = 0, loan: u32 = 0 }
-
-// Above the top pool is a window of spare ones, which take the refused requests.
-type LanePools {
-  at_hand: List<Lanes>,
-  reserves: List<[Count; batch_size]>,
-  holders: List<Holder>,
-  borrowers: List<Count>,                 // how many of each pool's requests have a loan
-  hops: List<Lanes> = [[0; batch_size]],  // for each loan, how many pools each lane passed over
-  spare_loans: List<u32> = [],
-  events_since_restock: Size = 0,
-  refused: u32,
-}
-
-// Nobody may hold a borrowed block as the stretch starts.
-fn LanePools.new(
+// Each candidate's free blocks while nobody borrows, or none if it has been refused.
+fn free_counts(
   batch: [List<Count>],
-  timeline: Timeline,
-  stretch: Size,
+  seen: [Sighting],
+  live: [Count],
   top: Size,
-  refused: u32,
-) -> LanePools {
-  var reserves = List<[Count; batch_size]>.filled(top + 1, [0; batch_size])
-  live = timeline.stretches[stretch].live
-  for lane, counts in batch {
-    if (refused >> lane) & 1 == 1 { continue }
-    for pool, count in counts { reserves[min(pool, top)][lane] += count - live[pool] }
-  }
-
-  var holders = List<Holder>()
-  holders.reserve(timeline.slot_count())
-  for pool, end in timeline.first_slots[1..] {
-    holders.grow_to(end, Holder { pool: u16(min(pool, top)) })
-  }
-
-  at_hand = List<Lanes>.filled(top + 1 + window, [0; batch_size])
-  var pools = LanePools {
-    at_hand,
-    reserves,
-    holders,
-    borrowers: List.filled(live.size, 0),
-    refused,
-  }
-
-  pools.restock()
-  pools
-}
-
-fn LanePools.least_free(self, pool: Size) -> Count {
-  var least = Count.max_value()
-  for lane in 0..batch_size {
-    if (@refused >> lane) & 1 == 1 { continue }
-    least = min(least, @reserves[pool][lane] + Count(@at_hand[pool][lane]))
-  }
-
-  least
-}
-
-// A lane that has been refused is given plenty, so that it stops slowing the others by borrowing.
-simd fn LanePools.restock(edit self) {
-  refused = @refused
-  for pool, edit reserve in @reserves {
-    edit at_hand = @at_hand[pool]
-    for lane in 0..batch_size {
-      free = reserve[lane] + Count(at_hand[lane])
-      reserve[lane] = free - min(free, stock)
-      at_hand[lane] = if (refused >> lane) & 1 == 1 { stock } else { i16(min(free, stock)) }
-    }
-  }
-
-  @at_hand[@reserves.size..].fill([stock; batch_size])
-  @events_since_restock = 0
-}
-
-fn LanePools.run(edit self, piece: [Code]) {
-  refused_before = @refused
-  @serve(piece)
-  @events_since_restock += piece.size
-  if @refused != refused_before or @events_since_restock + piece_size > stock { @restock() }
-}
-
-simd fn LanePools.serve(edit self, piece: [Code]) {
-  edit at_hand = @at_hand[..]
-  edit holders = @holders[..]
-  for code in piece {
-    edit holder = holders[slot_of(code)]
-    if holder.loan != 0 {
-      repay(edit at_hand, holder, @hops[holder.loan])
-      @spare_loans.push(replace(edit holder.loan, 0))
-      @borrowers[holder.pool] -= 1
-      continue
-    }
-
-    change = 2 * i16(code & 1) - 1
-    var free = at_hand[holder.pool]
-    for lane in 0..batch_size { free[lane] +%= change }
-    if masks.bitmask_x32(lane => free[lane] < 0) == 0 {
-      at_hand[holder.pool] = free
-      continue
-    }
-
-    hops = borrow(edit at_hand, edit holder)
-    past_top = i16(@reserves.size - holder.pool)
-    @refused |= masks.bitmask_x32(lane => hops[lane] == past_top)
-    if @spare_loans.is_empty() {
-      @spare_loans.push(u32(@hops.size))
-      @hops.push([0; batch_size])
-    }
-
-    holder.loan = @spare_loans.pop() else panic("there's a spare loan")
-    @hops[holder.loan] = hops
-    @borrowers[holder.pool] += 1
-  }
-}
-
-// Takes a block in each lane, and returns how many empty pools each passed over.
-inline fn borrow(edit at_hand: [Lanes], edit holder: Holder) -> Lanes {
-  var asking: Lanes = [-1; batch_size], hops: Lanes = [0; batch_size], first = Int(holder.pool)
-  loop {
-    edit near = at_hand[first..first + window]
-    for pool in 0..window {
-      var free = near[pool]
-      for lane in 0..batch_size {
-        free[lane] +%= asking[lane]
-        asking[lane] = free[lane] >> 15
-        free[lane] -%= asking[lane]
-        hops[lane] -%= asking[lane]
-      }
-
-      near[pool] = free
-    }
-
-    first += window
-    if masks.bitmask_x32(lane => asking[lane] < 0) == 0 { break }
-  }
-
-  holder.reach = u16(first)
-  hops
-}
-
-inline fn repay(edit at_hand: [Lanes], holder: Holder, hops: Lanes) {
-  var left = copy hops
-  for first in Int(holder.pool)..holder.reach by window {
-    edit near = at_hand[first..first + window]
-    for pool in 0..window {
-      var free = near[pool]
-      for lane in 0..batch_size {
-        free[lane] = if left[lane] == 0 { free[lane] +% 1 } else { free[lane] }
-        left[lane] -%= 1
-      }
-
-      near[pool] = free
-    }
-  }
+) -> List<List<Count>?> {
+  List.filled_by(batch.size, lane => {
+    if seen[lane].refusal is not none { return none }
+    var free = List.filled(top + 1, Count(0))
+    for pool, count in batch[lane] { free[min(pool, top)] += count - live[pool] }
+    some(free)
+  })
 }

@@ -8,14 +8,17 @@ import ./trace { Trace }
 // Screens the whole of every trace.
 fn passes(candidates: [List<Count>], traces: [Trace]) -> List<Bool> {
   var verdicts = List<Bool>()
-  for batch in candidates.chunks(batch_size) {
-    var refused: u32 = 0
-    for trace in traces {
-      scope = Scope { event_count: trace.timeline.event_count(), top: batch[0].size - 1 }
-      refused |= refused_lanes(batch, trace.timeline, scope)
-    }
+  for batch in candidates.chunks(128) {
+    seen = traces.map(trace => {
+      run(batch, trace.timeline, Scope {
+        event_count: trace.timeline.event_count(),
+        top: batch[0].size - 1,
+      })
+    })
 
-    for lane in 0..batch.size { verdicts.push((refused >> lane) & 1 == 0) }
+    for lane in 0..batch.size {
+      verdicts.push(seen.all(lanes => lanes[lane].refusal is none))
+    }
   }
 
   verdicts
@@ -23,17 +26,16 @@ fn passes(candidates: [List<Count>], traces: [Trace]) -> List<Bool> {
 
 test "a whole scope finds every refusal, and no scope makes one up" (seed: u64) {
   var rng = random.new(seed)
-  pool_count = 1 + rng.below(12)
+  pool_count = 1 + rng.below(40)
   sample = samples.phased_sample(edit rng, pool_count)
-  batch =
-    List.filled_by(1 + rng.below(batch_size), _ => samples.tight_counts(edit rng, sample.workload))
+  batch = List.filled_by(1 + rng.below(128), _ => samples.tight_counts(edit rng, sample.workload))
   events = sample.plain_traces[0]
   expected = batch.map(counts => plain.first_refusal(counts, events) is none)
   expect passes(batch, sample.workload.traces[..1]) == expected
 
   scope = Scope { event_count: rng.below(events.size + 1), top: rng.below(pool_count) }
-  refused = refused_lanes(batch, sample.workload.traces[0].timeline, scope)
-  for lane, serves in expected { expect not serves or (refused >> lane) & 1 == 0 }
+  seen = run(batch, sample.workload.traces[0].timeline, scope)
+  for lane, serves in expected { expect not serves or seen[lane].refusal is none }
 }
 
 test "a pool may have more blocks than a lane can count" {
@@ -45,7 +47,7 @@ test "a pool may have more blocks than a lane can count" {
 
 type CandidateCount = Int where 0 <= it <= 100
 
-// The sizes cover no batch, part of one and several.
+// The sizes cover no batch, and each width of one.
 test "the screen passes exactly the candidates that real pools do" (
   steps: [List<model.Step>; 2],
   candidate_count: CandidateCount,

@@ -1,5 +1,4 @@
 // A trace's events, with a summary of each stretch of them.
-import masks
 import ./codes { Code, Codes, Slot, is_release, request_code, slot_of }
 import ./sizes { Count }
 import ./stretches { Stretch, summarize }
@@ -78,7 +77,7 @@ pub fn Timeline.start_of(self, stretch: Size) -> Size {
 }
 
 // The codes of the pools from `lowest` upward are this one and those above it.
-pub fn Timeline.least_code(self, lowest: Size) -> Code { request_code(@first_slots[lowest]) }
+fn Timeline.least_code(self, lowest: Size) -> Code { request_code(@first_slots[lowest]) }
 
 // Visits a stretch's events for the pools from `lowest` upward.
 pub inline fn Timeline.each_piece<E>(
@@ -90,17 +89,22 @@ pub inline fn Timeline.each_piece<E>(
   @codes.each_piece(@start_of(stretch), @start_of(stretch + 1), @least_code(lowest), visit)
 }
 
-// Returns the requests that are live as a stretch starts, for the pools from `lowest` upward.
-pub fn Timeline.live_codes(self, stretch: Size, lowest: Size) -> List<Code> {
-  var requests = List<Code>()
+// An event in a piece. Its index takes a scan to find, so that's only done when it's needed.
+pub data Place { piece_start: Size, lowest: Size, position: Size }
+
+pub fn Timeline.index_of(self, place: Place) -> Size {
+  @codes.index_of(place.piece_start, @least_code(place.lowest), place.position)
+}
+
+// Returns a pool's own requests that are live as a stretch starts.
+pub fn Timeline.live_codes(self, stretch: Size, pool: Size) -> List<Code> {
   words = @stretches[stretch].live_slots
-  for word in @first_slots[lowest] / 64..words.size {
-    var mask = words[word]
-    while mask != 0 {
-      slot = Slot(64 * word + masks.first_set_bit(mask))
-      if slot >= @first_slots[lowest] { requests.push(request_code(slot)) }
-      mask = masks.clear_first_set_bit(mask)
-    }
+  var requests = List.filled(@stretches[stretch].live[pool], Code(0)), found = 0
+  var slot = @first_slots[pool]
+  while found < requests.size {
+    requests[found] = request_code(slot)
+    found += Int((words[slot / 64] >> (slot % 64)) & 1)
+    slot += 1
   }
 
   requests
