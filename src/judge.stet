@@ -2,22 +2,24 @@
 //
 // Nearly all candidates fail, and mostly in the trace that refused the last cut to the same pool.
 // The floor and the screen only ever rule a candidate out. It takes real pools to accept one.
-import parallel
 import ./floor { Floor }
 import ./probes { Probe }
-import ./replay { Refusal }
-import ./sizes { Count }
+import ./replay
+import ./sizes { Count, without_blocks }
+import ./steps { Step }
 import ./workload { Workload }
 
-// A lane or a core that would be idle screens for nothing. So candidates that may come up next are
-// added, until there are this many.
+// To keep the lanes and the cores busy, work is done for the steps that are likely to come next, up
+// to about this many candidates.
 const enough_to_screen = 200
+const enough_to_replay = 3
 
-// Candidates that all take blocks from the same pool, in order of preference.
-pub data Group { donor: Size, candidates: List<List<Count>> }
+// How many of a pool's smallest cuts are screened in advance, the first time that it's trimmed.
+const small_cuts = 56
 
 pub type Judge {
   floor: Floor,
+  own_peaks: List<Count>,
   probes: List<Probe>,         // for each trace
   suspects: List<List<Size>>,  // for each pool, the traces to screen a cut to it against
 }
@@ -25,94 +27,121 @@ pub type Judge {
 pub fn Judge.new(workload: Workload) -> Judge {
   Judge {
     floor: Floor.new(workload),
+    own_peaks: workload.own_peaks(),
     probes: workload.traces.map(trace => Probe.new(trace.timeline.own_peaks())),
     suspects: List.filled(workload.sizes.pool_count(), []),
   }
 }
 
-// `upcoming` gives the first, second and later groups that are likely to be asked about next. Like
-// the donor, it affects only how quickly answers are found.
+// The candidates are those of this step from these counts.
 pub fn Judge.first_serving(
   edit self,
-  group: Group,
+  candidates: [List<Count>],
+  step: Step,
+  counts: [Count],
   workload: Workload,
-  upcoming: fn(Size) -> Group?,
 ) -> Size? {
-  claim if result is some(at) { at < group.candidates.size }
+  claim if result is some(at) { at < candidates.size }
   tested claim if result is some(at) {
-    every trace in workload.traces { replay.serves(group.candidates[at], trace) }
+    every trace in workload.traces { replay.serves(candidates[at], trace) }
   }
 
   for edit probe in @probes { probe.forget_if_full() }
-  for at, counts in group.candidates {
-    var verdict = @verdict(counts, group.donor)
-    while verdict is :unscreened(_) {
-      @screen(group, workload, upcoming)
-      verdict = @verdict(counts, group.donor)
+  for at, candidate in candidates {
+    loop {
+      match @verdict(candidate, step.donor()) {
+        :ruled_out => break
+        :serves => return at
+        :unscreened(_) | :promising => {
+          @queue_work(step, counts, workload)
+          probes.run_queues(edit @probes, workload.traces)
+        }
+      }
     }
-
-    if verdict is :refused_by(trace) { @suspect(trace, group.donor) }
-    if verdict is :promising and @replay(counts, group.donor, workload) { return at }
   }
 
   none
 }
 
-// The search goes on to the next smaller pool, where the same trace is likely to be the limit.
-fn Judge.suspect(edit self, trace: Size, donor: Size) {
-  edit suspects = @suspects[donor]
-  if not suspects.has(trace) { suspects.insert(0, trace) }
-  if donor > 0 { @suspects[donor - 1].push_unique(trace) }
-}
+// An unscreened candidate comes with the trace to screen it against next.
+type Verdict = ruled_out | unscreened(Size) | promising | serves
 
-type Verdict = below_floor | refused_by(Size) | unscreened(Size) | promising
+fn Judge.verdict(edit self, counts: [Count], donor: Size) -> Verdict {
+  if not @floor.allows(counts) { return :ruled_out }
 
-fn Judge.verdict(self, counts: [Count], donor: Size) -> Verdict {
-  if not @floor.allows(counts) { return :below_floor }
-  var verdict: Verdict = :promising
-  for trace in @suspects[donor] {
-    match @probes[trace].refuses(counts) {
-      some(true) => return :refused_by(trace)
-      some(false) => {}
-      none => if verdict is :promising { verdict = :unscreened(trace) }
+  var verdict: Verdict = :serves
+  for at in 0..@suspects[donor].size {
+    trace = @suspects[donor][at]
+    match @probes[trace].passed_screen(counts) {
+      some(true) => {}
+      some(false) => return @blame(trace, donor)
+      none => if verdict is :serves { verdict = :unscreened(trace) }
+    }
+  }
+
+  if verdict is :unscreened(_) { return verdict }
+  for trace in 0..@probes.size {
+    match @probes[trace].passed_replay(counts) {
+      some(true) => {}
+      some(false) => return @blame(trace, donor)
+      none => verdict = :promising
     }
   }
 
   verdict
 }
 
-fn Judge.screen(edit self, group: Group, workload: Workload, upcoming: fn(Size) -> Group?) {
-  @enqueue(group)
-  var ahead: Size = 0
-  while @probes.sum(probe => probe.queue.size) < enough_to_screen
-      and upcoming(ahead) is some(later) {
-    @enqueue(later)
-    ahead += 1
-  }
-
-  probes.screen_queues(edit @probes, workload.traces)
+// The search goes on to the next smaller pool, where the same trace is likely to be the limit.
+fn Judge.blame(edit self, trace: Size, donor: Size) -> Verdict {
+  edit suspects = @suspects[donor]
+  if not suspects.has(trace) { suspects.insert(0, trace) }
+  if donor > 0 { @suspects[donor - 1].push_unique(trace) }
+  :ruled_out
 }
 
-fn Judge.enqueue(edit self, group: Group) {
-  for counts in group.candidates {
-    if @verdict(counts, group.donor) is :unscreened(trace) { @probes[trace].enqueue(counts) }
-  }
-}
-
-// Returns whether the counts serve every trace in real pools, and learns from any that they don't.
-fn Judge.replay(edit self, counts: [Count], donor: Size, workload: Workload) -> Bool {
-  refusals = parallel.filled_by(@probes.size, trace => {
-    if @probes[trace].was_served(counts) {
-      none
+// Follows the search from here, on the guess that each promising candidate serves every trace and
+// that no unscreened one does. A wrong guess costs only time.
+fn Judge.queue_work(edit self, first: Step, take counts: List<Count>, workload: Workload) {
+  var step = first, to_replay = 0
+  while to_replay < enough_to_replay and @screens_queued() < enough_to_screen {
+    if @queue_screens(step.candidates(counts, workload), step.donor()) is some(promising) {
+      if @screens_queued() > 0 { return }
+      for edit probe in @probes { probe.queue_replay(promising) }
+      to_replay += 1
+      counts = promising
+      step = step.after_success(counts.size)
+    } else if @screens_queued() > 0 and @is_first_trim(step, counts) {
+      return @queue_small_cuts(counts, step.donor())
     } else {
-      replay.first_refusal(counts, workload.traces[trace])
+      step = step.after_failure(counts.size) else return
     }
-  })
+  }
+}
 
-  for trace, refusal in refusals {
-    @probes[trace].learn(counts, refusal)
-    if refusal is not none { @suspect(trace, donor) }
+fn Judge.screens_queued(self) -> Int { @probes.sum(probe => probe.to_screen.size) }
+
+// Stops at the first candidate that needs no screen and isn't ruled out, and returns it.
+fn Judge.queue_screens(edit self, take candidates: List<List<Count>>, donor: Size) -> List<Count>? {
+  for candidate in take candidates {
+    match @verdict(candidate, donor) {
+      :ruled_out => {}
+      :unscreened(trace) => @probes[trace].queue_screen(candidate)
+      :promising | :serves => return candidate
+    }
   }
 
-  refusals.all(refusal => refusal is none)
+  none
+}
+
+// While the smaller pools still have their own peaks, a pool is usually cut several times over.
+fn Judge.is_first_trim(self, step: Step, counts: [Count]) -> Bool {
+  step.is_trim()
+    and counts[..step.donor()] == @own_peaks[..step.donor()]
+    and step.trades_left == counts.size
+}
+
+fn Judge.queue_small_cuts(edit self, counts: [Count], pool: Size) {
+  for cut in 1..=min(counts[pool], small_cuts) {
+    _ = @queue_screens([without_blocks(counts, pool, cut)], pool)
+  }
 }

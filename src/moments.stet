@@ -2,7 +2,7 @@
 import ./lane_pools { most_pools }
 import ./pools { Pools }
 import ./replay
-import ./screen { Scope, Sighting, batch_sizes }
+import ./screen { Scope, Sighting, widest_batch }
 import ./sizes { Count, without_blocks }
 import ./timeline { Place, Timeline }
 import ./trace { Trace }
@@ -33,7 +33,7 @@ pub fn limiting_moments(counts: [Count], trace: Trace) -> List<LimitingMoment?> 
   whole_trace = Scope { event_count: trace.timeline.event_count(), top: counts.size - 1 }
   stocked = List.filled_by(counts.size, pool => Size(pool)).filter(pool => counts[pool] > 0)
   var moments = List<LimitingMoment?>.filled(counts.size, none)
-  for watched in stocked.chunks(batch_sizes[batch_sizes.size - 1]) {
+  for watched in stocked.chunks(widest_batch) {
     batch = watched.map(pool => without_blocks(counts, pool, 1))
     for lane, sighting in screen.run(batch, trace.timeline, whole_trace, watched) {
       moments[watched[lane]] = moment_of(sighting, trace.timeline)

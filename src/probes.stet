@@ -1,86 +1,123 @@
-// Remembers what one trace has made of earlier candidates, and screens new ones against it.
+// Tries candidates against one trace, by the screen or in real pools, and remembers how they did.
 import parallel
+import ./lane_pools { most_pools }
 import ./replay { Refusal }
-import ./screen { Scope, batch_sizes }
+import ./screen { Scope, Sighting, batch_sizes }
 import ./shortages { first_short_pool }
 import ./sizes { Count }
 import ./trace { Trace }
 
-// Past this many, the verdicts are forgotten. Most are about counts that the search has left
-// behind.
-const most_verdicts = 3000
+// Past this many, results are forgotten. Most are about counts that the search has left behind.
+const most_results = 3000
 
 // Batches are as narrow as they can be without making more jobs than this, which suits a few cores.
 const jobs_at_once = 4
 
+// Each map's key has just those counts that make a difference to the trace.
 pub type Probe {
   own_peaks: List<Count>,
-  // enough to see the refusals in real pools so far
-  scope: Scope = Scope { event_count: 0, top: 0 },
-  verdicts: Map<List<Count>, Bool> = Map(),
-  pub readonly queue: Map<List<Count>, List<Count>> = Map(),
-  last_served: List<Count> = [],
+  scope: Scope = Scope { event_count: 0, top: 0 },  // enough to see the refusals so far
+  screened: Map<List<Count>, Bool> = Map(),
+  replayed: Map<List<Count>, Bool> = Map(),
+  pub readonly to_screen: Map<List<Count>, List<Count>> = Map(),
+  to_replay: Map<List<Count>, List<Count>> = Map(),
 }
 
 pub fn Probe.new(own_peaks: [Count]) -> Probe { Probe { own_peaks } }
 
-// The pools below this one never run out in this trace, so their counts make no difference to it.
+// The pools below this one never run out in this trace.
 fn Probe.lowest(self, counts: [Count]) -> Size {
   first_short_pool(@own_peaks, counts) else counts.size
 }
 
-// Candidates with the same key look the same to the screen.
-fn Probe.key(self, counts: [Count]) -> List<Count> {
+fn Probe.replay_key(self, counts: [Count]) -> List<Count> { counts[@lowest(counts)..] }
+
+fn Probe.screen_key(self, counts: [Count]) -> List<Count> {
   var key = copy counts[min(@lowest(counts), @scope.top)..=@scope.top]
-  for count in counts[@scope.top + 1..] { key[key.size - 1] += count }
+  key[key.size - 1] = Count(counts[@scope.top..].sum(count => Int(count)))
   key
 }
 
-// Returns none if nothing like these counts has been screened.
-pub fn Probe.refuses(self, counts: [Count]) -> Bool? { @verdicts.get(@key(counts)) }
+// These two return none if nothing like the counts has been tried.
+pub fn Probe.passed_screen(self, counts: [Count]) -> Bool? { @screened.get(@screen_key(counts)) }
+pub fn Probe.passed_replay(self, counts: [Count]) -> Bool? { @replayed.get(@replay_key(counts)) }
 
-pub fn Probe.enqueue(edit self, counts: [Count]) { @queue[@key(counts)] = counts }
-
-// Whether a replay in real pools would repeat the last one that served this trace.
-pub fn Probe.was_served(self, counts: [Count]) -> Bool { counts[@lowest(counts)..] == @last_served }
-
-pub fn Probe.forget_if_full(edit self) {
-  if @verdicts.size > most_verdicts { @verdicts.clear() }
+pub fn Probe.queue_screen(edit self, take counts: List<Count>) {
+  key = @screen_key(counts)
+  @to_screen[key] = counts
 }
 
-// Takes note of a replay in real pools.
-pub fn Probe.learn(edit self, counts: [Count], refusal: Refusal?) {
-  found = refusal else {
-    @last_served = counts[@lowest(counts)..]
-    return
-  }
+pub fn Probe.queue_replay(edit self, counts: [Count]) {
+  if @passed_replay(counts) is none { @to_replay[@replay_key(counts)] = counts }
+}
 
-  top = max(@scope.top, found.empty_from)
-  wider = Scope { event_count: max(@scope.event_count, found.at + 1), top }
-  if wider.top != @scope.top { @verdicts.clear() }
-  if wider != @scope { @verdicts.retain((_, is_refused) => is_refused) }
+pub fn Probe.forget_if_full(edit self) {
+  if @screened.size > most_results { @screened.clear() }
+  if @replayed.size > most_results { @replayed.clear() }
+}
+
+fn Probe.widen_scope(edit self, refusal: Refusal) {
+  top = min(max(@scope.top, refusal.empty_from), most_pools - 1)
+  wider = Scope { event_count: max(@scope.event_count, refusal.at + 1), top }
+  if wider.top != @scope.top { @screened.clear() }
+  if wider != @scope { @screened.retain((_, has_passed) => not has_passed) }
   @scope = wider
 }
 
-// Gives every queued candidate a verdict. There's a probe for each trace.
-pub fn screen_queues(edit probes: [Probe], traces: [Trace]) {
-  batch_size = batch_sizes.first_where(
-    size => probes.sum(probe => probe.queue.size.ceil_div(size)) <= jobs_at_once
-  ) else batch_sizes[batch_sizes.size - 1]
-  var jobs = List<(Size, List<List<Count>>)>()
-  for trace, edit probe in probes {
-    for batch in probe.queue.values().chunks(batch_size) { jobs.push((trace, copy batch)) }
-    probe.queue.clear()
-  }
+// A replay has just one candidate.
+type Job { trace: Size, is_replay: Bool, candidates: List<List<Count>> }
+type Outcome = screened(List<Sighting>) | replayed(Refusal?)
 
-  seen = parallel.map(
-    jobs,
-    ((trace, batch)) => screen.run(batch, traces[trace].timeline, probes[trace].scope),
-  )
-  for job, (trace, batch) in jobs {
-    edit probe = probes[trace]
-    for lane, counts in batch {
-      probe.verdicts[probe.key(counts)] = seen[job][lane].refusal is not none
+// Does all the queued work, on every core. There's a probe for each trace.
+pub fn run_queues(edit probes: [Probe], traces: [Trace]) {
+  jobs = take_jobs(edit probes)
+  outcomes = parallel.map(jobs, job => job.run(traces[job.trace], probes[job.trace].scope))
+
+  // The screens are noted first, since a replay may change the scope that they were run with.
+  for at, job in jobs {
+    edit probe = probes[job.trace]
+    match outcomes[at] {
+      :screened(sightings) => for lane, counts in job.candidates {
+        probe.screened[probe.screen_key(counts)] = sightings[lane].refusal is none
+      }
+      :replayed(refusal) => {
+        probe.replayed[probe.replay_key(job.candidates[0])] = refusal is none
+        if refusal is some(found) { probe.widen_scope(found) }
+      }
     }
   }
+}
+
+fn Job.run(self, trace: Trace, scope: Scope) -> Outcome {
+  if @is_replay {
+    return :replayed(replay.first_refusal(@candidates[0], trace))
+  }
+
+  :screened(screen.run(@candidates, trace.timeline, scope))
+}
+
+// Empties the queues. The screens come before the replays.
+fn take_jobs(edit probes: [Probe]) -> List<Job> {
+  var screens = List<Job>(), replays = List<Job>()
+  for trace, edit probe in probes {
+    for _, counts in probe.to_replay {
+      replays.push(Job { trace, is_replay: true, candidates: [counts] })
+    }
+
+    probe.to_replay.clear()
+  }
+
+  room = if replays.is_empty() { jobs_at_once } else { jobs_at_once / 2 }
+  batch_size = batch_sizes.first_where(
+    size => probes.sum(probe => probe.to_screen.size.ceil_div(size)) <= room
+  ) else screen.widest_batch
+  for trace, edit probe in probes {
+    for candidates in probe.to_screen.values().chunks(batch_size) {
+      screens.push(Job { trace, is_replay: false, candidates })
+    }
+
+    probe.to_screen.clear()
+  }
+
+  screens + replays
 }

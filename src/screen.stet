@@ -9,7 +9,8 @@ import ./sizes { Count }
 import ./timeline { Place, Timeline }
 
 // A wider batch takes longer, but less time for each candidate.
-pub const batch_sizes = [32, 64, 128]
+pub const widest_batch = 128
+pub const batch_sizes = [32, 64, widest_batch]
 
 // How much of a trace to screen. The pools from `top` upward are merged into one, which is quicker,
 // and can hide a refusal but never cause one.
@@ -25,12 +26,12 @@ pub fn run(
   scope: Scope,
   watched: [Size] = [],
 ) -> List<Sighting> {
-  require 1 <= batch.size <= 128
+  require 1 <= batch.size <= widest_batch
 
   match batch.size {
     1..=32 => run_in_lanes<32>(batch, timeline, scope, watched)
     33..=64 => run_in_lanes<64>(batch, timeline, scope, watched)
-    else => run_in_lanes<128>(batch, timeline, scope, watched)
+    else => run_in_lanes<widest_batch>(batch, timeline, scope, watched)
   }
 }
 

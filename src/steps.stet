@@ -1,0 +1,109 @@
+// The order in which the search tries things.
+//
+// It trims one pool at a time until none can spare a block. The largest save most, so they go
+// first. That gets stuck where a pool could only shrink if another grew, so it then tries such
+// trades from each pool in turn, and trims again after any that works. It ends after a round with
+// no trade.
+import ./sizes { Count, bytes_after_change, without_blocks }
+import ./workload { Workload }
+
+// The counts are of pools that are still to be tried in this round. Trims come before trades.
+pub data Step {
+  trims_left: Size,
+  has_shrunk: Bool = false,
+  trades_left: Size,
+  has_traded: Bool = false,
+}
+
+pub fn Step.first(pool_count: Size) -> Step {
+  Step { trims_left: pool_count, trades_left: pool_count }
+}
+
+pub fn Step.is_trim(self) -> Bool { @trims_left > 0 }
+
+// The pool that this step takes blocks from.
+pub fn Step.donor(self) -> Size {
+  if @is_trim() { @trims_left - 1 } else { @trades_left - 1 }
+}
+
+pub fn Step.after_success(self, pool_count: Size) -> Step {
+  if @is_trim() { return Step { ..self, has_shrunk: true } }
+  Step { trims_left: pool_count, trades_left: @trades_left - 1, has_traded: true }
+}
+
+// Returns none when the search is over.
+pub fn Step.after_failure(self, pool_count: Size) -> Step? {
+  if @trims_left == 1 and @has_shrunk {
+    return Step { ..self, trims_left: pool_count, has_shrunk: false }
+  }
+
+  var next = self
+  if @is_trim() { next.trims_left -= 1 } else { next.trades_left -= 1 }
+  if next.trims_left > 0 or next.trades_left > 0 { return next }
+  if @has_traded { Step { trims_left: 0, trades_left: pool_count } } else { none }
+}
+
+// In order of preference.
+pub fn Step.candidates(self, counts: [Count], workload: Workload) -> List<List<Count>> {
+  require counts.size == workload.sizes.pool_count()
+  claim every candidate in result { is_cheaper(candidate, counts, workload) }
+
+  if @is_trim() { trims(counts, @donor(), workload) } else { trades(counts, @donor(), workload) }
+}
+
+// Returns the numbers of blocks to try taking from a pool: all of them, then a third fewer each
+// time, and lastly 1.
+fn cuts(count: Count) -> List<Count> {
+  claim every cut in result { 1 <= cut <= count }
+
+  var found = List<Count>(), cut = count
+  while cut > 0 {
+    found.push(cut)
+    cut -= max(cut / 3, 1)
+  }
+
+  found
+}
+
+fn trims(counts: [Count], pool: Size, workload: Workload) -> List<List<Count>> {
+  require pool < counts.size, counts.size == workload.sizes.pool_count()
+  claim every candidate in result { is_cheaper(candidate, counts, workload) }
+
+  cuts(counts[pool]).map(cut => without_blocks(counts, pool, cut))
+}
+
+// Each candidate takes blocks from the donor, and gives another pool as many as it can while still
+// saving a byte. That gives the trade its best chance, and trimming takes back what wasn't needed.
+fn trades(counts: [Count], donor: Size, workload: Workload) -> List<List<Count>> {
+  require donor < counts.size, counts.size == workload.sizes.pool_count()
+  claim every candidate in result { is_cheaper(candidate, counts, workload) }
+
+  most_useful = workload.most_live_requests()
+  var candidates = List<List<Count>>()
+  for cut in cuts(counts[donor]) {
+    invariant every candidate in candidates { is_cheaper(candidate, counts, workload) }
+
+    proof bytes_after_change(workload.sizes, counts, donor, counts[donor] - cut)
+    budget = workload.sizes.pool_bytes(donor, cut) - 1
+    for receiver, block_size in workload.sizes.bytes {
+      invariant every candidate in candidates { is_cheaper(candidate, counts, workload) }
+
+      grown = Count(min(counts[receiver] + budget / block_size, most_useful))
+      if receiver == donor or grown <= counts[receiver] { continue }
+      var candidate = without_blocks(counts, donor, cut)
+      proof bytes_after_change(workload.sizes, candidate, receiver, grown)
+      candidate[receiver] = grown
+      candidates.push(candidate)
+    }
+  }
+
+  candidates
+}
+
+pub spec fn bytes_of(counts: [Count], workload: Workload) -> Int {
+  workload.sizes.exact_bytes(counts)
+}
+
+pub spec fn is_cheaper(candidate: [Count], counts: [Count], workload: Workload) -> Bool {
+  candidate.size == counts.size and bytes_of(candidate, workload) < bytes_of(counts, workload)
+}
