@@ -64,54 +64,54 @@ simd fn Tally.live_slots(self) -> List<u64> {
 }
 
 const group_size = 32
-type Changes = [i16; group_size]
 
-// What an event adds to the live requests of each pool in a group, and to those from it upward.
-data Step { own: Changes, upward: Changes }
+// A change to the live requests of each pool in a group, and then to those from each pool upward.
+const lane_count = 2 * group_size
+type Changes = [i16; lane_count]
 
-// A request and a release for each pool in a group, and then for any pool above it.
-const steps: List<Step> = List.filled_by(2 * (group_size + 1), kind => {
-  var step = Step { own: [0; group_size], upward: [0; group_size] }
-  for lane in 0..min(kind / 2 + 1, group_size) {
-    step.upward[lane] = if kind % 2 == 0 { 1 } else { -1 }
-    if lane == kind / 2 { step.own[lane] = step.upward[lane] }
-  }
-
+// Those of a request and a release, for each pool in a group and then for any pool above it.
+const steps: List<Changes> = List.filled_by(2 * (group_size + 1), kind => {
+  var step: Changes = [0; lane_count]
+  (pool, change) = (kind / 2, i16(1 - 2 * (kind % 2)))
+  if pool < group_size { step[pool] = change }
+  step[group_size..min(group_size + pool + 1, lane_count)].fill(change)
   step
 })
 
-// Follows a group of pools at once, with one in each vector lane. No change can wrap, since a piece
-// is short.
-simd fn Tally.add(edit self, piece: [Code], proper_pools: [u32]) {
+// Follows a group of pools at once, in vector lanes. No change can wrap, since a piece is short.
+fn Tally.add(edit self, piece: [Code], proper_pools: [u32]) {
   require piece.size <= piece_size
 
   for first in 0..@live.size by group_size {
-    var own: Changes = [0; group_size], own_rise: Changes = [0; group_size]
-    var upward: Changes = [0; group_size], upward_rise: Changes = [0; group_size]
-    edit is_released = @is_released[..proper_pools.size]
-    for code in piece {
-      is_released[slot_of(code)] = u8(code & 1)
-      pool = Int(proper_pools[slot_of(code)]) - first
-      if pool < 0 { continue }
-      step = steps[2 * min(pool, group_size) + Int(code & 1)]
-      for lane in 0..group_size { own[lane] +%= step.own[lane] }
-      for lane in 0..group_size { upward[lane] +%= step.upward[lane] }
-      for lane in 0..group_size { own_rise[lane] = max(own_rise[lane], own[lane]) }
-      for lane in 0..group_size { upward_rise[lane] = max(upward_rise[lane], upward[lane]) }
+    (changes, rises) = add_up(piece, proper_pools, first, edit @is_released[..proper_pools.size])
+    for pool in first..min(first + group_size, @live.size) {
+      (own, upward) = (pool - first, pool - first + group_size)
+      @peaks[pool] = max(@peaks[pool], @live[pool] + Count(rises[own]))
+      @live[pool] = Count(Int(@live[pool]) + changes[own])
+      @peaks_upward[pool] = max(@peaks_upward[pool], @live_upward[pool] + Count(rises[upward]))
+      @live_upward[pool] = Count(Int(@live_upward[pool]) + changes[upward])
     }
-
-    end = min(first + group_size, @live.size)
-    add_changes(edit @live[first..end], edit @peaks[first..end], own, own_rise)
-    add_changes(edit @live_upward[first..end], edit @peaks_upward[first..end], upward, upward_rise)
   }
 }
 
-inline fn add_changes(edit live: [Count], edit peaks: [Count], changes: Changes, rises: Changes) {
-  // These copies are indexed in memory, so that the originals can stay in registers.
-  var change: Changes = [0; group_size], rise: Changes = [0; group_size]
-  for lane in 0..group_size { (change[lane], rise[lane]) = (changes[lane], rises[lane]) }
-  for lane, edit count in live {
-    peaks[lane] = max(peaks[lane], count + Count(rise[lane]))
-    count = Count(Int(count) + change[lane])
+// Returns a piece's changes to the group that starts at `first`, and the highest that each reached.
+simd fn add_up(
+  piece: [Code],
+  proper_pools: [u32],
+  first: Size,
+  edit is_released: [u8],
+) -> (Changes, Changes) {
+  require is_released.size == proper_pools.size
+
+  var changes: Changes = [0; lane_count], rises: Changes = [0; lane_count]
+  for code in piece {
+    is_released[slot_of(code)] = u8(code & 1)
+    pool = Int(proper_pools[slot_of(code)]) - first
+    if pool < 0 { continue }
+    step = steps[2 * min(pool, group_size) + Int(code & 1)]
+    for lane in 0..lane_count { changes[lane] +%= step[lane] }
+    for lane in 0..lane_count { rises[lane] = max(rises[lane], changes[lane]) }
   }
+
+  (changes, rises)
 }

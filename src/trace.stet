@@ -5,12 +5,9 @@ import ./codes { Code, Codes }
 import ./holders { Holders }
 import ./sizes { Sizes }
 import ./timeline { Timeline }
-import ./tokens { Key, Scanner, Token, short_key }
+import ./tokens { Key, Scanner, Tokens, run_size, short_key }
 
 const byte_order_mark: [u8; 3] = [0xef, 0xbb, 0xbf]
-
-// How many lines are scanned before their ids are looked up.
-const run_size = 256
 
 // Some whole lines that were read together. An event's line is found by reading its page again.
 pub data Page { start: Size, end: Size, first_line_number: Int, first_event: Size }
@@ -58,24 +55,24 @@ pub fn Parser.add_page(edit self, text: [u8]) {
     first_event: @codes.count(),
   })
 
-  var run = [Token { key: Key { low: 0, high: 0 }, pool: 0, released: 0 }; run_size]
+  var run = Tokens {}
   var run_codes = [Code(0); run_size]
   while at < text.size {
-    (count, size) = @scanner.scan(text[at..], edit run)
-    if count > 0 {
-      @add_tokens(run[..count], edit run_codes[..count])
-      at += size
+    at += @scanner.scan(text[at..], edit run)
+    if run.count > 0 {
+      @add_tokens(run, edit run_codes)
       continue
     }
 
     (line, _) = text[at..].cut('\n')
     at += line.size + 1
     if has_event(line) {
-      token = @parse_line(line) catch problem {
+      (key, pool) = @parse_line(line) catch problem {
         fail InvalidLine { line_number: @line_number, problem }
       }
 
-      @add_tokens([token], edit run_codes[..1])
+      run.set_one(key, pool)
+      @add_tokens(run, edit run_codes)
     } else {
       @line_number += 1
     }
@@ -83,31 +80,29 @@ pub fn Parser.add_page(edit self, text: [u8]) {
 }
 
 // The tokens are from lines that follow one another. `new_codes` is scratch space.
-fn Parser.add_tokens(edit self, run: [Token], edit new_codes: [Code]) {
+fn Parser.add_tokens(edit self, run: Tokens, edit new_codes: [Code; run_size]) {
   if @holders.resolve(run, edit new_codes) is some(at) {
-    problem: Problem = if run[at].released == 1 { :not_held } else { :already_held }
+    problem: Problem = if run.released[at] == 1 { :not_held } else { :already_held }
     fail InvalidLine { line_number: @line_number + at, problem }
   }
 
-  @codes.extend(new_codes, @holders.proper_pools.size)
-  @line_number += run.size
+  @codes.extend(new_codes[..run.count], @holders.proper_pools.size)
+  @line_number += run.count
 }
 
 fn has_event(line: [u8]) -> Bool { line.trim_start().first() is some(byte) and byte != '#' }
 
-fn Parser.parse_line(edit self, line: [u8]) -> Token {
+// Returns the id's key, and a request's proper pool.
+fn Parser.parse_line(edit self, line: [u8]) -> (Key, u32?) {
   // No short id starts with a zero, and no two lines have the same number.
   new_key = Key { low: 0, high: u64(@line_number) }
   match line.words().list() {
     ["alloc", id, bytes] | [_, "alloc", id, bytes] => {
       pool = @parse_proper_pool(bytes)
-      Token { key: short_key(id) else @long_ids.get_or_insert(id, new_key), pool, released: 0 }
+      (short_key(id) else @long_ids.get_or_insert(id, new_key), some(pool))
     }
-    ["free", id] | [_, "free", id] => Token {
-      key: short_key(id) else @long_ids.swap_remove(id) else new_key,
-      pool: 0,
-      released: 1,
-    }
+    ["free", id] | [_, "free", id] =>
+      (short_key(id) else @long_ids.swap_remove(id) else new_key, none)
     else => fail Problem.not_an_event
   }
 }
@@ -115,7 +110,7 @@ fn Parser.parse_line(edit self, line: [u8]) -> Token {
 fn Parser.parse_proper_pool(self, digits: [u8]) -> u32 {
   if not digits.all(byte => byte.is_digit()) { fail Problem.not_a_size }
   bytes = digits.parse_digits(10) else fail Problem.too_large
-  @scanner.proper_pool(bytes) else fail Problem.too_large
+  @scanner.proper_pool(u64(bytes)) else fail Problem.too_large
 }
 
 pub fn Parser.finish(take self, name: Str, stretch_size: Size? = none) -> Trace {
