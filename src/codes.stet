@@ -33,6 +33,13 @@ pub fn Codes.at(self, index: Size) -> Code {
   }
 }
 
+pub fn Codes.reserve(edit self, more: Size) {
+  match edit self {
+    :narrow(codes) => codes.reserve_exact(more)
+    :wide(codes) => codes.reserve_exact(more)
+  }
+}
+
 // `slot_count` is how many slots there are so far.
 pub simd fn Codes.extend(edit self, more: [Code], slot_count: Size) {
   if self is :narrow(codes) and 2 * slot_count > 1 << 16 {

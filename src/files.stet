@@ -73,6 +73,7 @@ fn parse_pages(file: io.File, sizes: Sizes) -> Parser {
 
     if buffer.find_last('\n') is some(last_break) {
       parser.add_page(buffer[..=last_break])
+      if start == 0 { parser.expect_bytes(file.size()) }
       start += last_break + 1
     } else {
       buffer.grow_by(buffer.size, 0)

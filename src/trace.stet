@@ -79,6 +79,13 @@ pub fn Parser.add_page(edit self, text: [u8]) {
   }
 }
 
+// Makes room for the events of a text this long, judging by the pages so far. A list that grew bit
+// by bit would leave its smaller copies behind.
+pub fn Parser.expect_bytes(edit self, text_size: Size) {
+  read = @pages.last()?.end else return
+  @codes.reserve(@codes.count() * (text_size / read) * 9 / 8)
+}
+
 // The tokens are from lines that follow one another. `new_codes` is scratch space.
 fn Parser.add_tokens(edit self, run: Tokens, edit new_codes: [Code; run_size]) {
   if @holders.resolve(run, edit new_codes) is some(at) {
