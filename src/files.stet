@@ -11,55 +11,36 @@ pub data InvalidTrace { name: Text, mistake: InvalidLine }
 // A long file's text isn't kept. Anything else's is, since a pipe can't be read twice.
 pub type Source = kept(List<u8>) | on_disk(Stat)
 
-type Streamed = parsed(Trace, Stat) | invalid(InvalidLine) | skipped
-
 // If several files have something wrong with them, it fails for the first.
 pub fn read_traces(files: [cli.File], sizes: Sizes) -> (List<Trace>, List<Source>) {
-  var traces = List<Trace>(), sources = List<Source>()
-  for at, streamed in take stream_all(files, sizes) {
-    name = "{files[at]}"
-    match take streamed {
-      :parsed(parsed, stat) => {
-        traces.push(parsed)
-        sources.push(:on_disk(stat))
-      }
-      :invalid(mistake) => fail InvalidTrace { name, mistake }
-      :skipped => {
-        text = io.read(files[at].path())
-        traces.push(Trace.parse(name, text, sizes) catch mistake {
-          fail InvalidTrace { name, mistake }
-        })
+  // A file that fails here is read whole in its turn, which either works or says what's wrong.
+  streamed = cores.map(files, file => stream(file, sizes) catch _ { none })
 
-        sources.push(:kept(text))
-      }
-    }
+  var traces = List<Trace>(), sources = List<Source>()
+  for at, done in take streamed {
+    (parsed, source) = take done else read_whole(files[at], sizes)
+    traces.push(parsed)
+    sources.push(source)
   }
 
   (traces, sources)
 }
 
-fn stream_all(files: [cli.File], sizes: Sizes) -> List<Streamed> {
-  cores.map(files, file => try_to_stream(file, sizes))
+fn read_whole(file: cli.File, sizes: Sizes) -> (Trace, Source) {
+  name = "{file}"
+  text = io.read(file.path())
+  parsed = Trace.parse(name, text, sizes) catch mistake { fail InvalidTrace { name, mistake } }
+  (parsed, :kept(text))
 }
 
-// A file that can't be read, or that changes meanwhile, is skipped. Reading it whole then either
-// works or says what's wrong.
-fn try_to_stream(file: cli.File, sizes: Sizes) -> Streamed {
-  stream(file, sizes) catch e {
-    match e {
-      InvalidLine(mistake) => :invalid(mistake)
-      io.Error(_) => :skipped
-    }
-  }
-}
-
-fn stream(file: cli.File, sizes: Sizes) -> Streamed {
-  stat = io.stat(file.path()) else return :skipped
-  if stat.kind is not :file or stat.size <= page_size { return :skipped }
+// Returns none unless it's a long file that stays the same while it's read.
+fn stream(file: cli.File, sizes: Sizes) -> (Trace, Source)? {
+  stat = try io.stat(file.path())
+  if stat.kind is not :file or stat.size <= page_size { return none }
   opened = io.open(file.path())
   parser = parse_pages(opened, sizes)
-  if opened.stat() != stat { return :skipped }
-  :parsed(parser.finish("{file}"), stat)
+  if opened.stat() != stat { return none }
+  (parser.finish("{file}"), Source.on_disk(stat))
 }
 
 fn parse_pages(file: io.File, sizes: Sizes) -> Parser {

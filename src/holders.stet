@@ -24,8 +24,8 @@ pub fn Holders.new(pool_count: Size) -> Holders {
   Holders { first_spares: List.filled(pool_count, 0) }
 }
 
-// Turns tokens into codes. Returns the position of the first that requests for an id that holds a
-// block, or releases for one that doesn't.
+// Turns tokens into codes. Returns the position of the first mistake: a request by an id that
+// holds a block, or a release by one that doesn't.
 pub fn Holders.resolve(edit self, tokens: Tokens, edit codes: [Code; run_size]) -> Size? {
   if (@entries.size + tokens.count) * buckets_per_entry > @buckets.size { @rebuild(tokens.count) }
   find_home_buckets(tokens, @buckets.size, edit codes)

@@ -9,6 +9,7 @@ import ./timeline { Timeline }
 // No pool below `lowest` runs out from the stretch `start` onward.
 pub data Shortage { start: Size, lowest: Size }
 
+// Returns the smallest pool whose peak is above its count.
 pub fn first_short_pool(peaks: [Count], counts: [Count]) -> Size? {
   for pool, peak in peaks {
     if peak > counts[pool] { return pool }

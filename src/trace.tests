@@ -34,10 +34,8 @@ fn mostly(edit rng: random.Rng, choices: [Str]) -> Text {
 }
 
 fn any_line(edit rng: random.Rng, edit live: List<Text>) -> Text {
-  var words = [
-    mostly(edit rng, ["06:02:47.681", "", "t1", "free", "é", "1".repeat(20 + rng.below(50))]),
-  ][..].map(word => copy word)
-  words.retain(word => not word.is_empty())
+  time = mostly(edit rng, ["06:02:47.681", "", "t1", "free", "é", "1".repeat(20 + rng.below(50))])
+  var words: List<Text> = if time.is_empty() { [] } else { [time] }
   id = "7".repeat(rng.below(18)) + mostly(edit rng, ["a", "b", "\0", "a\0", "\u{b}", "é", "#"])
   if live.has(id) or (rng.below(2) == 0 and not live.is_empty()) {
     words += ["free", live.swap_remove(rng.below(live.size))]
@@ -69,6 +67,16 @@ test "any four words are read as the plain parser reads them" {
   line =
     "{words[each(0..4)]}{words[each(0..4)]}{words[each(0..4)]}{each("", "free", "8", "9", "9:")}"
   expect_same_as_plain("alloc 8 8\n{line}\n{"#".repeat(80)}")
+}
+
+test "ids keep their blocks while the table grows and drops freed ones" {
+  var text = ""
+  for id in 0..900 {
+    text.add("alloc {id} {id}\n")
+    if id % 3 > 0 { text.add("free {id - 1}\n") }
+  }
+
+  expect_same_as_plain(text + each("alloc 0 1\nfree 2", "free 0", "alloc 2 1"))
 }
 
 test "line numbers carry on from page to page" {
