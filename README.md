@@ -64,29 +64,50 @@ begin it with the requests that are still held from earlier.
 ## The search
 
 It starts from each pool's own peak and trims one pool at a time. When that gets stuck, it trades
-blocks of one pool for fewer bytes of another. Candidates are screened 32 at a time in vector lanes,
-and one is adopted only after a replay in real pools, with free lists. The result isn't always the
-smallest possible, but nothing can beat the lower bound that's printed.
+blocks of one pool for fewer bytes of another. A candidate is adopted only once it's known to serve
+every trace in real pools, with free lists. The result isn't always the smallest possible, but
+nothing can beat the lower bound that's printed.
 
-On four cores, 8 pools and three traces of a million lines take about 4 s and 100 MB, for 3,600
-candidates. The work grows quickly with the number of pools: 37 pools and three traces of 200,000
-lines take about 30 s, for 120,000 candidates.
+Most candidates never get that far. They're ruled out by the lower bound, or by a screen that runs up
+to 128 at a time in vector lanes, against the traces that have refused such a cut before. Both the
+screen and the replay skip the pools and the stretches of a trace where nothing can run out.
+
+## Speed
+
+`bench/station.py` writes six traces of 500,000 lines, 90 MB in all. On four cores:
+
+| Load | Candidates | Time | Memory |
+|-|-|-|-|
+| 12 block sizes | 5,100 | 0.10 s | 13 MB |
+| 24 block sizes | 22,700 | 0.17 s | 14 MB |
+| 24 block sizes, and traces ten times as long | 41,400 | 2.7 s | 78 MB |
+
+An event takes two bytes of memory, or four if a trace's own peaks add up to more than 32,768. A
+trace that comes from a pipe is also kept whole, so that its lines can be quoted.
 
 ## What's proved
 
-These hold whenever the search returns a plan, for the events as they were read.
-
-- The recommended counts serve every trace without a refusal. (That the starting point does, at each
-  pool's own peak, is checked on every run.)
-- They never need more bytes than sizing each pool for its own peak.
-- A request's proper pool is the smallest that fits it. It borrows only when that pool is empty,
-  takes the next larger free block, and is refused only if there's none.
-- No block is held by two requests or lost, and a freed block goes back to the pool it came from.
-- The refusal that's found for a pool and a trace is that trace's first, with one block fewer.
+- A plan never needs more bytes than the own peaks that the search starts from. Finding those peaks
+  is only tested.
+- Byte totals are exact.
 
 ## What's only tested
 
-- Reading traces, and printing the report, including its live requests and the "found empty" lines.
-- That the fast screen agrees with the real pools, and that no recommended pool can spare a block.
+These are stated as `tested` claims, which the tests check on generated traces.
+
+- The recommended counts serve every trace without a refusal.
+- A replay refuses just the request that the rule does: a request borrows only when its proper pool
+  is empty, takes the next larger free block, and is refused only if there's none.
+- No block is held by two requests or lost, and a freed block goes back to the pool it came from.
+- The refusal that's found for a pool and a trace is that trace's first, with one block fewer.
+- The own peaks, and the summaries that let a replay skip a stretch, are what the events add up to.
+
+These have ordinary tests. Most compare the program with the plain planner in src/plain.tests, or
+with the model in src/model.tests.
+
+- Reading traces, including that a request's proper pool is the smallest that fits it.
+- Printing the report, including its live requests and the "found empty" lines.
+- That the search takes the plain one's path, that the screen agrees with the real pools, and that no
+  recommended pool can spare a block.
 - The lower bound, and that a margin in the largest pool is safe.
 - How good the search is. It matches an exhaustive one on 98 of 100 small random workloads.

@@ -19,13 +19,16 @@ pub type Timeline {
 }
   tested claim is_sound(self)
 
-// Takes slots that are numbered in any order, with the proper pool of each.
+// Takes slots that are numbered in any order, with the proper pool of each. Each has to be
+// requested and released in turn, which the parser sees to.
 pub fn Timeline.new(
   take codes: Codes,
   proper_pools: [u32],
   pool_count: Size,
   stretch_size: Size? = none,
 ) -> Timeline {
+  require pool_count > 0
+
   var first_slots = List.filled(pool_count + 1, Slot(0))
   for pool in proper_pools { first_slots[pool + 1] += 1 }
   for pool in 0..pool_count { first_slots[pool + 1] += first_slots[pool] }
