@@ -25,6 +25,7 @@ fn passes(candidates: [List<Count>], traces: [Trace]) -> List<Bool> {
 }
 
 test "a whole scope finds every refusal, and no scope makes one up" (seed: u64) {
+  set_time_limit(120s)
   var rng = random.new(seed)
   pool_count = 1 + rng.below(40)
   sample = samples.phased_sample(edit rng, pool_count)

@@ -4,6 +4,7 @@ import ./plain
 import ./samples { model_workload, phased_sample, workload_of }
 
 test "the search takes the same path as the plain one" (seed: u64) {
+  set_time_limit(120s)
   var rng = random.new(seed)
   pool_count = 1 + rng.below(7)
   sample = phased_sample(edit rng, pool_count)

@@ -105,7 +105,10 @@ simd fn add_up(
 
   var changes: Changes = [0; lane_count], rises: Changes = [0; lane_count]
   for code in piece {
-    is_released[slot_of(code)] = u8(code & 1)
+    if first == 0 and replace(edit is_released[slot_of(code)], u8(code & 1)) == code & 1 {
+      panic("a slot is requested and released in turn")
+    }
+
     pool = Int(proper_pools[slot_of(code)]) - first
     if pool < 0 { continue }
     step = steps[2 * min(pool, group_size) + Int(code & 1)]
