@@ -84,8 +84,15 @@ pub fn Pools.run(edit self, events: [Code]) -> Size? {
   none
 }
 
+inline fn check_turn(code: Code, tickets: [Ticket]) {
+  if (tickets[code | 1] ^ code) & 1 != 0 {
+    panic("a slot holds a block only from its request to its release")
+  }
+}
+
 // Returns false if the event is a request that's refused.
 inline fn Pools.serve(edit self, code: Code) -> Bool {
+  check_turn(code, @tickets)
   named = pool_of(@tickets[code])
   if is_release(code) {
     @stacks[@tops[named]] = replace(edit @tickets[code], no_block)
@@ -159,6 +166,7 @@ inline fn serve_by_masks(
   take scarce: u64,
 ) -> Size? {
   for at, code in events {
+    check_turn(code, tickets)
     ticket = tickets[code]
     kind = u32.wrap(ticket) % (2 * mask_size)
     choices = (stocked & actions.may_serve[kind]) | actions.must_serve[kind]
@@ -180,6 +188,11 @@ inline fn serve_by_masks(
 
 spec fn is_sound(pools: Pools) -> Bool {
   if pools.tops.is_empty() or pools.bottoms.size != pools.tops.size { return false }
+  for code, ticket in pools.tickets {
+    if pool_of(ticket) >= pools.tops.size { return false }
+    if ticket != no_block and ticket % 2 != code % 2 { return false }
+  }
+
   for pool, top in pools.tops {
     bottom = Int(pools.bottoms[pool])
     end = if pool + 1 < pools.tops.size { Int(pools.bottoms[pool + 1]) } else { pools.stacks.size }
