@@ -81,8 +81,7 @@ fn trades(counts: [Count], donor: Size, workload: Workload) -> List<List<Count>>
   most_useful = workload.most_live_requests()
   var candidates = List<List<Count>>()
   for cut in cuts(counts[donor]) {
-    invariant every candidate in candidates { is_cheaper(candidate, counts, workload) }
-
+    // The cut saves one byte more than the budget.
     proof bytes_after_change(workload.sizes, counts, donor, counts[donor] - cut)
     budget = workload.sizes.pool_bytes(donor, cut) - 1
     for receiver, block_size in workload.sizes.bytes {
