@@ -1,4 +1,5 @@
 // Stores a trace's events compactly, and picks out those that a replay needs.
+part proofs/codes
 
 // Stands for a request for as long as it holds a block. A freed slot is used again, by a request
 // with the same proper pool.
@@ -19,7 +20,17 @@ type Row = [Code; row_size]
 
 pub type Codes = narrow(List<u16>) | wide(List<u32>)
 
+pub spec fn Codes.all(self) -> [Code] {
+  opaque
+  match self {
+    :narrow(codes) => codes.map(code => Code(code))
+    :wide(codes) => codes
+  }
+}
+
 pub fn Codes.count(self) -> Size {
+  claim result == @all().size
+
   match self {
     :narrow(codes) => codes.size
     :wide(codes) => codes.size
@@ -27,6 +38,8 @@ pub fn Codes.count(self) -> Size {
 }
 
 pub fn Codes.at(self, index: Size) -> Code {
+  claim index < @all().size and result == @all()[index]
+
   match self {
     :narrow(codes) => codes[index]
     :wide(codes) => codes[index]
@@ -59,6 +72,25 @@ pub fn Codes.translate(edit self, new_codes: [Code]) {
   }
 }
 
+// How many of the codes from `start` up to `end` aren't below `least`.
+pub spec fn picked(codes: [Code], start: Int, end: Int, least: Int) -> Int {
+  decreases end - start
+  claim 0 <= result <= max(end - start, 0)
+
+  if end <= start { return 0 }
+  picked(codes, start, end - 1, least) + Int(0 < end <= codes.size and codes[end - 1] >= least)
+}
+
+// The piece has just those codes, in order.
+pub spec fn is_piece(piece: [Code], codes: [Code], start: Int, end: Int, least: Int) -> Bool {
+  0 <= start <= end <= codes.size
+    and piece.size == picked(codes, start, end, least)
+    and every index in start..end {
+      position = picked(codes, start, index, least)
+      if codes[index] >= least { position < piece.size and piece[position] == codes[index] }
+    }
+}
+
 // Visits the codes from `start` up to `end`, in order, but leaves out those below `least`. Each
 // piece comes with the index that it was picked from.
 pub inline fn Codes.each_piece<E>(
@@ -77,8 +109,13 @@ pub inline fn Codes.each_piece<E>(
 
 // Returns the index of a piece's code, given its position in the piece.
 pub fn Codes.index_of(self, piece_start: Size, least: Code, position: Size) -> Size {
+  claim piece_start <= result < @all().size and @all()[result] >= least
+  claim picked(@all(), piece_start, result, least) == position
+
   var seen = 0
   for index in piece_start..@count() {
+    invariant seen == picked(@all(), piece_start, index, least) and seen <= position
+
     seen += Int(@at(index) >= least)
     if seen > position { return index }
   }
@@ -88,12 +125,16 @@ pub fn Codes.index_of(self, piece_start: Size, least: Code, position: Size) -> S
 
 // Returns how many codes it has put in `kept`.
 simd fn Codes.select(self, start: Size, end: Size, least: Code, edit kept: [Code]) -> Size {
+  claim kept.size == old kept.size
+  claim result <= kept.size and is_piece(kept[..result], @all(), start, end, least)
+
+  all: ProofOnly<List<Code>> = proof_only(@all())
   match self {
     :narrow(codes) => {
       for ahead in end..min(end + piece_size, codes.size) by 32 { codes.prefetch(ahead) }
-      select_from(codes[start..end], code => Code(code), least, edit kept)
+      select_from(codes[start..end], code => Code(code), least, edit kept, all, start)
     }
-    :wide(codes) => select_from(codes[start..end], code => code, least, edit kept)
+    :wide(codes) => select_from(codes[start..end], code => code, least, edit kept, all, start)
   }
 }
 
@@ -108,32 +149,69 @@ const set_lanes: List<[u8; row_size]> = List.filled_by(1 << row_size, mask => {
   lanes
 })
 
+// `stored` is the part of `all` that begins at `start`.
 inline fn select_from<T: Plain>(
   stored: [T],
   widen: fn(T) -> Code,
   least: Code,
   edit kept: [Code],
+  all: ProofOnly<List<Code>>,
+  start: Size,
 ) -> Size {
+  proved require start + stored.size <= all.size
+  proved require every at in 0..stored.size { widen(stored[at]) == all[start + at] }
+  claim kept.size == old kept.size
+  claim result <= kept.size and is_piece(kept[..result], all, start, start + stored.size, least)
+
   var count: Size = 0, at: Size = 0
   while at + row_size <= stored.size {
-    var row: Row = [0; row_size], packed: Row = [0; row_size], mask: u32 = 0
-    for lane in 0..row_size { row[lane] = widen(stored[at + lane]) }
-    for lane in 0..row_size {
-      mask |= if row[lane] >= least { u32(1) << lane } else { 0 }
-    }
+    invariant at <= stored.size and count <= kept.size
+    invariant is_piece(kept[..count], all, start, start + at, least)
 
-    lanes = set_lanes[mask]
-    for lane in 0..row_size { packed[lane] = row[lanes[lane] % row_size] }
+    var row: Row = [0; row_size]
+    for lane in 0..row_size { row[lane] = widen(stored[at + lane]) }
+    (packed, packed_count) = pack(row, least)
+    spec before = kept[..count]
     edit place = kept[count..count + row_size]
     for lane in 0..row_size { place[lane] = packed[lane] }
-    count += mask.count_ones()
+    count += packed_count
+    proof pieces_join(
+      before,
+      packed[..packed_count],
+      kept[..count],
+      row,
+      all,
+      start,
+      start + at,
+      least,
+    )
     at += row_size
   }
 
-  for code in stored[at..] {
-    kept[count] = widen(code)
-    count += Int(widen(code) >= least)
+  for index in at..stored.size {
+    invariant count <= kept.size and is_piece(kept[..count], all, start, start + index, least)
+
+    kept[count] = widen(stored[index])
+    count += Int(widen(stored[index]) >= least)
   }
 
   count
+}
+
+// Moves a row's codes that aren't below `least` to its front, and counts them.
+inline fn pack(row: Row, least: Code) -> (Row, Size) {
+  claim result.1 <= row_size and is_piece(result.0[..result.1], row, 0, row_size, least)
+
+  var packed: Row = [0; row_size], mask: u32 = 0
+  for lane in 0..row_size {
+    invariant mask < 1 << lane
+    invariant every done in 0..lane { has_bit(mask, done) == (row[done] >= least) }
+
+    mask |= if row[lane] >= least { u32(1) << lane } else { 0 }
+  }
+
+  proof set_lanes_pick(row, least, mask)
+  lanes = set_lanes[mask]
+  for lane in 0..row_size { packed[lane] = row[lanes[lane] % row_size] }
+  (packed, mask.count_ones())
 }
