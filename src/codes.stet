@@ -98,7 +98,7 @@ pub inline fn Codes.each_piece<E>(
   start: Size,
   end: Size,
   least: Code,
-  visit: fn(Size, [Code]) fails E,
+  visit: fn(Int, [Code]) fails E,
 ) {
   var piece = [Code(0); piece_size]
   for at in start..end by piece_size {

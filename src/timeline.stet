@@ -87,7 +87,7 @@ pub inline fn Timeline.each_piece<E>(
   self,
   stretch: Size,
   lowest: Size,
-  visit: fn(Size, [Code]) fails E,
+  visit: fn(Int, [Code]) fails E,
 ) {
   @codes.each_piece(@start_of(stretch), @start_of(stretch + 1), @least_code(lowest), visit)
 }

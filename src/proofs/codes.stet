@@ -77,3 +77,10 @@ proof fn pieces_join(
     picked(all, start, index, least) == first.size + picked(row, 0, index - middle, least)
   }
 }
+
+pub proof fn whole_piece(piece: [Code], codes: [Code], start: Int, end: Int) {
+  require is_piece(piece, codes, start, end, 0)
+  claim piece.size == end - start and every at, code in piece { code == codes[start + at] }
+
+  prove every index in start..end + 1 { picked(codes, start, index, 0) == index - start }
+}
