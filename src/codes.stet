@@ -66,6 +66,11 @@ pub simd fn Codes.extend(edit self, more: [Code], slot_count: Size) {
 }
 
 pub fn Codes.translate(edit self, new_codes: [Code]) {
+  claim @all().size == (old self).all().size
+  claim every at, code in (old self).all() {
+    code < new_codes.size and @all()[at] == new_codes[code]
+  }
+
   match edit self {
     :narrow(codes) => for edit code in codes { code = u16(new_codes[code]) }
     :wide(codes) => for edit code in codes { code = new_codes[code] }

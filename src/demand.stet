@@ -1,7 +1,7 @@
 // Says, for claims, what a trace asks of the pools. Nothing here runs.
 //
 // A moment is a number of events, so moment 0 is the trace's start.
-import ./codes { Code, is_release, slot_of }
+import ./codes { Code, Slot, is_release, slot_of }
 
 pub spec data Demand {
   codes: List<Code>,
@@ -32,6 +32,34 @@ pub spec fn Demand.takes_turns(self, moment: Int) -> Bool {
     slot_of(@code(at)) < @proper_pools.size
       and @is_live(slot_of(@code(at)), at) == is_release(@code(at))
   }
+}
+
+// The events are the other's, except that their slots may have been given new numbers.
+pub spec fn Demand.renumbers(self, other: Demand) -> Bool {
+  @pool_count == other.pool_count
+    and @codes.size == other.codes.size
+    and every at, code in other.codes {
+      is_release(@codes[at]) == is_release(code)
+        and @proper_pool(slot_of(@codes[at])) == other.proper_pool(slot_of(code))
+        and every earlier in 0..at {
+          if slot_of(other.codes[earlier]) == slot_of(code) {
+            slot_of(@codes[earlier]) == slot_of(@codes[at])
+          }
+        }
+    }
+}
+
+// Each pool's own slots start at its entry in `first_slots`, and end at the next.
+pub spec fn are_grouped(proper_pools: [u32], first_slots: [Slot]) -> Bool {
+  first_slots.size > 1
+    and first_slots[0] == 0
+    and first_slots[first_slots.size - 1] == proper_pools.size
+    and (every pool, first in first_slots {
+      every smaller in 0..pool { first_slots[smaller] <= first }
+    })
+    and every slot, pool in proper_pools {
+      pool + 1 < first_slots.size and first_slots[pool] <= slot < first_slots[pool + 1]
+    }
 }
 
 pub spec fn Demand.is_valid(self) -> Bool {

@@ -1,7 +1,8 @@
 // A trace's events, with a summary of each stretch of them.
-import ./codes { Code, Codes, Slot, is_release, request_code, slot_of }
+import ./codes { Code, Codes, Slot, is_release, piece_size, request_code, slot_of, whole_piece }
+import ./demand { Demand, are_grouped }
 import ./sizes { Count }
-import ./stretches { Stretch, summarize }
+import ./stretches { Stretch, are_summaries, summarize }
 
 const usual_stretch_size = 8192
 
@@ -11,13 +12,20 @@ pub data Event { action: Action, slot: Slot, proper_pool: u32 }
 // Slots are numbered pool by pool, so that the events of the smaller pools have the smaller codes.
 pub type Timeline {
   pub readonly codes: Codes,
-  pub readonly proper_pools: List<u32>,  // for each slot
-  pub readonly first_slots: List<Slot>,  // for each pool, and then the number of slots
-  pub readonly stretch_size: Size,
+  pub readonly proper_pools: List<u32>,    // for each slot
+  pub readonly first_slots: List<Slot>,    // for each pool, and then the number of slots
   pub readonly stretches: List<Stretch>,   // the last is empty, and stands for the trace's end
   pub readonly peaks_upward: List<Count>,  // the most live requests of each pool and larger ones
 }
-  tested claim is_sound(self)
+  claim @first_slots.size == @peaks_upward.size + 1 and are_grouped(@proper_pools, @first_slots)
+
+  // Each slot is requested and released in turn, and the summaries are what the events add up to.
+  claim @demand().is_valid() and are_summaries(@stretches, @demand())
+  claim every pool, peak in @peaks_upward { peak == @demand().peak_upward(pool) }
+
+pub spec fn Timeline.demand(self) -> Demand {
+  Demand { codes: @codes.all(), proper_pools: @proper_pools, pool_count: @peaks_upward.size }
+}
 
 // Takes slots that are numbered in any order, with the proper pool of each. Each has to be
 // requested and released in turn, which the parser sees to.
@@ -28,31 +36,127 @@ pub fn Timeline.new(
   stretch_size: Size? = none,
 ) -> Timeline {
   require pool_count > 0
+  claim result.demand().renumbers(Demand { codes: codes.all(), proper_pools, pool_count })
 
-  var first_slots = List.filled(pool_count + 1, Slot(0))
-  for pool in proper_pools { first_slots[pool + 1] += 1 }
-  for pool in 0..pool_count { first_slots[pool + 1] += first_slots[pool] }
+  first_slots = first_slots_of(proper_pools, pool_count)
+  codes.translate(grouped_codes(proper_pools, first_slots))
 
-  var next_slots = copy first_slots, sorted_pools = copy proper_pools, new_codes = List<Code>()
-  for pool in proper_pools {
-    slot = next_slots[pool]
-    next_slots[pool] += 1
-    sorted_pools[slot] = pool
-    new_codes.extend([request_code(slot), request_code(slot) + 1])
+  var sorted_pools = List<u32>()
+  for pool in 0..pool_count {
+    invariant sorted_pools.size == first_slots[pool]
+    invariant every slot, own in sorted_pools {
+      own < pool and first_slots[own] <= slot < first_slots[own + 1]
+    }
+
+    sorted_pools.grow_to(first_slots[pool + 1], u32(pool))
   }
-
-  codes.translate(new_codes)
 
   // With many slots or pools, longer stretches keep the summaries smaller than the events.
   size = stretch_size else max(usual_stretch_size, proper_pools.size + 32 * pool_count)
   (stretches, peaks_upward) = summarize(codes, sorted_pools, pool_count, size)
-  Timeline {
-    codes,
-    proper_pools: sorted_pools,
-    first_slots,
-    stretch_size: size,
-    stretches,
-    peaks_upward,
+  Timeline { codes, proper_pools: sorted_pools, first_slots, stretches, peaks_upward }
+}
+
+fn first_slots_of(proper_pools: [u32], pool_count: Size) -> List<Slot> {
+  claim result.size == pool_count + 1 and result[0] == 0 and result[pool_count] == proper_pools.size
+  claim every pool, first in result {
+    every smaller in 0..pool { result[smaller] <= first }
+  }
+
+  claim has_room(result, proper_pools)
+
+  var slot_counts = List.filled(pool_count, Slot(0))
+  for slot, own in proper_pools {
+    invariant every pool in proper_pools[..slot] { pool < pool_count }
+    invariant every pool, count in slot_counts {
+      count == slots_in(proper_pools, pool, pool + 1, slot)
+    }
+
+    slot_counts[own] += 1
+  }
+
+  var first_slots: List<Slot> = [0]
+  for pool, count in slot_counts {
+    invariant first_slots.size == pool + 1 and first_slots[0] == 0
+    invariant first_slots[pool] == slots_in(proper_pools, 0, pool, proper_pools.size)
+    invariant every done in 0..pool {
+      first_slots[done + 1] == first_slots[done] + slot_counts[done]
+    }
+
+    invariant every done, first in first_slots {
+      every smaller in 0..done { first_slots[smaller] <= first }
+    }
+
+    proof slots_add_up(proper_pools, pool, proper_pools.size)
+    first_slots.push(first_slots[pool] + count)
+  }
+
+  prove every end in 0..proper_pools.size + 1 { slots_in(proper_pools, 0, pool_count, end) == end }
+  first_slots
+}
+
+// How many of the slots before `end` have a proper pool in `low..high`.
+spec fn slots_in(proper_pools: [u32], low: Int, high: Int, end: Int) -> Int {
+  require 0 <= end <= proper_pools.size
+  decreases end
+  claim if high <= low { result == 0 }
+
+  if end == 0 { return 0 }
+  slots_in(proper_pools, low, high, end - 1) + Int(low <= proper_pools[end - 1] < high)
+}
+
+proof fn slots_add_up(proper_pools: [u32], pool: Size, end: Int) {
+  require 0 <= end <= proper_pools.size
+  claim slots_in(proper_pools, 0, pool + 1, end)
+    == slots_in(proper_pools, 0, pool, end) + slots_in(proper_pools, pool, pool + 1, end)
+  claim every slot in 0..end + 1 {
+    slots_in(proper_pools, pool, pool + 1, slot) <= slots_in(proper_pools, pool, pool + 1, end)
+  }
+
+  if end > 0 { slots_add_up(proper_pools, pool, end - 1) }
+}
+
+spec fn has_room(first_slots: [Slot], proper_pools: [u32]) -> Bool {
+  every pool in proper_pools {
+    pool + 1 < first_slots.size
+      and first_slots[pool + 1]
+        == first_slots[pool] + slots_in(proper_pools, pool, pool + 1, proper_pools.size)
+  }
+}
+
+// Returns what each code becomes once the slots are numbered pool by pool.
+fn grouped_codes(proper_pools: [u32], first_slots: [Slot]) -> List<Code> {
+  proved require has_room(first_slots, proper_pools)
+  claim result.size == 2 * proper_pools.size and groups(result, proper_pools, first_slots)
+
+  var next_slots = copy first_slots, new_codes = List<Code>()
+  for slot, pool in proper_pools {
+    invariant new_codes.size == 2 * slot and groups(new_codes, proper_pools, first_slots)
+    invariant next_slots.size == first_slots.size
+    invariant every other, next in next_slots {
+      first_slots[other] <= next
+        and next == first_slots[other] + slots_in(proper_pools, other, other + 1, slot)
+    }
+
+    proof slots_add_up(proper_pools, pool, proper_pools.size)
+    prove slots_in(proper_pools, pool, pool + 1, slot)
+      < slots_in(proper_pools, pool, pool + 1, slot + 1)
+    new_codes.push(request_code(next_slots[pool]))
+    new_codes.push(request_code(next_slots[pool]) + 1)
+    next_slots[pool] += 1
+  }
+
+  new_codes
+}
+
+spec fn groups(new_codes: [Code], proper_pools: [u32], first_slots: [Slot]) -> Bool {
+  require new_codes.size <= 2 * proper_pools.size, has_room(first_slots, proper_pools)
+
+  every code, new_code in new_codes {
+    pool = proper_pools[code / 2]
+    new_code % 2 == code % 2
+      and new_code / 2 == new_codes[code - code % 2] / 2
+      and first_slots[pool] <= new_code / 2 < first_slots[pool + 1]
   }
 }
 
@@ -75,9 +179,7 @@ pub fn Timeline.never_freed(self) -> Int {
 pub fn Timeline.request_count(self) -> Int { (@event_count() + @never_freed()) / 2 }
 
 // The index of a stretch's first event.
-pub fn Timeline.start_of(self, stretch: Size) -> Size {
-  min(stretch * @stretch_size, @event_count())
-}
+pub fn Timeline.start_of(self, stretch: Size) -> Size { @stretches[stretch].start }
 
 // The codes of the pools from `lowest` upward are this one and those above it.
 fn Timeline.least_code(self, lowest: Size) -> Code { request_code(@first_slots[lowest]) }
@@ -89,7 +191,7 @@ pub inline fn Timeline.each_piece<E>(
   lowest: Size,
   visit: fn(Int, [Code]) fails E,
 ) {
-  @codes.each_piece(@start_of(stretch), @start_of(stretch + 1), @least_code(lowest), visit)
+  @codes.each_piece(@start_of(stretch), @stretches[stretch].end, @least_code(lowest), visit)
 }
 
 // An event in a piece. Its index takes a scan to find, so that's only done when it's needed.
@@ -115,55 +217,24 @@ pub fn Timeline.live_codes(self, stretch: Size, pool: Size) -> List<Code> {
 
 // Counts the requests that are live just before an event, by their proper pool.
 pub fn Timeline.live_before(self, at: Size) -> List<Count> {
-  stretch = at / @stretch_size
-  var live = copy @stretches[stretch].live
-  @codes.each_piece(@start_of(stretch), at, 0, (_, piece) => {
-    for code in piece {
+  spec demand = @demand()
+  claim result.size == demand.pool_count
+  claim every pool, count in result { count == demand.live(pool, at) }
+
+  stretch =
+    @stretches.last_where(stretch => stretch.start <= at) else panic("the first starts at 0")
+  var live = copy stretch.live
+  @codes.each_piece(stretch.start, at, 0, (start, piece) => {
+    invariant every pool, count in live { count == demand.live(pool, min(start, at)) }
+
+    proof whole_piece(piece, demand.codes, start, min(start + piece_size, at))
+    for position, code in piece {
+      invariant every pool, count in live { count == demand.live(pool, start + position) }
+
       edit count = live[@proper_pools[slot_of(code)]]
       count = count + 1 - 2 * Count(is_release(code))
     }
   })
 
   live
-}
-
-// Each slot is requested and released in turn, and the summaries are what the events add up to.
-spec fn is_sound(timeline: Timeline) -> Bool {
-  pools = range_list(0, timeline.peaks_upward.size)
-  slot_pools = timeline.proper_pools
-  first_slots = range_list(0, pools.size + 1).map(pool => Slot(slot_pools.count(own => own < pool)))
-  if first_slots != timeline.first_slots or first_slots[pools.size] != slot_pools.size {
-    return false
-  }
-
-  size = timeline.stretch_size
-  if pools.is_empty() or size == 0 or not slot_pools.is_sorted() { return false }
-  if timeline.stretches.size != timeline.codes.count().ceil_div(size) + 1 { return false }
-
-  var live = List.filled(pools.size, Count(0)), peaks_upward = copy live
-  var live_slots = List.filled(slot_pools.size.ceil_div(64), u64(0))
-  for index, stretch in timeline.stretches {
-    if stretch.live != live or stretch.live_slots != live_slots { return false }
-    var peaks = copy live
-    for at in index * size..min((index + 1) * size, timeline.codes.count()) {
-      slot = slot_of(timeline.codes.at(at))
-      pool = slot_pools.get(slot) else return false
-      was_live = (live_slots[slot / 64] >> (slot % 64)) & 1 == 1
-      if was_live != is_release(timeline.codes.at(at)) { return false }
-      live_slots[slot / 64] ^= u64(1) << (slot % 64)
-      if was_live { live[pool] -= 1 } else { live[pool] += 1 }
-      peaks[pool] = max(peaks[pool], live[pool])
-      var live_upward: Count = 0
-      for lowest, count in reverse live {
-        live_upward += count
-        peaks_upward[lowest] = max(peaks_upward[lowest], live_upward)
-      }
-    }
-
-    next = timeline.stretches.get(index + 1)?.later_peaks else peaks
-    if stretch.peaks != peaks or next.size != pools.size { return false }
-    if stretch.later_peaks != pools.map(pool => max(peaks[pool], next[pool])) { return false }
-  }
-
-  peaks_upward == timeline.peaks_upward
 }
