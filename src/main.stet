@@ -23,7 +23,7 @@ type Failure = invalid_trace(Text) | invalid_argument(Text) | write_failed(Text)
 
 fn plan_and_describe(trace_files: [cli.File], sizes: Sizes) -> Text {
   (traces, sources) = read_traces(trace_files, sizes)
-  workload = Workload { sizes, traces }
+  workload = Workload.new(sizes, traces)
   report.describe(workload, search.plan(workload), quote: (at, event_index) => {
     sources[at].quote(trace_files[at], workload.traces[at], event_index)
   })

@@ -15,7 +15,7 @@ pub fn workload_of(size_list: Str, texts: List<Text>, stretch_size: Size = 3) ->
     traces.push(Trace.parse("t{at + 1}", text.replace(";", "\n").bytes, sizes, stretch_size))
   }
 
-  Workload { sizes, traces }
+  Workload.new(sizes, traces)
 }
 
 fn line_text(line: model.Line) -> Text {

@@ -2,6 +2,7 @@
 //
 // Ids and sizes are resolved here, once, so that a replay only indexes small tables.
 import ./codes { Code, Codes }
+import ./demand { Demand }
 import ./holders { Holders }
 import ./sizes { Sizes }
 import ./timeline { Timeline }
@@ -13,6 +14,8 @@ const byte_order_mark: [u8; 3] = [0xef, 0xbb, 0xbf]
 pub data Page { start: Size, end: Size, first_line_number: Int, first_event: Size }
 
 pub type Trace { pub readonly name: Text, pub readonly timeline: Timeline, pages: List<Page> }
+
+pub spec fn Trace.demand(self) -> Demand { @timeline.demand() }
 
 pub table Problem | message: Str {
   not_an_event    | "expected `[TIME] alloc ID BYTES` or `[TIME] free ID`"

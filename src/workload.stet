@@ -3,14 +3,22 @@ import ./sizes { Count, Sizes }
 import ./timeline { Timeline }
 import ./trace { Trace }
 
-pub data Workload { sizes: Sizes, traces: List<Trace> }
+pub type Workload { pub readonly sizes: Sizes, pub readonly traces: List<Trace> }
+  claim every trace in @traces { trace.demand().pool_count == @sizes.pool_count() }
+
+pub fn Workload.new(take sizes: Sizes, take traces: List<Trace>) -> Workload {
+  require traces.all(trace => trace.timeline.peaks_upward.size == sizes.pool_count())
+
+  Workload { sizes, traces }
+}
 
 // Returns the count that each pool would need if nothing could borrow: the most of its own requests
 // that are live at once, in any trace.
 pub fn Workload.own_peaks(self) -> List<Count> {
   claim result.size == @sizes.pool_count()
-  tested claim every pool, peak in result {
-    peak == (@traces.map(trace => own_peak(trace.timeline, pool)).max() else 0)
+  claim every pool, peak in result {
+    (every trace in @traces { trace.demand().own_peak(pool) <= peak })
+      and (peak == 0 or any trace in @traces { trace.demand().own_peak(pool) == peak })
   }
 
   @highest((timeline, pool) => timeline.own_peaks()[pool])
@@ -18,6 +26,12 @@ pub fn Workload.own_peaks(self) -> List<Count> {
 
 // Returns, for each pool, the most requests that are live at once for it and all larger pools.
 pub fn Workload.peaks_upward(self) -> List<Count> {
+  claim result.size == @sizes.pool_count()
+  claim every pool, peak in result {
+    (every trace in @traces { trace.demand().peak_upward(pool) <= peak })
+      and (peak == 0 or any trace in @traces { trace.demand().peak_upward(pool) == peak })
+  }
+
   @highest((timeline, pool) => timeline.peaks_upward[pool])
 }
 
@@ -32,17 +46,3 @@ inline fn Workload.highest(self, peak: fn(Timeline, Size) -> Count) -> List<Coun
 
 // No pool can use more blocks than this.
 pub fn Workload.most_live_requests(self) -> Size { @peaks_upward()[0] }
-
-spec fn own_peak(timeline: Timeline, pool: Int) -> Int {
-  var live = 0, peak = 0
-  for at in 0..timeline.event_count() {
-    event = timeline.event(at)
-    if event.proper_pool == pool {
-      live += if event.action is :acquire { 1 } else { -1 }
-    }
-
-    peak = max(peak, live)
-  }
-
-  peak
-}
