@@ -4,7 +4,7 @@
 // The floor and the screen only ever rule a candidate out. It takes real pools to accept one.
 import ./floor { Floor }
 import ./probes { Probe }
-import ./replay
+import ./rule
 import ./sizes { Count, without_blocks }
 import ./steps { Step }
 import ./workload { Workload }
@@ -43,7 +43,7 @@ pub fn Judge.first_serving(
 ) -> Size? {
   claim if result is some(at) { at < candidates.size }
   tested claim if result is some(at) {
-    every trace in workload.traces { replay.serves(candidates[at], trace) }
+    every trace in workload.traces { rule.serves(candidates[at], trace.demand()) }
   }
 
   for edit probe in @probes { probe.forget_if_full() }

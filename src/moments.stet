@@ -1,7 +1,7 @@
 // Finds the moments that limit a pool, by screening each trace with one block fewer there.
 import ./lane_pools { most_pools }
 import ./pools { Pools }
-import ./replay
+import ./rule
 import ./screen { Scope, Sighting, widest_batch }
 import ./sizes { Count, without_blocks }
 import ./timeline { Place, Timeline }
@@ -21,8 +21,8 @@ pub fn limiting_moments(counts: [Count], trace: Trace) -> List<LimitingMoment?> 
   tested claim every pool, count in counts {
     count == 0 or match result[pool] {
       some(moment) =>
-        replay.is_refused_at(counts.with_item_at(pool, count - 1), trace, moment.refused_at)
-      none => replay.serves(counts.with_item_at(pool, count - 1), trace)
+        rule.is_refused_at(counts.with_item_at(pool, count - 1), trace.demand(), moment.refused_at)
+      none => rule.serves(counts.with_item_at(pool, count - 1), trace.demand())
     }
   }
 

@@ -1,6 +1,6 @@
 import random
 import ./codes { request_code }
-import ./replay
+import ./rule
 import ./samples
 
 fn Pools.acquire(edit self, slot: Slot) -> Bool { @run([request_code(slot)]) is none }
@@ -26,12 +26,13 @@ test "each event leaves every slot with a block from the pool that the rule give
   for at in 0..timeline.event_count() {
     before = pools.sources()
     if pools.run([timeline.codes.at(at)]) is not none {
-      claim replay.after_event(counts, before, timeline.event(at)) is none
+      claim rule.is_refused_at(counts, timeline.demand(), at)
       expect pools.sources() == before
       return
     }
 
-    claim replay.after_event(counts, before, timeline.event(at)) == pools.sources()
+    claim rule.state_at(counts, timeline.demand(), at + 1).sources
+      == pools.sources().map(source => if source is some(pool) { Int(pool) } else { rule.nowhere })
   }
 }
 

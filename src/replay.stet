@@ -1,5 +1,6 @@
 // Replays traces in real pools. This is what decides whether a configuration is good enough.
 import ./pools { Pools }
+import ./rule { is_refused_at, serves }
 import ./shortages { next_shortage }
 import ./sizes { Count }
 import ./timeline { Event, Place, Timeline }
@@ -10,8 +11,8 @@ pub data Refusal { at: Size, empty_from: Size }
 
 pub fn first_refusal(counts: [Count], trace: Trace) -> Refusal? {
   tested claim match result {
-    some(refusal) => is_refused_at(counts, trace, refusal.at)
-    none => serves(counts, trace)
+    some(refusal) => is_refused_at(counts, trace.demand(), refusal.at)
+    none => serves(counts, trace.demand())
   }
 
   replay(counts, trace.timeline) catch refusal { return refusal }
@@ -53,53 +54,8 @@ fn replay(counts: [Count], timeline: Timeline) {
 
 pub fn serves_all(counts: [Count], traces: [Trace]) -> Bool {
   tested claim if result {
-    every trace in traces { serves(counts, trace) }
+    every trace in traces { serves(counts, trace.demand()) }
   }
 
   traces.all(trace => first_refusal(counts, trace) is none)
-}
-
-// The rest states the borrowing rule for claims, without free lists. Its state is the pool that
-// each slot has a block from, or none once a request has been refused.
-
-pub spec fn serves(counts: [Count], trace: Trace) -> Bool {
-  sources_after(counts, trace, trace.timeline.event_count()) is not none
-}
-
-// Whether this event is the first to be refused.
-pub spec fn is_refused_at(counts: [Count], trace: Trace, at: Int) -> Bool {
-  sources_after(counts, trace, at) is not none and sources_after(counts, trace, at + 1) is none
-}
-
-pub spec fn sources_after(counts: [Count], trace: Trace, event_count: Int) -> List<Size?>? {
-  if event_count <= 0 {
-    return range_list(0, trace.timeline.slot_count()).map(_ => none)
-  }
-
-  before = try sources_after(counts, trace, event_count - 1)
-  if event_count > trace.timeline.event_count() { return before }
-  after_event(counts, before, trace.timeline.event(event_count - 1))
-}
-
-pub spec fn after_event(counts: [Count], sources: [Size?], event: Event) -> List<Size?>? {
-  if event.slot >= sources.size { return none }
-  match event.action {
-    :acquire => sources.with_item_at(event.slot, try next_free(counts, sources, event.proper_pool))
-    :release => sources.with_item_at(event.slot, none)
-  }
-}
-
-// How many of a pool's blocks are held.
-spec fn in_use(sources: [Size?], pool: Int) -> Int {
-  sources.count(source => source is some(held) and held == pool)
-}
-
-// The first pool, from the proper one upward, whose blocks aren't all in use.
-spec fn next_free(counts: [Count], sources: [Size?], proper: Int) -> Size? {
-  pools = range_list(0, counts.size)
-  Size.of(
-    try pools.find_where(
-      pool => pool >= proper and in_use(sources, pool) < (counts.get(pool) else 0)
-    )
-  )
 }

@@ -4,6 +4,7 @@
 // from a neighbor's, as a bisection would, and a candidate is adopted only after its own replay.
 import ./judge { Judge }
 import ./replay
+import ./rule
 import ./sizes { Count }
 import ./steps { Step, bytes_of }
 import ./workload { Workload }
@@ -44,5 +45,5 @@ pub fn plan(workload: Workload) -> Plan {
 
 pub spec fn serves_workload(counts: [Count], workload: Workload) -> Bool {
   counts.size == workload.sizes.pool_count()
-    and every trace in workload.traces { replay.serves(counts, trace) }
+    and every trace in workload.traces { rule.serves(counts, trace.demand()) }
 }

@@ -1,0 +1,109 @@
+part of rule
+
+pub proof fn refusal_lasts(state: State, events: [Code], first: Int, last: Int) {
+  require 0 <= first <= last <= events.size
+  decreases last
+  claim if state.after(events, first).has_refused { state.after(events, last).has_refused }
+
+  if first < last { refusal_lasts(state, events, first, last - 1) }
+}
+
+// Until a refusal, just the live slots hold blocks, and none has one that's too small.
+pub spec fn is_orderly(state: State, demand: Demand, moment: Int) -> Bool {
+  state.proper_pools == demand.proper_pools
+    and state.sources.size == demand.proper_pools.size
+    and state.free.size == demand.pool_count
+    and (every free in state.free { free >= 0 })
+    and (state.has_refused or every slot, source in state.sources {
+      if demand.is_live(slot, moment) {
+        demand.proper_pools[slot] <= source < demand.pool_count
+      } else {
+        source == nowhere
+      }
+    })
+}
+
+pub proof fn stays_orderly(counts: [Count], demand: Demand, moment: Int) {
+  require suits(counts, demand), 0 <= moment <= demand.codes.size
+  decreases moment
+  claim is_orderly(state_at(counts, demand, moment), demand, moment)
+
+  if moment > 0 { stays_orderly(counts, demand, moment - 1) }
+}
+
+// No request of a pool below `lowest` holds a borrowed block.
+pub spec fn is_calm(counts: [Count], demand: Demand, lowest: Int, moment: Int) -> Bool {
+  state = state_at(counts, demand, moment)
+  not state.has_refused
+    and (every slot, own in demand.proper_pools { own >= lowest or state.sources[slot] <= own })
+    and every pool, count in counts {
+      pool >= lowest or state.free[pool] == count - demand.live(pool, moment)
+    }
+}
+
+// No pool below `lowest` has more live requests than blocks, at any moment in `first..=last`.
+pub spec fn has_enough(
+  counts: [Count],
+  demand: Demand,
+  lowest: Int,
+  first: Int,
+  last: Int,
+) -> Bool {
+  every pool, count in counts {
+    every moment in first..last + 1 { pool >= lowest or demand.live(pool, moment) <= count }
+  }
+}
+
+// The two are the same for the pools from `lowest` upward, and for those pools' own slots.
+pub spec fn State.agrees_with(self, other: State, lowest: Int) -> Bool {
+  @has_shape_of(other)
+    and @sources.size == @proper_pools.size
+    and @has_refused == other.has_refused
+    and (every pool, free in @free { pool < lowest or free == other.free[pool] })
+    and every slot, own in @proper_pools { own < lowest or @sources[slot] == other.sources[slot] }
+}
+
+// A pool that has enough serves its own event, and the larger pools don't notice.
+pub proof fn calm_step(counts: [Count], demand: Demand, lowest: Int, at: Int) {
+  spec next = state_at(counts, demand, at + 1)
+
+  require suits(counts, demand), 0 <= at < demand.codes.size, is_calm(counts, demand, lowest, at)
+  require has_enough(counts, demand, lowest, at + 1, at + 1)
+
+  claim next.has_refused or is_calm(counts, demand, lowest, at + 1)
+  claim if demand.proper_pool(slot_of(demand.code(at))) < lowest {
+    next.agrees_with(state_at(counts, demand, at), lowest)
+  }
+
+  stays_orderly(counts, demand, at)
+}
+
+pub proof fn stays_calm(counts: [Count], demand: Demand, lowest: Int, first: Int, last: Int) {
+  require suits(counts, demand), 0 <= first <= last <= demand.codes.size
+  require is_calm(counts, demand, lowest, first), has_enough(counts, demand, lowest, first, last)
+  decreases last
+  claim is_calm(counts, demand, lowest, last)
+    or (lowest < counts.size and state_at(counts, demand, last).has_refused)
+
+  if first < last {
+    stays_calm(counts, demand, lowest, first, last - 1)
+    if is_calm(counts, demand, lowest, last - 1) { calm_step(counts, demand, lowest, last - 1) }
+  }
+}
+
+proof fn margin_stays_free(counts: [Count], demand: Demand, largest: Count, moment: Int) {
+  spec top = counts.size - 1
+  spec state = state_at(counts, demand, moment)
+
+  require suits(counts, demand), 0 <= moment <= demand.codes.size, largest >= counts[top]
+  decreases moment
+
+  claim if not state.has_refused {
+    state_at(counts.with_item_at(top, largest), demand, moment) == State {
+      ..state,
+      free: state.free.with_item_at(top, state.free[top] + largest - counts[top]),
+    }
+  }
+
+  if moment > 0 { margin_stays_free(counts, demand, largest, moment - 1) }
+}
