@@ -56,7 +56,12 @@ fn moment_of(sighting: Sighting, timeline: Timeline) -> LimitingMoment? {
 // The slow way, for any number of pools.
 fn replayed_moment(counts: [Count], pool: Size, timeline: Timeline) -> LimitingMoment? {
   if counts[pool] == 0 { return none }
-  var pools = Pools.new(without_blocks(counts, pool, 1), timeline.first_slots), seen = Sighting {}
+  var pools = Pools.new(
+    without_blocks(counts, pool, 1),
+    timeline.first_slots,
+    proof_only(timeline.proper_pools),
+  )
+  var seen = Sighting {}
   for at in 0..timeline.event_count() {
     event = timeline.event(at)
     place = Place { piece_start: at, lowest: 0, position: 0 }

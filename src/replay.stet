@@ -24,7 +24,7 @@ fn replay(counts: [Count], timeline: Timeline) {
   while next_shortage(timeline, stretch, counts) is some(shortage) {
     lowest = shortage.lowest
     stretch = shortage.start
-    var pools = Pools.new(counts, timeline.first_slots)
+    var pools = Pools.new(counts, timeline.first_slots, proof_only(timeline.proper_pools))
     for pool in lowest..counts.size {
       _ = pools.run(timeline.live_codes(stretch, pool))  // These all fit in their proper pool.
     }
@@ -42,10 +42,7 @@ fn replay(counts: [Count], timeline: Timeline) {
         stretch,
         counts,
         free: pool => pools.free_count(pool),
-        borrowers: pool => pools.borrower_count(
-          timeline.first_slots[pool],
-          timeline.first_slots[pool + 1],
-        ),
+        borrowers: pool => pools.borrower_count(pool, timeline.first_slots),
       )
       if is_over { break }
     }

@@ -107,3 +107,62 @@ proof fn margin_stays_free(counts: [Count], demand: Demand, largest: Count, mome
 
   if moment > 0 { margin_stays_free(counts, demand, largest, moment - 1) }
 }
+
+// Counts the slots before `end` that have a proper pool in `owners`, and a block from `lenders`.
+pub spec fn State.holders(self, owners: Span, lenders: Span, end: Int) -> Int {
+  decreases end
+  claim result >= 0
+
+  if end <= 0 { return 0 }
+  @holders(owners, lenders, end - 1) + Int(@is_holder(end - 1, owners, lenders))
+}
+
+pub spec fn State.is_holder(self, slot: Int, owners: Span, lenders: Span) -> Bool {
+  0 <= slot < min(@sources.size, @proper_pools.size)
+    and owners.has(@proper_pools[slot])
+    and lenders.has(@sources[slot])
+}
+
+// The pools in `low..high`.
+pub spec data Span { low: Int, high: Int }
+
+pub spec fn Span.has(self, pool: Int) -> Bool { @low <= pool < @high }
+pub spec fn just(pool: Int) -> Span { Span { low: pool, high: pool + 1 } }
+pub spec fn State.upward(self, pool: Int) -> Span { Span { low: pool, high: @free.size } }
+
+pub spec fn State.held(self, owners: Span, lenders: Span) -> Int {
+  @holders(owners, lenders, @sources.size)
+}
+
+// How many of a pool's blocks are held.
+pub spec fn State.in_use(self, pool: Int) -> Int { @held(@upward(0), just(pool)) }
+
+// How many of a pool's own requests hold a larger pool's block.
+pub spec fn State.borrowers(self, pool: Int) -> Int { @held(just(pool), @upward(pool + 1)) }
+
+pub proof fn holders_after_event(state: State, code: Code, owners: Span, lenders: Span, end: Int) {
+  spec next = state.after_event(code)
+  spec slot = slot_of(code)
+
+  decreases end
+
+  claim next.holders(owners, lenders, end)
+      - Int(slot < end and next.is_holder(slot, owners, lenders))
+    == state.holders(owners, lenders, end)
+      - Int(slot < end and state.is_holder(slot, owners, lenders))
+
+  if end > 0 { holders_after_event(state, code, owners, lenders, end - 1) }
+}
+
+// A count stays the same over slots that have no holder, and rises over those that have one.
+pub proof fn holders_between(state: State, owners: Span, lenders: Span, start: Int, end: Int) {
+  require 0 <= start <= end
+  decreases end
+  claim if every slot in start..end { not state.is_holder(slot, owners, lenders) } {
+    state.holders(owners, lenders, end) == state.holders(owners, lenders, start)
+  } else {
+    state.holders(owners, lenders, end) > state.holders(owners, lenders, start)
+  }
+
+  if start < end { holders_between(state, owners, lenders, start, end - 1) }
+}

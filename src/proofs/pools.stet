@@ -1,0 +1,172 @@
+part of pools
+
+proof fn start_sound(blocks: Blocks, proper_pools: [u32]) {
+  require blocks.is_laid_out(), blocks.slot_count() == proper_pools.size
+  require every slot, own in proper_pools {
+    pool_of(blocks.tickets[2 * slot]) == own and blocks.block_of(slot) == no_block
+  }
+
+  require every pool, bottom in blocks.bottoms {
+    blocks.tops[pool] == bottom + blocks.counts[pool]
+      and every place in Int(bottom)..blocks.tops[pool] {
+        is_block(blocks.stacks[place], pool, place - bottom)
+      }
+  }
+
+  claim blocks.is_sound() and blocks.state() == State.all_free(blocks.counts, proper_pools)
+
+  state = blocks.state()
+  prove every pool in 0..blocks.counts.size { state.in_use(pool) == 0 } by {
+    holders_between(state, state.upward(0), just(pool), 0, state.sources.size)
+  }
+}
+
+// An event only moves a block between a pool's free ones and its held ones.
+proof fn none_is_lost(state: State, code: Code) {
+  spec next = state.after_event(code)
+
+  require every own in state.proper_pools { own < state.free.size }
+
+  require slot_of(code) < state.sources.size,
+    is_release(code) or state.sources[slot_of(code)] == nowhere
+
+  claim every pool, free in state.free {
+    next.free[pool] + next.in_use(pool) == free + state.in_use(pool)
+  } by {
+    holders_after_event(state, code, state.upward(0), just(pool), state.sources.size)
+  }
+}
+
+proof fn release_is_sound(before: Blocks, after: Blocks, code: Code, pool: Int) {
+  spec block = before.block_of(slot_of(code))
+
+  require before.is_sound(), is_release(code), block != no_block, pool == pool_of(block)
+  require pool < before.tops.size, code < before.tickets.size
+  require after.counts == before.counts, after.bottoms == before.bottoms
+  require after.tops == before.tops.with_item_at(pool, before.tops[pool] + 1)
+  require after.stacks == before.stacks.with_item_at(before.tops[pool], block)
+  require after.tickets == before.tickets.with_item_at(code, no_block)
+
+  claim after.follow(before, code)
+
+  prove every slot in 0..before.slot_count() {
+    after.block_of(slot) == if slot == slot_of(code) { no_block } else { before.block_of(slot) }
+  }
+
+  prove after.state() == before.state().after_event(code)
+  none_is_lost(before.state(), code)
+  prove after.state().free[pool] + after.state().in_use(pool) == after.counts[pool]
+  prove after.is_laid_out()
+  prove after.are_real()
+  prove after.are_in_one_place()
+}
+
+proof fn request_is_sound(before: Blocks, after: Blocks, code: Code, pool: Int) {
+  require before.is_sound(), not is_release(code), code + 1 < before.tickets.size
+  require before.block_of(slot_of(code)) == no_block
+  require pool_of(before.tickets[code]) <= pool < before.tops.size,
+    before.tops[pool] > before.bottoms[pool]
+  require every empty in pool_of(before.tickets[code])..pool {
+    before.tops[empty] == before.bottoms[empty]
+  }
+
+  require after.counts == before.counts, after.bottoms == before.bottoms
+  require after.tops == before.tops.with_item_at(pool, before.tops[pool] - 1)
+  require after.stacks.size == before.stacks.size
+  require every place, block in after.stacks {
+    place == before.tops[pool] or block == before.stacks[place]
+  }
+
+  require after.tickets
+    == before.tickets.with_item_at(code + 1, before.stacks[before.tops[pool] - 1])
+  claim after.follow(before, code)
+
+  block = before.stacks[before.tops[pool] - 1]
+  prove before.has(block) and pool_of(block) == pool
+  prove every slot in 0..before.slot_count() {
+    after.block_of(slot) == if slot == slot_of(code) { block } else { before.block_of(slot) }
+  }
+
+  prove before.state().free[pool] > 0
+  prove next_free(before.state().free, pool_of(before.tickets[code])) == pool
+  prove after.state() == before.state().after_event(code)
+  none_is_lost(before.state(), code)
+  prove after.is_laid_out()
+  prove after.are_real()
+  prove after.are_in_one_place()
+}
+
+fn lists_actions(table: Actions) -> Bool {
+  every kind in 0..2 * mask_size { lists_action(table, kind) }
+}
+
+fn lists_action(table: Actions, kind: Size) -> Bool {
+  require kind < 2 * mask_size
+
+  table.may_serve[kind] == (if kind % 2 == 0 { u64.max_value() <<% (kind / 2) } else { 0 })
+    and table.must_serve[kind] == (if kind % 2 == 0 { 0 } else { u64(1) <<% (kind / 2) })
+    and table.steps[kind] == if kind % 2 == 0 { -(1 << 32) - 1 } else { (1 << 32) + 1 }
+}
+
+const actions_are_right = lists_actions(actions)
+
+proof fn action_is_right(kind: u32) {
+  require kind < 2 * mask_size
+  claim lists_action(actions, kind)
+
+  prove actions_are_right
+  prove lists_actions(actions)
+}
+
+proof fn choices_are_right(stocked: u64, kind: u32) {
+  require kind < 2 * mask_size
+  claim every pool in 0..64 {
+    has_bit((stocked & actions.may_serve[kind]) | actions.must_serve[kind], pool)
+      == if kind % 2 == 0 { pool >= kind / 2 and has_bit(stocked, pool) } else { pool == kind / 2 }
+  }
+
+  action_is_right(kind)
+  bits_from(stocked, kind / 2)
+}
+
+proof fn bits_from(mask: u64, first: Int) {
+  require 0 <= first < 64
+  claim every bit in 0..64 {
+    has_bit(mask & (u64.max_value() <<% first), bit) == (bit >= first and has_bit(mask, bit))
+  } by bits
+
+  claim every bit in 0..64 { has_bit(u64(1) <<% first, bit) == (bit == first) } by bits
+}
+
+proof fn lowest_bit(mask: u64, first: Int) {
+  require 0 <= first < 64,
+    has_bit(mask, first),
+    every bit in 0..64 { bit >= first or not has_bit(mask, bit) }
+  claim mask & (0 -% mask) == u64(1) <<% first by bits
+}
+
+proof fn stocked_after(stocked: u64, scarce: u64, pool: Int, is_released: Bool) {
+  spec chosen = u64(1) <<% pool
+
+  require 0 <= pool < 64
+
+  claim every bit in 0..64 {
+    has_bit((stocked & ~(chosen & scarce)) | (if is_released { chosen } else { 0 }), bit)
+      == if bit == pool {
+        is_released or (has_bit(stocked, bit) and not has_bit(scarce, bit))
+      } else {
+        has_bit(stocked, bit)
+      }
+  } by bits
+}
+
+proof fn scarce_after(scarce: u64, pool: Int, level: Int) {
+  spec chosen = u64(1) <<% pool
+
+  require 0 <= pool < 64, Int.min_value() <= level <= Int.max_value()
+
+  claim every bit in 0..64 {
+    has_bit((scarce & ~chosen) | (chosen & u64.wrap(level >> 63)), bit)
+      == if bit == pool { level < 0 } else { has_bit(scarce, bit) }
+  } by bits
+}
