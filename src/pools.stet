@@ -5,7 +5,7 @@ part proofs/pools
 import masks
 import ./codes { Code, Slot, is_release, slot_of }
 import ./demand { are_grouped }
-import ./rule { State, holders_after_event, holders_between, just, next_free, nowhere }
+import ./rule { State, holders_between, just, next_free, none_is_lost, nowhere }
 import ./sizes { Count }
 
 // What an event hands in. Its low half is twice a pool, plus 1 for a release. A request names its
@@ -222,8 +222,24 @@ pub fn Pools.empty_from(self) -> Size {
   pool
 }
 
-// Counts a pool's own requests that hold a borrowed block.
-pub simd fn Pools.borrower_count(self, pool: Size, first_slots: [Slot]) -> Count {
+pub fn Pools.free_counts(self) -> List<Count> {
+  claim result.size == @state().free.size
+    and every pool, free in result { free == @state().free[pool] }
+
+  List.filled_by(@tops.size, pool => @free_count(pool))
+}
+
+// For each pool from `lowest` upward, counts its own requests that hold a borrowed block.
+pub fn Pools.borrower_counts(self, lowest: Size, first_slots: [Slot]) -> List<Count> {
+  proved require are_grouped(@state().proper_pools, first_slots)
+  claim every pool in lowest..result.size { result[pool] == @state().borrowers(pool) }
+
+  var counts = List.filled(@tops.size, Count(0))
+  for pool in lowest..counts.size { counts[pool] = @borrower_count(pool, first_slots) }
+  counts
+}
+
+simd fn Pools.borrower_count(self, pool: Size, first_slots: [Slot]) -> Count {
   spec state = @state()
   proved require are_grouped(state.proper_pools, first_slots)
   claim result == state.borrowers(pool)

@@ -1,7 +1,11 @@
 // Replays traces in real pools. This is what decides whether a configuration is good enough.
+import ./codes { piece_size }
 import ./pools { Pools }
-import ./rule { is_refused_at, serves }
-import ./shortages { next_shortage }
+import ./rule { is_calm, is_refused_at, refusal_lasts, serves, stays_calm, stays_orderly, suits }
+import ./shortages {
+  Shortage, calm_again, is_restored, is_short, loans_are_harmless, next_shortage, piece_keeps_track,
+  pool_is_restored, tracks,
+}
 import ./sizes { Count }
 import ./timeline { Event, Place, Timeline }
 import ./trace { Trace }
@@ -10,49 +14,141 @@ import ./trace { Trace }
 pub data Refusal { at: Size, empty_from: Size }
 
 pub fn first_refusal(counts: [Count], trace: Trace) -> Refusal? {
-  tested claim match result {
-    some(refusal) => is_refused_at(counts, trace.demand(), refusal.at)
-    none => serves(counts, trace.demand())
+  spec demand = trace.demand()
+  require counts.size == trace.timeline.pool_count()
+  claim (result is none) == serves(counts, demand)
+  claim if result is some(refusal) { is_refused_at(counts, demand, refusal.at) }
+
+  replay(counts, trace.timeline) catch refusal {
+    proof refusal_lasts(
+      rule.State.all_free(counts, demand.proper_pools),
+      demand.codes,
+      refusal.at + 1,
+      demand.codes.size,
+    )
+    return refusal
   }
 
-  replay(counts, trace.timeline) catch refusal { return refusal }
   none
 }
 
 fn replay(counts: [Count], timeline: Timeline) {
+  spec demand = timeline.demand()
+  proved require counts.size == demand.pool_count
+  claim if fails refusal {
+    is_refused_at(counts, demand, refusal.at)
+  } else {
+    serves(counts, demand)
+  }
+
   var stretch: Size = 0
   while next_shortage(timeline, stretch, counts) is some(shortage) {
-    lowest = shortage.lowest
+    invariant stretch < timeline.stretches.size
+    invariant is_calm(counts, demand, counts.size, timeline.start_of(stretch))
+
+    proof stays_calm(
+      counts,
+      demand,
+      counts.size,
+      timeline.start_of(stretch),
+      timeline.start_of(shortage.start),
+    )
     stretch = shortage.start
-    var pools = Pools.new(counts, timeline.first_slots, proof_only(timeline.proper_pools))
-    for pool in lowest..counts.size {
-      _ = pools.run(timeline.live_codes(stretch, pool))  // These all fit in their proper pool.
-    }
-
+    var pools = pools_at(shortage, counts, timeline)
     loop {
-      timeline.each_piece(stretch, lowest, (piece_start, piece) => {
-        position = pools.run(piece) else return
-        at = timeline.index_of(Place { piece_start, lowest, position })
-        fail Refusal { at, empty_from: pools.empty_from() }
-      })
+      invariant shortage.start <= stretch < timeline.stretches.size - 1
+      invariant tracks(pools.state(), counts, demand, shortage.lowest, timeline.start_of(stretch))
 
+      replay_stretch(edit pools, stretch, shortage.lowest, timeline, proof_only(counts))
       stretch += 1
-      is_over = shortage.is_over(
+      if is_short(timeline, stretch, counts) { continue }
+      outlook = shortage.outlook(
         timeline,
         stretch,
         counts,
-        free: pool => pools.free_count(pool),
-        borrowers: pool => pools.borrower_count(pool, timeline.first_slots),
+        free: pools.free_counts(),
+        borrowers: pools.borrower_counts(shortage.lowest, timeline.first_slots),
       )
-      if is_over { break }
+      spec moment = timeline.start_of(stretch)
+      match outlook {
+        :carry_on => {}
+        :skip => {
+          proof calm_again(pools.state(), counts, demand, shortage.lowest, moment)
+          break
+        }
+        :finish => {
+          proof if moment < demand.codes.size {
+            loans_are_harmless(pools.state(), counts, demand, shortage.lowest, moment)
+          }
+
+          return
+        }
+      }
     }
   }
+
+  proof stays_calm(counts, demand, counts.size, timeline.start_of(stretch), demand.codes.size)
+}
+
+// Returns the pools as they are when a shortage starts.
+fn pools_at(shortage: Shortage, counts: [Count], timeline: Timeline) -> Pools {
+  spec demand = timeline.demand()
+  spec moment = timeline.start_of(shortage.start)
+  proved require shortage.start < timeline.stretches.size, shortage.lowest < counts.size
+  proved require suits(counts, demand), is_calm(counts, demand, counts.size, moment)
+  claim is_restored(result.state(), counts, demand, moment, shortage.lowest, counts.size)
+
+  var pools = Pools.new(counts, timeline.first_slots, proof_only(timeline.proper_pools))
+  for pool in shortage.lowest..counts.size {
+    invariant is_restored(pools.state(), counts, demand, moment, shortage.lowest, pool)
+
+    requests = timeline.live_codes(shortage.start, pool)
+    proof pool_is_restored(pools.state(), requests, counts, demand, moment, shortage.lowest, pool)
+    _ = pools.run(requests)  // These all fit in their proper pool.
+  }
+
+  pools
+}
+
+fn replay_stretch(
+  edit pools: Pools,
+  stretch: Size,
+  lowest: Size,
+  timeline: Timeline,
+  counts: ProofOnly<List<Count>>,
+) {
+  spec demand = timeline.demand()
+  spec end = timeline.stretches[stretch].end
+  proved require stretch < timeline.stretches.size, lowest < demand.pool_count
+  proved require tracks(pools.state(), counts, demand, lowest, timeline.start_of(stretch))
+  claim if fails refusal {
+    is_refused_at(counts, demand, refusal.at)
+  } else {
+    tracks(pools.state(), counts, demand, lowest, end)
+  }
+
+  timeline.each_piece(stretch, lowest, (piece_start, piece) => {
+    invariant tracks(pools.state(), counts, demand, lowest, min(piece_start, end))
+
+    proof piece_keeps_track(
+      pools.state(),
+      counts,
+      demand,
+      lowest,
+      piece,
+      piece_start,
+      min(piece_start + piece_size, end),
+      2 * timeline.first_slots[lowest],
+    )
+    position = pools.run(piece) else return
+    at = timeline.index_of(Place { piece_start, lowest, position })
+    fail Refusal { at, empty_from: pools.empty_from() }
+  })
 }
 
 pub fn serves_all(counts: [Count], traces: [Trace]) -> Bool {
-  tested claim if result {
-    every trace in traces { serves(counts, trace.demand()) }
-  }
+  proved require every trace in traces { counts.size == trace.demand().pool_count }
+  claim result == every trace in traces { serves(counts, trace.demand()) }
 
   traces.all(trace => first_refusal(counts, trace) is none)
 }

@@ -4,7 +4,7 @@
 // keeps just those numbers, and runs a batch of candidates through a trace side by side.
 import ./codes { Code }
 import ./lane_pools { LanePools, most_pools }
-import ./shortages { Shortage, next_shortage }
+import ./shortages { Shortage, is_short, next_shortage }
 import ./sizes { Count }
 import ./timeline { Place, Timeline }
 
@@ -64,14 +64,22 @@ fn run_in_lanes<n>(
       }
 
       stretch += 1
-      is_over = shortage.is_over(
+      if is_short(timeline, stretch, least) { continue }
+      outlook = shortage.outlook(
         timeline,
         stretch,
         least,
-        free: pool => pools.least_free(min(pool, scope.top)),
-        borrowers: pool => pools.borrower_count(first_slots[pool], first_slots[pool + 1]),
+        free: List.filled_by(least.size, pool => pools.least_free(min(pool, scope.top))),
+        borrowers: List.filled_by(
+          least.size,
+          pool => pools.borrower_count(first_slots[pool], first_slots[pool + 1]),
+        ),
       )
-      if is_over { break }
+      match outlook {
+        :carry_on => {}
+        :skip => break
+        :finish => return seen
+      }
     }
   }
 

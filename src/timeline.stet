@@ -1,6 +1,6 @@
 // A trace's events, with a summary of each stretch of them.
 import ./codes { Code, Codes, Slot, is_release, piece_size, request_code, slot_of, whole_piece }
-import ./demand { Demand, are_grouped }
+import ./demand { Demand, are_grouped, live_requests_are_slots, live_slots_rise }
 import ./sizes { Count }
 import ./stretches { Stretch, are_summaries, summarize }
 
@@ -160,6 +160,8 @@ spec fn groups(new_codes: [Code], proper_pools: [u32], first_slots: [Slot]) -> B
   }
 }
 
+pub fn Timeline.pool_count(self) -> Size { @peaks_upward.size }
+
 pub fn Timeline.slot_count(self) -> Size { @proper_pools.size }
 
 pub fn Timeline.event_count(self) -> Size { @codes.count() }
@@ -182,7 +184,7 @@ pub fn Timeline.request_count(self) -> Int { (@event_count() + @never_freed()) /
 pub fn Timeline.start_of(self, stretch: Size) -> Size { @stretches[stretch].start }
 
 // The codes of the pools from `lowest` upward are this one and those above it.
-fn Timeline.least_code(self, lowest: Size) -> Code { request_code(@first_slots[lowest]) }
+pub fn Timeline.least_code(self, lowest: Size) -> Code { request_code(@first_slots[lowest]) }
 
 // Visits a stretch's events for the pools from `lowest` upward.
 pub inline fn Timeline.each_piece<E>(
@@ -203,13 +205,31 @@ pub fn Timeline.index_of(self, place: Place) -> Size {
 
 // Returns a pool's own requests that are live as a stretch starts.
 pub fn Timeline.live_codes(self, stretch: Size, pool: Size) -> List<Code> {
+  spec demand = @demand()
+  claim stretch < @stretches.size and demand.lists_live(result, pool, @start_of(stretch))
+
   words = @stretches[stretch].live_slots
   var requests = List.filled(@stretches[stretch].live[pool], Code(0)), found = 0
   var slot = @first_slots[pool]
+  spec moment = @start_of(stretch)
+  proof live_requests_are_slots(demand, pool, pool + 1, moment)
+  proof live_slots_rise(demand, pool, pool + 1, moment, 0, slot)
+  proof live_slots_rise(demand, pool, pool + 1, moment, @first_slots[pool + 1], @slot_count())
   while found < requests.size {
+    invariant @first_slots[pool] <= slot <= @first_slots[pool + 1]
+    invariant found == demand.live_slots(pool, pool + 1, moment, slot)
+    invariant demand.lists_live_before(requests, pool, moment, slot)
+
     requests[found] = request_code(slot)
     found += Int((words[slot / 64] >> (slot % 64)) & 1)
     slot += 1
+  }
+
+  prove every later in Int(slot)..@slot_count() {
+    not (demand.proper_pool(later) == pool and demand.is_live(later, moment))
+  } by {
+    live_slots_rise(demand, pool, pool + 1, moment, slot, later)
+    live_slots_rise(demand, pool, pool + 1, moment, later + 1, @slot_count())
   }
 
   requests

@@ -7,7 +7,7 @@ pub type Workload { pub readonly sizes: Sizes, pub readonly traces: List<Trace> 
   claim every trace in @traces { trace.demand().pool_count == @sizes.pool_count() }
 
 pub fn Workload.new(take sizes: Sizes, take traces: List<Trace>) -> Workload {
-  require traces.all(trace => trace.timeline.peaks_upward.size == sizes.pool_count())
+  require traces.all(trace => trace.timeline.pool_count() == sizes.pool_count())
 
   Workload { sizes, traces }
 }

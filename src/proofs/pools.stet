@@ -21,22 +21,6 @@ proof fn start_sound(blocks: Blocks, proper_pools: [u32]) {
   }
 }
 
-// An event only moves a block between a pool's free ones and its held ones.
-proof fn none_is_lost(state: State, code: Code) {
-  spec next = state.after_event(code)
-
-  require every own in state.proper_pools { own < state.free.size }
-
-  require slot_of(code) < state.sources.size,
-    is_release(code) or state.sources[slot_of(code)] == nowhere
-
-  claim every pool, free in state.free {
-    next.free[pool] + next.in_use(pool) == free + state.in_use(pool)
-  } by {
-    holders_after_event(state, code, state.upward(0), just(pool), state.sources.size)
-  }
-}
-
 proof fn release_is_sound(before: Blocks, after: Blocks, code: Code, pool: Int) {
   spec block = before.block_of(slot_of(code))
 

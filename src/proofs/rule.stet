@@ -41,7 +41,7 @@ pub spec fn is_calm(counts: [Count], demand: Demand, lowest: Int, moment: Int) -
     }
 }
 
-// No pool below `lowest` has more live requests than blocks, at any moment in `first..=last`.
+// No event in `first..last` leaves a pool below `lowest` with more live requests than blocks.
 pub spec fn has_enough(
   counts: [Count],
   demand: Demand,
@@ -50,7 +50,7 @@ pub spec fn has_enough(
   last: Int,
 ) -> Bool {
   every pool, count in counts {
-    every moment in first..last + 1 { pool >= lowest or demand.live(pool, moment) <= count }
+    every moment in first + 1..last + 1 { pool >= lowest or demand.live(pool, moment) <= count }
   }
 }
 
@@ -68,7 +68,7 @@ pub proof fn calm_step(counts: [Count], demand: Demand, lowest: Int, at: Int) {
   spec next = state_at(counts, demand, at + 1)
 
   require suits(counts, demand), 0 <= at < demand.codes.size, is_calm(counts, demand, lowest, at)
-  require has_enough(counts, demand, lowest, at + 1, at + 1)
+  require has_enough(counts, demand, lowest, at, at + 1)
 
   claim next.has_refused or is_calm(counts, demand, lowest, at + 1)
   claim if demand.proper_pool(slot_of(demand.code(at))) < lowest {
@@ -165,4 +165,37 @@ pub proof fn holders_between(state: State, owners: Span, lenders: Span, start: I
   }
 
   if start < end { holders_between(state, owners, lenders, start, end - 1) }
+}
+
+// An event only moves a block between a pool's free ones and its held ones.
+pub proof fn none_is_lost(state: State, code: Code) {
+  spec next = state.after_event(code)
+
+  require every own in state.proper_pools { own < state.free.size }
+  require slot_of(code) < state.sources.size,
+    is_release(code) or state.sources[slot_of(code)] == nowhere
+
+  claim every pool, free in state.free {
+    next.free[pool] + next.in_use(pool) == free + state.in_use(pool)
+  } by {
+    holders_after_event(state, code, state.upward(0), just(pool), state.sources.size)
+  }
+}
+
+pub proof fn blocks_add_up(counts: [Count], demand: Demand, moment: Int, pool: Int) {
+  spec state = state_at(counts, demand, moment)
+
+  require suits(counts, demand), 0 <= moment <= demand.codes.size, 0 <= pool < counts.size
+  decreases moment
+
+  claim state.free[pool] + state.in_use(pool) == counts[pool]
+
+  if moment == 0 {
+    holders_between(state, state.upward(0), just(pool), 0, state.sources.size)
+  } else {
+    blocks_add_up(counts, demand, moment - 1, pool)
+    stays_orderly(counts, demand, moment - 1)
+    before = state_at(counts, demand, moment - 1)
+    if not before.has_refused { none_is_lost(before, demand.codes[moment - 1]) }
+  }
 }
