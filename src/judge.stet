@@ -22,13 +22,18 @@ pub type Judge {
   own_peaks: List<Count>,
   probes: List<Probe>,         // for each trace
   suspects: List<List<Size>>,  // for each pool, the traces to screen a cut to it against
+  pub readonly workload: ProofOnly<Workload>,
 }
+  claim probes.are_for(@probes, @workload.traces)
 
 pub fn Judge.new(workload: Workload) -> Judge {
+  claim result.workload == workload
+
   Judge {
+    workload: proof_only(workload),
     floor: Floor.new(workload),
     own_peaks: workload.own_peaks(),
-    probes: workload.traces.map(trace => Probe.new(trace.timeline.own_peaks())),
+    probes: workload.traces.map(trace => Probe.new(trace)),
     suspects: List.filled(workload.sizes.pool_count(), []),
   }
 }
@@ -41,9 +46,10 @@ pub fn Judge.first_serving(
   counts: [Count],
   workload: Workload,
 ) -> Size? {
-  claim if result is some(at) { at < candidates.size }
-  tested claim if result is some(at) {
-    every trace in workload.traces { rule.serves(candidates[at], trace.demand()) }
+  proved require @workload == workload
+  proved require every candidate in candidates { candidate.size == workload.sizes.pool_count() }
+  claim if result is some(at) {
+    at < candidates.size and workload.is_served_by(candidates[at])
   }
 
   for edit probe in @probes { probe.forget_if_full() }
@@ -67,6 +73,10 @@ pub fn Judge.first_serving(
 type Verdict = ruled_out | unscreened(Size) | promising | serves
 
 fn Judge.verdict(edit self, counts: [Count], donor: Size) -> Verdict {
+  claim if result is :serves {
+    every trace in @workload.traces { rule.serves(counts, trace.demand()) }
+  }
+
   if not @floor.allows(counts) { return :ruled_out }
 
   var verdict: Verdict = :serves

@@ -1,9 +1,11 @@
 // Tries candidates against one trace, by the screen or in real pools, and remembers how they did.
 import parallel
+import ./demand { Demand }
 import ./lane_pools { most_pools }
 import ./replay { Refusal }
+import ./rule { serves }
 import ./screen { Scope, Sighting, batch_sizes }
-import ./shortages { first_short_pool }
+import ./shortages { first_short_pool, spare_blocks_are_idle }
 import ./sizes { Count }
 import ./trace { Trace }
 
@@ -21,16 +23,44 @@ pub type Probe {
   replayed: Map<List<Count>, Bool> = Map(),
   pub readonly to_screen: Map<List<Count>, List<Count>> = Map(),
   to_replay: Map<List<Count>, List<Count>> = Map(),
+  demand: ProofOnly<Demand>,
+}
+  claim rule.suits(@own_peaks, @demand)
+    and every pool, peak in @own_peaks { peak == @demand.own_peak(pool) }
+
+  // No remembered verdict is wrong.
+  claim every key, has_passed in @replayed {
+    has_passed == serves(counts_of(key, @own_peaks), @demand)
+  }
+
+pub fn Probe.new(trace: Trace) -> Probe {
+  claim result.demand == trace.demand()
+
+  Probe { own_peaks: trace.timeline.own_peaks(), demand: proof_only(trace.demand()) }
 }
 
-pub fn Probe.new(own_peaks: [Count]) -> Probe { Probe { own_peaks } }
+pub spec fn are_for(probes: [Probe], traces: [Trace]) -> Bool {
+  probes.size == traces.size and every at, probe in probes { probe.demand == traces[at].demand() }
+}
+
+// The smaller pools, which a key leaves out, are given their own peaks.
+spec fn counts_of(key: [Count], own_peaks: [Count]) -> [Count] {
+  own_peaks[..max(own_peaks.size - key.size, 0)] + key
+}
 
 // The pools below this one never run out in this trace.
 fn Probe.lowest(self, counts: [Count]) -> Size {
   first_short_pool(@own_peaks, counts) else counts.size
 }
 
-fn Probe.replay_key(self, counts: [Count]) -> List<Count> { counts[@lowest(counts)..] }
+fn Probe.replay_key(self, counts: [Count]) -> List<Count> {
+  require counts.size == @own_peaks.size
+  claim serves(counts_of(result, @own_peaks), @demand) == serves(counts, @demand)
+
+  lowest = @lowest(counts)
+  proof spare_blocks_are_idle(counts, counts_of(counts[lowest..], @own_peaks), @demand, lowest)
+  counts[lowest..]
+}
 
 fn Probe.screen_key(self, counts: [Count]) -> List<Count> {
   var key = copy counts[min(@lowest(counts), @scope.top)..=@scope.top]
@@ -40,7 +70,12 @@ fn Probe.screen_key(self, counts: [Count]) -> List<Count> {
 
 // These two return none if nothing like the counts has been tried.
 pub fn Probe.passed_screen(self, counts: [Count]) -> Bool? { @screened.get(@screen_key(counts)) }
-pub fn Probe.passed_replay(self, counts: [Count]) -> Bool? { @replayed.get(@replay_key(counts)) }
+
+pub fn Probe.passed_replay(self, counts: [Count]) -> Bool? {
+  claim if result is some(has_passed) { has_passed == serves(counts, @demand) }
+
+  @replayed.get(@replay_key(counts))
+}
 
 pub fn Probe.queue_screen(edit self, take counts: List<Count>) {
   key = @screen_key(counts)
@@ -70,6 +105,9 @@ type Outcome = screened(List<Sighting>) | replayed(Refusal?)
 
 // Does all the queued work, on every core. There's a probe for each trace.
 pub fn run_queues(edit probes: [Probe], traces: [Trace]) {
+  proved require are_for(probes, traces)
+  claim are_for(probes, traces)
+
   jobs = take_jobs(edit probes)
   outcomes = parallel.map(jobs, job => job.run(traces[job.trace], probes[job.trace].scope))
 
@@ -89,6 +127,10 @@ pub fn run_queues(edit probes: [Probe], traces: [Trace]) {
 }
 
 fn Job.run(self, trace: Trace, scope: Scope) -> Outcome {
+  claim if result is :replayed(refusal) {
+    @candidates.size > 0 and (refusal is none) == serves(@candidates[0], trace.demand())
+  }
+
   if @is_replay {
     return :replayed(replay.first_refusal(@candidates[0], trace))
   }

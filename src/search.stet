@@ -4,7 +4,6 @@
 // from a neighbor's, as a bisection would, and a candidate is adopted only after its own replay.
 import ./judge { Judge }
 import ./replay
-import ./rule
 import ./sizes { Count }
 import ./steps { Step, bytes_of }
 import ./workload { Workload }
@@ -13,7 +12,7 @@ pub type Plan { pub readonly counts: List<Count>, pub readonly candidates_tried:
 
 // No pool of the result can lose a block without a refusal.
 pub fn plan(workload: Workload) -> Plan {
-  tested claim serves_workload(result.counts, workload)
+  claim workload.is_served_by(result.counts)
   claim bytes_of(result.counts, workload) <= bytes_of(workload.own_peaks(), workload)
 
   var best = Plan { counts: workload.own_peaks() }
@@ -24,6 +23,7 @@ pub fn plan(workload: Workload) -> Plan {
   pool_count = workload.sizes.pool_count()
   var judge = Judge.new(workload), step = Step.first(pool_count)
   loop {
+    invariant judge.workload == workload and workload.is_served_by(best.counts)
     decreases (
       bytes_of(best.counts, workload),
       Int(step.has_traded),
@@ -41,9 +41,4 @@ pub fn plan(workload: Workload) -> Plan {
       step = step.after_failure(pool_count) else return best
     }
   }
-}
-
-pub spec fn serves_workload(counts: [Count], workload: Workload) -> Bool {
-  counts.size == workload.sizes.pool_count()
-    and every trace in workload.traces { rule.serves(counts, trace.demand()) }
 }

@@ -1,6 +1,6 @@
 // All that the pools have to serve. Each trace starts with every block free.
+import ./rule
 import ./sizes { Count, Sizes }
-import ./timeline { Timeline }
 import ./trace { Trace }
 
 pub type Workload { pub readonly sizes: Sizes, pub readonly traces: List<Trace> }
@@ -12,6 +12,11 @@ pub fn Workload.new(take sizes: Sizes, take traces: List<Trace>) -> Workload {
   Workload { sizes, traces }
 }
 
+pub spec fn Workload.is_served_by(self, counts: [Count]) -> Bool {
+  counts.size == @sizes.pool_count()
+    and every trace in @traces { rule.serves(counts, trace.demand()) }
+}
+
 // Returns the count that each pool would need if nothing could borrow: the most of its own requests
 // that are live at once, in any trace.
 pub fn Workload.own_peaks(self) -> List<Count> {
@@ -21,7 +26,14 @@ pub fn Workload.own_peaks(self) -> List<Count> {
       and (peak == 0 or any trace in @traces { trace.demand().own_peak(pool) == peak })
   }
 
-  @highest((timeline, pool) => timeline.own_peaks()[pool])
+  claim @is_served_by(result)
+
+  peaks = @highest(@traces.map(trace => copy trace.timeline.own_peaks()))
+  prove every trace in @traces { rule.serves(peaks, trace.demand()) } by {
+    rule.own_peaks_serve(peaks, trace.demand())
+  }
+
+  peaks
 }
 
 // Returns, for each pool, the most requests that are live at once for it and all larger pools.
@@ -32,16 +44,22 @@ pub fn Workload.peaks_upward(self) -> List<Count> {
       and (peak == 0 or any trace in @traces { trace.demand().peak_upward(pool) == peak })
   }
 
-  @highest((timeline, pool) => timeline.peaks_upward[pool])
+  @highest(@traces.map(trace => trace.timeline.peaks_upward))
 }
 
-inline fn Workload.highest(self, peak: fn(Timeline, Size) -> Count) -> List<Count> {
-  var peaks = List.filled(@sizes.pool_count(), Count(0))
-  for trace in @traces {
-    for pool, edit highest in peaks { highest = max(highest, peak(trace.timeline, pool)) }
+fn Workload.highest(self, by_trace: [List<Count>]) -> List<Count> {
+  claim result.size == @sizes.pool_count()
+  claim every pool, highest in result {
+    (every peaks in by_trace { pool < peaks.size and peaks[pool] <= highest })
+      and (highest == 0 or any peaks in by_trace { peaks[pool] == highest })
   }
 
-  peaks
+  var found = List.filled(@sizes.pool_count(), Count(0))
+  for pool, edit highest in found {
+    for peaks in by_trace { highest = max(highest, peaks[pool]) }
+  }
+
+  found
 }
 
 // No pool can use more blocks than this.

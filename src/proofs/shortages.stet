@@ -247,3 +247,39 @@ proof fn nobody_borrows_again(counts: [Count], demand: Demand, lowest: Int, firs
     holders_after_event(before, code, just(pool), before.upward(pool + 1), before.sources.size)
   }
 }
+
+// A pool that has its own peak, as do all smaller ones, has no use for more.
+pub proof fn spare_blocks_are_idle(counts: [Count], others: [Count], demand: Demand, lowest: Int) {
+  require suits(counts, demand), others.size == counts.size
+  require every pool, count in counts {
+    if pool < lowest {
+      min(count, others[pool]) >= demand.own_peak(pool)
+    } else {
+      count == others[pool]
+    }
+  }
+
+  claim serves(counts, demand) == serves(others, demand)
+
+  both_keep_track(counts, others, demand, lowest, demand.codes.size)
+}
+
+proof fn both_keep_track(
+  counts: [Count],
+  others: [Count],
+  demand: Demand,
+  lowest: Int,
+  moment: Int,
+) {
+  require 0 <= moment <= demand.codes.size
+  require tracks(state_at(counts, demand, 0), counts, demand, lowest, 0)
+  require tracks(state_at(counts, demand, 0), others, demand, lowest, 0)
+  decreases moment
+  claim tracks(state_at(counts, demand, moment), counts, demand, lowest, moment)
+  claim tracks(state_at(counts, demand, moment), others, demand, lowest, moment)
+
+  if moment == 0 { return }
+  both_keep_track(counts, others, demand, lowest, moment - 1)
+  event_keeps_track(state_at(counts, demand, moment - 1), counts, demand, lowest, moment - 1)
+  event_keeps_track(state_at(counts, demand, moment - 1), others, demand, lowest, moment - 1)
+}
