@@ -19,11 +19,7 @@ pub table Problem | message: Str {
 }
 
 fn is_rising(bytes: [BlockSize]) -> Bool {
-  for at in 1..bytes.size {
-    if bytes[at - 1] >= bytes[at] { return false }
-  }
-
-  true
+  every at in 1..bytes.size { bytes[at - 1] < bytes[at] }
 }
 
 // Reads a list such as "32,128,512", in any order.

@@ -36,12 +36,18 @@ pub fn Workload.own_peaks(self) -> List<Count> {
   peaks
 }
 
+// For each pool, some trace has this many requests live at once for it and all larger pools.
+pub spec fn Workload.reaches(self, peaks_upward: [Count]) -> Bool {
+  peaks_upward.size == @sizes.pool_count() and every pool, peak in peaks_upward {
+    peak == 0 or any trace in @traces { trace.demand().peak_upward(pool) == peak }
+  }
+}
+
 // Returns, for each pool, the most requests that are live at once for it and all larger pools.
 pub fn Workload.peaks_upward(self) -> List<Count> {
-  claim result.size == @sizes.pool_count()
+  claim @reaches(result)
   claim every pool, peak in result {
-    (every trace in @traces { trace.demand().peak_upward(pool) <= peak })
-      and (peak == 0 or any trace in @traces { trace.demand().peak_upward(pool) == peak })
+    every trace in @traces { trace.demand().peak_upward(pool) <= peak }
   }
 
   @highest(@traces.map(trace => trace.timeline.peaks_upward))
