@@ -42,14 +42,14 @@ fn run_in_lanes<n>(
   watched: [Size],
 ) -> List<Sighting> {
   first_slots = timeline.first_slots
-  slot_ends = copy first_slots[1..=scope.top] + [u32(timeline.slot_count())]
+  merged_slots = copy first_slots[..=scope.top] + [u32(timeline.slot_count())]
   var seen = List.filled(batch.size, Sighting {}), stretch: Size = 0
   var least = least_counts(batch, seen)
   while next_shortage(timeline, stretch, least) is some(found) {
     shortage = Shortage { ..found, lowest: min(found.lowest, scope.top) }
     stretch = shortage.start
     free = free_counts(batch, seen, timeline.stretches[stretch].live, scope.top)
-    var pools = LanePools.new<n>(free, watched, slot_ends)
+    var pools = LanePools.new<n>(free, watched, merged_slots)
     loop {
       if timeline.start_of(stretch) >= scope.event_count { return seen }
       refused_before = copy pools.refused
@@ -95,14 +95,14 @@ fn run_piece<n>(
 ) {
   var start: Size = 0
   loop {
-    refused_at = pools.run(piece[start..])
+    refused_at = pools.run(piece, start)
     for lane, miss in pools.last_misses[..watchers] {
       if miss >= 0 {
-        seen[lane].last_miss = Place { ..first, position: start + miss }
+        seen[lane].last_miss = Place { ..first, position: Size(miss) }
       }
     }
 
-    position = start + (refused_at else return)
+    position = refused_at else return
     for lane, edit sighting in seen {
       if pools.refused[lane] < 0 and sighting.refusal is none {
         sighting.refusal = Place { ..first, position }

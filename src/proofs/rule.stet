@@ -199,3 +199,13 @@ pub proof fn blocks_add_up(counts: [Count], demand: Demand, moment: Int, pool: I
     if not before.has_refused { none_is_lost(before, demand.codes[moment - 1]) }
   }
 }
+
+// Unless there has been a refusal, the event is a release just if its slot holds a block.
+pub spec fn State.is_turn_of(self, code: Code) -> Bool {
+  @has_refused
+    or (slot_of(code) < @sources.size and is_release(code) == (@sources[slot_of(code)] != nowhere))
+}
+
+pub spec fn State.takes_turns(self, events: [Code]) -> Bool {
+  every at, code in events { @after(events, at).is_turn_of(code) }
+}
