@@ -2,9 +2,23 @@
 //
 // Whether a request is refused depends only on how many blocks are free, and not on which. So this
 // keeps just those numbers, and runs a batch of candidates through a trace side by side.
-import ./codes { Code }
-import ./lane_pools { LanePools, most_pools }
-import ./shortages { Shortage, is_short, next_shortage }
+part proofs/screen
+
+import ./codes { Code, Slot, is_piece, picked, picked_from, piece_size }
+import ./demand { Demand, are_grouped }
+import ./lane_pools { LanePools, is_start, loans_cover_borrowers, most_pools, none_borrows }
+import ./merging {
+  is_merger, live_adds_up, merged_counts, merged_demand, merged_live, merger_has_enough,
+  merging_keeps_turns,
+}
+import ./rule {
+  State, has_enough, holders_between, is_calm, is_refused_at, just, nowhere, refusal_lasts, serves,
+  state_at, stays_calm, stays_orderly, suits,
+}
+import ./shortages {
+  Outlook, Shortage, calm_again, can_do_without, is_short, loans_are_harmless, next_shortage,
+  piece_keeps_track, tracks,
+}
 import ./sizes { Count }
 import ./timeline { Place, Timeline }
 
@@ -27,11 +41,50 @@ pub fn run(
   watched: [Size] = [],
 ) -> List<Sighting> {
   require 1 <= batch.size <= widest_batch
+  require batch.all(counts => counts.size == timeline.pool_count())
+  claim are_right(result, batch, timeline, scope)
 
   match batch.size {
     1..=32 => run_in_lanes<32>(batch, timeline, scope, watched)
     33..=64 => run_in_lanes<64>(batch, timeline, scope, watched)
     else => run_in_lanes<widest_batch>(batch, timeline, scope, watched)
+  }
+}
+
+// A refusal that's seen is the merged pools' first. With a whole scope, none is missed.
+pub spec fn Sighting.is_right(self, counts: [Count], timeline: Timeline, scope: Scope) -> Bool {
+  match @refusal {
+    some(place) => every merged: List<Count> {
+      if is_merger(merged, counts, scope.top) {
+        is_first_refusal(place, timeline, merged, merged_demand(timeline.demand(), u32(scope.top)))
+      }
+    }
+    none => not scope.is_whole(timeline.demand()) or serves(counts, timeline.demand())
+  }
+}
+
+pub spec fn are_right(
+  seen: [Sighting],
+  batch: [List<Count>],
+  timeline: Timeline,
+  scope: Scope,
+) -> Bool {
+  seen.size == batch.size
+    and every lane, counts in batch { seen[lane].is_right(counts, timeline, scope) }
+}
+
+spec fn Scope.is_whole(self, demand: Demand) -> Bool {
+  @event_count >= demand.codes.size and @top == demand.pool_count - 1
+}
+
+pub spec fn is_first_refusal(
+  place: Place,
+  timeline: Timeline,
+  counts: [Count],
+  demand: Demand,
+) -> Bool {
+  any at in 0..demand.codes.size {
+    timeline.is_at(place, at) and is_refused_at(counts, demand, at)
   }
 }
 
@@ -41,49 +94,209 @@ fn run_in_lanes<n>(
   scope: Scope,
   watched: [Size],
 ) -> List<Sighting> {
-  first_slots = timeline.first_slots
-  merged_slots = copy first_slots[..=scope.top] + [u32(timeline.slot_count())]
+  proved require every counts in batch { counts.size == timeline.pool_count() }
+  claim are_right(result, batch, timeline, scope)
+
+  merged = batch.map(counts => merged_counts(counts, scope.top))
+  spec trials = range_list(0, batch.size)
+    .map(lane => Trial { timeline, counts: batch[lane], merged: merged[lane], top: u32(scope.top) })
+  proof merging_keeps_turns(timeline.demand(), u32(scope.top))
+  prove are_trials(trials, batch, merged, timeline, scope.top)
+
   var seen = List.filled(batch.size, Sighting {}), stretch: Size = 0
   var least = least_counts(batch, seen)
   while next_shortage(timeline, stretch, least) is some(found) {
-    shortage = Shortage { ..found, lowest: min(found.lowest, scope.top) }
-    stretch = shortage.start
-    free = free_counts(batch, seen, timeline.stretches[stretch].live, scope.top)
-    var pools = LanePools.new<n>(free, watched, merged_slots)
-    loop {
-      if timeline.start_of(stretch) >= scope.event_count { return seen }
-      refused_before = copy pools.refused
-      timeline.each_piece(stretch, shortage.lowest, (piece_start, piece) => {
-        first = Place { piece_start, lowest: shortage.lowest, position: 0 }
-        run_piece(edit pools, piece, first, watched.size, edit seen)
-      })
+    invariant stretch < timeline.stretches.size and are_least(least, batch, seen)
+    invariant every lane, trial in trials {
+      trial.is_between_shortages(seen[lane], timeline.start_of(stretch))
+    }
 
+    shortage = Shortage { ..found, lowest: min(found.lowest, scope.top) }
+    spec moment = timeline.start_of(shortage.start)
+    prove every lane, trial in trials {
+      trial.is_between_shortages(seen[lane], moment)
+        and trial.is_tracked(seen[lane], trial.start(seen[lane], moment), shortage.lowest, moment)
+    } by {
+      calm_lasts(trial, seen[lane], least, timeline.start_of(stretch), moment)
+      tracking_starts(trial, seen[lane], least, shortage.lowest, moment)
+    }
+
+    stretch = shortage.start
+    var pools = pools_at<n>(stretch, merged, seen, timeline, scope.top, watched, proof_only(trials))
+    var states: ProofOnly<List<State>> =
+      proof_only(range_list(0, batch.size).map(lane => trials[lane].start(seen[lane], moment)))
+    loop {
+      invariant stretch < timeline.stretches.size - 1 and are_least(least, batch, seen)
+      invariant are_tracked(
+        trials,
+        pools,
+        seen,
+        states,
+        shortage.lowest,
+        timeline.start_of(stretch),
+      )
+
+      if timeline.start_of(stretch) >= scope.event_count {
+        prove every lane, counts in batch { seen[lane].is_right(counts, timeline, scope) } by {
+          trial_ends(trials[lane], seen[lane], scope)
+        }
+
+        return seen
+      }
+
+      refused_before = copy pools.refused
+      run_stretch(
+        edit pools,
+        stretch,
+        shortage.lowest,
+        timeline,
+        watched.size,
+        edit seen,
+        proof_only(trials),
+        edit states,
+      )
       if pools.refused != refused_before {
-        if seen.all(sighting => sighting.refusal is not none) { return seen }
+        if seen.all(sighting => sighting.refusal is not none) {
+          prove every lane, counts in batch { seen[lane].is_right(counts, timeline, scope) } by {
+            trial_ends(trials[lane], seen[lane], scope)
+          }
+
+          return seen
+        }
+
         least = least_counts(batch, seen)
       }
 
       stretch += 1
       if is_short(timeline, stretch, least) { continue }
-      outlook = shortage.outlook(
-        timeline,
+      match outlook_of(
+        pools,
+        shortage,
         stretch,
         least,
-        free: List.filled_by(least.size, pool => pools.least_free(min(pool, scope.top))),
-        borrowers: List.filled_by(
-          least.size,
-          pool => pools.borrower_count(first_slots[pool], first_slots[pool + 1]),
-        ),
-      )
-      match outlook {
+        timeline,
+        scope.top,
+        proof_only(trials),
+        proof_only(seen),
+        states,
+      ) {
         :carry_on => {}
         :skip => break
-        :finish => return seen
+        :finish => {
+          prove every lane, counts in batch { seen[lane].is_right(counts, timeline, scope) } by {
+            trial_ends(trials[lane], seen[lane], scope)
+          }
+
+          return seen
+        }
       }
     }
   }
 
+  prove every lane, counts in batch { seen[lane].is_right(counts, timeline, scope) } by {
+    calm_lasts(
+      trials[lane],
+      seen[lane],
+      least,
+      timeline.start_of(stretch),
+      timeline.codes.all().size,
+    )
+    trial_ends(trials[lane], seen[lane], scope)
+  }
+
   seen
+}
+
+// Returns the lanes as they are when a shortage starts.
+fn pools_at<n>(
+  stretch: Size,
+  merged: [List<Count>],
+  seen: [Sighting],
+  timeline: Timeline,
+  top: Size,
+  watched: [Size],
+  trials: ProofOnly<List<Trial>>,
+) -> LanePools<n> {
+  spec moment = timeline.start_of(stretch)
+  proved require stretch < timeline.stretches.size,
+    seen.size == trials.size,
+    merged.size == trials.size
+  proved require are_of(trials, timeline, top)
+  proved require every lane, trial in trials {
+    trial.merged == merged[lane] and trial.is_between_shortages(seen[lane], moment)
+  }
+
+  claim every lane, trial in trials { result.mirrors(lane, trial.start(seen[lane], moment)) }
+
+  first_slots = copy timeline.first_slots[..=top] + [u32(timeline.slot_count())]
+  live = merged_counts(timeline.stretches[stretch].live, top)
+  free = List.filled_by(merged.size, lane => free_counts(merged[lane], seen[lane], live))
+  prove every lane, trial in trials {
+    is_start(trial.start(seen[lane], moment), free[lane], first_slots)
+  } by {
+    prove are_grouped(trial.demand().proper_pools, first_slots)
+    if seen[lane].refusal is none {
+      start_is_calm(trial, timeline.stretches[stretch].live, moment)
+    }
+  }
+
+  LanePools.new<n>(free, watched, first_slots)
+}
+
+// A candidate's free blocks while nobody borrows, or none if it has been refused.
+fn free_counts(counts: [Count], sighting: Sighting, live: [Count]) -> List<Count>? {
+  claim (result is none) == (sighting.refusal is not none)
+  claim if result is some(free) {
+    free.size == counts.size
+      and counts.size <= live.size
+      and every pool, count in free { count == counts[pool] - live[pool] }
+  }
+
+  if sighting.refusal is not none { return none }
+  var free = copy counts
+  for pool, edit count in free { count -= live[pool] }
+  free
+}
+
+fn run_stretch<n>(
+  edit pools: LanePools<n>,
+  stretch: Size,
+  lowest: Size,
+  timeline: Timeline,
+  watchers: Size,
+  edit seen: [Sighting],
+  trials: ProofOnly<List<Trial>>,
+  edit states: ProofOnly<List<State>>,
+) {
+  spec end = timeline.stretches[stretch].end
+  proved require stretch < timeline.stretches.size
+  proved require every trial in trials {
+    trial.is_valid() and trial.timeline == timeline and lowest <= trial.top
+  }
+
+  proved require are_tracked(trials, pools, seen, states, lowest, timeline.start_of(stretch))
+  claim are_tracked(trials, pools, seen, states, lowest, end) and keep_refusals(old seen, seen)
+
+  timeline.each_piece(stretch, lowest, (piece_start, piece) => {
+    invariant are_tracked(trials, pools, seen, states, lowest, min(piece_start, end))
+    invariant keep_refusals(old seen, seen)
+
+    first = Place { piece_start, lowest, position: 0 }
+    spec piece_end = min(piece_start + piece_size, end)
+    spec before = seen
+    prove every lane, state in states { state.takes_turns(piece) } by {
+      piece_takes_turns(trials[lane], seen[lane], state, piece, first, piece_end)
+    }
+
+    run_piece(edit pools, piece, first, watchers, edit seen, states)
+    prove every lane, trial in trials {
+      trial.is_tracked(seen[lane], states[lane].after(piece, piece.size), lowest, piece_end)
+    } by {
+      piece_is_tracked(trial, before[lane], seen[lane], states[lane], piece, first, piece_end)
+    }
+
+    states = states_after(states, piece)
+  })
 }
 
 fn run_piece<n>(
@@ -92,49 +305,134 @@ fn run_piece<n>(
   first: Place,
   watchers: Size,
   edit seen: [Sighting],
+  states: ProofOnly<List<State>>,
 ) {
+  proved require states.size == seen.size
+  proved require every lane, state in states {
+    pools.mirrors(lane, state)
+      and state.takes_turns(piece)
+      and state.has_refused == (seen[lane].refusal is not none)
+  }
+
+  claim every lane, state in states {
+    pools.mirrors(lane, state.after(piece, piece.size))
+      and is_noted((old seen)[lane], seen[lane], state, piece, first, piece.size)
+  }
+
   var start: Size = 0
   loop {
+    invariant every lane, state in states {
+      pools.mirrors(lane, state.after(piece, start))
+        and is_noted((old seen)[lane], seen[lane], state, piece, first, start)
+    }
+
     refused_at = pools.run(piece, start)
-    for lane, miss in pools.last_misses[..watchers] {
-      if miss >= 0 {
-        seen[lane].last_miss = Place { ..first, position: Size(miss) }
-      }
-    }
-
+    note_misses(edit seen, pools.last_misses[..watchers], first)
     position = refused_at else return
-    for lane, edit sighting in seen {
-      if pools.refused[lane] < 0 and sighting.refusal is none {
-        sighting.refusal = Place { ..first, position }
-      }
-    }
-
+    note_refusals(edit seen, pools.refused, Place { ..first, position })
     start = position + 1
   }
 }
 
+fn note_misses(edit seen: [Sighting], last_misses: [i16], first: Place) {
+  claim every lane, sighting in seen { sighting.refusal == (old seen)[lane].refusal }
+
+  for lane, miss in last_misses {
+    if miss >= 0 {
+      seen[lane].last_miss = Place { ..first, position: Size(miss) }
+    }
+  }
+}
+
+fn note_refusals(edit seen: [Sighting], refused: [i16], place: Place) {
+  claim every lane, before in old seen {
+    lane < refused.size
+      and seen[lane].refusal
+        == if refused[lane] < 0 and before.refusal is none { some(place) } else { before.refusal }
+  }
+
+  for lane, edit sighting in seen {
+    if refused[lane] < 0 and sighting.refusal is none { sighting.refusal = place }
+  }
+}
+
+// Judges by the fewest free blocks, and the most loans, in any lane.
+fn outlook_of<n>(
+  pools: LanePools<n>,
+  shortage: Shortage,
+  stretch: Size,
+  least: [Count],
+  timeline: Timeline,
+  top: Size,
+  trials: ProofOnly<List<Trial>>,
+  seen: ProofOnly<List<Sighting>>,
+  states: ProofOnly<List<State>>,
+) -> Outlook {
+  spec moment = timeline.start_of(stretch)
+  proved require stretch < timeline.stretches.size,
+    shortage.lowest <= top,
+    are_of(trials, timeline, top)
+  proved require are_tracked(trials, pools, seen, states, shortage.lowest, moment)
+  claim match result {
+    :carry_on => stretch < timeline.stretches.size - 1
+    :skip => every lane, trial in trials { trial.is_between_shortages(seen[lane], moment) }
+    :finish => every lane, trial in trials { trial.is_finished(seen[lane]) }
+  }
+
+  (first_slots, lowest) = (timeline.first_slots, shortage.lowest)
+  var free = List.filled(timeline.pool_count(), Count(0)), borrowers = copy free
+  for pool in lowest..free.size {
+    invariant every done in lowest..pool {
+      pools.has_free(min(done, top), free[done])
+        and pools.has_loans(first_slots[done], first_slots[done + 1], borrowers[done])
+    }
+
+    free[pool] = pools.least_free(min(pool, top))
+    borrowers[pool] = pools.borrower_count(first_slots[pool], first_slots[pool + 1])
+  }
+
+  outlook = shortage.outlook(timeline, stretch, least, free, borrowers)
+  prove every lane, trial in trials {
+    outlook is not :skip or trial.is_between_shortages(seen[lane], moment)
+  } by {
+    lane_is_calm(trial, pools, lane, states[lane], lowest, moment)
+  }
+
+  prove every lane, trial in trials { outlook is not :finish or trial.is_finished(seen[lane]) } by {
+    nothing_is_merged(trial)
+    prove every pool in lowest..free.size {
+      can_do_without(states[lane], trial.demand(), pool, moment, moment)
+    } by {
+      loans_cover_borrowers(pools, lane, states[lane], first_slots, pool, borrowers[pool])
+    }
+
+    loans_are_harmless(states[lane], trial.merged, trial.demand(), lowest, moment)
+  }
+
+  outlook
+}
+
 // Each pool's smallest count, among the candidates that haven't been refused.
 simd fn least_counts(batch: [List<Count>], seen: [Sighting]) -> List<Count> {
+  proved require seen.size == batch.size, every counts in batch { counts.size == batch[0].size }
+  claim are_least(result, batch, seen)
+
   var least = List.filled(batch[0].size, Count.max_value())
   for lane, counts in batch {
-    if seen[lane].refusal is not none { continue }
-    for pool, count in counts[..least.size] { least[pool] = min(least[pool], count) }
+    invariant every done in 0..lane {
+      seen[done].refusal is not none or is_at_most(least, batch[done])
+    }
+
+    if seen[lane].refusal is none { lower_to(edit least, counts[..least.size]) }
   }
 
   least
 }
 
-// Each candidate's free blocks while nobody borrows, or none if it has been refused.
-fn free_counts(
-  batch: [List<Count>],
-  seen: [Sighting],
-  live: [Count],
-  top: Size,
-) -> List<List<Count>?> {
-  List.filled_by(batch.size, lane => {
-    if seen[lane].refusal is not none { return none }
-    var free = List.filled(top + 1, Count(0))
-    for pool, count in batch[lane] { free[min(pool, top)] += count - live[pool] }
-    some(free)
-  })
+inline fn lower_to(edit least: [Count], counts: [Count]) {
+  claim every pool, count in counts {
+    pool < least.size and least[pool] == min((old least)[pool], count)
+  }
+
+  for pool, count in counts { least[pool] = min(least[pool], count) }
 }

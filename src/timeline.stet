@@ -184,7 +184,7 @@ pub fn Timeline.request_count(self) -> Int { (@event_count() + @never_freed()) /
 pub fn Timeline.start_of(self, stretch: Size) -> Size { @stretches[stretch].start }
 
 // The codes of the pools from `lowest` upward are this one and those above it.
-pub fn Timeline.least_code(self, lowest: Size) -> Code { request_code(@first_slots[lowest]) }
+fn Timeline.least_code(self, lowest: Size) -> Code { request_code(@first_slots[lowest]) }
 
 // Visits a stretch's events for the pools from `lowest` upward.
 pub inline fn Timeline.each_piece<E>(
@@ -199,8 +199,24 @@ pub inline fn Timeline.each_piece<E>(
 // An event in a piece. Its index takes a scan to find, so that's only done when it's needed.
 pub data Place { piece_start: Size, lowest: Size, position: Size }
 
+pub spec fn Timeline.is_at(self, place: Place, at: Int) -> Bool {
+  if place.lowest >= @first_slots.size { return false }
+  least = 2 * @first_slots[place.lowest]
+  place.piece_start <= at < @codes.all().size
+    and @codes.all()[at] >= least
+    and codes.picked(@codes.all(), place.piece_start, at, least) == place.position
+}
+
 pub fn Timeline.index_of(self, place: Place) -> Size {
-  @codes.index_of(place.piece_start, @least_code(place.lowest), place.position)
+  claim every at in 0..@codes.all().size { @is_at(place, at) == (at == result) }
+
+  least = @least_code(place.lowest)
+  index = @codes.index_of(place.piece_start, least, place.position)
+  prove every at in 0..@codes.all().size { at == index or not @is_at(place, at) } by {
+    codes.positions_rise(@codes.all(), place.piece_start, least, min(at, index), max(at, index))
+  }
+
+  index
 }
 
 // Returns a pool's own requests that are live as a stretch starts.

@@ -84,3 +84,23 @@ pub proof fn whole_piece(piece: [Code], codes: [Code], start: Int, end: Int) {
 
   prove every index in start..end + 1 { picked(codes, start, index, 0) == index - start }
 }
+
+// The index that a piece's code was picked from.
+pub spec fn picked_from(codes: [Code], start: Int, end: Int, least: Int, position: Int) -> Int {
+  require 0 <= start, end <= codes.size, 0 <= position < picked(codes, start, end, least)
+  decreases end - start
+  claim start <= result < end
+    and codes[result] >= least
+    and picked(codes, start, result, least) == position
+
+  if position == picked(codes, start, end - 1, least) { return end - 1 }
+  picked_from(codes, start, end - 1, least, position)
+}
+
+pub proof fn positions_rise(codes: [Code], start: Int, least: Int, first: Int, last: Int) {
+  require 0 <= start <= first < last <= codes.size, codes[first] >= least
+  decreases last
+  claim picked(codes, start, first, least) < picked(codes, start, last, least)
+
+  if first < last - 1 { positions_rise(codes, start, least, first, last - 1) }
+}

@@ -374,3 +374,38 @@ proof fn lane_borrows<n>(
 proof fn zero_mask(mask: u32) {
   claim (mask == 0) == every bit in 0..32 { (u64(mask) >> bit) & 1 == 0 } by bits
 }
+
+pub proof fn none_borrows<n>(pools: LanePools<n>, lane: Int, state: State, first: Int, end: Int) {
+  require pools.mirrors(lane, state), not state.has_refused, pools.has_loans(first, end, 0)
+  claim every slot in first..min(end, state.sources.size) {
+    state.sources[slot] <= state.proper_pools[slot]
+  }
+
+  prove every slot in first..end { pools.holders[slot].loan == 0 }
+}
+
+pub proof fn loans_cover_borrowers<n>(
+  pools: LanePools<n>,
+  lane: Int,
+  state: State,
+  first_slots: [Slot],
+  pool: Int,
+  loans: Int,
+) {
+  require pools.mirrors(lane, state),
+    not state.has_refused,
+    are_grouped(state.proper_pools, first_slots)
+  require 0 <= pool < first_slots.size - 1,
+    pools.has_loans(first_slots[pool], first_slots[pool + 1], loans)
+  claim state.borrowers(pool) <= loans
+
+  (first, end, larger) =
+    (Int(first_slots[pool]), Int(first_slots[pool + 1]), state.upward(pool + 1))
+  prove pools.lanes().mirror_sources(lane, state)
+  holders_between(state, just(pool), larger, 0, first)
+  holders_between(state, just(pool), larger, end, state.sources.size)
+  prove every slot in first..end + 1 {
+    state.holders(just(pool), larger, slot)
+      <= pools.holders[first..slot].count(holder => holder.loan != 0)
+  }
+}
