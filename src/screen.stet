@@ -51,16 +51,17 @@ pub fn run(
   }
 }
 
-// A refusal that's seen is the merged pools' first. With a whole scope, none is missed.
+// A refusal that's seen is the merged pools' first. With a whole scope, it's the real pools' first,
+// and none is missed.
 pub spec fn Sighting.is_right(self, counts: [Count], timeline: Timeline, scope: Scope) -> Bool {
-  match @refusal {
-    some(place) => every merged: List<Count> {
+  demand = timeline.demand()
+  place = @refusal else return not scope.is_whole(demand) or serves(counts, demand)
+  (not scope.is_whole(demand) or is_first_refusal(place, timeline, counts, demand))
+    and every merged: List<Count> {
       if is_merger(merged, counts, scope.top) {
-        is_first_refusal(place, timeline, merged, merged_demand(timeline.demand(), u32(scope.top)))
+        is_first_refusal(place, timeline, merged, merged_demand(demand, u32(scope.top)))
       }
     }
-    none => not scope.is_whole(timeline.demand()) or serves(counts, timeline.demand())
-  }
 }
 
 pub spec fn are_right(
