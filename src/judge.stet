@@ -24,7 +24,7 @@ pub type Judge {
   suspects: List<List<Size>>,  // for each pool, the traces to screen a cut to it against
   pub readonly workload: ProofOnly<Workload>,
 }
-  claim probes.are_for(@probes, @workload.traces)
+  claim @floor.workload == @workload and probes.are_for(@probes, @workload.traces)
 
 pub fn Judge.new(workload: Workload) -> Judge {
   claim result.workload == workload
@@ -52,6 +52,8 @@ pub fn Judge.first_serving(
     at < candidates.size and workload.is_served_by(candidates[at])
   }
 
+  claim every at in 0..(result else candidates.size) { not workload.is_served_by(candidates[at]) }
+
   for edit probe in @probes { probe.forget_if_full() }
   for at, candidate in candidates {
     loop {
@@ -73,6 +75,7 @@ pub fn Judge.first_serving(
 type Verdict = ruled_out | unscreened(Size) | promising | serves
 
 fn Judge.verdict(edit self, counts: [Count], donor: Size) -> Verdict {
+  claim if result is :ruled_out { not @workload.is_served_by(counts) }
   claim if result is :serves {
     every trace in @workload.traces { rule.serves(counts, trace.demand()) }
   }

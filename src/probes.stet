@@ -2,6 +2,10 @@
 import parallel
 import ./demand { Demand }
 import ./lane_pools { most_pools }
+import ./merging {
+  is_merger, merged_counts, merged_demand, merged_live, merging_causes_no_refusal,
+  merging_keeps_turns,
+}
 import ./replay { Refusal }
 import ./rule { serves }
 import ./screen { Scope, Sighting, batch_sizes }
@@ -32,6 +36,9 @@ pub type Probe {
   claim every key, has_passed in @replayed {
     has_passed == serves(counts_of(key, @own_peaks), @demand)
   }
+  claim every key, has_passed in @screened {
+    has_passed or is_hopeless(key, @own_peaks, @demand, u32(@scope.top))
+  }
 
 pub fn Probe.new(trace: Trace) -> Probe {
   claim result.demand == trace.demand()
@@ -46,6 +53,17 @@ pub spec fn are_for(probes: [Probe], traces: [Trace]) -> Bool {
 // The smaller pools, which a key leaves out, are given their own peaks.
 spec fn counts_of(key: [Count], own_peaks: [Count]) -> [Count] {
   own_peaks[..max(own_peaks.size - key.size, 0)] + key
+}
+
+// The key's counts refuse a request, even with the pools from `top` upward merged.
+spec fn is_hopeless(key: [Count], own_peaks: [Count], demand: Demand, top: u32) -> Bool {
+  top < own_peaks.size and not serves(counts_of(key, own_peaks[..=top]), merged_demand(demand, top))
+}
+
+spec fn merger_refuses(counts: [Count], demand: Demand, top: u32) -> Bool {
+  every merged: List<Count> {
+    if is_merger(merged, counts, top) { not serves(merged, merged_demand(demand, top)) }
+  }
 }
 
 // The pools below this one never run out in this trace.
@@ -63,13 +81,39 @@ fn Probe.replay_key(self, counts: [Count]) -> List<Count> {
 }
 
 fn Probe.screen_key(self, counts: [Count]) -> List<Count> {
-  var key = copy counts[min(@lowest(counts), @scope.top)..=@scope.top]
-  key[key.size - 1] = Count(counts[@scope.top..].sum(count => Int(count)))
-  key
+  require counts.size == @own_peaks.size
+  spec top = u32(@scope.top)
+  claim if merger_refuses(counts, @demand, top) { is_hopeless(result, @own_peaks, @demand, top) }
+  claim if is_hopeless(result, @own_peaks, @demand, top) { not serves(counts, @demand) }
+
+  merged = merged_counts(counts, @scope.top)
+  lowest = min(@lowest(counts), @scope.top)
+  proof {
+    merging_keeps_turns(@demand, top)
+    merging_causes_no_refusal(merged, counts, @demand, top)
+    prove every pool in 0..lowest {
+      merged_demand(@demand, top).own_peak(pool) == @own_peaks[pool]
+    } by {
+      merged_live(@demand, top, pool, @demand.codes.size)
+    }
+
+    spare_blocks_are_idle(
+      merged,
+      counts_of(merged[lowest..], @own_peaks[..=top]),
+      merged_demand(@demand, top),
+      lowest,
+    )
+  }
+
+  merged[lowest..]
 }
 
 // These two return none if nothing like the counts has been tried.
-pub fn Probe.passed_screen(self, counts: [Count]) -> Bool? { @screened.get(@screen_key(counts)) }
+pub fn Probe.passed_screen(self, counts: [Count]) -> Bool? {
+  claim if result == false { not serves(counts, @demand) }
+
+  @screened.get(@screen_key(counts))
+}
 
 pub fn Probe.passed_replay(self, counts: [Count]) -> Bool? {
   claim if result is some(has_passed) { has_passed == serves(counts, @demand) }
@@ -99,9 +143,33 @@ fn Probe.widen_scope(edit self, refusal: Refusal) {
   @scope = wider
 }
 
+fn Probe.note_screens(edit self, candidates: [List<Count>], passes: [Bool]) {
+  proved require are_screened(candidates, passes, @demand, @scope)
+
+  for lane, counts in candidates { @screened[@screen_key(counts)] = passes[lane] }
+}
+
+spec fn are_screened(
+  candidates: [List<Count>],
+  passes: [Bool],
+  demand: Demand,
+  scope: Scope,
+) -> Bool {
+  passes.size == candidates.size and every lane, counts in candidates {
+    passes[lane] or merger_refuses(counts, demand, u32(scope.top))
+  }
+}
+
+fn Probe.note_replay(edit self, counts: [Count], refusal: Refusal?) {
+  proved require (refusal is none) == serves(counts, @demand)
+
+  @replayed[@replay_key(counts)] = refusal is none
+  if refusal is some(found) { @widen_scope(found) }
+}
+
 // A replay has just one candidate.
 type Job { trace: Size, is_replay: Bool, candidates: List<List<Count>> }
-type Outcome = screened(List<Sighting>) | replayed(Refusal?)
+type Outcome = screened(List<Bool>) | replayed(Refusal?)
 
 // Does all the queued work, on every core. There's a probe for each trace.
 pub fn run_queues(edit probes: [Probe], traces: [Trace]) {
@@ -109,33 +177,59 @@ pub fn run_queues(edit probes: [Probe], traces: [Trace]) {
   claim are_for(probes, traces)
 
   jobs = take_jobs(edit probes)
-  outcomes = parallel.map(jobs, job => job.run(traces[job.trace], probes[job.trace].scope))
+  scopes = probes.map(probe => probe.scope)
+  outcomes = parallel.map(jobs, job => job.run(traces[job.trace], scopes[job.trace]))
 
   // The screens are noted first, since a replay may change the scope that they were run with.
   for at, job in jobs {
-    edit probe = probes[job.trace]
-    match outcomes[at] {
-      :screened(sightings) => for lane, counts in job.candidates {
-        probe.screened[probe.screen_key(counts)] = sightings[lane].refusal is none
-      }
-      :replayed(refusal) => {
-        probe.replayed[probe.replay_key(job.candidates[0])] = refusal is none
-        if refusal is some(found) { probe.widen_scope(found) }
-      }
+    invariant are_for(probes, traces)
+      and every trace, probe in probes { probe.scope == scopes[trace] }
+
+    if outcomes[at] is :screened(passes) { probes[job.trace].note_screens(job.candidates, passes) }
+  }
+
+  for at, job in jobs {
+    invariant are_for(probes, traces)
+
+    if outcomes[at] is :replayed(refusal) {
+      probes[job.trace].note_replay(job.candidates[0], refusal)
     }
   }
 }
 
 fn Job.run(self, trace: Trace, scope: Scope) -> Outcome {
-  claim if result is :replayed(refusal) {
-    @candidates.size > 0 and (refusal is none) == serves(@candidates[0], trace.demand())
+  claim match result {
+    :screened(passes) => are_screened(@candidates, passes, trace.demand(), scope)
+    :replayed(refusal) =>
+      @candidates.size > 0 and (refusal is none) == serves(@candidates[0], trace.demand())
   }
 
   if @is_replay {
     return :replayed(replay.first_refusal(@candidates[0], trace))
   }
 
-  :screened(screen.run(@candidates, trace.timeline, scope))
+  seen = screen.run(@candidates, trace.timeline, scope)
+  prove every lane, counts in @candidates {
+    seen[lane].refusal is none or merger_refuses(counts, trace.demand(), u32(scope.top))
+  } by {
+    refusal_is_final(seen[lane], counts, trace, scope)
+  }
+
+  :screened(seen.map(sighting => sighting.refusal is none))
+}
+
+proof fn refusal_is_final(sighting: Sighting, counts: [Count], trace: Trace, scope: Scope) {
+  require sighting.is_right(counts, trace.timeline, scope), sighting.refusal is not none
+  claim merger_refuses(counts, trace.demand(), u32(scope.top))
+
+  demand = merged_demand(trace.demand(), u32(scope.top))
+  prove every merged: List<Count> {
+    every at in 0..demand.codes.size {
+      if rule.is_refused_at(merged, demand, at) { not serves(merged, demand) }
+    }
+  } by {
+    rule.refusal_lasts(rule.state_at(merged, demand, 0), demand.codes, at + 1, demand.codes.size)
+  }
 }
 
 // Empties the queues. The screens come before the replays.

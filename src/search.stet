@@ -10,10 +10,13 @@ import ./workload { Workload }
 
 pub type Plan { pub readonly counts: List<Count>, pub readonly candidates_tried: Int = 0 }
 
-// No pool of the result can lose a block without a refusal.
 pub fn plan(workload: Workload) -> Plan {
+  // The counts serve every trace without a refusal, in no more bytes than the own peaks need.
   claim workload.is_served_by(result.counts)
   claim bytes_of(result.counts, workload) <= bytes_of(workload.own_peaks(), workload)
+
+  // No pool can spare a block.
+  claim every pool in 0..result.counts.size { has_no_spare(result.counts, pool, workload) }
 
   var best = Plan { counts: workload.own_peaks() }
   if not replay.serves_all(best.counts, workload.traces) {
@@ -24,6 +27,12 @@ pub fn plan(workload: Workload) -> Plan {
   var judge = Judge.new(workload), step = Step.first(pool_count)
   loop {
     invariant judge.workload == workload and workload.is_served_by(best.counts)
+    invariant if step.has_shrunk {
+      step.is_trim()
+    } else {
+      every pool in step.trims_left..pool_count { has_no_spare(best.counts, pool, workload) }
+    }
+
     decreases (
       bytes_of(best.counts, workload),
       Int(step.has_traded),
@@ -41,4 +50,10 @@ pub fn plan(workload: Workload) -> Plan {
       step = step.after_failure(pool_count) else return best
     }
   }
+}
+
+spec fn has_no_spare(counts: [Count], pool: Int, workload: Workload) -> Bool {
+  require 0 <= pool < counts.size
+
+  counts[pool] == 0 or not workload.is_served_by(counts.with_item_at(pool, counts[pool] - 1))
 }

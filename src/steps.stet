@@ -47,6 +47,7 @@ pub fn Step.after_failure(self, pool_count: Size) -> Step? {
 pub fn Step.candidates(self, counts: [Count], workload: Workload) -> List<List<Count>> {
   require counts.size == workload.sizes.pool_count()
   claim every candidate in result { is_cheaper(candidate, counts, workload) }
+  claim if @is_trim() { tries_one_fewer(result, counts, @donor()) }
 
   if @is_trim() { trims(counts, @donor(), workload) } else { trades(counts, @donor(), workload) }
 }
@@ -55,6 +56,7 @@ pub fn Step.candidates(self, counts: [Count], workload: Workload) -> List<List<C
 // time, and lastly 1.
 fn cuts(count: Count) -> List<Count> {
   claim every cut in result { 1 <= cut <= count }
+  claim count == 0 or result.last() == 1
 
   var found = List<Count>(), cut = count
   while cut > 0 {
@@ -68,6 +70,7 @@ fn cuts(count: Count) -> List<Count> {
 fn trims(counts: [Count], pool: Size, workload: Workload) -> List<List<Count>> {
   require pool < counts.size, counts.size == workload.sizes.pool_count()
   claim every candidate in result { is_cheaper(candidate, counts, workload) }
+  claim tries_one_fewer(result, counts, pool)
 
   cuts(counts[pool]).map(cut => without_blocks(counts, pool, cut))
 }
@@ -105,4 +108,11 @@ pub spec fn bytes_of(counts: [Count], workload: Workload) -> Int {
 
 pub spec fn is_cheaper(candidate: [Count], counts: [Count], workload: Workload) -> Bool {
   candidate.size == counts.size and bytes_of(candidate, workload) < bytes_of(counts, workload)
+}
+
+spec fn tries_one_fewer(candidates: [List<Count>], counts: [Count], pool: Size) -> Bool {
+  pool < counts.size
+    and (counts[pool] == 0
+      or (candidates.size > 0
+        and candidates[candidates.size - 1] == counts.with_item_at(pool, counts[pool] - 1)))
 }
