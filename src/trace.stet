@@ -3,6 +3,7 @@
 // Ids and sizes are resolved here, once, so that a replay only indexes small tables.
 import ./codes { Code, Codes }
 import ./demand { Demand }
+import ./format { Problem }
 import ./holders { Holders }
 import ./sizes { Sizes }
 import ./timeline { Timeline }
@@ -16,14 +17,6 @@ pub data Page { start: Size, end: Size, first_line_number: Int, first_event: Siz
 pub type Trace { pub readonly name: Text, pub readonly timeline: Timeline, pages: List<Page> }
 
 pub spec fn Trace.demand(self) -> Demand { @timeline.demand() }
-
-pub table Problem | message: Str {
-  not_an_event    | "expected `[TIME] alloc ID BYTES` or `[TIME] free ID`"
-  not_a_size      | "expected a whole number of bytes"
-  too_large       | "the request is larger than the largest block"
-  already_held    | "this id already holds a block"
-  not_held        | "this id doesn't hold a block"
-}
 
 pub data InvalidLine { line_number: Int, problem: Problem }
 
