@@ -47,6 +47,8 @@ pub fn Codes.at(self, index: Size) -> Code {
 }
 
 pub fn Codes.reserve(edit self, more: Size) {
+  claim @all() == (old self).all()
+
   match edit self {
     :narrow(codes) => codes.reserve_exact(more)
     :wide(codes) => codes.reserve_exact(more)
@@ -55,6 +57,8 @@ pub fn Codes.reserve(edit self, more: Size) {
 
 // `slot_count` is how many slots there are so far.
 pub simd fn Codes.extend(edit self, more: [Code], slot_count: Size) {
+  claim @all() == (old self).all() + more
+
   if self is :narrow(codes) and 2 * slot_count > 1 << 16 {
     self = :wide(codes.map(code => u32(code)))
   }

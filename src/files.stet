@@ -4,7 +4,7 @@ import cores
 import io
 import system { Stat }
 import ./sizes { Sizes }
-import ./trace { InvalidLine, Parser, Trace, page_size }
+import ./trace { InvalidLine, Parser, Trace, ends_a_line, page_size }
 
 pub data InvalidTrace { name: Text, mistake: InvalidLine }
 
@@ -27,6 +27,10 @@ pub fn read_traces(files: [cli.File], sizes: Sizes) -> (List<Trace>, List<Source
 }
 
 fn read_whole(file: cli.File, sizes: Sizes) -> (Trace, Source) {
+  claim if succeeds {
+    any io.read(_, _) returned text { result.0.is_read_from(text, sizes) }
+  }
+
   name = "{file}"
   text = io.read(file.path())
   parsed = Trace.parse(name, text, sizes) catch mistake { fail InvalidTrace { name, mistake } }
@@ -44,8 +48,21 @@ fn stream(file: cli.File, sizes: Sizes) -> (Trace, Source)? {
 }
 
 fn parse_pages(file: io.File, sizes: Sizes) -> Parser {
+  // However it's cut into pages, the whole file is read, as long as it stays the same meanwhile.
+  claim never uses files except [files.read]
+  claim every contents: List<u8> {
+    if succeeds and io.holds(file.name, contents) { result.has_read(contents, sizes) }
+  }
+
   var parser = Parser.new(sizes), buffer = List.filled(page_size, u8(0)), start = 0
   loop {
+    invariant parser.has_read(parser.text, sizes)
+      and ends_a_line(parser.text)
+      and start == parser.text.size
+    invariant every contents: List<u8> {
+      if io.holds(file.name, contents) { parser.text.is_prefix_of(contents) }
+    }
+
     size = file.read_at(start, edit buffer)
     if size < buffer.size {
       parser.add_page(buffer[..size])

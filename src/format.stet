@@ -1,5 +1,8 @@
 // The format of a trace: its mistakes and, for claims, what each line means.
+import ./ledger { Ledger }
 import ./sizes { Sizes }
+
+pub const byte_order_mark: [u8; 3] = [0xef, 0xbb, 0xbf]
 
 pub table Problem | message: Str {
   not_an_event    | "expected `[TIME] alloc ID BYTES` or `[TIME] free ID`"
@@ -40,4 +43,51 @@ pub spec fn line_start(text: [u8], count: Int) -> Int {
   if count <= 0 { return 0 }
   start = line_start(text, count - 1)
   min(start + text[start..].find_or_end('\n') + 1, text.size)
+}
+
+// What some lines add up to. After a problem, the line number stays at the line that has it.
+pub spec data Reading {
+  ledger: Ledger<List<u8>> = Ledger<List<u8>> {},
+  line_number: Int = 1,
+  problem: Problem? = none,
+}
+
+pub spec fn Reading.after_line(self, line: Line) -> Reading {
+  if @problem is not none { return self }
+  match line {
+    :skipped => Reading { ..self, line_number: @line_number + 1 }
+    :invalid(problem) => Reading { ..self, problem }
+    :event(id, _) if id.size > Size.max_items() => self  // No real text is this long.
+    :event(id, pool) if @ledger.accepts(id, pool) => Reading {
+      ledger: @ledger.after(id, pool),
+      line_number: @line_number + 1,
+    }
+    :event(_, some(_)) => Reading { ..self, problem: Problem.already_held }
+    :event(_, none) => Reading { ..self, problem: Problem.not_held }
+  }
+}
+
+pub spec fn Reading.after_text(self, text: [u8], sizes: Sizes) -> Reading {
+  decreases text.size
+  claim if @problem is not none { identical(result, self) }
+
+  if text.is_empty() { return self }
+  @after_line(read_line(first_line(text), sizes)).after_text(text[line_start(text, 1)..], sizes)
+}
+
+// The same, for just the text's first `count` lines.
+pub spec fn Reading.after_lines(self, text: [u8], count: Int, sizes: Sizes) -> Reading {
+  decreases count
+
+  if count <= 0 { return self }
+  @after_lines(text, count - 1, sizes).after_line(line_at(text, count - 1, sizes))
+}
+
+pub spec fn line_at(text: [u8], index: Int, sizes: Sizes) -> Line {
+  read_line(first_line(text[line_start(text, index)..]), sizes)
+}
+
+pub spec fn read_trace(text: [u8], sizes: Sizes) -> Reading {
+  start = if text.starts_with(byte_order_mark) { byte_order_mark.size } else { 0 }
+  Reading {}.after_text(text[start..], sizes)
 }

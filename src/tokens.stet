@@ -6,7 +6,7 @@
 part proofs/tokens
 
 import masks
-import ./format { Line, first_line, line_start, read_line }
+import ./format { Line, first_line, line_at, line_start, read_line }
 import ./sizes { Sizes }
 
 // A short id's bytes, padded with zeros.
@@ -197,10 +197,6 @@ pub simd fn Scanner.scan(edit self, text: [u8], edit tokens: Tokens) -> Size {
   @most_lines = min(2 * count + 1, run_size)
   tokens.count = count
   @line_starts[count]
-}
-
-pub spec fn line_at(text: [u8], index: Int, sizes: Sizes) -> Line {
-  read_line(first_line(text[line_start(text, index)..]), sizes)
 }
 
 pub spec fn Tokens.are_lines_of(self, text: [u8], sizes: Sizes) -> Bool {

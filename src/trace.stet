@@ -1,15 +1,16 @@
 // Reads a recorded workload, in which each line is `[TIME] alloc ID BYTES` or `[TIME] free ID`.
 //
 // Ids and sizes are resolved here, once, so that a replay only indexes small tables.
+part proofs/trace
+
 import ./codes { Code, Codes }
 import ./demand { Demand }
-import ./format { Problem }
-import ./holders { Holders }
+import ./format { Problem, Reading, byte_order_mark, line_at, line_start, read_line, read_trace }
+import ./holders { Holders, after_tokens, are_valid }
+import ./ledger { Ledger, are_codes_of }
 import ./sizes { Sizes }
 import ./timeline { Timeline }
-import ./tokens { Key, Scanner, Tokens, run_size, short_key }
-
-const byte_order_mark: [u8; 3] = [0xef, 0xbb, 0xbf]
+import ./tokens { Key, Scanner, Tokens, ids_have_their_own_keys, is_short_id, run_size, short_key }
 
 // Some whole lines that were read together. An event's line is found by reading its page again.
 pub data Page { start: Size, end: Size, first_line_number: Int, first_event: Size }
@@ -20,6 +21,18 @@ pub spec fn Trace.demand(self) -> Demand { @timeline.demand() }
 
 pub data InvalidLine { line_number: Int, problem: Problem }
 
+// The text has no mistake, and the events are those of its lines.
+pub spec fn Trace.is_read_from(self, text: [u8], sizes: Sizes) -> Bool {
+  (reading, demand) = (read_trace(text, sizes), @demand())
+  reading.problem is none
+    and demand.pool_count == sizes.pool_count()
+    and are_codes_of(demand.codes, demand.proper_pools, reading.ledger.events)
+}
+
+pub spec fn InvalidLine.stops(self, reading: Reading) -> Bool {
+  reading.problem == @problem and reading.line_number == @line_number
+}
+
 pub type Parser {
   scanner: Scanner,
   holders: Holders,
@@ -28,51 +41,119 @@ pub type Parser {
   codes: Codes = :narrow([]),
   pages: List<Page> = [],
   line_number: Int = 1,
+  pub readonly text: ProofOnly<List<u8>> = proof_only([]),  // the pages so far
+}
+
+pub spec fn Parser.sizes(self) -> Sizes { @scanner.sizes }
+
+// It has read this text rightly, and found no mistake.
+pub spec fn Parser.has_read(self, text: [u8], sizes: Sizes) -> Bool {
+  @text == text
+    and @sizes() == sizes
+    and @pool_count == sizes.pool_count()
+    and (@pages.last()?.end else 0) == text.size
+    and @is_at(read_trace(text, sizes))
 }
 
 pub fn Parser.new(sizes: Sizes) -> Parser {
+  claim result.has_read([], sizes)
+
   pool_count = sizes.pool_count()
   Parser { scanner: Scanner.new(sizes), holders: Holders.new(pool_count), pool_count }
 }
 
-// Each page but the last has to end with a line break.
 pub fn Parser.add_page(edit self, text: [u8]) {
+  spec sizes = (old self).sizes()
+  spec whole = old @text + text
+
+  // Each page but the last has to end with a line break.
+  proved require @has_read(@text, sizes), ends_a_line(@text)
+  claim if fails mistake {
+    mistake.stops(read_trace(whole, sizes))
+  } else {
+    @has_read(whole, sizes)
+  }
+
   offset = @pages.last()?.end else 0
-  var at: Size = if offset == 0 and text.starts_with(byte_order_mark) {
+  start: Size = if offset == 0 and text.starts_with(byte_order_mark) {
     byte_order_mark.size
   } else {
     0
   }
 
   @pages.push(Page {
-    start: offset + at,
+    start: offset + start,
     end: offset + text.size,
     first_line_number: @line_number,
     first_event: @codes.count(),
   })
 
-  var run = Tokens {}
-  var run_codes = [Code(0); run_size]
+  proof if offset > 0 { pages_join(@text, text, sizes) } else { prove whole == text }
+  @add_lines(text[start..], proof_only(read_trace(@text, sizes)))
+  @text = proof_only(whole)
+}
+
+fn Parser.add_lines(edit self, text: [u8], before: ProofOnly<Reading>) {
+  spec sizes = (old self).sizes()
+  spec after = before.after_text(text, sizes)
+  proved require @is_at(before)
+  claim if fails mistake { mistake.stops(after) } else { @is_at(after) }
+
+  var run = Tokens {}, run_codes = [Code(0); run_size], at: Size = 0
+  spec var reading = before
   while at < text.size {
-    at += @scanner.scan(text[at..], edit run)
+    invariant at <= text.size
+      and @is_at(reading)
+      and identical(reading.after_text(text[at..], sizes), after)
+
+    rest = text[at..]
+    var size = @scanner.scan(rest, edit run)
+    spec next = reading.after_lines(rest, max(run.count, 1), sizes)
     if run.count > 0 {
-      @add_tokens(run, edit run_codes)
-      continue
-    }
-
-    (line, _) = text[at..].cut('\n')
-    at += line.size + 1
-    if has_event(line) {
-      (key, pool) = @parse_line(line) catch problem {
-        fail InvalidLine { line_number: @line_number, problem }
-      }
-
-      run.set_one(key, pool)
-      @add_tokens(run, edit run_codes)
+      proof run_is_read(@holders.history.ledger, @long_ids, reading, run, rest, sizes)
+      @add_tokens(run, edit run_codes, proof_only(next))
     } else {
-      @line_number += 1
+      line = rest[..rest.find_or_end('\n')]
+      size = min(line.size + 1, rest.size)
+      proof lines_come_first(reading, rest, 1, sizes)
+      @add_unusual_line(line, edit run, edit run_codes, proof_only(reading))
     }
+
+    prove rest[size..] == text[at + size..]
+    spec reading = next
+    at += size
   }
+}
+
+// `run` and `run_codes` are scratch space.
+inline fn Parser.add_unusual_line(
+  edit self,
+  line: [u8],
+  edit run: Tokens,
+  edit run_codes: [Code; run_size],
+  before: ProofOnly<Reading>,
+) {
+  spec meaning = read_line(line, (old self).sizes())
+  spec after = before.after_line(meaning)
+  proved require @is_at(before)
+  claim if fails mistake { mistake.stops(after) } else { @is_at(after) }
+
+  proof first_word_decides(line)
+  if not has_event(line) {
+    @line_number += 1
+    return
+  }
+
+  (key, pool) = @parse_line(line) catch problem {
+    fail InvalidLine { line_number: @line_number, problem }
+  }
+
+  run.set_one(key, pool)
+  proof if meaning is :event(id, _) {
+    line_is_read(@holders.history.ledger, old @long_ids, @long_ids, before, run, id)
+  }
+
+  @add_tokens(run, edit run_codes, proof_only(after))
 }
 
 // Makes room for the events of a text this long, judging by the pages so far. A list that grew bit
@@ -83,7 +164,16 @@ pub fn Parser.expect_bytes(edit self, text_size: Size) {
 }
 
 // The tokens are from lines that follow one another. `new_codes` is scratch space.
-fn Parser.add_tokens(edit self, run: Tokens, edit new_codes: [Code; run_size]) {
+fn Parser.add_tokens(
+  edit self,
+  run: Tokens,
+  edit new_codes: [Code; run_size],
+  after: ProofOnly<Reading>,
+) {
+  proved require are_valid(run), @codes.all() == @holders.history.codes
+  proved require leads_to(run, @holders.history.ledger, @long_ids, @line_number, after)
+  claim if fails mistake { mistake.stops(after) } else { @is_at(after) }
+
   if @holders.resolve(run, edit new_codes) is some(at) {
     problem: Problem = if run.released[at] == 1 { :not_held } else { :already_held }
     fail InvalidLine { line_number: @line_number + at, problem }
@@ -93,10 +183,23 @@ fn Parser.add_tokens(edit self, run: Tokens, edit new_codes: [Code; run_size]) {
   @line_number += run.count
 }
 
-fn has_event(line: [u8]) -> Bool { line.trim_start().first() is some(byte) and byte != '#' }
+fn has_event(line: [u8]) -> Bool {
+  line.first_where(byte => not byte.is_space()) is some(byte) and byte != '#'
+}
 
 // Returns the id's key, and a request's proper pool.
 fn Parser.parse_line(edit self, line: [u8]) -> (Key, u32?) {
+  spec meaning = read_line(line, (old self).sizes())
+  proved require meaning is not :skipped
+  claim if fails problem {
+    meaning is :invalid(found) and found == problem
+  } else {
+    succeeds
+      and meaning is :event(id, pool)
+      and pool == result.1.map(proper => Size(proper))
+      and is_looked_up(result.0, id, pool, old @long_ids, @long_ids, @line_number)
+  }
+
   // No short id starts with a zero, and no two lines have the same number.
   new_key = Key { low: 0, high: u64(@line_number) }
   match line.words().list() {
@@ -117,6 +220,8 @@ fn Parser.parse_proper_pool(self, digits: [u8]) -> u32 {
 }
 
 pub fn Parser.finish(take self, name: Str, stretch_size: Size? = none) -> Trace {
+  claim if @has_read(@text, @sizes()) { result.is_read_from(@text, @sizes()) }
+
   timeline = Timeline.new(take @codes, @holders.proper_pools, @pool_count, stretch_size)
   Trace { name, timeline, pages: take @pages }
 }
@@ -124,14 +229,32 @@ pub fn Parser.finish(take self, name: Str, stretch_size: Size? = none) -> Trace 
 pub const page_size = 65_536
 
 pub fn Trace.parse(name: Str, text: [u8], sizes: Sizes, stretch_size: Size? = none) -> Trace {
+  // The events are the text's lines. If any line has a mistake, it fails with the first.
+  claim if fails mistake {
+    mistake.stops(read_trace(text, sizes))
+  } else {
+    succeeds and result.is_read_from(text, sizes)
+  }
+
   var parser = Parser.new(sizes), start: Size = 0
   while start < text.size {
+    invariant start <= text.size and parser.has_read(text[..start], sizes)
+    invariant start == text.size or ends_a_line(text[..start])
+
     least_end = min(start + page_size, text.size)
     end = min(least_end + text[least_end..].find_or_end('\n') + 1, text.size)
+    prove text[..start] + text[start..end] == text[..end] and text[..end] + text[end..] == text
+    proof if end < text.size {
+      pages_join(text[..end], text[end..], sizes)
+    } else {
+      prove text[..end] == text
+    }
+
     parser.add_page(text[start..end])
     start = end
   }
 
+  prove text[..start] == text
   parser.finish(name, stretch_size)
 }
 
