@@ -13,6 +13,9 @@ pub type Source = kept(List<u8>) | on_disk(Stat)
 
 // If several files have something wrong with them, it fails for the first.
 pub fn read_traces(files: [cli.File], sizes: Sizes) -> (List<Trace>, List<Source>) {
+  // No file is left out.
+  claim if succeeds { result.0.size == files.size and result.1.size == files.size }
+
   // A file that fails here is read whole in its turn, which either works or says what's wrong.
   streamed = cores.map(files, file => stream(file, sizes) catch _ { none })
 
@@ -39,6 +42,13 @@ fn read_whole(file: cli.File, sizes: Sizes) -> (Trace, Source) {
 
 // Returns none unless it's a long file that stays the same while it's read.
 fn stream(file: cli.File, sizes: Sizes) -> (Trace, Source)? {
+  claim never uses files except [files.read]
+  claim every contents: List<u8> {
+    if succeeds and result is some((parsed, _)) and io.holds(file.path().display(), contents) {
+      parsed.is_read_from(contents, sizes)
+    }
+  }
+
   stat = try io.stat(file.path())
   if stat.kind is not :file or stat.size <= page_size { return none }
   opened = io.open(file.path())

@@ -30,6 +30,9 @@ fn plan_and_describe(trace_files: [cli.File], sizes: Sizes) -> Text {
 }
 
 fn run(options: Options) {
+  // Nothing is recommended unless every trace has been read.
+  claim before io.with_stdout(_) { read_traces returned _ }
+
   sizes = Sizes.parse(options.sizes) catch e {
     fail Failure.invalid_argument("--sizes: {e.message}")
   }

@@ -88,6 +88,24 @@ pub spec fn suits(counts: [Count], demand: Demand) -> Bool {
   demand.is_valid() and counts.size == demand.pool_count
 }
 
+// Until a refusal, every live request has a block that's large enough, and no pool has given out
+// more blocks than it has.
+pub proof fn rule_does_no_harm(counts: [Count], demand: Demand, moment: Int) {
+  spec state = state_at(counts, demand, moment)
+
+  require suits(counts, demand), 0 <= moment <= demand.codes.size, not state.has_refused
+
+  claim every slot, proper in demand.proper_pools {
+    if demand.is_live(slot, moment) { proper <= state.sources[slot] < counts.size }
+  }
+
+  claim every pool, count in counts { state.in_use(pool) <= count } by {
+    blocks_add_up(counts, demand, moment, pool)
+  }
+
+  stays_orderly(counts, demand, moment)
+}
+
 // Pools that are sized for their own peaks serve the trace.
 pub proof fn own_peaks_serve(counts: [Count], demand: Demand) {
   require suits(counts, demand), every pool, count in counts { count >= demand.own_peak(pool) }
