@@ -1,5 +1,10 @@
 // These tests run the real main on a simulated machine.
+import random
 import server/scenarios { CommandResult, run_command, start_command, write_file }
+import ./plain
+import ./samples
+import ./sizes { Count, Sizes }
+import ./trace { page_size }
 
 const startup = "0.1 alloc screen 100\n0.2 alloc font 128\n0.3 alloc tag 8\n0.9 free font\n"
 const flood = "# alarms\n6:00 alloc a 20\n6:01 alloc b 20\n6:02 alloc c 20\n6:03 free a\n"
@@ -91,6 +96,48 @@ test "a long file is read a page at a time, even past a line that's longer" with
       == "poolplan: long:103: the request is larger than the largest block\n"
     expect run_command("-s 32 bad long").stderr == "poolplan: bad:2: this id doesn't hold a block\n"
     expect run_command("-s 32 x long").stderr == "poolplan: \"x\": no such file or folder\n"
+  })
+}
+
+// The parts of a report that are put together from each trace's own file, as the plain planner has
+// them.
+fn plain_limits(sizes: Sizes, counts: [Count], traces: [List<plain.Event>]) -> List<Text> {
+  var lines = List<Text>()
+  for pool, count in counts {
+    if count == 0 { continue }
+    lines.push("{sizes.bytes[pool]}-byte pool, with {count - 1} instead of {count}:")
+    var fewer = copy counts
+    fewer[pool] -= 1
+    for events in traces {
+      refusal = plain.first_refusal(fewer, events) else continue
+      lines.push("  refused at {events[refusal.at].quote}")
+      if refusal.last_misses[pool] is some(miss) and miss != refusal.at {
+        lines.push("    pool last found empty at {events[miss].quote}")
+      }
+    }
+  }
+
+  lines
+}
+
+// A long comment makes a page end among the events, and the file be read a page at a time.
+test "a report names the lines that the plain planner does, in short files and long" (seed: u64)
+    with scenarios {
+  set_time_limit(120s)
+  var rng = random.new(seed), traces = List<List<plain.Event>>()
+  sizes = Sizes.parse("8,16,24,32")
+  with_tool(() => {
+    for name in ["a", "b", "c"] {
+      comment = "#".repeat(rng.below(2) * (page_size - rng.below(1000)))
+      text = "{comment}\n{samples.phased_text(edit rng, largest: 32, phase_lines: 60)}"
+      write_file(name, text)
+      traces.push(plain.parse(name, text, sizes))
+    }
+
+    report = run_command("-s 8,16,24,32 a b c").stdout
+    printed = report.lines().filter(line => line.contains(" at ") or line.contains("instead of"))
+    expect printed.join("\n")
+      == plain_limits(sizes, plain.plan(sizes, traces).counts, traces).join("\n")
   })
 }
 

@@ -55,3 +55,15 @@ test "a pool is also found empty by a smaller request on its way up" {
   expect limiting_moments([0, 1, 1], trace)[1]
     == LimitingMoment { refused_at: 1, found_empty_at: 0, live_requests: [1, 0, 0] }
 }
+
+test "the moments are found with as many pools as a lane can tell apart, and with more" {
+  set_time_limit(120s)
+  pool_count = each(most_pools, most_pools + 1)
+  size_list = List.filled_by(pool_count, pool => "{pool + 1}").join(",")
+  trace = workload_of(size_list, ["alloc a 1; alloc b {pool_count}"]).traces[0]
+  var counts = List.filled(pool_count, Count(0))
+  (counts[0], counts[pool_count - 1]) = (1, 1)
+
+  found = limiting_moments(counts, trace).filter_map(moment => moment)
+  expect found.map(moment => (moment.refused_at, moment.found_empty_at)) == [(1, 0), (1, 1)]
+}

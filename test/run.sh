@@ -46,3 +46,10 @@ wait
 expect_exit 2 "$PROGRAM" --sizes 32,128 long pipe
 expect_text err 'changed'
 wait
+
+# This has more live requests than two-byte codes can tell apart, or than a lane can count.
+{ seq 70000 | sed 's/.*/alloc & 8/'; seq 70000 | sed 's/.*/free &/'; echo 'alloc z 100'; } > crowded
+expect_exit 0 "$PROGRAM" --sizes 32,128 crowded
+expect_text out '32-byte pool, with 69998 instead of 69999:'
+expect_text out 'refused at crowded:70000: alloc 70000 8'
+expect_text out 'live requests: 69999 x 32'
