@@ -173,10 +173,6 @@ pub simd fn Pools.new(
   Pools { stacks, bottoms, tops, tickets, counts: proof_only(counts) }
 }
 
-spec fn is_block(ticket: Ticket, pool: Int, number: Int) -> Bool {
-  ticket % 2 == 1 and pool_of(ticket) == pool and number_of(ticket) == number
-}
-
 inline fn fill_stack(edit stack: [Ticket], pool: Size) {
   proved require pool < 1 << 31
   claim every number, block in stack { is_block(block, pool, number) }
@@ -261,10 +257,11 @@ simd fn Pools.borrower_count(self, pool: Size, first_slots: [Slot]) -> Count {
 
 // By the rule, the events lead from one state to the other, and `refused_at` is the next one.
 pub spec fn follows_rule(before: State, after: State, events: [Code], refused_at: Size?) -> Bool {
+  served = refused_at else events.size
   not after.has_refused
-    and after == before.after(events, refused_at else events.size)
-    and (refused_at is not some(_)
-      or (refused_at is some(at) and at < events.size and before.after(events, at + 1).has_refused))
+    and after == before.after(events, served)
+    and (refused_at is none
+      or (served < events.size and before.after(events, served + 1).has_refused))
 }
 
 // Serves the events until one is refused, and returns that one's position.
@@ -335,17 +332,6 @@ inline fn Pools.serve(edit self, code: Code) -> Bool {
   }
 
   false
-}
-
-// These are the blocks after an event that the rule serves.
-spec fn Blocks.follow(self, before: Blocks, code: Code) -> Bool {
-  @is_sound()
-    and @state() == before.state().after_event(code)
-    and @counts == before.counts
-    and @tickets.size == before.tickets.size
-    and every slot in 0..@slot_count() {
-      slot == slot_of(code) or @block_of(slot) == before.block_of(slot)
-    }
 }
 
 const mask_size = 64
@@ -420,27 +406,6 @@ inline fn set_bit(edit mask: u64, bit: Size, is_set: Bool) {
   }
 
   mask |= u64(is_set) << bit
-}
-
-// A pool's level and its two bits say what's on its stack.
-spec fn mirrors(
-  levels: [Int; mask_size],
-  stocked: u64,
-  scarce: u64,
-  blocks: Blocks,
-  pool: Int,
-) -> Bool {
-  require 0 <= pool < mask_size, blocks.bottoms.size == blocks.tops.size
-
-  if pool >= blocks.tops.size { return not has_bit(stocked, pool) }
-  free = blocks.tops[pool] - blocks.bottoms[pool]
-  levels[pool] == (free - 2) * (1 << 32) + blocks.tops[pool]
-    and has_bit(stocked, pool) == (free > 0)
-    and has_bit(scarce, pool) == (free < 2)
-}
-
-spec fn Blocks.are_kept_in(self, tickets: [Ticket], stacks: [Ticket]) -> Bool {
-  @is_sound() and @tops.size <= mask_size and @tickets == tickets and @stacks == stacks
 }
 
 inline fn serve_by_masks(

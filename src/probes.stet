@@ -232,7 +232,7 @@ proof fn refusal_is_final(sighting: Sighting, counts: [Count], trace: Trace, sco
   }
 }
 
-// Empties the queues. The screens come before the replays.
+// Empties the queues.
 fn take_jobs(edit probes: [Probe]) -> List<Job> {
   var screens = List<Job>(), replays = List<Job>()
   for trace, edit probe in probes {

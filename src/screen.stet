@@ -98,70 +98,41 @@ fn run_in_lanes<n>(
   proved require every counts in batch { counts.size == timeline.pool_count() }
   claim are_right(result, batch, timeline, scope)
 
-  merged = batch.map(counts => merged_counts(counts, scope.top))
-  spec trials = range_list(0, batch.size)
-    .map(lane => Trial { timeline, counts: batch[lane], merged: merged[lane], top: u32(scope.top) })
-  proof merging_keeps_turns(timeline.demand(), u32(scope.top))
-  prove are_trials(trials, batch, merged, timeline, scope.top)
+  (top, watchers) = (scope.top, watched.size)
+  merged = batch.map(counts => merged_counts(counts, top))
+  trials: Trials = proof_only(trials_of(batch, merged, timeline, u32(top)))
+  proof merging_keeps_turns(timeline.demand(), u32(top))
+  prove are_trials(trials, batch, merged, timeline, top)
 
   var seen = List.filled(batch.size, Sighting {}), stretch: Size = 0
   var least = least_counts(batch, seen)
   while next_shortage(timeline, stretch, least) is some(found) {
     invariant stretch < timeline.stretches.size and are_least(least, batch, seen)
-    invariant every lane, trial in trials {
-      trial.is_between_shortages(seen[lane], timeline.start_of(stretch))
-    }
+    invariant are_between_shortages(trials, seen, timeline.start_of(stretch))
 
-    shortage = Shortage { ..found, lowest: min(found.lowest, scope.top) }
+    shortage = Shortage { ..found, lowest: min(found.lowest, top) }
+    lowest = shortage.lowest
     spec moment = timeline.start_of(shortage.start)
-    prove every lane, trial in trials {
-      trial.is_between_shortages(seen[lane], moment)
-        and trial.is_tracked(seen[lane], trial.start(seen[lane], moment), shortage.lowest, moment)
-    } by {
-      calm_lasts(trial, seen[lane], least, timeline.start_of(stretch), moment)
-      tracking_starts(trial, seen[lane], least, shortage.lowest, moment)
-    }
+    proof all_stay_calm(trials, seen, least, timeline.start_of(stretch), moment)
+    proof all_are_tracked(trials, seen, least, lowest, moment)
+    var states: States = proof_only(starts(trials, seen, moment))
 
     stretch = shortage.start
-    var pools = pools_at<n>(stretch, merged, seen, timeline, scope.top, watched, proof_only(trials))
-    var states: ProofOnly<List<State>> =
-      proof_only(range_list(0, batch.size).map(lane => trials[lane].start(seen[lane], moment)))
+    var pools = pools_at<n>(stretch, merged, seen, timeline, top, watched, trials)
     loop {
       invariant stretch < timeline.stretches.size - 1 and are_least(least, batch, seen)
-      invariant are_tracked(
-        trials,
-        pools,
-        seen,
-        states,
-        shortage.lowest,
-        timeline.start_of(stretch),
-      )
+      invariant are_tracked(trials, pools, seen, states, lowest, timeline.start_of(stretch))
 
       if timeline.start_of(stretch) >= scope.event_count {
-        prove every lane, counts in batch { seen[lane].is_right(counts, timeline, scope) } by {
-          trial_ends(trials[lane], seen[lane], scope)
-        }
-
+        proof trials_end(trials, seen, scope)
         return seen
       }
 
       refused_before = copy pools.refused
-      run_stretch(
-        edit pools,
-        stretch,
-        shortage.lowest,
-        timeline,
-        watched.size,
-        edit seen,
-        proof_only(trials),
-        edit states,
-      )
+      run_stretch(edit pools, stretch, lowest, timeline, watchers, edit seen, trials, edit states)
       if pools.refused != refused_before {
         if seen.all(sighting => sighting.refusal is not none) {
-          prove every lane, counts in batch { seen[lane].is_right(counts, timeline, scope) } by {
-            trial_ends(trials[lane], seen[lane], scope)
-          }
-
+          proof trials_end(trials, seen, scope)
           return seen
         }
 
@@ -176,35 +147,23 @@ fn run_in_lanes<n>(
         stretch,
         least,
         timeline,
-        scope.top,
-        proof_only(trials),
+        top,
+        trials,
         proof_only(seen),
         states,
       ) {
         :carry_on => {}
         :skip => break
         :finish => {
-          prove every lane, counts in batch { seen[lane].is_right(counts, timeline, scope) } by {
-            trial_ends(trials[lane], seen[lane], scope)
-          }
-
+          proof trials_end(trials, seen, scope)
           return seen
         }
       }
     }
   }
 
-  prove every lane, counts in batch { seen[lane].is_right(counts, timeline, scope) } by {
-    calm_lasts(
-      trials[lane],
-      seen[lane],
-      least,
-      timeline.start_of(stretch),
-      timeline.codes.all().size,
-    )
-    trial_ends(trials[lane], seen[lane], scope)
-  }
-
+  proof all_stay_calm(trials, seen, least, timeline.start_of(stretch), timeline.codes.all().size)
+  proof trials_end(trials, seen, scope)
   seen
 }
 
@@ -216,7 +175,7 @@ fn pools_at<n>(
   timeline: Timeline,
   top: Size,
   watched: [Size],
-  trials: ProofOnly<List<Trial>>,
+  trials: Trials,
 ) -> LanePools<n> {
   spec moment = timeline.start_of(stretch)
   proved require stretch < timeline.stretches.size,
@@ -266,8 +225,8 @@ fn run_stretch<n>(
   timeline: Timeline,
   watchers: Size,
   edit seen: [Sighting],
-  trials: ProofOnly<List<Trial>>,
-  edit states: ProofOnly<List<State>>,
+  trials: Trials,
+  edit states: States,
 ) {
   spec end = timeline.stretches[stretch].end
   proved require stretch < timeline.stretches.size
@@ -306,7 +265,7 @@ fn run_piece<n>(
   first: Place,
   watchers: Size,
   edit seen: [Sighting],
-  states: ProofOnly<List<State>>,
+  states: States,
 ) {
   proved require states.size == seen.size
   proved require every lane, state in states {
@@ -365,9 +324,9 @@ fn outlook_of<n>(
   least: [Count],
   timeline: Timeline,
   top: Size,
-  trials: ProofOnly<List<Trial>>,
+  trials: Trials,
   seen: ProofOnly<List<Sighting>>,
-  states: ProofOnly<List<State>>,
+  states: States,
 ) -> Outlook {
   spec moment = timeline.start_of(stretch)
   proved require stretch < timeline.stretches.size,
@@ -376,7 +335,7 @@ fn outlook_of<n>(
   proved require are_tracked(trials, pools, seen, states, shortage.lowest, moment)
   claim match result {
     :carry_on => stretch < timeline.stretches.size - 1
-    :skip => every lane, trial in trials { trial.is_between_shortages(seen[lane], moment) }
+    :skip => are_between_shortages(trials, seen, moment)
     :finish => every lane, trial in trials { trial.is_finished(seen[lane]) }
   }
 

@@ -1,4 +1,6 @@
 // A trace's events, with a summary of each stretch of them.
+part proofs/timeline
+
 import ./codes { Code, Codes, Slot, is_release, piece_size, request_code, slot_of, whole_piece }
 import ./demand { Demand, are_grouped, live_requests_are_slots, live_slots_rise }
 import ./sizes { Count }
@@ -95,35 +97,6 @@ fn first_slots_of(proper_pools: [u32], pool_count: Size) -> List<Slot> {
   first_slots
 }
 
-// How many of the slots before `end` have a proper pool in `low..high`.
-spec fn slots_in(proper_pools: [u32], low: Int, high: Int, end: Int) -> Int {
-  require 0 <= end <= proper_pools.size
-  decreases end
-  claim if high <= low { result == 0 }
-
-  if end == 0 { return 0 }
-  slots_in(proper_pools, low, high, end - 1) + Int(low <= proper_pools[end - 1] < high)
-}
-
-proof fn slots_add_up(proper_pools: [u32], pool: Size, end: Int) {
-  require 0 <= end <= proper_pools.size
-  claim slots_in(proper_pools, 0, pool + 1, end)
-    == slots_in(proper_pools, 0, pool, end) + slots_in(proper_pools, pool, pool + 1, end)
-  claim every slot in 0..end + 1 {
-    slots_in(proper_pools, pool, pool + 1, slot) <= slots_in(proper_pools, pool, pool + 1, end)
-  }
-
-  if end > 0 { slots_add_up(proper_pools, pool, end - 1) }
-}
-
-spec fn has_room(first_slots: [Slot], proper_pools: [u32]) -> Bool {
-  every pool in proper_pools {
-    pool + 1 < first_slots.size
-      and first_slots[pool + 1]
-        == first_slots[pool] + slots_in(proper_pools, pool, pool + 1, proper_pools.size)
-  }
-}
-
 // Returns what each code becomes once the slots are numbered pool by pool.
 fn grouped_codes(proper_pools: [u32], first_slots: [Slot]) -> List<Code> {
   proved require has_room(first_slots, proper_pools)
@@ -147,17 +120,6 @@ fn grouped_codes(proper_pools: [u32], first_slots: [Slot]) -> List<Code> {
   }
 
   new_codes
-}
-
-spec fn groups(new_codes: [Code], proper_pools: [u32], first_slots: [Slot]) -> Bool {
-  require new_codes.size <= 2 * proper_pools.size, has_room(first_slots, proper_pools)
-
-  every code, new_code in new_codes {
-    pool = proper_pools[code / 2]
-    new_code % 2 == code % 2
-      and new_code / 2 == new_codes[code - code % 2] / 2
-      and first_slots[pool] <= new_code / 2 < first_slots[pool + 1]
-  }
 }
 
 pub fn Timeline.pool_count(self) -> Size { @peaks_upward.size }

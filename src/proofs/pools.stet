@@ -154,3 +154,39 @@ proof fn scarce_after(scarce: u64, pool: Int, level: Int) {
       == if bit == pool { level < 0 } else { has_bit(scarce, bit) }
   } by bits
 }
+
+spec fn is_block(ticket: Ticket, pool: Int, number: Int) -> Bool {
+  ticket % 2 == 1 and pool_of(ticket) == pool and number_of(ticket) == number
+}
+
+// These are the blocks after an event that the rule serves.
+spec fn Blocks.follow(self, before: Blocks, code: Code) -> Bool {
+  @is_sound()
+    and @state() == before.state().after_event(code)
+    and @counts == before.counts
+    and @tickets.size == before.tickets.size
+    and every slot in 0..@slot_count() {
+      slot == slot_of(code) or @block_of(slot) == before.block_of(slot)
+    }
+}
+
+// A pool's level and its two bits say what's on its stack.
+spec fn mirrors(
+  levels: [Int; mask_size],
+  stocked: u64,
+  scarce: u64,
+  blocks: Blocks,
+  pool: Int,
+) -> Bool {
+  require 0 <= pool < mask_size, blocks.bottoms.size == blocks.tops.size
+
+  if pool >= blocks.tops.size { return not has_bit(stocked, pool) }
+  free = blocks.tops[pool] - blocks.bottoms[pool]
+  levels[pool] == (free - 2) * (1 << 32) + blocks.tops[pool]
+    and has_bit(stocked, pool) == (free > 0)
+    and has_bit(scarce, pool) == (free < 2)
+}
+
+spec fn Blocks.are_kept_in(self, tickets: [Ticket], stacks: [Ticket]) -> Bool {
+  @is_sound() and @tops.size <= mask_size and @tickets == tickets and @stacks == stacks
+}

@@ -3,6 +3,22 @@ part of screen
 // What's known of one candidate while it's being screened.
 spec data Trial { timeline: Timeline, counts: List<Count>, merged: List<Count>, top: u32 }
 
+// These have an item for each candidate.
+type Trials = ProofOnly<List<Trial>>
+type States = ProofOnly<List<State>>
+
+spec fn trials_of(
+  batch: [List<Count>],
+  merged: [List<Count>],
+  timeline: Timeline,
+  top: u32,
+) -> [Trial] {
+  require merged.size == batch.size
+
+  range_list(0, batch.size)
+    .map(lane => Trial { timeline, counts: batch[lane], merged: merged[lane], top })
+}
+
 spec fn Trial.demand(self) -> Demand { merged_demand(@timeline.demand(), @top) }
 
 spec fn Trial.is_valid(self) -> Bool {
@@ -250,10 +266,15 @@ spec fn Trial.is_finished(self, sighting: Sighting) -> Bool {
   sighting.refusal is not none or @top < @counts.size - 1 or serves(@merged, @demand())
 }
 
+spec fn Trial.may_end(self, sighting: Sighting, scope: Scope) -> Bool {
+  @is_valid() and @top == scope.top and match sighting.refusal {
+    some(place) => @is_refusal(place)
+    none => @is_finished(sighting) or not scope.is_whole(@timeline.demand())
+  }
+}
+
 proof fn trial_ends(trial: Trial, sighting: Sighting, scope: Scope) {
-  require trial.is_valid(), trial.top == scope.top
-  require if sighting.refusal is some(place) { trial.is_refusal(place) }
-  require trial.is_finished(sighting) or not scope.is_whole(trial.timeline.demand())
+  require trial.may_end(sighting, scope)
   claim sighting.is_right(trial.counts, trial.timeline, scope)
 
   prove every merged: List<Count> {
@@ -302,6 +323,72 @@ proof fn nothing_is_merged(trial: Trial) {
   claim trial.merged == trial.counts and trial.demand() == trial.timeline.demand()
 }
 
-fn states_after(states: ProofOnly<List<State>>, piece: [Code]) -> ProofOnly<List<State>> {
+fn states_after(states: States, piece: [Code]) -> States {
   proof_only(states.map(state => state.after(piece, piece.size)))
+}
+
+spec fn are_between_shortages(trials: [Trial], seen: [Sighting], moment: Int) -> Bool {
+  seen.size == trials.size
+    and every lane, trial in trials { trial.is_between_shortages(seen[lane], moment) }
+}
+
+spec fn starts(trials: [Trial], seen: [Sighting], moment: Int) -> [State] {
+  require seen.size == trials.size
+
+  range_list(0, trials.size).map(lane => trials[lane].start(seen[lane], moment))
+}
+
+// The least counts have enough, and no candidate that's still running has fewer.
+spec fn Trial.has_enough(
+  self,
+  sighting: Sighting,
+  least: [Count],
+  lowest: Int,
+  first: Int,
+  last: Int,
+) -> Bool {
+  @is_valid()
+    and 0 <= first <= last <= @demand().codes.size
+    and (sighting.refusal is not none or is_at_most(least, @counts))
+    and has_enough(least, @timeline.demand(), lowest, first, last)
+}
+
+proof fn all_stay_calm(trials: [Trial], seen: [Sighting], least: [Count], first: Int, last: Int) {
+  require are_between_shortages(trials, seen, first)
+  require every lane, trial in trials {
+    trial.has_enough(seen[lane], least, least.size, first, last)
+  }
+
+  claim every lane, trial in trials { trial.is_between_shortages(seen[lane], last) } by {
+    calm_lasts(trial, seen[lane], least, first, last)
+  }
+}
+
+proof fn all_are_tracked(
+  trials: [Trial],
+  seen: [Sighting],
+  least: [Count],
+  lowest: Int,
+  moment: Int,
+) {
+  require are_between_shortages(trials, seen, moment)
+  require every lane, trial in trials {
+    lowest <= trial.top
+      and trial.has_enough(seen[lane], least, lowest, moment, trial.demand().codes.size)
+  }
+
+  claim every lane, trial in trials {
+    trial.is_tracked(seen[lane], trial.start(seen[lane], moment), lowest, moment)
+  } by {
+    tracking_starts(trial, seen[lane], least, lowest, moment)
+  }
+}
+
+proof fn trials_end(trials: [Trial], seen: [Sighting], scope: Scope) {
+  require seen.size == trials.size, every lane, trial in trials { trial.may_end(seen[lane], scope) }
+  claim every lane, trial in trials {
+    seen[lane].is_right(trial.counts, trial.timeline, scope)
+  } by {
+    trial_ends(trial, seen[lane], scope)
+  }
 }
