@@ -175,7 +175,6 @@ inline fn select_from<T: Plain>(
   var count: Size = 0, at: Size = 0
   while at + row_size <= stored.size {
     invariant at <= stored.size and count <= kept.size
-    invariant is_piece(kept[..count], all, start, start + at, least)
 
     var row: Row = [0; row_size]
     for lane in 0..row_size { row[lane] = widen(stored[at + lane]) }
@@ -198,8 +197,6 @@ inline fn select_from<T: Plain>(
   }
 
   for index in at..stored.size {
-    invariant count <= kept.size and is_piece(kept[..count], all, start, start + index, least)
-
     kept[count] = widen(stored[index])
     count += Int(widen(stored[index]) >= least)
   }
@@ -214,7 +211,6 @@ inline fn pack(row: Row, least: Code) -> (Row, Size) {
   var packed: Row = [0; row_size], mask: u32 = 0
   for lane in 0..row_size {
     invariant mask < 1 << lane
-    invariant every done in 0..lane { has_bit(mask, done) == (row[done] >= least) }
 
     mask |= if row[lane] >= least { u32(1) << lane } else { 0 }
   }

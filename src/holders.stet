@@ -76,8 +76,6 @@ pub fn Holders.resolve(edit self, tokens: Tokens, edit codes: [Code; run_size]) 
   for home in codes[..tokens.count] { @entries.prefetch(@buckets[home]) }
   var at = @resolve_usual(tokens, 0, edit codes, proof_only(before))
   while at < tokens.count {
-    invariant @history.follows(old @history, tokens, codes, at)
-
     bucket = @find_or_add(tokens.key(at))
     is_held = @entries[@buckets[bucket]].slot != 0
     if is_held != (tokens.released[at] == 1) { return at }
@@ -96,10 +94,7 @@ inline fn Holders.find_or_add(edit self, key: Key) -> Size {
 
   bucket = find_bucket(@buckets, @entries, key)
   if @buckets[bucket] == 0 {
-    proof key_is_new(@buckets, @entries, @entries.size, key, bucket)
-    index = u32(@entries.size)
-    proof entry_is_indexed(@buckets, @entries + [Entry { key }], index, bucket)
-    @buckets[bucket] = index
+    @buckets[bucket] = u32(@entries.size)
     @entries.push(Entry { key })
   }
 
@@ -128,8 +123,6 @@ inline fn find_bucket(buckets: [u32], entries: [Entry], key: Key) -> Size {
 
   var bucket = Size(home_bucket(key, buckets.size))
   while buckets[bucket] != 0 and entries[buckets[bucket]].key != key {
-    invariant passes_others(buckets, entries, key, bucket)
-
     bucket = if bucket + 1 == buckets.size { 0 } else { bucket + 1 }
   }
 
@@ -153,11 +146,6 @@ simd fn Holders.resolve_usual(
   edit first_spares = @first_spares[..]
   edit next_spares = @next_spares[..]
   for at in from..tokens.count {
-    invariant every index, entry in entries { entry.key == (old @entries)[index].key }
-    invariant are_spares(first_spares, next_spares, @proper_pools)
-    invariant @history.is_kept_in(entries, @proper_pools)
-      and @history.follows(before, tokens, codes, at)
-
     index = buckets[codes[at]]
     if entries[index].key != tokens.key(at) { return at }
 

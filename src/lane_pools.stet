@@ -134,9 +134,6 @@ fn holders_for(first_slots: [Slot]) -> List<Holder> {
   var holders = List<Holder>()
   holders.reserve(first_slots[first_slots.size - 1])
   for pool in 0..first_slots.size - 1 {
-    invariant pool == 0 or holders.size >= first_slots[pool]
-    invariant every slot, holder in holders { is_new_holder(holder, slot, first_slots) }
-
     holders.grow_to(first_slots[pool + 1], Holder { pool: u16(pool) })
   }
 
@@ -150,10 +147,6 @@ pub simd fn LanePools.least_free(self, pool: Size) -> Count {
   (reserve, at_hand) = (@reserves[pool], @at_hand[pool])
   var least = Count.max_value()
   for lane in 0..n {
-    invariant every done in 0..lane {
-      @refused[done] != 0 or least <= Int(reserve[done]) + at_hand[done]
-    }
-
     if @refused[lane] == 0 { least = min(least, reserve[lane] + Count(at_hand[lane])) }
   }
 
@@ -185,7 +178,6 @@ simd fn LanePools.restock(edit self) {
   }
 
   @events_since_restock = 0
-  proof restock_is_right(before, @lanes())
 }
 
 inline fn restock_pool<n>(edit at_hand: [i16; n], edit reserve: [Count; n], refused: [i16; n]) {
@@ -259,7 +251,6 @@ simd fn LanePools.serve(edit self, events: [Code], start: Size) -> Size? {
       @spare_loans.push(replace(edit holder.loan, 0))
       spec lanes = Lanes<n> { ..lanes, at_hand, holders, spare_loans: @spare_loans }
       proof repayment_is_right(before, lanes, code)
-      proof one_more_event(first, before, lanes, events, start, at)
       continue
     }
 
@@ -268,7 +259,6 @@ simd fn LanePools.serve(edit self, events: [Code], start: Size) -> Size? {
       at_hand[holder.pool] = free
       spec lanes = Lanes<n> { ..lanes, at_hand }
       proof own_block_is_right(before, lanes, code)
-      proof one_more_event(first, before, lanes, events, start, at)
       continue
     }
 
@@ -294,13 +284,11 @@ simd fn LanePools.serve(edit self, events: [Code], start: Size) -> Size? {
     proof one_more_event(first, before, lanes, events, start, at)
     if not is_served {
       @events_since_restock += at + 1 - start
-      prove @lanes() == lanes
       return at
     }
   }
 
   @events_since_restock += events.size - start
-  prove @lanes() == lanes
   none
 }
 
@@ -353,7 +341,6 @@ inline fn has_negative<n>(numbers: [i16; n]) -> Bool {
   }
 
   mask = masks.bitmask_x32(lane => signs[lane] < 0)
-  proof zero_mask(mask)
   mask != 0
 }
 
@@ -395,7 +382,6 @@ inline fn borrow<n>(
     invariant holder.pool == old holder.pool and holder.pool <= first <= at_hand.size
     invariant (first == holder.pool or first == holder.reach)
       and (first - holder.pool) % window == 0
-    invariant have_looked(old at_hand, at_hand, holder.pool, first, asking, hops)
 
     edit near = at_hand[first..first + window]
     for pool in 0..window {
@@ -448,7 +434,6 @@ inline fn repay<n>(edit at_hand: [[i16; n]], holder: Holder, hops: [i16; n]) {
   while first < holder.reach {
     invariant holder.pool <= first <= holder.reach and (first - holder.pool) % window == 0
     invariant every lane in 0..n { left[lane] == Int(holder.pool) + hops[lane] - first }
-    invariant are_repaid(old at_hand, at_hand, holder.pool, first, hops)
 
     edit near = at_hand[first..first + window]
     for pool in 0..window {

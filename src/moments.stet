@@ -44,7 +44,6 @@ pub fn limiting_moments(counts: [Count], trace: Trace) -> List<LimitingMoment?> 
 
   var moments = List<LimitingMoment?>.filled(counts.size, none), watched = List<Size>()
   for pool, count in counts {
-    invariant every waiting in watched { waiting < pool and counts[waiting] > 0 }
     invariant pool < counts.size or watched.is_empty()
     invariant every other, moment in moments {
       limits(moment, counts, other, trace.demand())

@@ -194,10 +194,6 @@ inline fn request_tickets(first_slots: [Slot], proper_pools: ProofOnly<List<u32>
     }
 
     for slot in first_slots[pool]..first_slots[pool + 1] {
-      invariant every other, own in proper_pools {
-        (other >= slot or tickets[2 * other] == 2 * own) and tickets[2 * other + 1] == no_block
-      }
-
       tickets[2 * Int(slot)] = request_ticket(pool)
     }
   }
@@ -242,7 +238,6 @@ simd fn Pools.borrower_count(self, pool: Size, first_slots: [Slot]) -> Count {
 
   (first, end) = (Int(first_slots[pool]), Int(first_slots[pool + 1]))
   spec larger = state.upward(pool + 1)
-  proof holders_between(state, just(pool), larger, 0, first)
   proof holders_between(state, just(pool), larger, end, state.sources.size)
   var count = 0
   tickets = @tickets[2 * first..2 * end]
@@ -274,7 +269,6 @@ pub fn Pools.run(edit self, events: [Code]) -> Size? {
   if @tops.size <= mask_size { return @run_by_masks(events) }
   for at, code in events {
     invariant @state() == (old self).state().after(events, at)
-    invariant @blocks().keeps((old self).blocks(), events, at)
 
     if not @serve(code) { return at }
   }
@@ -322,8 +316,6 @@ inline fn Pools.serve(edit self, code: Code) -> Bool {
   }
 
   for pool in named..@tops.size {
-    invariant every empty in named..pool { @tops[empty] == @bottoms[empty] }
-
     if @tops[pool] == @bottoms[pool] { continue }
     @tops[pool] -= 1
     @tickets[code + 1] = @stacks[@tops[pool]]
@@ -377,9 +369,6 @@ simd fn Pools.run_by_masks(edit self, events: [Code]) -> Size? {
   var levels = [0; mask_size], stocked: u64 = 0, scarce: u64 = 0
   for pool, top in @tops {
     invariant every done in 0..pool { mirrors(levels, stocked, scarce, before, done) }
-    invariant every later in pool..mask_size {
-      not has_bit(stocked, later) and not has_bit(scarce, later)
-    }
 
     levels[pool] = (Int(@free_count(pool)) - 2) * (1 << 32) + top
     set_bit(edit stocked, pool, @free_count(pool) > 0)
@@ -426,8 +415,6 @@ inline fn serve_by_masks(
   claim blocks.keeps(before, events, events.size)
 
   for at, code in events {
-    invariant blocks.are_kept_in(tickets, stacks) and blocks.bottoms == before.bottoms
-    invariant every pool in 0..mask_size { mirrors(levels, stocked, scarce, blocks, pool) }
     invariant blocks.state() == before.state().after(events, at)
       and blocks.keeps(before, events, at)
 
@@ -480,7 +467,6 @@ inline fn serve_one(
   prove pool < before.tops.size and mirrors(levels, stocked, scarce, before, pool)
   chosen = choices & (0 -% choices)
   proof lowest_bit(choices, pool)
-  proof stocked_after(stocked, scarce, pool, is_release(code))
   stocked = (stocked & ~(chosen & scarce)) | actions.must_serve[kind]
   edit level = levels[pool]
   top = Int(u32.wrap(level))

@@ -89,7 +89,6 @@ fn Probe.screen_key(self, counts: [Count]) -> List<Count> {
   merged = merged_counts(counts, @scope.top)
   lowest = min(@lowest(counts), @scope.top)
   proof {
-    merging_keeps_turns(@demand, top)
     merging_causes_no_refusal(merged, counts, @demand, top)
     prove every pool in 0..lowest {
       merged_demand(@demand, top).own_peak(pool) == @own_peaks[pool]

@@ -43,7 +43,7 @@ fn replay(counts: [Count], timeline: Timeline) {
 
   var stretch: Size = 0
   while next_shortage(timeline, stretch, counts) is some(shortage) {
-    invariant stretch < timeline.stretches.size
+    // Between shortages, nobody holds a borrowed block.
     invariant is_calm(counts, demand, counts.size, timeline.start_of(stretch))
 
     proof stays_calm(
@@ -56,7 +56,7 @@ fn replay(counts: [Count], timeline: Timeline) {
     stretch = shortage.start
     var pools = pools_at(shortage, counts, timeline)
     loop {
-      invariant shortage.start <= stretch < timeline.stretches.size - 1
+      // During one, the pools that can run out are as a replay of every event would leave them.
       invariant tracks(pools.state(), counts, demand, shortage.lowest, timeline.start_of(stretch))
 
       replay_stretch(edit pools, stretch, shortage.lowest, timeline, proof_only(counts))
@@ -86,8 +86,6 @@ fn replay(counts: [Count], timeline: Timeline) {
       }
     }
   }
-
-  proof stays_calm(counts, demand, counts.size, timeline.start_of(stretch), demand.codes.size)
 }
 
 // Returns the pools as they are when a shortage starts.
@@ -100,8 +98,6 @@ fn pools_at(shortage: Shortage, counts: [Count], timeline: Timeline) -> Pools {
 
   var pools = Pools.new(counts, timeline.first_slots, proof_only(timeline.proper_pools))
   for pool in shortage.lowest..counts.size {
-    invariant is_restored(pools.state(), counts, demand, moment, shortage.lowest, pool)
-
     requests = timeline.live_codes(shortage.start, pool)
     proof pool_is_restored(pools.state(), requests, counts, demand, moment, shortage.lowest, pool)
     _ = pools.run(requests)  // These all fit in their proper pool.

@@ -102,8 +102,6 @@ pub proof fn rule_does_no_harm(counts: [Count], demand: Demand, moment: Int) {
   claim every pool, count in counts { state.in_use(pool) <= count } by {
     blocks_add_up(counts, demand, moment, pool)
   }
-
-  stays_orderly(counts, demand, moment)
 }
 
 // Pools that are sized for their own peaks serve the trace.

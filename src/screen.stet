@@ -6,7 +6,7 @@ part proofs/screen
 
 import ./codes { Code, Slot, is_piece, picked, picked_from, piece_size }
 import ./demand { Demand, are_grouped }
-import ./lane_pools { LanePools, is_start, loans_cover_borrowers, most_pools, none_borrows }
+import ./lane_pools { LanePools, is_start, loans_cover_borrowers, most_pools }
 import ./merging {
   is_merger, live_adds_up, merged_counts, merged_demand, merged_live, merger_has_enough,
   merging_keeps_turns,
@@ -108,7 +108,6 @@ fn run_in_lanes<n>(
   var least = least_counts(batch, seen)
   while next_shortage(timeline, stretch, least) is some(found) {
     invariant stretch < timeline.stretches.size and are_least(least, batch, seen)
-    invariant are_between_shortages(trials, seen, timeline.start_of(stretch))
 
     shortage = Shortage { ..found, lowest: min(found.lowest, top) }
     lowest = shortage.lowest
@@ -194,7 +193,6 @@ fn pools_at<n>(
   prove every lane, trial in trials {
     is_start(trial.start(seen[lane], moment), free[lane], first_slots)
   } by {
-    prove are_grouped(trial.demand().proper_pools, first_slots)
     if seen[lane].refusal is none {
       start_is_calm(trial, timeline.stretches[stretch].live, moment)
     }
@@ -379,10 +377,6 @@ simd fn least_counts(batch: [List<Count>], seen: [Sighting]) -> List<Count> {
 
   var least = List.filled(batch[0].size, Count.max_value())
   for lane, counts in batch {
-    invariant every done in 0..lane {
-      seen[done].refusal is not none or is_at_most(least, batch[done])
-    }
-
     if seen[lane].refusal is none { lower_to(edit least, counts[..least.size]) }
   }
 

@@ -26,7 +26,10 @@ pub fn plan(workload: Workload) -> Plan {
   pool_count = workload.sizes.pool_count()
   var judge = Judge.new(workload), step = Step.first(pool_count)
   loop {
-    invariant judge.workload == workload and workload.is_served_by(best.counts)
+    // Only counts that serve every trace are adopted.
+    invariant workload.is_served_by(best.counts)
+
+    // The pools that have been trimmed in vain since the last change can't spare a block.
     invariant if step.has_shrunk {
       step.is_trim()
     } else {

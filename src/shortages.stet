@@ -45,7 +45,6 @@ pub fn next_shortage(timeline: Timeline, from: Size, counts: [Count]) -> Shortag
 
   lowest = try first_short_pool(timeline.stretches[from].later_peaks, counts)
   for start in from..timeline.stretches.size - 1 {
-    invariant first <= timeline.start_of(start)
     invariant has_enough(counts, demand, counts.size, first, timeline.start_of(start))
 
     if first_short_pool(timeline.stretches[start].peaks, counts) is not none {

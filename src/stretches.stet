@@ -69,7 +69,6 @@ pub fn summarize(
 
   var tally = Tally.new(proper_pools.size, pool_count), stretches = List<Stretch>(), start: Size = 0
   loop {
-    invariant start <= demand.codes.size and tally.is_at(demand, start)
     invariant start == (stretches.last()?.end else 0) and are_tallied(stretches, demand)
 
     end = min(start + stretch_size, codes.count())
@@ -154,9 +153,6 @@ fn Tally.add_stretch(
   live = copy @live
   @peaks = live
   codes.each_piece(start, end, 0, (at, piece) => {
-    invariant @is_at(demand, min(at, end))
-    invariant every pool, peak in @peaks { peak == demand.peak(pool, start, min(at, end)) }
-
     proof whole_piece(piece, demand.codes, at, min(at + piece_size, end))
     @add(piece, proper_pools, demand, start, at)
   })
@@ -172,10 +168,6 @@ simd fn Tally.live_slots(self) -> List<u64> {
 
   var words = List.filled(@is_released.size / 64, u64(0))
   for at, edit word in words {
-    invariant every slot in 0..64 * at {
-      has_bit(words[slot / 64], slot % 64) == (@is_released[slot] == 0)
-    }
-
     flags = @is_released[at * 64..at * 64 + 64]
     word = masks.bitmask_x64(slot => flags[slot] == 0)
   }
@@ -218,17 +210,9 @@ fn Tally.add(
 
   var first: Size = 0
   while first < @live.size {
-    invariant @has_sizes(demand.pool_count)
-    invariant flags_released(@is_released, demand, if first == 0 { start } else { end })
-    invariant every pool, peak in @peaks {
-      moment = if pool < first { end } else { start }
-      @counts_pool(demand, pool, moment) and peak == demand.peak(pool, since, moment)
-    }
-
     (changes, rises) =
       add_up(piece, proper_pools, first, edit @is_released[..proper_pools.size], demand, start)
     for pool in first..min(first + group_size, @live.size) {
-      invariant @has_sizes(demand.pool_count)
       invariant every other, peak in @peaks {
         moment = if other < pool { end } else { start }
         @counts_pool(demand, other, moment) and peak == demand.peak(other, since, moment)
@@ -238,8 +222,6 @@ fn Tally.add(
       proof {
         peaks_join(demand, pool, pool + 1, since, start, end)
         peaks_join(demand, pool, demand.pool_count, 0, start, end)
-        prove lane_is_at(changes, rises, own, first, demand, start, end)
-        prove lane_is_at(changes, rises, upward, first, demand, start, end)
       }
 
       @peaks[pool] = max(@peaks[pool], @live[pool] + Count(rises[own]))

@@ -79,21 +79,11 @@ fn first_slots_of(proper_pools: [u32], pool_count: Size) -> List<Slot> {
 
   var first_slots: List<Slot> = [0]
   for pool, count in slot_counts {
-    invariant first_slots.size == pool + 1 and first_slots[0] == 0
     invariant first_slots[pool] == slots_in(proper_pools, 0, pool, proper_pools.size)
-    invariant every done in 0..pool {
-      first_slots[done + 1] == first_slots[done] + slot_counts[done]
-    }
 
-    invariant every done, first in first_slots {
-      every smaller in 0..done { first_slots[smaller] <= first }
-    }
-
-    proof slots_add_up(proper_pools, pool, proper_pools.size)
     first_slots.push(first_slots[pool] + count)
   }
 
-  prove every end in 0..proper_pools.size + 1 { slots_in(proper_pools, 0, pool_count, end) == end }
   first_slots
 }
 
@@ -104,16 +94,11 @@ fn grouped_codes(proper_pools: [u32], first_slots: [Slot]) -> List<Code> {
 
   var next_slots = copy first_slots, new_codes = List<Code>()
   for slot, pool in proper_pools {
-    invariant new_codes.size == 2 * slot and groups(new_codes, proper_pools, first_slots)
-    invariant next_slots.size == first_slots.size
     invariant every other, next in next_slots {
       first_slots[other] <= next
         and next == first_slots[other] + slots_in(proper_pools, other, other + 1, slot)
     }
 
-    proof slots_add_up(proper_pools, pool, proper_pools.size)
-    prove slots_in(proper_pools, pool, pool + 1, slot)
-      < slots_in(proper_pools, pool, pool + 1, slot + 1)
     new_codes.push(request_code(next_slots[pool]))
     new_codes.push(request_code(next_slots[pool]) + 1)
     next_slots[pool] += 1
@@ -172,13 +157,7 @@ pub spec fn Timeline.is_at(self, place: Place, at: Int) -> Bool {
 pub fn Timeline.index_of(self, place: Place) -> Size {
   claim every at in 0..@codes.all().size { @is_at(place, at) == (at == result) }
 
-  least = @least_code(place.lowest)
-  index = @codes.index_of(place.piece_start, least, place.position)
-  prove every at in 0..@codes.all().size { at == index or not @is_at(place, at) } by {
-    codes.positions_rise(@codes.all(), place.piece_start, least, min(at, index), max(at, index))
-  }
-
-  index
+  @codes.index_of(place.piece_start, @least_code(place.lowest), place.position)
 }
 
 // Returns a pool's own requests that are live as a stretch starts.
@@ -223,8 +202,6 @@ pub fn Timeline.live_before(self, at: Size) -> List<Count> {
     @stretches.last_where(stretch => stretch.start <= at) else panic("the first starts at 0")
   var live = copy stretch.live
   @codes.each_piece(stretch.start, at, 0, (start, piece) => {
-    invariant every pool, count in live { count == demand.live(pool, min(start, at)) }
-
     proof whole_piece(piece, demand.codes, start, min(start + piece_size, at))
     for position, code in piece {
       invariant every pool, count in live { count == demand.live(pool, start + position) }

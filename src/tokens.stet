@@ -42,8 +42,6 @@ pub fn short_key(id: [u8]) -> Key? {
   if id.is_empty() or id.size > key_size or id.has(0) { return none }
   var padded = [u8(0); key_size]
   padded[..id.size].copy_from(id)
-  proof loaded_word_has_bytes(padded, 0)
-  proof loaded_word_has_bytes(padded, 8)
   Key { low: padded.load_le64(0), high: padded.load_le64(8) }
 }
 
@@ -140,7 +138,6 @@ pub fn Scanner.new(sizes: Sizes) -> Scanner {
 
   var pools_by_bytes = List<u32>()
   for pool, size in sizes.bytes {
-    invariant every bytes, found in pools_by_bytes { sizes.proper_pool(bytes) == Size(found) }
     invariant every smaller in 0..pool {
       min(sizes.bytes[smaller], largest_in_table) < pools_by_bytes.size
     }
@@ -168,10 +165,6 @@ pub simd fn Scanner.scan(edit self, text: [u8], edit tokens: Tokens) -> Size {
   found = find_lines(text, @most_lines, edit @line_starts)
   line_count = cut_lines(text, @line_starts, found, edit @words)
   for at in 0..line_count {
-    invariant every done in 0..at {
-      is_decoded(@words.get(done), tokens.key(done), tokens.released[done], @request_bytes[done])
-    }
-
     (key, released, bytes) = decode(@words.get(at))
     (tokens.key_lows[at], tokens.key_highs[at]) = (key.low, key.high)
     (tokens.released[at], @request_bytes[at]) = (released, bytes)
@@ -179,8 +172,6 @@ pub simd fn Scanner.scan(edit self, text: [u8], edit tokens: Tokens) -> Size {
 
   var count: RunSize = 0
   while count < line_count {
-    invariant every done in 0..count { tokens.stands_for(done, line_at(text, done, @sizes)) }
-
     tokens.pools[count] = @proper_pool(@request_bytes[count]) else break
     proof token_is_line(
       text[line_start(text, count)..],
@@ -223,8 +214,6 @@ inline fn find_lines(text: [u8], most_lines: RunSize, edit starts: LineStarts) -
 
     // Three are always noted, so that the branch on whether there are more is seldom taken.
     for line in count..count + 3 {
-      invariant are_left(breaks, starts, line, count + found, text, at)
-
       note_line(edit starts, line, edit breaks, at, count + found, text)
     }
 
@@ -258,14 +247,9 @@ inline fn note_line(
   proved require are_left(breaks, starts, line, last_line, text, at)
   claim are_left(breaks, starts, line + 1, last_line, text, at)
 
-  proof no_ones(breaks)
   proof one_fewer(breaks)
   end = at + masks.first_set_bit(breaks)
   prove if line < last_line { line_start(text, line + 1) == end + 1 } by {
-    prove every passed in max(at, starts[line])..end {
-      not has_bit(breaks, passed - at) and text[passed] != '\n'
-    }
-
     line_ends_at(text[starts[line]..], end - starts[line])
   }
 
@@ -286,10 +270,6 @@ inline fn cut_lines(
   }
 
   for at in 0..line_count {
-    invariant every done in 0..at {
-      starts[done] <= text.size and words.get(done).is_from(text[starts[done]..])
-    }
-
     if starts[at] > text.size - window_size { return at }
     words.set(at, cut_line(text[starts[at]..]) else return at)
   }
@@ -318,7 +298,6 @@ inline fn cut_line(text: [u8]) -> Cut? {
   }
 
   proof {
-    prove every at in 0..end { not has_bit(controls, at) and text[at] >= ' ' }
     keyword_follows_time(text, breaks, keyword)
     id_ends_at_second_break(text, breaks, keyword, id_end)
     words_are_loaded(text, cut, keyword)
@@ -353,7 +332,6 @@ inline fn decode(cut: Cut) -> (Key, u64, u64) {
   digits = digits_of(cut.tail, tail_size)
   is_request = (cut.first % (1 << 48) == alloc_keyword) & (tail_size -% 2 < 7) & is_decimal(digits)
   is_release = (cut.first % (1 << 40) == free_keyword) & (tail_size == 0)
-  proof keywords_are_spelled(cut.first)
   has_id = id_size -% 1 < key_size
   bytes = if is_release { 0 } else { decimal_value(digits) }
   is_usual = has_id & (is_request | is_release)

@@ -119,7 +119,6 @@ fn Parser.add_lines(edit self, text: [u8], before: ProofOnly<Reading>) {
       @add_unusual_line(line, edit run, edit run_codes, proof_only(reading))
     }
 
-    prove rest[size..] == text[at + size..]
     spec reading = next
     at += size
   }
@@ -138,7 +137,6 @@ inline fn Parser.add_unusual_line(
   proved require @is_at(before)
   claim if fails mistake { mistake.stops(after) } else { @is_at(after) }
 
-  proof first_word_decides(line)
   if not has_event(line) {
     @line_number += 1
     return
@@ -243,18 +241,12 @@ pub fn Trace.parse(name: Str, text: [u8], sizes: Sizes, stretch_size: Size? = no
 
     least_end = min(start + page_size, text.size)
     end = min(least_end + text[least_end..].find_or_end('\n') + 1, text.size)
-    prove text[..start] + text[start..end] == text[..end] and text[..end] + text[end..] == text
-    proof if end < text.size {
-      pages_join(text[..end], text[end..], sizes)
-    } else {
-      prove text[..end] == text
-    }
+    proof if end < text.size { pages_join(text[..end], text[end..], sizes) }
 
     parser.add_page(text[start..end])
     start = end
   }
 
-  prove text[..start] == text
   parser.finish(name, stretch_size)
 }
 

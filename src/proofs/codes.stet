@@ -24,12 +24,6 @@ proof fn set_lane_is_listed(mask: u32, lane: Int) {
   prove lists_set_bits(set_lanes)
 }
 
-proof fn one_more_lane(mask: u32, lane: Int) {
-  require 0 <= lane < row_size, mask < 1 << row_size
-  claim ones_below(mask, lane + 1) == ones_below(mask, lane) + Int(has_bit(mask, lane)) by bits
-  claim ones_below(mask, lane + 1) <= mask.count_ones() by bits
-}
-
 proof fn set_lanes_pick(row: Row, least: Code, mask: u32) {
   require mask < 1 << row_size
   require every lane in 0..row_size { has_bit(mask, lane) == (row[lane] >= least) }
@@ -41,18 +35,14 @@ proof fn set_lanes_pick(row: Row, least: Code, mask: u32) {
     }
   }
 
-  prove every lane in 0..row_size + 1 { picked(row, 0, lane, least) == ones_below(mask, lane) } by {
-    if lane > 0 { one_more_lane(mask, lane - 1) }
-  }
+  prove every lane in 0..row_size + 1 { picked(row, 0, lane, least) == ones_below(mask, lane) }
 
-  prove picked(row, 0, row_size, least) == ones_below(mask, row_size)
   prove every lane in 0..row_size {
     position = picked(row, 0, lane, least)
     if row[lane] >= least {
       position < mask.count_ones() and set_lanes[mask][position] == lane
     }
   } by {
-    one_more_lane(mask, lane)
     set_lane_is_listed(mask, lane)
   }
 }
@@ -81,8 +71,6 @@ proof fn pieces_join(
 pub proof fn whole_piece(piece: [Code], codes: [Code], start: Int, end: Int) {
   require is_piece(piece, codes, start, end, 0)
   claim piece.size == end - start and every at, code in piece { code == codes[start + at] }
-
-  prove every index in start..end + 1 { picked(codes, start, index, 0) == index - start }
 }
 
 // The index that a piece's code was picked from.
@@ -95,12 +83,4 @@ pub spec fn picked_from(codes: [Code], start: Int, end: Int, least: Int, positio
 
   if position == picked(codes, start, end - 1, least) { return end - 1 }
   picked_from(codes, start, end - 1, least, position)
-}
-
-pub proof fn positions_rise(codes: [Code], start: Int, least: Int, first: Int, last: Int) {
-  require 0 <= start <= first < last <= codes.size, codes[first] >= least
-  decreases last
-  claim picked(codes, start, first, least) < picked(codes, start, last, least)
-
-  if first < last - 1 { positions_rise(codes, start, least, first, last - 1) }
 }

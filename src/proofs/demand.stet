@@ -58,9 +58,7 @@ pub proof fn live_requests_are_slots(demand: Demand, low: Int, high: Int, moment
   claim demand.live_in(low, high, moment)
     == demand.live_slots(low, high, moment, demand.proper_pools.size)
 
-  if moment == 0 {
-    live_slots_rise(demand, low, high, 0, 0, demand.proper_pools.size)
-  } else {
+  if moment == 0 {} else {
     live_requests_are_slots(demand, low, high, moment - 1)
     live_slots_after_event(demand, low, high, moment - 1, demand.proper_pools.size)
   }

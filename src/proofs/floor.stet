@@ -91,6 +91,5 @@ proof fn surplus_costs_more(
   if end == 0 { return }
   surplus_costs_more(counts, ideal, peaks_upward, sizes, end - 1)
   earlier = counts[end - 1..].sum() - peaks_upward[end - 1]
-  prove earlier == surplus + counts[end - 1] - ideal[end - 1]
   prove (sizes.bytes.get(end - 2) else 0) * earlier <= sizes.bytes[end - 1] * earlier
 }

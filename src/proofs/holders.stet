@@ -41,12 +41,6 @@ spec fn have_distinct_keys(entries: [Entry]) -> Bool {
   }
 }
 
-proof fn key_is_new(buckets: [u32], entries: [Entry], count: Int, key: Key, bucket: Int) {
-  require is_index(buckets, entries, count), 0 <= bucket < buckets.size, buckets[bucket] == 0
-  require passes_others(buckets, entries, key, bucket)
-  claim every index in 1..count { entries[index].key != key } by { prove is_listed(index, buckets) }
-}
-
 proof fn entry_is_indexed(buckets: [u32], entries: [Entry], index: u32, bucket: Int) {
   spec after = buckets.with_item_at(bucket, index)
 
@@ -57,12 +51,6 @@ proof fn entry_is_indexed(buckets: [u32], entries: [Entry], index: u32, bucket: 
   require passes_others(buckets, entries, entries[index].key, bucket)
 
   claim is_index(after, entries, Int(index) + 1)
-
-  prove after[bucket] == index
-  prove every other, listed in buckets { listed == 0 or after[other] == listed }
-  prove every earlier in 1..Int(index) { is_listed(earlier, after) } by {
-    prove is_listed(earlier, buckets)
-  }
 }
 
 proof fn dropping_keeps_the_held(entries: [Entry]) {
@@ -145,6 +133,4 @@ proof fn history_is_kept(
     after[index].follows(before[index], pool, code, proper_pools)
   claim history.ledger.accepts(before[index].key, pool)
   claim history.after(before[index].key, pool, code).is_kept_in(after, proper_pools)
-
-  prove every other, entry in before { after[other].key == entry.key }
 }

@@ -146,16 +146,6 @@ spec fn Lanes.are_restocked(self, before: Lanes<n>, end: Int) -> Bool {
     }
 }
 
-proof fn restock_is_right<n>(before: Lanes<n>, after: Lanes<n>) {
-  require before.is_sound(), after.are_restocked(before, before.reserves.size), after.drift == 0
-  claim after.is_sound()
-  claim every lane in 0..n {
-    every state: State {
-      if before.mirrors(lane, state) { after.mirrors(lane, state) }
-    }
-  }
-}
-
 // Each lane has dealt with the event as the rule does.
 spec fn Lanes.follow(self, before: Lanes<n>, code: Code) -> Bool {
   every lane in 0..n {
@@ -340,48 +330,7 @@ proof fn loan_is_right<n>(before: Lanes<n>, after: Lanes<n>, code: Code, asking:
 
   prove every lane in 0..n {
     every state: State { after.lane_follows(before, code, lane, state) }
-  } by {
-    lane_borrows(before, after, code, asking, lane, state)
   }
-}
-
-proof fn lane_borrows<n>(
-  before: Lanes<n>,
-  after: Lanes<n>,
-  code: Code,
-  asking: [i16; n],
-  lane: Int,
-  state: State,
-) {
-  require is_new_loan(before, after, code, asking),
-    before.mirrors(lane, state),
-    state.is_turn_of(code)
-  claim after.mirrors(lane, state.after_event(code))
-
-  if state.has_refused { return }
-  holder = after.holders[slot_of(code)]
-  lender = Int(holder.pool) + after.hops[holder.loan][lane]
-  prove before.mirror_free(lane, state) and before.mirror_sources(lane, state)
-  prove every pool in Int(holder.pool)..min(lender, state.free.size) {
-    after.at_hand[pool][lane] == 0 and state.free[pool] == 0
-  }
-
-  prove lender == holder.reach
-    or (after.at_hand[lender][lane] >= 0 and lender < state.free.size and state.free[lender] > 0)
-  prove next_free(state.free, holder.pool) == if lender == holder.reach { nowhere } else { lender }
-}
-
-proof fn zero_mask(mask: u32) {
-  claim (mask == 0) == every bit in 0..32 { (u64(mask) >> bit) & 1 == 0 } by bits
-}
-
-pub proof fn none_borrows<n>(pools: LanePools<n>, lane: Int, state: State, first: Int, end: Int) {
-  require pools.mirrors(lane, state), not state.has_refused, pools.has_loans(first, end, 0)
-  claim every slot in first..min(end, state.sources.size) {
-    state.sources[slot] <= state.proper_pools[slot]
-  }
-
-  prove every slot in first..end { pools.holders[slot].loan == 0 }
 }
 
 pub proof fn loans_cover_borrowers<n>(

@@ -3,20 +3,6 @@ part of merging
 pub proof fn merging_keeps_turns(demand: Demand, top: u32) {
   require demand.is_valid()
   claim merged_demand(demand, top).is_valid()
-
-  prove every at in 0..demand.codes.size {
-    slot = slot_of(demand.code(at))
-    merged_demand(demand, top).is_live(slot, at) == demand.is_live(slot, at)
-  } by {
-    same_slots_are_live(demand, top, slot_of(demand.code(at)), at)
-  }
-}
-
-proof fn same_slots_are_live(demand: Demand, top: u32, slot: Int, moment: Int) {
-  decreases moment
-  claim merged_demand(demand, top).is_live(slot, moment) == demand.is_live(slot, moment)
-
-  if moment > 0 { same_slots_are_live(demand, top, slot, moment - 1) }
 }
 
 pub proof fn merged_live(demand: Demand, top: u32, pool: Int, moment: Int) {
@@ -77,7 +63,6 @@ pub proof fn merger_has_enough(
       pool >= lowest or merged_demand(demand, top).live(pool, moment) <= count
     }
   } by {
-    merged_live(demand, top, pool, moment)
     if pool == top { live_adds_up(counts, demand, top, moment) }
   }
 }
@@ -128,7 +113,6 @@ proof fn event_stays_merged(merged: State, state: State, top: u32, code: Code) {
     lender = next_free(state.free, own)
     prove lender >= 0 and merged.free[min(lender, top)] > 0
     prove next_free(merged.free, min(own, top)) == min(lender, top)
-    sum_changes(state.free, top, lender, -1)
   }
 }
 

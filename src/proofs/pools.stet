@@ -16,9 +16,7 @@ proof fn start_sound(blocks: Blocks, proper_pools: [u32]) {
   claim blocks.is_sound() and blocks.state() == State.all_free(blocks.counts, proper_pools)
 
   state = blocks.state()
-  prove every pool in 0..blocks.counts.size { state.in_use(pool) == 0 } by {
-    holders_between(state, state.upward(0), just(pool), 0, state.sources.size)
-  }
+  prove every pool in 0..blocks.counts.size { state.in_use(pool) == 0 }
 }
 
 proof fn release_is_sound(before: Blocks, after: Blocks, code: Code, pool: Int) {
@@ -40,7 +38,6 @@ proof fn release_is_sound(before: Blocks, after: Blocks, code: Code, pool: Int) 
   prove after.state() == before.state().after_event(code)
   none_is_lost(before.state(), code)
   prove after.state().free[pool] + after.state().in_use(pool) == after.counts[pool]
-  prove after.is_laid_out()
   prove after.are_real()
   prove after.are_in_one_place()
 }
@@ -75,7 +72,6 @@ proof fn request_is_sound(before: Blocks, after: Blocks, code: Code, pool: Int) 
   prove next_free(before.state().free, pool_of(before.tickets[code])) == pool
   prove after.state() == before.state().after_event(code)
   none_is_lost(before.state(), code)
-  prove after.is_laid_out()
   prove after.are_real()
   prove after.are_in_one_place()
 }
@@ -108,18 +104,6 @@ proof fn choices_are_right(stocked: u64, kind: u32) {
     has_bit((stocked & actions.may_serve[kind]) | actions.must_serve[kind], pool)
       == if kind % 2 == 0 { pool >= kind / 2 and has_bit(stocked, pool) } else { pool == kind / 2 }
   }
-
-  action_is_right(kind)
-  bits_from(stocked, kind / 2)
-}
-
-proof fn bits_from(mask: u64, first: Int) {
-  require 0 <= first < 64
-  claim every bit in 0..64 {
-    has_bit(mask & (u64.max_value() <<% first), bit) == (bit >= first and has_bit(mask, bit))
-  } by bits
-
-  claim every bit in 0..64 { has_bit(u64(1) <<% first, bit) == (bit == first) } by bits
 }
 
 proof fn lowest_bit(mask: u64, first: Int) {
@@ -127,21 +111,6 @@ proof fn lowest_bit(mask: u64, first: Int) {
     has_bit(mask, first),
     every bit in 0..64 { bit >= first or not has_bit(mask, bit) }
   claim mask & (0 -% mask) == u64(1) <<% first by bits
-}
-
-proof fn stocked_after(stocked: u64, scarce: u64, pool: Int, is_released: Bool) {
-  spec chosen = u64(1) <<% pool
-
-  require 0 <= pool < 64
-
-  claim every bit in 0..64 {
-    has_bit((stocked & ~(chosen & scarce)) | (if is_released { chosen } else { 0 }), bit)
-      == if bit == pool {
-        is_released or (has_bit(stocked, bit) and not has_bit(scarce, bit))
-      } else {
-        has_bit(stocked, bit)
-      }
-  } by bits
 }
 
 proof fn scarce_after(scarce: u64, pool: Int, level: Int) {

@@ -177,8 +177,6 @@ pub proof fn none_is_lost(state: State, code: Code) {
 
   claim every pool, free in state.free {
     next.free[pool] + next.in_use(pool) == free + state.in_use(pool)
-  } by {
-    holders_after_event(state, code, state.upward(0), just(pool), state.sources.size)
   }
 }
 
@@ -190,9 +188,7 @@ pub proof fn blocks_add_up(counts: [Count], demand: Demand, moment: Int, pool: I
 
   claim state.free[pool] + state.in_use(pool) == counts[pool]
 
-  if moment == 0 {
-    holders_between(state, state.upward(0), just(pool), 0, state.sources.size)
-  } else {
+  if moment == 0 {} else {
     blocks_add_up(counts, demand, moment - 1, pool)
     stays_orderly(counts, demand, moment - 1)
     before = state_at(counts, demand, moment - 1)

@@ -245,7 +245,6 @@ proof fn piece_is_tracked(
     refusal_lasts(state, piece, place.position + 1, piece.size)
     at = picked_from(demand.codes, first.piece_start, end, least, place.position)
     prove picked(demand.codes, first.piece_start, at + 1, least) == place.position + 1
-    prove trial.timeline.is_at(place, at) and is_refused_at(trial.merged, demand, at)
   }
 }
 
@@ -277,10 +276,6 @@ proof fn trial_ends(trial: Trial, sighting: Sighting, scope: Scope) {
   require trial.may_end(sighting, scope)
   claim sighting.is_right(trial.counts, trial.timeline, scope)
 
-  prove every merged: List<Count> {
-    if is_merger(merged, trial.counts, scope.top) { merged == trial.merged }
-  }
-
   if scope.is_whole(trial.timeline.demand()) { nothing_is_merged(trial) }
 }
 
@@ -307,8 +302,6 @@ proof fn lane_is_calm<n>(
 
   prove every slot, own in trial.timeline.proper_pools {
     own < lowest or state.sources[slot] <= state.proper_pools[slot]
-  } by {
-    none_borrows(pools, lane, state, first_slots[own], first_slots[own + 1])
   }
 
   prove every pool in lowest..trial.merged.size { state.borrowers(pool) == 0 } by {

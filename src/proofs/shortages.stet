@@ -29,7 +29,6 @@ proof fn event_keeps_track(state: State, counts: [Count], demand: Demand, lowest
 
   claim tracks(next, counts, demand, lowest, at + 1)
 
-  stays_orderly(counts, demand, at)
   if not state.has_refused { calm_step(counts, demand, lowest, at) }
 }
 
@@ -140,28 +139,6 @@ proof fn requests_fit(
   if end > 0 { requests_fit(state, requests, demand, moment, pool, end - 1) }
 }
 
-proof fn same_borrowers(state: State, other: State, lowest: Int, pool: Int, end: Int) {
-  require state.agrees_with(other, lowest), pool >= lowest
-  decreases end
-  claim state.holders(just(pool), state.upward(pool + 1), end)
-    == other.holders(just(pool), other.upward(pool + 1), end)
-
-  if end > 0 { same_borrowers(state, other, lowest, pool, end - 1) }
-}
-
-proof fn holders_are_owners(state: State, demand: Demand, moment: Int, pool: Int, end: Int) {
-  require is_orderly(state, demand, moment),
-    not state.has_refused,
-    0 <= pool,
-    end <= state.sources.size
-  require every slot, own in demand.proper_pools { state.sources[slot] <= own }
-  decreases end
-  claim state.holders(state.upward(0), just(pool), end)
-    == demand.live_slots(pool, pool + 1, moment, end)
-
-  if end > 0 { holders_are_owners(state, demand, moment, pool, end - 1) }
-}
-
 // Once every loan is repaid, it's as if there had been none.
 pub proof fn calm_again(state: State, counts: [Count], demand: Demand, lowest: Int, moment: Int) {
   require tracks(state, counts, demand, lowest, moment), not state.has_refused
@@ -171,14 +148,12 @@ pub proof fn calm_again(state: State, counts: [Count], demand: Demand, lowest: I
   truth = state_at(counts, demand, moment)
   stays_orderly(counts, demand, moment)
   prove every slot, own in demand.proper_pools { truth.sources[slot] <= own } by {
-    prove own < lowest or state.borrowers(own) == 0
     holders_between(state, just(own), state.upward(own + 1), 0, state.sources.size)
   }
 
   prove every pool, count in counts { truth.free[pool] == count - demand.live(pool, moment) } by {
     blocks_add_up(counts, demand, moment, pool)
     live_requests_are_slots(demand, pool, pool + 1, moment)
-    holders_are_owners(truth, demand, moment, pool, truth.sources.size)
   }
 }
 
@@ -208,11 +183,7 @@ pub proof fn loans_are_harmless(
   claim serves(counts, demand)
 
   truth = state_at(counts, demand, moment)
-  prove every pool in lowest..counts.size {
-    can_do_without(truth, demand, pool, moment, moment)
-  } by {
-    same_borrowers(state, truth, lowest, pool, state.sources.size)
-  }
+  prove every pool in lowest..counts.size { can_do_without(truth, demand, pool, moment, moment) }
 
   nobody_borrows_again(counts, demand, lowest, moment, demand.codes.size)
 }
@@ -238,9 +209,7 @@ proof fn nobody_borrows_again(counts: [Count], demand: Demand, lowest: Int, firs
   before = state_at(counts, demand, last - 1)
   code = demand.codes[last - 1]
   own = demand.proper_pool(slot_of(code))
-  prove own < lowest or can_do_without(before, demand, own, first, last - 1)
   prove demand.live(own, last) <= demand.peak(own, first, demand.codes.size)
-  prove code % 2 == 1 or before.free[own] > 0
   prove every pool in lowest..counts.size {
     can_do_without(before.after_event(code), demand, pool, first, last)
   } by {
@@ -281,5 +250,4 @@ proof fn both_keep_track(
   if moment == 0 { return }
   both_keep_track(counts, others, demand, lowest, moment - 1)
   event_keeps_track(state_at(counts, demand, moment - 1), counts, demand, lowest, moment - 1)
-  event_keeps_track(state_at(counts, demand, moment - 1), others, demand, lowest, moment - 1)
 }

@@ -10,17 +10,6 @@ spec fn slots_in(proper_pools: [u32], low: Int, high: Int, end: Int) -> Int {
   slots_in(proper_pools, low, high, end - 1) + Int(low <= proper_pools[end - 1] < high)
 }
 
-proof fn slots_add_up(proper_pools: [u32], pool: Size, end: Int) {
-  require 0 <= end <= proper_pools.size
-  claim slots_in(proper_pools, 0, pool + 1, end)
-    == slots_in(proper_pools, 0, pool, end) + slots_in(proper_pools, pool, pool + 1, end)
-  claim every slot in 0..end + 1 {
-    slots_in(proper_pools, pool, pool + 1, slot) <= slots_in(proper_pools, pool, pool + 1, end)
-  }
-
-  if end > 0 { slots_add_up(proper_pools, pool, end - 1) }
-}
-
 spec fn has_room(first_slots: [Slot], proper_pools: [u32]) -> Bool {
   every pool in proper_pools {
     pool + 1 < first_slots.size

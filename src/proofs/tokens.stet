@@ -3,29 +3,6 @@ part of tokens
 pub proof fn ids_have_their_own_keys(key: Key, id: [u8], other_key: Key, other_id: [u8]) {
   require key.spells(id), other_key.spells(other_id)
   claim key.low != 0 and (key == other_key) == (id == other_id)
-
-  prove key.byte(0) != 0
-
-  if key == other_key {
-    shorter = min(id.size, other_id.size)
-    prove shorter == key_size or key.byte(shorter) == 0
-    prove id.size == other_id.size
-    prove every at in 0..id.size { id[at] == key.byte(at) and other_id[at] == key.byte(at) }
-  }
-
-  if id == other_id {
-    prove every at in 0..8 {
-      key.byte(at) == other_key.byte(at) and key.byte(at + 8) == other_key.byte(at + 8)
-    }
-
-    same_bytes(key.low, other_key.low)
-    same_bytes(key.high, other_key.high)
-  }
-}
-
-proof fn same_bytes(word: u64, other: u64) {
-  require every at in 0..8 { byte_of(word, at) == byte_of(other, at) }
-  claim word == other by bits
 }
 
 spec fn are_line_starts(starts: [Size], count: Int, text: [u8]) -> Bool {
@@ -140,13 +117,7 @@ proof fn keyword_follows_time(text: [u8], breaks: u64, keyword: Int) {
   claim 0 <= keyword <= 65 and follows_time(text, keyword)
 
   prove time_masks_are_right
-  prove marks_times(time_masks)
   prove keyword == if '#' < text[0] < 'a' { masks.first_set_bit(breaks) + 1 } else { 0 }
-}
-
-proof fn shifted_bits(mask: u64, shift: Int) {
-  require 0 <= shift < 64
-  claim every bit in 0..64 { has_bit(mask >> shift, bit) == has_bit(mask, bit + shift) } by bits
 }
 
 proof fn id_ends_at_second_break(text: [u8], breaks: u64, keyword: Int, id_end: Int) {
@@ -155,8 +126,6 @@ proof fn id_ends_at_second_break(text: [u8], breaks: u64, keyword: Int, id_end: 
   claim is_second_break(text, keyword, id_end)
 
   if keyword >= 64 or id_end == 64 { return }
-  shifted_bits(breaks, keyword)
-  prove has_bit(breaks, keyword + id_end)
   prove every at in keyword..keyword + id_end {
     text[at] > ' '
       or (has_bit(breaks >> keyword, at - keyword)
@@ -212,16 +181,6 @@ spec fn eight_digits(digits: u64) -> Int {
     + byte_of(digits, 7)
 }
 
-spec fn leading_digits(digits: u64, count: Int) -> Int {
-  require 0 <= count <= 8
-
-  if count == 0 {
-    0
-  } else {
-    leading_digits(digits, count - 1) * 10 + byte_of(digits, count - 1)
-  }
-}
-
 spec fn starts_with_alloc(word: u64) -> Bool {
   byte_of(word, 0) == 'a'
     and byte_of(word, 1) == 'l'
@@ -237,16 +196,6 @@ spec fn starts_with_free(word: u64) -> Bool {
     and byte_of(word, 2) == 'e'
     and byte_of(word, 3) == 'e'
     and byte_of(word, 4) == ' '
-}
-
-proof fn keywords_are_spelled(word: u64) {
-  claim if word % (1 << 48) == alloc_keyword {
-    starts_with_alloc(word) and (word >> 1) & 1 == 0
-  } by bits
-
-  claim if word % (1 << 40) == free_keyword {
-    starts_with_free(word) and (word >> 1) & 1 == 1
-  } by bits
 }
 
 spec fn is_decoded(cut: Cut, key: Key, released: u64, bytes: u64) -> Bool {
@@ -278,14 +227,6 @@ proof fn number_is_read(word: [u8], digits: u64) {
   }
 
   claim word.parse_digits(10) == eight_digits(digits)
-
-  prove every count in 0..padding + 1 { leading_digits(digits, count) == 0 }
-  prove every count in 0..word.size + 1 {
-    value_of_digits(word[..count], 10) == leading_digits(digits, padding + count)
-  }
-
-  prove value_of_digits(word[..word.size], 10) == leading_digits(digits, 8)
-  prove leading_digits(digits, 8) == eight_digits(digits) by { unfold leading_digits(digits, 8) 9 }
 }
 
 proof fn next_word(line: [u8], start: Int, end: Int) {
@@ -293,16 +234,6 @@ proof fn next_word(line: [u8], start: Int, end: Int) {
   require end == line.size or line[end] == ' ' or line[end] == '\r'
   claim line[start..].word_list()
     == [line[start..end]] + line[min(end + 1, line.size)..].word_list()
-
-  rest = line[start..]
-  prove rest[0] > ' ' and (end == line.size or rest[end - start] == line[end])
-  prove rest.word_list() == [line[start..end]] + line[end..].word_list()
-  if end < line.size { space_is_skipped(line[end..]) }
-}
-
-proof fn space_is_skipped(line: [u8]) {
-  require line.size > 0, line[0].is_space()
-  claim line.word_list() == line[1..].word_list()
 }
 
 // The line has a keyword, an id and perhaps a number, with single spaces, between these two ends.
@@ -344,8 +275,6 @@ proof fn usual_line_is_read(
   if keyword > 0 { next_word(line, 0, keyword - 1) }
   next_word(line, keyword, id_start - 1)
   next_word(line, id_start, id_end)
-  if id_end < end { next_word(line, id_end + 1, end) }
-  prove line[0..] == line and line[line.size..].word_list().is_empty()
 }
 
 spec fn is_token(line: Line, key: Key, released: u64, bytes: u64, sizes: Sizes) -> Bool {
@@ -390,23 +319,16 @@ proof fn token_is_line_between(
   require bytes <= Int.max_value(), sizes.proper_pool(Int(bytes)) is not none
   claim is_token(read_line(first_line(text), sizes), key, released, bytes, sizes)
 
-  unfold cut.is_from_between(text, keyword, end)
-  unfold is_decoded(cut, key, released, bytes)
   line_ends_at(text, if text[end] == '\n' { end } else { end + 1 })
   line = first_line(text)
   (id_start, id_end) = (keyword + 6 - Int(released), keyword + Int(cut.id_end))
   prove end == keyword + cut.line_end and text[id_start - 1] == ' '
-  prove line[keyword..id_start - 1] == if id_end == end { "free" } else { "alloc" }
-  prove every at in id_start..id_end { text[at] > ' ' }
   prove key.spells(line[id_start..id_end])
   usual_line_is_read(line, keyword, id_start, id_end, end, sizes)
   if released == 0 {
     digits = digits_of(cut.tail, u64(end - id_end))
     prove text[id_end] == ' ' and are_digits_of(digits, cut.tail, end - id_end)
     number = line[id_end + 1..end]
-    prove every at, byte in number {
-      byte == byte_of(digits, 8 - number.size + at) + '0' and byte.is_digit()
-    }
 
     number_is_read(number, digits)
   }

@@ -29,11 +29,7 @@ proof fn pages_join(first: [u8], second: [u8], sizes: Sizes) {
     read_trace(first, sizes).after_text(second, sizes),
   )
 
-  both = first + second
-  prove both[first.size - 1] == '\n'
-  prove both.starts_with(byte_order_mark) == first.starts_with(byte_order_mark)
   start = if first.starts_with(byte_order_mark) { byte_order_mark.size } else { 0 }
-  prove both[start..] == first[start..] + second
   texts_join(Reading {}, first[start..], second, sizes)
 }
 
@@ -47,16 +43,6 @@ proof fn lines_come_first(reading: Reading, text: [u8], count: Int, sizes: Sizes
 
   if count == 0 { return }
   lines_come_first(reading, text, count - 1, sizes)
-  rest = text[line_start(text, count - 1)..]
-  prove rest[line_start(rest, 1)..] == text[line_start(text, count)..]
-}
-
-proof fn first_word_decides(line: [u8]) {
-  spec words = line.word_list()
-  claim match line.find_where(byte => not byte.is_space()) {
-    some(at) => words.size > 0 and words[0].first() == line[at]
-    none => words.is_empty()
-  }
 }
 
 spec fn Parser.is_at(self, reading: Reading) -> Bool {
@@ -163,7 +149,6 @@ proof fn short_id_is_read(
     is_keyed(reading.after_line(:event(id, pool)), keyed.after(key, pool), long_ids)
   }
 
-  ids_have_their_own_keys(key, id, key, id)
   prove every other: List<u8> {
     every other_key: Key {
       if other_key.spells(other) { (key == other_key) == (id == other) }
@@ -263,19 +248,13 @@ proof fn line_is_read(
 
   claim are_valid(run) and leads_to(run, keyed, long_ids, reading.line_number, after)
 
-  if is_short_id(id) {
-    ids_have_their_own_keys(key, id, key, id)
-    short_id_is_read(keyed, long_ids, reading, key, id, pool)
-  }
+  if is_short_id(id) { short_id_is_read(keyed, long_ids, reading, key, id, pool) }
 
   prove every other: List<u8> {
     every other_key: Key {
       if other_key.spells(other) { other_key.low != 0 }
     }
-  } by {
-    ids_have_their_own_keys(other_key, other, other_key, other)
   }
 
-  prove reading.ledger.held.get(id) == keyed.held.get(key)
   prove if keyed.accepts(key, pool) { is_keyed(after, keyed.after(key, pool), long_ids) }
 }
