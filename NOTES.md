@@ -16,6 +16,9 @@
 5. A moment that's said to limit a pool really does: with one block fewer there, that request is
    refused.
 6. A trace with a mistake in it gets an error that names the line, and never a recommendation.
+7. The events that are replayed are my trace's lines, with none left out or made up.
+8. No recommended pool can spare a block.
+9. A margin in the largest pool is safe, and no counts that serve my traces beat the lower bound.
 
 ## Other rules
 - A borrower keeps its larger block until it's freed, even if its proper pool gets one back.

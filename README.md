@@ -87,27 +87,49 @@ trace that comes from a pipe is also kept whole, so that its lines can be quoted
 
 ## What's proved
 
-- A plan never needs more bytes than the own peaks that the search starts from. Finding those peaks
-  is only tested.
-- Byte totals are exact.
+These hold for every input, on any run that finishes. The rule for borrowing is stated in
+src/rule.stet, peaks in src/demand.stet, and what a trace's lines mean in src/format.stet and
+src/ledger.stet. The lemmas are in src/proofs/.
+
+| What's proved | Where it's claimed |
+|-|-|
+| The recommended counts serve every trace without a refusal. | `search.plan` |
+| They need no more bytes than the own peaks, and byte totals are exact. | `search.plan`, `Sizes.total_bytes` |
+| With one block fewer in any one pool, some trace has a refusal. | `search.plan` |
+| Each own peak is the most of its pool's requests that are live at once in any trace, and those counts serve every trace. | `Workload.own_peaks` |
+| In the real pools, a request borrows only when its proper pool is empty, takes the next larger free block, and is refused only if there's none. | `Pools.run` |
+| No block is held twice or lost, and a freed block goes back to the pool it came from. A holder keeps its block through any run of other requests' events. | `Pools`, `Pools.run` |
+| No request gets a block from below its proper pool. | `rule.rule_does_no_harm` |
+| A replay finds the rule's first refusal, whatever it skips. | `replay.first_refusal` |
+| A limiting moment is its trace's first refusal with one block fewer, with the right live requests. A trace with no moment for a pool can do without that block. | `moments.limiting_moments` |
+| Adding blocks to the largest pool never causes a refusal. | `rule.margin_is_safe` |
+| No counts that serve every trace need fewer bytes than the lower bound. | `floor.lower_bound_bytes` |
+| A trace's events are its lines, in order: each request has the smallest pool that fits it, and each free is paired with its id's request. A text with a mistake fails with the first one and its line number, and no other text fails. | `Trace.parse` |
+| A long file that's read a page at a time gives those same events, if it doesn't change meanwhile. | `files.stream` |
+| No report is printed until reading has succeeded, with as many traces as files. | `main.run`, `files.read_traces` |
+
+Counts that differ by more than one block may still do better, and the lower bound may be out of
+reach.
+
+## What's checked at run time
+
+Nothing proves that a run ends, or that it doesn't panic. One that panics exits with 101, and prints
+no report. The proofs rely on these checks, which are made on every run.
+
+- The table of ids never gives two live requests the same slot.
+- Every index is in range, and every count fits in 32 bits.
+
+Whether a long file has changed is judged by its size, time and identity, and not by its bytes.
 
 ## What's only tested
 
-These are stated as `tested` claims, which the tests check on generated traces.
+Most of these tests compare the program with the plain planner in src/plain.tests, or with the model
+in src/model.tests.
 
-- The recommended counts serve every trace without a refusal.
-- A replay refuses just the request that the rule does: a request borrows only when its proper pool
-  is empty, takes the next larger free block, and is refused only if there's none.
-- No block is held by two requests or lost, and a freed block goes back to the pool it came from.
-- The refusal that's found for a pool and a trace is that trace's first, with one block fewer.
-- The own peaks, and the summaries that let a replay skip a stretch, are what the events add up to.
-
-These have ordinary tests. Most compare the program with the plain planner in src/plain.tests, or
-with the model in src/model.tests.
-
-- Reading traces, including that a request's proper pool is the smallest that fits it.
-- Printing the report, including its live requests and the "found empty" lines.
-- That the search takes the plain one's path, that the screen agrees with the real pools, and that no
-  recommended pool can spare a block.
-- The lower bound, and that a margin in the largest pool is safe.
+- Reading the command line and the block sizes, passing on each file's trace or its mistake, and
+  the messages and exit codes.
+- Printing the report. That includes finding the line number and the text of an event that it quotes.
+- Which request last found a pool empty.
+- That the lower bound isn't needlessly low.
+- That the search takes the plain one's path.
 - How good the search is. It matches an exhaustive one on 98 of 100 small random workloads.
