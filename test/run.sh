@@ -42,6 +42,12 @@ expect_exit 0 "$PROGRAM" --sizes 32,128 long pipe
 expect_text out 'refused at long:1: alloc a 8'
 wait
 
+{ printf 'alloc x 1\nfree x\n'; cat long; } > longer
+cp longer long > pipe &
+expect_exit 2 "$PROGRAM" --sizes 32,128 long pipe
+expect_text err 'changed'
+wait
+
 { echo 'alloc z 1' > long; } > pipe &
 expect_exit 2 "$PROGRAM" --sizes 32,128 long pipe
 expect_text err 'changed'
