@@ -1,5 +1,6 @@
 // These tests run the real main on a simulated machine.
 import random
+import sim
 import server/scenarios { CommandResult, run_command, start_command, write_file }
 import ./plain
 import ./samples
@@ -157,5 +158,56 @@ test "a reader that goes away ends the tool with 141" with scenarios {
     process = start_command("-s 32 flood")
     process.close_output()
     expect process.wait_for_exit(1m) == 141
+  })
+}
+
+// The comment spreads the events over two pages.
+fn long_recording(edit rng: random.Rng, comment_size: Size) -> Text {
+  early = samples.phased_text(edit rng, largest: 32, phase_lines: 12)
+  late = samples.phased_text(edit rng, largest: 32, phase_lines: 12).replace("0x", "id")
+  "{early}{"#".repeat(comment_size)}\n{late}"
+}
+
+type FileChange = appended | longer | shorter | same_size
+
+test "a report is about one version of a long file, whenever that's changed" (
+  seed: u64,
+  change: FileChange,
+) with scenarios {
+  set_time_limit(120s)
+  var rng = random.new(seed)
+  before = long_recording(edit rng, page_size + 2000)
+  after = match change {
+    :appended => before + "7:00 alloc last 8\n"
+    :longer => long_recording(edit rng, page_size + 4000)
+    :shorter => long_recording(edit rng, page_size)
+    :same_size => before.replace("6:00", "7:00")
+  }
+
+  command = "-s 8,32 long"
+  with_tool(() => {
+    write_file("long", after)
+    var allowed: List<CommandResult> = [run_command(command)]
+    write_file("long", before)
+    allowed.push(run_command(command))
+    expect allowed.all(ended => ended.exit_code == 0)
+    if change is not :appended {
+      stderr = "poolplan: \"long\": it has changed since it was read\n"
+      allowed.push(CommandResult { exit_code: 2, stderr })
+    }
+
+    var operation = 1
+    loop {
+      write_file("long", before)
+      (ended, written) = sim.pause_at_file_operation(
+        operation,
+        1m,
+        () => run_command(command),
+        _ => write_file("long", after),
+      )
+      expect allowed.has(ended)
+      if written is none { break }
+      operation += 1
+    }
   })
 }
