@@ -30,6 +30,7 @@
   that already holds a block are mistakes in the trace. Only the first mistake is reported.
 - A block that's never freed is held until its trace ends. A trace may be empty.
 - A pool may be recommended no blocks at all.
-- A long trace file is read again for the lines that the report quotes. If it has been removed or
-  rewritten by then, the run fails as for an unreadable file. Lines added at its end are ignored.
+- A long trace file is read again for the lines that the report quotes. If it has been removed by
+  then, or has changed at or near those lines, the run fails as for an unreadable file. Other
+  changes, such as lines added at its end, are ignored: the report is about the file as it was read.
 - The same input always gives the same report, on any number of cores.

@@ -119,7 +119,8 @@ no report. The proofs rely on these checks, which are made on every run.
 - The table of ids never gives two live requests the same slot.
 - Every index is in range, and every count fits in 32 bits.
 
-Whether a long file has changed is judged by its size, time and identity, and not by its bytes.
+A line is quoted only if its page of the file still has the checksum that it had when it was read.
+But whether a file changed during that first reading is judged just by its size, time and identity.
 
 ## What's only tested
 

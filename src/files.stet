@@ -2,14 +2,13 @@
 import cli
 import cores
 import io
-import system { Stat }
 import ./sizes { Sizes }
 import ./trace { InvalidLine, Parser, Trace, ends_a_line, page_size }
 
 pub data InvalidTrace { name: Text, mistake: InvalidLine }
 
 // A long file's text isn't kept. Anything else's is, since a pipe can't be read twice.
-pub type Source = kept(List<u8>) | on_disk(Stat)
+pub type Source = kept(List<u8>) | on_disk
 
 // If several files have something wrong with them, it fails for the first.
 pub fn read_traces(files: [cli.File], sizes: Sizes) -> (List<Trace>, List<Source>) {
@@ -54,7 +53,7 @@ fn stream(file: cli.File, sizes: Sizes) -> (Trace, Source)? {
   opened = io.open(file.path())
   parser = parse_pages(opened, sizes)
   if opened.stat() != stat { return none }
-  (parser.finish("{file}"), Source.on_disk(stat))
+  (parser.finish("{file}"), Source.on_disk)
 }
 
 fn parse_pages(file: io.File, sizes: Sizes) -> Parser {
@@ -89,18 +88,12 @@ fn parse_pages(file: io.File, sizes: Sizes) -> Parser {
   }
 }
 
-// Returns an event's place and its line. As for `io.read`, a file that has grown is taken to have
-// been appended to, and one that has changed in any other way fails.
+// Returns an event's place and its line. It fails if that line's page is no longer in the file.
 pub fn Source.quote(self, file: cli.File, parsed: Trace, event_index: Size) -> Text {
   page = parsed.page_of(event_index)
   text = match self {
     :kept(whole) => some(copy whole[page.start..page.end])
-    :on_disk(before) => {
-      opened = io.open(file.path())
-      now = opened.stat()
-      is_intact = now == before or (now.is_same_file(before) and now.size > before.size)
-      if is_intact { opened.read_exact(page.start, page.end - page.start) } else { none }
-    }
+    :on_disk => io.open(file.path()).read_exact(page.start, page.end - page.start)
   }
 
   page_text = text else fail io.error(file.path(), :changed)

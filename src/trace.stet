@@ -3,6 +3,7 @@
 // Ids and sizes are resolved here, once, so that a replay only indexes small tables.
 part proofs/trace
 
+import crc
 import ./codes { Code, Codes }
 import ./demand { Demand }
 import ./format { Problem, Reading, byte_order_mark, line_at, line_start, read_line, read_trace }
@@ -13,7 +14,7 @@ import ./timeline { Timeline }
 import ./tokens { Key, Scanner, Tokens, ids_have_their_own_keys, is_short_id, run_size, short_key }
 
 // Some whole lines that were read together. An event's line is found by reading its page again.
-pub data Page { start: Size, end: Size, first_line_number: Int, first_event: Size }
+pub data Page { start: Size, end: Size, first_line_number: Int, first_event: Size, checksum: u64 }
 
 pub type Trace { pub readonly name: Text, pub readonly timeline: Timeline, pages: List<Page> }
 
@@ -86,6 +87,7 @@ pub fn Parser.add_page(edit self, text: [u8]) {
     end: offset + text.size,
     first_line_number: @line_number,
     first_event: @codes.count(),
+    checksum: crc.crc64(0, text[start..]),
   })
 
   proof if offset > 0 { pages_join(@text, text, sizes) } else { prove whole == text }
@@ -255,9 +257,11 @@ pub fn Trace.page_of(self, event_index: Size) -> Page {
 }
 
 // Returns an event's place and its line, as in "flood.trace:12: 06:00:01 alloc a7 24". Returns
-// none if the text isn't the page's after all, and lacks the event.
+// none if the text isn't the page's after all.
 pub fn Trace.quote(self, event_index: Size, page_text: [u8]) -> Text? {
   page = @page_of(event_index)
+  if crc.crc64(0, page_text) != page.checksum { return none }
+
   var line_number = page.first_line_number, next_event = page.first_event
   for line in page_text.split('\n') {
     next_event += Int(has_event(line))
