@@ -100,6 +100,15 @@ test "a long file is read a page at a time, even past a line that's longer" with
   })
 }
 
+test "a mistake in a long file is reported without loading the file" with scenarios {
+  stderr = "poolplan: long:1: the request is larger than the largest block\n"
+  with_tool(() => {
+    write_file("long", "alloc font 9000\n{"# padding\n".repeat(10_000)}")
+    expect run_command("-s 32 long") == CommandResult { exit_code: 1, stderr }
+    expect Fs.read.calls.size == 0
+  })
+}
+
 // The parts of a report that are put together from each trace's own file, as the plain planner has
 // them.
 fn plain_limits(sizes: Sizes, counts: [Count], traces: [List<plain.Event>]) -> List<Text> {
