@@ -177,6 +177,37 @@ fn long_recording(edit rng: random.Rng, comment_size: Size) -> Text {
   "{early}{"#".repeat(comment_size)}\n{late}"
 }
 
+fn plain_complaint(name: Str, text: [u8], sizes: Sizes) -> Text? {
+  _ = plain.parse(name, text, sizes) catch mistake {
+    return "poolplan: {name}:{mistake.line_number}: {mistake.problem.message}\n"
+  }
+
+  none
+}
+
+test "long files are never loaded, and the first mistake in any of them is named" (seed: u64)
+    with scenarios {
+  set_time_limit(120s)
+  var rng = random.new(seed), complaint: Text? = none
+  with_tool(() => {
+    for name in ["a", "b", "c"] {
+      var text = long_recording(edit rng, page_size).into_bytes()
+      at = rng.below(text.size - page_size)
+      if rng.below(2) == 0 { text[at + rng.below(2) * page_size] = u8(rng.below(128)) }
+      write_file(name, text)
+      complaint = complaint else plain_complaint(name, text, Sizes.parse("8,32"))
+    }
+
+    ended = run_command("-s 8,32 a b c")
+    match complaint {
+      some(stderr) => expect ended == CommandResult { exit_code: 1, stderr }
+      none => expect ended.exit_code == 0
+    }
+
+    expect Fs.read.calls.size == 0
+  })
+}
+
 type FileChange = appended | longer | shorter | same_size
 
 test "a report is about one version of a long file, whenever that's changed" (
