@@ -83,7 +83,8 @@ screen and the replay skip the pools and the stretches of a trace where nothing 
 | 24 block sizes, and traces ten times as long | 41,400 | 2.7 s | 78 MB |
 
 An event takes two bytes of memory, or four if a trace's own peaks add up to more than 32,768. A
-trace that comes from a pipe is also kept whole, so that its lines can be quoted.
+trace that comes from a pipe is also kept whole, so that its lines can be quoted, and so is a file
+that changes while it's being read.
 
 ## What's proved
 
@@ -105,7 +106,7 @@ src/ledger.stet. The lemmas are in src/proofs/.
 | Adding blocks to the largest pool never causes a refusal. | `rule.margin_is_safe` |
 | No counts that serve every trace need fewer bytes than the lower bound. | `floor.lower_bound_bytes` |
 | A trace's events are its lines, in order: each request has the smallest pool that fits it, and each free is paired with its id's request. A text with a mistake fails with the first one and its line number, and no other text fails. | `Trace.parse` |
-| A long file that's read a page at a time gives those same events, if it doesn't change meanwhile. | `files.stream` |
+| A long file that's read a page at a time gives those same events or that same mistake, if it doesn't change meanwhile. | `files.stream` |
 | No report is printed until reading has succeeded, with as many traces as files. | `main.run`, `files.read_traces` |
 
 Counts that differ by more than one block may still do better, and the lower bound may be out of

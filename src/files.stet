@@ -2,13 +2,16 @@
 import cli
 import cores
 import io
+import ./format { read_trace }
 import ./sizes { Sizes }
-import ./trace { InvalidLine, Parser, Trace, ends_a_line, page_size }
+import ./trace { InvalidLine, Parser, Trace, ends_a_line, mistake_lasts, page_size }
 
 pub data InvalidTrace { name: Text, mistake: InvalidLine }
 
 // A long file's text isn't kept. Anything else's is, since a pipe can't be read twice.
 pub type Source = kept(List<u8>) | on_disk
+
+type Streamed = parsed(Trace) | invalid(InvalidLine) | skipped
 
 // If several files have something wrong with them, it fails for the first.
 pub fn read_traces(files: [cli.File], sizes: Sizes) -> (List<Trace>, List<Source>) {
@@ -16,11 +19,16 @@ pub fn read_traces(files: [cli.File], sizes: Sizes) -> (List<Trace>, List<Source
   claim if succeeds { result.0.size == files.size and result.1.size == files.size }
 
   // A file that fails here is read whole in its turn, which either works or says what's wrong.
-  streamed = cores.map(files, file => stream(file, sizes) catch _ { none })
+  streamed = cores.map(files, file => stream(file, sizes) catch _ { :skipped })
 
   var traces = List<Trace>(), sources = List<Source>()
   for at, done in take streamed {
-    (parsed, source) = take done else read_whole(files[at], sizes)
+    (parsed, source) = match take done {
+      :parsed(found) => (found, Source.on_disk)
+      :invalid(mistake) => fail InvalidTrace { name: "{files[at]}", mistake }
+      :skipped => read_whole(files[at], sizes)
+    }
+
     traces.push(parsed)
     sources.push(source)
   }
@@ -39,21 +47,27 @@ fn read_whole(file: cli.File, sizes: Sizes) -> (Trace, Source) {
   (parsed, :kept(text))
 }
 
-// Returns none unless it's a long file that stays the same while it's read.
-fn stream(file: cli.File, sizes: Sizes) -> (Trace, Source)? {
+// A file is skipped unless it's long, and stays the same while it's read.
+fn stream(file: cli.File, sizes: Sizes) -> Streamed {
   claim never uses files except [files.read]
   claim every contents: List<u8> {
-    if succeeds and result is some((parsed, _)) and io.holds(file.path().display(), contents) {
-      parsed.is_read_from(contents, sizes)
+    if succeeds and io.holds(file.path().display(), contents) {
+      match result {
+        :parsed(found) => found.is_read_from(contents, sizes)
+        :invalid(mistake) => mistake.stops(read_trace(contents, sizes))
+        :skipped => true
+      }
     }
   }
 
-  stat = try io.stat(file.path())
-  if stat.kind is not :file or stat.size <= page_size { return none }
+  stat = io.stat(file.path()) else return :skipped
+  if stat.kind is not :file or stat.size <= page_size { return :skipped }
   opened = io.open(file.path())
-  parser = parse_pages(opened, sizes)
-  if opened.stat() != stat { return none }
-  (parser.finish("{file}"), Source.on_disk)
+  done = Streamed.parsed(parse_pages(opened, sizes).finish("{file}")) catch InvalidLine(mistake) {
+    :invalid(mistake)
+  }
+
+  if opened.stat() == stat { done } else { :skipped }
 }
 
 fn parse_pages(file: io.File, sizes: Sizes) -> Parser {
@@ -61,6 +75,12 @@ fn parse_pages(file: io.File, sizes: Sizes) -> Parser {
   claim never uses files except [files.read]
   claim every contents: List<u8> {
     if succeeds and io.holds(file.name, contents) { result.has_read(contents, sizes) }
+  }
+
+  claim every contents: List<u8> {
+    if fails InvalidLine(mistake) and io.holds(file.name, contents) {
+      mistake.stops(read_trace(contents, sizes))
+    }
   }
 
   var parser = Parser.new(sizes), buffer = List.filled(page_size, u8(0)), start = 0
@@ -79,6 +99,7 @@ fn parse_pages(file: io.File, sizes: Sizes) -> Parser {
     }
 
     if buffer.find_last('\n') is some(last_break) {
+      proof mistake_lasts(parser.text + buffer[..=last_break], sizes)
       parser.add_page(buffer[..=last_break])
       if start == 0 { parser.expect_bytes(file.size()) }
       start += last_break + 1

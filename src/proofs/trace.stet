@@ -33,6 +33,22 @@ proof fn pages_join(first: [u8], second: [u8], sizes: Sizes) {
   texts_join(Reading {}, first[start..], second, sizes)
 }
 
+// No later line changes the first mistake.
+pub proof fn mistake_lasts(lines: [u8], sizes: Sizes) {
+  spec reading = read_trace(lines, sizes)
+
+  require ends_a_line(lines), not lines.is_empty()
+
+  claim every text: List<u8> {
+    if lines.is_prefix_of(text) and reading.problem is not none {
+      identical(read_trace(text, sizes), reading)
+    }
+  } by {
+    prove text == lines + text[lines.size..]
+    pages_join(lines, text[lines.size..], sizes)
+  }
+}
+
 proof fn lines_come_first(reading: Reading, text: [u8], count: Int, sizes: Sizes) {
   require count >= 0, every line in 0..count { line_start(text, line) < text.size }
   decreases count
