@@ -44,7 +44,6 @@ pub proof fn mistake_lasts(lines: [u8], sizes: Sizes) {
       identical(read_trace(text, sizes), reading)
     }
   } by {
-    prove text == lines + text[lines.size..]
     pages_join(lines, text[lines.size..], sizes)
   }
 }
