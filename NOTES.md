@@ -6,6 +6,10 @@
   flood, the flood's trace has to include those requests, or the counts will be too low.
 - **May a pool end up above its own peak?** The spec speaks of trimming, but only limits the bytes.
   It may, when that saves bytes overall: one more large block can replace a hundred small ones.
+- **Should a trace that looks cut short be refused?** It's planned as it stands, so the counts may be
+  too low. That's so of one with no requests, as from a pipe whose writer failed, and of a last line
+  with no line break, where `alloc a 4096` may have become `alloc a 40`. Refusing them would also
+  refuse an idle station's trace, and some that are written by hand.
 
 ## Rules that must always hold
 1. With the recommended counts, no request in any of my traces is refused.
@@ -24,7 +28,10 @@
 - A borrower keeps its larger block until it's freed, even if its proper pool gets one back.
 - Bytes are block size times count. Any header or alignment has to be included in the sizes and the
   requests.
-- Block sizes may come in any order, but none may be listed twice.
+- Block sizes may come in any order, but none may be listed twice. If `--sizes` is given twice, only
+  the last list is used.
+- Lines end with LF or CR LF. A CR alone is a space, so a file with only those is one line, and is
+  skipped whole if it starts with `#`.
 - A request for 0 bytes takes a block of the smallest pool.
 - A request larger than the largest block, a free of an id that holds nothing, and an alloc of an id
   that already holds a block are mistakes in the trace. Only the first mistake is reported.

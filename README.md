@@ -122,6 +122,7 @@ no report. The proofs rely on these checks, which are made on every run.
 
 A line is quoted only if its page of the file still has the checksum that it had when it was read.
 But whether a file changed during that first reading is judged just by its size, time and identity.
+A rewrite that keeps all three is missed, and the counts may then be for a mix of the two versions.
 
 ## What's only tested
 
