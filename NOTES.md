@@ -1,11 +1,6 @@
 # Notes
 
 ## Open questions
-- **Does one trace carry on from another?** The spec doesn't say. Each trace is replayed by itself,
-  with every block free at its start. If blocks taken at startup are still held during an alarm
-  flood, the flood's trace has to include those requests, or the counts will be too low.
-- **May a pool end up above its own peak?** The spec speaks of trimming, but only limits the bytes.
-  It may, when that saves bytes overall: one more large block can replace a hundred small ones.
 - **Should a trace that looks cut short be refused?** It's planned as it stands, so the counts may be
   too low. That's so of one with no requests, as from a pipe whose writer failed, and of a last line
   with no line break, where `alloc a 4096` may have become `alloc a 40`. Refusing them would also
@@ -25,6 +20,10 @@
 9. A margin in the largest pool is safe, and no counts that serve my traces beat the lower bound.
 
 ## Other rules
+- Each trace starts with every block free. If blocks taken at startup are still held during an alarm
+  flood, the flood's trace has to include those requests.
+- A pool may end above its own peak, since only the bytes are limited: one more large block can
+  replace a hundred small ones.
 - A borrower keeps its larger block until it's freed, even if its proper pool gets one back.
 - Bytes are block size times count. Any header or alignment has to be included in the sizes and the
   requests.
@@ -40,4 +39,6 @@
 - A long trace file is read again for the lines that the report quotes. If it has been removed by
   then, or has changed at or near those lines, the run fails as for an unreadable file. Other
   changes, such as lines added at its end, are ignored: the report is about the file as it was read.
+- A rewrite that keeps a file's size, time and identity may be missed, and a file that grows while
+  it's read may be kept whole.
 - The same input always gives the same report, on any number of cores.
