@@ -83,6 +83,18 @@ test "a mistake in any trace means no recommendation" with scenarios {
   })
 }
 
+test "a trace with no requests is a mistake, which comes before a later trace's" with scenarios {
+  text = each("", "\n# alarm flood\n\n", "\u{feff}", " \r")
+  traces = each("shift flood later", "flood shift")
+  stderr = "poolplan: flood:1: the trace has no requests\n"
+  with_tool(() => {
+    write_file("shift", "alloc a 20\nalloc b 100\n")
+    write_file("flood", text)
+    write_file("later", "free x\n")
+    expect run_command("--sizes 32,128 {traces}") == CommandResult { exit_code: 1, stderr }
+  })
+}
+
 test "a long file is read a page at a time, even past a line that's longer" with scenarios {
   padding = "{"#".repeat(999)}\n".repeat(100) + "#".repeat(200_000)
   with_tool(() => {

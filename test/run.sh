@@ -35,6 +35,9 @@ expect_text out usage
 cat long | expect_exit 0 "$PROGRAM" --sizes 32,128 /dev/stdin
 expect_text out 'refused at /dev/stdin:1: alloc a 8'
 
+true | expect_exit 1 "$PROGRAM" --sizes 32,128 good /dev/stdin
+expect_text err '/dev/stdin:1: the trace has no requests'
+
 # A pipe is opened after the long files have been read, so its writer can change one at that point.
 mkfifo pipe
 { echo 'free b' >> long; } > pipe &
