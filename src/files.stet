@@ -2,7 +2,7 @@
 import cli
 import cores
 import io
-import ./format { read_trace }
+import ./format { read_lines, read_trace }
 import ./sizes { Sizes }
 import ./trace { InvalidLine, Parser, Trace, ends_a_line, mistake_lasts, page_size }
 
@@ -79,7 +79,7 @@ fn parse_pages(file: io.File, sizes: Sizes) -> Parser {
 
   claim every contents: List<u8> {
     if fails InvalidLine(mistake) and io.holds(file.name, contents) {
-      mistake.stops(read_trace(contents, sizes))
+      mistake.stops(read_lines(contents, sizes))
     }
   }
 

@@ -10,6 +10,7 @@ pub table Problem | message: Str {
   too_large       | "the request is larger than the largest block"
   already_held    | "this id already holds a block"
   not_held        | "this id doesn't hold a block"
+  no_requests     | "the trace has no requests"
 }
 
 // An event has a proper pool if it's a request, and none if it's a release.
@@ -87,7 +88,15 @@ pub spec fn line_at(text: [u8], index: Int, sizes: Sizes) -> Line {
   read_line(first_line(text[line_start(text, index)..]), sizes)
 }
 
-pub spec fn read_trace(text: [u8], sizes: Sizes) -> Reading {
+// Reads a trace from its start, as far as this text goes.
+pub spec fn read_lines(text: [u8], sizes: Sizes) -> Reading {
   start = if text.starts_with(byte_order_mark) { byte_order_mark.size } else { 0 }
   Reading {}.after_text(text[start..], sizes)
+}
+
+pub spec fn read_trace(text: [u8], sizes: Sizes) -> Reading {
+  reading = read_lines(text, sizes)
+  has_request = any event in reading.ledger.events { not event.is_release }
+  if has_request or reading.problem is not none { return reading }
+  Reading { line_number: 1, problem: Problem.no_requests }
 }

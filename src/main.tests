@@ -220,6 +220,28 @@ test "long files are never loaded, and the first mistake in any of them is named
   })
 }
 
+const scraps = ["alloc a 8", "alloc b 8\n", "free a", "#", "# c", " ", "\r", "\n", "\n"]
+
+// The padding may make the file long, and end its first page among the scraps.
+test "a trace of scraps is planned or refused as the plain parser says, short or long" (seed: u64)
+    with scenarios {
+  set_time_limit(120s)
+  var rng = random.new(seed)
+  with_tool(() => {
+    for padding in [0, page_size - rng.below(20), page_size + 1] {
+      var parts = List.filled_by(rng.below(7), _ => "{scraps[rng.below(scraps.size)]}")
+      parts.insert(rng.below(parts.size + 1), " ".repeat(padding))
+      text = parts.join("")
+      write_file("t", text)
+      ended = run_command("-s 8 t")
+      match plain_complaint("t", text, Sizes.parse("8")) {
+        some(stderr) => expect ended == CommandResult { exit_code: 1, stderr }
+        none => expect ended.exit_code == 0
+      }
+    }
+  })
+}
+
 type FileChange = appended | longer | shorter | same_size
 
 test "a report is about one version of a long file, whenever that's changed" (

@@ -46,6 +46,10 @@ pub fn parse(name: Str, text: [u8], sizes: Sizes) -> List<Event> {
     }
   }
 
+  if parser.events.all(event => event.is_release) {
+    fail InvalidLine { line_number: 1, problem: :no_requests }
+  }
+
   take parser.events
 }
 

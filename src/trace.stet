@@ -4,9 +4,11 @@
 part proofs/trace
 
 import crc
-import ./codes { Code, Codes }
+import ./codes { Code, Codes, is_release }
 import ./demand { Demand }
-import ./format { Problem, Reading, byte_order_mark, line_at, line_start, read_line, read_trace }
+import ./format {
+  Problem, Reading, byte_order_mark, line_at, line_start, read_line, read_lines, read_trace,
+}
 import ./holders { Holders, after_tokens, are_valid }
 import ./ledger { Ledger, are_codes_of }
 import ./sizes { Sizes }
@@ -17,6 +19,8 @@ import ./tokens { Key, Scanner, Tokens, ids_have_their_own_keys, is_short_id, ru
 pub data Page { start: Size, end: Size, first_line_number: Int, first_event: Size, checksum: u64 }
 
 pub type Trace { pub readonly name: Text, pub readonly timeline: Timeline, pages: List<Page> }
+  // Nothing is ever planned from a trace with no requests.
+  claim any code in @timeline.demand().codes { not is_release(code) }
 
 pub spec fn Trace.demand(self) -> Demand { @timeline.demand() }
 
@@ -53,7 +57,7 @@ pub spec fn Parser.has_read(self, text: [u8], sizes: Sizes) -> Bool {
     and @sizes() == sizes
     and @pool_count == sizes.pool_count()
     and (@pages.last()?.end else 0) == text.size
-    and @is_at(read_trace(text, sizes))
+    and @is_at(read_lines(text, sizes))
 }
 
 pub fn Parser.new(sizes: Sizes) -> Parser {
@@ -70,7 +74,7 @@ pub fn Parser.add_page(edit self, text: [u8]) {
   // Each page but the last has to end with a line break.
   proved require @has_read(@text, sizes), ends_a_line(@text)
   claim if fails mistake {
-    mistake.stops(read_trace(whole, sizes))
+    mistake.stops(read_lines(whole, sizes))
   } else {
     @has_read(whole, sizes)
   }
@@ -91,7 +95,7 @@ pub fn Parser.add_page(edit self, text: [u8]) {
   })
 
   proof if offset > 0 { pages_join(@text, text, sizes) } else { prove whole == text }
-  @add_lines(text[start..], proof_only(read_trace(@text, sizes)))
+  @add_lines(text[start..], proof_only(read_lines(@text, sizes)))
   @text = proof_only(whole)
 }
 

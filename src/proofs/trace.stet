@@ -25,8 +25,8 @@ proof fn texts_join(reading: Reading, first: [u8], second: [u8], sizes: Sizes) {
 proof fn pages_join(first: [u8], second: [u8], sizes: Sizes) {
   require ends_a_line(first), not first.is_empty()
   claim identical(
-    read_trace(first + second, sizes),
-    read_trace(first, sizes).after_text(second, sizes),
+    read_lines(first + second, sizes),
+    read_lines(first, sizes).after_text(second, sizes),
   )
 
   start = if first.starts_with(byte_order_mark) { byte_order_mark.size } else { 0 }
@@ -35,13 +35,13 @@ proof fn pages_join(first: [u8], second: [u8], sizes: Sizes) {
 
 // No later line changes the first mistake.
 pub proof fn mistake_lasts(lines: [u8], sizes: Sizes) {
-  spec reading = read_trace(lines, sizes)
+  spec reading = read_lines(lines, sizes)
 
   require ends_a_line(lines), not lines.is_empty()
 
   claim every text: List<u8> {
     if lines.is_prefix_of(text) and reading.problem is not none {
-      identical(read_trace(text, sizes), reading)
+      identical(read_lines(text, sizes), reading)
     }
   } by {
     pages_join(lines, text[lines.size..], sizes)
