@@ -2,9 +2,8 @@
 
 ## Open questions
 - **Should a trace that looks cut short be refused?** It's planned as it stands, so the counts may be
-  too low. That's so of one with no requests, as from a pipe whose writer failed, and of a last line
-  with no line break, where `alloc a 4096` may have become `alloc a 40`. Refusing them would also
-  refuse an idle station's trace, and some that are written by hand.
+  too low. That's so of a last line with no line break, where `alloc a 4096` may have become
+  `alloc a 40`.
 
 ## Rules that must always hold
 1. With the recommended counts, no request in any of my traces is refused.
@@ -18,6 +17,7 @@
 7. The events that are replayed are my trace's lines, with none left out or made up.
 8. No recommended pool can spare a block.
 9. A margin in the largest pool is safe, and no counts that serve my traces beat the lower bound.
+10. A trace with no requests never gets a recommendation.
 
 ## Other rules
 - Each trace starts with every block free. If blocks taken at startup are still held during an alarm
@@ -34,7 +34,8 @@
 - A request for 0 bytes takes a block of the smallest pool.
 - A request larger than the largest block, a free of an id that holds nothing, and an alloc of an id
   that already holds a block are mistakes in the trace. Only the first mistake is reported.
-- A block that's never freed is held until its trace ends. A trace may be empty.
+- A trace with no requests is a mistake at line 1, unless it has another mistake.
+- A block that's never freed is held until its trace ends.
 - A pool may be recommended no blocks at all.
 - A long trace file is read again for the lines that the report quotes. If it has been removed by
   then, or has changed at or near those lines, the run fails as for an unreadable file. Other

@@ -61,6 +61,10 @@ ID is any word, such as an address, and can be used again once it's freed. BYTES
 lines and those that start with `#` are skipped. **Each trace starts with every block free,** so
 begin it with the requests that are still held from earlier.
 
+A trace that seems to have lost a part is a mistake:
+
+- It has no requests, as when a pipe's writer has failed.
+
 ## The search
 
 It starts from each pool's own peak and trims one pool at a time. When that gets stuck, it trades

@@ -8,10 +8,12 @@ test "counts that serve the traces are never below the floor" (
   counts = small_counts.map(count => Count(count))
 
   // Each trace is cut off before its first refusal, so that the counts only just serve it.
-  traces = steps.map(trace_steps => {
-    lines = model.lines_of(trace_steps)
-    copy lines[..model.first_refusal(counts, lines) else lines.size]
-  })
+  traces = steps
+    .map(trace_steps => {
+      lines = model.lines_of(trace_steps)
+      copy lines[..model.first_refusal(counts, lines) else lines.size]
+    })
+    .filter(lines => not lines.is_empty())
 
   expect lower_bound_bytes(model_workload(traces)) <= model.total_bytes(counts)
   expect Floor.new(model_workload(traces)).allows(counts)

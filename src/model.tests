@@ -26,6 +26,11 @@ pub fn lines_of(steps: [Step]) -> List<Line> {
   lines
 }
 
+// A trace with no requests is left out, since it's a mistake.
+pub fn traces_of(steps: [List<Step>]) -> List<List<Line>> {
+  steps.map(trace_steps => lines_of(trace_steps)).filter(lines => not lines.is_empty())
+}
+
 // Lays out every block from the smallest up, and gives each request the first free one that fits.
 pub fn first_refusal(counts: [u32], lines: [Line]) -> Size? {
   var blocks = List<(Int, Int?)>()

@@ -24,7 +24,7 @@ test "the moments are those that plain replays find" (seed: u64, has_many_pools:
 test "each pool of a plan has a limiting moment, and it's the model's first refusal" (
   steps: [List<model.Step>; 2],
 ) {
-  traces = steps.map(trace_steps => model.lines_of(trace_steps))
+  traces = model.traces_of(steps)
   workload = model_workload(traces)
   counts = search.plan(workload).counts
   all_moments = workload.traces.map(trace => limiting_moments(counts, trace))

@@ -29,7 +29,7 @@ test "a replay refuses the request that the model does" (
   small_counts: [model.SmallCount; 4],
 ) {
   counts = small_counts.map(count => Count(count))
-  lines = model.lines_of(steps)
+  [lines] = model.traces_of([steps]) else return
   expect first_refusal(counts, model_workload([lines]).traces[0])?.at
     == model.first_refusal(counts, lines)
 }

@@ -54,7 +54,7 @@ test "the screen passes exactly the candidates that real pools do" (
   candidate_count: CandidateCount,
   seed: u64,
 ) {
-  workload = model_workload(steps.map(trace_steps => model.lines_of(trace_steps)))
+  workload = model_workload(model.traces_of(steps))
   peaks = workload.own_peaks()
   var rng = random.new(seed), candidates = List<List<Count>>()
   for _ in 0..candidate_count {

@@ -16,7 +16,7 @@ test "the search takes the same path as the plain one" (seed: u64) {
 test "by the model, a plan serves every trace, costs no more than the peaks, and has no spare block" (
   steps: [List<model.Step>; 3],
 ) {
-  traces = steps.map(trace_steps => model.lines_of(trace_steps))
+  traces = model.traces_of(steps)
   workload = model_workload(traces)
   peaks = model.own_peaks(traces)
   expect workload.own_peaks() == peaks
@@ -36,7 +36,7 @@ test "a margin in the largest pool is always safe" (
   steps: List<model.Step>,
   margin: model.SmallCount,
 ) {
-  traces = [model.lines_of(steps)]
+  traces = model.traces_of([steps])
   var counts = copy plan(model_workload(traces)).counts
   counts[counts.size - 1] += margin
   expect model.serves_all(counts, traces)
@@ -51,9 +51,9 @@ test "nothing is trimmed when the peaks coincide" {
   expect plan(workload_of("8,64", ["alloc a 8; alloc b 64; alloc c 8"])).counts == [2, 1]
 }
 
-test "one pool needs its peak, and no requests need no blocks" {
+test "one pool needs its peak, and a pool with no requests needs no blocks" {
   expect plan(workload_of("8", ["alloc a 8; alloc b 8; free a; alloc c 8"])).counts == [2]
-  expect plan(workload_of("8,64", [""])).counts == [0, 0]
+  expect plan(workload_of("8,64", ["alloc a 8"])).counts == [1, 0]
 }
 
 test "a pool grows past its own peak when that lets a smaller one go" {

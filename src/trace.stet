@@ -224,9 +224,19 @@ fn Parser.parse_proper_pool(self, digits: [u8]) -> u32 {
 }
 
 pub fn Parser.finish(take self, name: Str, stretch_size: Size? = none) -> Trace {
-  claim if @has_read(@text, @sizes()) { result.is_read_from(@text, @sizes()) }
+  claim if @has_read(@text, @sizes()) {
+    if fails mistake {
+      mistake.stops(read_trace(@text, @sizes()))
+    } else {
+      succeeds and result.is_read_from(@text, @sizes())
+    }
+  }
+
+  // A first event can only be a request.
+  if @codes.count() == 0 { fail InvalidLine { line_number: 1, problem: :no_requests } }
 
   timeline = Timeline.new(take @codes, @holders.proper_pools, @pool_count, stretch_size)
+  prove not is_release(timeline.demand().codes[0])
   Trace { name, timeline, pages: take @pages }
 }
 

@@ -40,18 +40,18 @@ expect_text err '/dev/stdin:1: the trace has no requests'
 
 # A pipe is opened after the long files have been read, so its writer can change one at that point.
 mkfifo pipe
-{ echo 'free b' >> long; } > pipe &
+{ echo 'free b' >> long; cat good; } > pipe &
 expect_exit 0 "$PROGRAM" --sizes 32,128 long pipe
 expect_text out 'refused at long:1: alloc a 8'
 wait
 
 { printf 'alloc x 1\nfree x\n'; cat long; } > longer
-cp longer long > pipe &
+{ cp longer long; cat good; } > pipe &
 expect_exit 2 "$PROGRAM" --sizes 32,128 long pipe
 expect_text err 'changed'
 wait
 
-{ echo 'alloc z 1' > long; } > pipe &
+{ echo 'alloc z 1' > long; cat good; } > pipe &
 expect_exit 2 "$PROGRAM" --sizes 32,128 long pipe
 expect_text err 'changed'
 wait
