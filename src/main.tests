@@ -95,6 +95,23 @@ test "a trace with no requests is a mistake, which comes before a later trace's"
   })
 }
 
+test "a last line with no line break is a mistake, unless an earlier line has one" with scenarios {
+  cut_short = "the last line has no line break, so the trace may be cut short"
+  (text, complaint) = each(
+    ("alloc a 20\nalloc b 40", "2: {cut_short}"),
+    ("alloc a 20\nalloc b 40\r", "2: {cut_short}"),
+    ("alloc a 20\nall", "2: {cut_short}"),
+    ("alloc a 20\nfree x", "2: {cut_short}"),
+    ("\n# alarm flood", "2: {cut_short}"),
+    ("alloc a 20\nfree x\nalloc b 40", "2: this id doesn't hold a block"),
+  )
+  stderr = "poolplan: flood:{complaint}\n"
+  with_tool(() => {
+    write_file("flood", text)
+    expect run_command("--sizes 64,4096 flood") == CommandResult { exit_code: 1, stderr }
+  })
+}
+
 test "a long file is read a page at a time, even past a line that's longer" with scenarios {
   padding = "{"#".repeat(999)}\n".repeat(100) + "#".repeat(200_000)
   with_tool(() => {

@@ -38,6 +38,9 @@ expect_text out 'refused at /dev/stdin:1: alloc a 8'
 true | expect_exit 1 "$PROGRAM" --sizes 32,128 good /dev/stdin
 expect_text err '/dev/stdin:1: the trace has no requests'
 
+{ cat long; printf 'alloc c 12'; } | expect_exit 1 "$PROGRAM" --sizes 32,128 /dev/stdin
+expect_text err '/dev/stdin:20004: the last line has no line break, so the trace may be cut short'
+
 # A pipe is opened after the long files have been read, so its writer can change one at that point.
 mkfifo pipe
 { echo 'free b' >> long; cat good; } > pipe &
