@@ -1,4 +1,6 @@
 // The format of a trace: its mistakes and, for claims, what each line means.
+part proofs/format
+
 import ./ledger { Ledger }
 import ./sizes { Sizes }
 
@@ -11,6 +13,7 @@ pub table Problem | message: Str {
   already_held    | "this id already holds a block"
   not_held        | "this id doesn't hold a block"
   no_requests     | "the trace has no requests"
+  cut_short       | "the last line has no line break, so the trace may be cut short"
 }
 
 // An event has a proper pool if it's a request, and none if it's a release.
@@ -35,6 +38,15 @@ pub spec fn read_request(id: [u8], digits: [u8], sizes: Sizes) -> Line {
 }
 
 pub spec fn first_line(text: [u8]) -> [u8] { text[..text.find_or_end('\n')] }
+
+pub spec fn read_first_line(text: [u8], sizes: Sizes) -> Line {
+  line = first_line(text)
+  if line.size < text.size { read_line(line, sizes) } else { read_unfinished_line(line) }
+}
+
+pub spec fn read_unfinished_line(line: [u8]) -> Line {
+  if every byte in line { byte.is_space() } { :skipped } else { :invalid(:cut_short) }
+}
 
 // Where the text goes on after this many lines.
 pub spec fn line_start(text: [u8], count: Int) -> Int {
@@ -73,7 +85,7 @@ pub spec fn Reading.after_text(self, text: [u8], sizes: Sizes) -> Reading {
   claim if @problem is not none { identical(result, self) }
 
   if text.is_empty() { return self }
-  @after_line(read_line(first_line(text), sizes)).after_text(text[line_start(text, 1)..], sizes)
+  @after_line(read_first_line(text, sizes)).after_text(text[line_start(text, 1)..], sizes)
 }
 
 // The same, for just the text's first `count` lines.
@@ -85,13 +97,17 @@ pub spec fn Reading.after_lines(self, text: [u8], count: Int, sizes: Sizes) -> R
 }
 
 pub spec fn line_at(text: [u8], index: Int, sizes: Sizes) -> Line {
-  read_line(first_line(text[line_start(text, index)..]), sizes)
+  read_first_line(text[line_start(text, index)..], sizes)
+}
+
+spec fn without_mark(text: [u8]) -> [u8] {
+  start = if text.starts_with(byte_order_mark) { byte_order_mark.size } else { 0 }
+  text[start..]
 }
 
 // Reads a trace from its start, as far as this text goes.
 pub spec fn read_lines(text: [u8], sizes: Sizes) -> Reading {
-  start = if text.starts_with(byte_order_mark) { byte_order_mark.size } else { 0 }
-  Reading {}.after_text(text[start..], sizes)
+  Reading {}.after_text(without_mark(text), sizes)
 }
 
 pub spec fn read_trace(text: [u8], sizes: Sizes) -> Reading {
@@ -99,4 +115,15 @@ pub spec fn read_trace(text: [u8], sizes: Sizes) -> Reading {
   has_request = any event in reading.ledger.events { not event.is_release }
   if has_request or reading.problem is not none { return reading }
   Reading { line_number: 1, problem: Problem.no_requests }
+}
+
+// In a trace that's accepted, every byte but white space has a line break somewhere after it.
+pub proof fn no_line_is_unfinished(text: [u8], sizes: Sizes) {
+  spec lines = without_mark(text)
+
+  require read_trace(text, sizes).problem is none
+
+  claim every at, byte in lines { byte.is_space() or lines[at..].has('\n') } by {
+    line_break_follows(Reading {}, lines, at, sizes)
+  }
 }

@@ -37,9 +37,12 @@ fn Parser.add(edit self, line: [u8], quote: Str, sizes: Sizes) {
 
 pub fn parse(name: Str, text: [u8], sizes: Sizes) -> List<Event> {
   var parser = Parser {}, line_number = 0
-  for line in (text.strip_prefix("\u{feff}") else text).split('\n') {
+  lines = (text.strip_prefix("\u{feff}") else text).split('\n').list()
+  for line in lines {
     line_number += 1
-    if line.trim().is_empty() or line.trim().starts_with("#") { continue }
+    if line.trim().is_empty() { continue }
+    if line_number == lines.size { fail InvalidLine { line_number, problem: :cut_short } }
+    if line.trim().starts_with("#") { continue }
     words = line.words().map(word => word.utf8_lossy()).join(" ")
     parser.add(line, "{name}:{line_number}: {words}", sizes) catch problem {
       fail InvalidLine { line_number, problem }
