@@ -1,9 +1,7 @@
 # Notes
 
 ## Open questions
-- **Should a trace that looks cut short be refused?** It's planned as it stands, so the counts may be
-  too low. That's so of a last line with no line break, where `alloc a 4096` may have become
-  `alloc a 40`.
+None.
 
 ## Rules that must always hold
 1. With the recommended counts, no request in any of my traces is refused.
@@ -17,7 +15,7 @@
 7. The events that are replayed are my trace's lines, with none left out or made up.
 8. No recommended pool can spare a block.
 9. A margin in the largest pool is safe, and no counts that serve my traces beat the lower bound.
-10. A trace with no requests never gets a recommendation.
+10. A trace with no requests or an unfinished last line never gets a recommendation.
 
 ## Other rules
 - Each trace starts with every block free. If blocks taken at startup are still held during an alarm
@@ -31,6 +29,8 @@
   the last list is used.
 - Lines end with LF or CR LF. A CR alone is a space, so a file with only those is one line, and is
   skipped whole if it starts with `#`.
+- A last line that isn't blank has to end in LF, even if it's a comment. Otherwise it's reported as
+  cut short, whatever it says.
 - A request for 0 bytes takes a block of the smallest pool.
 - A request larger than the largest block, a free of an id that holds nothing, and an alloc of an id
   that already holds a block are mistakes in the trace. Only the first mistake is reported.

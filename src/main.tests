@@ -115,7 +115,7 @@ test "a last line with no line break is a mistake, unless an earlier line has on
 test "a long file is read a page at a time, even past a line that's longer" with scenarios {
   padding = "{"#".repeat(999)}\n".repeat(100) + "#".repeat(200_000)
   with_tool(() => {
-    write_file("long", "\u{feff}1 alloc a 8\n{padding}\n2 alloc b 100")
+    write_file("long", "\u{feff}1 alloc a 8\n{padding}\n2 alloc b 100\n")
     expect run_command("-s 32,128 long").stdout.contains("""
         refused at long:103: 2 alloc b 100
           pool last found empty at long:1: 1 alloc a 8

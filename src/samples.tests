@@ -6,13 +6,13 @@ import ./sizes { Count, Sizes }
 import ./trace { Trace }
 import ./workload { Workload }
 
-// A semicolon in a trace stands for a line break. The traces are named t1, t2 and so on. Their
-// stretches are short, so that even a small trace has several.
+// A semicolon in a trace stands for a line break, and the last line gets one too. The traces are
+// named t1, t2 and so on. Their stretches are short, so that even a small trace has several.
 pub fn workload_of(size_list: Str, texts: List<Text>, stretch_size: Size = 3) -> Workload {
   sizes = Sizes.parse(size_list)
   var traces = List<Trace>()
   for at, text in texts {
-    traces.push(Trace.parse("t{at + 1}", text.replace(";", "\n").bytes, sizes, stretch_size))
+    traces.push(Trace.parse("t{at + 1}", "{text};".replace(";", "\n").bytes, sizes, stretch_size))
   }
 
   Workload.new(sizes, traces)

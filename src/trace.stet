@@ -122,12 +122,19 @@ fn Parser.add_lines(edit self, text: [u8], before: ProofOnly<Reading>) {
       line = rest[..rest.find_or_end('\n')]
       size = min(line.size + 1, rest.size)
       proof lines_come_first(reading, rest, 1, sizes)
+      if line.size == rest.size { @check_unfinished_line(line) }
       @add_unusual_line(line, edit run, edit run_codes, proof_only(reading))
     }
 
     spec reading = next
     at += size
   }
+}
+
+// Only the last page can have a line with no line break.
+fn Parser.check_unfinished_line(self, line: [u8]) {
+  if line.all(byte => byte.is_space()) { return }
+  fail InvalidLine { line_number: @line_number, problem: :cut_short }
 }
 
 // `run` and `run_codes` are scratch space.

@@ -66,7 +66,7 @@ test "any four words are read as the plain parser reads them" {
   words = ["", "alloc ", "free ", "8 "]
   line =
     "{words[each(0..4)]}{words[each(0..4)]}{words[each(0..4)]}{each("", "free", "8", "9", "9:")}"
-  expect_same_as_plain("alloc 8 8\n{line}\n{"#".repeat(80)}")
+  expect_same_as_plain("alloc 8 8\n{line}\n{"#".repeat(150)}\n")
 }
 
 test "ids keep their blocks while the table grows and drops freed ones" {
@@ -76,19 +76,19 @@ test "ids keep their blocks while the table grows and drops freed ones" {
     if id % 3 > 0 { text.add("free {id - 1}\n") }
   }
 
-  expect_same_as_plain(text + each("alloc 0 1\nfree 2", "free 0", "alloc 2 1"))
+  expect_same_as_plain(text + each("alloc 0 1\nfree 2", "free 0", "alloc 2 1") + "\n")
 }
 
 test "line numbers carry on from page to page" {
   comment = "#".repeat(page_size)
   text = "\u{feff}alloc a 1\n{comment}\n{comment}\n\u{feff} alloc b 9\n\nfree a\n{comment}\n"
-  expect_same_as_plain(text + each("free b", "free a"))
+  expect_same_as_plain(text + each("free b\n", "free a\n"))
 }
 
 fn parse_text(text: Str) -> Trace { Trace.parse("t", text.bytes, Sizes.parse("32,128")) }
 
 test "ids become slots, which their pool uses again once they're freed" {
-  parsed = parse_text("alloc a 32\nalloc b 33\nfree a\nalloc c 128\nfree b\nalloc a 0")
+  parsed = parse_text("alloc a 32\nalloc b 33\nfree a\nalloc c 128\nfree b\nalloc a 0\n")
   expect parsed.timeline.slot_count() == 3 and parsed.timeline.request_count() == 4
   expect List.filled_by(parsed.timeline.event_count(), at => parsed.timeline.event(at)) == [
     Event { action: :acquire, slot: 0, proper_pool: 0 },
@@ -101,7 +101,7 @@ test "ids become slots, which their pool uses again once they're freed" {
 }
 
 test "an event is quoted with its own line number, past comments, blank lines and CR LF" {
-  text = "\u{feff}# startup\r\n\r\n 9:00\talloc  tag#1 8\r\n  # later\n8:00 free tag#1"
+  text = "\u{feff}# startup\r\n\r\n 9:00\talloc  tag#1 8\r\n  # later\n8:00 free tag#1\n"
   parsed = parse_text(text)
   expect parsed.timeline.event_count() == 2
   expect parsed.quote_from(text, 0) == "t:3: 9:00 alloc tag#1 8"
@@ -109,7 +109,7 @@ test "an event is quoted with its own line number, past comments, blank lines an
 }
 
 test "an id may be a keyword" {
-  expect parse_text("alloc free 8\nalloc alloc 8\nfree free\n1 free alloc").timeline.event_count()
+  expect parse_text("alloc free 8\nalloc alloc 8\nfree free\n1 free alloc\n").timeline.event_count()
     == 4
 }
 
@@ -130,7 +130,7 @@ test "a mistake is reported with its line" {
 }
 
 test "a block can't be freed twice" {
-  expect parse_text("alloc a 8\nfree a\nfree a") fails InvalidLine {
+  expect parse_text("alloc a 8\nfree a\nfree a\n") fails InvalidLine {
     line_number: 3,
     problem: :not_held,
   }
