@@ -112,6 +112,47 @@ test "a last line with no line break is a mistake, unless an earlier line has on
   })
 }
 
+test "text behind a comment's CR is a mistake, even on an unfinished line" with scenarios {
+  (text, line_number) = each(
+    ("# hdr\ralloc a 5\ralloc b 5\r", 1),
+    ("alloc a 5\n# flood\ralloc b 5\nalloc c 5\n", 2),
+    ("alloc a 5\n\r #\r \r#\r\nfree x\n", 2),
+  )
+  stderr = "poolplan: flood:{line_number}: a carriage return alone doesn't end a line\n"
+  with_tool(() => {
+    write_file("flood", text)
+    expect run_command("--sizes 32 flood") == CommandResult { exit_code: 1, stderr }
+  })
+}
+
+test "any other CR is white space" with scenarios {
+  stdout = """
+    trace   requests  never freed
+    serial         2            2
+
+    block size  own peak  recommended  bytes
+            32         2            2     64
+
+    bytes for own peaks   64
+    bytes recommended     64
+    bytes saved            0
+    lower bound in bytes  64
+    candidates tried       2
+
+    Put any safety margin in the largest pool. An extra block in a smaller
+    one can change who borrows, and so cause a refusal.
+
+    32-byte pool, with 1 instead of 2:
+      refused at serial:5: alloc b 5
+        live requests: 1 x 32
+
+    """
+  with_tool(() => {
+    write_file("serial", "# one\r\n# two\r\r\nalloc a 5\n\r# three\n\ralloc b 5\n\r")
+    expect run_command("--sizes 32 serial") == CommandResult { stdout }
+  })
+}
+
 test "a long file is read a page at a time, even past a line that's longer" with scenarios {
   padding = "{"#".repeat(999)}\n".repeat(100) + "#".repeat(200_000)
   with_tool(() => {

@@ -41,6 +41,9 @@ expect_text err '/dev/stdin:1: the trace has no requests'
 { cat long; printf 'alloc c 12'; } | expect_exit 1 "$PROGRAM" --sizes 32,128 /dev/stdin
 expect_text err '/dev/stdin:20004: the last line has no line break, so the trace may be cut short'
 
+{ cat long; printf '# c\ralloc c 8\n'; } | expect_exit 1 "$PROGRAM" --sizes 32,128 /dev/stdin
+expect_text err "/dev/stdin:20004: a carriage return alone doesn't end a line"
+
 # A pipe is opened after the long files have been read, so its writer can change one at that point.
 mkfifo pipe
 { echo 'free b' >> long; cat good; } > pipe &
