@@ -14,6 +14,7 @@ pub table Problem | message: Str {
   not_held        | "this id doesn't hold a block"
   no_requests     | "the trace has no requests"
   cut_short       | "the last line has no line break, so the trace may be cut short"
+  hidden_text     | "a carriage return alone doesn't end a line"
 }
 
 // An event has a proper pool if it's a request, and none if it's a release.
@@ -22,12 +23,22 @@ pub spec type Line = skipped | event(id: List<u8>, pool: Size?) | invalid(Proble
 pub spec fn read_line(line: [u8], sizes: Sizes) -> Line {
   opaque
   words = line.word_list()
-  if words.is_empty() or words[0].first() == '#' { return :skipped }
+  if words.is_empty() { return :skipped }
+  if words[0].first() == '#' { return read_comment(line[line.find_or_end('#')..]) }
   match words {
     ["alloc", id, bytes] | [_, "alloc", id, bytes] => read_request(id, bytes, sizes)
     ["free", id] | [_, "free", id] => :event(id, none)
     else => :invalid(:not_an_event)
   }
+}
+
+spec fn read_comment(comment: [u8]) -> Line {
+  hides_text = any at, byte in comment { byte == '\r' and not is_blank(comment[at..]) }
+  if hides_text { :invalid(:hidden_text) } else { :skipped }
+}
+
+spec fn is_blank(text: [u8]) -> Bool {
+  every byte in text { byte.is_space() }
 }
 
 pub spec fn read_request(id: [u8], digits: [u8], sizes: Sizes) -> Line {
@@ -41,11 +52,13 @@ pub spec fn first_line(text: [u8]) -> [u8] { text[..text.find_or_end('\n')] }
 
 pub spec fn read_first_line(text: [u8], sizes: Sizes) -> Line {
   line = first_line(text)
-  if line.size < text.size { read_line(line, sizes) } else { read_unfinished_line(line) }
-}
-
-pub spec fn read_unfinished_line(line: [u8]) -> Line {
-  if every byte in line { byte.is_space() } { :skipped } else { :invalid(:cut_short) }
+  meaning = read_line(line, sizes)
+  is_unfinished = line.size == text.size and not is_blank(line)
+  if is_unfinished and meaning is not :invalid(:hidden_text) {
+    :invalid(:cut_short)
+  } else {
+    meaning
+  }
 }
 
 // Where the text goes on after this many lines.
@@ -126,4 +139,10 @@ pub proof fn no_line_is_unfinished(text: [u8], sizes: Sizes) {
   claim every at, byte in lines { byte.is_space() or lines[at..].has('\n') } by {
     line_break_follows(Reading {}, lines, at, sizes)
   }
+}
+
+// A line that's skipped is never two lines of text that a CR has joined.
+pub proof fn no_text_is_hidden(line: [u8], sizes: Sizes) {
+  require read_line(line, sizes) is :skipped
+  claim every at, byte in line { byte != '\r' or is_blank(line[..at]) or is_blank(line[at..]) }
 }

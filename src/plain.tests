@@ -41,8 +41,13 @@ pub fn parse(name: Str, text: [u8], sizes: Sizes) -> List<Event> {
   for line in lines {
     line_number += 1
     if line.trim().is_empty() { continue }
+    is_comment = line.trim().starts_with("#")
+    if is_comment and line.trim().has('\r') {
+      fail InvalidLine { line_number, problem: :hidden_text }
+    }
+
     if line_number == lines.size { fail InvalidLine { line_number, problem: :cut_short } }
-    if line.trim().starts_with("#") { continue }
+    if is_comment { continue }
     words = line.words().map(word => word.utf8_lossy()).join(" ")
     parser.add(line, "{name}:{line_number}: {words}", sizes) catch problem {
       fail InvalidLine { line_number, problem }

@@ -69,6 +69,13 @@ test "any four words are read as the plain parser reads them" {
   expect_same_as_plain("alloc 8 8\n{line}\n{"#".repeat(150)}\n")
 }
 
+test "any five bytes of comments and line ends are read as the plain parser reads them" {
+  set_time_limit(120s)
+  var text = "alloc a 8\n"
+  for _ in 0..5 { text.add(each("#", "\r", "\n", " ")) }
+  expect_same_as_plain(text)
+}
+
 test "ids keep their blocks while the table grows and drops freed ones" {
   var text = ""
   for id in 0..900 {
