@@ -15,7 +15,8 @@ None.
 7. The events that are replayed are my trace's lines, with none left out or made up.
 8. No recommended pool can spare a block.
 9. A margin in the largest pool is safe, and no counts that serve my traces beat the lower bound.
-10. A trace with no requests or an unfinished last line never gets a recommendation.
+10. A trace with no requests, an unfinished last line, or text hidden behind a comment's CR never
+    gets a recommendation.
 
 ## Other rules
 - Each trace starts with every block free. If blocks taken at startup are still held during an alarm
@@ -27,10 +28,10 @@ None.
   requests.
 - Block sizes may come in any order, but none may be listed twice. If `--sizes` is given twice, only
   the last list is used.
-- Lines end with LF or CR LF. A CR alone is a space, so a file with only those is one line, and is
-  skipped whole if it starts with `#`.
+- Lines are ended and counted by LF, and a CR is white space. But a comment is a mistake if a CR comes
+  after its `#`, and anything but white space follows that CR on the line.
 - A last line that isn't blank has to end in LF, even if it's a comment. Otherwise it's reported as
-  cut short, whatever it says.
+  cut short, whatever it says, unless it's a comment with such a CR.
 - A request for 0 bytes takes a block of the smallest pool.
 - A request larger than the largest block, a free of an id that holds nothing, and an alloc of an id
   that already holds a block are mistakes in the trace. Only the first mistake is reported.

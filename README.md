@@ -65,6 +65,7 @@ A trace that seems to have lost a part is a mistake:
 
 - It has no requests, as when a pipe's writer has failed.
 - Its last line isn't blank and has no line break, so `alloc b 40` may have been `alloc b 4096`.
+- A comment has more text after a CR. Only LF ends a line, so requests there would be skipped.
 
 **A cut that falls between two lines can't be seen,** so such a trace is planned as it stands.
 

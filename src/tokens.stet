@@ -162,7 +162,9 @@ pub inline fn Scanner.proper_pool(self, bytes: u64) -> u32? {
 pub simd fn Scanner.scan(edit self, text: [u8], edit tokens: Tokens) -> Size {
   claim result == line_start(text, tokens.count) and tokens.are_lines_of(text, @sizes)
 
-  found = find_lines(text, @most_lines, edit @line_starts)
+  // A comment is never usual, so there's no use in looking for its end.
+  most_lines: RunSize = if text.first() == '#' { 0 } else { @most_lines }
+  found = find_lines(text, most_lines, edit @line_starts)
   line_count = cut_lines(text, @line_starts, found, edit @words)
   for at in 0..line_count {
     (key, released, bytes) = decode(@words.get(at))

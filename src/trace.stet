@@ -134,7 +134,8 @@ fn Parser.add_lines(edit self, text: [u8], before: ProofOnly<Reading>) {
 // Only the last page can have a line with no line break.
 fn Parser.check_unfinished_line(self, line: [u8]) {
   if line.all(byte => byte.is_space()) { return }
-  fail InvalidLine { line_number: @line_number, problem: :cut_short }
+  problem: Problem = if hides_text(line) { :hidden_text } else { :cut_short }
+  fail InvalidLine { line_number: @line_number, problem }
 }
 
 // `run` and `run_codes` are scratch space.
@@ -151,6 +152,10 @@ inline fn Parser.add_unusual_line(
   claim if fails mistake { mistake.stops(after) } else { @is_at(after) }
 
   if not has_event(line) {
+    if hides_text(line) {
+      fail InvalidLine { line_number: @line_number, problem: :hidden_text }
+    }
+
     @line_number += 1
     return
   }
@@ -198,10 +203,20 @@ fn has_event(line: [u8]) -> Bool {
   line.first_where(byte => not byte.is_space()) is some(byte) and byte != '#'
 }
 
+// Returns whether the line is a comment in which more than white space follows a CR.
+inline fn hides_text(line: [u8]) -> Bool {
+  claim every sizes: Sizes { result == (read_line(line, sizes) is :invalid(:hidden_text)) }
+
+  start = line.find_where(byte => not byte.is_space()) else return false
+  if line[start] != '#' { return false }
+  comment = line[start..]
+  comment[comment.find_or_end('\r')..].any(byte => not byte.is_space())
+}
+
 // Returns the id's key, and a request's proper pool.
 fn Parser.parse_line(edit self, line: [u8]) -> (Key, u32?) {
   spec meaning = read_line(line, (old self).sizes())
-  proved require meaning is not :skipped
+  proved require meaning is not :skipped, meaning is not :invalid(:hidden_text)
   claim if fails problem {
     meaning is :invalid(found) and found == problem
   } else {
