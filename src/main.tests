@@ -232,6 +232,16 @@ test "a wrong command line exits with 2" with scenarios {
   })
 }
 
+test "--sizes can't be given more than once, in any spelling" with scenarios {
+  first = each("--sizes 32", "--sizes=128", "-s128")
+  rest = each("-s 128 shift", "--sizes 128 shift", "shift --sizes=128", "-s128 shift -s 128")
+  stderr = "poolplan: --sizes was given more than once\n"
+  with_tool(() => {
+    write_file("shift", "alloc a 20\nalloc b 100\n")
+    expect run_command("{first} {rest}") == CommandResult { exit_code: 2, stderr }
+  })
+}
+
 test "a reader that goes away ends the tool with 141" with scenarios {
   with_tool(() => {
     process = start_command("-s 32 flood")
