@@ -26,8 +26,8 @@ None.
 - A borrower keeps its larger block until it's freed, even if its proper pool gets one back.
 - Bytes are block size times count. Any header or alignment has to be included in the sizes and the
   requests.
-- Block sizes may come in any order, but none may be listed twice. If `--sizes` is given twice, only
-  the last list is used.
+- Block sizes may come in any order, but none may be listed twice. Giving `--sizes` more than once is
+  a wrong argument, in any spelling and even with equal lists.
 - Lines are ended and counted by LF, and a CR is white space. But a comment is a mistake if a CR comes
   after its `#`, and anything but white space follows that CR on the line.
 - A last line that isn't blank has to end in LF, even if it's a comment. Otherwise it's reported as

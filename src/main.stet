@@ -56,7 +56,11 @@ fn report_error(exit_code: u8, message: Str) -> u8 {
 }
 
 fn main() -> u8 {
-  options = cli.read<Options>("poolplan") catch e { return cli.report(e) }
+  options = cli.read<Options>("poolplan", reject_repeats: true) catch e {
+    if e.reason is :repeated { return report_error(2, "--sizes was given more than once") }
+    return cli.report(e)
+  }
+
   run(options) catch failure {
     return match failure {
       :invalid_trace(message) => report_error(1, message)
