@@ -115,6 +115,9 @@ src/ledger.stet. The lemmas are in src/proofs/.
 | No counts that serve every trace need fewer bytes than the lower bound. | `floor.lower_bound_bytes` |
 | A trace's events are its lines, in order: each request has the smallest pool that fits it, and each free is paired with its id's request. A text with a mistake fails with the first one and its line number, and no other text fails. | `Trace.parse` |
 | A long file that's read a page at a time gives those same events or that same mistake, if it doesn't change meanwhile. | `files.stream` |
+| Every trace that's planned has a request. | `Trace` |
+| In a trace that's accepted, all but white space has a line break after it. | `format.no_line_is_unfinished` |
+| A line that's skipped never has text on both sides of a CR. | `format.no_text_is_hidden` |
 | No report is printed until reading has succeeded, with as many traces as files. | `main.run`, `files.read_traces` |
 
 Counts that differ by more than one block may still do better, and the lower bound may be out of
