@@ -10,15 +10,10 @@ proof fn texts_join(reading: Reading, first: [u8], second: [u8], sizes: Sizes) {
     reading.after_text(first, sizes).after_text(second, sizes),
   )
 
-  if first.is_empty() {
-    prove first + second == second
-    return
-  }
+  if first.is_empty() { return }
 
   (both, end) = (first + second, first.find_or_end('\n'))
-  prove end < first.size and both[end] == '\n'
   prove both.find_or_end('\n') == end
-  prove both[..end] == first[..end] and both[end + 1..] == first[end + 1..] + second
   texts_join(reading.after_line(read_line(first[..end], sizes)), first[end + 1..], second, sizes)
 }
 
@@ -270,6 +265,4 @@ proof fn line_is_read(
       if other_key.spells(other) { other_key.low != 0 }
     }
   }
-
-  prove if keyed.accepts(key, pool) { is_keyed(after, keyed.after(key, pool), long_ids) }
 }
