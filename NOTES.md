@@ -4,7 +4,7 @@
 None.
 
 ## Rules that must always hold
-1. With the recommended counts, no request in any of my traces is refused.
+1. With the recommended counts, no request in any of my sequences is refused, from start to end.
 2. A request borrows only when its proper pool is empty, and then takes the next larger block that's
    free. It never gets a block that's too small.
 3. The recommendation never needs more bytes than sizing each pool for its own peak.
@@ -14,13 +14,22 @@ None.
 6. A trace with a mistake in it gets an error that names the line, and never a recommendation.
 7. The events that are replayed are my trace's lines, with none left out or made up.
 8. No recommended pool can spare a block.
-9. A margin in the largest pool is safe, and no counts that serve my traces beat the lower bound.
-10. A trace with no requests, an unfinished last line, or text hidden behind a comment's CR never
-    gets a recommendation.
+9. A margin in the largest pool is safe, and no counts that serve my sequences beat the lower bound.
+10. A trace with neither allocs nor frees, an unfinished last line, or text hidden behind a
+    comment's CR never gets a recommendation.
+11. Splitting a trace between two events, and joining the parts by `+` or `--startup`, never changes
+    the counts or the totals.
+12. Sequences never affect one another.
 
 ## Other rules
-- Each trace starts with every block free. If blocks taken at startup are still held during an alarm
-  flood, the flood's trace has to include those requests.
+- A sequence is the startup, if there is one, and then a trace or several that are joined by `+`. It
+  starts with every block free, and each later trace starts exactly where the one before ended.
+- Among the traces, options aside, a `+` that's first, last or doubled is a wrong argument. So is a
+  second `--startup`, or a startup with no other trace. These come before any mistake in a file.
+- The first file with something wrong is reported: the startup, wherever its option stands, and then
+  the others in order.
+- Each file is checked as a text of its own: its lines count from 1, it may begin with a byte order
+  mark, and its last line needs its line break.
 - A pool may end above its own peak, since only the bytes are limited: one more large block can
   replace a hundred small ones.
 - A borrower keeps its larger block until it's freed, even if its proper pool gets one back.
@@ -35,8 +44,9 @@ None.
 - A request for 0 bytes takes a block of the smallest pool.
 - A request larger than the largest block, a free of an id that holds nothing, and an alloc of an id
   that already holds a block are mistakes in the trace. Only the first mistake is reported.
-- A trace with no requests is a mistake at line 1, unless it has another mistake.
-- A block that's never freed is held until its trace ends.
+- A trace with neither allocs nor frees is a mistake at line 1, unless it has another mistake. One
+  that follows another may have only frees.
+- A block that's never freed is held until its sequence ends.
 - A pool may be recommended no blocks at all.
 - A long trace file is read again for the lines that the report quotes. If it has been removed by
   then, or has changed at or near those lines, the run fails as for an unreadable file. Other
