@@ -38,11 +38,14 @@ pub spec fn InvalidLine.stops(self, reading: Reading) -> Bool {
   reading.problem == @problem and reading.line_number == @line_number
 }
 
+// The ids that hold a block and have no key of their own. Each is given the next number as its key.
+type LongIds { keys: Map<List<u8>, Key> = Map(), next_number: u64 = 1 }
+
 pub type Parser {
   scanner: Scanner,
   holders: Holders,
   pool_count: Size,
-  long_ids: Map<List<u8>, Key> = Map(),  // those that hold a block, and have no key of their own
+  long_ids: LongIds = LongIds {},
   codes: Codes = :narrow([]),
   pages: List<Page> = [],
   line_number: Int = 1,
@@ -223,20 +226,33 @@ fn Parser.parse_line(edit self, line: [u8]) -> (Key, u32?) {
     succeeds
       and meaning is :event(id, pool)
       and pool == result.1.map(proper => Size(proper))
-      and is_looked_up(result.0, id, pool, old @long_ids, @long_ids, @line_number)
+      and is_looked_up(result.0, id, pool, old @long_ids, @long_ids)
   }
 
-  // No short id starts with a zero, and no two lines have the same number.
-  new_key = Key { low: 0, high: u64(@line_number) }
   match line.words().list() {
     ["alloc", id, bytes] | [_, "alloc", id, bytes] => {
       pool = @parse_proper_pool(bytes)
-      (short_key(id) else @long_ids.get_or_insert(id, new_key), some(pool))
+      (short_key(id) else @long_ids.hold(id), some(pool))
     }
-    ["free", id] | [_, "free", id] =>
-      (short_key(id) else @long_ids.swap_remove(id) else new_key, none)
+    ["free", id] | [_, "free", id] => (short_key(id) else @long_ids.release(id), none)
     else => fail Problem.not_an_event
   }
+}
+
+inline fn LongIds.hold(edit self, id: [u8]) -> Key {
+  new_key = @new_key()
+  @keys.get_or_insert(id, new_key)
+}
+
+inline fn LongIds.release(edit self, id: [u8]) -> Key {
+  new_key = @new_key()
+  @keys.swap_remove(id) else new_key
+}
+
+// No short id starts with a zero.
+inline fn LongIds.new_key(edit self) -> Key {
+  @next_number += 1
+  Key { low: 0, high: @next_number - 1 }
 }
 
 fn Parser.parse_proper_pool(self, digits: [u8]) -> u32 {

@@ -62,10 +62,10 @@ spec fn Parser.is_at(self, reading: Reading) -> Bool {
 }
 
 // The ledger is the reading's, with each id replaced by its key.
-spec fn is_keyed(reading: Reading, keyed: Ledger<Key>, long_ids: Map<List<u8>, Key>) -> Bool {
+spec fn is_keyed(reading: Reading, keyed: Ledger<Key>, long_ids: LongIds) -> Bool {
   held = reading.ledger.held
   reading.problem is none
-    and reading.line_number > 0
+    and long_ids.next_number > 0
     and keyed.events == reading.ledger.events
     and (every id: List<u8> {
       every key: Key {
@@ -73,36 +73,28 @@ spec fn is_keyed(reading: Reading, keyed: Ledger<Key>, long_ids: Map<List<u8>, K
       }
     })
     and (every id: List<u8> {
-      if held.has(id) { is_short_id(id) or long_ids.has(id) }
+      if held.has(id) { is_short_id(id) or long_ids.keys.has(id) }
     })
     and (every key: Key {
-      if keyed.held.has(key) { key.low != 0 or key.high < reading.line_number }
+      if keyed.held.has(key) { key.low != 0 or key.high < long_ids.next_number }
     })
-    and every id, key in long_ids {
+    and every id, key in long_ids.keys {
       not is_short_id(id)
         and key.low == 0
-        and 0 < key.high < reading.line_number
+        and 0 < key.high < long_ids.next_number
         and held.get(id) == keyed.held.get(key)
-        and every other, other_key in long_ids { other_key != key or other == id }
+        and every other, other_key in long_ids.keys { other_key != key or other == id }
     }
 }
 
-spec fn is_looked_up(
-  key: Key,
-  id: [u8],
-  pool: Size?,
-  before: Map<List<u8>, Key>,
-  after: Map<List<u8>, Key>,
-  line_number: Int,
-) -> Bool {
+spec fn is_looked_up(key: Key, id: [u8], pool: Size?, before: LongIds, after: LongIds) -> Bool {
   if is_short_id(id) { return key.spells(id) and identical(after, before) }
-  (if before.get(id) is some(known) {
-    key == known
-  } else {
-    key.low == 0 and key.high == line_number
-  })
-    and after.get(id) == (if pool is none { none } else { some(key) })
-    and every other: List<u8> { other == id or after.get(other) == before.get(other) }
+  key == (before.keys.get(id) else Key { low: 0, high: before.next_number })
+    and after.next_number > before.next_number
+    and after.keys.get(id) == (if pool is none { none } else { some(key) })
+    and every other: List<u8> {
+      other == id or after.keys.get(other) == before.keys.get(other)
+    }
 }
 
 spec fn is_accepted(run: Tokens, at: Size, keyed: Ledger<Key>) -> Bool {
@@ -116,7 +108,7 @@ spec fn ends_at(
   run: Tokens,
   stop: Size,
   keyed: Ledger<Key>,
-  long_ids: Map<List<u8>, Key>,
+  long_ids: LongIds,
   line_number: Int,
   count: Int,
   after: Reading,
@@ -136,7 +128,7 @@ spec fn ends_at(
 spec fn leads_to(
   run: Tokens,
   keyed: Ledger<Key>,
-  long_ids: Map<List<u8>, Key>,
+  long_ids: LongIds,
   line_number: Int,
   after: Reading,
 ) -> Bool {
@@ -147,7 +139,7 @@ spec fn leads_to(
 
 proof fn short_id_is_read(
   keyed: Ledger<Key>,
-  long_ids: Map<List<u8>, Key>,
+  long_ids: LongIds,
   reading: Reading,
   key: Key,
   id: List<u8>,
@@ -170,7 +162,7 @@ proof fn short_id_is_read(
 
 proof fn tokens_are_read(
   keyed: Ledger<Key>,
-  long_ids: Map<List<u8>, Key>,
+  long_ids: LongIds,
   reading: Reading,
   run: Tokens,
   text: [u8],
@@ -211,7 +203,7 @@ proof fn tokens_are_read(
 
 proof fn run_is_read(
   keyed: Ledger<Key>,
-  long_ids: Map<List<u8>, Key>,
+  long_ids: LongIds,
   reading: Reading,
   run: Tokens,
   text: [u8],
@@ -243,8 +235,8 @@ proof fn run_is_read(
 
 proof fn line_is_read(
   keyed: Ledger<Key>,
-  before: Map<List<u8>, Key>,
-  long_ids: Map<List<u8>, Key>,
+  before: LongIds,
+  long_ids: LongIds,
   reading: Reading,
   run: Tokens,
   id: List<u8>,
@@ -254,7 +246,7 @@ proof fn line_is_read(
   spec after = reading.after_line(:event(id, pool))
 
   require is_keyed(reading, keyed, before), run.count == 1, run.is_valid(0), id.size <= 1 << 48
-  require is_looked_up(key, id, pool, before, long_ids, reading.line_number)
+  require is_looked_up(key, id, pool, before, long_ids)
 
   claim are_valid(run) and leads_to(run, keyed, long_ids, reading.line_number, after)
 
