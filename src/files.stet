@@ -2,7 +2,7 @@
 import cli
 import cores
 import io
-import ./format { read_lines, read_trace }
+import ./format { Earlier, read_lines, read_trace }
 import ./sizes { Sizes }
 import ./trace { InvalidLine, Parser, Trace, ends_a_line, mistake_lasts, page_size }
 
@@ -38,13 +38,14 @@ pub fn read_traces(files: [cli.File], sizes: Sizes) -> (List<Trace>, List<Source
 
 fn read_whole(file: cli.File, sizes: Sizes) -> (Trace, Source) {
   claim if succeeds {
-    any io.read(_, _) returned text { result.0.is_read_from(text, sizes) }
+    any io.read(_, _) returned text { result.0.is_read_from([text], sizes) }
   }
 
   name = "{file}"
   text = io.read(file.path())
-  parsed = Trace.parse(name, text, sizes) catch mistake { fail InvalidTrace { name, mistake } }
-  (parsed, :kept(text))
+  var parser = Parser.new(sizes)
+  parser.add_trace(name, text) catch mistake { fail InvalidTrace { name, mistake } }
+  (parser.finish(), :kept(text))
 }
 
 // A file is skipped unless it's long, and stays the same while it's read.
@@ -53,8 +54,8 @@ fn stream(file: cli.File, sizes: Sizes) -> Streamed {
   claim every contents: List<u8> {
     if succeeds and io.holds(file.path().display(), contents) {
       match result {
-        :parsed(found) => found.is_read_from(contents, sizes)
-        :invalid(mistake) => mistake.stops(read_trace(contents, sizes))
+        :parsed(found) => found.is_read_from([contents], sizes)
+        :invalid(mistake) => mistake.stops(read_trace(Earlier {}, contents, sizes))
         :skipped => true
       }
     }
@@ -63,7 +64,11 @@ fn stream(file: cli.File, sizes: Sizes) -> Streamed {
   stat = io.stat(file.path()) else return :skipped
   if stat.kind is not :file or stat.size <= page_size { return :skipped }
   opened = io.open(file.path())
-  done = Streamed.parsed(parse_pages(opened, sizes).finish("{file}")) catch InvalidLine(mistake) {
+  done = {
+    var parser = parse_pages(opened, sizes)
+    parser.end_trace("{file}")
+    Streamed.parsed(parser.finish())
+  } catch InvalidLine(mistake) {
     :invalid(mistake)
   }
 
@@ -74,18 +79,18 @@ fn parse_pages(file: io.File, sizes: Sizes) -> Parser {
   // However it's cut into pages, the whole file is read, as long as it stays the same meanwhile.
   claim never uses files except [files.read]
   claim every contents: List<u8> {
-    if succeeds and io.holds(file.name, contents) { result.has_read(contents, sizes) }
+    if succeeds and io.holds(file.name, contents) { result.has_read([], contents, sizes) }
   }
 
   claim every contents: List<u8> {
     if fails InvalidLine(mistake) and io.holds(file.name, contents) {
-      mistake.stops(read_lines(contents, sizes))
+      mistake.stops(read_lines(Earlier {}, contents, sizes))
     }
   }
 
   var parser = Parser.new(sizes), buffer = List.filled(page_size, u8(0)), start = 0
   loop {
-    invariant parser.has_read(parser.text, sizes)
+    invariant parser.has_read([], parser.text, sizes)
       and ends_a_line(parser.text)
       and start == parser.text.size
     invariant every contents: List<u8> {
@@ -99,7 +104,7 @@ fn parse_pages(file: io.File, sizes: Sizes) -> Parser {
     }
 
     if buffer.find_last('\n') is some(last_break) {
-      proof mistake_lasts(parser.text + buffer[..=last_break], sizes)
+      proof mistake_lasts(Earlier {}, parser.text + buffer[..=last_break], sizes)
       parser.add_page(buffer[..=last_break])
       if start == 0 { parser.expect_bytes(file.size()) }
       start += last_break + 1

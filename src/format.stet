@@ -118,26 +118,38 @@ spec fn without_mark(text: [u8]) -> [u8] {
   text[start..]
 }
 
+// What the earlier traces of a sequence add up to.
+pub type Earlier = Ledger<List<u8>>
+
 // Reads a trace from its start, as far as this text goes.
-pub spec fn read_lines(text: [u8], sizes: Sizes) -> Reading {
-  Reading {}.after_text(without_mark(text), sizes)
+pub spec fn read_lines(earlier: Earlier, text: [u8], sizes: Sizes) -> Reading {
+  Reading { ledger: earlier }.after_text(without_mark(text), sizes)
 }
 
-pub spec fn read_trace(text: [u8], sizes: Sizes) -> Reading {
-  reading = read_lines(text, sizes)
-  has_request = any event in reading.ledger.events { not event.is_release }
-  if has_request or reading.problem is not none { return reading }
+pub spec fn read_trace(earlier: Earlier, text: [u8], sizes: Sizes) -> Reading {
+  reading = read_lines(earlier, text, sizes)
+  has_event = reading.ledger.events.size > earlier.events.size
+  if has_event or reading.problem is not none { return reading }
   Reading { line_number: 1, problem: Problem.no_requests }
 }
 
+// Each trace carries on from the one before, up to the first that has a mistake.
+pub spec fn read_sequence(texts: [List<u8>], sizes: Sizes) -> Reading {
+  decreases texts.size
+
+  last = texts.last() else return Reading {}
+  before = read_sequence(texts[..texts.size - 1], sizes)
+  if before.problem is none { read_trace(before.ledger, last, sizes) } else { before }
+}
+
 // In a trace that's accepted, every byte but white space has a line break somewhere after it.
-pub proof fn no_line_is_unfinished(text: [u8], sizes: Sizes) {
+pub proof fn no_line_is_unfinished(earlier: Earlier, text: [u8], sizes: Sizes) {
   spec lines = without_mark(text)
 
-  require read_trace(text, sizes).problem is none
+  require read_trace(earlier, text, sizes).problem is none
 
   claim every at, byte in lines { byte.is_space() or lines[at..].has('\n') } by {
-    line_break_follows(Reading {}, lines, at, sizes)
+    line_break_follows(Reading { ledger: earlier }, lines, at, sizes)
   }
 }
 

@@ -35,8 +35,8 @@ fn Parser.add(edit self, line: [u8], quote: Str, sizes: Sizes) {
   }
 }
 
-pub fn parse(name: Str, text: [u8], sizes: Sizes) -> List<Event> {
-  var parser = Parser {}, line_number = 0
+fn Parser.add_trace(edit self, name: Str, text: [u8], sizes: Sizes) {
+  var line_number = 0, has_event = false
   lines = (text.strip_prefix("\u{feff}") else text).split('\n').list()
   for line in lines {
     line_number += 1
@@ -49,16 +49,24 @@ pub fn parse(name: Str, text: [u8], sizes: Sizes) -> List<Event> {
     if line_number == lines.size { fail InvalidLine { line_number, problem: :cut_short } }
     if is_comment { continue }
     words = line.words().map(word => word.utf8_lossy()).join(" ")
-    parser.add(line, "{name}:{line_number}: {words}", sizes) catch problem {
+    has_event = true
+    @add(line, "{name}:{line_number}: {words}", sizes) catch problem {
       fail InvalidLine { line_number, problem }
     }
   }
 
-  if parser.events.all(event => event.is_release) {
-    fail InvalidLine { line_number: 1, problem: :no_requests }
-  }
+  if not has_event { fail InvalidLine { line_number: 1, problem: :no_requests } }
+}
 
+// Each text comes with its name.
+pub fn parse_sequence(texts: [(Text, List<u8>)], sizes: Sizes) -> List<Event> {
+  var parser = Parser {}
+  for (name, text) in texts { parser.add_trace(name, text, sizes) }
   take parser.events
+}
+
+pub fn parse(name: Str, text: [u8], sizes: Sizes) -> List<Event> {
+  parse_sequence([("{name}", copy text)], sizes)
 }
 
 pub fn first_refusal(counts: [Count], events: [Event]) -> Refusal? {

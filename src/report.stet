@@ -18,7 +18,11 @@ const margin_advice = """
 fn trace_table(workload: Workload) -> Text {
   var rows: List<List<Text>> = [["trace", "requests", "never freed"]]
   for trace in workload.traces {
-    rows.push([trace.name, "{trace.timeline.request_count()}", "{trace.timeline.never_freed()}"])
+    rows.push([
+      trace.segments[0].name,
+      "{trace.timeline.request_count()}",
+      "{trace.timeline.never_freed()}",
+    ])
   }
 
   unicode.format_table(rows, [:left, :right, :right])

@@ -3,8 +3,19 @@ import random
 import ./model
 import ./plain
 import ./sizes { Count, Sizes }
-import ./trace { Trace }
+import ./trace { Parser, Trace }
 import ./workload { Workload }
+
+// Each text comes with its name.
+pub fn sequence_of(texts: [(Text, List<u8>)], sizes: Sizes, stretch_size: Size? = none) -> Trace {
+  var parser = Parser.new(sizes)
+  for (name, text) in texts { parser.add_trace(name, text) }
+  parser.finish(stretch_size)
+}
+
+pub fn trace_of(name: Str, text: [u8], sizes: Sizes, stretch_size: Size? = none) -> Trace {
+  sequence_of([("{name}", copy text)], sizes, stretch_size)
+}
 
 // A semicolon in a trace stands for a line break, and the last line gets one too. The traces are
 // named t1, t2 and so on. Their stretches are short, so that even a small trace has several.
@@ -12,7 +23,7 @@ pub fn workload_of(size_list: Str, texts: List<Text>, stretch_size: Size = 3) ->
   sizes = Sizes.parse(size_list)
   var traces = List<Trace>()
   for at, text in texts {
-    traces.push(Trace.parse("t{at + 1}", "{text};".replace(";", "\n").bytes, sizes, stretch_size))
+    traces.push(trace_of("t{at + 1}", "{text};".replace(";", "\n").bytes, sizes, stretch_size))
   }
 
   Workload.new(sizes, traces)

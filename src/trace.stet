@@ -7,7 +7,8 @@ import crc
 import ./codes { Code, Codes, is_release }
 import ./demand { Demand }
 import ./format {
-  Problem, Reading, byte_order_mark, line_at, line_start, read_line, read_lines, read_trace,
+  Earlier, Problem, Reading, byte_order_mark, line_at, line_start, read_line, read_lines,
+  read_sequence, read_trace,
 }
 import ./holders { Holders, after_tokens, are_valid }
 import ./ledger { Ledger, are_codes_of }
@@ -18,7 +19,15 @@ import ./tokens { Key, Scanner, Tokens, ids_have_their_own_keys, is_short_id, ru
 // Some whole lines that were read together. An event's line is found by reading its page again.
 pub data Page { start: Size, end: Size, first_line_number: Int, first_event: Size, checksum: u64 }
 
-pub type Trace { pub readonly name: Text, pub readonly timeline: Timeline, pages: List<Page> }
+// The events that came from one file.
+pub data Segment { name: Text, first_event: Size, end_event: Size }
+
+// A sequence of traces is planned as one trace, which has a segment for each of them.
+pub type Trace {
+  pub readonly segments: List<Segment>,
+  pub readonly timeline: Timeline,
+  pages: List<Page>,
+}
   // Nothing is ever planned from a trace with no requests.
   claim any code in @timeline.demand().codes { not is_release(code) }
 
@@ -26,9 +35,9 @@ pub spec fn Trace.demand(self) -> Demand { @timeline.demand() }
 
 pub data InvalidLine { line_number: Int, problem: Problem }
 
-// The text has no mistake, and the events are those of its lines.
-pub spec fn Trace.is_read_from(self, text: [u8], sizes: Sizes) -> Bool {
-  (reading, demand) = (read_trace(text, sizes), @demand())
+// The texts have no mistake, and the events are those of their lines.
+pub spec fn Trace.is_read_from(self, texts: [List<u8>], sizes: Sizes) -> Bool {
+  (reading, demand) = (read_sequence(texts, sizes), @demand())
   reading.problem is none
     and demand.pool_count == sizes.pool_count()
     and are_codes_of(demand.codes, demand.proper_pools, reading.ledger.events)
@@ -41,6 +50,7 @@ pub spec fn InvalidLine.stops(self, reading: Reading) -> Bool {
 // The ids that hold a block and have no key of their own. Each is given the next number as its key.
 type LongIds { keys: Map<List<u8>, Key> = Map(), next_number: u64 = 1 }
 
+// Reads the traces of a sequence, one after another.
 pub type Parser {
   scanner: Scanner,
   holders: Holders,
@@ -48,23 +58,37 @@ pub type Parser {
   long_ids: LongIds = LongIds {},
   codes: Codes = :narrow([]),
   pages: List<Page> = [],
+  segments: List<Segment> = [],
+  pub readonly texts: ProofOnly<List<List<u8>>> = proof_only([]),  // the traces that have ended
+
+  // These are about the trace that's being read.
+  first_event: Size = 0,
   line_number: Int = 1,
-  pub readonly text: ProofOnly<List<u8>> = proof_only([]),  // the pages so far
+  bytes_read: Size = 0,
+  pub readonly text: ProofOnly<List<u8>> = proof_only([]),
 }
 
 pub spec fn Parser.sizes(self) -> Sizes { @scanner.sizes }
 
-// It has read this text rightly, and found no mistake.
-pub spec fn Parser.has_read(self, text: [u8], sizes: Sizes) -> Bool {
-  @text == text
+pub spec fn Parser.earlier(self) -> Earlier { read_sequence(@texts, @sizes()).ledger }
+
+// It has rightly read these traces and then this much of the next, and found no mistake.
+pub spec fn Parser.has_read(self, texts: [List<u8>], text: [u8], sizes: Sizes) -> Bool {
+  ended = read_sequence(texts, sizes)
+  @texts == texts
+    and @text == text
     and @sizes() == sizes
     and @pool_count == sizes.pool_count()
-    and (@pages.last()?.end else 0) == text.size
-    and @is_at(read_lines(text, sizes))
+    and ended.problem is none
+    and @first_event == ended.ledger.events.size
+    and @bytes_read == text.size
+    and @is_at(read_lines(ended.ledger, text, sizes))
 }
 
+pub spec fn Parser.is_between_traces(self) -> Bool { @has_read(@texts, [], @sizes()) }
+
 pub fn Parser.new(sizes: Sizes) -> Parser {
-  claim result.has_read([], sizes)
+  claim result.has_read([], [], sizes)
 
   pool_count = sizes.pool_count()
   Parser { scanner: Scanner.new(sizes), holders: Holders.new(pool_count), pool_count }
@@ -72,17 +96,18 @@ pub fn Parser.new(sizes: Sizes) -> Parser {
 
 pub fn Parser.add_page(edit self, text: [u8]) {
   spec sizes = (old self).sizes()
+  spec earlier = (old self).earlier()
   spec whole = old @text + text
 
-  // Each page but the last has to end with a line break.
-  proved require @has_read(@text, sizes), ends_a_line(@text)
+  // Each page but a trace's last has to end with a line break.
+  proved require @has_read(@texts, @text, sizes), ends_a_line(@text)
   claim if fails mistake {
-    mistake.stops(read_lines(whole, sizes))
+    mistake.stops(read_lines(earlier, whole, sizes))
   } else {
-    @has_read(whole, sizes)
+    @has_read(old @texts, whole, sizes)
   }
 
-  offset = @pages.last()?.end else 0
+  offset = @bytes_read
   start: Size = if offset == 0 and text.starts_with(byte_order_mark) {
     byte_order_mark.size
   } else {
@@ -97,8 +122,9 @@ pub fn Parser.add_page(edit self, text: [u8]) {
     checksum: crc.crc64(0, text[start..]),
   })
 
-  proof if offset > 0 { pages_join(@text, text, sizes) } else { prove whole == text }
-  @add_lines(text[start..], proof_only(read_lines(@text, sizes)))
+  proof if offset > 0 { pages_join(earlier, @text, text, sizes) } else { prove whole == text }
+  @add_lines(text[start..], proof_only(read_lines(earlier, @text, sizes)))
+  @bytes_read += text.size
   @text = proof_only(whole)
 }
 
@@ -175,11 +201,10 @@ inline fn Parser.add_unusual_line(
   @add_tokens(run, edit run_codes, proof_only(after))
 }
 
-// Makes room for the events of a text this long, judging by the pages so far. A list that grew bit
+// Makes room for the events of a trace this long, judging by its pages so far. A list that grew bit
 // by bit would leave its smaller copies behind.
 pub fn Parser.expect_bytes(edit self, text_size: Size) {
-  read = @pages.last()?.end else return
-  @codes.reserve(@codes.count() * (text_size / read) * 9 / 8)
+  @codes.reserve((@codes.count() - @first_event) * (text_size / @bytes_read) * 9 / 8)
 }
 
 // The tokens are from lines that follow one another. `new_codes` is scratch space.
@@ -261,47 +286,68 @@ fn Parser.parse_proper_pool(self, digits: [u8]) -> u32 {
   @scanner.proper_pool(u64(bytes)) else fail Problem.too_large
 }
 
-pub fn Parser.finish(take self, name: Str, stretch_size: Size? = none) -> Trace {
-  claim if @has_read(@text, @sizes()) {
-    if fails mistake {
-      mistake.stops(read_trace(@text, @sizes()))
-    } else {
-      succeeds and result.is_read_from(@text, @sizes())
-    }
+// The next page begins a new text, but the ids keep their blocks.
+pub fn Parser.end_trace(edit self, name: Str) {
+  spec sizes = (old self).sizes()
+  proved require @has_read(@texts, @text, sizes)
+  claim if fails mistake {
+    mistake.stops(read_trace((old self).earlier(), old @text, sizes))
+  } else {
+    @has_read(old @texts + [old @text], [], sizes)
   }
 
-  // A first event can only be a request.
-  if @codes.count() == 0 { fail InvalidLine { line_number: 1, problem: :no_requests } }
-
-  timeline = Timeline.new(take @codes, @holders.proper_pools, @pool_count, stretch_size)
-  prove not is_release(timeline.demand().codes[0])
-  Trace { name, timeline, pages: take @pages }
+  end_event = @codes.count()
+  if end_event <= @first_event { fail InvalidLine { line_number: 1, problem: :no_requests } }
+  @segments.push(Segment { name, first_event: @first_event, end_event })
+  @texts = proof_only(@texts + [@text])
+  (@first_event, @line_number, @bytes_read) = (end_event, 1, 0)
+  @text = proof_only([])
 }
 
 pub const page_size = 65_536
 
-pub fn Trace.parse(name: Str, text: [u8], sizes: Sizes, stretch_size: Size? = none) -> Trace {
-  // The events are the text's lines. If any line has a mistake, it fails with the first.
+pub fn Parser.add_trace(edit self, name: Str, text: [u8]) {
+  spec sizes = (old self).sizes()
+  spec earlier = (old self).earlier()
+  proved require @is_between_traces()
+
+  // The new events are the text's lines. If any line has a mistake, it fails with the first.
   claim if fails mistake {
-    mistake.stops(read_trace(text, sizes))
+    mistake.stops(read_trace(earlier, text, sizes))
   } else {
-    succeeds and result.is_read_from(text, sizes)
+    @has_read(old @texts + [text], [], sizes)
   }
 
-  var parser = Parser.new(sizes), start: Size = 0
+  var start: Size = 0
   while start < text.size {
-    invariant start <= text.size and parser.has_read(text[..start], sizes)
+    invariant start <= text.size and @has_read(old @texts, text[..start], sizes)
     invariant start == text.size or ends_a_line(text[..start])
 
     least_end = min(start + page_size, text.size)
     end = min(least_end + text[least_end..].find_or_end('\n') + 1, text.size)
-    proof if end < text.size { pages_join(text[..end], text[end..], sizes) }
+    proof if end < text.size { pages_join(earlier, text[..end], text[end..], sizes) }
 
-    parser.add_page(text[start..end])
+    @add_page(text[start..end])
     start = end
   }
 
-  parser.finish(name, stretch_size)
+  @end_trace(name)
+}
+
+pub fn Parser.finish(take self, stretch_size: Size? = none) -> Trace {
+  claim if @is_between_traces() { result.is_read_from(@texts, @sizes()) }
+
+  if @codes.count() == 0 { panic("a sequence has a trace, and a trace has an event") }
+
+  // A first event can only be a request.
+  timeline = Timeline.new(take @codes, @holders.proper_pools, @pool_count, stretch_size)
+  prove not is_release(timeline.demand().codes[0])
+  Trace { segments: take @segments, timeline, pages: take @pages }
+}
+
+// Returns the index of the segment that has this event.
+pub fn Trace.segment_of(self, event_index: Size) -> Size {
+  @segments.partition_point(segment => segment.end_event <= event_index)
 }
 
 pub fn Trace.page_of(self, event_index: Size) -> Page {
@@ -314,11 +360,12 @@ pub fn Trace.quote(self, event_index: Size, page_text: [u8]) -> Text? {
   page = @page_of(event_index)
   if crc.crc64(0, page_text) != page.checksum { return none }
 
+  name = @segments[@segment_of(event_index)].name
   var line_number = page.first_line_number, next_event = page.first_event
   for line in page_text.split('\n') {
     next_event += Int(has_event(line))
     if next_event > event_index {
-      return "{@name}:{line_number}: {line.words().map(word => word.utf8_lossy()).join(" ")}"
+      return "{name}:{line_number}: {line.words().map(word => word.utf8_lossy()).join(" ")}"
     }
 
     line_number += 1

@@ -1,5 +1,6 @@
 import random
 import ./plain
+import ./samples { sequence_of, trace_of }
 import ./timeline { Event }
 
 // The sizes are on both sides of the largest that the scanner looks up.
@@ -10,21 +11,24 @@ fn Trace.quote_from(self, text: [u8], event_index: Size) -> Text {
   @quote(event_index, text[page.start..page.end]) else panic("an event is on its page")
 }
 
-fn expect_same_as_plain(text: [u8]) {
+fn expect_same_as_plain(text: [u8]) { expect_sequence_same_as_plain([copy text]) }
+
+fn expect_sequence_same_as_plain(texts: [List<u8>]) {
   sizes = Sizes.parse(size_list)
-  events = plain.parse("t", text, sizes) catch mistake {
-    expect Trace.parse("t", text, sizes) fails InvalidLine { .. }
-    _ = Trace.parse("t", text, sizes) catch found { expect found == mistake }
+  named = List.filled_by(texts.size, at => ("t{at}", texts[at]))
+  events = plain.parse_sequence(named, sizes) catch mistake {
+    expect sequence_of(named, sizes) fails InvalidLine { .. }
+    _ = sequence_of(named, sizes) catch found { expect found == mistake }
     return
   }
 
-  parsed = Trace.parse("t", text, sizes)
+  parsed = sequence_of(named, sizes)
   expect parsed.timeline.event_count() == events.size
   for at, event in events {
     action: timeline.Action = if event.is_release { :release } else { :acquire }
     slot = parsed.timeline.event(event.request).slot
     expect parsed.timeline.event(at) == Event { action, slot, proper_pool: u32(event.pool) }
-    expect parsed.quote_from(text, at) == event.quote
+    expect parsed.quote_from(texts[parsed.segment_of(at)], at) == event.quote
   }
 }
 
@@ -61,6 +65,29 @@ test "lines of any shape, whole or damaged, are read as the plain parser reads t
   expect_same_as_plain(text)
 }
 
+test "a sequence, whole or damaged, is read as the plain parser reads it" (seed: u64) {
+  var rng = random.new(seed), live = List<Text>(), texts = List<List<u8>>()
+  for _ in 0..2 + rng.below(4) {
+    var text = mostly(edit rng, ["", "\u{feff}"])
+    for _ in 0..=rng.below(15) { text.add(any_line(edit rng, edit live)) }
+    text.add(mostly(edit rng, ["", " \r", "# end\n"]))
+    texts.push(text.into_bytes())
+  }
+
+  expect_sequence_same_as_plain(texts)
+
+  edit damaged = texts[rng.below(texts.size)]
+  at = rng.below(damaged.size)
+  if rng.below(2) == 0 { damaged[at] = u8(rng.below(256)) } else { damaged.truncate(at) }
+  expect_sequence_same_as_plain(texts)
+}
+
+test "long ids on the same line of two traces aren't mixed up" {
+  (first, second) = ("alarm-list-of-station-1", "alarm-list-of-station-2")
+  next = each("alloc {second} 100\nfree {first}\n", "free {second}\n", "alloc {first} 8\n")
+  expect_sequence_same_as_plain(["alloc {first} 8\n".into_bytes(), next.into_bytes()])
+}
+
 // The comment keeps the line far enough from the end for the scanner to take it.
 test "any four words are read as the plain parser reads them" {
   words = ["", "alloc ", "free ", "8 "]
@@ -92,7 +119,7 @@ test "line numbers carry on from page to page" {
   expect_same_as_plain(text + each("free b\n", "free a\n"))
 }
 
-fn parse_text(text: Str) -> Trace { Trace.parse("t", text.bytes, Sizes.parse("32,128")) }
+fn parse_text(text: Str) -> Trace { trace_of("t", text.bytes, Sizes.parse("32,128")) }
 
 test "ids become slots, which their pool uses again once they're freed" {
   parsed = parse_text("alloc a 32\nalloc b 33\nfree a\nalloc c 128\nfree b\nalloc a 0\n")
@@ -147,7 +174,7 @@ test "a damaged trace is read or refused, without a panic" (position: u8, new_by
   var text = copy "# c\n1 alloc a 8\nalloc b 99\n2 free a\nfree b\n".bytes
   at = Int(position) % text.size
   if new_byte is some(byte) { text[at] = byte } else { text.truncate(at) }
-  parsed = Trace.parse("t", text, Sizes.parse("32,128")) catch InvalidLine(_) { return }
+  parsed = trace_of("t", text, Sizes.parse("32,128")) catch InvalidLine(_) { return }
   for index in 0..parsed.timeline.event_count() {
     expect parsed.quote_from(text, index).starts_with("t:")
   }

@@ -17,29 +17,29 @@ proof fn texts_join(reading: Reading, first: [u8], second: [u8], sizes: Sizes) {
   texts_join(reading.after_line(read_line(first[..end], sizes)), first[end + 1..], second, sizes)
 }
 
-proof fn pages_join(first: [u8], second: [u8], sizes: Sizes) {
+proof fn pages_join(earlier: Earlier, first: [u8], second: [u8], sizes: Sizes) {
   require ends_a_line(first), not first.is_empty()
   claim identical(
-    read_lines(first + second, sizes),
-    read_lines(first, sizes).after_text(second, sizes),
+    read_lines(earlier, first + second, sizes),
+    read_lines(earlier, first, sizes).after_text(second, sizes),
   )
 
   start = if first.starts_with(byte_order_mark) { byte_order_mark.size } else { 0 }
-  texts_join(Reading {}, first[start..], second, sizes)
+  texts_join(Reading { ledger: earlier }, first[start..], second, sizes)
 }
 
 // No later line changes the first mistake.
-pub proof fn mistake_lasts(lines: [u8], sizes: Sizes) {
-  spec reading = read_lines(lines, sizes)
+pub proof fn mistake_lasts(earlier: Earlier, lines: [u8], sizes: Sizes) {
+  spec reading = read_lines(earlier, lines, sizes)
 
   require ends_a_line(lines), not lines.is_empty()
 
   claim every text: List<u8> {
     if lines.is_prefix_of(text) and reading.problem is not none {
-      identical(read_lines(text, sizes), reading)
+      identical(read_lines(earlier, text, sizes), reading)
     }
   } by {
-    pages_join(lines, text[lines.size..], sizes)
+    pages_join(earlier, lines, text[lines.size..], sizes)
   }
 }
 
