@@ -2,95 +2,147 @@
 import cli
 import cores
 import io
-import ./format { Earlier, read_lines, read_trace }
+import ./format { read_lines, read_trace }
 import ./sizes { Sizes }
 import ./trace { InvalidLine, Parser, Trace, ends_a_line, mistake_lasts, page_size }
 
 pub data InvalidTrace { name: Text, mistake: InvalidLine }
 
 // A long file's text isn't kept. Anything else's is, since a pipe can't be read twice.
-pub type Source = kept(List<u8>) | on_disk
+pub type Source { file: cli.File, kept: List<u8>? = none }
 
-type Streamed = parsed(Trace) | invalid(InvalidLine) | skipped
+// A sequence has a source for each of its segments.
+type EarlyResult = parsed(Trace, List<Source>) | invalid(InvalidTrace) | skipped
+
+type Streamed = parsed | invalid(InvalidLine) | spoiled
 
 // If several files have something wrong with them, it fails for the first.
-pub fn read_traces(files: [cli.File], sizes: Sizes) -> (List<Trace>, List<Source>) {
-  // No file is left out.
-  claim if succeeds { result.0.size == files.size and result.1.size == files.size }
+pub fn read_traces(sequences: [List<cli.File>], sizes: Sizes) -> (List<Trace>, List<List<Source>>) {
+  // No sequence is left out.
+  claim if succeeds {
+    result.0.size == sequences.size and result.1.size == sequences.size
+  }
 
-  // A file that fails here is read whole in its turn, which either works or says what's wrong.
-  streamed = cores.map(files, file => stream(file, sizes) catch _ { :skipped })
+  early = cores.map(sequences, files => read_early(files, sizes))
 
-  var traces = List<Trace>(), sources = List<Source>()
-  for at, done in take streamed {
-    (parsed, source) = match take done {
-      :parsed(found) => (found, Source.on_disk)
-      :invalid(mistake) => fail InvalidTrace { name: "{files[at]}", mistake }
-      :skipped => read_whole(files[at], sizes)
+  var traces = List<Trace>(), all_sources = List<List<Source>>()
+  for at, done in take early {
+    (parsed, sources) = match take done {
+      :parsed(found, its_sources) => (found, its_sources)
+      :invalid(invalid) => fail invalid
+      :skipped => read_sequence(sequences[at], sizes)
     }
 
     traces.push(parsed)
-    sources.push(source)
+    all_sources.push(sources)
   }
 
-  (traces, sources)
+  (traces, all_sources)
 }
 
-fn read_whole(file: cli.File, sizes: Sizes) -> (Trace, Source) {
-  claim if succeeds {
-    any io.read(_, _) returned text { result.0.is_read_from([text], sizes) }
+fn is_long(stat: io.Stat) -> Bool { stat.kind is :file and stat.size > page_size }
+
+// A sequence is read out of turn only if it has a long file, and no pipe. One that's skipped here
+// is read in its turn, which either works or says what's wrong.
+fn read_early(files: [cli.File], sizes: Sizes) -> EarlyResult {
+  stats = files.map(file => io.stat(file.path()) catch _ { none })
+  if stats.any(stat => stat?.kind != :file) { return :skipped }
+  if not stats.any(stat => stat is some(found) and is_long(found)) { return :skipped }
+  (parsed, sources) = read_sequence(files, sizes) catch e {
+    return match e {
+      InvalidTrace(invalid) => :invalid(invalid)
+      io.Error(_) => :skipped
+    }
   }
 
-  name = "{file}"
-  text = io.read(file.path())
-  var parser = Parser.new(sizes)
-  parser.add_trace(name, text) catch mistake { fail InvalidTrace { name, mistake } }
-  (parser.finish(), :kept(text))
+  :parsed(parsed, sources)
 }
 
-// A file is skipped unless it's long, and stays the same while it's read.
-fn stream(file: cli.File, sizes: Sizes) -> Streamed {
-  claim never uses files except [files.read]
-  claim every contents: List<u8> {
-    if succeeds and io.holds(file.path().display(), contents) {
-      match result {
-        :parsed(found) => found.is_read_from([contents], sizes)
-        :invalid(mistake) => mistake.stops(read_trace(Earlier {}, contents, sizes))
-        :skipped => true
+fn read_sequence(files: [cli.File], sizes: Sizes) -> (Trace, List<Source>) {
+  var parser = Parser.new(sizes), sources = files.map(file => Source { file }), at: Size = 0
+  while at < sources.size {
+    if sources[at].add_to(edit parser) {
+      at += 1
+    } else {
+      // A parser can't go back. Starting again is rare, and saves copying it before each file.
+      (parser, at) = (Parser.new(sizes), 0)
+    }
+  }
+
+  (parser.finish(), sources)
+}
+
+// Returns false if it has spoiled the parser. The text is then kept, so that can only happen once.
+fn Source.add_to(edit self, edit parser: Parser) -> Bool {
+  proved require parser.is_between_traces()
+
+  name = "{@file}"
+  if @kept is none and (io.stat(@file.path()) catch _ { none }) is some(stat) and is_long(stat) {
+    match stream(edit parser, @file, stat) catch _ { :spoiled } {
+      :parsed => return true
+      :invalid(mistake) => fail InvalidTrace { name, mistake }
+      :spoiled => {
+        @kept = io.read(@file.path())
+        return false
       }
     }
   }
 
-  stat = io.stat(file.path()) else return :skipped
-  if stat.kind is not :file or stat.size <= page_size { return :skipped }
+  text = @kept.take() else io.read(@file.path())
+  parser.add_trace(name, text) catch mistake { fail InvalidTrace { name, mistake } }
+  @kept = text
+  true
+}
+
+// The parser is spoiled unless the file stays the same while it's read.
+fn stream(edit parser: Parser, file: cli.File, stat: io.Stat) -> Streamed {
+  spec sizes = (old parser).sizes()
+  proved require parser.is_between_traces()
+  claim never uses files except [files.read]
+  claim every contents: List<u8> {
+    if succeeds and io.holds(file.path().display(), contents) {
+      match result {
+        :parsed => parser.has_read((old parser).texts + [contents], [], sizes)
+        :invalid(mistake) => mistake.stops(read_trace((old parser).earlier(), contents, sizes))
+        :spoiled => true
+      }
+    }
+  }
+
   opened = io.open(file.path())
   done = {
-    var parser = parse_pages(opened, sizes)
+    parse_pages(edit parser, opened)
     parser.end_trace("{file}")
-    Streamed.parsed(parser.finish())
+    Streamed.parsed
   } catch InvalidLine(mistake) {
     :invalid(mistake)
   }
 
-  if opened.stat() == stat { done } else { :skipped }
+  if opened.stat() == stat { done } else { :spoiled }
 }
 
-fn parse_pages(file: io.File, sizes: Sizes) -> Parser {
+fn parse_pages(edit parser: Parser, file: io.File) {
+  spec texts = (old parser).texts
+  spec earlier = (old parser).earlier()
+  spec sizes = (old parser).sizes()
+  proved require parser.is_between_traces()
+  claim if succeeds { parser.has_read(texts, parser.text, sizes) }
+
   // However it's cut into pages, the whole file is read, as long as it stays the same meanwhile.
   claim never uses files except [files.read]
   claim every contents: List<u8> {
-    if succeeds and io.holds(file.name, contents) { result.has_read([], contents, sizes) }
+    if succeeds and io.holds(file.name, contents) { parser.has_read(texts, contents, sizes) }
   }
 
   claim every contents: List<u8> {
     if fails InvalidLine(mistake) and io.holds(file.name, contents) {
-      mistake.stops(read_lines(Earlier {}, contents, sizes))
+      mistake.stops(read_lines(earlier, contents, sizes))
     }
   }
 
-  var parser = Parser.new(sizes), buffer = List.filled(page_size, u8(0)), start = 0
+  var buffer = List.filled(page_size, u8(0)), start = 0
   loop {
-    invariant parser.has_read([], parser.text, sizes)
+    invariant parser.has_read(texts, parser.text, sizes)
       and ends_a_line(parser.text)
       and start == parser.text.size
     invariant every contents: List<u8> {
@@ -100,11 +152,11 @@ fn parse_pages(file: io.File, sizes: Sizes) -> Parser {
     size = file.read_at(start, edit buffer)
     if size < buffer.size {
       parser.add_page(buffer[..size])
-      return parser
+      return
     }
 
     if buffer.find_last('\n') is some(last_break) {
-      proof mistake_lasts(Earlier {}, parser.text + buffer[..=last_break], sizes)
+      proof mistake_lasts(earlier, parser.text + buffer[..=last_break], sizes)
       parser.add_page(buffer[..=last_break])
       if start == 0 { parser.expect_bytes(file.size()) }
       start += last_break + 1
@@ -115,13 +167,13 @@ fn parse_pages(file: io.File, sizes: Sizes) -> Parser {
 }
 
 // Returns an event's place and its line. It fails if that line's page is no longer in the file.
-pub fn Source.quote(self, file: cli.File, parsed: Trace, event_index: Size) -> Text {
+pub fn Source.quote(self, parsed: Trace, event_index: Size) -> Text {
   page = parsed.page_of(event_index)
-  text = match self {
-    :kept(whole) => some(copy whole[page.start..page.end])
-    :on_disk => io.open(file.path()).read_exact(page.start, page.end - page.start)
+  text = match @kept {
+    some(whole) => some(copy whole[page.start..page.end])
+    none => io.open(@file.path()).read_exact(page.start, page.end - page.start)
   }
 
-  page_text = text else fail io.error(file.path(), :changed)
-  parsed.quote(event_index, page_text) else fail io.error(file.path(), :changed)
+  page_text = text else fail io.error(@file.path(), :changed)
+  parsed.quote(event_index, page_text) else fail io.error(@file.path(), :changed)
 }

@@ -1,4 +1,4 @@
-// poolplan --sizes 32,128,512 TRACE...
+// poolplan --sizes 32,128,512 TRACE [[+] TRACE]...
 import cli
 import io
 import system
@@ -9,6 +9,8 @@ import ./sizes { Sizes }
 import ./workload { Workload }
 
 // Finds how many blocks each fixed pool needs, when small requests may borrow from larger pools.
+// A `+` between traces joins them into a sequence, as in `shift + flood`. A sequence starts with
+// every block free, and each later trace in it starts with the blocks that are still held.
 data Options {
   sizes: Text,         // the pools' block sizes in bytes, as in 32,128,512
   traces: TraceFiles,  // a file whose lines are `[TIME] alloc ID BYTES` and `[TIME] free ID`
@@ -21,11 +23,33 @@ Options is cli.Cli { sizes as "-s --sizes LIST", traces as "TRACE" }
 // The ways that a run can fail. Each one holds the message for the user.
 type Failure = invalid_trace(Text) | invalid_argument(Text) | write_failed(Text)
 
-fn plan_and_describe(trace_files: [cli.File], sizes: Sizes) -> Text {
-  (traces, sources) = read_traces(trace_files, sizes)
+// A `+` joins the traces on each side of it.
+fn sequences_of(operands: [cli.File]) -> List<List<cli.File>> {
+  misplaced = Failure.invalid_argument("+ needs a trace on each side")
+  var sequences = List<List<cli.File>>(), is_joined = false
+  for operand in operands {
+    is_plus = operand.text() == "+"
+    if is_plus {
+      if is_joined or sequences.is_empty() { fail misplaced }
+    } else if is_joined {
+      sequences[sequences.size - 1].push(operand)
+    } else {
+      sequences.push([operand])
+    }
+
+    is_joined = is_plus
+  }
+
+  if is_joined { fail misplaced }
+  sequences
+}
+
+fn plan_and_describe(sequences: [List<cli.File>], sizes: Sizes) -> Text {
+  (traces, sources) = read_traces(sequences, sizes)
   workload = Workload.new(sizes, traces)
   report.describe(workload, search.plan(workload), quote: (at, event_index) => {
-    sources[at].quote(trace_files[at], workload.traces[at], event_index)
+    trace = workload.traces[at]
+    sources[at][trace.segment_of(event_index)].quote(trace, event_index)
   })
 }
 
@@ -37,7 +61,8 @@ fn run(options: Options) {
     fail Failure.invalid_argument("--sizes: {e.message}")
   }
 
-  output = plan_and_describe(options.traces, sizes) catch e {
+  sequences = sequences_of(options.traces)
+  output = plan_and_describe(sequences, sizes) catch e {
     match e {
       InvalidTrace { name, mistake } =>
         fail Failure.invalid_trace("{name}:{mistake.line_number}: {mistake.problem.message}")

@@ -353,3 +353,68 @@ test "a report is about one version of a long file, whenever that's changed" (
     }
   })
 }
+
+test "a trace that's joined by + starts with the blocks that are still held" with scenarios {
+  stdout = """
+    trace    requests  never freed
+    boot            2            1
+    + flood         1            2
+
+    block size  own peak  recommended  bytes
+            32         2            2     64
+           128         1            1    128
+
+    bytes for own peaks   192
+    bytes recommended     192
+    bytes saved             0
+    lower bound in bytes  160
+    candidates tried        3
+
+    Put any safety margin in the largest pool. An extra block in a smaller
+    one can change who borrows, and so cause a refusal.
+
+    32-byte pool, with 1 instead of 2:
+      refused at flood:1: alloc list 128
+        after boot
+        pool last found empty at boot:2: alloc clock 32
+        live requests: 1 x 32
+
+    128-byte pool, with 0 instead of 1:
+      refused at flood:1: alloc list 128
+        after boot
+        live requests: 1 x 32
+
+    """
+  with_tool(() => {
+    write_file("boot", "alloc probe 32\nalloc clock 32\nfree probe\n")
+    write_file("flood", "alloc list 128\n")
+    expect run_command("--sizes 32,128 boot + flood") == CommandResult { stdout }
+    expect run_command("boot + --sizes 32,128 flood") == CommandResult { stdout }
+  })
+}
+
+test "the first mistake in a sequence is reported with its own file and line" with scenarios {
+  (traces, complaint) = each(
+    ("shift + flood leave", "leave:2: this id doesn't hold a block"),
+    ("shift + leave + leave", "leave:2: this id doesn't hold a block"),
+    ("shift + shift", "shift:1: this id already holds a block"),
+    ("shift + gap + leave", "gap:1: the trace has no requests"),
+    ("shift + gap + missing bad", "gap:1: the trace has no requests"),
+  )
+  stderr = "poolplan: {complaint}\n"
+  with_tool(() => {
+    write_file("shift", "alloc badge 24\n")
+    write_file("flood", "alloc a1 28\n")
+    write_file("leave", "# Signing out.\nfree badge\n")
+    write_file("gap", "\n# Recording started.\n")
+    expect run_command("--sizes 32 {traces}") == CommandResult { exit_code: 1, stderr }
+  })
+}
+
+test "a + needs a trace on each side, whatever is in the files" with scenarios {
+  traces = each("+", "+ bad", "bad +", "bad + + flood", "missing + flood +", "bad -- +")
+  stderr = "poolplan: + needs a trace on each side\n"
+  with_tool(() => {
+    expect run_command("-s 32 {traces}") == CommandResult { exit_code: 2, stderr }
+  })
+}

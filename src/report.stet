@@ -6,6 +6,7 @@ import ./floor
 import ./moments { LimitingMoment, limiting_moments }
 import ./search { Plan }
 import ./sizes { Count, Sizes }
+import ./trace { Trace }
 import ./workload { Workload }
 
 const margin_advice = """
@@ -14,15 +15,16 @@ const margin_advice = """
 
   """
 
-// The blocks that are never freed are shown because the other traces may have to include them.
 fn trace_table(workload: Workload) -> Text {
   var rows: List<List<Text>> = [["trace", "requests", "never freed"]]
   for trace in workload.traces {
-    rows.push([
-      trace.segments[0].name,
-      "{trace.timeline.request_count()}",
-      "{trace.timeline.never_freed()}",
-    ])
+    for at, segment in trace.segments {
+      rows.push([
+        if at == 0 { segment.name } else { "+ {segment.name}" },
+        "{trace.timeline.request_count(segment.first_event, segment.end_event)}",
+        "{trace.timeline.held_before(segment.end_event)}",
+      ])
+    }
   }
 
   unicode.format_table(rows, [:left, :right, :right])
@@ -60,8 +62,15 @@ fn live_list(sizes: Sizes, live_requests: [Count]) -> Text {
   if items.is_empty() { "none" } else { items.join(", ") }
 }
 
-fn moment_lines<E>(sizes: Sizes, moment: LimitingMoment, quote: fn(Size) -> Text fails E) -> Text {
+fn moment_lines<E>(
+  sizes: Sizes,
+  trace: Trace,
+  moment: LimitingMoment,
+  quote: fn(Size) -> Text fails E,
+) -> Text {
   var lines: List<Text> = ["  refused at {quote(moment.refused_at)}"]
+  earlier = trace.segments[..trace.segment_of(moment.refused_at)].map(segment => segment.name)
+  if not earlier.is_empty() { lines.push("    after {earlier.join(" + ")}") }
   if moment.found_empty_at != moment.refused_at {
     lines.push("    pool last found empty at {quote(moment.found_empty_at)}")
   }
@@ -81,9 +90,9 @@ fn pool_limits<E>(
   if counts[pool] == 0 { return "{name} needs no blocks.\n" }
 
   var text = "{name}, with {counts[pool] - 1} instead of {counts[pool]}:\n"
-  for index in 0..found.size {
+  for index, trace in workload.traces {
     moment = found[index] else continue
-    text.add(moment_lines(workload.sizes, moment, event_index => quote(index, event_index)))
+    text.add(moment_lines(workload.sizes, trace, moment, event_index => quote(index, event_index)))
   }
 
   text

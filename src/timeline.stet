@@ -121,11 +121,12 @@ pub fn Timeline.event(self, at: Size) -> Event {
 
 pub fn Timeline.own_peaks(self) -> [Count] { @stretches[0].later_peaks }
 
-pub fn Timeline.never_freed(self) -> Int {
-  @stretches[@stretches.size - 1].live.sum(count => Int(count))
-}
+pub fn Timeline.held_before(self, at: Size) -> Int { @live_before(at).sum(count => Int(count)) }
 
-pub fn Timeline.request_count(self) -> Int { (@event_count() + @never_freed()) / 2 }
+// Counts the requests among the events in `start..end`.
+pub fn Timeline.request_count(self, start: Size, end: Size) -> Int {
+  (end - start + @held_before(end) - @held_before(start)) / 2
+}
 
 // The index of a stretch's first event.
 pub fn Timeline.start_of(self, stretch: Size) -> Size { @stretches[stretch].start }

@@ -123,7 +123,7 @@ fn parse_text(text: Str) -> Trace { trace_of("t", text.bytes, Sizes.parse("32,12
 
 test "ids become slots, which their pool uses again once they're freed" {
   parsed = parse_text("alloc a 32\nalloc b 33\nfree a\nalloc c 128\nfree b\nalloc a 0\n")
-  expect parsed.timeline.slot_count() == 3 and parsed.timeline.request_count() == 4
+  expect parsed.timeline.slot_count() == 3 and parsed.timeline.request_count(0, 6) == 4
   expect List.filled_by(parsed.timeline.event_count(), at => parsed.timeline.event(at)) == [
     Event { action: :acquire, slot: 0, proper_pool: 0 },
     Event { action: :acquire, slot: 1, proper_pool: 1 },

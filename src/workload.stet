@@ -1,4 +1,5 @@
-// All that the pools have to serve. Each trace starts with every block free.
+// All that the pools have to serve. Each trace is a whole sequence, so it starts with every block
+// free.
 import ./rule
 import ./sizes { Count, Sizes }
 import ./trace { Trace }

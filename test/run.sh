@@ -68,3 +68,8 @@ expect_exit 0 "$PROGRAM" --sizes 32,128 crowded
 expect_text out '32-byte pool, with 69998 instead of 69999:'
 expect_text out 'refused at crowded:70000: alloc 70000 8'
 expect_text out 'live requests: 69999 x 32'
+
+# A file named + is written ./+, and a pipe can be anywhere in a sequence.
+echo 'free b' > +
+cat good | expect_exit 0 "$PROGRAM" --sizes 32,128 crowded + /dev/stdin + ./+
+expect_text out '+ ./+                0            1'
