@@ -9,28 +9,37 @@ import ./trace { InvalidLine, Parser, Trace, ends_a_line, mistake_lasts, page_si
 pub data InvalidTrace { name: Text, mistake: InvalidLine }
 
 // A long file's text isn't kept. Anything else's is, since a pipe can't be read twice.
-pub type Source { file: cli.File, kept: List<u8>? = none }
+pub type Source { file: cli.File, kept: Frozen<List<u8>>? = none }
 
-// A sequence has a source for each of its segments.
+// The start of a sequence, with a source for each trace that has been read.
+type Progress { parser: Parser, sources: List<Source> = [] }
+
 type EarlyResult = parsed(Trace, List<Source>) | invalid(InvalidTrace) | skipped
 
 type Streamed = parsed | invalid(InvalidLine) | spoiled
 
-// If several files have something wrong with them, it fails for the first.
-pub fn read_traces(sequences: [List<cli.File>], sizes: Sizes) -> (List<Trace>, List<List<Source>>) {
+// Returns each sequence as one trace, with a source for each of its segments. The startup is read
+// once, and begins them all. If several files have something wrong, it fails for the first.
+pub fn read_traces(
+  startup: cli.File?,
+  sequences: [List<cli.File>],
+  sizes: Sizes,
+) -> (List<Trace>, List<List<Source>>) {
   // No sequence is left out.
   claim if succeeds {
     result.0.size == sequences.size and result.1.size == sequences.size
   }
 
-  early = cores.map(sequences, files => read_early(files, sizes))
+  var start = Progress { parser: Parser.new(sizes) }
+  if startup is some(file) { start = start.after([file]) }
+  early = cores.map(sequences, files => read_early(start, files))
 
   var traces = List<Trace>(), all_sources = List<List<Source>>()
   for at, done in take early {
     (parsed, sources) = match take done {
       :parsed(found, its_sources) => (found, its_sources)
       :invalid(invalid) => fail invalid
-      :skipped => read_sequence(sequences[at], sizes)
+      :skipped => start.after(sequences[at]).finish()
     }
 
     traces.push(parsed)
@@ -44,11 +53,11 @@ fn is_long(stat: io.Stat) -> Bool { stat.kind is :file and stat.size > page_size
 
 // A sequence is read out of turn only if it has a long file, and no pipe. One that's skipped here
 // is read in its turn, which either works or says what's wrong.
-fn read_early(files: [cli.File], sizes: Sizes) -> EarlyResult {
+fn read_early(start: Progress, files: [cli.File]) -> EarlyResult {
   stats = files.map(file => io.stat(file.path()) catch _ { none })
   if stats.any(stat => stat?.kind != :file) { return :skipped }
   if not stats.any(stat => stat is some(found) and is_long(found)) { return :skipped }
-  (parsed, sources) = read_sequence(files, sizes) catch e {
+  (parsed, sources) = start.after(files).finish() catch e {
     return match e {
       InvalidTrace(invalid) => :invalid(invalid)
       io.Error(_) => :skipped
@@ -58,17 +67,22 @@ fn read_early(files: [cli.File], sizes: Sizes) -> EarlyResult {
   :parsed(parsed, sources)
 }
 
-fn read_sequence(files: [cli.File], sizes: Sizes) -> (Trace, List<Source>) {
-  var parser = Parser.new(sizes), sources = files.map(file => Source { file }), at: Size = 0
+fn Progress.after(self, files: [cli.File]) -> Progress {
+  var parser = copy @parser, sources = files.map(file => Source { file }), at: Size = 0
   while at < sources.size {
     if sources[at].add_to(edit parser) {
       at += 1
     } else {
       // A parser can't go back. Starting again is rare, and saves copying it before each file.
-      (parser, at) = (Parser.new(sizes), 0)
+      (parser, at) = (copy @parser, 0)
     }
   }
 
+  Progress { parser, sources: (copy @sources) + sources }
+}
+
+fn Progress.finish(take self) -> (Trace, List<Source>) {
+  Progress { parser, sources } = take self
   (parser.finish(), sources)
 }
 
@@ -82,14 +96,14 @@ fn Source.add_to(edit self, edit parser: Parser) -> Bool {
       :parsed => return true
       :invalid(mistake) => fail InvalidTrace { name, mistake }
       :spoiled => {
-        @kept = io.read(@file.path())
+        @kept = Frozen.of(io.read(@file.path()))
         return false
       }
     }
   }
 
-  text = @kept.take() else io.read(@file.path())
-  parser.add_trace(name, text) catch mistake { fail InvalidTrace { name, mistake } }
+  text = @kept else Frozen.of(io.read(@file.path()))
+  parser.add_trace(name, text.value) catch mistake { fail InvalidTrace { name, mistake } }
   @kept = text
   true
 }
@@ -170,7 +184,7 @@ fn parse_pages(edit parser: Parser, file: io.File) {
 pub fn Source.quote(self, parsed: Trace, event_index: Size) -> Text {
   page = parsed.page_of(event_index)
   text = match @kept {
-    some(whole) => some(copy whole[page.start..page.end])
+    some(whole) => some(copy whole.value[page.start..page.end])
     none => io.open(@file.path()).read_exact(page.start, page.end - page.start)
   }
 

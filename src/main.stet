@@ -1,4 +1,4 @@
-// poolplan --sizes 32,128,512 TRACE [[+] TRACE]...
+// poolplan --sizes 32,128,512 [--startup TRACE] TRACE [[+] TRACE]...
 import cli
 import io
 import system
@@ -13,12 +13,15 @@ import ./workload { Workload }
 // every block free, and each later trace in it starts with the blocks that are still held.
 data Options {
   sizes: Text,         // the pools' block sizes in bytes, as in 32,128,512
+  startup: cli.File?,  // a trace to put at the front of every sequence
   traces: TraceFiles,  // a file whose lines are `[TIME] alloc ID BYTES` and `[TIME] free ID`
 }
 
 type TraceFiles = List<cli.File> where it.size > 0
 
-Options is cli.Cli { sizes as "-s --sizes LIST", traces as "TRACE" }
+Options is cli.Cli {
+  sizes as "-s --sizes LIST", startup as "--startup TRACE", traces as "TRACE"
+}
 
 // The ways that a run can fail. Each one holds the message for the user.
 type Failure = invalid_trace(Text) | invalid_argument(Text) | write_failed(Text)
@@ -44,13 +47,18 @@ fn sequences_of(operands: [cli.File]) -> List<List<cli.File>> {
   sequences
 }
 
-fn plan_and_describe(sequences: [List<cli.File>], sizes: Sizes) -> Text {
-  (traces, sources) = read_traces(sequences, sizes)
+fn plan_and_describe(startup: cli.File?, sequences: [List<cli.File>], sizes: Sizes) -> Text {
+  (traces, sources) = read_traces(startup, sequences, sizes)
   workload = Workload.new(sizes, traces)
-  report.describe(workload, search.plan(workload), quote: (at, event_index) => {
-    trace = workload.traces[at]
-    sources[at][trace.segment_of(event_index)].quote(trace, event_index)
-  })
+  report.describe(
+    workload,
+    search.plan(workload),
+    has_startup: startup is not none,
+    quote: (at, event_index) => {
+      trace = workload.traces[at]
+      sources[at][trace.segment_of(event_index)].quote(trace, event_index)
+    },
+  )
 }
 
 fn run(options: Options) {
@@ -62,7 +70,7 @@ fn run(options: Options) {
   }
 
   sequences = sequences_of(options.traces)
-  output = plan_and_describe(sequences, sizes) catch e {
+  output = plan_and_describe(options.startup, sequences, sizes) catch e {
     match e {
       InvalidTrace { name, mistake } =>
         fail Failure.invalid_trace("{name}:{mistake.line_number}: {mistake.problem.message}")
@@ -82,8 +90,9 @@ fn report_error(exit_code: u8, message: Str) -> u8 {
 
 fn main() -> u8 {
   options = cli.read<Options>("poolplan", reject_repeats: true) catch e {
-    if e.reason is :repeated { return report_error(2, "--sizes was given more than once") }
-    return cli.report(e)
+    if e.reason is not :repeated { return cli.report(e) }
+    option = if "{e.name}" == "--startup" { "--startup" } else { "--sizes" }
+    return report_error(2, "{option} was given more than once")
   }
 
   run(options) catch failure {

@@ -390,6 +390,16 @@ test "a trace that's joined by + starts with the blocks that are still held" wit
     write_file("flood", "alloc list 128\n")
     expect run_command("--sizes 32,128 boot + flood") == CommandResult { stdout }
     expect run_command("boot + --sizes 32,128 flood") == CommandResult { stdout }
+
+    // A startup isn't joined by a +, so the report doesn't say that it is.
+    rows = """
+      trace  requests  never freed
+      boot          2            1
+      flood         1            2
+      """
+    (_, some(rest)) = stdout.cut_text("\n\n") else panic("a blank line follows the table")
+    expect run_command("--sizes 32,128 --startup boot flood")
+      == CommandResult { stdout: "{rows}\n\n{rest.replace("    after boot\n", "")}" }
   })
 }
 
@@ -412,9 +422,132 @@ test "the first mistake in a sequence is reported with its own file and line" wi
 }
 
 test "a + needs a trace on each side, whatever is in the files" with scenarios {
-  traces = each("+", "+ bad", "bad +", "bad + + flood", "missing + flood +", "bad -- +")
+  traces = each(
+    "+",
+    "+ bad",
+    "bad +",
+    "bad + + flood",
+    "missing + flood +",
+    "bad -- +",
+    "--startup bad + flood",
+    "flood + --startup bad",
+  )
   stderr = "poolplan: + needs a trace on each side\n"
   with_tool(() => {
     expect run_command("-s 32 {traces}") == CommandResult { exit_code: 2, stderr }
+  })
+}
+
+test "each sequence may free a startup block, and the startup's refusal is shown once"
+    with scenarios {
+  stdout = """
+    trace  requests  never freed
+    boot          3            1
+    shift         2            1
+    flood         4            3
+
+    block size  own peak  recommended  bytes
+            32         4            2     64
+           512         2            2   1024
+
+    bytes for own peaks   1152
+    bytes recommended     1088
+    bytes saved             64
+    lower bound in bytes  1088
+    candidates tried        14
+
+    Put any safety margin in the largest pool. An extra block in a smaller
+    one can change who borrows, and so cause a refusal.
+
+    32-byte pool, with 1 instead of 2:
+      refused at flood:5: alloc a4 28
+        live requests: 3 x 32
+
+    512-byte pool, with 1 instead of 2:
+      refused at boot:3: alloc font 500
+        live requests: 1 x 512
+
+    """
+  with_tool(() => {
+    write_file(
+      "boot",
+      "# Power on.\nalloc config 400\nalloc font 500\nfree font\nfree config\nalloc user 20\n",
+    )
+    write_file("shift", "\u{feff}alloc badge 24\nfree user\nalloc user 30\nfree badge\n")
+    write_file("flood", "free user\nalloc a1 28\nalloc a2 28\nalloc a3 28\nalloc a4 28\nfree a1\n")
+    expect run_command("--sizes 32,512 shift flood --startup boot") == CommandResult { stdout }
+  })
+}
+
+test "a refusal after a + names the earlier traces, without the startup" with scenarios {
+  stdout = """
+    trace    requests  never freed
+    boot            1            1
+    shift           3            4
+    + leave         0            2
+    + flood         3            4
+    flood           3            3
+
+    block size  own peak  recommended  bytes
+            32         3            3     96
+           128         2            2    256
+
+    bytes for own peaks   352
+    bytes recommended     352
+    bytes saved             0
+    lower bound in bytes  352
+    candidates tried        7
+
+    Put any safety margin in the largest pool. An extra block in a smaller
+    one can change who borrows, and so cause a refusal.
+
+    32-byte pool, with 2 instead of 3:
+      refused at flood:4: alloc list 100
+        after shift + leave
+        pool last found empty at flood:3: alloc a2 28
+        live requests: 3 x 32, 1 x 128
+
+    128-byte pool, with 1 instead of 2:
+      refused at shift:3: alloc incoming 96
+        live requests: 2 x 32, 1 x 128
+
+    """
+  with_tool(() => {
+    write_file("boot", "alloc clock 16\n")
+    write_file("shift", "alloc badge 24\nalloc outgoing 96\nalloc incoming 96\n")
+    write_file("leave", "free outgoing\nfree badge\n")
+    write_file("flood", "# Alarms.\nalloc a1 28\nalloc a2 28\nalloc list 100\nfree a1\n")
+    expect run_command("--sizes 32,128 --startup boot shift + leave + flood flood")
+      == CommandResult { stdout }
+  })
+}
+
+test "an id that the startup still holds can't be requested" with scenarios {
+  stderr = "poolplan: flood:2: this id already holds a block\n"
+  with_tool(() => {
+    write_file("boot", "alloc probe 8\nalloc clock 8\nfree probe\n")
+    write_file("flood", "alloc probe 8\nalloc clock 8\n")
+    expect run_command("--sizes 32 --startup boot flood") == CommandResult { exit_code: 1, stderr }
+  })
+}
+
+test "the startup is checked first, and the next file can't finish its last line" with scenarios {
+  stderr = "poolplan: boot:2: the last line has no line break, so the trace may be cut short\n"
+  with_tool(() => {
+    write_file("boot", "alloc clock 16\nalloc config 40")
+    write_file("flood", "0\nalloc a1 28\n")
+    expect run_command("--sizes 32,512 flood --startup boot")
+      == CommandResult { exit_code: 1, stderr }
+    expect run_command("--sizes 32 bad --startup x")
+      == CommandResult { exit_code: 2, stderr: "poolplan: \"x\": no such file or folder\n" }
+  })
+}
+
+test "--startup can't be given twice, or with no other trace" with scenarios {
+  second = each("--startup bad flood", "flood --startup=startup")
+  stderr = "poolplan: --startup was given more than once\n"
+  with_tool(() => {
+    expect run_command("-s 128 --startup bad {second}") == CommandResult { exit_code: 2, stderr }
+    expect run_command("-s 128 --startup bad") == run_command("-s 128")
   })
 }

@@ -6,7 +6,7 @@ import ./floor
 import ./moments { LimitingMoment, limiting_moments }
 import ./search { Plan }
 import ./sizes { Count, Sizes }
-import ./trace { Trace }
+import ./trace { Segment, Trace }
 import ./workload { Workload }
 
 const margin_advice = """
@@ -15,12 +15,24 @@ const margin_advice = """
 
   """
 
-fn trace_table(workload: Workload) -> Text {
+// Every sequence begins with the same startup, so only the first one's is reported.
+fn repeats_startup(trace_index: Size, segment_index: Size, has_startup: Bool) -> Bool {
+  has_startup and segment_index == 0 and trace_index > 0
+}
+
+// Returns the segments that come before this one and are joined to it by `+`.
+fn joined_before(trace: Trace, segment_index: Size, has_startup: Bool) -> [Segment] {
+  trace.segments[Int(has_startup and segment_index > 0)..segment_index]
+}
+
+fn trace_table(workload: Workload, has_startup: Bool) -> Text {
   var rows: List<List<Text>> = [["trace", "requests", "never freed"]]
-  for trace in workload.traces {
+  for index, trace in workload.traces {
     for at, segment in trace.segments {
+      if repeats_startup(index, at, has_startup) { continue }
+      plus = if joined_before(trace, at, has_startup).is_empty() { "" } else { "+ " }
       rows.push([
-        if at == 0 { segment.name } else { "+ {segment.name}" },
+        "{plus}{segment.name}",
         "{trace.timeline.request_count(segment.first_event, segment.end_event)}",
         "{trace.timeline.held_before(segment.end_event)}",
       ])
@@ -64,13 +76,15 @@ fn live_list(sizes: Sizes, live_requests: [Count]) -> Text {
 
 fn moment_lines<E>(
   sizes: Sizes,
-  trace: Trace,
   moment: LimitingMoment,
+  earlier: [Segment],
   quote: fn(Size) -> Text fails E,
 ) -> Text {
   var lines: List<Text> = ["  refused at {quote(moment.refused_at)}"]
-  earlier = trace.segments[..trace.segment_of(moment.refused_at)].map(segment => segment.name)
-  if not earlier.is_empty() { lines.push("    after {earlier.join(" + ")}") }
+  if not earlier.is_empty() {
+    lines.push("    after {earlier.map(segment => segment.name).join(" + ")}")
+  }
+
   if moment.found_empty_at != moment.refused_at {
     lines.push("    pool last found empty at {quote(moment.found_empty_at)}")
   }
@@ -84,6 +98,7 @@ fn pool_limits<E>(
   counts: [Count],
   pool: Size,
   found: [LimitingMoment?],
+  has_startup: Bool,
   quote: fn(Size, Size) -> Text fails E,
 ) -> Text {
   name = "{workload.sizes.bytes[pool]}-byte pool"
@@ -92,17 +107,27 @@ fn pool_limits<E>(
   var text = "{name}, with {counts[pool] - 1} instead of {counts[pool]}:\n"
   for index, trace in workload.traces {
     moment = found[index] else continue
-    text.add(moment_lines(workload.sizes, trace, moment, event_index => quote(index, event_index)))
+    at = trace.segment_of(moment.refused_at)
+    if repeats_startup(index, at, has_startup) { continue }
+    earlier = joined_before(trace, at, has_startup)
+    text.add(
+      moment_lines(workload.sizes, moment, earlier, event_index => quote(index, event_index))
+    )
   }
 
   text
 }
 
 // `quote` is given the indexes of a trace and of one of its events.
-pub fn describe<E>(workload: Workload, plan: Plan, quote: fn(Size, Size) -> Text fails E) -> Text {
+pub fn describe<E>(
+  workload: Workload,
+  plan: Plan,
+  has_startup: Bool,
+  quote: fn(Size, Size) -> Text fails E,
+) -> Text {
   peaks = workload.own_peaks()
   var sections: List<Text> = [
-    trace_table(workload),
+    trace_table(workload, has_startup),
     count_table(workload.sizes, peaks, plan.counts),
     totals(workload, peaks, plan),
     margin_advice,
@@ -110,7 +135,7 @@ pub fn describe<E>(workload: Workload, plan: Plan, quote: fn(Size, Size) -> Text
   by_trace = parallel.map(workload.traces, trace => limiting_moments(plan.counts, trace))
   for pool in 0..peaks.size {
     found = by_trace.map(by_pool => by_pool[pool])
-    sections.push(pool_limits(workload, plan.counts, pool, found, quote))
+    sections.push(pool_limits(workload, plan.counts, pool, found, has_startup, quote))
   }
 
   sections.join("\n")

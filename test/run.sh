@@ -73,3 +73,7 @@ expect_text out 'live requests: 69999 x 32'
 echo 'free b' > +
 cat good | expect_exit 0 "$PROGRAM" --sizes 32,128 crowded + /dev/stdin + ./+
 expect_text out '+ ./+                0            1'
+
+# A startup is read only once, however many sequences it begins.
+cat good | expect_exit 0 "$PROGRAM" --sizes 32,128 ./+ ./+ + good --startup=/dev/stdin
+expect_text out 'refused at /dev/stdin:1: alloc a 8'
