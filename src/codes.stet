@@ -1,6 +1,8 @@
 // Stores a trace's events compactly, and picks out those that a replay needs.
 part proofs/codes
 
+import cpu/simd
+
 // Stands for a request for as long as it holds a block. A freed slot is used again, by a request
 // with the same proper pool.
 pub type Slot = u32
@@ -18,9 +20,9 @@ pub const piece_size = 1024
 const row_size = 8
 type Row = [Code; row_size]
 
-pub type Codes = narrow(List<u16>) | wide(List<u32>)
+type Stored = narrow(List<u16>) | wide(List<u32>)
 
-pub spec fn Codes.all(self) -> [Code] {
+spec fn Stored.all(self) -> [Code] {
   opaque
   match self {
     :narrow(codes) => codes.map(code => Code(code))
@@ -28,7 +30,7 @@ pub spec fn Codes.all(self) -> [Code] {
   }
 }
 
-pub fn Codes.count(self) -> Size {
+fn Stored.count(self) -> Size {
   claim result == @all().size
 
   match self {
@@ -37,7 +39,7 @@ pub fn Codes.count(self) -> Size {
   }
 }
 
-pub fn Codes.at(self, index: Size) -> Code {
+fn Stored.at(self, index: Size) -> Code {
   claim index < @all().size and result == @all()[index]
 
   match self {
@@ -46,7 +48,7 @@ pub fn Codes.at(self, index: Size) -> Code {
   }
 }
 
-pub fn Codes.reserve(edit self, more: Size) {
+fn Stored.reserve(edit self, more: Size) {
   claim @all() == (old self).all()
 
   match edit self {
@@ -55,8 +57,7 @@ pub fn Codes.reserve(edit self, more: Size) {
   }
 }
 
-// `slot_count` is how many slots there are so far.
-pub simd fn Codes.extend(edit self, more: [Code], slot_count: Size) {
+simd fn Stored.extend(edit self, more: [Code], slot_count: Size) {
   claim @all() == (old self).all() + more
 
   if self is :narrow(codes) and 2 * slot_count > 1 << 16 {
@@ -69,7 +70,7 @@ pub simd fn Codes.extend(edit self, more: [Code], slot_count: Size) {
   }
 }
 
-pub fn Codes.translate(edit self, new_codes: [Code]) {
+fn Stored.translate(edit self, new_codes: [Code]) {
   claim @all().size == (old self).all().size
   claim every at, code in (old self).all() {
     code < new_codes.size and @all()[at] == new_codes[code]
@@ -79,6 +80,68 @@ pub fn Codes.translate(edit self, new_codes: [Code]) {
     :narrow(codes) => for edit code in codes { code = u16(new_codes[code]) }
     :wide(codes) => for edit code in codes { code = new_codes[code] }
   }
+}
+
+// The shared codes come first. They're stored once for all copies, but each copy may number its
+// slots differently, so `shared_as` says what they stand for here.
+pub type Codes { shared: Frozen<Stored>, shared_as: List<Code>, own: Stored }
+  claim every code in @shared.all() { code < @shared_as.size }
+
+pub fn Codes.new() -> Codes {
+  claim result.all().is_empty()
+
+  Codes { shared: Frozen.of(Stored.narrow([])), shared_as: [], own: :narrow([]) }
+}
+
+pub spec fn Codes.all(self) -> [Code] {
+  opaque
+  @shared.all().map(code => @shared_as.get(code) else 0) + @own.all()
+}
+
+pub fn Codes.count(self) -> Size {
+  claim result == @all().size
+
+  @shared.count() + @own.count()
+}
+
+pub fn Codes.at(self, index: Size) -> Code {
+  claim index < @all().size and result == @all()[index]
+
+  if index < @shared.count() { return @shared_as[@shared.at(index)] }
+  @own.at(index - @shared.count())
+}
+
+pub fn Codes.reserve(edit self, more: Size) {
+  claim @all() == (old self).all()
+
+  @own.reserve(more)
+}
+
+// `slot_count` is how many slots there are so far.
+pub fn Codes.extend(edit self, more: [Code], slot_count: Size) {
+  claim @all() == (old self).all() + more
+
+  @own.extend(more, slot_count)
+}
+
+// Lets copies share the codes so far. This can only be done once.
+pub fn Codes.share(edit self, slot_count: Size) {
+  require @shared.count() == 0
+  proved require every code in @all() { code < 2 * slot_count }
+  claim @all() == (old self).all()
+
+  @shared_as = List.filled_by(2 * slot_count, code => Code(code))
+  @shared = Frozen.of(replace(edit @own, :narrow([])))
+}
+
+pub fn Codes.translate(edit self, new_codes: [Code]) {
+  claim @all().size == (old self).all().size
+  claim every at, code in (old self).all() {
+    code < new_codes.size and @all()[at] == new_codes[code]
+  }
+
+  @shared_as = @shared_as.map(code => new_codes[code])
+  @own.translate(new_codes)
 }
 
 // How many of the codes from `start` up to `end` aren't below `least`.
@@ -138,13 +201,45 @@ simd fn Codes.select(self, start: Size, end: Size, least: Code, edit kept: [Code
   claim result <= kept.size and is_piece(kept[..result], @all(), start, end, least)
 
   all: ProofOnly<List<Code>> = proof_only(@all())
-  match self {
+  if start < @shared.count() { return @select_shared(start, end, least, edit kept) }
+  (from, to) = (start - @shared.count(), end - @shared.count())
+  match @own {
+    :narrow(codes) => {
+      for ahead in to..min(to + piece_size, codes.size) by 32 { codes.prefetch(ahead) }
+      select_from(codes[from..to], code => Code(code), least, edit kept, all, start)
+    }
+    :wide(codes) => select_from(codes[from..to], code => code, least, edit kept, all, start)
+  }
+}
+
+// The same, for a piece that starts among the shared codes.
+simd fn Codes.select_shared(self, start: Size, end: Size, least: Code, edit kept: [Code]) -> Size {
+  claim kept.size == old kept.size
+  claim result <= kept.size and is_piece(kept[..result], @all(), start, end, least)
+
+  all: ProofOnly<List<Code>> = proof_only(@all())
+  if end > @shared.count() {
+    codes = List.filled_by(end - start, at => @at(start + at))
+    return select_from(codes, code => code, least, edit kept, all, start)
+  }
+
+  simd.enable_gathers()
+  shared_as = @shared_as[..]
+  match @shared {
     :narrow(codes) => {
       for ahead in end..min(end + piece_size, codes.size) by 32 { codes.prefetch(ahead) }
-      select_from(codes[start..end], code => Code(code), least, edit kept, all, start)
+      select_from(codes[start..end], code => look_up(shared_as, code), least, edit kept, all, start)
     }
-    :wide(codes) => select_from(codes[start..end], code => code, least, edit kept, all, start)
+    :wide(codes) =>
+      select_from(codes[start..end], code => look_up(shared_as, code), least, edit kept, all, start)
   }
+}
+
+// The `min` never changes the code. It takes the guard's place, so that a row is gathered at once.
+inline fn look_up(table: [Code], code: Code) -> Code {
+  proved require code < table.size
+
+  table[min(code, Code(table.size - 1))]
 }
 
 // For each mask, the positions of its set bits.

@@ -31,7 +31,11 @@ pub fn read_traces(
   }
 
   var start = Progress { parser: Parser.new(sizes) }
-  if startup is some(file) { start = start.after([file]) }
+  if startup is some(file) {
+    start = start.after([file])
+    start.parser.share_events()
+  }
+
   early = cores.map(sequences, files => read_early(start, files))
 
   var traces = List<Trace>(), all_sources = List<List<Source>>()

@@ -56,7 +56,7 @@ pub type Parser {
   holders: Holders,
   pool_count: Size,
   long_ids: LongIds = LongIds {},
-  codes: Codes = :narrow([]),
+  codes: Codes = Codes.new(),
   pages: List<Page> = [],
   segments: List<Segment> = [],
   pub readonly texts: ProofOnly<List<List<u8>>> = proof_only([]),  // the traces that have ended
@@ -332,6 +332,13 @@ pub fn Parser.add_trace(edit self, name: Str, text: [u8]) {
   }
 
   @end_trace(name)
+}
+
+// Lets copies of this parser share the events so far. This can only be done once.
+pub fn Parser.share_events(edit self) {
+  claim if (old self).is_between_traces() { @has_read(old @texts, [], (old self).sizes()) }
+
+  @codes.share(@holders.proper_pools.size)
 }
 
 pub fn Parser.finish(take self, stretch_size: Size? = none) -> Trace {

@@ -77,3 +77,10 @@ expect_text out '+ ./+                0            1'
 # A startup is read only once, however many sequences it begins.
 cat good | expect_exit 0 "$PROGRAM" --sizes 32,128 ./+ ./+ + good --startup=/dev/stdin
 expect_text out 'refused at /dev/stdin:1: alloc a 8'
+
+# Sequences share a startup's codes, which may be wider or narrower than their own.
+echo 'free z' > leave
+expect_exit 0 "$PROGRAM" --sizes 32,128 --startup crowded leave good
+expect_text out 'refused at crowded:70000: alloc 70000 8'
+expect_exit 0 "$PROGRAM" --sizes 32,128 --startup good ./+ crowded
+expect_text out 'live requests: 69999 x 32, 1 x 128'
