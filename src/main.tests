@@ -181,15 +181,21 @@ test "a mistake in a long file is reported without loading the file" with scenar
 
 // The parts of a report that are put together from each trace's own file, as the plain planner has
 // them.
-fn plain_limits(sizes: Sizes, counts: [Count], traces: [List<plain.Event>]) -> List<Text> {
+fn plain_limits(
+  sizes: Sizes,
+  counts: [Count],
+  traces: [List<plain.Event>],
+  startup_events: Size = 0,
+) -> List<Text> {
   var lines = List<Text>()
   for pool, count in counts {
     if count == 0 { continue }
     lines.push("{sizes.bytes[pool]}-byte pool, with {count - 1} instead of {count}:")
-    var fewer = copy counts
+    var fewer = copy counts, has_shown_startup = false
     fewer[pool] -= 1
     for events in traces {
       refusal = plain.first_refusal(fewer, events) else continue
+      if refusal.at < startup_events and replace(edit has_shown_startup, true) { continue }
       lines.push("  refused at {events[refusal.at].quote}")
       if refusal.last_misses[pool] is some(miss) and miss != refusal.at {
         lines.push("    pool last found empty at {events[miss].quote}")
@@ -326,8 +332,11 @@ test "a report is about one version of a long file, whenever that's changed" (
     :same_size => before.replace("6:00", "7:00")
   }
 
-  command = "-s 8,32 long"
+  // In a sequence, the traces before a changed one have to be parsed again.
+  command = each("-s 8,32 long", "-s 8,32 --startup flood leave + long + end")
   with_tool(() => {
+    write_file("leave", "free b\n")
+    write_file("end", "free c\n")
     write_file("long", after)
     var allowed: List<CommandResult> = [run_command(command)]
     write_file("long", before)
@@ -549,5 +558,85 @@ test "--startup can't be given twice, or with no other trace" with scenarios {
   with_tool(() => {
     expect run_command("-s 128 --startup bad {second}") == CommandResult { exit_code: 2, stderr }
     expect run_command("-s 128 --startup bad") == run_command("-s 128")
+  })
+}
+
+// A file's name and its text.
+type Recording = (Text, List<u8>)
+
+// The file may have a byte order mark, and a comment that makes it long.
+fn record(edit rng: random.Rng, name: Str, lines: [Str]) -> Recording {
+  mark = "\u{feff}".repeat(rng.below(2))
+  comment = if rng.below(4) == 0 { "{"#".repeat(page_size - rng.below(100))}\n" } else { "" }
+  text = "{mark}{comment}{lines.join("\n")}\n"
+  write_file(name, text)
+  ("{name}", text.into_bytes())
+}
+
+fn record_in_parts(edit rng: random.Rng, name: Str, lines: [Str]) -> List<Recording> {
+  var parts = List<Recording>(), start = 0
+  while start < lines.size {
+    end = min(start + 1 + rng.below(lines.size * 3 / 2), lines.size)
+    parts.push(record(edit rng, "{name}{parts.size}", lines[start..end]))
+    start = end
+  }
+
+  parts
+}
+
+fn counts_and_totals(report: Str) -> Text { report.split_text("\n\n").list()[1..3].join("\n") }
+
+// Each sequence goes some way through the startup's recording, and then has events of its own.
+test "sequences get the counts of their joined files, and the plain planner's lines" (
+  seed: u64,
+  has_startup: Bool,
+) with scenarios {
+  set_time_limit(120s)
+  var rng = random.new(seed), command = "-s 8,16,24,32", traces = List<List<plain.Event>>()
+  sizes = Sizes.parse("8,16,24,32")
+  early_text = samples.phased_text(edit rng, largest: 32, phase_lines: 30)
+  early = early_text.lines()
+  cut = if has_startup { 1 + rng.below(early.size) } else { 0 }
+  with_tool(() => {
+    var front = List<Recording>()
+    if has_startup {
+      front.push(record(edit rng, "boot", early[..cut]))
+      command.add(" --startup boot")
+    }
+
+    for name in ["a", "b", "c"] {
+      late = samples.phased_text(edit rng, largest: 32, phase_lines: 30)
+        .replace("0x", "a-rather-long-id")
+      lines = early[..cut + rng.below(early.size - cut + 1)] + late.lines()
+      write_file(name, "{lines.join("\n")}\n")
+      parts = record_in_parts(edit rng, name, lines[cut..])
+      command.add(" {parts.map(((part_name, _)) => part_name).join(" + ")}")
+      traces.push(plain.parse_sequence(front + parts, sizes))
+    }
+
+    report = run_command(command).stdout
+    expect counts_and_totals(report) == counts_and_totals(run_command("-s 8,16,24,32 a b c").stdout)
+    printed = report.lines().filter(line => line.contains(" at ") or line.contains("instead of"))
+    expect printed.join("\n")
+      == plain_limits(sizes, plain.plan(sizes, traces).counts, traces, startup_events: cut)
+        .join("\n")
+  })
+}
+
+test "a sequence's long files aren't loaded, and its first fault comes before a later one's"
+    with scenarios {
+  padding = "# padding\n".repeat(10_000)
+  with_tool(() => {
+    write_file("boot", "alloc clock 8\n{padding}")
+    write_file("long", "{padding}free clock\n")
+    expect run_command("-s 32 --startup boot long + boot + long long").exit_code == 0
+    expect run_command("-s 32 --startup boot long + long + x").stderr
+      == "poolplan: long:10001: this id doesn't hold a block\n"
+    expect Fs.read.calls.size == 0
+
+    expect run_command("-s 32 flood + x long + boot").stderr
+      == "poolplan: \"x\": no such file or folder\n"
+    expect run_command("-s 32 boot + bad + long long").stderr
+      == "poolplan: bad:2: this id doesn't hold a block\n"
   })
 }

@@ -75,3 +75,19 @@ for pool, section in enumerate(report.split("\n\n")[-len(SIZES):]):
     lines = {name: refused_line(fewer, events) for name, events in traces.items()}
     expected = [(name, str(line)) for name, line in lines.items() if line]
     assert expected and re.findall(r"refused at (\w+):(\d+):", section) == expected, section
+
+
+def counts_and_totals(*arguments):
+    output = subprocess.check_output([*command[:3], *arguments], text=True, timeout=60)
+    return output.split("\n\n")[1:3]
+
+
+# The flood is cut in three, and its first part is the startup of two sequences.
+with open("flood") as file:
+    flood = file.readlines()
+third = len(flood) // 3
+parts = {"a": flood[:third], "b": flood[third:-third], "c": flood[-third:], "ab": flood[:-third]}
+for name, part in parts.items():
+    with open(name, "w") as file:
+        file.writelines(part)
+assert counts_and_totals("--startup", "a", "b", "+", "c", "b") == counts_and_totals("flood", "ab")
