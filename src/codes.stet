@@ -214,6 +214,7 @@ simd fn Codes.select(self, start: Size, end: Size, least: Code, edit kept: [Code
 
 // The same, for a piece that starts among the shared codes.
 simd fn Codes.select_shared(self, start: Size, end: Size, least: Code, edit kept: [Code]) -> Size {
+  proved require start < @shared.all().size
   claim kept.size == old kept.size
   claim result <= kept.size and is_piece(kept[..result], @all(), start, end, least)
 
@@ -223,23 +224,31 @@ simd fn Codes.select_shared(self, start: Size, end: Size, least: Code, edit kept
     return select_from(codes, code => code, least, edit kept, all, start)
   }
 
+  // No code is above `last`. The `min` takes a guard's place, so that a row is gathered at once.
   simd.enable_gathers()
   shared_as = @shared_as[..]
+  last = Code(shared_as.size - 1)
   match @shared {
     :narrow(codes) => {
       for ahead in end..min(end + piece_size, codes.size) by 32 { codes.prefetch(ahead) }
-      select_from(codes[start..end], code => look_up(shared_as, code), least, edit kept, all, start)
+      select_from(
+        codes[start..end],
+        code => shared_as[min(Code(code), last)],
+        least,
+        edit kept,
+        all,
+        start,
+      )
     }
-    :wide(codes) =>
-      select_from(codes[start..end], code => look_up(shared_as, code), least, edit kept, all, start)
+    :wide(codes) => select_from(
+      codes[start..end],
+      code => shared_as[min(Code(code), last)],
+      least,
+      edit kept,
+      all,
+      start,
+    )
   }
-}
-
-// The `min` never changes the code. It takes the guard's place, so that a row is gathered at once.
-inline fn look_up(table: [Code], code: Code) -> Code {
-  proved require code < table.size
-
-  table[min(code, Code(table.size - 1))]
 }
 
 // For each mask, the positions of its set bits.

@@ -11,8 +11,19 @@ pub data InvalidTrace { name: Text, mistake: InvalidLine }
 // A long file's text isn't kept. Anything else's is, since a pipe can't be read twice.
 pub type Source { file: cli.File, kept: Frozen<List<u8>>? = none }
 
+// This is the text that's kept, or else what the file holds, if it hasn't changed.
+spec fn Source.has_text(self, text: [u8]) -> Bool {
+  match @kept {
+    some(whole) => whole.value == text
+    none => every contents: List<u8> {
+      if io.holds(@file.path().display(), contents) { contents == text }
+    }
+  }
+}
+
 // The start of a sequence, with a source for each trace that has been read.
 type Progress { parser: Parser, sources: List<Source> = [] }
+  claim @parser.is_between_traces() and @parser.texts.size == @sources.size
 
 type EarlyResult = parsed(Trace, List<Source>) | invalid(InvalidTrace) | skipped
 
@@ -25,9 +36,14 @@ pub fn read_traces(
   sequences: [List<cli.File>],
   sizes: Sizes,
 ) -> (List<Trace>, List<List<Source>>) {
-  // No sequence is left out.
+  // No file is left out.
   claim if succeeds {
-    result.0.size == sequences.size and result.1.size == sequences.size
+    result.0.size == sequences.size
+      and result.1.size == sequences.size
+      and every at, files in sequences {
+        count = Int(startup is not none) + files.size
+        result.0[at].segments.size == count and result.1[at].size == count
+      }
   }
 
   var start = Progress { parser: Parser.new(sizes) }
@@ -40,6 +56,11 @@ pub fn read_traces(
 
   var traces = List<Trace>(), all_sources = List<List<Source>>()
   for at, done in take early {
+    invariant traces.size == at and all_sources.size == at and every index in 0..at {
+      count = Int(startup is not none) + sequences[index].size
+      traces[index].segments.size == count and all_sources[index].size == count
+    }
+
     (parsed, sources) = match take done {
       :parsed(found, its_sources) => (found, its_sources)
       :invalid(invalid) => fail invalid
@@ -58,6 +79,10 @@ fn is_long(stat: io.Stat) -> Bool { stat.kind is :file and stat.size > page_size
 // A sequence is read out of turn only if it has a long file, and no pipe. One that's skipped here
 // is read in its turn, which either works or says what's wrong.
 fn read_early(start: Progress, files: [cli.File]) -> EarlyResult {
+  claim if result is :parsed(parsed, sources) {
+    sources.size == start.sources.size + files.size and parsed.segments.size == sources.size
+  }
+
   stats = files.map(file => io.stat(file.path()) catch _ { none })
   if stats.any(stat => stat?.kind != :file) { return :skipped }
   if not stats.any(stat => stat is some(found) and is_long(found)) { return :skipped }
@@ -72,8 +97,31 @@ fn read_early(start: Progress, files: [cli.File]) -> EarlyResult {
 }
 
 fn Progress.after(self, files: [cli.File]) -> Progress {
+  spec done = @sources.size
+
+  // The parser goes on with each file's text, once and in order.
+  claim never uses files except [files.read]
+  claim if succeeds {
+    result.sources.size == done + files.size
+      and result.parser.texts[..done] == @parser.texts
+      and result.parser.sizes() == @parser.sizes()
+  }
+
+  claim if succeeds {
+    every at, file in files {
+      source = result.sources[done + at]
+      identical(source.file, file) and source.has_text(result.parser.texts[done + at])
+    }
+  }
+
   var parser = copy @parser, sources = files.map(file => Source { file }), at: Size = 0
   while at < sources.size {
+    invariant parser.is_between_traces() and parser.sizes() == @parser.sizes()
+    invariant at <= sources.size and sources.size == files.size
+    invariant parser.texts.size == done + at and parser.texts[..done] == @parser.texts
+    invariant every index, source in sources { identical(source.file, files[index]) }
+    invariant every index in 0..at { sources[index].has_text(parser.texts[done + index]) }
+
     if sources[at].add_to(edit parser) {
       at += 1
     } else {
@@ -86,13 +134,27 @@ fn Progress.after(self, files: [cli.File]) -> Progress {
 }
 
 fn Progress.finish(take self) -> (Trace, List<Source>) {
+  claim result.0.is_read_from(@parser.texts, @parser.sizes()) and identical(result.1, @sources)
+
   Progress { parser, sources } = take self
   (parser.finish(), sources)
 }
 
 // Returns false if it has spoiled the parser. The text is then kept, so that can only happen once.
 fn Source.add_to(edit self, edit parser: Parser) -> Bool {
+  spec texts = (old parser).texts
   proved require parser.is_between_traces()
+  claim never uses files except [files.read]
+  claim if succeeds and result {
+    parser.texts.last() is some(text)
+      and parser.has_read(texts + [text], [], (old parser).sizes())
+      and @has_text(text)
+  }
+
+  claim if @kept is some(whole) {
+    identical(@kept, old @kept)
+      or any io.read(path, _) returned text { path == @file.path() and whole.value == text }
+  }
 
   name = "{@file}"
   if @kept is none and (io.stat(@file.path()) catch _ { none }) is some(stat) and is_long(stat) {
@@ -117,6 +179,10 @@ fn stream(edit parser: Parser, file: cli.File, stat: io.Stat) -> Streamed {
   spec sizes = (old parser).sizes()
   proved require parser.is_between_traces()
   claim never uses files except [files.read]
+  claim if succeeds and result is :parsed {
+    parser.texts.last() is some(text) and parser.has_read((old parser).texts + [text], [], sizes)
+  }
+
   claim every contents: List<u8> {
     if succeeds and io.holds(file.path().display(), contents) {
       match result {

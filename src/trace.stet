@@ -7,8 +7,8 @@ import crc
 import ./codes { Code, Codes, is_release }
 import ./demand { Demand }
 import ./format {
-  Earlier, Problem, Reading, byte_order_mark, line_at, line_start, read_line, read_lines,
-  read_sequence, read_trace,
+  Earlier, Problem, Reading, byte_order_mark, line_at, line_start, read_first_line, read_line,
+  read_lines, read_sequence, read_trace,
 }
 import ./holders { Holders, after_tokens, are_valid }
 import ./ledger { Ledger, are_codes_of }
@@ -39,6 +39,7 @@ pub data InvalidLine { line_number: Int, problem: Problem }
 pub spec fn Trace.is_read_from(self, texts: [List<u8>], sizes: Sizes) -> Bool {
   (reading, demand) = (read_sequence(texts, sizes), @demand())
   reading.problem is none
+    and @segments.size == texts.size
     and demand.pool_count == sizes.pool_count()
     and are_codes_of(demand.codes, demand.proper_pools, reading.ledger.events)
 }
@@ -76,6 +77,7 @@ pub spec fn Parser.earlier(self) -> Earlier { read_sequence(@texts, @sizes()).le
 pub spec fn Parser.has_read(self, texts: [List<u8>], text: [u8], sizes: Sizes) -> Bool {
   ended = read_sequence(texts, sizes)
   @texts == texts
+    and @segments.size == texts.size
     and @text == text
     and @sizes() == sizes
     and @pool_count == sizes.pool_count()
@@ -336,7 +338,8 @@ pub fn Parser.add_trace(edit self, name: Str, text: [u8]) {
 
 // Lets copies of this parser share the events so far. This can only be done once.
 pub fn Parser.share_events(edit self) {
-  claim if (old self).is_between_traces() { @has_read(old @texts, [], (old self).sizes()) }
+  proved require @is_between_traces()
+  claim @has_read(old @texts, [], (old self).sizes())
 
   @codes.share(@holders.proper_pools.size)
 }
@@ -350,6 +353,34 @@ pub fn Parser.finish(take self, stretch_size: Size? = none) -> Trace {
   timeline = Timeline.new(take @codes, @holders.proper_pools, @pool_count, stretch_size)
   prove not is_release(timeline.demand().codes[0])
   Trace { segments: take @segments, timeline, pages: take @pages }
+}
+
+// Splitting any trace of a sequence between two lines changes neither its events nor whether it's
+// accepted, unless that leaves a part with no events.
+pub proof fn splitting_keeps_the_events(
+  before: [List<u8>],
+  first: List<u8>,
+  second: List<u8>,
+  after: [List<u8>],
+  sizes: Sizes,
+) {
+  spec whole = read_sequence(before + [first + second] + after, sizes)
+  spec split = read_sequence(before + [first, second] + after, sizes)
+
+  require ends_a_line(first), not second.starts_with(byte_order_mark)
+  require split.problem != Problem.no_requests
+  decreases after.size
+
+  claim split.problem == whole.problem and identical(split.ledger, whole.ledger)
+
+  if not after.is_empty() {
+    splitting_keeps_the_events(before, first, second, after[..after.size - 1], sizes)
+  } else if not first.is_empty() {
+    earlier = read_sequence(before, sizes).ledger
+    middle = read_lines(earlier, first, sizes)
+    pages_join(earlier, first, second, sizes)
+    line_numbers_only_count(middle, Reading { ..middle, line_number: 1 }, second, sizes)
+  }
 }
 
 // Returns the index of the segment that has this event.

@@ -28,6 +28,22 @@ proof fn pages_join(earlier: Earlier, first: [u8], second: [u8], sizes: Sizes) {
   texts_join(Reading { ledger: earlier }, first[start..], second, sizes)
 }
 
+proof fn line_numbers_only_count(one: Reading, other: Reading, text: [u8], sizes: Sizes) {
+  require one.problem == other.problem, identical(one.ledger, other.ledger)
+  decreases text.size
+  claim one.after_text(text, sizes).problem == other.after_text(text, sizes).problem
+  claim identical(one.after_text(text, sizes).ledger, other.after_text(text, sizes).ledger)
+
+  if text.is_empty() { return }
+  line = read_first_line(text, sizes)
+  line_numbers_only_count(
+    one.after_line(line),
+    other.after_line(line),
+    text[line_start(text, 1)..],
+    sizes,
+  )
+}
+
 // No later line changes the first mistake.
 pub proof fn mistake_lasts(earlier: Earlier, lines: [u8], sizes: Sizes) {
   spec reading = read_lines(earlier, lines, sizes)
