@@ -140,7 +140,7 @@ pub fn Codes.translate(edit self, new_codes: [Code]) {
     code < new_codes.size and @all()[at] == new_codes[code]
   }
 
-  @shared_as = @shared_as.map(code => new_codes[code])
+  for edit code in @shared_as { code = new_codes[code] }
   @own.translate(new_codes)
 }
 

@@ -9,7 +9,19 @@ import ./trace { InvalidLine, Parser, Trace, ends_a_line, mistake_lasts, page_si
 pub data InvalidTrace { name: Text, mistake: InvalidLine }
 
 // A long file's text isn't kept. Anything else's is, since a pipe can't be read twice.
-pub type Source { file: cli.File, kept: Frozen<List<u8>>? = none }
+pub type Source { file: cli.File, kind: Kind, kept: Frozen<List<u8>>? = none }
+
+// `other` is a pipe, or something that can't be read.
+type Kind = long_file | short_file | other
+
+fn Source.new(file: cli.File) -> Source {
+  kind: Kind = match io.stat(file.path()) catch _ { none } {
+    some(stat) if stat.kind is :file => if stat.size > page_size { :long_file } else { :short_file }
+    else => :other
+  }
+
+  Source { file, kind }
+}
 
 // This is the text that's kept, or else what the file holds, if it hasn't changed.
 spec fn Source.has_text(self, text: [u8]) -> Bool {
@@ -25,7 +37,7 @@ spec fn Source.has_text(self, text: [u8]) -> Bool {
 type Progress { parser: Parser, sources: List<Source> = [] }
   claim @parser.is_between_traces() and @parser.texts.size == @sources.size
 
-type EarlyResult = parsed(Trace, List<Source>) | invalid(InvalidTrace) | skipped
+type EarlyResult = parsed(Trace, List<Source>) | invalid(InvalidTrace) | skipped(List<Source>)
 
 type Streamed = parsed | invalid(InvalidLine) | spoiled
 
@@ -48,7 +60,7 @@ pub fn read_traces(
 
   var start = Progress { parser: Parser.new(sizes) }
   if startup is some(file) {
-    start = start.after([file])
+    start = start.after([Source.new(file)])
     start.parser.share_events()
   }
 
@@ -64,7 +76,7 @@ pub fn read_traces(
     (parsed, sources) = match take done {
       :parsed(found, its_sources) => (found, its_sources)
       :invalid(invalid) => fail invalid
-      :skipped => start.after(sequences[at]).finish()
+      :skipped(unread) => start.after(unread).finish()
     }
 
     traces.push(parsed)
@@ -74,8 +86,6 @@ pub fn read_traces(
   (traces, all_sources)
 }
 
-fn is_long(stat: io.Stat) -> Bool { stat.kind is :file and stat.size > page_size }
-
 // A sequence is read out of turn only if it has a long file, and no pipe. One that's skipped here
 // is read in its turn, which either works or says what's wrong.
 fn read_early(start: Progress, files: [cli.File]) -> EarlyResult {
@@ -83,43 +93,45 @@ fn read_early(start: Progress, files: [cli.File]) -> EarlyResult {
     sources.size == start.sources.size + files.size and parsed.segments.size == sources.size
   }
 
-  stats = files.map(file => io.stat(file.path()) catch _ { none })
-  if stats.any(stat => stat?.kind != :file) { return :skipped }
-  if not stats.any(stat => stat is some(found) and is_long(found)) { return :skipped }
-  (parsed, sources) = start.after(files).finish() catch e {
+  claim if result is :skipped(unread) { unread.size == files.size }
+
+  unread = files.map(file => Source.new(file))
+  kinds = unread.map(source => source.kind)
+  if kinds.has(:other) or not kinds.has(:long_file) { return :skipped(unread) }
+  (parsed, sources) = start.after(unread).finish() catch e {
     return match e {
       InvalidTrace(invalid) => :invalid(invalid)
-      io.Error(_) => :skipped
+      io.Error(_) => :skipped(unread)
     }
   }
 
   :parsed(parsed, sources)
 }
 
-fn Progress.after(self, files: [cli.File]) -> Progress {
+fn Progress.after(self, unread: [Source]) -> Progress {
   spec done = @sources.size
 
   // The parser goes on with each file's text, once and in order.
   claim never uses files except [files.read]
   claim if succeeds {
-    result.sources.size == done + files.size
+    result.sources.size == done + unread.size
       and result.parser.texts[..done] == @parser.texts
       and result.parser.sizes() == @parser.sizes()
   }
 
   claim if succeeds {
-    every at, file in files {
+    every at, given in unread {
       source = result.sources[done + at]
-      identical(source.file, file) and source.has_text(result.parser.texts[done + at])
+      identical(source.file, given.file) and source.has_text(result.parser.texts[done + at])
     }
   }
 
-  var parser = copy @parser, sources = files.map(file => Source { file }), at: Size = 0
+  var parser = copy @parser, sources = copy unread, at: Size = 0
   while at < sources.size {
     invariant parser.is_between_traces() and parser.sizes() == @parser.sizes()
-    invariant at <= sources.size and sources.size == files.size
+    invariant at <= sources.size and sources.size == unread.size
     invariant parser.texts.size == done + at and parser.texts[..done] == @parser.texts
-    invariant every index, source in sources { identical(source.file, files[index]) }
+    invariant every index, source in sources { identical(source.file, unread[index].file) }
     invariant every index in 0..at { sources[index].has_text(parser.texts[done + index]) }
 
     if sources[at].add_to(edit parser) {
@@ -157,8 +169,8 @@ fn Source.add_to(edit self, edit parser: Parser) -> Bool {
   }
 
   name = "{@file}"
-  if @kept is none and (io.stat(@file.path()) catch _ { none }) is some(stat) and is_long(stat) {
-    match stream(edit parser, @file, stat) catch _ { :spoiled } {
+  if @kind is :long_file and @kept is none {
+    match stream(edit parser, @file) catch _ { :spoiled } {
       :parsed => return true
       :invalid(mistake) => fail InvalidTrace { name, mistake }
       :spoiled => {
@@ -175,7 +187,7 @@ fn Source.add_to(edit self, edit parser: Parser) -> Bool {
 }
 
 // The parser is spoiled unless the file stays the same while it's read.
-fn stream(edit parser: Parser, file: cli.File, stat: io.Stat) -> Streamed {
+fn stream(edit parser: Parser, file: cli.File) -> Streamed {
   spec sizes = (old parser).sizes()
   proved require parser.is_between_traces()
   claim never uses files except [files.read]
@@ -194,6 +206,7 @@ fn stream(edit parser: Parser, file: cli.File, stat: io.Stat) -> Streamed {
   }
 
   opened = io.open(file.path())
+  stat = opened.stat()
   done = {
     parse_pages(edit parser, opened)
     parser.end_trace("{file}")
