@@ -78,7 +78,7 @@ fn Stored.translate(edit self, new_codes: [Code]) {
 
   match edit self {
     :narrow(codes) => for edit code in codes { code = u16(new_codes[code]) }
-    :wide(codes) => for edit code in codes { code = new_codes[code] }
+    :wide(codes) => translate_each(edit codes, new_codes)
   }
 }
 
@@ -140,8 +140,15 @@ pub fn Codes.translate(edit self, new_codes: [Code]) {
     code < new_codes.size and @all()[at] == new_codes[code]
   }
 
-  for edit code in @shared_as { code = new_codes[code] }
+  translate_each(edit @shared_as, new_codes)
   @own.translate(new_codes)
+}
+
+fn translate_each(edit codes: [Code], new_codes: [Code]) {
+  claim codes.size == old codes.size
+  claim every at, code in old codes { code < new_codes.size and codes[at] == new_codes[code] }
+
+  for edit code in codes { code = new_codes[code] }
 }
 
 // How many of the codes from `start` up to `end` aren't below `least`.
