@@ -26,6 +26,9 @@ None.
   starts with every block free, and each later trace starts exactly where the one before ended.
 - Among the traces, options aside, a `+` that's first, last or doubled is a wrong argument. So is a
   second `--startup`, or a startup with no other trace. These come before any mistake in a file.
+- A `+` joins traces even after `--`. As the value of `--startup`, it's a file's name.
+- The startup is read once. Any other trace is read each time that it's named, so a pipe that's named
+  twice has nothing left the second time.
 - The first file with something wrong is reported: the startup, wherever its option stands, and then
   the others in order.
 - Each file is checked as a text of its own: its lines count from 1, it may begin with a byte order

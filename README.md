@@ -44,9 +44,10 @@ finds, and the moments that stop each pool from being smaller.
       refused at examples/startup.trace:4: 05:00:00.3 alloc font 480
         live requests: 2 x 512
 
-Each pool's section shows the first request that each trace would refuse with one block fewer.
-"Live requests" are those holding a block just then, counted by their proper pool. If the refused
-request is too large for the pool in question, the last request that found it empty is shown too.
+Each pool's section shows the first request that each trace, or each sequence of them, would refuse
+with one block fewer. "Live requests" are those holding a block just then, counted by their proper
+pool. If the refused request is too large for the pool in question, the last request that found it
+empty is shown too.
 
 The exit code is 1 for a mistake in a trace, 2 for a wrong argument or an unreadable file, and 3 if
 the output couldn't be written.
@@ -58,22 +59,59 @@ the output couldn't be written.
 
 Events happen in the order of their lines. TIME is optional, and is any word: it's only quoted back.
 ID is any word, such as an address, and can be used again once it's freed. BYTES is in decimal. Blank
-lines and those that start with `#` are skipped. **Each trace starts with every block free,** so
-begin it with the requests that are still held from earlier.
+lines and those that start with `#` are skipped.
 
 A trace that seems to have lost a part is a mistake:
 
-- It has no requests, as when a pipe's writer has failed.
+- It has neither allocs nor frees, as when a pipe's writer has failed.
 - Its last line isn't blank and has no line break, so `alloc b 40` may have been `alloc b 4096`.
 - A comment has more text after a CR. Only LF ends a line, so requests there would be skipped.
 
 **A cut that falls between two lines can't be seen,** so such a trace is planned as it stands.
 
+## Sequences
+
+A trace starts with every block free, unless it carries on from another in a sequence. It then starts
+exactly where that one ended: the same ids hold the same blocks, and a borrower still has its larger
+one. It may free those ids, and needn't have any requests of its own.
+
+- A `+` as an argument of its own joins two traces, so `shift + flood calm` is two sequences. Write
+  a file named `+` as `./+`.
+- `--startup TRACE` puts that trace at the front of every sequence. It's read once, so it may be a
+  pipe.
+
+Sequences never affect one another, and a file may be named several times. This plans for a flood
+that comes after a shift change, and for one that comes straight after startup:
+
+    $ printf 'alloc probe 32\nalloc clock 32\nfree probe\n' > boot
+    $ printf 'alloc badge 24\n' > shift
+    $ printf 'alloc list 128\nfree clock\n' > flood
+    $ tmp/main --sizes 32,128 --startup boot shift + flood flood
+    trace    requests  never freed
+    boot            2            1
+    shift           1            2
+    + flood         1            2
+    flood           1            1
+    ...
+    32-byte pool, with 1 instead of 2:
+      refused at flood:1: alloc list 128
+        after shift
+        pool last found empty at boot:2: alloc clock 32
+        live requests: 2 x 32
+      refused at flood:1: alloc list 128
+        pool last found empty at boot:2: alloc clock 32
+        live requests: 1 x 32
+    ...
+
+The counts are those for each sequence's events joined into one file. "Requests" are a file's own,
+and "never freed" is all that's held at its end, including earlier traces' blocks. A refusal within
+the startup is shown only once.
+
 ## The search
 
 It starts from each pool's own peak and trims one pool at a time. When that gets stuck, it trades
 blocks of one pool for fewer bytes of another. A candidate is adopted only once it's known to serve
-every trace in real pools, with free lists. The result isn't always the smallest possible, but
+every sequence in real pools, with free lists. The result isn't always the smallest possible, but
 nothing can beat the lower bound that's printed.
 
 Most candidates never get that far. They're ruled out by the lower bound, or by a screen that runs up
@@ -89,8 +127,14 @@ screen and the replay skip the pools and the stretches of a trace where nothing 
 | 12 block sizes | 5,100 | 0.10 s | 13 MB |
 | 24 block sizes | 22,700 | 0.17 s | 14 MB |
 | 24 block sizes, and traces ten times as long | 41,400 | 2.7 s | 78 MB |
+| 12 block sizes, with the startup before each of the other five | 2,700 | 0.15 s | 14 MB |
+| The same, as five joined files | 2,700 | 0.16 s | 18 MB |
 
-An event takes two bytes of memory, or four if a trace's own peaks add up to more than 32,768. A
+For the last two, the startup was given ids of its own by `sed s/0x2/0x3/`. A startup's events are
+stored once, but the table of its ids is copied for each sequence that's being read. So one that
+leaves more than about 50,000 blocks held can take more memory than joined files would.
+
+An event takes two bytes of memory, or four if a sequence's own peaks add up to more than 32,768. A
 trace that comes from a pipe is also kept whole, so that its lines can be quoted, and so is a file
 that changes while it's being read.
 
@@ -98,27 +142,29 @@ that changes while it's being read.
 
 These hold for every input, on any run that finishes. The rule for borrowing is stated in
 src/rule.stet, peaks in src/demand.stet, and what a trace's lines mean in src/format.stet and
-src/ledger.stet. The lemmas are in src/proofs/.
+src/ledger.stet. The lemmas are in src/proofs/. A trace by itself is a sequence of one.
 
 | What's proved | Where it's claimed |
 |-|-|
-| The recommended counts serve every trace without a refusal. | `search.plan` |
+| The recommended counts serve every sequence without a refusal. | `search.plan` |
 | They need no more bytes than the own peaks, and byte totals are exact. | `search.plan`, `Sizes.total_bytes` |
-| With one block fewer in any one pool, some trace has a refusal. | `search.plan` |
-| Each own peak is the most of its pool's requests that are live at once in any trace, and those counts serve every trace. | `Workload.own_peaks` |
+| With one block fewer in any one pool, some sequence has a refusal. | `search.plan` |
+| Each own peak is the most of its pool's requests that are live at once in any sequence, and those counts serve every sequence. | `Workload.own_peaks` |
 | In the real pools, a request borrows only when its proper pool is empty, takes the next larger free block, and is refused only if there's none. | `Pools.run` |
 | No block is held twice or lost, and a freed block goes back to the pool it came from. A holder keeps its block through any run of other requests' events. | `Pools`, `Pools.run` |
 | No request gets a block from below its proper pool. | `rule.rule_does_no_harm` |
 | A replay finds the rule's first refusal, whatever it skips. | `replay.first_refusal` |
-| A limiting moment is its trace's first refusal with one block fewer, with the right live requests. A trace with no moment for a pool can do without that block. | `moments.limiting_moments` |
+| A limiting moment is its sequence's first refusal with one block fewer, with the right live requests. A sequence with no moment for a pool can do without that block. | `moments.limiting_moments` |
 | Adding blocks to the largest pool never causes a refusal. | `rule.margin_is_safe` |
-| No counts that serve every trace need fewer bytes than the lower bound. | `floor.lower_bound_bytes` |
-| A trace's events are its lines, in order: each request has the smallest pool that fits it, and each free is paired with its id's request. A text with a mistake fails with the first one and its line number, and no other text fails. | `Trace.parse` |
+| No counts that serve every sequence need fewer bytes than the lower bound. | `floor.lower_bound_bytes` |
+| A trace's events are its lines, in order: each request has the smallest pool that fits it, and each free is paired with its id's request, which may be in an earlier trace. A text with a mistake fails with the first one and its line number, and no other text fails. | `Parser.add_trace` |
 | A long file that's read a page at a time gives those same events or that same mistake, if it doesn't change meanwhile. | `files.stream` |
-| Every trace that's planned has a request. | `Trace` |
+| Reading a sequence adds each file's events once and in order, to those of the startup that it's given. | `Progress.after`, `Progress.finish` |
+| Splitting a trace between two lines changes neither its sequence's events nor whether that's accepted, if every trace still has an event and the second part doesn't begin with a byte order mark. | `trace.splitting_keeps_the_events` |
+| Every sequence that's planned has a request. | `Trace` |
 | In a trace that's accepted, all but white space has a line break after it. | `format.no_line_is_unfinished` |
 | A line that's skipped never has text on both sides of a CR. | `format.no_text_is_hidden` |
-| No report is printed until reading has succeeded, with as many traces as files. | `main.run`, `files.read_traces` |
+| No report is printed until reading has succeeded, with as many traces in each sequence as it has files. | `main.run`, `files.read_traces` |
 
 Counts that differ by more than one block may still do better, and the lower bound may be out of
 reach.
@@ -140,9 +186,11 @@ A rewrite that keeps all three is missed, and the counts may then be for a mix o
 Most of these tests compare the program with the plain planner in src/plain.tests, or with the model
 in src/model.tests.
 
-- Reading the command line and the block sizes, passing on each file's trace or its mistake, and
-  the messages and exit codes.
-- Printing the report. That includes finding the line number and the text of an event that it quotes.
+- Reading the command line and the block sizes, giving each sequence the right startup and files,
+  passing on its events or its mistake, and the messages and exit codes.
+- That a split trace gets the same counts and totals. Only its events are proved to be the same.
+- Printing the report. That includes the table of traces, showing a startup's refusal once, and
+  finding the file, the line number and the text of an event that it quotes.
 - Which request last found a pool empty.
 - That the lower bound isn't needlessly low.
 - That the search takes the plain one's path.
