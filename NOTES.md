@@ -5,23 +5,31 @@ None.
 
 ## Rules that must always hold
 1. With the recommended counts, no request in any of my sequences is refused, from start to end.
+   That goes for the bare counts, and for those with a margin.
 2. A request borrows only when its proper pool is empty, and then takes the next larger block that's
    free. It never gets a block that's too small.
-3. The recommendation never needs more bytes than sizing each pool for its own peak.
+3. The bare counts never need more bytes than sizing each pool for its own peak.
 4. No block is given to two requests at once, and a freed block goes back to the pool it came from.
 5. A moment that's said to limit a pool really does: with one block fewer there, that request is
    refused.
 6. A trace with a mistake in it gets an error that names the line, and never a recommendation.
 7. The events that are replayed are my trace's lines, with none left out or made up.
-8. No recommended pool can spare a block.
+8. No pool of the bare counts can spare a block. With a margin, none can spare a block that's beyond
+   the margin.
 9. A margin in the largest pool is safe, and no counts that serve my sequences beat the lower bound.
 10. A trace with neither allocs nor frees, an unfinished last line, or text hidden behind a
     comment's CR never gets a recommendation.
 11. Splitting a trace between two events, and joining the parts by `+` or `--startup`, never changes
     the counts or the totals.
 12. Sequences never affect one another.
+13. Every pool gets at least the margin that I asked for.
 
 ## Other rules
+- A margin's percentage is added to each bare count, and rounded up. If those counts serve every
+  sequence, they're the ones recommended. If not, some pools get more, since rule 1 comes first. That
+  may be a pool whose bare count is 0, and the report doesn't mark it.
+- A margin may have leading zeros, which the report leaves out, but no sign, space or `%`. A
+  `--margin` with no value gets the same message as one with a wrong value.
 - A sequence is the startup, if there is one, and then a trace or several that are joined by `+`. It
   starts with every block free, and each later trace starts exactly where the one before ended.
 - Among the traces, options aside, a `+` that's first, last or doubled is a wrong argument. So is a
