@@ -20,19 +20,21 @@ const small_cuts = 56
 pub type Judge {
   floor: Floor,
   own_peaks: List<Count>,
+  minimums: List<Count>,       // the search takes no pool below these
   probes: List<Probe>,         // for each trace
   suspects: List<List<Size>>,  // for each pool, the traces to screen a cut to it against
   pub readonly workload: ProofOnly<Workload>,
 }
   claim @floor.workload == @workload and probes.are_for(@probes, @workload.traces)
 
-pub fn Judge.new(workload: Workload) -> Judge {
+pub fn Judge.new(minimums: [Count], workload: Workload) -> Judge {
   claim result.workload == workload
 
   Judge {
     workload: proof_only(workload),
     floor: Floor.new(workload),
     own_peaks: workload.own_peaks(),
+    minimums,
     probes: workload.traces.map(trace => Probe.new(trace)),
     suspects: List.filled(workload.sizes.pool_count(), []),
   }
@@ -117,7 +119,8 @@ fn Judge.blame(edit self, trace: Size, donor: Size) -> Verdict {
 fn Judge.queue_work(edit self, first: Step, take counts: List<Count>, workload: Workload) {
   var step = first, to_replay = 0
   while to_replay < enough_to_replay and @screens_queued() < enough_to_screen {
-    if @queue_screens(step.candidates(counts, workload), step.donor()) is some(promising) {
+    candidates = step.candidates(counts, @minimums, workload)
+    if @queue_screens(candidates, step.donor()) is some(promising) {
       if @screens_queued() > 0 { return }
       for edit probe in @probes { probe.queue_replay(promising) }
       to_replay += 1
@@ -154,7 +157,7 @@ fn Judge.is_first_trim(self, step: Step, counts: [Count]) -> Bool {
 }
 
 fn Judge.queue_small_cuts(edit self, counts: [Count], pool: Size) {
-  for cut in 1..=min(counts[pool], small_cuts) {
+  for cut in 1..=min(counts[pool] - @minimums[pool], small_cuts) {
     _ = @queue_screens([without_blocks(counts, pool, cut)], pool)
   }
 }

@@ -113,15 +113,19 @@ pub fn peak(traces: [List<Event>], low: Size, high: Size) -> Count {
 }
 
 pub fn plan(sizes: Sizes, traces: [List<Event>]) -> Plan {
+  peaks = List.filled_by(sizes.pool_count(), pool => peak(traces, pool, pool))
+  shrink(peaks, peaks.map(_ => Count(0)), sizes, traces)
+}
+
+pub fn shrink(start: [Count], minimums: [Count], sizes: Sizes, traces: [List<Event>]) -> Plan {
   most_live = peak(traces, 0, sizes.pool_count())
-  var best = Plan { counts: List.filled_by(sizes.pool_count(), pool => peak(traces, pool, pool)) }
-  var has_traded = true
-  best.trim(traces)
+  var best = Plan { counts: start }, has_traded = true
+  best.trim(minimums, traces)
   while has_traded {
     has_traded = false
     for donor in reverse 0..sizes.pool_count() {
-      if best.adopt_first(trades(best.counts, donor, sizes, most_live), traces) {
-        best.trim(traces)
+      if best.adopt_first(trades(best.counts, minimums, donor, sizes, most_live), traces) {
+        best.trim(minimums, traces)
         has_traded = true
       }
     }
@@ -130,18 +134,18 @@ pub fn plan(sizes: Sizes, traces: [List<Event>]) -> Plan {
   best
 }
 
-fn Plan.trim(edit self, traces: [List<Event>]) {
+fn Plan.trim(edit self, minimums: [Count], traces: [List<Event>]) {
   var has_shrunk = true
   while has_shrunk {
     has_shrunk = false
     for pool in reverse 0..@counts.size {
-      while @adopt_first(trims(@counts, pool), traces) { has_shrunk = true }
+      while @adopt_first(trims(@counts, minimums, pool), traces) { has_shrunk = true }
     }
   }
 }
 
-fn trims(counts: [Count], pool: Size) -> List<List<Count>> {
-  var candidates = List<List<Count>>(), cut = counts[pool]
+fn trims(counts: [Count], minimums: [Count], pool: Size) -> List<List<Count>> {
+  var candidates = List<List<Count>>(), cut = counts[pool] - minimums[pool]
   while cut > 0 {
     var candidate = copy counts
     candidate[pool] -= cut
@@ -152,9 +156,15 @@ fn trims(counts: [Count], pool: Size) -> List<List<Count>> {
   candidates
 }
 
-fn trades(counts: [Count], donor: Size, sizes: Sizes, most_live: Count) -> List<List<Count>> {
+fn trades(
+  counts: [Count],
+  minimums: [Count],
+  donor: Size,
+  sizes: Sizes,
+  most_live: Count,
+) -> List<List<Count>> {
   var candidates = List<List<Count>>()
-  for trimmed in trims(counts, donor) {
+  for trimmed in trims(counts, minimums, donor) {
     budget = sizes.pool_bytes(donor, counts[donor] - trimmed[donor]) - 1
     for receiver, block_size in sizes.bytes {
       var candidate = copy trimmed

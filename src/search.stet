@@ -5,7 +5,7 @@
 import ./judge { Judge }
 import ./replay
 import ./sizes { Count }
-import ./steps { Step, bytes_of }
+import ./steps { Step, bytes_of, is_at_least }
 import ./workload { Workload }
 
 pub type Plan { pub readonly counts: List<Count>, pub readonly candidates_tried: Int = 0 }
@@ -18,22 +18,37 @@ pub fn plan(workload: Workload) -> Plan {
   // No pool can spare a block.
   claim every pool in 0..result.counts.size { has_no_spare(result.counts, pool, workload) }
 
-  var best = Plan { counts: workload.own_peaks() }
-  if not replay.serves_all(best.counts, workload.traces) {
+  peaks = workload.own_peaks()
+  if not replay.serves_all(peaks, workload.traces) {
     panic("pools that are sized for their own peaks never run out")
   }
 
+  shrink(peaks, List.filled(peaks.size, Count(0)), workload)
+}
+
+// Searches from counts that serve every trace, and takes no pool below its minimum.
+pub fn shrink(start: [Count], minimums: [Count], workload: Workload) -> Plan {
+  proved require workload.is_served_by(start), is_at_least(start, minimums)
+  claim workload.is_served_by(result.counts) and is_at_least(result.counts, minimums)
+  claim bytes_of(result.counts, workload) <= bytes_of(start, workload)
+  claim every pool in 0..result.counts.size {
+    result.counts[pool] == minimums[pool] or has_no_spare(result.counts, pool, workload)
+  }
+
   pool_count = workload.sizes.pool_count()
-  var judge = Judge.new(workload), step = Step.first(pool_count)
+  var best = Plan { counts: start }
+  var judge = Judge.new(minimums, workload), step = Step.first(pool_count)
   loop {
     // Only counts that serve every trace are adopted.
-    invariant workload.is_served_by(best.counts)
+    invariant workload.is_served_by(best.counts) and is_at_least(best.counts, minimums)
 
     // The pools that have been trimmed in vain since the last change can't spare a block.
     invariant if step.has_shrunk {
       step.is_trim()
     } else {
-      every pool in step.trims_left..pool_count { has_no_spare(best.counts, pool, workload) }
+      every pool in step.trims_left..pool_count {
+        best.counts[pool] == minimums[pool] or has_no_spare(best.counts, pool, workload)
+      }
     }
 
     decreases (
@@ -44,7 +59,7 @@ pub fn plan(workload: Workload) -> Plan {
       step.trims_left,
     )
 
-    candidates = step.candidates(best.counts, workload)
+    candidates = step.candidates(best.counts, minimums, workload)
     best.candidates_tried += candidates.size
     if judge.first_serving(candidates, step, best.counts, workload) is some(at) {
       best.counts = candidates[at]
@@ -55,7 +70,7 @@ pub fn plan(workload: Workload) -> Plan {
   }
 }
 
-spec fn has_no_spare(counts: [Count], pool: Int, workload: Workload) -> Bool {
+pub spec fn has_no_spare(counts: [Count], pool: Int, workload: Workload) -> Bool {
   require 0 <= pool < counts.size
 
   counts[pool] == 0 or not workload.is_served_by(counts.with_item_at(pool, counts[pool] - 1))

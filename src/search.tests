@@ -13,6 +13,19 @@ test "the search takes the same path as the plain one" (seed: u64) {
     == plain.Plan { counts: found.counts, candidates_tried: found.candidates_tried }
 }
 
+test "with minimums, the search keeps to them, and takes the plain one's path" (seed: u64) {
+  set_time_limit(120s)
+  var rng = random.new(seed)
+  pool_count = 1 + rng.below(7)
+  sample = phased_sample(edit rng, pool_count)
+  start = sample.workload.own_peaks().map(peak => peak + Count(rng.below(3)))
+  minimums = start.map(count => Count(rng.below(count + 1)))
+  found = shrink(start, minimums, sample.workload)
+  for pool, count in found.counts { expect count >= minimums[pool] }
+  expect plain.shrink(start, minimums, sample.workload.sizes, sample.plain_traces)
+    == plain.Plan { counts: found.counts, candidates_tried: found.candidates_tried }
+}
+
 test "by the model, a plan serves every trace, costs no more than the peaks, and has no spare block" (
   steps: [List<model.Step>; 3],
 ) {

@@ -43,13 +43,30 @@ pub fn Step.after_failure(self, pool_count: Size) -> Step? {
   if @has_traded { Step { trims_left: 0, trades_left: pool_count } } else { none }
 }
 
-// In order of preference.
-pub fn Step.candidates(self, counts: [Count], workload: Workload) -> List<List<Count>> {
+// In order of preference. None takes the donor below its minimum.
+pub fn Step.candidates(
+  self,
+  counts: [Count],
+  minimums: [Count],
+  workload: Workload,
+) -> List<List<Count>> {
   require counts.size == workload.sizes.pool_count()
   claim every candidate in result { is_cheaper(candidate, counts, workload) }
-  claim if @is_trim() { tries_one_fewer(result, counts, @donor()) }
+  claim if is_at_least(counts, minimums) {
+    every candidate in result { is_at_least(candidate, minimums) }
+  }
 
-  if @is_trim() { trims(counts, @donor(), workload) } else { trades(counts, @donor(), workload) }
+  claim if @is_trim() and counts[@donor()] > minimums[@donor()] {
+    tries_one_fewer(result, counts, @donor())
+  }
+
+  donor = @donor()
+  most = counts[donor] - minimums[donor]
+  if @is_trim() {
+    trims(counts, donor, most, workload)
+  } else {
+    trades(counts, donor, most, workload)
+  }
 }
 
 // Returns the numbers of blocks to try taking from a pool: all of them, then a third fewer each
@@ -67,23 +84,25 @@ fn cuts(count: Count) -> List<Count> {
   found
 }
 
-fn trims(counts: [Count], pool: Size, workload: Workload) -> List<List<Count>> {
-  require pool < counts.size, counts.size == workload.sizes.pool_count()
+fn trims(counts: [Count], pool: Size, most: Count, workload: Workload) -> List<List<Count>> {
+  require pool < counts.size, counts.size == workload.sizes.pool_count(), most <= counts[pool]
   claim every candidate in result { is_cheaper(candidate, counts, workload) }
-  claim tries_one_fewer(result, counts, pool)
+  claim every candidate in result { cuts_at_most(candidate, counts, pool, most) }
+  claim most == 0 or tries_one_fewer(result, counts, pool)
 
-  cuts(counts[pool]).map(cut => without_blocks(counts, pool, cut))
+  cuts(most).map(cut => without_blocks(counts, pool, cut))
 }
 
 // Each candidate takes blocks from the donor, and gives another pool as many as it can while still
 // saving a byte. That gives the trade its best chance, and trimming takes back what wasn't needed.
-fn trades(counts: [Count], donor: Size, workload: Workload) -> List<List<Count>> {
-  require donor < counts.size, counts.size == workload.sizes.pool_count()
+fn trades(counts: [Count], donor: Size, most: Count, workload: Workload) -> List<List<Count>> {
+  require donor < counts.size, counts.size == workload.sizes.pool_count(), most <= counts[donor]
   claim every candidate in result { is_cheaper(candidate, counts, workload) }
+  claim every candidate in result { cuts_at_most(candidate, counts, donor, most) }
 
   most_useful = workload.most_live_requests()
   var candidates = List<List<Count>>()
-  for cut in cuts(counts[donor]) {
+  for cut in cuts(most) {
     // The cut saves one byte more than the budget.
     proof bytes_after_change(workload.sizes, counts, donor, counts[donor] - cut)
     budget = workload.sizes.pool_bytes(donor, cut) - 1
@@ -108,6 +127,17 @@ pub spec fn bytes_of(counts: [Count], workload: Workload) -> Int {
 
 pub spec fn is_cheaper(candidate: [Count], counts: [Count], workload: Workload) -> Bool {
   candidate.size == counts.size and bytes_of(candidate, workload) < bytes_of(counts, workload)
+}
+
+pub spec fn is_at_least(counts: [Count], minimums: [Count]) -> Bool {
+  counts.size == minimums.size and every pool, count in counts { count >= minimums[pool] }
+}
+
+// Only the donor loses blocks, and no more than `most`.
+spec fn cuts_at_most(candidate: [Count], counts: [Count], donor: Size, most: Count) -> Bool {
+  candidate.size == counts.size and every pool, count in counts {
+    candidate[pool] >= count - if pool == donor { most } else { 0 }
+  }
 }
 
 spec fn tries_one_fewer(candidates: [List<Count>], counts: [Count], pool: Size) -> Bool {
