@@ -89,3 +89,23 @@ pub fn tight_counts(edit rng: random.Rng, workload: Workload) -> List<Count> {
 
   counts
 }
+
+fn allocs(name: Str, count: Size, bytes: Int) -> Text {
+  List.filled_by(count, at => "alloc {name}{at} {bytes}\n").join("")
+}
+
+fn frees(name: Str, count: Size) -> Text {
+  List.filled_by(count, at => "free {name}{at}\n").join("")
+}
+
+// In pools of 8, 16 and 32 bytes, the counts [held, burst, burst] serve this. But more blocks in
+// the first let the b's into the second, which pushes the c's up to the blocks that the d's need.
+pub fn displacing_text(held: Size, burst: Size) -> Text {
+  allocs("h", held, 8)
+    + allocs("a", burst, 8)
+    + allocs("b", burst, 16)
+    + frees("a", burst)
+    + allocs("c", burst, 16)
+    + frees("b", burst)
+    + allocs("d", burst, 32)
+}
