@@ -1,8 +1,9 @@
-// poolplan --sizes 32,128,512 [--startup TRACE] TRACE [[+] TRACE]...
+// poolplan --sizes 32,128,512 [--startup TRACE] [--margin PERCENT] TRACE [[+] TRACE]...
 import cli
 import io
 import system
 import ./files { InvalidTrace, read_traces }
+import ./margin { Margin, Percent }
 import ./report
 import ./search
 import ./sizes { Sizes }
@@ -14,17 +15,29 @@ import ./workload { Workload }
 data Options {
   sizes: Text,         // the pools' block sizes in bytes, as in 32,128,512
   startup: cli.File?,  // a trace to put at the front of every sequence
+  margin: Text?,       // also recommend at least this much more in every pool, from 0 to 100
   traces: TraceFiles,  // a file whose lines are `[TIME] alloc ID BYTES` and `[TIME] free ID`
 }
 
 type TraceFiles = List<cli.File> where it.size > 0
 
 Options is cli.Cli {
-  sizes as "-s --sizes LIST", startup as "--startup TRACE", traces as "TRACE"
+  sizes as "-s --sizes LIST",
+  startup as "--startup TRACE",
+  margin as "--margin PERCENT",
+  traces as "TRACE"
 }
 
 // The ways that a run can fail. Each one holds the message for the user.
 type Failure = invalid_trace(Text) | invalid_argument(Text) | write_failed(Text)
+
+const bad_margin = "--margin needs a whole number from 0 to 100"
+
+fn percent_of(margin: Text?) -> Percent? {
+  digits = try margin
+  number = digits.parse_digits(10) else fail Failure.invalid_argument(bad_margin)
+  Percent.of(number) else fail Failure.invalid_argument(bad_margin)
+}
 
 // A `+` joins the traces on each side of it.
 fn sequences_of(operands: [cli.File]) -> List<List<cli.File>> {
@@ -47,12 +60,19 @@ fn sequences_of(operands: [cli.File]) -> List<List<cli.File>> {
   sequences
 }
 
-fn plan_and_describe(startup: cli.File?, sequences: [List<cli.File>], sizes: Sizes) -> Text {
+fn plan_and_describe(
+  startup: cli.File?,
+  sequences: [List<cli.File>],
+  sizes: Sizes,
+  percent: Percent?,
+) -> Text {
   (traces, sources) = read_traces(startup, sequences, sizes)
   workload = Workload.new(sizes, traces)
+  plan = search.plan(workload)
   report.describe(
     workload,
-    search.plan(workload),
+    plan,
+    margin: percent.map(asked => Margin.new(plan.counts, asked, workload)),
     has_startup: startup is not none,
     quote: (at, event_index) => {
       trace = workload.traces[at]
@@ -69,8 +89,9 @@ fn run(options: Options) {
     fail Failure.invalid_argument("--sizes: {e.message}")
   }
 
+  percent = percent_of(options.margin)
   sequences = sequences_of(options.traces)
-  output = plan_and_describe(options.startup, sequences, sizes) catch e {
+  output = plan_and_describe(options.startup, sequences, sizes, percent) catch e {
     match e {
       InvalidTrace { name, mistake } =>
         fail Failure.invalid_trace("{name}:{mistake.line_number}: {mistake.problem.message}")
@@ -90,9 +111,13 @@ fn report_error(exit_code: u8, message: Str) -> u8 {
 
 fn main() -> u8 {
   options = cli.read<Options>("poolplan", reject_repeats: true) catch e {
-    if e.reason is not :repeated { return cli.report(e) }
-    option = if "{e.name}" == "--startup" { "--startup" } else { "--sizes" }
-    return report_error(2, "{option} was given more than once")
+    option = if "{e.name}" == "-s" { "--sizes" } else { "{e.name}" }
+    return match e.reason {
+      :repeated => report_error(2, "{option} was given more than once")
+      :missing_value | :value_starts_with_dash if option == "--margin" =>
+        report_error(2, bad_margin)
+      else => cli.report(e)
+    }
   }
 
   run(options) catch failure {

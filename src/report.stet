@@ -3,6 +3,7 @@ import parallel
 import printf
 import unicode
 import ./floor
+import ./margin { Margin }
 import ./moments { LimitingMoment, limiting_moments }
 import ./search { Plan }
 import ./sizes { Count, Sizes }
@@ -65,6 +66,18 @@ fn totals(workload: Workload, peaks: [Count], plan: Plan) -> Text {
   unicode.format_table(rows, [:left, :right])
 }
 
+fn margin_section(sizes: Sizes, margin: Margin) -> Text {
+  var rows: List<List<Text>> = [["block size", "blocks", "bytes"]]
+  for pool, count in margin.counts {
+    rows.push(["{sizes.bytes[pool]}", "{count}", "{sizes.pool_bytes(pool, count)}"])
+  }
+
+  blocks = margin.counts.sum(count => Int(count))
+  rows.push(["total", "{blocks}", "{sizes.total_bytes(margin.counts)}"])
+  "Recommended with a margin of {margin.percent}%:\n"
+    + unicode.format_table(rows, [:right, :right, :right])
+}
+
 fn live_list(sizes: Sizes, live_requests: [Count]) -> Text {
   var items = List<Text>()
   for pool, live in live_requests {
@@ -122,6 +135,7 @@ fn pool_limits<E>(
 pub fn describe<E>(
   workload: Workload,
   plan: Plan,
+  margin: Margin?,
   has_startup: Bool,
   quote: fn(Size, Size) -> Text fails E,
 ) -> Text {
@@ -130,7 +144,7 @@ pub fn describe<E>(
     trace_table(workload, has_startup),
     count_table(workload.sizes, peaks, plan.counts),
     totals(workload, peaks, plan),
-    margin_advice,
+    if margin is some(added) { margin_section(workload.sizes, added) } else { margin_advice },
   ]
   by_trace = parallel.map(workload.traces, trace => limiting_moments(plan.counts, trace))
   for pool in 0..peaks.size {

@@ -90,12 +90,13 @@ pub fn tight_counts(edit rng: random.Rng, workload: Workload) -> List<Count> {
   counts
 }
 
-fn allocs(name: Str, count: Size, bytes: Int) -> Text {
-  List.filled_by(count, at => "alloc {name}{at} {bytes}\n").join("")
+// The ids are the name followed by 1, 2 and so on.
+pub fn allocs(name: Str, count: Size, bytes: Int) -> Text {
+  List.filled_by(count, at => "alloc {name}{at + 1} {bytes}\n").join("")
 }
 
 fn frees(name: Str, count: Size) -> Text {
-  List.filled_by(count, at => "free {name}{at}\n").join("")
+  List.filled_by(count, at => "free {name}{at + 1}\n").join("")
 }
 
 // In pools of 8, 16 and 32 bytes, the counts [held, burst, burst] serve this. But more blocks in

@@ -76,6 +76,12 @@ for pool, section in enumerate(report.split("\n\n")[-len(SIZES):]):
     expected = [(name, str(line)) for name, line in lines.items() if line]
     assert expected and re.findall(r"refused at (\w+):(\d+):", section) == expected, section
 
+for percent in [0, 1, 25, 100]:
+    output = subprocess.check_output([*command, "--margin", str(percent)], text=True, timeout=60)
+    shipped = [int(count) for count in re.findall(r"^ +\d+ +(\d+) +\d+$", output, re.M)]
+    assert shipped == [count + (count * percent + 99) // 100 for count in counts], output
+    assert all(refused_line(shipped, events) is None for events in traces.values()), output
+
 
 def counts_and_totals(*arguments):
     output = subprocess.check_output([*command[:3], *arguments], text=True, timeout=60)

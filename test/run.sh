@@ -30,6 +30,7 @@ expect_text err 'no such file or folder'
 
 expect_exit 0 "$PROGRAM" --help
 expect_text out usage
+expect_text out '--margin PERCENT'
 
 { cat good; yes '# padding' | head -n 20000; } > long
 cat long | expect_exit 0 "$PROGRAM" --sizes 32,128 /dev/stdin
@@ -84,3 +85,14 @@ expect_exit 0 "$PROGRAM" --sizes 32,128 --startup crowded leave good
 expect_text out 'refused at crowded:70000: alloc 70000 8'
 expect_exit 0 "$PROGRAM" --sizes 32,128 --startup good ./+ crowded
 expect_text out 'live requests: 69999 x 32, 1 x 128'
+
+# With 10% more in each pool, the b's get 64-byte blocks, and the c's take those that the d's need.
+allocs() { seq "$2" | sed "s/.*/alloc $1& $3/"; }
+frees() { seq "$2" | sed "s/.*/free $1&/"; }
+{
+  allocs h 100000 8; allocs a 10000 8; allocs b 10000 64; frees a 10000
+  allocs c 10000 64; frees b 10000; allocs d 10000 128
+} > displacing
+expect_exit 0 "$PROGRAM" --sizes 32,64,128 --margin 10 displacing
+expect_text out '        64   19000  1216000'
+expect_text out '     total  140000  6144000'
