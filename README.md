@@ -107,6 +107,31 @@ The counts are those for each sequence's events joined into one file. "Requests"
 and "never freed" is all that's held at its end, including earlier traces' blocks. A refusal within
 the startup is shown only once.
 
+## A margin
+
+The next workload is never quite the recorded one. `--margin PERCENT`, a whole number from 0 to 100,
+puts the counts to ship in place of the paragraph of advice. The rest of the report is still about
+the bare counts.
+
+    $ tmp/main --sizes 32,128,512 --margin 25 examples/*.trace
+    ...
+    Recommended with a margin of 25%:
+    block size  blocks  bytes
+            32       3     96
+           128       3    384
+           512       4   2048
+         total      10   2528
+    ...
+
+Each pool gets its bare count plus that percentage of it, rounded up to a whole block. The total may
+pass the bytes for own peaks.
+
+**A pool may get more than the percentage.** Extra blocks change who borrows, so once in a while the
+percentage alone would refuse a recorded request. Blocks are then added until every sequence is
+served, even to a pool that had none, and the search takes back what it can. No pool can then spare
+a block that's beyond its margin, though other counts may need fewer bytes. So ship the counts as
+they're printed: any that are adjusted by hand haven't been replayed.
+
 ## The search
 
 It starts from each pool's own peak and trims one pool at a time. When that gets stuck, it trades
@@ -146,9 +171,11 @@ src/ledger.stet. The lemmas are in src/proofs/. A trace by itself is a sequence 
 
 | What's proved | Where it's claimed |
 |-|-|
-| The recommended counts serve every sequence without a refusal. | `search.plan` |
+| The bare counts serve every sequence without a refusal. | `search.plan` |
 | They need no more bytes than the own peaks, and byte totals are exact. | `search.plan`, `Sizes.total_bytes` |
 | With one block fewer in any one pool, some sequence has a refusal. | `search.plan` |
+| The counts with a margin serve every sequence too, and each pool has at least its bare count plus the percentage. | `Margin.new` |
+| If the percentage alone, rounded up, serves every sequence, no pool gets more. In any case, a pool with one block fewer would lose its margin or cause a refusal. | `Margin.new` |
 | Each own peak is the most of its pool's requests that are live at once in any sequence, and those counts serve every sequence. | `Workload.own_peaks` |
 | In the real pools, a request borrows only when its proper pool is empty, takes the next larger free block, and is refused only if there's none. | `Pools.run` |
 | No block is held twice or lost, and a freed block goes back to the pool it came from. A holder keeps its block through any run of other requests' events. | `Pools`, `Pools.run` |
@@ -186,11 +213,11 @@ A rewrite that keeps all three is missed, and the counts may then be for a mix o
 Most of these tests compare the program with the plain planner in src/plain.tests, or with the model
 in src/model.tests.
 
-- Reading the command line and the block sizes, giving each sequence the right startup and files,
-  passing on its events or its mistake, and the messages and exit codes.
+- Reading the command line, the block sizes and the percentage, giving each sequence the right
+  startup and files, passing on its events or its mistake, and the messages and exit codes.
 - That a split trace gets the same counts and totals. Only its events are proved to be the same.
-- Printing the report. That includes the table of traces, showing a startup's refusal once, and
-  finding the file, the line number and the text of an event that it quotes.
+- Printing the report. That includes the tables of traces and of the margin, showing a startup's
+  refusal once, and finding the file, the line number and the text of an event that it quotes.
 - Which request last found a pool empty.
 - That the lower bound isn't needlessly low.
 - That the search takes the plain one's path.
