@@ -165,36 +165,52 @@ that changes while it's being read.
 
 ## What's proved
 
-These hold for every input, on any run that finishes. The rule for borrowing is stated in
-src/rule.stet, peaks in src/demand.stet, and what a trace's lines mean in src/format.stet and
-src/ledger.stet. The lemmas are in src/proofs/. A trace by itself is a sequence of one.
+These hold for every input, on any run that finishes. Each is proved of one step, such as reading a
+trace or searching for counts. **Reading the command line, handing each step's result to the next,
+and printing the report are only tested.**
 
-| What's proved | Where it's claimed |
+The bare counts are those recommended without a margin. A request's proper pool is the smallest that
+fits it. An event is an alloc or a free, and a trace by itself is a sequence of one.
+
+| The counts | Where it's claimed |
 |-|-|
 | The bare counts serve every sequence without a refusal. | `search.plan` |
-| They need no more bytes than the own peaks, and byte totals are exact. | `search.plan`, `Sizes.total_bytes` |
+| They need no more bytes than the own peaks, and the bytes of both are added up exactly. | `search.plan`, `Sizes.total_bytes` |
 | With one block fewer in any one pool, some sequence has a refusal. | `search.plan` |
 | The counts with a margin serve every sequence too, and each pool has at least its bare count plus the percentage. | `Margin.new` |
-| If the percentage alone, rounded up, serves every sequence, no pool gets more. In any case, a pool with one block fewer would lose its margin or cause a refusal. | `Margin.new` |
-| Each own peak is the most of its pool's requests that are live at once in any sequence, and those counts serve every sequence. | `Workload.own_peaks` |
-| In the real pools, a request borrows only when its proper pool is empty, takes the next larger free block, and is refused only if there's none. | `Pools.run` |
-| No block is held twice or lost, and a freed block goes back to the pool it came from. A holder keeps its block through any run of other requests' events. | `Pools`, `Pools.run` |
-| No request gets a block from below its proper pool. | `rule.rule_does_no_harm` |
-| A replay finds the rule's first refusal, whatever it skips. | `replay.first_refusal` |
-| A limiting moment is its sequence's first refusal with one block fewer, with the right live requests. A sequence with no moment for a pool can do without that block. | `moments.limiting_moments` |
-| Adding blocks to the largest pool never causes a refusal. | `rule.margin_is_safe` |
+| If the percentage alone, rounded up, serves every sequence, no pool gets more. If it doesn't, taking one block from any pool would lose its margin or cause a refusal. | `Margin.new` |
+| A pool's own peak is the most of its requests that are live at once in any sequence. The own peaks serve every sequence. | `Workload.own_peaks` |
 | No counts that serve every sequence need fewer bytes than the lower bound. | `floor.lower_bound_bytes` |
-| A trace's events are its lines, in order: each request has the smallest pool that fits it, and each free is paired with its id's request, which may be in an earlier trace. A text with a mistake fails with the first one and its line number, and no other text fails. | `Parser.add_trace` |
-| A long file that's read a page at a time gives those same events or that same mistake, if it doesn't change meanwhile. | `files.stream` |
-| Reading a sequence adds each file's events once and in order, to those of the startup that it's given. | `Progress.after`, `Progress.finish` |
-| Splitting a trace between two lines changes neither its sequence's events nor whether that's accepted, if every trace still has an event and the second part doesn't begin with a byte order mark. | `trace.splitting_keeps_the_events` |
-| Every sequence that's planned has a request. | `Trace` |
-| In a trace that's accepted, all but white space has a line break after it. | `format.no_line_is_unfinished` |
-| A line that's skipped never has text on both sides of a CR. | `format.no_text_is_hidden` |
-| No report is printed until reading has succeeded, with as many traces in each sequence as it has files. | `main.run`, `files.read_traces` |
+| Adding blocks to the largest pool never causes a refusal. | `rule.margin_is_safe` |
 
-Counts that differ by more than one block may still do better, and the lower bound may be out of
-reach.
+It isn't proved that the counts need the fewest bytes, with or without a margin. Changing several
+blocks at once may do better, and the lower bound may be out of reach.
+
+| Replaying a sequence | Where it's claimed |
+|-|-|
+| A request borrows only when its proper pool is empty, takes the next larger free block, and is refused only if there's none. | `Pools.run` |
+| No request gets a block that's too small. | `rule.rule_does_no_harm` |
+| No block is held twice or lost. A request keeps its block until it's freed, and the block then goes back to the pool it came from. | `Pools`, `Pools.run` |
+| A replay finds the first refusal, even though it skips parts of the sequence. | `replay.first_refusal` |
+| With one block fewer in a pool, each sequence's first refusal is found, if it has one, with the right live requests. The report shows a refusal within the startup only once, so a sequence that isn't listed may still need that block. | `moments.limiting_moments` |
+
+| Reading traces | Where it's claimed |
+|-|-|
+| A trace's events are its lines, in order. Each request has its proper pool, and each free is paired with its id's request, which may be in an earlier trace. | `Parser.add_trace` |
+| A trace is rejected only if it has a mistake, and always if it has one. The first is found, with its line number. | `Parser.add_trace` |
+| Reading a long file a page at a time gives the same events or the same mistake, if the file doesn't change meanwhile. | `files.stream` |
+| A sequence has the startup's events, and then each of its files' events once and in order. | `Progress.after`, `Progress.finish` |
+| Splitting a trace between two lines changes neither the sequence's events nor whether it's accepted. Each part must have an event, and the second mustn't begin with a byte order mark. | `trace.splitting_keeps_the_events` |
+| Every sequence that's planned has a request. | `Trace` |
+| A trace is never accepted if its last line has text but no line break. | `format.no_line_is_unfinished` |
+| A comment is never skipped if it has more text after a CR. | `format.no_text_is_hidden` |
+| No report is printed unless reading has succeeded, with a trace for every file. | `main.run`, `files.read_traces` |
+
+These are about the file as it stands. They can't tell that it has lost whole lines, and may accept
+zero bytes in their place.
+
+The claims rest on the definitions of borrowing in src/rule.stet, of peaks in src/demand.stet, and
+of a trace's lines in src/format.stet and src/ledger.stet. The lemmas are in src/proofs/.
 
 ## What's checked at run time
 
@@ -215,10 +231,12 @@ in src/model.tests.
 
 - Reading the command line, the block sizes and the percentage, giving each sequence the right
   startup and files, passing on its events or its mistake, and the messages and exit codes.
+- Handing the traces to the search, and the bare counts and the percentage to the margin.
 - That a split trace gets the same counts and totals. Only its events are proved to be the same.
 - Printing the report. That includes the tables of traces and of the margin, showing a startup's
   refusal once, and finding the file, the line number and the text of an event that it quotes.
 - Which request last found a pool empty.
 - That the lower bound isn't needlessly low.
 - That the search takes the plain one's path.
-- How good the search is. It matches an exhaustive one on 98 of 100 small random workloads.
+- How good the search is. It matches an exhaustive one on 98 of 100 small random workloads. When
+  it misses, it can miss by a lot: REVIEWS.md has a case that takes 25% more bytes than it needs.
