@@ -1,5 +1,74 @@
 # Reviews
 
+## 2027-01-08, at be5fadc
+
+**One bug: the search can take minutes on one ordinary trace.** I found no wrong answer.
+
+### The bug
+This writes 490,000 lines, or 10 MB. It's seven waves of requests. Each wave is evenly spaced, and
+each of its blocks is held for the same time.
+
+    k = 5000
+    # bytes, start in seconds, length in seconds, requests / k, seconds held
+    waves = [(32, 25, 5, 11, 25), (64, 55, 15, 2, 60), (128, 50, 20, 2, 60), (256, 95, 40, 7, 30),
+             (512, 25, 30, 9, 20), (128, 90, 25, 6, 50), (32, 25, 30, 12, 25)]
+    times = [(1000 * start + 1000 * length * i // (n * k), size, held)
+             for size, start, length, n, held in waves for i in range(n * k)]
+    events = [event for id, (ms, size, held) in enumerate(times, 1)
+              for event in [(ms, id, f"alloc {id} {size}"), (ms + 1000 * held, id, f"free {id}")]]
+    for ms, _, text in sorted(events): print(ms, text)
+
+Save its output as `waves.trace`, and run `tmp/main --sizes 32,64,128,256,512 waves.trace`.
+
+**The right answer** is a plan within seconds. SPEC.md asks for a quick search, and README.md gives
+0.10 s for six traces of this length with 12 sizes. This trace takes 0.3 s if the first wave starts
+at 20 instead of 25, and 0.2 s if 64 is left out of `--sizes`.
+
+**The program took 7 min 27 s** on four cores, and printed nothing meanwhile. Its counts do serve
+the trace. Twice the trace takes about four times as long:
+
+| k | Lines | Candidates tried | Time |
+|-|-|-|-|
+| 300 | 29,400 | 647,667 | 1.4 s |
+| 1,000 | 98,000 | 2,509,328 | 14 s |
+| 2,000 | 196,000 | 5,395,798 | 63 s |
+| 5,000 | 490,000 | 14,890,935 | 447 s |
+
+It's rare, but it doesn't need these exact numbers, or even spacing. I drew 13,000 workloads of 4 to
+10 waves, with random arrivals and several kinds of lifetime, and scaled the five with the most
+candidates up to about 500,000 lines. Two took about 50 s, and I stopped two more at 100 s. One of
+those passed 100 s at just 186,000 lines. Here's a second case for the script, with
+`--sizes 16,32,64,128,512`, which takes 12 s at `k = 1000`:
+
+    waves = [(16, 15, 35, 8, 20), (32, 20, 25, 8, 20), (64, 20, 25, 5, 25), (128, 10, 15, 5, 20),
+             (512, 75, 20, 6, 35), (128, 30, 30, 6, 45)]
+
+### For the owner to decide
+The earlier review's four questions still stand. These two are also allowed, but could hurt a user.
+
+1. **Should offering one more block size ever cost bytes?** It did in 187 of 20,778 workloads, and
+   by over 5% in 40, though that pool could just have been left empty. For the worst, run the script
+   with `k = 100` and the waves below. `--sizes 16,32,512,1024` recommends 1,202,992 bytes, which is
+   27% more than the 944,512 for `--sizes 16,32,1024`. So comparing lists of sizes can mislead.
+
+       waves = [(16, 70, 10, 6, 35), (32, 45, 10, 8, 45), (512, 10, 40, 7, 40),
+                (1024, 45, 40, 8, 40), (16, 0, 5, 9, 5)]
+
+2. **Do hundreds of block sizes have to be quick?** The station's load takes 102 s with every
+   multiple of 8 up to 4,096. One random workload of 153,000 events, with 130 sizes, passed 40 s.
+
+### What I tried
+- For slow searches: a hill climb on the candidates tried, 72,000 workloads of even waves, and the
+  13,000 above. Another 127,000 of plain bursts were all quick, as were 100 seeds of a shortened
+  station's load, and those 600 traces together.
+- 851 large random command lines, with 2 to 140 pools, `+`, `--startup`, `--margin` and comments
+  longer than a page. In 114, the own peaks added up to over 32,768. The counts with and without the
+  margin served every sequence in a separate replay in C. All 25,418 moments matched it too, with
+  their quoted lines, "after", "last found empty" and live requests.
+- A sequence of 2,880 files of 1 MB each took 12 s, against 11 s as one file.
+- A trace from `/dev/stdin`, from a removed file's descriptor, and as `-`, which is refused. A
+  folder, an empty name, a closed output, and a margin that's empty, not ASCII or not UTF-8.
+
 ## 2027-01-08, at 1cad936
 
 **No bug found.**
