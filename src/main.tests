@@ -125,6 +125,46 @@ test "text behind a comment's CR is a mistake, even on an unfinished line" with 
   })
 }
 
+test "a zero byte is a mistake, which comes before any other on its line" with scenarios {
+  zeros = "\0".repeat(42)
+  zero_byte = "the line has a zero byte, so part of the trace may be lost"
+  (text, complaint) = each(
+    ("06:00:01 alloc a1 32\n06:0{zeros}0:04 alloc a4 32\n06:00:05 alloc a5 32\n", "2: {zero_byte}"),
+    ("alloc a1 32\nalloc a2 32\n{zeros}", "3: {zero_byte}"),
+    ("alloc a\u{0}1 32\n", "1: {zero_byte}"),
+    ("alloc a1 32\nfree\0a1\n", "2: {zero_byte}"),
+    ("alloc a1 32\n# flood\ralloc\0", "2: {zero_byte}"),
+    ("alloc a1 32\nfree a2\nalloc a\u{0}3 32\n", "2: this id doesn't hold a block"),
+  )
+  stderr = "poolplan: flood:{complaint}\n"
+  with_tool(() => {
+    write_file("flood", text)
+    expect run_command("--sizes 32 flood") == CommandResult { exit_code: 1, stderr }
+  })
+}
+
+test "zeros in a comment of a sequence's last trace mean no counts and no margin" with scenarios {
+  stderr = "poolplan: flood:2: the line has a zero byte, so part of the trace may be lost\n"
+  with_tool(() => {
+    write_file("boot", "alloc clock 16\n")
+    write_file("shift", "alloc badge 24\nalloc log 96\n")
+    write_file("flood", "\n# Alarm fl{"\0".repeat(20)}c a2 28\nalloc a3 28\n")
+    expect run_command("--sizes 32,128 --startup boot shift + flood --margin 10")
+      == CommandResult { exit_code: 1, stderr }
+  })
+}
+
+test "a trace that has lost a disk block to zeros gets no recommendation" with scenarios {
+  lines = List.filled_by(1000, at => "06:00:{at.zero_pad(5)} alloc a{at.zero_pad(4)} 32\n")
+  var text = lines.join("").into_bytes()
+  text[8192..8192 + 4096].fill(0)
+  stderr = "poolplan: flood:304: the line has a zero byte, so part of the trace may be lost\n"
+  with_tool(() => {
+    write_file("flood", text)
+    expect run_command("--sizes 32 flood") == CommandResult { exit_code: 1, stderr }
+  })
+}
+
 test "any other CR is white space" with scenarios {
   stdout = """
     trace   requests  never freed
