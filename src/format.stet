@@ -153,6 +153,14 @@ pub proof fn no_line_is_unfinished(earlier: Earlier, text: [u8], sizes: Sizes) {
   }
 }
 
+// A trace that's accepted has no zero byte, so no crash has left zeros in place of any of it.
+pub proof fn nothing_is_zeroed(earlier: Earlier, text: [u8], sizes: Sizes) {
+  require read_trace(earlier, text, sizes).problem is none
+  claim not text.has(0)
+
+  lines_have_no_zero(Reading { ledger: earlier }, without_mark(text), sizes)
+}
+
 // A line that's skipped is never two lines of text that a CR has joined.
 pub proof fn no_text_is_hidden(line: [u8], sizes: Sizes) {
   require read_line(line, sizes) is :skipped

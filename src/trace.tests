@@ -1,6 +1,6 @@
 import random
 import ./plain
-import ./samples { sequence_of, trace_of }
+import ./samples { phased_text, sequence_of, trace_of }
 import ./timeline { Event }
 
 // The sizes are on both sides of the largest that the scanner looks up.
@@ -80,6 +80,20 @@ test "a sequence, whole or damaged, is read as the plain parser reads it" (seed:
   at = rng.below(damaged.size)
   if rng.below(2) == 0 { damaged[at] = u8(rng.below(256)) } else { damaged.truncate(at) }
   expect_sequence_same_as_plain(texts)
+}
+
+test "wherever a run of zeros falls, the trace is refused at the line where it starts" (seed: u64) {
+  var rng = random.new(seed)
+  var text = "# flood\n\n{phased_text(edit rng, largest: 200, phase_lines: 12)}".into_bytes()
+  start = rng.below(text.size)
+  text[start..min(start + 1 + rng.below(60), text.size)].fill(0)
+  line_number = 1 + text[..start].count(byte => byte == '\n')
+  _ = trace_of("t", text, Sizes.parse(size_list)) catch InvalidLine(mistake) {
+    expect mistake.line_number == line_number
+    return
+  }
+
+  panic("a zeroed trace was accepted")
 }
 
 test "long ids on the same line of two traces aren't mixed up" {

@@ -14,3 +14,13 @@ proof fn line_break_follows(reading: Reading, text: [u8], at: Int, sizes: Sizes)
     sizes,
   )
 }
+
+proof fn lines_have_no_zero(reading: Reading, text: [u8], sizes: Sizes) {
+  require reading.after_text(text, sizes).problem is none
+  decreases text.size
+  claim not text.has(0)
+
+  if text.is_empty() { return }
+  next = line_start(text, 1)
+  lines_have_no_zero(reading.after_line(read_first_line(text, sizes)), text[next..], sizes)
+}
