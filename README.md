@@ -65,6 +65,7 @@ A trace that seems to have lost a part is a mistake:
 
 - It has neither allocs nor frees, as when a pipe's writer has failed.
 - Its last line isn't blank and has no line break, so `alloc b 40` may have been `alloc b 4096`.
+- A line has a zero byte, even in a comment or an id. A crash can leave zeros where lines were.
 - A comment has more text after a CR. Only LF ends a line, so requests there would be skipped.
 
 **A cut that falls between two lines can't be seen,** so such a trace is planned as it stands.
@@ -203,11 +204,12 @@ blocks at once may do better, and the lower bound may be out of reach.
 | Splitting a trace between two lines changes neither the sequence's events nor whether it's accepted. Each part must have an event, and the second mustn't begin with a byte order mark. | `trace.splitting_keeps_the_events` |
 | Every sequence that's planned has a request. | `Trace` |
 | A trace is never accepted if its last line has text but no line break. | `format.no_line_is_unfinished` |
+| A trace is never accepted if it has a zero byte. | `format.nothing_is_zeroed` |
 | A comment is never skipped if it has more text after a CR. | `format.no_text_is_hidden` |
 | No report is printed unless reading has succeeded, with a trace for every file. | `main.run`, `files.read_traces` |
 
-These are about the file as it stands. They can't tell that it has lost whole lines, and may accept
-zero bytes in their place.
+These are about the file as it stands. They can't tell that it has lost whole lines, if nothing is
+left in their place.
 
 The claims rest on the definitions of borrowing in src/rule.stet, of peaks in src/demand.stet, and
 of a trace's lines in src/format.stet and src/ledger.stet. The lemmas are in src/proofs/.

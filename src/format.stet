@@ -15,6 +15,7 @@ pub table Problem | message: Str {
   no_requests     | "the trace has no requests"
   cut_short       | "the last line has no line break, so the trace may be cut short"
   hidden_text     | "a carriage return alone doesn't end a line"
+  zero_byte       | "the line has a zero byte, so part of the trace may be lost"
 }
 
 // An event has a proper pool if it's a request, and none if it's a release.
@@ -22,6 +23,7 @@ pub spec type Line = skipped | event(id: List<u8>, pool: Size?) | invalid(Proble
 
 pub spec fn read_line(line: [u8], sizes: Sizes) -> Line {
   opaque
+  if line.has(0) { return :invalid(:zero_byte) }
   words = line.word_list()
   if words.is_empty() { return :skipped }
   if words[0].first() == '#' { return read_comment(line[line.find_or_end('#')..]) }
@@ -54,7 +56,7 @@ pub spec fn read_first_line(text: [u8], sizes: Sizes) -> Line {
   line = first_line(text)
   meaning = read_line(line, sizes)
   is_unfinished = line.size == text.size and not is_blank(line)
-  if is_unfinished and meaning is not :invalid(:hidden_text) {
+  if is_unfinished and meaning is not :invalid(:zero_byte | :hidden_text) {
     :invalid(:cut_short)
   } else {
     meaning

@@ -40,6 +40,7 @@ fn Parser.add_trace(edit self, name: Str, text: [u8], sizes: Sizes) {
   lines = (text.strip_prefix("\u{feff}") else text).split('\n').list()
   for line in lines {
     line_number += 1
+    if line.has(0) { fail InvalidLine { line_number, problem: :zero_byte } }
     if line.trim().is_empty() { continue }
     is_comment = line.trim().starts_with("#")
     if is_comment and line.trim().has('\r') {

@@ -165,8 +165,7 @@ fn Parser.add_lines(edit self, text: [u8], before: ProofOnly<Reading>) {
 // Only the last page can have a line with no line break.
 fn Parser.check_unfinished_line(self, line: [u8]) {
   if line.all(byte => byte.is_space()) { return }
-  problem: Problem = if hides_text(line) { :hidden_text } else { :cut_short }
-  fail InvalidLine { line_number: @line_number, problem }
+  fail InvalidLine { line_number: @line_number, problem: damage_in(line) else :cut_short }
 }
 
 // `run` and `run_codes` are scratch space.
@@ -182,11 +181,8 @@ inline fn Parser.add_unusual_line(
   proved require @is_at(before)
   claim if fails mistake { mistake.stops(after) } else { @is_at(after) }
 
+  if damage_in(line) is some(problem) { fail InvalidLine { line_number: @line_number, problem } }
   if not has_event(line) {
-    if hides_text(line) {
-      fail InvalidLine { line_number: @line_number, problem: :hidden_text }
-    }
-
     @line_number += 1
     return
   }
@@ -233,9 +229,23 @@ fn has_event(line: [u8]) -> Bool {
   line.first_where(byte => not byte.is_space()) is some(byte) and byte != '#'
 }
 
+// Returns the sign that a line has lost or hidden an event. It comes before any other mistake.
+inline fn damage_in(line: [u8]) -> Problem? {
+  claim every sizes: Sizes {
+    match read_line(line, sizes) {
+      :invalid(problem) if problem is :zero_byte | :hidden_text => result == problem
+      else => result is none
+    }
+  }
+
+  if line.has(0) { :zero_byte } else if hides_text(line) { :hidden_text } else { none }
+}
+
 // Returns whether the line is a comment in which more than white space follows a CR.
 inline fn hides_text(line: [u8]) -> Bool {
-  claim every sizes: Sizes { result == (read_line(line, sizes) is :invalid(:hidden_text)) }
+  claim every sizes: Sizes {
+    line.has(0) or result == (read_line(line, sizes) is :invalid(:hidden_text))
+  }
 
   start = line.find_where(byte => not byte.is_space()) else return false
   if line[start] != '#' { return false }
@@ -246,7 +256,7 @@ inline fn hides_text(line: [u8]) -> Bool {
 // Returns the id's key, and a request's proper pool.
 fn Parser.parse_line(edit self, line: [u8]) -> (Key, u32?) {
   spec meaning = read_line(line, (old self).sizes())
-  proved require meaning is not :skipped, meaning is not :invalid(:hidden_text)
+  proved require meaning is not :skipped, meaning is not :invalid(:zero_byte | :hidden_text)
   claim if fails problem {
     meaning is :invalid(found) and found == problem
   } else {

@@ -40,7 +40,8 @@ fn mostly(edit rng: random.Rng, choices: [Str]) -> Text {
 fn any_line(edit rng: random.Rng, edit live: List<Text>) -> Text {
   time = mostly(edit rng, ["06:02:47.681", "", "t1", "free", "é", "1".repeat(20 + rng.below(50))])
   var words: List<Text> = if time.is_empty() { [] } else { [time] }
-  id = "7".repeat(rng.below(18)) + mostly(edit rng, ["a", "b", "\0", "a\0", "\u{b}", "é", "#"])
+  id = "7".repeat(rng.below(18))
+    + mostly(edit rng, ["a", "b", "\u{1}", "a\u{1}", "\u{b}", "é", "#"])
   if live.has(id) or (rng.below(2) == 0 and not live.is_empty()) {
     words += ["free", live.swap_remove(rng.below(live.size))]
   } else {
@@ -88,12 +89,10 @@ test "wherever a run of zeros falls, the trace is refused at the line where it s
   start = rng.below(text.size)
   text[start..min(start + 1 + rng.below(60), text.size)].fill(0)
   line_number = 1 + text[..start].count(byte => byte == '\n')
-  _ = trace_of("t", text, Sizes.parse(size_list)) catch InvalidLine(mistake) {
-    expect mistake.line_number == line_number
-    return
+  expect trace_of("t", text, Sizes.parse(size_list)) fails InvalidLine {
+    line_number,
+    problem: :zero_byte,
   }
-
-  panic("a zeroed trace was accepted")
 }
 
 test "long ids on the same line of two traces aren't mixed up" {
