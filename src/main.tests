@@ -165,6 +165,58 @@ test "a trace that has lost a disk block to zeros gets no recommendation" with s
   })
 }
 
+test "a first word that starts with // is a mistake, whatever follows" with scenarios {
+  slashes = "only # starts a comment"
+  (text, complaint) = each(
+    ("alloc a 8\n// free a\nalloc b 8\n", "2: {slashes}"),
+    ("alloc a 8\n//06:00:02 free a\nalloc b 8\n", "2: {slashes}"),
+    (
+      "06:00:01 alloc a 8\n06:00:02 alloc b 8\n  //06:00:03 free a\n06:00:04 alloc c 8\n",
+      "3: {slashes}",
+    ),
+    ("\u{feff}//\nalloc a 8\n", "1: {slashes}"),
+    ("alloc a 8\n/// The alarm flood.\ralloc b 8\n", "2: {slashes}"),
+    ("alloc a 8\n// free a", "2: the last line has no line break, so the trace may be cut short"),
+    ("alloc a 8\n// free a\0\n", "2: the line has a zero byte, so part of the trace may be lost"),
+  )
+  stderr = "poolplan: flood:{complaint}\n"
+  with_tool(() => {
+    write_file("flood", text)
+    expect run_command("--sizes 32 flood") == CommandResult { exit_code: 1, stderr }
+  })
+}
+
+test "any other slash is part of a word" with scenarios {
+  stdout = """
+    trace  requests  never freed
+    flood         4            3
+
+    block size  own peak  recommended  bytes
+            32         3            3     96
+
+    bytes for own peaks   96
+    bytes recommended     96
+    bytes saved            0
+    lower bound in bytes  96
+    candidates tried       3
+
+    Put any safety margin in the largest pool. An extra block in a smaller
+    one can change who borrows, and so cause a refusal.
+
+    32-byte pool, with 2 instead of 3:
+      refused at flood:7: alloc d 8
+        live requests: 2 x 32
+
+    """
+  with_tool(() => {
+    write_file(
+      "flood",
+      "# // free //a\nalloc //a 8\n/ alloc b 8\n01//08 free //a\n#free b\nalloc c 8\nalloc d 8\n",
+    )
+    expect run_command("--sizes 32 flood") == CommandResult { stdout }
+  })
+}
+
 test "any other CR is white space" with scenarios {
   stdout = """
     trace   requests  never freed
