@@ -163,6 +163,12 @@ pub proof fn nothing_is_zeroed(earlier: Earlier, text: [u8], sizes: Sizes) {
   lines_have_no_zero(Reading { ledger: earlier }, without_mark(text), sizes)
 }
 
+// A line that someone has commented out with `//` is a mistake, so it never counts as an event.
+pub proof fn slashes_are_refused(line: [u8], sizes: Sizes) {
+  require line.word_list().first() is some(word) and word.starts_with("//")
+  claim read_line(line, sizes) is :invalid(_)
+}
+
 // A line that's skipped is never two lines of text that a CR has joined.
 pub proof fn no_text_is_hidden(line: [u8], sizes: Sizes) {
   require read_line(line, sizes) is :skipped

@@ -95,6 +95,21 @@ test "wherever a run of zeros falls, the trace is refused at the line where it s
   }
 }
 
+// The comment keeps the line far enough from the end for the scanner to take it.
+test "any line that's commented out with // is refused at that line" (seed: u64) {
+  var rng = random.new(seed), live = List<Text>(), text = ""
+  for _ in 0..rng.below(10) { text.add(any_line(edit rng, edit live)) }
+  line_number = 1 + text.count("\n")
+  text.add(mostly(edit rng, ["//", "// ", " //", "\t///"]) + any_line(edit rng, edit live))
+  text.add("alloc last 8\n{"#".repeat(150)}\n")
+  _ = trace_of("t", text.bytes, Sizes.parse(size_list)) catch InvalidLine(mistake) {
+    expect mistake.line_number == line_number
+    return
+  }
+
+  panic("a line that was commented out has counted")
+}
+
 test "long ids on the same line of two traces aren't mixed up" {
   (first, second) = ("alarm-list-of-station-1", "alarm-list-of-station-2")
   next = each("alloc {second} 100\nfree {first}\n", "free {second}\n", "alloc {first} 8\n")
