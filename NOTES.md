@@ -17,8 +17,8 @@ None.
 8. No pool of the bare counts can spare a block. With a margin, none can spare a block that's beyond
    the margin.
 9. A margin in the largest pool is safe, and no counts that serve my sequences beat the lower bound.
-10. A trace with neither allocs nor frees, an unfinished last line, a zero byte, or text hidden
-    behind a comment's CR never gets a recommendation.
+10. A trace with neither allocs nor frees, an unfinished last line, a zero byte, text hidden behind a
+    comment's CR, or a line that starts with `//` never gets a recommendation.
 11. Splitting a trace between two events, and joining the parts by `+` or `--startup`, never changes
     the counts or the totals.
 12. Sequences never affect one another.
@@ -53,6 +53,7 @@ None.
 - A zero byte comes before any other mistake on its line.
 - A last line that isn't blank has to end in LF, even if it's a comment. Otherwise it's reported as
   cut short, whatever it says, unless it has a zero byte or is a comment with such a CR.
+- A line that starts with `//` isn't a comment, so a CR in it doesn't change its message.
 - A request for 0 bytes takes a block of the smallest pool.
 - A request larger than the largest block, a free of an id that holds nothing, and an alloc of an id
   that already holds a block are mistakes in the trace. Only the first mistake is reported.

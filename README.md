@@ -57,9 +57,13 @@ the output couldn't be written.
     [TIME] alloc ID BYTES
     [TIME] free ID
 
-Events happen in the order of their lines. TIME is optional, and is any word: it's only quoted back.
-ID is any word, such as an address, and can be used again once it's freed. BYTES is in decimal. Blank
-lines and those that start with `#` are skipped.
+Events happen in the order of their lines. TIME is optional, and is only quoted back. ID is any word,
+such as an address, and can be used again once it's freed. BYTES is in decimal. Blank lines and those
+whose first word starts with `#` are skipped.
+
+**Only `#` starts a comment.** A line whose first word starts with `//` is a mistake. Any other word
+is a TIME, so `; free a` and `-- free a` still count, while a time such as `#1` makes its line a
+comment.
 
 A trace that seems to have lost a part is a mistake:
 
@@ -205,6 +209,7 @@ blocks at once may do better, and the lower bound may be out of reach.
 | Every sequence that's planned has a request. | `Trace` |
 | A trace is never accepted if its last line has text but no line break. | `format.no_line_is_unfinished` |
 | A trace is never accepted if it has a zero byte. | `format.nothing_is_zeroed` |
+| A line whose first word starts with `//` is always a mistake. | `format.slashes_are_refused` |
 | A comment is never skipped if it has more text after a CR. | `format.no_text_is_hidden` |
 | No report is printed unless reading has succeeded, with a trace for every file. | `main.run`, `files.read_traces` |
 

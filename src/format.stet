@@ -16,6 +16,7 @@ pub table Problem | message: Str {
   cut_short       | "the last line has no line break, so the trace may be cut short"
   hidden_text     | "a carriage return alone doesn't end a line"
   zero_byte       | "the line has a zero byte, so part of the trace may be lost"
+  slashes         | "only # starts a comment"
 }
 
 // An event has a proper pool if it's a request, and none if it's a release.
@@ -27,6 +28,7 @@ pub spec fn read_line(line: [u8], sizes: Sizes) -> Line {
   words = line.word_list()
   if words.is_empty() { return :skipped }
   if words[0].first() == '#' { return read_comment(line[line.find_or_end('#')..]) }
+  if words[0].starts_with("//") { return :invalid(:slashes) }
   match words {
     ["alloc", id, bytes] | [_, "alloc", id, bytes] => read_request(id, bytes, sizes)
     ["free", id] | [_, "free", id] => :event(id, none)

@@ -386,7 +386,9 @@ test "long files are never loaded, and the first mistake in any of them is named
   })
 }
 
-const scraps = ["alloc a 8", "alloc b 8\n", "free a", "#", "# c\r", " ", "\r", "\n", "\n", "\0"]
+const scraps = [
+  "alloc a 8", "alloc b 8\n", "free a", "#", "# c\r", " ", "\r", "\n", "\n", "\0", "//",
+]
 
 // The padding may make the file long, and end its first page among the scraps.
 test "a trace of scraps is planned or refused as the plain parser says, short or long" (seed: u64)

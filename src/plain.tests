@@ -20,6 +20,7 @@ fn proper_pool(digits: [u8], sizes: Sizes) -> Size {
 type Parser { held: Map<List<u8>, Size> = Map(), events: List<Event> = [] }
 
 fn Parser.add(edit self, line: [u8], quote: Str, sizes: Sizes) {
+  if line.trim().starts_with("//") { fail Problem.slashes }
   match line.words().list() {
     ["alloc", id, bytes] | [_, "alloc", id, bytes] => {
       pool = proper_pool(bytes, sizes)

@@ -309,12 +309,13 @@ inline fn cut_line(text: [u8]) -> Cut? {
   cut
 }
 
-// All ones for a first byte that can only start a time, and not a keyword or a comment.
+// All ones for a first byte that can only start a time, and not a keyword, a comment or `//`.
 const time_masks = all_time_masks()
 
 fn all_time_masks() -> [u8; 256] {
   var all = [u8(0); 256]
   all['#' + 1..'a'].fill(0xff)
+  all['/'] = 0
   all
 }
 

@@ -267,6 +267,7 @@ fn Parser.parse_line(edit self, line: [u8]) -> (Key, u32?) {
   }
 
   match line.words().list() {
+    [first, ..] if first.starts_with("//") => fail Problem.slashes
     ["alloc", id, bytes] | [_, "alloc", id, bytes] => {
       pool = @parse_proper_pool(bytes)
       (short_key(id) else @long_ids.hold(id), some(pool))

@@ -38,7 +38,16 @@ fn mostly(edit rng: random.Rng, choices: [Str]) -> Text {
 }
 
 fn any_line(edit rng: random.Rng, edit live: List<Text>) -> Text {
-  time = mostly(edit rng, ["06:02:47.681", "", "t1", "free", "é", "1".repeat(20 + rng.below(50))])
+  time = mostly(edit rng, [
+    "06:02:47.681",
+    "",
+    "t1",
+    "free",
+    "é",
+    "/",
+    "/1/",
+    "1".repeat(20 + rng.below(50)),
+  ])
   var words: List<Text> = if time.is_empty() { [] } else { [time] }
   id = "7".repeat(rng.below(18))
     + mostly(edit rng, ["a", "b", "\u{1}", "a\u{1}", "\u{b}", "é", "#"])
@@ -102,12 +111,10 @@ test "any line that's commented out with // is refused at that line" (seed: u64)
   line_number = 1 + text.count("\n")
   text.add(mostly(edit rng, ["//", "// ", " //", "\t///"]) + any_line(edit rng, edit live))
   text.add("alloc last 8\n{"#".repeat(150)}\n")
-  _ = trace_of("t", text.bytes, Sizes.parse(size_list)) catch InvalidLine(mistake) {
-    expect mistake.line_number == line_number
-    return
+  expect trace_of("t", text.bytes, Sizes.parse(size_list)) fails InvalidLine {
+    line_number,
+    problem: :slashes,
   }
-
-  panic("a line that was commented out has counted")
 }
 
 test "long ids on the same line of two traces aren't mixed up" {

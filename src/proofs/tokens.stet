@@ -73,11 +73,13 @@ spec fn Cut.is_from_between(self, text: [u8], keyword: Int, end: Int) -> Bool {
     and @is_loaded_from(text, keyword)
 }
 
+spec fn starts_time(byte: Int) -> Bool { '#' < byte < 'a' and byte != '/' }
+
 spec fn follows_time(text: [u8], keyword: Int) -> Bool {
   require text.size >= window_size, 0 <= keyword <= 65
 
   keyword == 0
-    or ('#' < text[0] < 'a'
+    or (starts_time(text[0])
       and (keyword == 65 or text[keyword - 1] <= ' ')
       and every at in 0..keyword - 1 { text[at] > ' ' })
 }
@@ -105,7 +107,7 @@ spec fn marks_breaks(breaks: u64, text: [u8]) -> Bool {
 
 fn marks_times(table: [u8; 256]) -> Bool {
   every byte in 0..256 {
-    table[byte] == if '#' < byte < 'a' { 0xff } else { 0 }
+    table[byte] == if '#' < byte < 'a' and byte != '/' { 0xff } else { 0 }
   }
 }
 
@@ -117,7 +119,7 @@ proof fn keyword_follows_time(text: [u8], breaks: u64, keyword: Int) {
   claim 0 <= keyword <= 65 and follows_time(text, keyword)
 
   prove time_masks_are_right
-  prove keyword == if '#' < text[0] < 'a' { masks.first_set_bit(breaks) + 1 } else { 0 }
+  prove keyword == if starts_time(text[0]) { masks.first_set_bit(breaks) + 1 } else { 0 }
 }
 
 proof fn id_ends_at_second_break(text: [u8], breaks: u64, keyword: Int, id_end: Int) {
@@ -242,7 +244,7 @@ spec fn is_usual_line(line: [u8], keyword: Int, id_start: Int, id_end: Int, end:
     and id_start < id_end <= end <= line.size
     and id_end + 1 != end
     and (end == line.size or (end + 1 == line.size and line[end] == '\r'))
-    and (keyword == 0 or (keyword > 1 and '#' < line[0] < 'a'))
+    and (keyword == 0 or (keyword > 1 and starts_time(line[0])))
     and every at in 0..end {
       if at == keyword - 1 or at == id_start - 1 or at == id_end {
         line[at] == ' '
