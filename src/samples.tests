@@ -95,7 +95,7 @@ pub fn allocs(name: Str, count: Size, bytes: Int) -> Text {
   List.filled_by(count, at => "alloc {name}{at + 1} {bytes}\n").join("")
 }
 
-fn frees(name: Str, count: Size) -> Text {
+pub fn frees(name: Str, count: Size) -> Text {
   List.filled_by(count, at => "free {name}{at + 1}\n").join("")
 }
 
@@ -109,4 +109,25 @@ pub fn displacing_text(held: Size, burst: Size) -> Text {
     + allocs("c", burst, 16)
     + frees("b", burst)
     + allocs("d", burst, 32)
+}
+
+// The requests come evenly over `length`, and each is freed after `held`. Times are in seconds.
+pub data Wave { bytes: Int, start: Int, length: Int, requests: Size, held: Int }
+
+pub fn waves_of(rows: [(Int, Int, Int, Int, Int)]) -> List<Wave> {
+  rows.map(((bytes, start, length, requests, held)) => Wave { bytes, start, length, requests, held })
+}
+
+pub fn waves_text(waves: [Wave]) -> Text {
+  var lines = List<(Int, Text)>()
+  for wave in waves {
+    for at in 0..wave.requests {
+      (ms, id) = (1000 * wave.start + 1000 * wave.length * at / wave.requests, lines.size / 2)
+      lines.push((ms, "alloc {id} {wave.bytes}\n"))
+      lines.push((ms + 1000 * wave.held, "free {id}\n"))
+    }
+  }
+
+  lines.sort_by_int(line => line.0)
+  lines.map(line => line.1).join("")
 }

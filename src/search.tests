@@ -1,7 +1,7 @@
 import random
 import ./model
 import ./plain
-import ./samples { model_workload, phased_sample, workload_of }
+import ./samples { allocs, frees, model_workload, phased_sample, waves_of, waves_text, workload_of }
 
 test "the search takes the same path as the plain one" (seed: u64) {
   set_time_limit(120s)
@@ -75,6 +75,34 @@ test "a pool grows past its own peak when that lets a smaller one go" {
   workload = workload_of("8,16", [text])
   expect workload.own_peaks() == [3, 3]
   expect plan(workload).counts == [0, 4]
+}
+
+fn planned_bytes(workload: Workload) -> i128 { workload.sizes.total_bytes(plan(workload).counts) }
+
+test "a size that's better left without blocks costs nothing" {
+  text = waves_text(waves_of([
+    (16, 70, 10, 600, 35),
+    (32, 45, 10, 800, 45),
+    (512, 10, 40, 700, 40),
+    (1024, 45, 40, 800, 40),
+    (16, 0, 5, 900, 5),
+  ]))
+  size_list = each("16,32,1024", "16,32,512,1024")
+  expect planned_bytes(workload_of(size_list, [text], stretch_size: 500)) <= 944_512
+}
+
+test "a pool is emptied, even where two others have to grow for that" {
+  scale: Count = each(1, 1000)
+  text = allocs("a", scale, 128)
+    + allocs("b", 2 * scale, 96)
+    + allocs("c", 3 * scale, 24)
+    + frees("a", scale)
+    + frees("c", 3 * scale)
+    + allocs("d", scale, 96)
+    + frees("b", 2 * scale)
+    + allocs("e", 2 * scale, 128)
+  workload = workload_of("24,96,128", [text], stretch_size: 500)
+  expect plan(workload).counts == [3 * scale, 0, 3 * scale]
 }
 
 test "a trade between the most extreme sizes doesn't overflow" {
