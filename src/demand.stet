@@ -99,6 +99,20 @@ pub spec fn Demand.peak(self, pool: Int, first: Int, last: Int) -> Int {
 
 pub spec fn Demand.own_peak(self, pool: Int) -> Int { @peak(pool, 0, @codes.size) }
 
+// The same, if one size is left out of the list, so that its requests belong to the next pool up.
+pub spec fn Demand.own_peak_without(self, left_out: Int, pool: Int) -> Int {
+  if pool == left_out {
+    0
+  } else if pool == left_out + 1 {
+    @pair_peak(left_out)
+  } else {
+    @own_peak(pool)
+  }
+}
+
+// The most requests that are ever live at once for a pool and the next one up.
+pub spec fn Demand.pair_peak(self, pool: Int) -> Int { @peak_in(pool, pool + 2, 0, @codes.size) }
+
 // The most requests that are ever live at once for a pool and all larger ones.
 pub spec fn Demand.peak_upward(self, pool: Int) -> Int {
   @peak_in(pool, @pool_count, 0, @codes.size)

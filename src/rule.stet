@@ -112,6 +112,20 @@ pub proof fn own_peaks_serve(counts: [Count], demand: Demand) {
   stays_calm(counts, demand, counts.size, 0, demand.codes.size)
 }
 
+// So do those that are sized for a shorter list's, if the pool that's left out has no blocks.
+pub proof fn shorter_peaks_serve(counts: [Count], demand: Demand, left_out: Int) {
+  require suits(counts, demand), has_shorter_peaks(counts, demand, left_out)
+  claim serves(counts, demand)
+
+  next_pool_stands_in(counts, demand, left_out, demand.codes.size)
+}
+
+pub spec fn has_shorter_peaks(counts: [Count], demand: Demand, left_out: Int) -> Bool {
+  0 <= left_out < counts.size - 1
+    and counts[left_out] == 0
+    and every pool, count in counts { count >= demand.own_peak_without(left_out, pool) }
+}
+
 // A margin in the largest pool never causes a refusal.
 pub proof fn margin_is_safe(counts: [Count], demand: Demand, largest: Count) {
   require suits(counts, demand), serves(counts, demand), largest >= counts[counts.size - 1]

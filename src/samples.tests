@@ -115,7 +115,13 @@ pub fn displacing_text(held: Size, burst: Size) -> Text {
 pub data Wave { bytes: Int, start: Int, length: Int, requests: Size, held: Int }
 
 pub fn waves_of(rows: [(Int, Int, Int, Int, Int)]) -> List<Wave> {
-  rows.map(((bytes, start, length, requests, held)) => Wave { bytes, start, length, requests, held })
+  rows.map(((bytes, start, length, requests, held)) => Wave {
+    bytes,
+    start,
+    length,
+    requests,
+    held,
+  })
 }
 
 pub fn waves_text(waves: [Wave]) -> Text {

@@ -18,12 +18,14 @@ pub type Timeline {
   pub readonly first_slots: List<Slot>,    // for each pool, and then the number of slots
   pub readonly stretches: List<Stretch>,   // the last is empty, and stands for the trace's end
   pub readonly peaks_upward: List<Count>,  // the most live requests of each pool and larger ones
+  pub readonly pair_peaks: List<Count>,    // the same, for each pool and just the next one up
 }
   claim @first_slots.size == @peaks_upward.size + 1 and are_grouped(@proper_pools, @first_slots)
 
   // Each slot is requested and released in turn, and the summaries are what the events add up to.
   claim @demand().is_valid() and are_summaries(@stretches, @demand())
   claim every pool, peak in @peaks_upward { peak == @demand().peak_upward(pool) }
+  claim are_pair_peaks(@pair_peaks, @demand())
 
 pub spec fn Timeline.demand(self) -> Demand {
   Demand { codes: @codes.all(), proper_pools: @proper_pools, pool_count: @peaks_upward.size }
@@ -56,7 +58,44 @@ pub fn Timeline.new(
   // With many slots or pools, longer stretches keep the summaries smaller than the events.
   size = stretch_size else max(usual_stretch_size, proper_pools.size + 32 * pool_count)
   (stretches, peaks_upward) = summarize(codes, sorted_pools, pool_count, size)
-  Timeline { codes, proper_pools: sorted_pools, first_slots, stretches, peaks_upward }
+  pair_peaks = pair_peaks_of(codes, sorted_pools, pool_count)
+  Timeline { codes, proper_pools: sorted_pools, first_slots, stretches, peaks_upward, pair_peaks }
+}
+
+spec fn are_pair_peaks(peaks: [Count], demand: Demand) -> Bool {
+  peaks.size == demand.pool_count and every pool, peak in peaks { peak == demand.pair_peak(pool) }
+}
+
+// Each event counts for two pairs: the one that its pool starts, and the one that it ends.
+fn pair_peaks_of(codes: Codes, proper_pools: [u32], pool_count: Size) -> List<Count> {
+  spec demand = Demand { codes: codes.all(), proper_pools, pool_count }
+  proved require demand.is_valid()
+  claim are_pair_peaks(result, demand)
+
+  // The first pair is only there so that the smallest pool has one to end.
+  var pairs = List.filled(pool_count + 1, Pair {})
+  codes.each_piece(0, codes.count(), 0, (start, piece) => {
+    invariant are_tallied(pairs, demand, min(start, demand.codes.size))
+
+    proof whole_piece(piece, demand.codes, start, min(start + piece_size, demand.codes.size))
+    for position, code in piece {
+      invariant are_tallied(pairs, demand, start + position)
+
+      pool = Int(proper_pools[slot_of(code)])
+      pairs[pool].count(code)
+      pairs[pool + 1].count(code)
+    }
+  })
+
+  pairs[1..].map(pair => pair.peak)
+}
+
+// The requests of two neighboring pools.
+type Pair { live: Count = 0, peak: Count = 0 }
+
+inline fn Pair.count(edit self, code: Code) {
+  @live = @live + 1 - 2 * Count(is_release(code))
+  @peak = max(@peak, @live)
 }
 
 fn first_slots_of(proper_pools: [u32], pool_count: Size) -> List<Slot> {

@@ -54,5 +54,6 @@ test "each stretch's summary is what its events add up to" (seed: u64) {
   for pool in 0..pool_count {
     expect timeline.own_peaks()[pool] == plain.peak([events], pool, pool)
     expect timeline.peaks_upward[pool] == plain.peak([events], pool, pool_count)
+    expect timeline.pair_peaks[pool] == plain.peak([events], pool, pool + 1)
   }
 }

@@ -37,6 +37,28 @@ pub fn Workload.own_peaks(self) -> List<Count> {
   peaks
 }
 
+// Returns the own peaks that the list would have with one size left out, and 0 for that size.
+pub fn Workload.own_peaks_without(self, left_out: Size) -> List<Count> {
+  require left_out < @sizes.pool_count() - 1
+  claim result.size == @sizes.pool_count()
+  claim every pool, peak in result {
+    (every trace in @traces { trace.demand().own_peak_without(left_out, pool) <= peak })
+      and (peak == 0
+        or any trace in @traces { trace.demand().own_peak_without(left_out, pool) == peak })
+  }
+
+  claim @is_served_by(result)
+
+  var peaks = @own_peaks()
+  peaks[left_out] = 0
+  peaks[left_out + 1] = @highest(@traces.map(trace => trace.timeline.pair_peaks))[left_out]
+  prove every trace in @traces { rule.serves(peaks, trace.demand()) } by {
+    rule.shorter_peaks_serve(peaks, trace.demand(), left_out)
+  }
+
+  peaks
+}
+
 // For each pool, some trace has this many requests live at once for it and all larger pools.
 pub spec fn Workload.reaches(self, peaks_upward: [Count]) -> Bool {
   peaks_upward.size == @sizes.pool_count() and every pool, peak in peaks_upward {

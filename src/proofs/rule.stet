@@ -91,6 +91,33 @@ pub proof fn stays_calm(counts: [Count], demand: Demand, lowest: Int, first: Int
   }
 }
 
+// The left-out pool's requests all borrow from the next one up, and nobody else borrows.
+proof fn next_pool_stands_in(counts: [Count], demand: Demand, left_out: Int, moment: Int) {
+  spec state = state_at(counts, demand, moment)
+
+  require suits(counts, demand), has_shorter_peaks(counts, demand, left_out)
+  require 0 <= moment <= demand.codes.size
+  decreases moment
+
+  claim not state.has_refused
+  claim every slot, own in demand.proper_pools {
+    state.sources[slot] == nowhere or state.sources[slot] == own + Int(own == left_out)
+  }
+
+  claim every pool, count in counts {
+    state.free[pool]
+      == if pool == left_out {
+        0
+      } else {
+        count - demand.live_in(pool - Int(pool == left_out + 1), pool + 1, moment)
+      }
+  }
+
+  if moment == 0 { return }
+  next_pool_stands_in(counts, demand, left_out, moment - 1)
+  stays_orderly(counts, demand, moment - 1)
+}
+
 proof fn margin_stays_free(counts: [Count], demand: Demand, largest: Count, moment: Int) {
   spec top = counts.size - 1
   spec state = state_at(counts, demand, moment)

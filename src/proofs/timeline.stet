@@ -28,3 +28,10 @@ spec fn groups(new_codes: [Code], proper_pools: [u32], first_slots: [Slot]) -> B
       and first_slots[pool] <= new_code / 2 < first_slots[pool + 1]
   }
 }
+
+spec fn are_tallied(pairs: [Pair], demand: Demand, moment: Int) -> Bool {
+  pairs.size == demand.pool_count + 1 and every pool, pair in pairs {
+    pair.live == demand.live_in(pool - 1, pool + 1, moment)
+      and pair.peak == demand.peak_in(pool - 1, pool + 1, 0, moment)
+  }
+}
