@@ -15,6 +15,12 @@ pub fn plan(workload: Workload) -> Plan {
   claim workload.is_served_by(result.counts)
   claim bytes_of(result.counts, workload) <= bytes_of(workload.own_peaks(), workload)
 
+  // Nor do they need more than a shorter list's own peaks, with any one size but the largest left
+  // out.
+  claim every left_out in 0..result.counts.size - 1 {
+    bytes_of(result.counts, workload) <= bytes_of(workload.own_peaks_without(left_out), workload)
+  }
+
   // No pool can spare a block.
   claim every pool in 0..result.counts.size { has_no_spare(result.counts, pool, workload) }
 

@@ -1,7 +1,9 @@
 import random
 import ./model
 import ./plain
-import ./samples { allocs, frees, model_workload, phased_sample, waves_of, waves_text, workload_of }
+import ./samples {
+  Wave, allocs, frees, model_workload, phased_sample, waves_of, waves_text, workload_of,
+}
 
 test "the search takes the same path as the plain one" (seed: u64) {
   set_time_limit(120s)
@@ -103,6 +105,32 @@ test "a pool is emptied, even where two others have to grow for that" {
     + allocs("e", 2 * scale, 128)
   workload = workload_of("24,96,128", [text], stretch_size: 500)
   expect plan(workload).counts == [3 * scale, 0, 3 * scale]
+}
+
+// A size is likeliest to be a burden if the next is close to it. Even so, each run needs many
+// draws.
+test "a plan never needs more bytes than the own peaks of a list that's one size shorter" (
+  seed: u64,
+) {
+  set_time_limit(120s)
+  var rng = random.new(seed)
+  block_sizes = [8, 16, 112, 128]
+  for _ in 0..40 {
+    text = waves_text(List.filled_by(10, _ => Wave {
+      bytes: block_sizes[rng.below(block_sizes.size)],
+      start: rng.below(50),
+      length: 1 + rng.below(40),
+      requests: 1 + rng.below(6),
+      held: 1 + rng.below(30),
+    }))
+
+    bytes = planned_bytes(workload_of(block_sizes.map(size => "{size}").join(","), [text]))
+    for left_out in block_sizes[..block_sizes.size - 1] {
+      shorter_list = block_sizes.filter(size => size != left_out).map(size => "{size}").join(",")
+      shorter = workload_of(shorter_list, [text])
+      expect bytes <= shorter.sizes.total_bytes(shorter.own_peaks())
+    }
+  }
 }
 
 test "a trade between the most extreme sizes doesn't overflow" {
