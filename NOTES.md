@@ -8,7 +8,8 @@ None.
    That goes for the bare counts, and for those with a margin.
 2. A request borrows only when its proper pool is empty, and then takes the next larger block that's
    free. It never gets a block that's too small.
-3. The bare counts never need more bytes than sizing each pool for its own peak.
+3. The bare counts never need more bytes than sizing each pool for its own peak, with the whole list
+   of sizes or with any one size but the largest left out.
 4. No block is given to two requests at once, and a freed block goes back to the pool it came from.
 5. A moment that's said to limit a pool really does: with one block fewer there, that request is
    refused.

@@ -144,7 +144,12 @@ blocks of one pool for fewer bytes of another. A candidate is adopted only once 
 every sequence in real pools, with free lists. The result isn't always the smallest possible, but
 nothing can beat the lower bound that's printed.
 
-Most candidates never get that far. They're ruled out by the lower bound, or by a screen that runs up
+It also works out the own peaks with each size but the largest left out, and searches again from any
+that need fewer bytes than its plan. So the bare counts never need more than the `bytes for own
+peaks` of a list that's one such size shorter. **A longer list can still come out dearer than a
+shorter list's plan.**
+
+Most candidates never get as far as real pools. They're ruled out by the lower bound, or by a screen that runs up
 to 128 at a time in vector lanes, against the traces that have refused such a cut before. Both the
 screen and the replay skip the pools and the stretches of a trace where nothing can run out.
 
@@ -181,6 +186,7 @@ fits it. An event is an alloc or a free, and a trace by itself is a sequence of 
 |-|-|
 | The bare counts serve every sequence without a refusal. | `search.plan` |
 | They need no more bytes than the own peaks, and the bytes of both are added up exactly. | `search.plan`, `Sizes.total_bytes` |
+| They need no more than the own peaks with any one size but the largest left out, where that size's requests count for the next one up. | `search.plan`, `Workload.own_peaks_without` |
 | With one block fewer in any one pool, some sequence has a refusal. | `search.plan` |
 | The counts with a margin serve every sequence too, and each pool has at least its bare count plus the percentage. | `Margin.new` |
 | If the percentage alone, rounded up, serves every sequence, no pool gets more. If it doesn't, taking one block from any pool would lose its margin or cause a refusal. | `Margin.new` |
@@ -243,7 +249,8 @@ in src/model.tests.
 - Printing the report. That includes the tables of traces and of the margin, showing a startup's
   refusal once, and finding the file, the line number and the text of an event that it quotes.
 - Which request last found a pool empty.
+- That the peaks with a size left out are those that a run with the shorter list prints.
 - That the lower bound isn't needlessly low.
 - That the search takes the plain one's path.
-- How good the search is. It matches an exhaustive one on 98 of 100 small random workloads. When
-  it misses, it can miss by a lot: REVIEWS.md has a case that takes 25% more bytes than it needs.
+- How good the search is. It matches an exhaustive one on 98 of 100 small random workloads. Only
+  the lower bound says by how much it may have missed.

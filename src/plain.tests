@@ -116,7 +116,17 @@ pub fn peak(traces: [List<Event>], low: Size, high: Size) -> Count {
 
 pub fn plan(sizes: Sizes, traces: [List<Event>]) -> Plan {
   peaks = List.filled_by(sizes.pool_count(), pool => peak(traces, pool, pool))
-  shrink(peaks, peaks.map(_ => Count(0)), sizes, traces)
+  zeros = peaks.map(_ => Count(0))
+  var best = shrink(peaks, zeros, sizes, traces)
+  for left_out in 0..peaks.size - 1 {
+    var start = copy peaks
+    (start[left_out], start[left_out + 1]) = (0, peak(traces, left_out, left_out + 1))
+    if sizes.total_bytes(start) >= sizes.total_bytes(best.counts) { continue }
+    other = shrink(start, zeros, sizes, traces)
+    best = Plan { ..other, candidates_tried: best.candidates_tried + other.candidates_tried }
+  }
+
+  best
 }
 
 pub fn shrink(start: [Count], minimums: [Count], sizes: Sizes, traces: [List<Event>]) -> Plan {

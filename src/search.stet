@@ -29,7 +29,37 @@ pub fn plan(workload: Workload) -> Plan {
     panic("pools that are sized for their own peaks never run out")
   }
 
-  shrink(peaks, List.filled(peaks.size, Count(0)), workload)
+  var best = search_from(peaks, workload)
+  for left_out in 0..peaks.size - 1 {
+    invariant workload.is_served_by(best.counts)
+    invariant bytes_of(best.counts, workload) <= bytes_of(peaks, workload)
+    invariant every done in 0..left_out {
+      bytes_of(best.counts, workload) <= bytes_of(workload.own_peaks_without(done), workload)
+    }
+
+    invariant every pool in 0..best.counts.size { has_no_spare(best.counts, pool, workload) }
+
+    // Emptying a pool can take changes to several others at once, which no trim or trade makes.
+    start = workload.own_peaks_without(left_out)
+    if workload.sizes.total_bytes(start) < workload.sizes.total_bytes(best.counts) {
+      best.keep_cheaper(search_from(start, workload), workload)
+    }
+  }
+
+  best
+}
+
+fn search_from(start: [Count], workload: Workload) -> Plan {
+  proved require workload.is_served_by(start)
+
+  shrink(start, List.filled(start.size, Count(0)), workload)
+}
+
+fn Plan.keep_cheaper(edit self, other: Plan, workload: Workload) {
+  @candidates_tried += other.candidates_tried
+  if workload.sizes.total_bytes(other.counts) < workload.sizes.total_bytes(@counts) {
+    @counts = other.counts
+  }
 }
 
 // Searches from counts that serve every trace, and takes no pool below its minimum.
