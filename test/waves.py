@@ -2,6 +2,7 @@
 """Plans long workloads of waves with the built program, $PROGRAM, and checks that each is quick and
 no dearer than it should be. It runs in an empty folder."""
 import os
+import random
 import re
 import subprocess
 
@@ -20,12 +21,13 @@ def scaled(waves, factor):
             for size, start, length, requests, held in waves]
 
 
-def events_of(waves):
-    """Returns the lines as (id, bytes), where a free has 0 for its bytes."""
+def events_of(waves, rng=None):
+    """Returns the lines as (id, bytes), where a free has 0 for its bytes. With `rng`, the requests
+    come at random times."""
     events = []
     for size, start, length, requests, held in waves:
         for at in range(requests):
-            ms = 1000 * start + 1000 * length * at // requests
+            ms = 1000 * start + 1000 * length * (rng.randrange(requests) if rng else at) // requests
             request = len(events) // 2
             events += [(ms, request, size), (ms + 1000 * held, request, 0)]
     return [(request, size) for _, request, size in sorted(events)]
@@ -79,3 +81,25 @@ report = plan(sizes, "--startup", "a", "b", "+", "c", "--margin", "10")
 shipped = [int(count) for count in re.findall(r"^ +\d+ +(\d+) +\d+$", report, re.M)]
 assert bare_counts(report) == bare_counts(plan(sizes, "whole")), report
 assert serves(sizes, bare_counts(report), events) and serves(sizes, shipped, events), report
+
+
+def drawn_workload(rng):
+    """Fresh waves seldom make a search crawl, so most draws move one of A's or B's instead."""
+    sizes, waves = rng.choice([A, B])
+    waves = list(waves)
+    for at in rng.sample(range(len(waves)), rng.choice([0, 1, 1, 1, len(waves)])):
+        size, start, length, requests, held = waves[at]
+        waves[at] = (size, start + rng.randint(-5, 5), max(length + rng.randint(-5, 5), 1),
+                     requests * rng.uniform(0.8, 1.2), held + rng.randint(-5, 5))
+    return sizes, scaled(waves, 15_000 / sum(wave[3] for wave in waves))
+
+
+# The candidates stand for the time, on any machine. A crawl here would try hundreds of thousands.
+for seed in range(60):
+    rng = random.Random(seed)
+    sizes, waves = drawn_workload(rng)
+    events = events_of(waves, rng if seed % 3 else None)
+    record("drawn", events)
+    report = plan(sizes, "drawn")
+    assert figure("candidates tried", report) <= 30_000, (seed, figure("candidates tried", report))
+    assert serves(sizes, bare_counts(report), events), (seed, report)
