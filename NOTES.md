@@ -42,6 +42,8 @@ None.
   the others in order.
 - Each file is checked as a text of its own: its lines count from 1, it may begin with a byte order
   mark, and its last line needs its line break.
+- A long trace with a few sizes is planned within seconds, even where trading single blocks for
+  minutes would save a little more. The limit is on the search's trades, and never on the clock.
 - A pool may end above its own peak, since only the bytes are limited: one more large block can
   replace a hundred small ones.
 - A borrower keeps its larger block until it's freed, even if its proper pool gets one back.

@@ -144,10 +144,15 @@ blocks of one pool for fewer bytes of another. A candidate is adopted only once 
 every sequence in real pools, with free lists. The result isn't always the smallest possible, but
 nothing can beat the lower bound that's printed.
 
-It also works out the own peaks with each size but the largest left out, and searches again from any
-that need fewer bytes than its plan. So the bare counts never need more than the `bytes for own
-peaks` of a list that's one such size shorter. **A longer list can still come out dearer than a
-shorter list's plan.**
+Now and then only the smallest trades work, and there would be thousands of them. So it makes at
+most one trade for each pool and eight more. If it uses them all, a rough search carries on, with the
+same limit. That skips cuts of less than about 0.2% of the bytes, and also trades block for block.
+It's run from up to three other starts too, and the cheapest result is trimmed to the last block.
+
+It also works out the own peaks with each size but the largest left out, and searches again from the
+cheapest if that beats its plan. So the bare counts never need more than the `bytes for own peaks` of
+a list that's one such size shorter. **A longer list can still come out dearer than a shorter list's
+plan.**
 
 Most candidates never get as far as real pools. They're ruled out by the lower bound, or by a screen that runs up
 to 128 at a time in vector lanes, against the traces that have refused such a cut before. Both the
@@ -252,5 +257,6 @@ in src/model.tests.
 - That the peaks with a size left out are those that a run with the shorter list prints.
 - That the lower bound isn't needlessly low.
 - That the search takes the plain one's path.
+- How long the search takes, and that its limit on trades costs no more than 1% of the bytes.
 - How good the search is. It matches an exhaustive one on 98 of 100 small random workloads. Only
   the lower bound says by how much it may have missed.

@@ -117,10 +117,16 @@ pub fn peak(traces: [List<Event>], low: Size, high: Size) -> Count {
 pub fn plan(sizes: Sizes, traces: [List<Event>]) -> Plan {
   peaks = List.filled_by(sizes.pool_count(), pool => peak(traces, pool, pool))
   zeros = peaks.map(_ => Count(0))
-  var best = shrink(peaks, zeros, sizes, traces)
-  for left_out in 0..peaks.size - 1 {
-    var start = copy peaks
-    (start[left_out], start[left_out + 1]) = (0, peak(traces, left_out, left_out + 1))
+  shorter_peaks = List.filled_by(peaks.size - 1, left_out => {
+    var counts = copy peaks
+    (counts[left_out], counts[left_out + 1]) = (0, peak(traces, left_out, left_out + 1))
+    counts
+  })
+
+  by_bytes =
+    shorter_peaks.filter(counts => counts != peaks).sorted_by(counts => sizes.total_bytes(counts))
+  var best = shrink(peaks, zeros, sizes, traces, by_bytes.first_items(3))
+  for start in by_bytes {
     if sizes.total_bytes(start) >= sizes.total_bytes(best.counts) { continue }
     other = shrink(start, zeros, sizes, traces)
     best = Plan { ..other, candidates_tried: best.candidates_tried + other.candidates_tried }
@@ -129,36 +135,74 @@ pub fn plan(sizes: Sizes, traces: [List<Event>]) -> Plan {
   best
 }
 
-pub fn shrink(start: [Count], minimums: [Count], sizes: Sizes, traces: [List<Event>]) -> Plan {
+pub fn shrink(
+  start: [Count],
+  minimums: [Count],
+  sizes: Sizes,
+  traces: [List<Event>],
+  other_starts: [List<Count>] = [],
+) -> Plan {
+  var best = Plan { counts: start }
+  if best.settle(minimums, sizes, traces, grain: none) { return best }
+  grain = sizes.total_bytes(best.counts) / 500
+  for counts in [copy best.counts] + other_starts {
+    var rough = Plan { counts }
+    _ = rough.settle(minimums, sizes, traces, grain)
+    best.candidates_tried += rough.candidates_tried
+    if sizes.total_bytes(rough.counts) < sizes.total_bytes(best.counts) {
+      best.counts = rough.counts
+    }
+  }
+
+  best.trim(minimums, sizes, traces, grain: none)
+  best
+}
+
+// Returns false if it runs out of trades. A fine search has no grain.
+fn Plan.settle(
+  edit self,
+  minimums: [Count],
+  sizes: Sizes,
+  traces: [List<Event>],
+  grain: i128?,
+) -> Bool {
   most_live = peak(traces, 0, sizes.pool_count())
-  var best = Plan { counts: start }, has_traded = true
-  best.trim(minimums, traces)
+  var has_traded = true, trades_made = 0
+  @trim(minimums, sizes, traces, grain)
   while has_traded {
     has_traded = false
     for donor in reverse 0..sizes.pool_count() {
-      if best.adopt_first(trades(best.counts, minimums, donor, sizes, most_live), traces) {
-        best.trim(minimums, traces)
+      if @adopt_first(trades(@counts, minimums, donor, sizes, most_live, grain), traces) {
+        @trim(minimums, sizes, traces, grain)
         has_traded = true
+        trades_made += 1
+        if trades_made == sizes.pool_count() + 8 { return false }
       }
     }
   }
 
-  best
+  true
 }
 
-fn Plan.trim(edit self, minimums: [Count], traces: [List<Event>]) {
+fn Plan.trim(edit self, minimums: [Count], sizes: Sizes, traces: [List<Event>], grain: i128?) {
   var has_shrunk = true
   while has_shrunk {
     has_shrunk = false
     for pool in reverse 0..@counts.size {
-      while @adopt_first(trims(@counts, minimums, pool), traces) { has_shrunk = true }
+      while @adopt_first(trims(@counts, minimums, pool, sizes, grain), traces) { has_shrunk = true }
     }
   }
 }
 
-fn trims(counts: [Count], minimums: [Count], pool: Size) -> List<List<Count>> {
+fn trims(
+  counts: [Count],
+  minimums: [Count],
+  pool: Size,
+  sizes: Sizes,
+  grain: i128?,
+) -> List<List<Count>> {
   var candidates = List<List<Count>>(), cut = counts[pool] - minimums[pool]
-  while cut > 0 {
+  while cut > 0 and (candidates.is_empty() or cut >= (grain else 0) / sizes.bytes[pool]) {
     var candidate = copy counts
     candidate[pool] -= cut
     candidates.push(candidate)
@@ -174,14 +218,21 @@ fn trades(
   donor: Size,
   sizes: Sizes,
   most_live: Count,
+  grain: i128?,
 ) -> List<List<Count>> {
   var candidates = List<List<Count>>()
-  for trimmed in trims(counts, minimums, donor) {
-    budget = sizes.pool_bytes(donor, counts[donor] - trimmed[donor]) - 1
+  for trimmed in trims(counts, minimums, donor, sizes, grain) {
+    cut = counts[donor] - trimmed[donor]
+    budget = sizes.pool_bytes(donor, cut) - 1
     for receiver, block_size in sizes.bytes {
-      var candidate = copy trimmed
-      candidate[receiver] = Count(min(counts[receiver] + budget / block_size, most_live))
-      if receiver != donor and candidate[receiver] > counts[receiver] { candidates.push(candidate) }
+      most = min(budget / block_size, Int(most_live) - counts[receiver])
+      gifts: List<i128> = if grain is not none and cut < most { [cut, most] } else { [most] }
+      for gift in gifts {
+        if receiver == donor or gift <= 0 { continue }
+        var candidate = copy trimmed
+        candidate[receiver] += Count(gift)
+        candidates.push(candidate)
+      }
     }
   }
 

@@ -1,8 +1,9 @@
 import random
 import ./model
 import ./plain
+import ./sizes { Sizes }
 import ./samples {
-  Wave, allocs, frees, model_workload, phased_sample, waves_of, waves_text, workload_of,
+  Sample, Wave, allocs, frees, model_workload, phased_sample, waves_of, waves_text, workload_of,
 }
 
 test "the search takes the same path as the plain one" (seed: u64) {
@@ -26,6 +27,55 @@ test "with minimums, the search keeps to them, and takes the plain one's path" (
   for pool, count in found.counts { expect count >= minimums[pool] }
   expect plain.shrink(start, minimums, sample.workload.sizes, sample.plain_traces)
     == plain.Plan { counts: found.counts, candidates_tried: found.candidates_tried }
+}
+
+// Waves that make a fine search crawl. Each is moved a little, and has about `scale` requests.
+fn crawling_sample(edit rng: random.Rng, scale: Int) -> Sample {
+  var waves = waves_of([
+    (32, 25, 5, 11, 25),
+    (64, 55, 15, 2, 60),
+    (128, 50, 20, 2, 60),
+    (256, 95, 40, 7, 30),
+    (512, 25, 30, 9, 20),
+    (128, 90, 25, 6, 50),
+    (32, 25, 30, 12, 25),
+  ])
+  for edit wave in waves { wave.requests = wave.requests * scale + rng.below(scale) }
+  (size_list, text) = ("32,64,128,256,512", waves_text(waves))
+  Sample {
+    workload: workload_of(size_list, [text], stretch_size: 1 + rng.below(200)),
+    plain_traces: [plain.parse("t1", text, Sizes.parse(size_list))],
+  }
+}
+
+test "a search that runs out of trades still takes the plain one's path" (seed: u64) {
+  set_time_limit(120s)
+  var rng = random.new(seed)
+  sample = crawling_sample(edit rng, scale: 4)
+  found = plan(sample.workload)
+  expect plain.plan(sample.workload.sizes, sample.plain_traces)
+    == plain.Plan { counts: found.counts, candidates_tried: found.candidates_tried }
+
+  peaks = sample.workload.own_peaks()
+  minimums = peaks.map(peak => Count(rng.below(peak / 4 + 1)))
+  bounded = shrink(peaks, minimums, sample.workload)
+  expect plain.shrink(peaks, minimums, sample.workload.sizes, sample.plain_traces)
+    == plain.Plan { counts: bounded.counts, candidates_tried: bounded.candidates_tried }
+}
+
+// No search promises this. It notices a change that makes the rough one worse.
+test "the limit on trades costs at most 1% of the bytes" {
+  set_time_limit(120s)
+  var rng = random.new(1), crawls = 0
+  for _ in 0..20 {
+    workload = crawling_sample(edit rng, scale: 4 + rng.below(12)).workload
+    peaks = workload.own_peaks()
+    (unlimited, trades_made) = descend(peaks, peaks.map(_ => Count(0)), :fine, 1_000_000, workload)
+    crawls += Int(trades_made > peaks.size + extra_trades)
+    expect 100 * planned_bytes(workload) <= 101 * workload.sizes.total_bytes(unlimited.counts)
+  }
+
+  expect crawls >= 10
 }
 
 test "by the model, a plan serves every trace, costs no more than the peaks, and has no spare block" (

@@ -4,19 +4,26 @@
 // first. That gets stuck where a pool could only shrink if another grew, so it then tries such
 // trades from each pool in turn, and trims again after any that works. It ends after a round with
 // no trade.
+//
+// A fine search tries cuts down to one block. A rough one skips the small cuts, and has a second
+// kind of trade, so it needs far fewer steps.
 import ./sizes { Count, bytes_after_change, without_blocks }
 import ./workload { Workload }
 
+// A rough search's smallest cut is about this many bytes, unless a pool has fewer.
+pub type Grain = fine | rough(bytes: i128)
+
 // The counts are of pools that are still to be tried in this round. Trims come before trades.
 pub data Step {
+  grain: Grain,
   trims_left: Size,
   has_shrunk: Bool = false,
   trades_left: Size,
   has_traded: Bool = false,
 }
 
-pub fn Step.first(pool_count: Size) -> Step {
-  Step { trims_left: pool_count, trades_left: pool_count }
+pub fn Step.first(pool_count: Size, grain: Grain) -> Step {
+  Step { grain, trims_left: pool_count, trades_left: pool_count }
 }
 
 pub fn Step.is_trim(self) -> Bool { @trims_left > 0 }
@@ -28,7 +35,7 @@ pub fn Step.donor(self) -> Size {
 
 pub fn Step.after_success(self, pool_count: Size) -> Step {
   if @is_trim() { return Step { ..self, has_shrunk: true } }
-  Step { trims_left: pool_count, trades_left: @trades_left - 1, has_traded: true }
+  Step { ..self, trims_left: pool_count, trades_left: @trades_left - 1, has_traded: true }
 }
 
 // Returns none when the search is over.
@@ -40,7 +47,11 @@ pub fn Step.after_failure(self, pool_count: Size) -> Step? {
   var next = self
   if @is_trim() { next.trims_left -= 1 } else { next.trades_left -= 1 }
   if next.trims_left > 0 or next.trades_left > 0 { return next }
-  if @has_traded { Step { trims_left: 0, trades_left: pool_count } } else { none }
+  if @has_traded {
+    Step { grain: @grain, trims_left: 0, trades_left: pool_count }
+  } else {
+    none
+  }
 }
 
 // In order of preference. None takes the donor below its minimum.
@@ -56,27 +67,32 @@ pub fn Step.candidates(
     every candidate in result { is_at_least(candidate, minimums) }
   }
 
-  claim if @is_trim() and counts[@donor()] > minimums[@donor()] {
+  claim if @is_trim() and @grain is :fine and counts[@donor()] > minimums[@donor()] {
     tries_one_fewer(result, counts, @donor())
   }
 
   donor = @donor()
   most = counts[donor] - minimums[donor]
+  least = match @grain {
+    :fine => Count(1)
+    :rough(bytes) => Count(min(bytes / workload.sizes.bytes[donor], most))
+  }
+
   if @is_trim() {
-    trims(counts, donor, most, workload)
+    trims(counts, donor, least, most, workload)
   } else {
-    trades(counts, donor, most, workload)
+    trades(counts, donor, least, most, @grain, workload)
   }
 }
 
 // Returns the numbers of blocks to try taking from a pool: all of them, then a third fewer each
-// time, and lastly 1.
-fn cuts(count: Count) -> List<Count> {
+// time, down to `least` or 1.
+fn cuts(least: Count, count: Count) -> List<Count> {
   claim every cut in result { 1 <= cut <= count }
-  claim count == 0 or result.last() == 1
+  claim count == 0 or least > 1 or result.last() == 1
 
   var found = List<Count>(), cut = count
-  while cut > 0 {
+  while cut >= max(least, 1) {
     found.push(cut)
     cut -= max(cut / 3, 1)
   }
@@ -84,25 +100,41 @@ fn cuts(count: Count) -> List<Count> {
   found
 }
 
-fn trims(counts: [Count], pool: Size, most: Count, workload: Workload) -> List<List<Count>> {
+fn trims(
+  counts: [Count],
+  pool: Size,
+  least: Count,
+  most: Count,
+  workload: Workload,
+) -> List<List<Count>> {
   require pool < counts.size, counts.size == workload.sizes.pool_count(), most <= counts[pool]
   claim every candidate in result { is_cheaper(candidate, counts, workload) }
   claim every candidate in result { cuts_at_most(candidate, counts, pool, most) }
-  claim most == 0 or tries_one_fewer(result, counts, pool)
+  claim most == 0 or least > 1 or tries_one_fewer(result, counts, pool)
 
-  cuts(most).map(cut => without_blocks(counts, pool, cut))
+  cuts(least, most).map(cut => without_blocks(counts, pool, cut))
 }
 
 // Each candidate takes blocks from the donor, and gives another pool as many as it can while still
 // saving a byte. That gives the trade its best chance, and trimming takes back what wasn't needed.
-fn trades(counts: [Count], donor: Size, most: Count, workload: Workload) -> List<List<Count>> {
+//
+// But extra blocks can cause a refusal. A fine search then gets on only by its smallest trades,
+// where there's no room for any. So a rough one first tries giving just as many blocks as it takes.
+fn trades(
+  counts: [Count],
+  donor: Size,
+  least: Count,
+  most: Count,
+  grain: Grain,
+  workload: Workload,
+) -> List<List<Count>> {
   require donor < counts.size, counts.size == workload.sizes.pool_count(), most <= counts[donor]
   claim every candidate in result { is_cheaper(candidate, counts, workload) }
   claim every candidate in result { cuts_at_most(candidate, counts, donor, most) }
 
   most_useful = workload.most_live_requests()
   var candidates = List<List<Count>>()
-  for cut in cuts(most) {
+  for cut in cuts(least, most) {
     // The cut saves one byte more than the budget.
     proof bytes_after_change(workload.sizes, counts, donor, counts[donor] - cut)
     budget = workload.sizes.pool_bytes(donor, cut) - 1
@@ -112,6 +144,13 @@ fn trades(counts: [Count], donor: Size, most: Count, workload: Workload) -> List
       grown = Count(min(counts[receiver] + budget / block_size, most_useful))
       if receiver == donor or grown <= counts[receiver] { continue }
       var candidate = without_blocks(counts, donor, cut)
+      if grain is :rough(_) and cut < grown - counts[receiver] {
+        var block_for_block = copy candidate
+        proof bytes_after_change(workload.sizes, candidate, receiver, counts[receiver] + cut)
+        block_for_block[receiver] += cut
+        candidates.push(block_for_block)
+      }
+
       proof bytes_after_change(workload.sizes, candidate, receiver, grown)
       candidate[receiver] = grown
       candidates.push(candidate)
