@@ -1,10 +1,19 @@
 #!/usr/bin/env python3
 """Plans long workloads of waves with the built program, $PROGRAM, and checks that each is quick and
-no dearer than it should be. It runs in an empty folder."""
+no dearer than it should be. It runs in an empty folder.
+
+The work is judged by the candidates tried, since the program may be built without optimizing, and
+so be 30 times as slow. An argument sets the seconds that each plan may take."""
 import os
 import random
 import re
 import subprocess
+import sys
+
+SECONDS = int(sys.argv[1]) if len(sys.argv) > 1 else 300
+
+# A search that crawls tries hundreds of thousands on the shortest of these traces.
+MOST_CANDIDATES = 30_000
 
 # Each has its block sizes, and its waves as (bytes, start, length, requests, held), in seconds.
 A = ([32, 64, 128, 256, 512],
@@ -53,7 +62,9 @@ def serves(sizes, counts, events):
 
 def plan(sizes, *arguments):
     command = [os.environ["PROGRAM"], "--sizes", ",".join(map(str, sizes)), *arguments]
-    return subprocess.check_output(command, text=True, timeout=10)
+    report = subprocess.check_output(command, text=True, timeout=SECONDS)
+    assert figure("candidates tried", report) <= MOST_CANDIDATES, report
+    return report
 
 
 def figure(label, report):
@@ -94,12 +105,10 @@ def drawn_workload(rng):
     return sizes, scaled(waves, 15_000 / sum(wave[3] for wave in waves))
 
 
-# The candidates stand for the time, on any machine. A crawl here would try hundreds of thousands.
 for seed in range(60):
     rng = random.Random(seed)
     sizes, waves = drawn_workload(rng)
     events = events_of(waves, rng if seed % 3 else None)
     record("drawn", events)
     report = plan(sizes, "drawn")
-    assert figure("candidates tried", report) <= 30_000, (seed, figure("candidates tried", report))
     assert serves(sizes, bare_counts(report), events), (seed, report)
