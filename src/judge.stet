@@ -10,8 +10,9 @@ import ./steps { Step }
 import ./workload { Workload }
 
 // To keep the lanes and the cores busy, work is done for the steps that are likely to come next, up
-// to about this many candidates.
+// to about this many candidates. With few pools, guesses that reach further are mostly wasted.
 const enough_to_screen = 200
+const enough_to_screen_per_pool = 8
 const enough_to_replay = 3
 
 // How many of a pool's smallest cuts are screened in advance, the first time that it's trimmed.
@@ -118,7 +119,8 @@ fn Judge.blame(edit self, trace: Size, donor: Size) -> Verdict {
 // that no unscreened one does. A wrong guess costs only time.
 fn Judge.queue_work(edit self, first: Step, take counts: List<Count>, workload: Workload) {
   var step = first, to_replay = 0
-  while to_replay < enough_to_replay and @screens_queued() < enough_to_screen {
+  enough = min(enough_to_screen_per_pool * counts.size, enough_to_screen)
+  while to_replay < enough_to_replay and @screens_queued() < enough {
     candidates = step.candidates(counts, @minimums, workload)
     if @queue_screens(candidates, step.donor()) is some(promising) {
       if @screens_queued() > 0 { return }
