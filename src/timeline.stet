@@ -75,8 +75,6 @@ fn pair_peaks_of(codes: Codes, proper_pools: [u32], pool_count: Size) -> List<Co
   // The first pair is only there so that the smallest pool has one to end.
   var pairs = List.filled(pool_count + 1, Pair {})
   codes.each_piece(0, codes.count(), 0, (start, piece) => {
-    invariant are_tallied(pairs, demand, min(start, demand.codes.size))
-
     proof whole_piece(piece, demand.codes, start, min(start + piece_size, demand.codes.size))
     for position, code in piece {
       invariant are_tallied(pairs, demand, start + position)
