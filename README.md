@@ -174,6 +174,11 @@ For the last two, the startup was given ids of its own by `sed s/0x2/0x3/`. A st
 stored once, but the table of its ids is copied for each sequence that's being read. So one that
 leaves more than about 50,000 blocks held can take more memory than joined files would.
 
+A trace with over 100,000 live requests is slower, since little of it can be skipped. Workload A in
+test/waves.py has 490,000 lines and uses up its trades, and takes 0.7 s and 46 MB. The slowest drawn
+waves of that length took 5.5 s with up to eight sizes, and 8 s with twelve. `slow/waves.sh` holds the
+built program to 10 s on the workloads of test/waves.py.
+
 An event takes two bytes of memory, or four if a sequence's own peaks add up to more than 32,768. A
 trace that comes from a pipe is also kept whole, so that its lines can be quoted, and so is a file
 that changes while it's being read.
@@ -257,6 +262,7 @@ in src/model.tests.
 - That the peaks with a size left out are those that a run with the shorter list prints.
 - That the lower bound isn't needlessly low.
 - That the search takes the plain one's path.
-- How long the search takes, and that its limit on trades costs no more than 1% of the bytes.
+- How long the search takes, and what its limit on trades costs. On drawn waves that would go past the
+  limit, the plans are cheaper on the whole than with none. The dearest was 1.1% over.
 - How good the search is. It matches an exhaustive one on 98 of 100 small random workloads. Only
   the lower bound says by how much it may have missed.
