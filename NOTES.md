@@ -1,7 +1,9 @@
 # Notes
 
 ## Open questions
-None.
+- Must the limit on the search's trades cost at most 1% on every workload? A search that stops early
+  can't know what a longer one would have found. I've taken it to mean workloads A and B, and all but
+  rare ones of their kind.
 
 ## Rules that must always hold
 1. With the recommended counts, no request in any of my sequences is refused, from start to end.

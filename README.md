@@ -57,9 +57,9 @@ the output couldn't be written.
     [TIME] alloc ID BYTES
     [TIME] free ID
 
-Events happen in the order of their lines. TIME is optional, and is only quoted back. ID is any word,
-such as an address, and can be used again once it's freed. BYTES is in decimal. Blank lines and those
-whose first word starts with `#` are skipped.
+Events happen in the order of their lines. TIME is optional, and is only quoted back. ID is any
+word, such as an address, and can be used again once it's freed. BYTES is in decimal. Blank lines
+and those whose first word starts with `#` are skipped.
 
 **Only `#` starts a comment.** A line whose first word starts with `//` is a mistake. Any other word
 is a TIME, so `; free a` and `-- free a` still count, while a time such as `#1` makes its line a
@@ -145,18 +145,20 @@ every sequence in real pools, with free lists. The result isn't always the small
 nothing can beat the lower bound that's printed.
 
 Now and then only the smallest trades work, and there would be thousands of them. So it makes at
-most one trade for each pool and eight more. If it uses them all, a rough search carries on, with the
-same limit. That skips cuts of less than about 0.2% of the bytes, and also trades block for block.
-It's run from up to three other starts too, and the cheapest result is trimmed to the last block.
+most one trade for each pool and eight more. If it uses them all, a rough search carries on, with
+the same limit. That skips cuts of less than about 0.2% of the bytes, and also trades block for
+block. It's run from up to three other starts too, and the cheapest result is trimmed to the last
+block.
 
 It also works out the own peaks with each size but the largest left out, and searches again from the
-cheapest if that beats its plan. So the bare counts never need more than the `bytes for own peaks` of
-a list that's one such size shorter. **A longer list can still come out dearer than a shorter list's
-plan.**
+cheapest if that beats its plan. So the bare counts never need more than the `bytes for own peaks`
+of a list that's one such size shorter. **A longer list can still come out dearer than a shorter
+list's plan.**
 
-Most candidates never get as far as real pools. They're ruled out by the lower bound, or by a screen that runs up
-to 128 at a time in vector lanes, against the traces that have refused such a cut before. Both the
-screen and the replay skip the pools and the stretches of a trace where nothing can run out.
+Most candidates never get as far as real pools. They're ruled out by the lower bound, or by a screen
+that runs up to 128 at a time in vector lanes, against the traces that have refused such a cut
+before. Both the screen and the replay skip the pools and the stretches of a trace where nothing can
+run out.
 
 ## Speed
 
@@ -176,8 +178,8 @@ leaves more than about 50,000 blocks held can take more memory than joined files
 
 A trace with over 100,000 live requests is slower, since little of it can be skipped. Workload A in
 test/waves.py has 490,000 lines and uses up its trades, and takes 0.7 s and 46 MB. The slowest drawn
-waves of that length took 5.5 s with up to eight sizes, and 8 s with twelve. `slow/waves.sh` holds the
-built program to 10 s on the workloads of test/waves.py.
+waves of that length took 5.5 s with up to eight sizes, and 8 s with twelve. `slow/waves.sh` holds
+the built program to 10 s on the workloads of test/waves.py.
 
 An event takes two bytes of memory, or four if a sequence's own peaks add up to more than 32,768. A
 trace that comes from a pipe is also kept whole, so that its lines can be quoted, and so is a file
@@ -262,7 +264,8 @@ in src/model.tests.
 - That the peaks with a size left out are those that a run with the shorter list prints.
 - That the lower bound isn't needlessly low.
 - That the search takes the plain one's path.
-- How long the search takes, and what its limit on trades costs. On drawn waves that would go past the
-  limit, the plans are cheaper on the whole than with none. The dearest was 1.1% over.
+- How long the search takes, and what its limit on trades costs. Of about 9,000 drawn workloads that
+  reach the limit, four were over 1% dearer than with no limit, and one of those 7.6%. On the whole
+  they were cheaper.
 - How good the search is. It matches an exhaustive one on 98 of 100 small random workloads. Only
   the lower bound says by how much it may have missed.
