@@ -156,8 +156,8 @@ of a list that's one such size shorter. **A longer list can still come out deare
 list's plan.**
 
 Most candidates never get as far as real pools. They're ruled out by the lower bound, or by a screen
-that runs up to 128 at a time in vector lanes, against the traces that have refused such a cut
-before. Both the screen and the replay skip the pools and the stretches of a trace where nothing can
+that runs up to 128 at a time in vector lanes, against the sequences that have refused such a cut
+before. Both the screen and the replay skip the pools and the stretches of a sequence where nothing can
 run out.
 
 ## Speed
@@ -224,12 +224,12 @@ blocks at once may do better, and the lower bound may be out of reach.
 | Reading a long file a page at a time gives the same events or the same mistake, if the file doesn't change meanwhile. | `files.stream` |
 | A sequence has the startup's events, and then each of its files' events once and in order. | `Progress.after`, `Progress.finish` |
 | Splitting a trace between two lines changes neither the sequence's events nor whether it's accepted. Each part must have an event, and the second mustn't begin with a byte order mark. | `trace.splitting_keeps_the_events` |
-| Every sequence that's planned has a request. | `Trace` |
+| Every sequence that's planned has a request. | `Sequence` |
 | A trace is never accepted if its last line has text but no line break. | `format.no_line_is_unfinished` |
 | A trace is never accepted if it has a zero byte. | `format.nothing_is_zeroed` |
 | A line whose first word starts with `//` is always a mistake. | `format.slashes_are_refused` |
 | A comment is never skipped if it has more text after a CR. | `format.no_text_is_hidden` |
-| No report is printed unless reading has succeeded, with a trace for every file. | `main.run`, `files.read_traces` |
+| No report is printed unless reading has succeeded, with a trace for every file. | `main.run`, `files.read_sequences` |
 
 These are about the file as it stands. They can't tell that it has lost whole lines, if nothing is
 left in their place.
@@ -256,7 +256,7 @@ in src/model.tests.
 
 - Reading the command line, the block sizes and the percentage, giving each sequence the right
   startup and files, passing on its events or its mistake, and the messages and exit codes.
-- Handing the traces to the search, and the bare counts and the percentage to the margin.
+- Handing the sequences to the search, and the bare counts and the percentage to the margin.
 - That a split trace gets the same counts and totals. Only its events are proved to be the same.
 - Printing the report. That includes the tables of traces and of the margin, showing a startup's
   refusal once, and finding the file, the line number and the text of an event that it quotes.

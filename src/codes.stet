@@ -1,4 +1,4 @@
-// Stores a trace's events compactly, and picks out those that a replay needs.
+// Stores a sequence's events compactly, and picks out those that a replay needs.
 part proofs/codes
 
 import cpu/simd

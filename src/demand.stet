@@ -1,6 +1,6 @@
-// Says, for claims, what a trace asks of the pools. Nothing here runs.
+// Says, for claims, what a sequence asks of the pools. Nothing here runs.
 //
-// A moment is a number of events, so moment 0 is the trace's start.
+// A moment is a number of events, so moment 0 is the sequence's start.
 part proofs/demand
 
 import ./codes { Code, Slot, is_release, slot_of }

@@ -4,7 +4,7 @@ import cores
 import io
 import ./format { read_lines, read_trace }
 import ./sizes { Sizes }
-import ./trace { InvalidLine, Parser, Trace, ends_a_line, mistake_lasts, page_size }
+import ./trace { InvalidLine, Parser, Sequence, ends_a_line, mistake_lasts, page_size }
 
 pub data InvalidTrace { name: Text, mistake: InvalidLine }
 
@@ -37,24 +37,24 @@ spec fn Source.has_text(self, text: [u8]) -> Bool {
 type Progress { parser: Parser, sources: List<Source> = [] }
   claim @parser.is_between_traces() and @parser.texts.size == @sources.size
 
-type EarlyResult = parsed(Trace, List<Source>) | invalid(InvalidTrace) | skipped(List<Source>)
+type EarlyResult = parsed(Sequence, List<Source>) | invalid(InvalidTrace) | skipped(List<Source>)
 
 type Streamed = parsed | invalid(InvalidLine) | spoiled
 
-// Returns each sequence as one trace, with a source for each of its segments. The startup is read
-// once, and begins them all. If several files have something wrong, it fails for the first.
-pub fn read_traces(
+// Returns the sequences, with a source for each of their traces. The startup is read once, and
+// begins them all. If several files have something wrong, it fails for the first.
+pub fn read_sequences(
   startup: cli.File?,
-  sequences: [List<cli.File>],
+  file_lists: [List<cli.File>],
   sizes: Sizes,
-) -> (List<Trace>, List<List<Source>>) {
+) -> (List<Sequence>, List<List<Source>>) {
   // No file is left out.
   claim if succeeds {
-    result.0.size == sequences.size
-      and result.1.size == sequences.size
-      and every at, files in sequences {
+    result.0.size == file_lists.size
+      and result.1.size == file_lists.size
+      and every at, files in file_lists {
         count = Int(startup is not none) + files.size
-        result.0[at].segments.size == count and result.1[at].size == count
+        result.0[at].traces.size == count and result.1[at].size == count
       }
   }
 
@@ -64,13 +64,13 @@ pub fn read_traces(
     start.parser.share_events()
   }
 
-  early = cores.map(sequences, files => read_early(start, files))
+  early = cores.map(file_lists, files => read_early(start, files))
 
-  var traces = List<Trace>(), all_sources = List<List<Source>>()
+  var sequences = List<Sequence>(), all_sources = List<List<Source>>()
   for at, done in take early {
-    invariant traces.size == at and all_sources.size == at and every index in 0..at {
-      count = Int(startup is not none) + sequences[index].size
-      traces[index].segments.size == count and all_sources[index].size == count
+    invariant sequences.size == at and all_sources.size == at and every index in 0..at {
+      count = Int(startup is not none) + file_lists[index].size
+      sequences[index].traces.size == count and all_sources[index].size == count
     }
 
     (parsed, sources) = match take done {
@@ -79,18 +79,18 @@ pub fn read_traces(
       :skipped(unread) => start.after(unread).finish()
     }
 
-    traces.push(parsed)
+    sequences.push(parsed)
     all_sources.push(sources)
   }
 
-  (traces, all_sources)
+  (sequences, all_sources)
 }
 
 // A sequence is read out of turn only if it has a long file, and no pipe. One that's skipped here
 // is read in its turn, which either works or says what's wrong.
 fn read_early(start: Progress, files: [cli.File]) -> EarlyResult {
   claim if result is :parsed(parsed, sources) {
-    sources.size == start.sources.size + files.size and parsed.segments.size == sources.size
+    sources.size == start.sources.size + files.size and parsed.traces.size == sources.size
   }
 
   claim if result is :skipped(unread) { unread.size == files.size }
@@ -145,7 +145,7 @@ fn Progress.after(self, unread: [Source]) -> Progress {
   Progress { parser, sources: (copy @sources) + sources }
 }
 
-fn Progress.finish(take self) -> (Trace, List<Source>) {
+fn Progress.finish(take self) -> (Sequence, List<Source>) {
   claim result.0.is_read_from(@parser.texts, @parser.sizes()) and identical(result.1, @sources)
 
   Progress { parser, sources } = take self
@@ -264,7 +264,7 @@ fn parse_pages(edit parser: Parser, file: io.File) {
 }
 
 // Returns an event's place and its line. It fails if that line's page is no longer in the file.
-pub fn Source.quote(self, parsed: Trace, event_index: Size) -> Text {
+pub fn Source.quote(self, parsed: Sequence, event_index: Size) -> Text {
   page = parsed.page_of(event_index)
   text = match @kept {
     some(whole) => some(copy whole.value[page.start..page.end])

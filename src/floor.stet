@@ -39,7 +39,7 @@ pub fn Floor.allows(self, counts: [Count]) -> Bool {
 }
 
 pub fn lower_bound_bytes(workload: Workload) -> i128 {
-  // No counts that serve every trace need fewer bytes.
+  // No counts that serve every sequence need fewer bytes.
   claim every counts: List<Count> {
     if workload.is_served_by(counts) { result <= workload.sizes.exact_bytes(counts) }
   }

@@ -1,22 +1,22 @@
 import ./model
 import ./samples { model_workload, workload_of }
 
-test "counts that serve the traces are never below the floor" (
+test "counts that serve the sequences are never below the floor" (
   steps: [List<model.Step>; 2],
   small_counts: [model.SmallCount; 4],
 ) {
   counts = small_counts.map(count => Count(count))
 
-  // Each trace is cut off before its first refusal, so that the counts only just serve it.
-  traces = steps
-    .map(trace_steps => {
-      lines = model.lines_of(trace_steps)
+  // Each sequence is cut off before its first refusal, so that the counts only just serve it.
+  sequences = steps
+    .map(sequence_steps => {
+      lines = model.lines_of(sequence_steps)
       copy lines[..model.first_refusal(counts, lines) else lines.size]
     })
     .filter(lines => not lines.is_empty())
 
-  expect lower_bound_bytes(model_workload(traces)) <= model.total_bytes(counts)
-  expect Floor.new(model_workload(traces)).allows(counts)
+  expect lower_bound_bytes(model_workload(sequences)) <= model.total_bytes(counts)
+  expect Floor.new(model_workload(sequences)).allows(counts)
 }
 
 test "large blocks make up for small ones, but not the other way round" {

@@ -1,7 +1,7 @@
-// Finds the first of some candidates that serves every trace, with as few replays as it can.
+// Finds the first of some candidates that serves every sequence, with as few replays as it can.
 //
-// Nearly all candidates fail, and mostly in the trace that refused the last cut to the same pool.
-// The floor and the screen only ever rule a candidate out. It takes real pools to accept one.
+// Nearly all candidates fail, and mostly in the sequence that refused the last cut to the same
+// pool. The floor and the screen only ever rule a candidate out. It takes real pools to accept one.
 import ./floor { Floor }
 import ./probes { Probe }
 import ./rule
@@ -22,11 +22,11 @@ pub type Judge {
   floor: Floor,
   own_peaks: List<Count>,
   minimums: List<Count>,       // the search takes no pool below these
-  probes: List<Probe>,         // for each trace
-  suspects: List<List<Size>>,  // for each pool, the traces to screen a cut to it against
+  probes: List<Probe>,         // for each sequence
+  suspects: List<List<Size>>,  // for each pool, the sequences to screen a cut to it against
   pub readonly workload: ProofOnly<Workload>,
 }
-  claim @floor.workload == @workload and probes.are_for(@probes, @workload.traces)
+  claim @floor.workload == @workload and probes.are_for(@probes, @workload.sequences)
 
 pub fn Judge.new(minimums: [Count], workload: Workload) -> Judge {
   claim result.workload == workload
@@ -36,7 +36,7 @@ pub fn Judge.new(minimums: [Count], workload: Workload) -> Judge {
     floor: Floor.new(workload),
     own_peaks: workload.own_peaks(),
     minimums,
-    probes: workload.traces.map(trace => Probe.new(trace)),
+    probes: workload.sequences.map(sequence => Probe.new(sequence)),
     suspects: List.filled(workload.sizes.pool_count(), []),
   }
 }
@@ -65,7 +65,7 @@ pub fn Judge.first_serving(
         :serves => return at
         :unscreened(_) | :promising => {
           @queue_work(step, counts, workload)
-          probes.run_queues(edit @probes, workload.traces)
+          probes.run_queues(edit @probes, workload.sequences)
         }
       }
     }
@@ -74,32 +74,32 @@ pub fn Judge.first_serving(
   none
 }
 
-// An unscreened candidate comes with the trace to screen it against next.
+// An unscreened candidate comes with the sequence to screen it against next.
 type Verdict = ruled_out | unscreened(Size) | promising | serves
 
 fn Judge.verdict(edit self, counts: [Count], donor: Size) -> Verdict {
   claim if result is :ruled_out { not @workload.is_served_by(counts) }
   claim if result is :serves {
-    every trace in @workload.traces { rule.serves(counts, trace.demand()) }
+    every sequence in @workload.sequences { rule.serves(counts, sequence.demand()) }
   }
 
   if not @floor.allows(counts) { return :ruled_out }
 
   var verdict: Verdict = :serves
   for at in 0..@suspects[donor].size {
-    trace = @suspects[donor][at]
-    match @probes[trace].passed_screen(counts) {
+    sequence = @suspects[donor][at]
+    match @probes[sequence].passed_screen(counts) {
       some(true) => {}
-      some(false) => return @blame(trace, donor)
-      none => if verdict is :serves { verdict = :unscreened(trace) }
+      some(false) => return @blame(sequence, donor)
+      none => if verdict is :serves { verdict = :unscreened(sequence) }
     }
   }
 
   if verdict is :unscreened(_) { return verdict }
-  for trace in 0..@probes.size {
-    match @probes[trace].passed_replay(counts) {
+  for sequence in 0..@probes.size {
+    match @probes[sequence].passed_replay(counts) {
       some(true) => {}
-      some(false) => return @blame(trace, donor)
+      some(false) => return @blame(sequence, donor)
       none => verdict = :promising
     }
   }
@@ -107,16 +107,16 @@ fn Judge.verdict(edit self, counts: [Count], donor: Size) -> Verdict {
   verdict
 }
 
-// The search goes on to the next smaller pool, where the same trace is likely to be the limit.
-fn Judge.blame(edit self, trace: Size, donor: Size) -> Verdict {
+// The search goes on to the next smaller pool, where the same sequence is likely to be the limit.
+fn Judge.blame(edit self, sequence: Size, donor: Size) -> Verdict {
   edit suspects = @suspects[donor]
-  if not suspects.has(trace) { suspects.insert(0, trace) }
-  if donor > 0 { @suspects[donor - 1].push_unique(trace) }
+  if not suspects.has(sequence) { suspects.insert(0, sequence) }
+  if donor > 0 { @suspects[donor - 1].push_unique(sequence) }
   :ruled_out
 }
 
-// Follows the search from here, on the guess that each promising candidate serves every trace and
-// that no unscreened one does. A wrong guess costs only time.
+// Follows the search from here, on the guess that each promising candidate serves every sequence
+// and that no unscreened one does. A wrong guess costs only time.
 fn Judge.queue_work(edit self, first: Step, take counts: List<Count>, workload: Workload) {
   var step = first, to_replay = 0
   enough = min(enough_to_screen_per_pool * counts.size, enough_to_screen)
@@ -143,7 +143,7 @@ fn Judge.queue_screens(edit self, take candidates: List<List<Count>>, donor: Siz
   for candidate in take candidates {
     match @verdict(candidate, donor) {
       :ruled_out => {}
-      :unscreened(trace) => @probes[trace].queue_screen(candidate)
+      :unscreened(sequence) => @probes[sequence].queue_screen(candidate)
       :promising | :serves => return candidate
     }
   }

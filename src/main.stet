@@ -2,7 +2,7 @@
 import cli
 import io
 import system
-import ./files { InvalidTrace, read_traces }
+import ./files { InvalidTrace, read_sequences }
 import ./margin { Margin, Percent }
 import ./report
 import ./search
@@ -62,12 +62,12 @@ fn sequences_of(operands: [cli.File]) -> List<List<cli.File>> {
 
 fn plan_and_describe(
   startup: cli.File?,
-  sequences: [List<cli.File>],
+  file_lists: [List<cli.File>],
   sizes: Sizes,
   percent: Percent?,
 ) -> Text {
-  (traces, sources) = read_traces(startup, sequences, sizes)
-  workload = Workload.new(sizes, traces)
+  (sequences, sources) = read_sequences(startup, file_lists, sizes)
+  workload = Workload.new(sizes, sequences)
   plan = search.plan(workload)
   report.describe(
     workload,
@@ -75,23 +75,23 @@ fn plan_and_describe(
     margin: percent.map(asked => Margin.new(plan.counts, asked, workload)),
     has_startup: startup is not none,
     quote: (at, event_index) => {
-      trace = workload.traces[at]
-      sources[at][trace.segment_of(event_index)].quote(trace, event_index)
+      sequence = workload.sequences[at]
+      sources[at][sequence.trace_at(event_index)].quote(sequence, event_index)
     },
   )
 }
 
 fn run(options: Options) {
   // Nothing is recommended unless every trace has been read.
-  claim before io.with_stdout(_) { read_traces returned _ }
+  claim before io.with_stdout(_) { read_sequences returned _ }
 
   sizes = Sizes.parse(options.sizes) catch e {
     fail Failure.invalid_argument("--sizes: {e.message}")
   }
 
   percent = percent_of(options.margin)
-  sequences = sequences_of(options.traces)
-  output = plan_and_describe(options.startup, sequences, sizes, percent) catch e {
+  file_lists = sequences_of(options.traces)
+  output = plan_and_describe(options.startup, file_lists, sizes, percent) catch e {
     match e {
       InvalidTrace { name, mistake } =>
         fail Failure.invalid_trace("{name}:{mistake.line_number}: {mistake.problem.message}")

@@ -276,7 +276,7 @@ test "a mistake in a long file is reported without loading the file" with scenar
 fn plain_limits(
   sizes: Sizes,
   counts: [Count],
-  traces: [List<plain.Event>],
+  sequences: [List<plain.Event>],
   startup_events: Size = 0,
 ) -> List<Text> {
   var lines = List<Text>()
@@ -285,7 +285,7 @@ fn plain_limits(
     lines.push("{sizes.bytes[pool]}-byte pool, with {count - 1} instead of {count}:")
     var fewer = copy counts, has_shown_startup = false
     fewer[pool] -= 1
-    for events in traces {
+    for events in sequences {
       refusal = plain.first_refusal(fewer, events) else continue
       if refusal.at < startup_events and replace(edit has_shown_startup, true) { continue }
       lines.push("  refused at {events[refusal.at].quote}")
@@ -302,20 +302,20 @@ fn plain_limits(
 test "a report names the lines that the plain planner does, in short files and long" (seed: u64)
     with scenarios {
   set_time_limit(120s)
-  var rng = random.new(seed), traces = List<List<plain.Event>>()
+  var rng = random.new(seed), sequences = List<List<plain.Event>>()
   sizes = Sizes.parse("8,16,24,32")
   with_tool(() => {
     for name in ["a", "b", "c"] {
       comment = "#".repeat(rng.below(2) * (page_size - rng.below(1000)))
       text = "{comment}\n{samples.phased_text(edit rng, largest: 32, phase_lines: 60)}"
       write_file(name, text)
-      traces.push(plain.parse(name, text, sizes))
+      sequences.push(plain.parse(name, text, sizes))
     }
 
     report = run_command("-s 8,16,24,32 a b c").stdout
     printed = report.lines().filter(line => line.contains(" at ") or line.contains("instead of"))
     expect printed.join("\n")
-      == plain_limits(sizes, plain.plan(sizes, traces).counts, traces).join("\n")
+      == plain_limits(sizes, plain.plan(sizes, sequences).counts, sequences).join("\n")
   })
 }
 
@@ -686,7 +686,7 @@ test "sequences get the counts of their joined files, and the plain planner's li
   has_startup: Bool,
 ) with scenarios {
   set_time_limit(120s)
-  var rng = random.new(seed), command = "-s 8,16,24,32", traces = List<List<plain.Event>>()
+  var rng = random.new(seed), command = "-s 8,16,24,32", sequences = List<List<plain.Event>>()
   sizes = Sizes.parse("8,16,24,32")
   early_text = samples.phased_text(edit rng, largest: 32, phase_lines: 30)
   early = early_text.lines()
@@ -705,14 +705,14 @@ test "sequences get the counts of their joined files, and the plain planner's li
       write_file(name, "{lines.join("\n")}\n")
       parts = record_in_parts(edit rng, name, lines[cut..])
       command.add(" {parts.map(((part_name, _)) => part_name).join(" + ")}")
-      traces.push(plain.parse_sequence(front + parts, sizes))
+      sequences.push(plain.parse_sequence(front + parts, sizes))
     }
 
     report = run_command(command).stdout
     expect counts_and_totals(report) == counts_and_totals(run_command("-s 8,16,24,32 a b c").stdout)
     printed = report.lines().filter(line => line.contains(" at ") or line.contains("instead of"))
     expect printed.join("\n")
-      == plain_limits(sizes, plain.plan(sizes, traces).counts, traces, startup_events: cut)
+      == plain_limits(sizes, plain.plan(sizes, sequences).counts, sequences, startup_events: cut)
         .join("\n")
   })
 }

@@ -15,7 +15,7 @@ pub type Margin { pub readonly percent: Percent, pub readonly counts: List<Count
 pub fn Margin.new(bare_counts: [Count], percent: Percent, workload: Workload) -> Margin {
   require bare_counts.size == workload.sizes.pool_count()
 
-  // The counts serve every trace without a refusal, and each pool has the margin that was asked
+  // The counts serve every sequence without a refusal, and each pool has the margin that was asked
   // for.
   claim workload.is_served_by(result.counts) and result.percent == percent
   claim every pool, bare in bare_counts { has_margin(result.counts[pool], bare, percent) }
@@ -26,13 +26,13 @@ pub fn Margin.new(bare_counts: [Count], percent: Percent, workload: Workload) ->
       or has_no_spare(result.counts, pool, workload)
   }
 
-  // If the percentage alone serves every trace, no pool gets more.
+  // If the percentage alone serves every sequence, no pool gets more.
   claim if workload.is_served_by(minimum_counts(bare_counts, percent)) {
     result.counts == minimum_counts(bare_counts, percent)
   }
 
   minimums = minimum_counts(bare_counts, percent)
-  if replay.serves_all(minimums, workload.traces) { return Margin { percent, counts: minimums } }
+  if replay.serves_all(minimums, workload.sequences) { return Margin { percent, counts: minimums } }
   Margin {
     percent,
     counts: search.shrink(topped_up(minimums, workload), minimums, workload).counts,
@@ -52,8 +52,8 @@ fn minimum_counts(bare_counts: [Count], percent: Percent) -> List<Count> {
   bare_counts.map(bare => Count(bare + (percent * bare).ceil_div(100)))
 }
 
-// Enough blocks in the largest pool serve any trace, since every request can borrow them. This may
-// add too many, which the search then takes back or trades for smaller ones.
+// Enough blocks in the largest pool serve any sequence, since every request can borrow them. This
+// may add too many, which the search then takes back or trades for smaller ones.
 fn topped_up(minimums: [Count], workload: Workload) -> List<Count> {
   require minimums.size == workload.sizes.pool_count()
   claim workload.is_served_by(result) and is_at_least(result, minimums)
@@ -61,7 +61,7 @@ fn topped_up(minimums: [Count], workload: Workload) -> List<Count> {
   var counts = copy minimums, extra: Count = 1
   loop {
     counts[counts.size - 1] += extra
-    if replay.serves_all(counts, workload.traces) { return counts }
+    if replay.serves_all(counts, workload.sequences) { return counts }
     extra *= 2
   }
 }

@@ -18,8 +18,8 @@ test "where the percentage alone causes a refusal, the cheapest cure is added" {
   tenth: Count = each(1, 3, 10)
   workload = workload_of("8,16,32", [displacing_text(held: 100 * tenth, burst: 10 * tenth)])
   bare = [100 * tenth, 10 * tenth, 10 * tenth]
-  expect replay.serves_all(bare, workload.traces)
-  expect not replay.serves_all([110 * tenth, 11 * tenth, 11 * tenth], workload.traces)
+  expect replay.serves_all(bare, workload.sequences)
+  expect not replay.serves_all([110 * tenth, 11 * tenth, 11 * tenth], workload.sequences)
   expect Margin.new(bare, 10, workload).counts == [110 * tenth, 19 * tenth, 11 * tenth]
 }
 
@@ -32,22 +32,22 @@ fn model_minimums(bare: [Count], percent: Percent) -> List<Count> {
 }
 
 // A plan's counts seldom refuse anything with a margin, so these are any counts at all.
-test "by the model, a margin serves every trace, and has no spare block beyond the percentage" (
+test "by the model, a margin serves every sequence, and has no spare block beyond the percentage" (
   steps: [List<model.Step>; 3],
   small_counts: [model.SmallCount; 4],
   percent: Percent,
 ) {
-  traces = model.traces_of(steps)
+  sequences = model.sequences_of(steps)
   bare = small_counts.map(count => Count(count))
   minimums = model_minimums(bare, percent)
-  counts = Margin.new(bare, percent, model_workload(traces)).counts
-  expect model.serves_all(counts, traces)
-  if model.serves_all(minimums, traces) { expect counts == minimums }
+  counts = Margin.new(bare, percent, model_workload(sequences)).counts
+  expect model.serves_all(counts, sequences)
+  if model.serves_all(minimums, sequences) { expect counts == minimums }
   for pool, count in counts {
     expect count >= minimums[pool]
     if count == minimums[pool] { continue }
     var fewer = copy counts
     fewer[pool] = count - 1
-    expect not model.serves_all(fewer, traces)
+    expect not model.serves_all(fewer, sequences)
   }
 }

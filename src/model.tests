@@ -26,9 +26,9 @@ pub fn lines_of(steps: [Step]) -> List<Line> {
   lines
 }
 
-// A trace with no requests is left out, since it's a mistake.
-pub fn traces_of(steps: [List<Step>]) -> List<List<Line>> {
-  steps.map(trace_steps => lines_of(trace_steps)).filter(lines => not lines.is_empty())
+// A sequence with no requests is left out, since it's a mistake.
+pub fn sequences_of(steps: [List<Step>]) -> List<List<Line>> {
+  steps.map(sequence_steps => lines_of(sequence_steps)).filter(lines => not lines.is_empty())
 }
 
 // Lays out every block from the smallest up, and gives each request the first free one that fits.
@@ -51,8 +51,8 @@ pub fn first_refusal(counts: [u32], lines: [Line]) -> Size? {
   none
 }
 
-pub fn serves_all(counts: [u32], traces: [List<Line>]) -> Bool {
-  traces.all(lines => first_refusal(counts, lines) is none)
+pub fn serves_all(counts: [u32], sequences: [List<Line>]) -> Bool {
+  sequences.all(lines => first_refusal(counts, lines) is none)
 }
 
 pub fn total_bytes(counts: [u32]) -> Int {
@@ -70,10 +70,10 @@ pub fn live_requests(lines: [Line], pool: Size) -> Int {
   )
 }
 
-pub fn own_peaks(traces: [List<Line>]) -> List<u32> {
+pub fn own_peaks(sequences: [List<Line>]) -> List<u32> {
   List.filled_by(block_sizes.size, pool => {
     var peak = 0
-    for lines in traces {
+    for lines in sequences {
       for end in 0..=lines.size { peak = max(peak, live_requests(lines[..end], pool)) }
     }
 
@@ -82,16 +82,16 @@ pub fn own_peaks(traces: [List<Line>]) -> List<u32> {
 }
 
 // Tries every way to finish `chosen` in fewer bytes than `best`, and returns the fewest that serve.
-pub fn fewest_bytes(traces: [List<Line>], chosen: List<u32>, best: Int) -> Int {
+pub fn fewest_bytes(sequences: [List<Line>], chosen: List<u32>, best: Int) -> Int {
   var counts = copy chosen
   counts.grow_to(block_sizes.size, 0)
   if total_bytes(counts) >= best { return best }
-  if serves_all(counts, traces) { return total_bytes(counts) }
+  if serves_all(counts, sequences) { return total_bytes(counts) }
   block_size = block_sizes.get(chosen.size) else return best
 
   var fewest = best
   for count in 0..=best / block_size {
-    fewest = fewest_bytes(traces, chosen + [u32(count)], fewest)
+    fewest = fewest_bytes(sequences, chosen + [u32(count)], fewest)
   }
 
   fewest

@@ -1,4 +1,4 @@
-// Finds the moments that limit a pool, by screening each trace with one block fewer there.
+// Finds the moments that limit a pool, by screening each sequence with one block fewer there.
 import ./demand { Demand }
 import ./lane_pools { most_pools }
 import ./pools { Pools }
@@ -6,7 +6,7 @@ import ./rule
 import ./screen { Scope, Sighting, widest_batch }
 import ./sizes { Count, without_blocks }
 import ./timeline { Place, Timeline }
-import ./trace { Trace }
+import ./trace { Sequence }
 
 // The two events differ when a request borrows because the pool is empty, and the refusal comes
 // later.
@@ -16,7 +16,8 @@ pub data LimitingMoment {
   live_requests: List<Count>,  // how many hold a block at the refusal, by their proper pool
 }
 
-// The moment is the first refusal with these counts, and there's none just if they serve the trace.
+// The moment is the first refusal with these counts, and there's none just if they serve the
+// sequence.
 spec fn is_first_moment(moment: LimitingMoment?, counts: [Count], demand: Demand) -> Bool {
   found = moment else return rule.serves(counts, demand)
   rule.is_refused_at(counts, demand, found.refused_at)
@@ -31,28 +32,28 @@ spec fn limits(moment: LimitingMoment?, counts: [Count], pool: Int, demand: Dema
   is_first_moment(moment, counts.with_item_at(pool, counts[pool] - 1), demand)
 }
 
-// Returns each pool's moment, or none if it has no blocks or the trace can do without one. The
-// counts have to serve the trace.
-pub fn limiting_moments(counts: [Count], trace: Trace) -> List<LimitingMoment?> {
-  require counts.size == trace.timeline.pool_count()
+// Returns each pool's moment, or none if it has no blocks or the sequence can do without one. The
+// counts have to serve the sequence.
+pub fn limiting_moments(counts: [Count], sequence: Sequence) -> List<LimitingMoment?> {
+  require counts.size == sequence.timeline.pool_count()
   claim result.size == counts.size
-  claim every pool, moment in result { limits(moment, counts, pool, trace.demand()) }
+  claim every pool, moment in result { limits(moment, counts, pool, sequence.demand()) }
 
   if counts.size > most_pools {
-    return List.filled_by(counts.size, pool => replayed_moment(counts, pool, trace.timeline))
+    return List.filled_by(counts.size, pool => replayed_moment(counts, pool, sequence.timeline))
   }
 
   var moments = List<LimitingMoment?>.filled(counts.size, none), watched = List<Size>()
   for pool, count in counts {
     invariant pool < counts.size or watched.is_empty()
     invariant every other, moment in moments {
-      limits(moment, counts, other, trace.demand())
+      limits(moment, counts, other, sequence.demand())
         or (counts[other] > 0 and (other >= pool or watched.has(other)))
     }
 
     if count > 0 { watched.push(pool) }
     if watched.size == widest_batch or (pool == counts.size - 1 and not watched.is_empty()) {
-      screen_moments(edit moments, watched, counts, trace.timeline)
+      screen_moments(edit moments, watched, counts, sequence.timeline)
       watched.clear()
     }
   }
@@ -77,9 +78,9 @@ fn screen_moments(
     }
   }
 
-  whole_trace = Scope { event_count: timeline.event_count(), top: counts.size - 1 }
+  whole_sequence = Scope { event_count: timeline.event_count(), top: counts.size - 1 }
   batch = watched.map(pool => without_blocks(counts, pool, 1))
-  for lane, sighting in screen.run(batch, timeline, whole_trace, watched) {
+  for lane, sighting in screen.run(batch, timeline, whole_sequence, watched) {
     invariant every pool, moment in moments {
       if watched[..lane].has(pool) {
         limits(moment, counts, pool, demand)

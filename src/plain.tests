@@ -98,9 +98,9 @@ pub fn first_refusal(counts: [Count], events: [Event]) -> Refusal? {
 }
 
 // The most requests that are live at once, of those whose proper pool is from `low` to `high`.
-pub fn peak(traces: [List<Event>], low: Size, high: Size) -> Count {
+pub fn peak(sequences: [List<Event>], low: Size, high: Size) -> Count {
   var most = 0
-  for events in traces {
+  for events in sequences {
     var live = 0
     for event in events {
       if low <= event.pool <= high {
@@ -114,21 +114,21 @@ pub fn peak(traces: [List<Event>], low: Size, high: Size) -> Count {
   Count(most)
 }
 
-pub fn plan(sizes: Sizes, traces: [List<Event>]) -> Plan {
-  peaks = List.filled_by(sizes.pool_count(), pool => peak(traces, pool, pool))
+pub fn plan(sizes: Sizes, sequences: [List<Event>]) -> Plan {
+  peaks = List.filled_by(sizes.pool_count(), pool => peak(sequences, pool, pool))
   zeros = peaks.map(_ => Count(0))
   shorter_peaks = List.filled_by(peaks.size - 1, left_out => {
     var counts = copy peaks
-    (counts[left_out], counts[left_out + 1]) = (0, peak(traces, left_out, left_out + 1))
+    (counts[left_out], counts[left_out + 1]) = (0, peak(sequences, left_out, left_out + 1))
     counts
   })
 
   by_bytes =
     shorter_peaks.filter(counts => counts != peaks).sorted_by(counts => sizes.total_bytes(counts))
-  var best = shrink(peaks, zeros, sizes, traces, by_bytes.first_items(3))
+  var best = shrink(peaks, zeros, sizes, sequences, by_bytes.first_items(3))
   for start in by_bytes {
     if sizes.total_bytes(start) >= sizes.total_bytes(best.counts) { continue }
-    other = shrink(start, zeros, sizes, traces)
+    other = shrink(start, zeros, sizes, sequences)
     best = Plan { ..other, candidates_tried: best.candidates_tried + other.candidates_tried }
   }
 
@@ -139,22 +139,22 @@ pub fn shrink(
   start: [Count],
   minimums: [Count],
   sizes: Sizes,
-  traces: [List<Event>],
+  sequences: [List<Event>],
   other_starts: [List<Count>] = [],
 ) -> Plan {
   var best = Plan { counts: start }
-  if best.settle(minimums, sizes, traces, grain: none) { return best }
+  if best.settle(minimums, sizes, sequences, grain: none) { return best }
   grain = sizes.total_bytes(best.counts) / 500
   for counts in [copy best.counts] + other_starts {
     var rough = Plan { counts }
-    _ = rough.settle(minimums, sizes, traces, grain)
+    _ = rough.settle(minimums, sizes, sequences, grain)
     best.candidates_tried += rough.candidates_tried
     if sizes.total_bytes(rough.counts) < sizes.total_bytes(best.counts) {
       best.counts = rough.counts
     }
   }
 
-  best.trim(minimums, sizes, traces, grain: none)
+  best.trim(minimums, sizes, sequences, grain: none)
   best
 }
 
@@ -163,17 +163,17 @@ fn Plan.settle(
   edit self,
   minimums: [Count],
   sizes: Sizes,
-  traces: [List<Event>],
+  sequences: [List<Event>],
   grain: i128?,
 ) -> Bool {
-  most_live = peak(traces, 0, sizes.pool_count())
+  most_live = peak(sequences, 0, sizes.pool_count())
   var has_traded = true, trades_made = 0
-  @trim(minimums, sizes, traces, grain)
+  @trim(minimums, sizes, sequences, grain)
   while has_traded {
     has_traded = false
     for donor in reverse 0..sizes.pool_count() {
-      if @adopt_first(trades(@counts, minimums, donor, sizes, most_live, grain), traces) {
-        @trim(minimums, sizes, traces, grain)
+      if @adopt_first(trades(@counts, minimums, donor, sizes, most_live, grain), sequences) {
+        @trim(minimums, sizes, sequences, grain)
         has_traded = true
         trades_made += 1
         if trades_made == sizes.pool_count() + 8 { return false }
@@ -184,12 +184,14 @@ fn Plan.settle(
   true
 }
 
-fn Plan.trim(edit self, minimums: [Count], sizes: Sizes, traces: [List<Event>], grain: i128?) {
+fn Plan.trim(edit self, minimums: [Count], sizes: Sizes, sequences: [List<Event>], grain: i128?) {
   var has_shrunk = true
   while has_shrunk {
     has_shrunk = false
     for pool in reverse 0..@counts.size {
-      while @adopt_first(trims(@counts, minimums, pool, sizes, grain), traces) { has_shrunk = true }
+      while @adopt_first(trims(@counts, minimums, pool, sizes, grain), sequences) {
+        has_shrunk = true
+      }
     }
   }
 }
@@ -239,10 +241,10 @@ fn trades(
   candidates
 }
 
-fn Plan.adopt_first(edit self, candidates: [List<Count>], traces: [List<Event>]) -> Bool {
+fn Plan.adopt_first(edit self, candidates: [List<Count>], sequences: [List<Event>]) -> Bool {
   @candidates_tried += candidates.size
   @counts = candidates.first_where(
-    counts => traces.all(events => first_refusal(counts, events) is none)
+    counts => sequences.all(events => first_refusal(counts, events) is none)
   ) else return false
   true
 }

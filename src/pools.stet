@@ -1,5 +1,5 @@
 // Fixed pools of blocks, with a free list each, where a request borrows from a larger pool when its
-// own is empty. A block is only a number, since no trace reads or writes its bytes.
+// own is empty. A block is only a number, since no sequence reads or writes its bytes.
 part proofs/pools
 
 import masks

@@ -26,7 +26,7 @@ test "each event leaves every slot with a block from the pool that the rule give
   pool_count = [1, 2, 3, 4, 5, 20, mask_size, mask_size + 1][rng.below(8)]
   workload = samples.phased_sample(edit rng, pool_count, phase_lines: 15).workload
   counts = samples.tight_counts(edit rng, workload)
-  timeline = workload.traces[0].timeline
+  timeline = workload.sequences[0].timeline
   var pools = Pools.new(counts, timeline.first_slots, proof_only(timeline.proper_pools))
   for at in 0..timeline.event_count() {
     before = pools.sources()

@@ -1,4 +1,5 @@
-// Tries candidates against one trace, by the screen or in real pools, and remembers how they did.
+// Tries candidates against one sequence, by the screen or in real pools, and remembers how they
+// did.
 import parallel
 import ./demand { Demand }
 import ./lane_pools { most_pools }
@@ -11,7 +12,7 @@ import ./rule { serves }
 import ./screen { Scope, Sighting, batch_sizes }
 import ./shortages { first_short_pool, spare_blocks_are_idle }
 import ./sizes { Count }
-import ./trace { Trace }
+import ./trace { Sequence }
 
 // Past this many, results are forgotten. Most are about counts that the search has left behind.
 const most_results = 3000
@@ -19,7 +20,7 @@ const most_results = 3000
 // Batches are as narrow as they can be without making more jobs than this, which suits a few cores.
 const jobs_at_once = 4
 
-// Each map's key has just those counts that make a difference to the trace.
+// Each map's key has just those counts that make a difference to the sequence.
 pub type Probe {
   own_peaks: List<Count>,
   scope: Scope = Scope { event_count: 0, top: 0 },  // enough to see the refusals so far
@@ -40,14 +41,15 @@ pub type Probe {
     has_passed or is_hopeless(key, @own_peaks, @demand, u32(@scope.top))
   }
 
-pub fn Probe.new(trace: Trace) -> Probe {
-  claim result.demand == trace.demand()
+pub fn Probe.new(sequence: Sequence) -> Probe {
+  claim result.demand == sequence.demand()
 
-  Probe { own_peaks: trace.timeline.own_peaks(), demand: proof_only(trace.demand()) }
+  Probe { own_peaks: sequence.timeline.own_peaks(), demand: proof_only(sequence.demand()) }
 }
 
-pub spec fn are_for(probes: [Probe], traces: [Trace]) -> Bool {
-  probes.size == traces.size and every at, probe in probes { probe.demand == traces[at].demand() }
+pub spec fn are_for(probes: [Probe], sequences: [Sequence]) -> Bool {
+  probes.size == sequences.size
+    and every at, probe in probes { probe.demand == sequences[at].demand() }
 }
 
 // The smaller pools, which a key leaves out, are given their own peaks.
@@ -66,7 +68,7 @@ spec fn merger_refuses(counts: [Count], demand: Demand, top: u32) -> Bool {
   }
 }
 
-// The pools below this one never run out in this trace.
+// The pools below this one never run out in this sequence.
 fn Probe.lowest(self, counts: [Count]) -> Size {
   first_short_pool(@own_peaks, counts) else counts.size
 }
@@ -167,61 +169,63 @@ fn Probe.note_replay(edit self, counts: [Count], refusal: Refusal?) {
 }
 
 // A replay has just one candidate.
-type Job { trace: Size, is_replay: Bool, candidates: List<List<Count>> }
+type Job { sequence: Size, is_replay: Bool, candidates: List<List<Count>> }
 type Outcome = screened(List<Bool>) | replayed(Refusal?)
 
-// Does all the queued work, on every core. There's a probe for each trace.
-pub fn run_queues(edit probes: [Probe], traces: [Trace]) {
-  proved require are_for(probes, traces)
-  claim are_for(probes, traces)
+// Does all the queued work, on every core. There's a probe for each sequence.
+pub fn run_queues(edit probes: [Probe], sequences: [Sequence]) {
+  proved require are_for(probes, sequences)
+  claim are_for(probes, sequences)
 
   jobs = take_jobs(edit probes)
   scopes = probes.map(probe => probe.scope)
-  outcomes = parallel.map(jobs, job => job.run(traces[job.trace], scopes[job.trace]))
+  outcomes = parallel.map(jobs, job => job.run(sequences[job.sequence], scopes[job.sequence]))
 
   // The screens are noted first, since a replay may change the scope that they were run with.
   for at, job in jobs {
-    invariant are_for(probes, traces)
-      and every trace, probe in probes { probe.scope == scopes[trace] }
+    invariant are_for(probes, sequences)
+      and every sequence, probe in probes { probe.scope == scopes[sequence] }
 
-    if outcomes[at] is :screened(passes) { probes[job.trace].note_screens(job.candidates, passes) }
+    if outcomes[at] is :screened(passes) {
+      probes[job.sequence].note_screens(job.candidates, passes)
+    }
   }
 
   for at, job in jobs {
-    invariant are_for(probes, traces)
+    invariant are_for(probes, sequences)
 
     if outcomes[at] is :replayed(refusal) {
-      probes[job.trace].note_replay(job.candidates[0], refusal)
+      probes[job.sequence].note_replay(job.candidates[0], refusal)
     }
   }
 }
 
-fn Job.run(self, trace: Trace, scope: Scope) -> Outcome {
+fn Job.run(self, sequence: Sequence, scope: Scope) -> Outcome {
   claim match result {
-    :screened(passes) => are_screened(@candidates, passes, trace.demand(), scope)
+    :screened(passes) => are_screened(@candidates, passes, sequence.demand(), scope)
     :replayed(refusal) =>
-      @candidates.size > 0 and (refusal is none) == serves(@candidates[0], trace.demand())
+      @candidates.size > 0 and (refusal is none) == serves(@candidates[0], sequence.demand())
   }
 
   if @is_replay {
-    return :replayed(replay.first_refusal(@candidates[0], trace))
+    return :replayed(replay.first_refusal(@candidates[0], sequence))
   }
 
-  seen = screen.run(@candidates, trace.timeline, scope)
+  seen = screen.run(@candidates, sequence.timeline, scope)
   prove every lane, counts in @candidates {
-    seen[lane].refusal is none or merger_refuses(counts, trace.demand(), u32(scope.top))
+    seen[lane].refusal is none or merger_refuses(counts, sequence.demand(), u32(scope.top))
   } by {
-    refusal_is_final(seen[lane], counts, trace, scope)
+    refusal_is_final(seen[lane], counts, sequence, scope)
   }
 
   :screened(seen.map(sighting => sighting.refusal is none))
 }
 
-proof fn refusal_is_final(sighting: Sighting, counts: [Count], trace: Trace, scope: Scope) {
-  require sighting.is_right(counts, trace.timeline, scope), sighting.refusal is not none
-  claim merger_refuses(counts, trace.demand(), u32(scope.top))
+proof fn refusal_is_final(sighting: Sighting, counts: [Count], sequence: Sequence, scope: Scope) {
+  require sighting.is_right(counts, sequence.timeline, scope), sighting.refusal is not none
+  claim merger_refuses(counts, sequence.demand(), u32(scope.top))
 
-  demand = merged_demand(trace.demand(), u32(scope.top))
+  demand = merged_demand(sequence.demand(), u32(scope.top))
   prove every merged: List<Count> {
     every at in 0..demand.codes.size {
       if rule.is_refused_at(merged, demand, at) { not serves(merged, demand) }
@@ -234,9 +238,9 @@ proof fn refusal_is_final(sighting: Sighting, counts: [Count], trace: Trace, sco
 // Empties the queues.
 fn take_jobs(edit probes: [Probe]) -> List<Job> {
   var screens = List<Job>(), replays = List<Job>()
-  for trace, edit probe in probes {
+  for sequence, edit probe in probes {
     for _, counts in probe.to_replay {
-      replays.push(Job { trace, is_replay: true, candidates: [counts] })
+      replays.push(Job { sequence, is_replay: true, candidates: [counts] })
     }
 
     probe.to_replay.clear()
@@ -246,9 +250,9 @@ fn take_jobs(edit probes: [Probe]) -> List<Job> {
   batch_size = batch_sizes.first_where(
     size => probes.sum(probe => probe.to_screen.size.ceil_div(size)) <= room
   ) else screen.widest_batch
-  for trace, edit probe in probes {
+  for sequence, edit probe in probes {
     for candidates in probe.to_screen.values().chunks(batch_size) {
-      screens.push(Job { trace, is_replay: false, candidates })
+      screens.push(Job { sequence, is_replay: false, candidates })
     }
 
     probe.to_screen.clear()

@@ -1,4 +1,4 @@
-// Replays traces in real pools. This is what decides whether a configuration is good enough.
+// Replays sequences in real pools. This is what decides whether a configuration is good enough.
 import ./codes { piece_size }
 import ./pools { Pools }
 import ./rule { is_calm, is_refused_at, refusal_lasts, serves, stays_calm, stays_orderly, suits }
@@ -8,18 +8,18 @@ import ./shortages {
 }
 import ./sizes { Count }
 import ./timeline { Event, Place, Timeline }
-import ./trace { Trace }
+import ./trace { Sequence }
 
 // The pools from `empty_from` upward had no free block at the refusal.
 pub data Refusal { at: Size, empty_from: Size }
 
-pub fn first_refusal(counts: [Count], trace: Trace) -> Refusal? {
-  spec demand = trace.demand()
-  require counts.size == trace.timeline.pool_count()
+pub fn first_refusal(counts: [Count], sequence: Sequence) -> Refusal? {
+  spec demand = sequence.demand()
+  require counts.size == sequence.timeline.pool_count()
   claim (result is none) == serves(counts, demand)
   claim if result is some(refusal) { is_refused_at(counts, demand, refusal.at) }
 
-  replay(counts, trace.timeline) catch refusal {
+  replay(counts, sequence.timeline) catch refusal {
     proof refusal_lasts(
       rule.State.all_free(counts, demand.proper_pools),
       demand.codes,
@@ -142,9 +142,9 @@ fn replay_stretch(
   })
 }
 
-pub fn serves_all(counts: [Count], traces: [Trace]) -> Bool {
-  proved require every trace in traces { counts.size == trace.demand().pool_count }
-  claim result == every trace in traces { serves(counts, trace.demand()) }
+pub fn serves_all(counts: [Count], sequences: [Sequence]) -> Bool {
+  proved require every sequence in sequences { counts.size == sequence.demand().pool_count }
+  claim result == every sequence in sequences { serves(counts, sequence.demand()) }
 
-  traces.all(trace => first_refusal(counts, trace) is none)
+  sequences.all(sequence => first_refusal(counts, sequence) is none)
 }

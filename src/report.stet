@@ -7,7 +7,7 @@ import ./margin { Margin }
 import ./moments { LimitingMoment, limiting_moments }
 import ./search { Plan }
 import ./sizes { Count, Sizes }
-import ./trace { Segment, Trace }
+import ./trace { Trace, Sequence }
 import ./workload { Workload }
 
 const margin_advice = """
@@ -17,25 +17,25 @@ const margin_advice = """
   """
 
 // Every sequence begins with the same startup, so only the first one's is reported.
-fn repeats_startup(trace_index: Size, segment_index: Size, has_startup: Bool) -> Bool {
-  has_startup and segment_index == 0 and trace_index > 0
+fn repeats_startup(sequence_index: Size, trace_index: Size, has_startup: Bool) -> Bool {
+  has_startup and trace_index == 0 and sequence_index > 0
 }
 
-// Returns the segments that come before this one and are joined to it by `+`.
-fn joined_before(trace: Trace, segment_index: Size, has_startup: Bool) -> [Segment] {
-  trace.segments[Int(has_startup and segment_index > 0)..segment_index]
+// Returns the traces that come before this one and are joined to it by `+`.
+fn joined_before(sequence: Sequence, trace_index: Size, has_startup: Bool) -> [Trace] {
+  sequence.traces[Int(has_startup and trace_index > 0)..trace_index]
 }
 
 fn trace_table(workload: Workload, has_startup: Bool) -> Text {
   var rows: List<List<Text>> = [["trace", "requests", "never freed"]]
-  for index, trace in workload.traces {
-    for at, segment in trace.segments {
+  for index, sequence in workload.sequences {
+    for at, trace in sequence.traces {
       if repeats_startup(index, at, has_startup) { continue }
-      plus = if joined_before(trace, at, has_startup).is_empty() { "" } else { "+ " }
+      plus = if joined_before(sequence, at, has_startup).is_empty() { "" } else { "+ " }
       rows.push([
-        "{plus}{segment.name}",
-        "{trace.timeline.request_count(segment.first_event, segment.end_event)}",
-        "{trace.timeline.held_before(segment.end_event)}",
+        "{plus}{trace.name}",
+        "{sequence.timeline.request_count(trace.first_event, trace.end_event)}",
+        "{sequence.timeline.held_before(trace.end_event)}",
       ])
     }
   }
@@ -90,12 +90,12 @@ fn live_list(sizes: Sizes, live_requests: [Count]) -> Text {
 fn moment_lines<E>(
   sizes: Sizes,
   moment: LimitingMoment,
-  earlier: [Segment],
+  earlier: [Trace],
   quote: fn(Size) -> Text fails E,
 ) -> Text {
   var lines: List<Text> = ["  refused at {quote(moment.refused_at)}"]
   if not earlier.is_empty() {
-    lines.push("    after {earlier.map(segment => segment.name).join(" + ")}")
+    lines.push("    after {earlier.map(trace => trace.name).join(" + ")}")
   }
 
   if moment.found_empty_at != moment.refused_at {
@@ -118,11 +118,11 @@ fn pool_limits<E>(
   if counts[pool] == 0 { return "{name} needs no blocks.\n" }
 
   var text = "{name}, with {counts[pool] - 1} instead of {counts[pool]}:\n"
-  for index, trace in workload.traces {
+  for index, sequence in workload.sequences {
     moment = found[index] else continue
-    at = trace.segment_of(moment.refused_at)
+    at = sequence.trace_at(moment.refused_at)
     if repeats_startup(index, at, has_startup) { continue }
-    earlier = joined_before(trace, at, has_startup)
+    earlier = joined_before(sequence, at, has_startup)
     text.add(
       moment_lines(workload.sizes, moment, earlier, event_index => quote(index, event_index))
     )
@@ -131,7 +131,7 @@ fn pool_limits<E>(
   text
 }
 
-// `quote` is given the indexes of a trace and of one of its events.
+// `quote` is given the indexes of a sequence and of one of its events.
 pub fn describe<E>(
   workload: Workload,
   plan: Plan,
@@ -146,9 +146,10 @@ pub fn describe<E>(
     totals(workload, peaks, plan),
     if margin is some(added) { margin_section(workload.sizes, added) } else { margin_advice },
   ]
-  by_trace = parallel.map(workload.traces, trace => limiting_moments(plan.counts, trace))
+  by_sequence =
+    parallel.map(workload.sequences, sequence => limiting_moments(plan.counts, sequence))
   for pool in 0..peaks.size {
-    found = by_trace.map(by_pool => by_pool[pool])
+    found = by_sequence.map(by_pool => by_pool[pool])
     sections.push(pool_limits(workload, plan.counts, pool, found, has_startup, quote))
   }
 

@@ -83,7 +83,7 @@ pub spec fn is_refused_at(counts: [Count], demand: Demand, at: Int) -> Bool {
     and state_at(counts, demand, at + 1).has_refused
 }
 
-// The trace is a valid one, and there's a count for each of its pools.
+// The sequence is a valid one, and there's a count for each of its pools.
 pub spec fn suits(counts: [Count], demand: Demand) -> Bool {
   demand.is_valid() and counts.size == demand.pool_count
 }
@@ -104,7 +104,7 @@ pub proof fn rule_does_no_harm(counts: [Count], demand: Demand, moment: Int) {
   }
 }
 
-// Pools that are sized for their own peaks serve the trace.
+// Pools that are sized for their own peaks serve the sequence.
 pub proof fn own_peaks_serve(counts: [Count], demand: Demand) {
   require suits(counts, demand), every pool, count in counts { count >= demand.own_peak(pool) }
   claim serves(counts, demand)

@@ -3,30 +3,42 @@ import random
 import ./model
 import ./plain
 import ./sizes { Count, Sizes }
-import ./trace { Parser, Trace }
+import ./trace { Parser, Sequence }
 import ./workload { Workload }
 
 // Each text comes with its name.
-pub fn sequence_of(texts: [(Text, List<u8>)], sizes: Sizes, stretch_size: Size? = none) -> Trace {
+pub fn sequence_of(
+  texts: [(Text, List<u8>)],
+  sizes: Sizes,
+  stretch_size: Size? = none,
+) -> Sequence {
   var parser = Parser.new(sizes)
   for (name, text) in texts { parser.add_trace(name, text) }
   parser.finish(stretch_size)
 }
 
-pub fn trace_of(name: Str, text: [u8], sizes: Sizes, stretch_size: Size? = none) -> Trace {
+pub fn sequence_of_one(
+  name: Str,
+  text: [u8],
+  sizes: Sizes,
+  stretch_size: Size? = none,
+) -> Sequence {
   sequence_of([("{name}", copy text)], sizes, stretch_size)
 }
 
-// A semicolon in a trace stands for a line break, and the last line gets one too. The traces are
-// named t1, t2 and so on. Their stretches are short, so that even a small trace has several.
+// Each text is a sequence of one trace, and they're named t1, t2 and so on. A semicolon stands for
+// a line break, and the last line gets one too. The stretches are short, so that a few lines have
+// several.
 pub fn workload_of(size_list: Str, texts: List<Text>, stretch_size: Size = 3) -> Workload {
   sizes = Sizes.parse(size_list)
-  var traces = List<Trace>()
+  var sequences = List<Sequence>()
   for at, text in texts {
-    traces.push(trace_of("t{at + 1}", "{text};".replace(";", "\n").bytes, sizes, stretch_size))
+    sequences.push(
+      sequence_of_one("t{at + 1}", "{text};".replace(";", "\n").bytes, sizes, stretch_size)
+    )
   }
 
-  Workload.new(sizes, traces)
+  Workload.new(sizes, sequences)
 }
 
 fn line_text(line: model.Line) -> Text {
@@ -36,10 +48,10 @@ fn line_text(line: model.Line) -> Text {
   }
 }
 
-// Writes the model's traces as text, and has the program read them.
-pub fn model_workload(traces: [List<model.Line>]) -> Workload {
+// Writes the model's sequences as text, and has the program read them.
+pub fn model_workload(sequences: [List<model.Line>]) -> Workload {
   size_list = model.block_sizes.map(size => "{size}").join(",")
-  workload_of(size_list, traces.map(lines => lines.map(line_text).join("\n")))
+  workload_of(size_list, sequences.map(lines => lines.map(line_text).join("\n")))
 }
 
 // A trace whose phases differ in how many requests are live, and in the sizes that they favor.
@@ -67,18 +79,18 @@ pub fn phased_text(edit rng: random.Rng, largest: Int, phase_lines: Int) -> Text
   text
 }
 
-// The same traces, as the program reads them and as the plain version does.
-pub data Sample { workload: Workload, plain_traces: List<List<plain.Event>> }
+// The same sequences, as the program reads them and as the plain version does.
+pub data Sample { workload: Workload, plain_sequences: List<List<plain.Event>> }
 
 pub fn phased_sample(edit rng: random.Rng, pool_count: Size, phase_lines: Int = 60) -> Sample {
   size_list = List.filled_by(pool_count, pool => "{8 * (pool + 1)}").join(",")
-  var texts = List<Text>(), plain_traces = List<List<plain.Event>>()
+  var texts = List<Text>(), plain_sequences = List<List<plain.Event>>()
   for at in 0..=rng.below(3) {
     texts.push(phased_text(edit rng, 8 * pool_count, phase_lines))
-    plain_traces.push(plain.parse("t{at + 1}", texts[at], Sizes.parse(size_list)))
+    plain_sequences.push(plain.parse("t{at + 1}", texts[at], Sizes.parse(size_list)))
   }
 
-  Sample { workload: workload_of(size_list, texts, 1 + rng.below(20)), plain_traces }
+  Sample { workload: workload_of(size_list, texts, 1 + rng.below(20)), plain_sequences }
 }
 
 // Counts near the own peaks, where the blocks of a run of pools may have moved to the next one up.

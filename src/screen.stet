@@ -1,7 +1,7 @@
 // Rules out candidates quickly, so that only a promising one needs a replay in real pools.
 //
 // Whether a request is refused depends only on how many blocks are free, and not on which. So this
-// keeps just those numbers, and runs a batch of candidates through a trace side by side.
+// keeps just those numbers, and runs a batch of candidates through a sequence side by side.
 part proofs/screen
 
 import ./codes { Code, Slot, is_piece, picked, picked_from, piece_size }
@@ -26,8 +26,8 @@ import ./timeline { Place, Timeline }
 pub const widest_batch = 128
 pub const batch_sizes = [32, 64, widest_batch]
 
-// How much of a trace to screen. The pools from `top` upward are merged into one, which is quicker,
-// and can hide a refusal but never cause one.
+// How much of a sequence to screen. The pools from `top` upward are merged into one, which is
+// quicker, and can hide a refusal but never cause one.
 pub data Scope { event_count: Size, top: Size where it < most_pools }
 
 // A candidate's first refusal, and the last request up to then that found its watched pool empty.

@@ -1,4 +1,4 @@
-// Looks for the counts that serve every trace in the fewest bytes.
+// Looks for the counts that serve every sequence in the fewest bytes.
 //
 // Adding a block can cause a refusal, since it changes who borrows what. So no result is inferred
 // from a neighbor's, as a bisection would, and a candidate is adopted only after its own replay.
@@ -10,7 +10,7 @@ import ./steps { Grain, Step, bytes_of, is_at_least }
 import ./workload { Workload }
 
 // Nearly every search ends by itself before it has made a trade for each pool and this many more.
-// One that doesn't may go on for a number of trades that grows with the traces' length.
+// One that doesn't may go on for a number of trades that grows with the sequences' length.
 const extra_trades = 8
 
 // A rough search's grain is the bytes so far, divided by this.
@@ -22,7 +22,7 @@ const fresh_starts = 3
 pub type Plan { pub readonly counts: List<Count>, pub readonly candidates_tried: Int = 0 }
 
 pub fn plan(workload: Workload) -> Plan {
-  // The counts serve every trace without a refusal, in no more bytes than the own peaks need.
+  // The counts serve every sequence without a refusal, in no more bytes than the own peaks need.
   claim workload.is_served_by(result.counts)
   claim bytes_of(result.counts, workload) <= bytes_of(workload.own_peaks(), workload)
 
@@ -36,7 +36,7 @@ pub fn plan(workload: Workload) -> Plan {
   claim every pool in 0..result.counts.size { has_no_spare(result.counts, pool, workload) }
 
   peaks = workload.own_peaks()
-  if not replay.serves_all(peaks, workload.traces) {
+  if not replay.serves_all(peaks, workload.sequences) {
     panic("pools that are sized for their own peaks never run out")
   }
 
@@ -78,7 +78,7 @@ fn Plan.keep_cheaper(edit self, other: Plan, workload: Workload) {
   }
 }
 
-// Searches from counts that serve every trace, and takes no pool below its minimum.
+// Searches from counts that serve every sequence, and takes no pool below its minimum.
 //
 // If a fine search runs out of trades, a rough one carries on. That can miss a turn that the fine
 // one would have taken, so it's run from the other starts too, and the cheapest result is trimmed.
@@ -135,7 +135,7 @@ fn descend(
   var best = Plan { counts: start }, trades_made: Size = 0
   var judge = Judge.new(minimums, workload), step = Step.first(pool_count, grain)
   loop {
-    // Only counts that serve every trace are adopted.
+    // Only counts that serve every sequence are adopted.
     invariant workload.is_served_by(best.counts) and is_at_least(best.counts, minimums)
     invariant step.grain == grain
 

@@ -12,7 +12,7 @@ test "the search takes the same path as the plain one" (seed: u64) {
   pool_count = 1 + rng.below(7)
   sample = phased_sample(edit rng, pool_count)
   found = plan(sample.workload)
-  expect plain.plan(sample.workload.sizes, sample.plain_traces)
+  expect plain.plan(sample.workload.sizes, sample.plain_sequences)
     == plain.Plan { counts: found.counts, candidates_tried: found.candidates_tried }
 }
 
@@ -25,7 +25,7 @@ test "with minimums, the search keeps to them, and takes the plain one's path" (
   minimums = start.map(count => Count(rng.below(count + 1)))
   found = shrink(start, minimums, sample.workload)
   for pool, count in found.counts { expect count >= minimums[pool] }
-  expect plain.shrink(start, minimums, sample.workload.sizes, sample.plain_traces)
+  expect plain.shrink(start, minimums, sample.workload.sizes, sample.plain_sequences)
     == plain.Plan { counts: found.counts, candidates_tried: found.candidates_tried }
 }
 
@@ -44,7 +44,7 @@ fn crawling_sample(edit rng: random.Rng, scale: Int) -> Sample {
   (size_list, text) = ("32,64,128,256,512", waves_text(waves))
   Sample {
     workload: workload_of(size_list, [text], stretch_size: 1 + rng.below(200)),
-    plain_traces: [plain.parse("t1", text, Sizes.parse(size_list))],
+    plain_sequences: [plain.parse("t1", text, Sizes.parse(size_list))],
   }
 }
 
@@ -53,13 +53,13 @@ test "a search that runs out of trades still takes the plain one's path" (seed: 
   var rng = random.new(seed)
   sample = crawling_sample(edit rng, scale: 4)
   found = plan(sample.workload)
-  expect plain.plan(sample.workload.sizes, sample.plain_traces)
+  expect plain.plan(sample.workload.sizes, sample.plain_sequences)
     == plain.Plan { counts: found.counts, candidates_tried: found.candidates_tried }
 
   peaks = sample.workload.own_peaks()
   minimums = peaks.map(peak => Count(rng.below(peak / 4 + 1)))
   bounded = shrink(peaks, minimums, sample.workload)
-  expect plain.shrink(peaks, minimums, sample.workload.sizes, sample.plain_traces)
+  expect plain.shrink(peaks, minimums, sample.workload.sizes, sample.plain_sequences)
     == plain.Plan { counts: bounded.counts, candidates_tried: bounded.candidates_tried }
 }
 
@@ -78,22 +78,22 @@ test "the limit on trades costs at most 1% of the bytes" {
   expect crawls >= 10
 }
 
-test "by the model, a plan serves every trace, costs no more than the peaks, and has no spare block" (
+test "by the model, a plan serves every sequence, costs no more than the peaks, and has no spare block" (
   steps: [List<model.Step>; 3],
 ) {
-  traces = model.traces_of(steps)
-  workload = model_workload(traces)
-  peaks = model.own_peaks(traces)
+  sequences = model.sequences_of(steps)
+  workload = model_workload(sequences)
+  peaks = model.own_peaks(sequences)
   expect workload.own_peaks() == peaks
 
   counts = plan(workload).counts
-  expect model.serves_all(counts, traces)
+  expect model.serves_all(counts, sequences)
   expect model.total_bytes(counts) <= model.total_bytes(peaks)
   for pool, count in counts {
     if count == 0 { continue }
     var fewer = copy counts
     fewer[pool] = count - 1
-    expect not model.serves_all(fewer, traces)
+    expect not model.serves_all(fewer, sequences)
   }
 }
 
@@ -101,13 +101,13 @@ test "a margin in the largest pool is always safe" (
   steps: List<model.Step>,
   margin: model.SmallCount,
 ) {
-  traces = model.traces_of([steps])
-  var counts = copy plan(model_workload(traces)).counts
+  sequences = model.sequences_of([steps])
+  var counts = copy plan(model_workload(sequences)).counts
   counts[counts.size - 1] += margin
-  expect model.serves_all(counts, traces)
+  expect model.serves_all(counts, sequences)
 }
 
-test "small requests use the large blocks that another trace needs anyway" {
+test "small requests use the large blocks that another sequence needs anyway" {
   workload = workload_of("8,64", ["alloc a 64; alloc b 64", "alloc a 8; alloc b 8; alloc c 8"])
   expect plan(workload).counts == [1, 2]
 }
@@ -201,9 +201,9 @@ fn random_lines(edit rng: random.Rng) -> List<model.Line> {
 test "the search usually finds the fewest bytes possible" {
   var rng = random.new(1), optimal = 0
   for _ in 0..100 {
-    traces = [random_lines(edit rng), random_lines(edit rng)]
-    found = model.total_bytes(plan(model_workload(traces)).counts)
-    if model.fewest_bytes(traces, [], found) == found { optimal += 1 }
+    sequences = [random_lines(edit rng), random_lines(edit rng)]
+    found = model.total_bytes(plan(model_workload(sequences)).counts)
+    if model.fewest_bytes(sequences, [], found) == found { optimal += 1 }
   }
 
   expect optimal >= 98

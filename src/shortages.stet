@@ -1,4 +1,4 @@
-// Finds the parts of a trace that need a replay.
+// Finds the parts of a sequence that need a replay.
 //
 // While no pool has more live requests than blocks, and nobody holds a borrowed block, each request
 // just gets a block from its proper pool. A shortage is a run of stretches where that may not be
@@ -29,7 +29,7 @@ pub fn first_short_pool(peaks: [Count], counts: [Count]) -> Size? {
   none
 }
 
-// Looks from the trace's start, or from the stretch where the last shortage ended.
+// Looks from the sequence's start, or from the stretch where the last shortage ended.
 pub fn next_shortage(timeline: Timeline, from: Size, counts: [Count]) -> Shortage? {
   spec demand = timeline.demand()
   spec first = timeline.start_of(from)
@@ -92,7 +92,8 @@ pub fn Shortage.outlook(
   if stretch == timeline.stretches.size - 1 { return :finish }
   if borrowers[@lowest..].all(count => count == 0) { return :skip }
 
-  // A loan can outlast the trace. It no longer matters once the lender can do without that block.
+  // A loan can outlast the sequence. It no longer matters once the lender can do without that
+  // block.
   next = timeline.stretches[stretch]
   for pool in @lowest..counts.size {
     not_lent = Int(free[pool]) + next.live[pool] - borrowers[pool]

@@ -1,4 +1,4 @@
-// Cuts a trace into stretches, and notes what's live in each, so that a replay can skip most of
+// Cuts a sequence into stretches, and notes what's live in each, so that a replay can skip most of
 // them.
 part proofs/stretches
 
@@ -14,7 +14,7 @@ pub data Stretch {
   live_slots: List<u64>,     // a bit for each slot that's live at the start
   live: List<Count>,         // the live requests at the start
   peaks: List<Count>,        // the most that are live during the stretch
-  later_peaks: List<Count>,  // the most from its start to the end of the trace
+  later_peaks: List<Count>,  // the most from its start to the end of the sequence
 }
 
 // The stretch's lists, apart from its later peaks, are what the events add up to.
@@ -38,7 +38,7 @@ spec fn marks_live(words: [u64], demand: Demand, moment: Int) -> Bool {
   }
 }
 
-// The stretches follow one another from the trace's start, and each is summed up rightly.
+// The stretches follow one another from the sequence's start, and each is summed up rightly.
 pub spec fn are_summaries(stretches: [Stretch], demand: Demand) -> Bool {
   are_tallied(stretches, demand)
     and stretches.size > 0

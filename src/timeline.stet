@@ -1,4 +1,4 @@
-// A trace's events, with a summary of each stretch of them.
+// A sequence's events, with a summary of each stretch of them.
 part proofs/timeline
 
 import ./codes { Code, Codes, Slot, is_release, piece_size, request_code, slot_of, whole_piece }
@@ -16,7 +16,7 @@ pub type Timeline {
   pub readonly codes: Codes,
   pub readonly proper_pools: List<u32>,    // for each slot
   pub readonly first_slots: List<Slot>,    // for each pool, and then the number of slots
-  pub readonly stretches: List<Stretch>,   // the last is empty, and stands for the trace's end
+  pub readonly stretches: List<Stretch>,   // the last is empty, and stands for the sequence's end
   pub readonly peaks_upward: List<Count>,  // the most live requests of each pool and larger ones
   pub readonly pair_peaks: List<Count>,    // the same, for each pool and just the next one up
 }

@@ -19,27 +19,27 @@ import ./tokens { Key, Scanner, Tokens, ids_have_their_own_keys, is_short_id, ru
 // Some whole lines that were read together. An event's line is found by reading its page again.
 pub data Page { start: Size, end: Size, first_line_number: Int, first_event: Size, checksum: u64 }
 
-// The events that came from one file.
-pub data Segment { name: Text, first_event: Size, end_event: Size }
+// One file, and where its events are in its sequence.
+pub data Trace { name: Text, first_event: Size, end_event: Size }
 
-// A sequence of traces is planned as one trace, which has a segment for each of them.
-pub type Trace {
-  pub readonly segments: List<Segment>,
+// One or more traces whose events are replayed together, starting with every block free.
+pub type Sequence {
+  pub readonly traces: List<Trace>,
   pub readonly timeline: Timeline,
   pages: List<Page>,
 }
-  // Nothing is ever planned from a trace with no requests.
+  // Nothing is ever planned from a sequence with no requests.
   claim any code in @timeline.demand().codes { not is_release(code) }
 
-pub spec fn Trace.demand(self) -> Demand { @timeline.demand() }
+pub spec fn Sequence.demand(self) -> Demand { @timeline.demand() }
 
 pub data InvalidLine { line_number: Int, problem: Problem }
 
 // The texts have no mistake, and the events are those of their lines.
-pub spec fn Trace.is_read_from(self, texts: [List<u8>], sizes: Sizes) -> Bool {
+pub spec fn Sequence.is_read_from(self, texts: [List<u8>], sizes: Sizes) -> Bool {
   (reading, demand) = (read_sequence(texts, sizes), @demand())
   reading.problem is none
-    and @segments.size == texts.size
+    and @traces.size == texts.size
     and demand.pool_count == sizes.pool_count()
     and are_codes_of(demand.codes, demand.proper_pools, reading.ledger.events)
 }
@@ -59,7 +59,7 @@ pub type Parser {
   long_ids: LongIds = LongIds {},
   codes: Codes = Codes.new(),
   pages: List<Page> = [],
-  segments: List<Segment> = [],
+  traces: List<Trace> = [],
   pub readonly texts: ProofOnly<List<List<u8>>> = proof_only([]),  // the traces that have ended
 
   // These are about the trace that's being read.
@@ -77,7 +77,7 @@ pub spec fn Parser.earlier(self) -> Earlier { read_sequence(@texts, @sizes()).le
 pub spec fn Parser.has_read(self, texts: [List<u8>], text: [u8], sizes: Sizes) -> Bool {
   ended = read_sequence(texts, sizes)
   @texts == texts
-    and @segments.size == texts.size
+    and @traces.size == texts.size
     and @text == text
     and @sizes() == sizes
     and @pool_count == sizes.pool_count()
@@ -311,7 +311,7 @@ pub fn Parser.end_trace(edit self, name: Str) {
 
   end_event = @codes.count()
   if end_event <= @first_event { fail InvalidLine { line_number: 1, problem: :no_requests } }
-  @segments.push(Segment { name, first_event: @first_event, end_event })
+  @traces.push(Trace { name, first_event: @first_event, end_event })
   @texts = proof_only(@texts + [@text])
   (@first_event, @line_number, @bytes_read) = (end_event, 1, 0)
   @text = proof_only([])
@@ -355,7 +355,7 @@ pub fn Parser.share_events(edit self) {
   @codes.share(@holders.proper_pools.size)
 }
 
-pub fn Parser.finish(take self, stretch_size: Size? = none) -> Trace {
+pub fn Parser.finish(take self, stretch_size: Size? = none) -> Sequence {
   claim if @is_between_traces() { result.is_read_from(@texts, @sizes()) }
 
   if @codes.count() == 0 { panic("a sequence has a trace, and a trace has an event") }
@@ -363,7 +363,7 @@ pub fn Parser.finish(take self, stretch_size: Size? = none) -> Trace {
   // A first event can only be a request.
   timeline = Timeline.new(take @codes, @holders.proper_pools, @pool_count, stretch_size)
   prove not is_release(timeline.demand().codes[0])
-  Trace { segments: take @segments, timeline, pages: take @pages }
+  Sequence { traces: take @traces, timeline, pages: take @pages }
 }
 
 // Splitting any trace of a sequence between two lines changes neither its events nor whether it's
@@ -394,22 +394,22 @@ pub proof fn splitting_keeps_the_events(
   }
 }
 
-// Returns the index of the segment that has this event.
-pub fn Trace.segment_of(self, event_index: Size) -> Size {
-  @segments.partition_point(segment => segment.end_event <= event_index)
+// Returns the index of the trace that has this event.
+pub fn Sequence.trace_at(self, event_index: Size) -> Size {
+  @traces.partition_point(trace => trace.end_event <= event_index)
 }
 
-pub fn Trace.page_of(self, event_index: Size) -> Page {
+pub fn Sequence.page_of(self, event_index: Size) -> Page {
   @pages[@pages.partition_point(page => page.first_event <= event_index) - 1]
 }
 
 // Returns an event's place and its line, as in "flood.trace:12: 06:00:01 alloc a7 24". Returns
 // none if the text isn't the page's after all.
-pub fn Trace.quote(self, event_index: Size, page_text: [u8]) -> Text? {
+pub fn Sequence.quote(self, event_index: Size, page_text: [u8]) -> Text? {
   page = @page_of(event_index)
   if crc.crc64(0, page_text) != page.checksum { return none }
 
-  name = @segments[@segment_of(event_index)].name
+  name = @traces[@trace_at(event_index)].name
   var line_number = page.first_line_number, next_event = page.first_event
   for line in page_text.split('\n') {
     next_event += Int(has_event(line))

@@ -1,12 +1,12 @@
 import random
 import ./plain
-import ./samples { phased_text, sequence_of, trace_of }
+import ./samples { phased_text, sequence_of, sequence_of_one }
 import ./timeline { Event }
 
 // The sizes are on both sides of the largest that the scanner looks up.
 const size_list = "8,100,16384,16385,20000000"
 
-fn Trace.quote_from(self, text: [u8], event_index: Size) -> Text {
+fn Sequence.quote_from(self, text: [u8], event_index: Size) -> Text {
   page = @page_of(event_index)
   @quote(event_index, text[page.start..page.end]) else panic("an event is on its page")
 }
@@ -28,7 +28,7 @@ fn expect_sequence_same_as_plain(texts: [List<u8>]) {
     action: timeline.Action = if event.is_release { :release } else { :acquire }
     slot = parsed.timeline.event(event.request).slot
     expect parsed.timeline.event(at) == Event { action, slot, proper_pool: u32(event.pool) }
-    expect parsed.quote_from(texts[parsed.segment_of(at)], at) == event.quote
+    expect parsed.quote_from(texts[parsed.trace_at(at)], at) == event.quote
   }
 }
 
@@ -98,7 +98,7 @@ test "wherever a run of zeros falls, the trace is refused at the line where it s
   start = rng.below(text.size)
   text[start..min(start + 1 + rng.below(60), text.size)].fill(0)
   line_number = 1 + text[..start].count(byte => byte == '\n')
-  expect trace_of("t", text, Sizes.parse(size_list)) fails InvalidLine {
+  expect sequence_of_one("t", text, Sizes.parse(size_list)) fails InvalidLine {
     line_number,
     problem: :zero_byte,
   }
@@ -111,7 +111,7 @@ test "any line that's commented out with // is refused at that line" (seed: u64)
   line_number = 1 + text.count("\n")
   text.add(mostly(edit rng, ["//", "// ", " //", "\t///"]) + any_line(edit rng, edit live))
   text.add("alloc last 8\n{"#".repeat(150)}\n")
-  expect trace_of("t", text.bytes, Sizes.parse(size_list)) fails InvalidLine {
+  expect sequence_of_one("t", text.bytes, Sizes.parse(size_list)) fails InvalidLine {
     line_number,
     problem: :slashes,
   }
@@ -154,7 +154,7 @@ test "line numbers carry on from page to page" {
   expect_same_as_plain(text + each("free b\n", "free a\n"))
 }
 
-fn parse_text(text: Str) -> Trace { trace_of("t", text.bytes, Sizes.parse("32,128")) }
+fn parse_text(text: Str) -> Sequence { sequence_of_one("t", text.bytes, Sizes.parse("32,128")) }
 
 test "ids become slots, which their pool uses again once they're freed" {
   parsed = parse_text("alloc a 32\nalloc b 33\nfree a\nalloc c 128\nfree b\nalloc a 0\n")
@@ -209,7 +209,7 @@ test "a damaged trace is read or refused, without a panic" (position: u8, new_by
   var text = copy "# c\n1 alloc a 8\nalloc b 99\n2 free a\nfree b\n".bytes
   at = Int(position) % text.size
   if new_byte is some(byte) { text[at] = byte } else { text.truncate(at) }
-  parsed = trace_of("t", text, Sizes.parse("32,128")) catch InvalidLine(_) { return }
+  parsed = sequence_of_one("t", text, Sizes.parse("32,128")) catch InvalidLine(_) { return }
   for index in 0..parsed.timeline.event_count() {
     expect parsed.quote_from(text, index).starts_with("t:")
   }

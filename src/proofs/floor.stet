@@ -59,10 +59,10 @@ proof fn peak_fits(counts: [Count], demand: Demand, pool: Int, moment: Int) {
 proof fn floor_holds(counts: [Count], peaks_upward: [Count], workload: Workload) {
   require workload.is_served_by(counts), workload.reaches(peaks_upward)
   claim every pool, peak in peaks_upward { peak <= counts[pool..].sum() } by {
-    prove every trace in workload.traces {
-      trace.demand().peak_upward(pool) <= counts[pool..].sum()
+    prove every sequence in workload.sequences {
+      sequence.demand().peak_upward(pool) <= counts[pool..].sum()
     } by {
-      peak_fits(counts, trace.demand(), pool, trace.demand().codes.size)
+      peak_fits(counts, sequence.demand(), pool, sequence.demand().codes.size)
     }
   }
 }
