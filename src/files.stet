@@ -61,7 +61,7 @@ pub fn read_sequences(
   var start = Progress { parser: Parser.new(sizes) }
   if startup is some(file) {
     start = start.after([Source.new(file)])
-    start.parser.share_events()
+    start.parser.mark_startup()
   }
 
   early = cores.map(file_lists, files => read_early(start, files))

@@ -73,7 +73,6 @@ fn plan_and_describe(
     workload,
     plan,
     margin: percent.map(asked => Margin.new(plan.counts, asked, workload)),
-    has_startup: startup is not none,
     quote: (at, event_index) => {
       sequence = workload.sequences[at]
       sources[at][sequence.trace_at(event_index)].quote(sequence, event_index)

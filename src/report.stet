@@ -7,7 +7,7 @@ import ./margin { Margin }
 import ./moments { LimitingMoment, limiting_moments }
 import ./search { Plan }
 import ./sizes { Count, Sizes }
-import ./trace { Trace, Sequence }
+import ./trace { Trace }
 import ./workload { Workload }
 
 const margin_advice = """
@@ -17,21 +17,16 @@ const margin_advice = """
   """
 
 // Every sequence begins with the same startup, so only the first one's is reported.
-fn repeats_startup(sequence_index: Size, trace_index: Size, has_startup: Bool) -> Bool {
-  has_startup and trace_index == 0 and sequence_index > 0
+fn repeats_startup(trace: Trace, sequence_index: Size) -> Bool {
+  trace.is_startup and sequence_index > 0
 }
 
-// Returns the traces that come before this one and are joined to it by `+`.
-fn joined_before(sequence: Sequence, trace_index: Size, has_startup: Bool) -> [Trace] {
-  sequence.traces[Int(has_startup and trace_index > 0)..trace_index]
-}
-
-fn trace_table(workload: Workload, has_startup: Bool) -> Text {
+fn trace_table(workload: Workload) -> Text {
   var rows: List<List<Text>> = [["trace", "requests", "never freed"]]
   for index, sequence in workload.sequences {
     for at, trace in sequence.traces {
-      if repeats_startup(index, at, has_startup) { continue }
-      plus = if joined_before(sequence, at, has_startup).is_empty() { "" } else { "+ " }
+      if repeats_startup(trace, index) { continue }
+      plus = if sequence.is_joined(at) { "+ " } else { "" }
       rows.push([
         "{plus}{trace.name}",
         "{sequence.timeline.request_count(trace.first_event, trace.end_event)}",
@@ -90,13 +85,11 @@ fn live_list(sizes: Sizes, live_requests: [Count]) -> Text {
 fn moment_lines<E>(
   sizes: Sizes,
   moment: LimitingMoment,
-  earlier: [Trace],
+  earlier: [Text],
   quote: fn(Size) -> Text fails E,
 ) -> Text {
   var lines: List<Text> = ["  refused at {quote(moment.refused_at)}"]
-  if not earlier.is_empty() {
-    lines.push("    after {earlier.map(trace => trace.name).join(" + ")}")
-  }
+  if not earlier.is_empty() { lines.push("    after {earlier.join(" + ")}") }
 
   if moment.found_empty_at != moment.refused_at {
     lines.push("    pool last found empty at {quote(moment.found_empty_at)}")
@@ -111,7 +104,6 @@ fn pool_limits<E>(
   counts: [Count],
   pool: Size,
   found: [LimitingMoment?],
-  has_startup: Bool,
   quote: fn(Size, Size) -> Text fails E,
 ) -> Text {
   name = "{workload.sizes.bytes[pool]}-byte pool"
@@ -121,8 +113,8 @@ fn pool_limits<E>(
   for index, sequence in workload.sequences {
     moment = found[index] else continue
     at = sequence.trace_at(moment.refused_at)
-    if repeats_startup(index, at, has_startup) { continue }
-    earlier = joined_before(sequence, at, has_startup)
+    if repeats_startup(sequence.traces[at], index) { continue }
+    earlier = sequence.names_joined_before(at)
     text.add(
       moment_lines(workload.sizes, moment, earlier, event_index => quote(index, event_index))
     )
@@ -136,12 +128,11 @@ pub fn describe<E>(
   workload: Workload,
   plan: Plan,
   margin: Margin?,
-  has_startup: Bool,
   quote: fn(Size, Size) -> Text fails E,
 ) -> Text {
   peaks = workload.own_peaks()
   var sections: List<Text> = [
-    trace_table(workload, has_startup),
+    trace_table(workload),
     count_table(workload.sizes, peaks, plan.counts),
     totals(workload, peaks, plan),
     if margin is some(added) { margin_section(workload.sizes, added) } else { margin_advice },
@@ -150,7 +141,7 @@ pub fn describe<E>(
     parallel.map(workload.sequences, sequence => limiting_moments(plan.counts, sequence))
   for pool in 0..peaks.size {
     found = by_sequence.map(by_pool => by_pool[pool])
-    sections.push(pool_limits(workload, plan.counts, pool, found, has_startup, quote))
+    sections.push(pool_limits(workload, plan.counts, pool, found, quote))
   }
 
   sections.join("\n")

@@ -20,7 +20,7 @@ import ./tokens { Key, Scanner, Tokens, ids_have_their_own_keys, is_short_id, ru
 pub data Page { start: Size, end: Size, first_line_number: Int, first_event: Size, checksum: u64 }
 
 // One file, and where its events are in its sequence.
-pub data Trace { name: Text, first_event: Size, end_event: Size }
+pub data Trace { name: Text, first_event: Size, end_event: Size, is_startup: Bool = false }
 
 // One or more traces whose events are replayed together, starting with every block free.
 pub type Sequence {
@@ -347,11 +347,14 @@ pub fn Parser.add_trace(edit self, name: Str, text: [u8]) {
   @end_trace(name)
 }
 
-// Lets copies of this parser share the events so far. This can only be done once.
-pub fn Parser.share_events(edit self) {
+// Makes the one trace that has been read the startup. A copy of the parser then goes on with each
+// sequence, and the copies share the startup's events. This can only be done once.
+pub fn Parser.mark_startup(edit self) {
+  require @traces.size == 1
   proved require @is_between_traces()
   claim @has_read(old @texts, [], (old self).sizes())
 
+  @traces[0].is_startup = true
   @codes.share(@holders.proper_pools.size)
 }
 
@@ -397,6 +400,16 @@ pub proof fn splitting_keeps_the_events(
 // Returns the index of the trace that has this event.
 pub fn Sequence.trace_at(self, event_index: Size) -> Size {
   @traces.partition_point(trace => trace.end_event <= event_index)
+}
+
+// Returns whether a `+` joins this trace to the one before. Nothing is joined to the startup.
+pub fn Sequence.is_joined(self, trace_index: Size) -> Bool {
+  trace_index > 0 and not @traces[trace_index - 1].is_startup
+}
+
+// Returns the names of the traces that come before this one and are joined to it by `+`.
+pub fn Sequence.names_joined_before(self, trace_index: Size) -> List<Text> {
+  @traces[..trace_index].filter_map(trace => if trace.is_startup { none } else { some(trace.name) })
 }
 
 pub fn Sequence.page_of(self, event_index: Size) -> Page {
