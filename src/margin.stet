@@ -4,8 +4,7 @@
 // percentage added are only minimums, and have to be replayed like any others.
 import ./replay
 import ./search { has_no_spare }
-import ./sizes { Count }
-import ./steps { is_at_least }
+import ./sizes { Count, is_at_least }
 import ./workload { Workload }
 
 pub type Percent = Int where 0 <= it <= 100

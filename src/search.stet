@@ -5,9 +5,9 @@
 import parallel
 import ./judge { Judge }
 import ./replay
-import ./sizes { Count }
-import ./steps { Grain, Step, bytes_of, is_at_least }
-import ./workload { Workload }
+import ./sizes { Count, is_at_least }
+import ./steps { Grain, Step }
+import ./workload { Workload, bytes_of }
 
 // Nearly every search ends by itself before it has made a trade for each pool and this many more.
 // One that doesn't may go on for a number of trades that grows with the sequences' length.

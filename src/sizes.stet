@@ -11,6 +11,10 @@ pub fn without_blocks(counts: [Count], pool: Size, cut: Count) -> List<Count> {
   candidate
 }
 
+pub spec fn is_at_least(counts: [Count], minimums: [Count]) -> Bool {
+  counts.size == minimums.size and every pool, count in counts { count >= minimums[pool] }
+}
+
 pub type Sizes { pub readonly bytes: List<BlockSize> } where bytes.size > 0 and is_rising(bytes)
 
 pub table Problem | message: Str {

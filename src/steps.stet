@@ -7,8 +7,8 @@
 //
 // A fine search tries cuts down to one block. A rough one skips the small cuts, and has a second
 // kind of trade, so it needs far fewer steps.
-import ./sizes { Count, bytes_after_change, without_blocks }
-import ./workload { Workload }
+import ./sizes { Count, bytes_after_change, is_at_least, without_blocks }
+import ./workload { Workload, bytes_of }
 
 // A rough search's smallest cut is about this many bytes, unless a pool has fewer.
 pub type Grain = fine | rough(bytes: i128)
@@ -160,16 +160,8 @@ fn trades(
   candidates
 }
 
-pub spec fn bytes_of(counts: [Count], workload: Workload) -> Int {
-  workload.sizes.exact_bytes(counts)
-}
-
 pub spec fn is_cheaper(candidate: [Count], counts: [Count], workload: Workload) -> Bool {
   candidate.size == counts.size and bytes_of(candidate, workload) < bytes_of(counts, workload)
-}
-
-pub spec fn is_at_least(counts: [Count], minimums: [Count]) -> Bool {
-  counts.size == minimums.size and every pool, count in counts { count >= minimums[pool] }
 }
 
 // Only the donor loses blocks, and no more than `most`.

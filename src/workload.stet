@@ -17,6 +17,10 @@ pub spec fn Workload.is_served_by(self, counts: [Count]) -> Bool {
     and every sequence in @sequences { rule.serves(counts, sequence.demand()) }
 }
 
+pub spec fn bytes_of(counts: [Count], workload: Workload) -> Int {
+  workload.sizes.exact_bytes(counts)
+}
+
 // Returns the count that each pool would need if nothing could borrow: the most of its own requests
 // that are live at once, in any sequence.
 pub fn Workload.own_peaks(self) -> List<Count> {
