@@ -121,6 +121,7 @@ fn Judge.queue_work(edit self, first: Step, take counts: List<Count>, workload: 
   var step = first, to_replay = 0
   enough = min(enough_to_screen_per_pool * counts.size, enough_to_screen)
   while to_replay < enough_to_replay and @screens_queued() < enough {
+    if step.is_out_of_trades() { return }
     candidates = step.candidates(counts, @minimums, workload)
     if @queue_screens(candidates, step.donor()) is some(promising) {
       if @screens_queued() > 0 { return }
@@ -153,9 +154,7 @@ fn Judge.queue_screens(edit self, take candidates: List<List<Count>>, donor: Siz
 
 // While the smaller pools still have their own peaks, a pool is usually cut several times over.
 fn Judge.is_first_trim(self, step: Step, counts: [Count]) -> Bool {
-  step.is_trim()
-    and counts[..step.donor()] == @own_peaks[..step.donor()]
-    and step.trades_left == counts.size
+  step.is_trim() and not step.has_traded and counts[..step.donor()] == @own_peaks[..step.donor()]
 }
 
 fn Judge.queue_small_cuts(edit self, counts: [Count], pool: Size) {

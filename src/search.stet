@@ -1,5 +1,15 @@
 // Looks for the counts that serve every sequence in the fewest bytes.
 //
+// The search is made of descents. Each starts from counts that serve, and makes them cheaper by the
+// trims and trades of steps.stet. A plan has up to four stages:
+//
+// 1. A fine descent from the own peaks. Nearly always, that's all it takes.
+// 2. If that runs out of trades, rough descents take over, since their steps are larger.
+// 3. Those skip the small cuts, so the cheapest of their results is trimmed to the last block.
+// 4. If a shorter list, with one size left out, has own peaks that are cheaper still, stages 1 to 3
+//    are run from those. Emptying a pool can take changes to several others at once, and no trim
+//    or trade does that.
+//
 // Adding a block can cause a refusal, since it changes who borrows what. So no result is inferred
 // from a neighbor's, as a bisection would, and a candidate is adopted only after its own replay.
 import parallel
@@ -9,17 +19,19 @@ import ./sizes { Count, is_at_least }
 import ./steps { Grain, Step }
 import ./workload { Workload, bytes_of }
 
-// Nearly every search ends by itself before it has made a trade for each pool and this many more.
-// One that doesn't may go on for a number of trades that grows with the sequences' length.
-const extra_trades = 8
-
-// A rough search's grain is the bytes so far, divided by this.
+// A rough descent skips cuts of less than the plan's bytes divided by this, or 0.2%. As a share of
+// the plan, that keeps its steps few however long the traces are. And it's well below the 1% that
+// the limit on trades is allowed to cost.
 const grains_in_plan = 500
 
-// With the search that carries on, this makes one for each of four cores.
+// Stage 2 also starts from the own peaks of this many shorter lists. Its descents run side by side,
+// so these three and the one that carries on from stage 1 keep four cores busy.
 const fresh_starts = 3
 
 pub type Plan { pub readonly counts: List<Count>, pub readonly candidates_tried: Int = 0 }
+
+// How a descent ended. If it ran out of trades, more of them might have saved more.
+type Descent { plan: Plan, is_out_of_trades: Bool }
 
 pub fn plan(workload: Workload) -> Plan {
   // The counts serve every sequence without a refusal, in no more bytes than the own peaks need.
@@ -42,15 +54,63 @@ pub fn plan(workload: Workload) -> Plan {
 
   zeros = List.filled(peaks.size, Count(0))
   shorter = shorter_peaks(workload)
-  var best = shrink(peaks, zeros, workload, other_starts: shorter.first_items(fresh_starts))
 
-  // Emptying a pool can take changes to several others at once, which no trim or trade makes.
-  if shorter.first() is some(start)
-      and workload.sizes.total_bytes(start) < workload.sizes.total_bytes(best.counts) {
-    best.keep_cheaper(shrink(start, zeros, workload), workload)
+  // Stages 1 to 3. The shorter lists' peaks are known to serve, so they make good fresh starts.
+  fine = descend(peaks, zeros, Step.first(peaks.size, :fine), workload)
+  var best = fine.plan
+  if fine.is_out_of_trades {
+    best = finish_roughly(best, shorter.first_items(fresh_starts), zeros, workload)
+  }
+
+  // Stage 4.
+  if shorter.first() is some(cheapest)
+      and workload.sizes.total_bytes(cheapest) < workload.sizes.total_bytes(best.counts) {
+    best.keep_cheaper(shrink(cheapest, zeros, workload), workload)
   }
 
   best
+}
+
+// Runs stages 1 to 3 from just this start, and takes no pool below its minimum.
+pub fn shrink(start: [Count], minimums: [Count], workload: Workload) -> Plan {
+  proved require workload.is_served_by(start), is_at_least(start, minimums)
+  claim workload.is_served_by(result.counts) and is_at_least(result.counts, minimums)
+  claim bytes_of(result.counts, workload) <= bytes_of(start, workload)
+  claim is_trimmed(result.counts, minimums, workload)
+
+  fine = descend(start, minimums, Step.first(start.size, :fine), workload)
+  if fine.is_out_of_trades { finish_roughly(fine.plan, [], minimums, workload) } else { fine.plan }
+}
+
+// Runs stages 2 and 3. One rough descent carries on from the fine one's plan. It can settle in a
+// dearer place than more fine trades would have reached, so each of the other starts gets one too.
+fn finish_roughly(
+  fine: Plan,
+  other_starts: [List<Count>],
+  minimums: [Count],
+  workload: Workload,
+) -> Plan {
+  proved require workload.is_served_by(fine.counts), is_at_least(fine.counts, minimums)
+  proved require every other in other_starts {
+    workload.is_served_by(other) and is_at_least(other, minimums)
+  }
+
+  claim workload.is_served_by(result.counts) and is_at_least(result.counts, minimums)
+  claim bytes_of(result.counts, workload) <= bytes_of(fine.counts, workload)
+  claim is_trimmed(result.counts, minimums, workload)
+
+  pool_count = workload.sizes.pool_count()
+  grain: Grain = :rough(workload.sizes.total_bytes(fine.counts) / grains_in_plan)
+  starts = [copy fine.counts] + other_starts
+  rough_plans = parallel.map(
+    starts,
+    start => descend(start, minimums, Step.first(pool_count, grain), workload).plan,
+  )
+  var best = fine
+  for rough in rough_plans { best.keep_cheaper(rough, workload) }
+
+  trimmed = descend(best.counts, minimums, Step.first_of_trims_only(pool_count), workload).plan
+  Plan { ..trimmed, candidates_tried: best.candidates_tried + trimmed.candidates_tried }
 }
 
 // Returns the own peaks with each size left out, where that changes them. The cheapest are first.
@@ -78,72 +138,26 @@ fn Plan.keep_cheaper(edit self, other: Plan, workload: Workload) {
   }
 }
 
-// Searches from counts that serve every sequence, and takes no pool below its minimum.
-//
-// If a fine search runs out of trades, a rough one carries on. That can miss a turn that the fine
-// one would have taken, so it's run from the other starts too, and the cheapest result is trimmed.
-pub fn shrink(
-  start: [Count],
-  minimums: [Count],
-  workload: Workload,
-  other_starts: [List<Count>] = [],
-) -> Plan {
+// Takes the steps in order from the first, until they end or the trades run out.
+fn descend(start: [Count], minimums: [Count], first: Step, workload: Workload) -> Descent {
   proved require workload.is_served_by(start), is_at_least(start, minimums)
-  proved require every other in other_starts {
-    workload.is_served_by(other) and is_at_least(other, minimums)
-  }
-
-  claim workload.is_served_by(result.counts) and is_at_least(result.counts, minimums)
-  claim bytes_of(result.counts, workload) <= bytes_of(start, workload)
-  claim every pool in 0..result.counts.size {
-    result.counts[pool] == minimums[pool] or has_no_spare(result.counts, pool, workload)
-  }
-
-  most_trades = workload.sizes.pool_count() + extra_trades
-  (fine, trades_made) = descend(start, minimums, :fine, most_trades, workload)
-  if trades_made < most_trades { return fine }
-
-  grain: Grain = :rough(workload.sizes.total_bytes(fine.counts) / grains_in_plan)
-  starts = [copy fine.counts] + other_starts
-  rough_plans =
-    parallel.map(starts, from => descend(from, minimums, grain, most_trades, workload).0)
-  var best = fine
-  for rough in rough_plans { best.keep_cheaper(rough, workload) }
-
-  (trimmed, _) = descend(best.counts, minimums, :fine, most_trades: 0, workload)
-  Plan { ..trimmed, candidates_tried: best.candidates_tried + trimmed.candidates_tried }
-}
-
-// Takes the steps in order until they end or would make too many trades. Returns how many it made.
-fn descend(
-  start: [Count],
-  minimums: [Count],
-  grain: Grain,
-  most_trades: Size,
-  workload: Workload,
-) -> (Plan, Size) {
-  proved require workload.is_served_by(start), is_at_least(start, minimums)
-  claim workload.is_served_by(result.0.counts) and is_at_least(result.0.counts, minimums)
-  claim bytes_of(result.0.counts, workload) <= bytes_of(start, workload)
-  claim if grain is :fine {
-    every pool in 0..result.0.counts.size {
-      result.0.counts[pool] == minimums[pool] or has_no_spare(result.0.counts, pool, workload)
-    }
-  }
+  proved require first.trims_left == start.size
+  claim workload.is_served_by(result.plan.counts) and is_at_least(result.plan.counts, minimums)
+  claim bytes_of(result.plan.counts, workload) <= bytes_of(start, workload)
+  claim if first.grain is :fine { is_trimmed(result.plan.counts, minimums, workload) }
 
   pool_count = workload.sizes.pool_count()
-  var best = Plan { counts: start }, trades_made: Size = 0
-  var judge = Judge.new(minimums, workload), step = Step.first(pool_count, grain)
+  var best = Plan { counts: start }, judge = Judge.new(minimums, workload), step = first
   loop {
     // Only counts that serve every sequence are adopted.
     invariant workload.is_served_by(best.counts) and is_at_least(best.counts, minimums)
-    invariant step.grain == grain
+    invariant step.grain == first.grain
 
     // The pools that have been finely trimmed in vain since the last change can't spare a block.
     invariant if step.has_shrunk {
       step.is_trim()
     } else {
-      grain is :rough(_) or every pool in step.trims_left..pool_count {
+      first.grain is :rough(_) or every pool in step.trims_left..pool_count {
         best.counts[pool] == minimums[pool] or has_no_spare(best.counts, pool, workload)
       }
     }
@@ -156,16 +170,23 @@ fn descend(
       step.trims_left,
     )
 
-    if trades_made == most_trades and not step.is_trim() { return (best, trades_made) }
+    if step.is_out_of_trades() { return Descent { plan: best, is_out_of_trades: true } }
     candidates = step.candidates(best.counts, minimums, workload)
     best.candidates_tried += candidates.size
     if judge.first_serving(candidates, step, best.counts, workload) is some(at) {
       best.counts = candidates[at]
-      trades_made += Int(not step.is_trim())
       step = step.after_success(pool_count)
     } else {
-      step = step.after_failure(pool_count) else return (best, trades_made)
+      step = step.after_failure(pool_count)
+        else return Descent { plan: best, is_out_of_trades: false }
     }
+  }
+}
+
+// No pool that's above its minimum can spare a block.
+spec fn is_trimmed(counts: [Count], minimums: [Count], workload: Workload) -> Bool {
+  counts.size == minimums.size and every pool in 0..counts.size {
+    counts[pool] == minimums[pool] or has_no_spare(counts, pool, workload)
   }
 }
 

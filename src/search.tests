@@ -70,8 +70,13 @@ test "the limit on trades costs at most 1% of the bytes" {
   for _ in 0..20 {
     workload = crawling_sample(edit rng, scale: 4 + rng.below(12)).workload
     peaks = workload.own_peaks()
-    (unlimited, trades_made) = descend(peaks, peaks.map(_ => Count(0)), :fine, 1_000_000, workload)
-    crawls += Int(trades_made > peaks.size + extra_trades)
+    (zeros, first) = (peaks.map(_ => Count(0)), Step.first(peaks.size, :fine))
+
+    // It counts as a crawl if it would have made a trade beyond its limit.
+    one_more =
+      descend(peaks, zeros, Step { ..first, trade_budget: first.trade_budget + 1 }, workload)
+    crawls += Int(one_more.is_out_of_trades)
+    unlimited = descend(peaks, zeros, Step { ..first, trade_budget: 1_000_000 }, workload).plan
     expect 100 * planned_bytes(workload) <= 101 * workload.sizes.total_bytes(unlimited.counts)
   }
 

@@ -1,32 +1,53 @@
-// The order in which the search tries things.
+// The order in which one descent of the search tries things.
 //
 // It trims one pool at a time until none can spare a block. The largest save most, so they go
 // first. That gets stuck where a pool could only shrink if another grew, so it then tries such
 // trades from each pool in turn, and trims again after any that works. It ends after a round with
 // no trade.
 //
-// A fine search tries cuts down to one block. A rough one skips the small cuts, and has a second
+// There's a limit on its trades too. Where only the smallest ones work, a long trace would take
+// thousands of them, and so minutes. A descent that reaches the limit does the trims that follow
+// its last trade, and stops.
+//
+// A fine descent tries cuts down to one block. A rough one skips the small cuts, and has a second
 // kind of trade, so it needs far fewer steps.
 import ./sizes { Count, bytes_after_change, is_at_least, without_blocks }
 import ./workload { Workload, bytes_of }
 
-// A rough search's smallest cut is about this many bytes, unless a pool has fewer.
+// A descent may make one trade for each pool, and this many more. Nearly all end before that.
+const extra_trades = 8
+
+// A rough descent's smallest cut is about this many bytes, unless a pool has fewer.
 pub type Grain = fine | rough(bytes: i128)
 
-// The counts are of pools that are still to be tried in this round. Trims come before trades.
+// Trims come before trades.
 pub data Step {
   grain: Grain,
-  trims_left: Size,
+  trims_left: Size,  // the pools that are still to be trimmed in this round
   has_shrunk: Bool = false,
-  trades_left: Size,
+  trades_left: Size,  // the pools that are still to be traded from in this round
   has_traded: Bool = false,
+  trade_budget: Size,  // how many more trades the whole descent may make
 }
 
 pub fn Step.first(pool_count: Size, grain: Grain) -> Step {
-  Step { grain, trims_left: pool_count, trades_left: pool_count }
+  Step {
+    grain,
+    trims_left: pool_count,
+    trades_left: pool_count,
+    trade_budget: pool_count + extra_trades,
+  }
+}
+
+// Begins a fine descent that has no pool to trade from, so it ends once its trims do.
+pub fn Step.first_of_trims_only(pool_count: Size) -> Step {
+  Step { ..Step.first(pool_count, :fine), trades_left: 0 }
 }
 
 pub fn Step.is_trim(self) -> Bool { @trims_left > 0 }
+
+// If this is true, the descent stops without taking this step.
+pub fn Step.is_out_of_trades(self) -> Bool { not @is_trim() and @trade_budget == 0 }
 
 // The pool that this step takes blocks from.
 pub fn Step.donor(self) -> Size {
@@ -35,10 +56,16 @@ pub fn Step.donor(self) -> Size {
 
 pub fn Step.after_success(self, pool_count: Size) -> Step {
   if @is_trim() { return Step { ..self, has_shrunk: true } }
-  Step { ..self, trims_left: pool_count, trades_left: @trades_left - 1, has_traded: true }
+  Step {
+    ..self,
+    trims_left: pool_count,
+    trades_left: @trades_left - 1,
+    has_traded: true,
+    trade_budget: @trade_budget - 1,
+  }
 }
 
-// Returns none when the search is over.
+// Returns none when the descent is over.
 pub fn Step.after_failure(self, pool_count: Size) -> Step? {
   if @trims_left == 1 and @has_shrunk {
     return Step { ..self, trims_left: pool_count, has_shrunk: false }
@@ -48,7 +75,7 @@ pub fn Step.after_failure(self, pool_count: Size) -> Step? {
   if @is_trim() { next.trims_left -= 1 } else { next.trades_left -= 1 }
   if next.trims_left > 0 or next.trades_left > 0 { return next }
   if @has_traded {
-    Step { grain: @grain, trims_left: 0, trades_left: pool_count }
+    Step { grain: @grain, trims_left: 0, trades_left: pool_count, trade_budget: @trade_budget }
   } else {
     none
   }
@@ -118,7 +145,7 @@ fn trims(
 // Each candidate takes blocks from the donor, and gives another pool as many as it can while still
 // saving a byte. That gives the trade its best chance, and trimming takes back what wasn't needed.
 //
-// But extra blocks can cause a refusal. A fine search then gets on only by its smallest trades,
+// But extra blocks can cause a refusal. A fine descent then gets on only by its smallest trades,
 // where there's no room for any. So a rough one first tries giving just as many blocks as it takes.
 fn trades(
   counts: [Count],
