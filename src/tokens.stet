@@ -1,5 +1,5 @@
 // Reads the lines that have the usual shape: single spaces, a short id and up to seven digits.
-// Any other line, right or wrong, is left for the general parser in trace.stet.
+// Any other line, right or wrong, is left for lines.stet.
 //
 // One loop only cuts each line into 8-byte words. A second checks and decodes those, with a line in
 // each vector lane.

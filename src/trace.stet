@@ -12,6 +12,7 @@ import ./format {
 }
 import ./holders { Holders, after_tokens, are_valid }
 import ./ledger { Ledger, are_codes_of }
+import ./lines { has_event, parse_first_line }
 import ./sizes { Sizes }
 import ./timeline { Timeline }
 import ./tokens { Key, Scanner, Tokens, ids_have_their_own_keys, is_short_id, run_size, short_key }
@@ -150,11 +151,8 @@ fn Parser.add_lines(edit self, text: [u8], before: ProofOnly<Reading>) {
       proof run_is_read(@holders.history.ledger, @long_ids, reading, run, rest, sizes)
       @add_tokens(run, edit run_codes, proof_only(next))
     } else {
-      line = rest[..rest.find_or_end('\n')]
-      size = min(line.size + 1, rest.size)
       proof lines_come_first(reading, rest, 1, sizes)
-      if line.size == rest.size { @check_unfinished_line(line) }
-      @add_unusual_line(line, edit run, edit run_codes, proof_only(reading))
+      size = @add_unusual_line(rest, edit run, edit run_codes, proof_only(reading))
     }
 
     spec reading = next
@@ -162,41 +160,39 @@ fn Parser.add_lines(edit self, text: [u8], before: ProofOnly<Reading>) {
   }
 }
 
-// Only the last page can have a line with no line break.
-fn Parser.check_unfinished_line(self, line: [u8]) {
-  if line.all(byte => byte.is_space()) { return }
-  fail InvalidLine { line_number: @line_number, problem: damage_in(line) else :cut_short }
-}
-
-// `run` and `run_codes` are scratch space.
+// Adds the text's first line, and returns its size. `run` and `run_codes` are scratch space.
 inline fn Parser.add_unusual_line(
   edit self,
-  line: [u8],
+  text: [u8],
   edit run: Tokens,
   edit run_codes: [Code; run_size],
   before: ProofOnly<Reading>,
-) {
-  spec meaning = read_line(line, (old self).sizes())
+) -> Size {
+  spec meaning = read_first_line(text, (old self).sizes())
   spec after = before.after_line(meaning)
   proved require @is_at(before)
-  claim if fails mistake { mistake.stops(after) } else { @is_at(after) }
-
-  if damage_in(line) is some(problem) { fail InvalidLine { line_number: @line_number, problem } }
-  if not has_event(line) {
-    @line_number += 1
-    return
+  claim if fails mistake {
+    mistake.stops(after)
+  } else {
+    succeeds and @is_at(after) and result == line_start(text, 1)
   }
 
-  (key, pool) = @parse_line(line) catch problem {
+  line = parse_first_line(text, @scanner) catch problem {
     fail InvalidLine { line_number: @line_number, problem }
   }
 
-  run.set_one(key, pool)
+  event = line.event else {
+    @line_number += 1
+    return line.size
+  }
+
+  run.set_one(@long_ids.key_of(event.id, event.pool), event.pool)
   proof if meaning is :event(id, _) {
     line_is_read(@holders.history.ledger, old @long_ids, @long_ids, before, run, id)
   }
 
   @add_tokens(run, edit run_codes, proof_only(after))
+  line.size
 }
 
 // Makes room for the events of a trace this long, judging by its pages so far. A list that grew bit
@@ -225,56 +221,12 @@ fn Parser.add_tokens(
   @line_number += run.count
 }
 
-fn has_event(line: [u8]) -> Bool {
-  line.first_where(byte => not byte.is_space()) is some(byte) and byte != '#'
-}
+// Returns the key of any id. As in a line, an alloc has a pool and a free has none.
+inline fn LongIds.key_of(edit self, id: [u8], pool: u32?) -> Key {
+  claim is_looked_up(result, id, pool.map(proper => Size(proper)), old self, self)
 
-// Returns the sign that a line has lost or hidden an event. It comes before any other mistake.
-inline fn damage_in(line: [u8]) -> Problem? {
-  claim every sizes: Sizes {
-    match read_line(line, sizes) {
-      :invalid(problem) if problem is :zero_byte | :hidden_text => result == problem
-      else => result is none
-    }
-  }
-
-  if line.has(0) { :zero_byte } else if hides_text(line) { :hidden_text } else { none }
-}
-
-// Returns whether the line is a comment in which more than white space follows a CR.
-inline fn hides_text(line: [u8]) -> Bool {
-  claim every sizes: Sizes {
-    line.has(0) or result == (read_line(line, sizes) is :invalid(:hidden_text))
-  }
-
-  start = line.find_where(byte => not byte.is_space()) else return false
-  if line[start] != '#' { return false }
-  comment = line[start..]
-  comment[comment.find_or_end('\r')..].any(byte => not byte.is_space())
-}
-
-// Returns the id's key, and a request's proper pool.
-fn Parser.parse_line(edit self, line: [u8]) -> (Key, u32?) {
-  spec meaning = read_line(line, (old self).sizes())
-  proved require meaning is not :skipped, meaning is not :invalid(:zero_byte | :hidden_text)
-  claim if fails problem {
-    meaning is :invalid(found) and found == problem
-  } else {
-    succeeds
-      and meaning is :event(id, pool)
-      and pool == result.1.map(proper => Size(proper))
-      and is_looked_up(result.0, id, pool, old @long_ids, @long_ids)
-  }
-
-  match line.words().list() {
-    [first, ..] if first.starts_with("//") => fail Problem.slashes
-    ["alloc", id, bytes] | [_, "alloc", id, bytes] => {
-      pool = @parse_proper_pool(bytes)
-      (short_key(id) else @long_ids.hold(id), some(pool))
-    }
-    ["free", id] | [_, "free", id] => (short_key(id) else @long_ids.release(id), none)
-    else => fail Problem.not_an_event
-  }
+  if short_key(id) is some(key) { return key }
+  if pool is none { @release(id) } else { @hold(id) }
 }
 
 inline fn LongIds.hold(edit self, id: [u8]) -> Key {
@@ -291,12 +243,6 @@ inline fn LongIds.release(edit self, id: [u8]) -> Key {
 inline fn LongIds.new_key(edit self) -> Key {
   @next_number += 1
   Key { low: 0, high: @next_number - 1 }
-}
-
-fn Parser.parse_proper_pool(self, digits: [u8]) -> u32 {
-  if not digits.all(byte => byte.is_digit()) { fail Problem.not_a_size }
-  bytes = digits.parse_digits(10) else fail Problem.too_large
-  @scanner.proper_pool(u64(bytes)) else fail Problem.too_large
 }
 
 // The next page begins a new text, but the ids keep their blocks.
