@@ -223,7 +223,7 @@ blocks at once may do better, and the lower bound may be out of reach.
 | A trace is rejected only if it has a mistake, and always if it has one. The first is found, with its line number. | `Parser.add_trace` |
 | Reading a long file a page at a time gives the same events or the same mistake, if the file doesn't change meanwhile. | `files.stream` |
 | A sequence has the startup's events, and then each of its files' events once and in order. | `Progress.after`, `Progress.finish` |
-| Splitting a trace between two lines changes neither the sequence's events nor whether it's accepted. Each part must have an event, and the second mustn't begin with a byte order mark. | `trace.splitting_keeps_the_events` |
+| Splitting a trace between two lines changes neither the sequence's events nor whether it's accepted. Each part must have an event, and the second mustn't begin with a byte order mark. | `parser.splitting_keeps_the_events` |
 | Every sequence that's planned has a request. | `Sequence` |
 | A trace is never accepted if its last line has text but no line break. | `format.no_line_is_unfinished` |
 | A trace is never accepted if it has a zero byte. | `format.nothing_is_zeroed` |

@@ -3,8 +3,10 @@ import cli
 import cores
 import io
 import ./format { read_lines, read_trace }
+import ./pages { page_size }
+import ./parser { InvalidLine, Parser, ends_a_line, mistake_lasts }
+import ./sequence { Sequence }
 import ./sizes { Sizes }
-import ./trace { InvalidLine, Parser, Sequence, ends_a_line, mistake_lasts, page_size }
 
 pub data InvalidTrace { name: Text, mistake: InvalidLine }
 

@@ -2,10 +2,10 @@
 import random
 import sim
 import server/scenarios { CommandResult, run_command, start_command, write_file }
+import ./pages { page_size }
 import ./plain
 import ./samples
 import ./sizes { Count, Sizes }
-import ./trace { page_size }
 
 const startup = "0.1 alloc screen 100\n0.2 alloc font 128\n0.3 alloc tag 8\n0.9 free font\n"
 const flood = "# alarms\n6:00 alloc a 20\n6:01 alloc b 20\n6:02 alloc c 20\n6:03 free a\n"

@@ -4,9 +4,9 @@ import ./lane_pools { most_pools }
 import ./pools { Pools }
 import ./rule
 import ./screen { Scope, Sighting, widest_batch }
+import ./sequence { Sequence }
 import ./sizes { Count, without_blocks }
 import ./timeline { Place, Timeline }
-import ./trace { Sequence }
 
 // The two events differ when a request borrows because the pool is empty, and the refusal comes
 // later.

@@ -1,8 +1,8 @@
 // The planner as it would be written with no thought for speed. The tests compare the two. It
 // shares only the block sizes and the names of mistakes with the program.
 import ./format { Problem }
+import ./parser { InvalidLine }
 import ./sizes { Count, Sizes }
-import ./trace { InvalidLine }
 
 // `request` is the index of the event that made the request.
 pub data Event { is_release: Bool, request: Size, pool: Size, quote: Text }

@@ -10,9 +10,9 @@ import ./merging {
 import ./replay { Refusal }
 import ./rule { serves }
 import ./screen { Scope, Sighting, batch_sizes }
+import ./sequence { Sequence }
 import ./shortages { first_short_pool, spare_blocks_are_idle }
 import ./sizes { Count }
-import ./trace { Sequence }
 
 // Past this many, results are forgotten. Most are about counts that the search has left behind.
 const most_results = 3000

@@ -6,9 +6,9 @@ import ./shortages {
   Shortage, calm_again, is_restored, is_short, loans_are_harmless, next_shortage, piece_keeps_track,
   pool_is_restored, tracks,
 }
+import ./sequence { Sequence }
 import ./sizes { Count }
 import ./timeline { Event, Place, Timeline }
-import ./trace { Sequence }
 
 // The pools from `empty_from` upward had no free block at the refusal.
 pub data Refusal { at: Size, empty_from: Size }

@@ -6,8 +6,8 @@ import ./floor
 import ./margin { Margin }
 import ./moments { LimitingMoment, limiting_moments }
 import ./search { Plan }
+import ./sequence { Trace }
 import ./sizes { Count, Sizes }
-import ./trace { Trace }
 import ./workload { Workload }
 
 const margin_advice = """

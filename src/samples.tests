@@ -1,9 +1,10 @@
 // Builds the workloads that the tests share.
 import random
 import ./model
+import ./parser { Parser }
 import ./plain
+import ./sequence { Sequence }
 import ./sizes { Count, Sizes }
-import ./trace { Parser, Sequence }
 import ./workload { Workload }
 
 // Each text comes with its name.

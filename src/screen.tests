@@ -3,7 +3,7 @@ import ./model
 import ./plain
 import ./replay
 import ./samples { model_workload, workload_of }
-import ./trace { Sequence }
+import ./sequence { Sequence }
 
 // Screens the whole of every sequence.
 fn passes(candidates: [List<Count>], sequences: [Sequence]) -> List<Bool> {

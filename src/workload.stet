@@ -1,7 +1,7 @@
 // All that the pools have to serve. Each sequence starts with every block free.
 import ./rule
+import ./sequence { Sequence }
 import ./sizes { Count, Sizes }
-import ./trace { Sequence }
 
 pub type Workload { pub readonly sizes: Sizes, pub readonly sequences: List<Sequence> }
   claim every sequence in @sequences { sequence.demand().pool_count == @sizes.pool_count() }

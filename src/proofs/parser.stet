@@ -1,4 +1,4 @@
-part of trace
+part of parser
 
 pub spec fn ends_a_line(text: [u8]) -> Bool { text.is_empty() or text[text.size - 1] == '\n' }
 
@@ -100,16 +100,6 @@ spec fn is_keyed(reading: Reading, keyed: Ledger<Key>, long_ids: LongIds) -> Boo
         and 0 < key.high < long_ids.next_number
         and held.get(id) == keyed.held.get(key)
         and every other, other_key in long_ids.keys { other_key != key or other == id }
-    }
-}
-
-spec fn is_looked_up(key: Key, id: [u8], pool: Size?, before: LongIds, after: LongIds) -> Bool {
-  if is_short_id(id) { return key.spells(id) and identical(after, before) }
-  key == (before.keys.get(id) else Key { low: 0, high: before.next_number })
-    and after.next_number > before.next_number
-    and after.keys.get(id) == (if pool is none { none } else { some(key) })
-    and every other: List<u8> {
-      other == id or after.keys.get(other) == before.keys.get(other)
     }
 }
 

@@ -1,63 +1,35 @@
-// Reads a recorded workload, in which each line is `[TIME] alloc ID BYTES` or `[TIME] free ID`.
+// Reads the traces of a sequence, one after another, and a page at a time.
 //
-// Ids and sizes are resolved here, once, so that a replay only indexes small tables.
-part proofs/trace
+// Ids and sizes are resolved here, once, so that a replay only indexes small tables. Lines of the
+// usual shape are read in runs by tokens.stet, and any other by lines.stet.
+part proofs/parser
 
-import crc
 import ./codes { Code, Codes, is_release }
-import ./demand { Demand }
 import ./format {
   Earlier, Problem, Reading, byte_order_mark, line_at, line_start, read_first_line, read_line,
   read_lines, read_sequence, read_trace,
 }
 import ./holders { Holders, after_tokens, are_valid }
-import ./ledger { Ledger, are_codes_of }
-import ./lines { has_event, parse_first_line }
+import ./ledger { Ledger }
+import ./lines { parse_first_line }
+import ./long_ids { LongIds, is_looked_up }
+import ./pages { Page, page_size }
+import ./sequence { Sequence, Trace }
 import ./sizes { Sizes }
 import ./timeline { Timeline }
-import ./tokens { Key, Scanner, Tokens, ids_have_their_own_keys, is_short_id, run_size, short_key }
-
-// Some whole lines that were read together. An event's line is found by reading its page again.
-pub data Page { start: Size, end: Size, first_line_number: Int, first_event: Size, checksum: u64 }
-
-// One file, and where its events are in its sequence.
-pub data Trace { name: Text, first_event: Size, end_event: Size, is_startup: Bool = false }
-
-// One or more traces whose events are replayed together, starting with every block free.
-pub type Sequence {
-  pub readonly traces: List<Trace>,
-  pub readonly timeline: Timeline,
-  pages: List<Page>,
-}
-  // Nothing is ever planned from a sequence with no requests.
-  claim any code in @timeline.demand().codes { not is_release(code) }
-
-pub spec fn Sequence.demand(self) -> Demand { @timeline.demand() }
+import ./tokens { Key, Scanner, Tokens, ids_have_their_own_keys, is_short_id, run_size }
 
 pub data InvalidLine { line_number: Int, problem: Problem }
-
-// The texts have no mistake, and the events are those of their lines.
-pub spec fn Sequence.is_read_from(self, texts: [List<u8>], sizes: Sizes) -> Bool {
-  (reading, demand) = (read_sequence(texts, sizes), @demand())
-  reading.problem is none
-    and @traces.size == texts.size
-    and demand.pool_count == sizes.pool_count()
-    and are_codes_of(demand.codes, demand.proper_pools, reading.ledger.events)
-}
 
 pub spec fn InvalidLine.stops(self, reading: Reading) -> Bool {
   reading.problem == @problem and reading.line_number == @line_number
 }
 
-// The ids that hold a block and have no key of their own. Each is given the next number as its key.
-type LongIds { keys: Map<List<u8>, Key> = Map(), next_number: u64 = 1 }
-
-// Reads the traces of a sequence, one after another.
 pub type Parser {
   scanner: Scanner,
   holders: Holders,
   pool_count: Size,
-  long_ids: LongIds = LongIds {},
+  long_ids: LongIds = LongIds.new(),
   codes: Codes = Codes.new(),
   pages: List<Page> = [],
   traces: List<Trace> = [],
@@ -117,13 +89,7 @@ pub fn Parser.add_page(edit self, text: [u8]) {
     0
   }
 
-  @pages.push(Page {
-    start: offset + start,
-    end: offset + text.size,
-    first_line_number: @line_number,
-    first_event: @codes.count(),
-    checksum: crc.crc64(0, text[start..]),
-  })
+  @pages.push(Page.new(text[start..], offset + start, @line_number, @codes.count()))
 
   proof if offset > 0 { pages_join(earlier, @text, text, sizes) } else { prove whole == text }
   @add_lines(text[start..], proof_only(read_lines(earlier, @text, sizes)))
@@ -221,30 +187,6 @@ fn Parser.add_tokens(
   @line_number += run.count
 }
 
-// Returns the key of any id. As in a line, an alloc has a pool and a free has none.
-inline fn LongIds.key_of(edit self, id: [u8], pool: u32?) -> Key {
-  claim is_looked_up(result, id, pool.map(proper => Size(proper)), old self, self)
-
-  if short_key(id) is some(key) { return key }
-  if pool is none { @release(id) } else { @hold(id) }
-}
-
-inline fn LongIds.hold(edit self, id: [u8]) -> Key {
-  new_key = @new_key()
-  @keys.get_or_insert(id, new_key)
-}
-
-inline fn LongIds.release(edit self, id: [u8]) -> Key {
-  new_key = @new_key()
-  @keys.swap_remove(id) else new_key
-}
-
-// No short id starts with a zero.
-inline fn LongIds.new_key(edit self) -> Key {
-  @next_number += 1
-  Key { low: 0, high: @next_number - 1 }
-}
-
 // The next page begins a new text, but the ids keep their blocks.
 pub fn Parser.end_trace(edit self, name: Str) {
   spec sizes = (old self).sizes()
@@ -262,8 +204,6 @@ pub fn Parser.end_trace(edit self, name: Str) {
   (@first_event, @line_number, @bytes_read) = (end_event, 1, 0)
   @text = proof_only([])
 }
-
-pub const page_size = 65_536
 
 pub fn Parser.add_trace(edit self, name: Str, text: [u8]) {
   spec sizes = (old self).sizes()
@@ -312,7 +252,7 @@ pub fn Parser.finish(take self, stretch_size: Size? = none) -> Sequence {
   // A first event can only be a request.
   timeline = Timeline.new(take @codes, @holders.proper_pools, @pool_count, stretch_size)
   prove not is_release(timeline.demand().codes[0])
-  Sequence { traces: take @traces, timeline, pages: take @pages }
+  Sequence.new(take @traces, timeline, take @pages)
 }
 
 // Splitting any trace of a sequence between two lines changes neither its events nor whether it's
@@ -341,43 +281,4 @@ pub proof fn splitting_keeps_the_events(
     pages_join(earlier, first, second, sizes)
     line_numbers_only_count(middle, Reading { ..middle, line_number: 1 }, second, sizes)
   }
-}
-
-// Returns the index of the trace that has this event.
-pub fn Sequence.trace_at(self, event_index: Size) -> Size {
-  @traces.partition_point(trace => trace.end_event <= event_index)
-}
-
-// Returns whether a `+` joins this trace to the one before. Nothing is joined to the startup.
-pub fn Sequence.is_joined(self, trace_index: Size) -> Bool {
-  trace_index > 0 and not @traces[trace_index - 1].is_startup
-}
-
-// Returns the names of the traces that come before this one and are joined to it by `+`.
-pub fn Sequence.names_joined_before(self, trace_index: Size) -> List<Text> {
-  @traces[..trace_index].filter_map(trace => if trace.is_startup { none } else { some(trace.name) })
-}
-
-pub fn Sequence.page_of(self, event_index: Size) -> Page {
-  @pages[@pages.partition_point(page => page.first_event <= event_index) - 1]
-}
-
-// Returns an event's place and its line, as in "flood.trace:12: 06:00:01 alloc a7 24". Returns
-// none if the text isn't the page's after all.
-pub fn Sequence.quote(self, event_index: Size, page_text: [u8]) -> Text? {
-  page = @page_of(event_index)
-  if crc.crc64(0, page_text) != page.checksum { return none }
-
-  name = @traces[@trace_at(event_index)].name
-  var line_number = page.first_line_number, next_event = page.first_event
-  for line in page_text.split('\n') {
-    next_event += Int(has_event(line))
-    if next_event > event_index {
-      return "{name}:{line_number}: {line.words().map(word => word.utf8_lossy()).join(" ")}"
-    }
-
-    line_number += 1
-  }
-
-  none
 }
