@@ -33,6 +33,19 @@ type Failure = invalid_trace(Text) | invalid_argument(Text) | write_failed(Text)
 
 const bad_margin = "--margin needs a whole number from 0 to 100"
 
+// Returns the tool's own wording for two of the mistakes that std/cli finds, so that a mistake has
+// one message however it was typed. The error knows an option only by the name that was typed.
+fn own_message(error: cli.Error) -> Text? {
+  option = if "{error.name}" == "-s" { "--sizes" } else { "{error.name}" }
+  match error.reason {
+    :repeated => "{option} was given more than once"
+
+    // A margin that's missing, or that looks like an option, never gets as far as `percent_of`.
+    :missing_value | :value_starts_with_dash if option == "--margin" => bad_margin
+    else => none
+  }
+}
+
 fn percent_of(margin: Text?) -> Percent? {
   digits = try margin
   number = digits.parse_digits(10) else fail Failure.invalid_argument(bad_margin)
@@ -110,13 +123,8 @@ fn report_error(exit_code: u8, message: Str) -> u8 {
 
 fn main() -> u8 {
   options = cli.read<Options>("poolplan", reject_repeats: true) catch e {
-    option = if "{e.name}" == "-s" { "--sizes" } else { "{e.name}" }
-    return match e.reason {
-      :repeated => report_error(2, "{option} was given more than once")
-      :missing_value | :value_starts_with_dash if option == "--margin" =>
-        report_error(2, bad_margin)
-      else => cli.report(e)
-    }
+    message = own_message(e) else return cli.report(e)
+    return report_error(2, message)
   }
 
   run(options) catch failure {
