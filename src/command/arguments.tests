@@ -1,43 +1,53 @@
 // Wrong command lines.
 import server/scenarios { CommandResult, run_command, write_file }
-import ./helpers { with_tool }
+import ./helpers { bad_trace, with_tool }
 
-test "a wrong command line exits with 2" with scenarios {
+// A command line may name `good`, `bad`, which has a mistake, or `missing`, which isn't there.
+fn with_traces(scene: fn()) {
   with_tool(() => {
-    expect run_command("-s 128 startup x")
-      == CommandResult { exit_code: 2, stderr: "poolplan: \"x\": no such file or folder\n" }
-    expect run_command("-s 8,8 flood")
-      == CommandResult { exit_code: 2, stderr: "poolplan: --sizes: a size is listed twice\n" }
-    expect run_command("flood").exit_code == 2
+    write_file("good", "alloc a 20\nalloc b 20\nfree a\n")
+    write_file("bad", bad_trace)
+    scene()
+  })
+}
+
+fn expect_wrong(arguments: Str, message: Str) {
+  stderr = "poolplan: {message}\n"
+  with_traces(() => {
+    expect run_command(arguments) == CommandResult { exit_code: 2, stderr }
+  })
+}
+
+test "a file that isn't there is a wrong argument" with scenarios {
+  expect_wrong("-s 128 good missing", "\"missing\": no such file or folder")
+}
+
+test "the sizes and a trace are both needed, and a startup isn't enough" with scenarios {
+  with_traces(() => {
+    expect run_command("good").exit_code == 2
     expect run_command("-s 32").exit_code == 2
-  })
-}
-
-test "--sizes can't be given more than once, in any spelling" with scenarios {
-  first = each("--sizes 32", "--sizes=128", "-s128")
-  rest = each("-s 128 shift", "--sizes 128 shift", "shift --sizes=128", "-s128 shift -s 128")
-  stderr = "poolplan: --sizes was given more than once\n"
-  with_tool(() => {
-    write_file("shift", "alloc a 20\nalloc b 100\n")
-    expect run_command("{first} {rest}") == CommandResult { exit_code: 2, stderr }
-  })
-}
-
-test "--startup can't be given twice, or with no other trace" with scenarios {
-  second = each("--startup bad flood", "flood --startup=startup")
-  stderr = "poolplan: --startup was given more than once\n"
-  with_tool(() => {
-    expect run_command("-s 128 --startup bad {second}") == CommandResult { exit_code: 2, stderr }
     expect run_command("-s 128 --startup bad") == run_command("-s 128")
   })
 }
 
+test "a size can't be listed twice" with scenarios {
+  expect_wrong("-s 8,8 good", "--sizes: a size is listed twice")
+}
+
+test "--sizes can't be given more than once, in any spelling" with scenarios {
+  first = each("--sizes 32", "--sizes=128", "-s128")
+  rest = each("-s 128 good", "--sizes 128 good", "good --sizes=128", "-s128 good -s 128")
+  expect_wrong("{first} {rest}", "--sizes was given more than once")
+}
+
+test "--startup can't be given twice" with scenarios {
+  second = each("--startup bad good", "good --startup=good")
+  expect_wrong("-s 128 --startup bad {second}", "--startup was given more than once")
+}
+
 test "--margin can't be given twice, whatever is in the files" with scenarios {
-  rest = each("flood --margin 10", "--margin=25 bad", "missing --margin 101")
-  stderr = "poolplan: --margin was given more than once\n"
-  with_tool(() => {
-    expect run_command("--sizes 32 --margin 10 {rest}") == CommandResult { exit_code: 2, stderr }
-  })
+  rest = each("good --margin 10", "--margin=25 bad", "missing --margin 101")
+  expect_wrong("--sizes 32 --margin 10 {rest}", "--margin was given more than once")
 }
 
 test "a + needs a trace on each side, whatever is in the files" with scenarios {
@@ -45,16 +55,13 @@ test "a + needs a trace on each side, whatever is in the files" with scenarios {
     "+",
     "+ bad",
     "bad +",
-    "bad + + flood",
-    "missing + flood +",
+    "bad + + good",
+    "missing + good +",
     "bad -- +",
-    "--startup bad + flood",
-    "flood + --startup bad",
+    "--startup bad + good",
+    "good + --startup bad",
   )
-  stderr = "poolplan: + needs a trace on each side\n"
-  with_tool(() => {
-    expect run_command("-s 32 {traces}") == CommandResult { exit_code: 2, stderr }
-  })
+  expect_wrong("-s 32 {traces}", "+ needs a trace on each side")
 }
 
 test "a wrong margin comes before any mistake in a file" with scenarios {
@@ -72,9 +79,6 @@ test "a wrong margin comes before any mistake in a file" with scenarios {
     "--margin=",
     "--margin",
   )
-  trace = each("flood", "bad", "missing")
-  stderr = "poolplan: --margin needs a whole number from 0 to 100\n"
-  with_tool(() => {
-    expect run_command("--sizes 32 {trace} {option}") == CommandResult { exit_code: 2, stderr }
-  })
+  trace = each("good", "bad", "missing")
+  expect_wrong("--sizes 32 {trace} {option}", "--margin needs a whole number from 0 to 100")
 }

@@ -4,25 +4,18 @@ import ../main
 import ../plain
 import ../sizes { Count, Sizes }
 
-const startup = "0.1 alloc screen 100\n0.2 alloc font 128\n0.3 alloc tag 8\n0.9 free font\n"
-const flood = "# alarms\n6:00 alloc a 20\n6:01 alloc b 20\n6:02 alloc c 20\n6:03 free a\n"
+// Its second line frees an id that holds nothing.
+pub const bad_trace = "alloc a 8\nfree b\n"
 
-pub fn with_tool(scene: fn()) {
-  scenarios.run(
-    main.main,
-    autostart: false,
-    files: [("startup", startup), ("flood", flood), ("bad", "alloc a 8\nfree b\n")],
-    scene,
-  )
-}
+// The disk starts empty, so each test writes the files that it names.
+pub fn with_tool(scene: fn()) { scenarios.run(main.main, autostart: false, scene) }
 
-// The parts of a report that are put together from each trace's own file, as the plain planner has
-// them.
-pub fn plain_limits(
+// The lines of the pools' sections that quote the traces, as the plain planner has them.
+fn plain_limits(
   sizes: Sizes,
   counts: [Count],
   sequences: [List<plain.Event>],
-  startup_events: Size = 0,
+  startup_events: Size,
 ) -> List<Text> {
   var lines = List<Text>()
   for pool, count in counts {
@@ -43,6 +36,19 @@ pub fn plain_limits(
   lines
 }
 
+// `startup_events` is how many events of each sequence are the startup's.
+pub fn expect_plain_limits(
+  report: Str,
+  sizes: Sizes,
+  sequences: [List<plain.Event>],
+  startup_events: Size = 0,
+) {
+  printed = report.lines().filter(line => line.contains(" at ") or line.contains("instead of"))
+  counts = plain.plan(sizes, sequences).counts
+  expect printed.join("\n") == plain_limits(sizes, counts, sequences, startup_events).join("\n")
+}
+
+// What the tool should print for the trace's first mistake, by the plain parser.
 pub fn plain_complaint(name: Str, text: [u8], sizes: Sizes) -> Text? {
   _ = plain.parse(name, text, sizes) catch mistake {
     return "poolplan: {name}:{mistake.line_number}: {mistake.problem.message}\n"

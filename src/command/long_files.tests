@@ -5,7 +5,7 @@ import server/scenarios { CommandResult, run_command, write_file }
 import ../pages { page_size }
 import ../samples
 import ../sizes { Sizes }
-import ./helpers { plain_complaint, with_tool }
+import ./helpers { bad_trace, plain_complaint, with_tool }
 
 test "a long file is read a page at a time, even past a line that's longer" with scenarios {
   padding = "{"#".repeat(999)}\n".repeat(100) + "#".repeat(200_000)
@@ -17,6 +17,7 @@ test "a long file is read a page at a time, even past a line that's longer" with
       """)
 
     // The first file with anything wrong is the one that's reported, however each is read.
+    write_file("bad", bad_trace)
     expect run_command("-s 32 long x bad").stderr
       == "poolplan: long:103: the request is larger than the largest block\n"
     expect run_command("-s 32 bad long").stderr == "poolplan: bad:2: this id doesn't hold a block\n"
@@ -44,7 +45,9 @@ test "a sequence's long files aren't loaded, and its first fault comes before a 
       == "poolplan: long:10001: this id doesn't hold a block\n"
     expect Fs.read.calls.size == 0
 
-    expect run_command("-s 32 flood + x long + boot").stderr
+    write_file("short", "alloc a 20\n")
+    write_file("bad", bad_trace)
+    expect run_command("-s 32 short + x long + boot").stderr
       == "poolplan: \"x\": no such file or folder\n"
     expect run_command("-s 32 boot + bad + long long").stderr
       == "poolplan: bad:2: this id doesn't hold a block\n"
@@ -98,8 +101,9 @@ test "a report is about one version of a long file, whenever that's changed" (
   }
 
   // In a sequence, the traces before a changed one have to be parsed again.
-  command = each("-s 8,32 long", "-s 8,32 --startup flood leave + long + end")
+  command = each("-s 8,32 long", "-s 8,32 --startup boot leave + long + end")
   with_tool(() => {
+    write_file("boot", "alloc a 20\nalloc b 20\nalloc c 20\nfree a\n")
     write_file("leave", "free b\n")
     write_file("end", "free c\n")
     write_file("long", after)

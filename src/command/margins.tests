@@ -173,7 +173,7 @@ test "a margin of 0 still gets its table" with scenarios {
 
 test "a margin that would cause a refusal gets more blocks, and the rest of the report stays"
     with scenarios {
-  traces = each("whole", "flood whole", "early + late", "--startup early idle late")
+  traces = each("whole", "calm whole", "early + late", "--startup early idle late")
   section = """
     Recommended with a margin of 10%:
     block size  blocks  bytes
@@ -185,6 +185,7 @@ test "a margin that would cause a refusal gets more blocks, and the rest of the 
   text = samples.displacing_text(held: 21, burst: 3)
   with_tool(() => {
     write_file("whole", text)
+    write_file("calm", "alloc a 20\nalloc b 20\nalloc c 20\nfree a\n")
     write_file("early", "{text.lines()[..24].join("\n")}\n")
     write_file("late", "{text.lines()[24..].join("\n")}\n")
     write_file("idle", "free h1\n")

@@ -3,19 +3,28 @@ import random
 import server/scenarios { CommandResult, run_command, write_file }
 import ../pages { page_size }
 import ../sizes { Sizes }
-import ./helpers { plain_complaint, with_tool }
+import ./helpers { bad_trace, plain_complaint, with_tool }
 
-test "a mistake in any trace means no recommendation" with scenarios {
-  stderr = "poolplan: bad:2: this id doesn't hold a block\n"
+const cut_short = "the last line has no line break, so the trace may be cut short"
+const not_held = "this id doesn't hold a block"
+const zero_byte = "the line has a zero byte, so part of the trace may be lost"
+
+// The complaint is a line number and a message.
+fn expect_mistake(text: [u8], complaint: Str, size_list: Str = "32") {
+  stderr = "poolplan: flood:{complaint}\n"
   with_tool(() => {
-    expect run_command("-s 128 startup bad flood") == CommandResult { exit_code: 1, stderr }
+    write_file("flood", text)
+    expect run_command("--sizes {size_list} flood") == CommandResult { exit_code: 1, stderr }
   })
 }
 
-test "a mistake in a trace means no margin either" with scenarios {
-  stderr = "poolplan: bad:2: this id doesn't hold a block\n"
+test "a mistake in any trace means no recommendation, with a margin or without" with scenarios {
+  arguments = each("-s 128 good bad good", "--sizes 32 --margin 10 bad")
+  stderr = "poolplan: bad:2: {not_held}\n"
   with_tool(() => {
-    expect run_command("--sizes 32 --margin 10 bad") == CommandResult { exit_code: 1, stderr }
+    write_file("good", "alloc a 100\n")
+    write_file("bad", bad_trace)
+    expect run_command(arguments) == CommandResult { exit_code: 1, stderr }
   })
 }
 
@@ -32,20 +41,15 @@ test "a trace with no requests is a mistake, which comes before a later trace's"
 }
 
 test "a last line with no line break is a mistake, unless an earlier line has one" with scenarios {
-  cut_short = "the last line has no line break, so the trace may be cut short"
   (text, complaint) = each(
     ("alloc a 20\nalloc b 40", "2: {cut_short}"),
     ("alloc a 20\nalloc b 40\r", "2: {cut_short}"),
     ("alloc a 20\nall", "2: {cut_short}"),
     ("alloc a 20\nfree x", "2: {cut_short}"),
     ("\n# alarm flood", "2: {cut_short}"),
-    ("alloc a 20\nfree x\nalloc b 40", "2: this id doesn't hold a block"),
+    ("alloc a 20\nfree x\nalloc b 40", "2: {not_held}"),
   )
-  stderr = "poolplan: flood:{complaint}\n"
-  with_tool(() => {
-    write_file("flood", text)
-    expect run_command("--sizes 64,4096 flood") == CommandResult { exit_code: 1, stderr }
-  })
+  expect_mistake(text, complaint, size_list: "64,4096")
 }
 
 test "text behind a comment's CR is a mistake, even on an unfinished line" with scenarios {
@@ -54,11 +58,7 @@ test "text behind a comment's CR is a mistake, even on an unfinished line" with 
     ("alloc a 5\n# flood\ralloc b 5\nalloc c 5\n", 2),
     ("alloc a 5\n\r #\r \r#\r\nfree x\n", 2),
   )
-  stderr = "poolplan: flood:{line_number}: a carriage return alone doesn't end a line\n"
-  with_tool(() => {
-    write_file("flood", text)
-    expect run_command("--sizes 32 flood") == CommandResult { exit_code: 1, stderr }
-  })
+  expect_mistake(text, "{line_number}: a carriage return alone doesn't end a line")
 }
 
 test "any other CR is white space" with scenarios {
@@ -91,24 +91,19 @@ test "any other CR is white space" with scenarios {
 
 test "a zero byte is a mistake, which comes before any other on its line" with scenarios {
   zeros = "\0".repeat(42)
-  zero_byte = "the line has a zero byte, so part of the trace may be lost"
   (text, complaint) = each(
     ("06:00:01 alloc a1 32\n06:0{zeros}0:04 alloc a4 32\n06:00:05 alloc a5 32\n", "2: {zero_byte}"),
     ("alloc a1 32\nalloc a2 32\n{zeros}", "3: {zero_byte}"),
     ("alloc a\u{0}1 32\n", "1: {zero_byte}"),
     ("alloc a1 32\nfree\0a1\n", "2: {zero_byte}"),
     ("alloc a1 32\n# flood\ralloc\0", "2: {zero_byte}"),
-    ("alloc a1 32\nfree a2\nalloc a\u{0}3 32\n", "2: this id doesn't hold a block"),
+    ("alloc a1 32\nfree a2\nalloc a\u{0}3 32\n", "2: {not_held}"),
   )
-  stderr = "poolplan: flood:{complaint}\n"
-  with_tool(() => {
-    write_file("flood", text)
-    expect run_command("--sizes 32 flood") == CommandResult { exit_code: 1, stderr }
-  })
+  expect_mistake(text, complaint)
 }
 
 test "zeros in a comment of a sequence's last trace mean no counts and no margin" with scenarios {
-  stderr = "poolplan: flood:2: the line has a zero byte, so part of the trace may be lost\n"
+  stderr = "poolplan: flood:2: {zero_byte}\n"
   with_tool(() => {
     write_file("boot", "alloc clock 16\n")
     write_file("shift", "alloc badge 24\nalloc log 96\n")
@@ -122,11 +117,7 @@ test "a trace that has lost a disk block to zeros gets no recommendation" with s
   lines = List.filled_by(1000, at => "06:00:{at.zero_pad(5)} alloc a{at.zero_pad(4)} 32\n")
   var text = lines.join("").into_bytes()
   text[8192..8192 + 4096].fill(0)
-  stderr = "poolplan: flood:304: the line has a zero byte, so part of the trace may be lost\n"
-  with_tool(() => {
-    write_file("flood", text)
-    expect run_command("--sizes 32 flood") == CommandResult { exit_code: 1, stderr }
-  })
+  expect_mistake(text, "304: {zero_byte}")
 }
 
 test "a first word that starts with // is a mistake, whatever follows" with scenarios {
@@ -140,14 +131,10 @@ test "a first word that starts with // is a mistake, whatever follows" with scen
     ),
     ("\u{feff}//\nalloc a 8\n", "1: {slashes}"),
     ("alloc a 8\n/// The alarm flood.\ralloc b 8\n", "2: {slashes}"),
-    ("alloc a 8\n// free a", "2: the last line has no line break, so the trace may be cut short"),
-    ("alloc a 8\n// free a\0\n", "2: the line has a zero byte, so part of the trace may be lost"),
+    ("alloc a 8\n// free a", "2: {cut_short}"),
+    ("alloc a 8\n// free a\0\n", "2: {zero_byte}"),
   )
-  stderr = "poolplan: flood:{complaint}\n"
-  with_tool(() => {
-    write_file("flood", text)
-    expect run_command("--sizes 32 flood") == CommandResult { exit_code: 1, stderr }
-  })
+  expect_mistake(text, complaint)
 }
 
 test "any other slash is part of a word" with scenarios {
@@ -183,8 +170,8 @@ test "any other slash is part of a word" with scenarios {
 
 test "the first mistake in a sequence is reported with its own file and line" with scenarios {
   (traces, complaint) = each(
-    ("shift + flood leave", "leave:2: this id doesn't hold a block"),
-    ("shift + leave + leave", "leave:2: this id doesn't hold a block"),
+    ("shift + flood leave", "leave:2: {not_held}"),
+    ("shift + leave + leave", "leave:2: {not_held}"),
     ("shift + shift", "shift:1: this id already holds a block"),
     ("shift + gap + leave", "gap:1: the trace has no requests"),
     ("shift + gap + missing bad", "gap:1: the trace has no requests"),
@@ -195,6 +182,7 @@ test "the first mistake in a sequence is reported with its own file and line" wi
     write_file("flood", "alloc a1 28\n")
     write_file("leave", "# Signing out.\nfree badge\n")
     write_file("gap", "\n# Recording started.\n")
+    write_file("bad", bad_trace)
     expect run_command("--sizes 32 {traces}") == CommandResult { exit_code: 1, stderr }
   })
 }
@@ -209,12 +197,14 @@ test "an id that the startup still holds can't be requested" with scenarios {
 }
 
 test "the startup is checked first, and the next file can't finish its last line" with scenarios {
-  stderr = "poolplan: boot:2: the last line has no line break, so the trace may be cut short\n"
+  stderr = "poolplan: boot:2: {cut_short}\n"
   with_tool(() => {
     write_file("boot", "alloc clock 16\nalloc config 40")
     write_file("flood", "0\nalloc a1 28\n")
     expect run_command("--sizes 32,512 flood --startup boot")
       == CommandResult { exit_code: 1, stderr }
+
+    write_file("bad", bad_trace)
     expect run_command("--sizes 32 bad --startup x")
       == CommandResult { exit_code: 2, stderr: "poolplan: \"x\": no such file or folder\n" }
   })

@@ -5,12 +5,12 @@ import ../pages { page_size }
 import ../plain
 import ../samples
 import ../sizes { Sizes }
-import ./helpers { plain_limits, with_tool }
+import ./helpers { expect_plain_limits, with_tool }
 
 test "the whole report" with scenarios {
   stdout = """
     trace    requests  never freed
-    startup         3            2
+    screens         3            2
     flood           3            2
 
     block size  own peak  recommended  bytes
@@ -27,20 +27,28 @@ test "the whole report" with scenarios {
     one can change who borrows, and so cause a refusal.
 
     32-byte pool, with 0 instead of 1:
-      refused at startup:3: 0.3 alloc tag 8
+      refused at screens:3: 0.3 alloc tag 8
         live requests: 2 x 128
       refused at flood:4: 6:02 alloc c 20
         live requests: 2 x 32
 
     128-byte pool, with 1 instead of 2:
-      refused at startup:2: 0.2 alloc font 128
+      refused at screens:2: 0.2 alloc font 128
         live requests: 1 x 128
       refused at flood:4: 6:02 alloc c 20
         live requests: 2 x 32
 
     """
   with_tool(() => {
-    expect run_command("--sizes 128,32 startup flood") == CommandResult { stdout }
+    write_file(
+      "screens",
+      "0.1 alloc screen 100\n0.2 alloc font 128\n0.3 alloc tag 8\n0.9 free font\n",
+    )
+    write_file(
+      "flood",
+      "# alarms\n6:00 alloc a 20\n6:01 alloc b 20\n6:02 alloc c 20\n6:03 free a\n",
+    )
+    expect run_command("--sizes 128,32 screens flood") == CommandResult { stdout }
   })
 }
 
@@ -78,15 +86,13 @@ test "a report names the lines that the plain planner does, in short files and l
       sequences.push(plain.parse(name, text, sizes))
     }
 
-    report = run_command("-s 8,16,24,32 a b c").stdout
-    printed = report.lines().filter(line => line.contains(" at ") or line.contains("instead of"))
-    expect printed.join("\n")
-      == plain_limits(sizes, plain.plan(sizes, sequences).counts, sequences).join("\n")
+    expect_plain_limits(run_command("-s 8,16,24,32 a b c").stdout, sizes, sequences)
   })
 }
 
 test "a reader that goes away ends the tool with 141" with scenarios {
   with_tool(() => {
+    write_file("flood", "alloc a 20\n")
     process = start_command("-s 32 flood")
     process.close_output()
     expect process.wait_for_exit(1m) == 141

@@ -5,7 +5,7 @@ import ../pages { page_size }
 import ../plain
 import ../samples
 import ../sizes { Sizes }
-import ./helpers { plain_limits, with_tool }
+import ./helpers { expect_plain_limits, with_tool }
 
 test "a trace that's joined by + starts with the blocks that are still held" with scenarios {
   stdout = """
@@ -195,9 +195,6 @@ test "sequences get the counts of their joined files, and the plain planner's li
 
     report = run_command(command).stdout
     expect counts_and_totals(report) == counts_and_totals(run_command("-s 8,16,24,32 a b c").stdout)
-    printed = report.lines().filter(line => line.contains(" at ") or line.contains("instead of"))
-    expect printed.join("\n")
-      == plain_limits(sizes, plain.plan(sizes, sequences).counts, sequences, startup_events: cut)
-        .join("\n")
+    expect_plain_limits(report, sizes, sequences, startup_events: cut)
   })
 }
