@@ -43,11 +43,6 @@ test "by the model, a margin serves every sequence, and has no spare block beyon
   counts = Margin.new(bare, percent, model_workload(sequences)).counts
   expect model.serves_all(counts, sequences)
   if model.serves_all(minimums, sequences) { expect counts == minimums }
-  for pool, count in counts {
-    expect count >= minimums[pool]
-    if count == minimums[pool] { continue }
-    var fewer = copy counts
-    fewer[pool] = count - 1
-    expect not model.serves_all(fewer, sequences)
-  }
+  for pool, count in counts { expect count >= minimums[pool] }
+  expect model.spare_pools(counts, minimums, sequences) == []
 }

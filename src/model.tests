@@ -55,6 +55,19 @@ pub fn serves_all(counts: [u32], sequences: [List<Line>]) -> Bool {
   sequences.all(lines => first_refusal(counts, lines) is none)
 }
 
+// Returns the pools that are above their minimum, and could do with one block fewer.
+pub fn spare_pools(counts: [u32], minimums: [u32], sequences: [List<Line>]) -> List<Size> {
+  var pools = List<Size>()
+  for pool, count in counts {
+    if count == minimums[pool] { continue }
+    var fewer = copy counts
+    fewer[pool] = count - 1
+    if serves_all(fewer, sequences) { pools.push(pool) }
+  }
+
+  pools
+}
+
 pub fn total_bytes(counts: [u32]) -> Int {
   var total = 0
   for pool, size in block_sizes { total += size * counts[pool] }

@@ -6,14 +6,26 @@ import ./samples {
   Sample, Wave, allocs, frees, model_workload, phased_sample, waves_of, waves_text, workload_of,
 }
 
+fn expect_same(found: Plan, expected: plain.Plan) {
+  expect expected == plain.Plan { counts: found.counts, candidates_tried: found.candidates_tried }
+}
+
+fn expect_plain_plan(sample: Sample) {
+  expect_same(plan(sample.workload), plain.plan(sample.workload.sizes, sample.plain_sequences))
+}
+
+fn expect_plain_shrink(start: [Count], minimums: [Count], sample: Sample) {
+  found = shrink(start, minimums, sample.workload)
+  for pool, count in found.counts { expect count >= minimums[pool] }
+  expect_same(found, plain.shrink(start, minimums, sample.workload.sizes, sample.plain_sequences))
+}
+
 test "the search takes the same path as the plain one" (seed: u64) {
   set_time_limit(120s)
   var rng = random.new(seed)
   pool_count = 1 + rng.below(7)
   sample = phased_sample(edit rng, pool_count)
-  found = plan(sample.workload)
-  expect plain.plan(sample.workload.sizes, sample.plain_sequences)
-    == plain.Plan { counts: found.counts, candidates_tried: found.candidates_tried }
+  expect_plain_plan(sample)
 }
 
 test "with minimums, the search keeps to them, and takes the plain one's path" (seed: u64) {
@@ -23,10 +35,7 @@ test "with minimums, the search keeps to them, and takes the plain one's path" (
   sample = phased_sample(edit rng, pool_count)
   start = sample.workload.own_peaks().map(peak => peak + Count(rng.below(3)))
   minimums = start.map(count => Count(rng.below(count + 1)))
-  found = shrink(start, minimums, sample.workload)
-  for pool, count in found.counts { expect count >= minimums[pool] }
-  expect plain.shrink(start, minimums, sample.workload.sizes, sample.plain_sequences)
-    == plain.Plan { counts: found.counts, candidates_tried: found.candidates_tried }
+  expect_plain_shrink(start, minimums, sample)
 }
 
 // Waves that make a fine search crawl. Each is moved a little, and has about `scale` requests.
@@ -52,15 +61,11 @@ test "a search that runs out of trades still takes the plain one's path" (seed: 
   set_time_limit(120s)
   var rng = random.new(seed)
   sample = crawling_sample(edit rng, scale: 4)
-  found = plan(sample.workload)
-  expect plain.plan(sample.workload.sizes, sample.plain_sequences)
-    == plain.Plan { counts: found.counts, candidates_tried: found.candidates_tried }
+  expect_plain_plan(sample)
 
   peaks = sample.workload.own_peaks()
   minimums = peaks.map(peak => Count(rng.below(peak / 4 + 1)))
-  bounded = shrink(peaks, minimums, sample.workload)
-  expect plain.shrink(peaks, minimums, sample.workload.sizes, sample.plain_sequences)
-    == plain.Plan { counts: bounded.counts, candidates_tried: bounded.candidates_tried }
+  expect_plain_shrink(peaks, minimums, sample)
 }
 
 // No search promises this. It notices a change that makes the rough one worse.
@@ -83,7 +88,7 @@ test "the limit on trades costs at most 1% of the bytes" {
   expect crawls >= 10
 }
 
-test "by the model, a plan serves every sequence, costs no more than the peaks, and has no spare block" (
+test "by the model, a plan serves all, costs no more than the peaks, and has no spare block" (
   steps: [List<model.Step>; 3],
 ) {
   sequences = model.sequences_of(steps)
@@ -94,12 +99,7 @@ test "by the model, a plan serves every sequence, costs no more than the peaks, 
   counts = plan(workload).counts
   expect model.serves_all(counts, sequences)
   expect model.total_bytes(counts) <= model.total_bytes(peaks)
-  for pool, count in counts {
-    if count == 0 { continue }
-    var fewer = copy counts
-    fewer[pool] = count - 1
-    expect not model.serves_all(fewer, sequences)
-  }
+  expect model.spare_pools(counts, counts.map(_ => Count(0)), sequences) == []
 }
 
 test "a margin in the largest pool is always safe" (
