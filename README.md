@@ -176,8 +176,8 @@ For the last two, the startup was given ids of its own by `sed s/0x2/0x3/`. A st
 stored once, but the table of its ids is copied for each sequence that's being read. So one that
 leaves more than about 50,000 blocks held can take more memory than joined files would.
 
-A trace with over 100,000 live requests is slower, since little of it can be skipped. Workload A in
-test/waves.py has 490,000 lines and uses up its trades, and takes 0.7 s and 46 MB. The slowest drawn
+A trace with over 100,000 live requests is slower, since little of it can be skipped. The workload in
+test/largest_first.waves has 490,000 lines and uses up its trades, and takes 0.7 s and 46 MB. The slowest drawn
 waves of that length took 5.5 s with up to eight sizes, and 8 s with twelve. `slow/waves.sh` holds
 the built program to 10 s on the workloads of test/waves.py.
 

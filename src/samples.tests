@@ -137,6 +137,20 @@ pub fn waves_of(rows: [(Int, Int, Int, Int, Int)]) -> List<Wave> {
   })
 }
 
+const largest_first_table: [u8] = embed "../test/largest_first.waves"
+
+// Waves that make a fine search crawl, in pools of these sizes. test/waves.py plans them too.
+pub const crawling_sizes = "32,64,128,256,512"
+
+pub fn crawling_waves(scale: Size) -> List<Wave> {
+  rows = largest_first_table.trim().split('\n').filter(line => not line.starts_with("#"))
+  rows.map(row => {
+    [bytes, start, length, requests, held] =
+      row.words().filter_map(word => word.to_int()) else panic("a wave has five numbers")
+    Wave { bytes, start, length, requests: requests * scale, held }
+  })
+}
+
 pub fn waves_text(waves: [Wave]) -> Text {
   var lines = List<(Int, Text)>()
   for wave in waves {

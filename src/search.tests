@@ -3,7 +3,8 @@ import ./model
 import ./plain
 import ./sizes { Sizes }
 import ./samples {
-  Sample, Wave, allocs, frees, model_workload, phased_sample, waves_of, waves_text, workload_of,
+  Sample, Wave, allocs, crawling_sizes, crawling_waves, frees, model_workload, phased_sample,
+  waves_of, waves_text, workload_of,
 }
 
 fn expect_same(found: Plan, expected: plain.Plan) {
@@ -38,22 +39,14 @@ test "with minimums, the search keeps to them, and takes the plain one's path" (
   expect_plain_shrink(start, minimums, sample)
 }
 
-// Waves that make a fine search crawl. Each is moved a little, and has about `scale` requests.
+// Each wave gets a few more requests, so that the draws differ.
 fn crawling_sample(edit rng: random.Rng, scale: Int) -> Sample {
-  var waves = waves_of([
-    (32, 25, 5, 11, 25),
-    (64, 55, 15, 2, 60),
-    (128, 50, 20, 2, 60),
-    (256, 95, 40, 7, 30),
-    (512, 25, 30, 9, 20),
-    (128, 90, 25, 6, 50),
-    (32, 25, 30, 12, 25),
-  ])
-  for edit wave in waves { wave.requests = wave.requests * scale + rng.below(scale) }
-  (size_list, text) = ("32,64,128,256,512", waves_text(waves))
+  var waves = crawling_waves(scale)
+  for edit wave in waves { wave.requests += rng.below(scale) }
+  text = waves_text(waves)
   Sample {
-    workload: workload_of(size_list, [text], stretch_size: 1 + rng.below(200)),
-    plain_sequences: [plain.parse("t1", text, Sizes.parse(size_list))],
+    workload: workload_of(crawling_sizes, [text], stretch_size: 1 + rng.below(200)),
+    plain_sequences: [plain.parse("t1", text, Sizes.parse(crawling_sizes))],
   }
 }
 

@@ -1,12 +1,12 @@
 #!/usr/bin/env python3
-"""Plans three long traces with the built program, $PROGRAM, and checks what it prints against a
-replay written here. It runs in an empty folder. An argument sets the requests in each trace."""
+"""Plans three long traces with the built program, $PROGRAM, and checks what it prints against the
+replay in planner.py. It runs in an empty folder. An argument sets the requests in each trace."""
 import heapq
-import os
 import random
 import re
-import subprocess
 import sys
+
+from planner import bare_counts, figure, margin_counts, refused_line, run, serves
 
 SIZES = [16, 32, 64, 128, 256, 512, 1024, 4096]
 REQUESTS = int(sys.argv[1]) if len(sys.argv) > 1 else 100_000
@@ -34,58 +34,38 @@ def record(name, phases, rng):
     return events
 
 
-def refused_line(counts, events):
-    free, held = list(counts), {}
-    for line, (request, size) in enumerate(events, 1):
-        if size is None:
-            free[held.pop(request)] += 1
-            continue
-        for pool, block_size in enumerate(SIZES):
-            if block_size >= size and free[pool] > 0:
-                free[pool] -= 1
-                held[request] = pool
-                break
-        else:
-            return line
-    return None
+def plan(*arguments):
+    return run(SIZES, *arguments, seconds=60)
 
 
 rng = random.Random(1)
 traces = {name: record(name, phases, rng) for name, phases in PHASES.items()}
-command = [os.environ["PROGRAM"], "--sizes", ",".join(map(str, SIZES)), *traces]
-report = subprocess.check_output(command, text=True, timeout=60)
-
-
-def figure(label):
-    return int(re.search(rf"^{label} +(\d+)$", report, re.M)[1])
-
-
-counts = [int(count) for count in re.findall(r"^ +\d+ +\d+ +(\d+) +\d+$", report, re.M)]
-assert all(refused_line(counts, events) is None for events in traces.values()), report
-assert figure("bytes recommended") == sum(map(int.__mul__, SIZES, counts)), report
-assert figure("bytes recommended") < figure("bytes for own peaks"), report
-assert figure("bytes recommended") >= figure("lower bound in bytes"), report
-assert figure("candidates tried") >= 2000, report
+report = plan(*traces)
+counts = bare_counts(report)
+assert all(serves(SIZES, counts, events) for events in traces.values()), report
+assert figure("bytes recommended", report) == sum(map(int.__mul__, SIZES, counts)), report
+assert figure("bytes recommended", report) < figure("bytes for own peaks", report), report
+assert figure("bytes recommended", report) >= figure("lower bound in bytes", report), report
+assert figure("candidates tried", report) >= 2000, report
 
 for pool, section in enumerate(report.split("\n\n")[-len(SIZES):]):
     if counts[pool] == 0:
         continue
     fewer = list(counts)
     fewer[pool] -= 1
-    lines = {name: refused_line(fewer, events) for name, events in traces.items()}
+    lines = {name: refused_line(SIZES, fewer, events) for name, events in traces.items()}
     expected = [(name, str(line)) for name, line in lines.items() if line]
     assert expected and re.findall(r"refused at (\w+):(\d+):", section) == expected, section
 
 for percent in [0, 1, 25, 100]:
-    output = subprocess.check_output([*command, "--margin", str(percent)], text=True, timeout=60)
-    shipped = [int(count) for count in re.findall(r"^ +\d+ +(\d+) +\d+$", output, re.M)]
+    output = plan(*traces, "--margin", str(percent))
+    shipped = margin_counts(output)
     assert shipped == [count + (count * percent + 99) // 100 for count in counts], output
-    assert all(refused_line(shipped, events) is None for events in traces.values()), output
+    assert all(serves(SIZES, shipped, events) for events in traces.values()), output
 
 
 def counts_and_totals(*arguments):
-    output = subprocess.check_output([*command[:3], *arguments], text=True, timeout=60)
-    return output.split("\n\n")[1:3]
+    return plan(*arguments).split("\n\n")[1:3]
 
 
 # The flood is cut in three, and its first part is the startup of two sequences.
