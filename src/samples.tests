@@ -155,12 +155,12 @@ pub fn waves_text(waves: [Wave]) -> Text {
   var lines = List<(Int, Text)>()
   for wave in waves {
     for at in 0..wave.requests {
-      (ms, id) = (1000 * wave.start + 1000 * wave.length * at / wave.requests, lines.size / 2)
+      (ms, id) = (1000 * wave.start + 1000 * wave.length * at / wave.requests, lines.size / 2 + 1)
       lines.push((ms, "alloc {id} {wave.bytes}\n"))
       lines.push((ms + 1000 * wave.held, "free {id}\n"))
     }
   }
 
   lines.sort_by_int(line => line.0)
-  lines.map(line => line.1).join("")
+  lines.map(((ms, event)) => "{ms} {event}").join("")
 }

@@ -19,7 +19,8 @@ fn expect_wrong(arguments: Str, message: Str) {
 }
 
 test "a file that isn't there is a wrong argument" with scenarios {
-  expect_wrong("-s 128 good missing", "\"missing\": no such file or folder")
+  arguments = each("-s 128 good missing", "--sizes 32,128 good missing bad")
+  expect_wrong(arguments, "\"missing\": no such file or folder")
 }
 
 test "the sizes and a trace are both needed, and a startup isn't enough" with scenarios {

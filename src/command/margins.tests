@@ -171,6 +171,94 @@ test "a margin of 0 still gets its table" with scenarios {
   })
 }
 
+test "a pool may get more than its percentage, and the table doesn't mark it" with scenarios {
+  stdout = """
+    trace  requests  never freed
+    boot          7            7
+    flood        13            7
+
+    block size  own peak  recommended  bytes
+            32         6            1     32
+           128         3            3    384
+           512         3            3   1536
+
+    bytes for own peaks   2112
+    bytes recommended     1952
+    bytes saved            160
+    lower bound in bytes  1952
+    candidates tried        33
+
+    Recommended with a margin of 10%:
+    block size  blocks  bytes
+            32       3     96
+           128       4    512
+           512       4   2048
+         total      11   2656
+
+    32-byte pool, with 0 instead of 1:
+      refused at boot:7: alloc f512_2 512
+        pool last found empty at boot:1: alloc f32_0 32
+        live requests: 1 x 32, 3 x 128, 2 x 512
+      refused at flood:11: alloc r10 32
+        live requests: 5 x 32, 1 x 128
+
+    128-byte pool, with 2 instead of 3:
+      refused at boot:7: alloc f512_2 512
+        pool last found empty at boot:4: alloc f128_2 128
+        live requests: 1 x 32, 3 x 128, 2 x 512
+      refused at flood:11: alloc r10 32
+        live requests: 5 x 32, 1 x 128
+
+    512-byte pool, with 2 instead of 3:
+      refused at boot:7: alloc f512_2 512
+        live requests: 1 x 32, 3 x 128, 2 x 512
+      refused at flood:11: alloc r10 32
+        live requests: 5 x 32, 1 x 128
+
+    """
+  with_tool(() => {
+    write_file(
+      "boot",
+      """
+        alloc f32_0 32
+        alloc f128_0 128
+        alloc f128_1 128
+        alloc f128_2 128
+        alloc f512_0 512
+        alloc f512_1 512
+        alloc f512_2 512
+
+        """,
+    )
+    write_file(
+      "flood",
+      """
+        alloc r0 32
+        alloc r1 32
+        alloc r2 32
+        alloc r3 32
+        alloc r4 32
+        alloc r5 32
+        free r1
+        alloc r7 128
+        free r3
+        alloc r9 32
+        alloc r10 32
+        free r9
+        alloc r12 128
+        free r10
+        free r5
+        free r4
+        alloc r16 512
+        alloc r17 512
+        alloc r18 512
+
+        """,
+    )
+    expect run_command("--sizes 32,128,512 --margin 10 boot flood") == CommandResult { stdout }
+  })
+}
+
 test "a margin that would cause a refusal gets more blocks, and the rest of the report stays"
     with scenarios {
   traces = each("whole", "calm whole", "early + late", "--startup early idle late")

@@ -40,6 +40,11 @@ test "a trace with no requests is a mistake, which comes before a later trace's"
   })
 }
 
+test "a request that's too large is reported as that, even if its id holds a block" with scenarios {
+  too_large = "the request is larger than the largest block"
+  expect_mistake("alloc a 128\nalloc a 129\n", "2: {too_large}", size_list: "32,128")
+}
+
 test "a last line with no line break is a mistake, unless an earlier line has one" with scenarios {
   (text, complaint) = each(
     ("alloc a 20\nalloc b 40", "2: {cut_short}"),

@@ -140,6 +140,47 @@ test "a refusal after a + names the earlier traces, without the startup" with sc
   })
 }
 
+test "a file named + is written ./+, and may be in several sequences" with scenarios {
+  stdout = """
+    trace    requests  never freed
+    boot            1            1
+    ./+             2            2
+    + leave         3            4
+    ./+             2            2
+
+    block size  own peak  recommended  bytes
+            32         3            3     96
+           128         1            1    128
+
+    bytes for own peaks   224
+    bytes recommended     224
+    bytes saved             0
+    lower bound in bytes  224
+    candidates tried        5
+
+    Put any safety margin in the largest pool. An extra block in a smaller
+    one can change who borrows, and so cause a refusal.
+
+    32-byte pool, with 2 instead of 3:
+      refused at leave:4: alloc a2 28
+        after ./+
+        live requests: 2 x 32, 1 x 128
+
+    128-byte pool, with 0 instead of 1:
+      refused at ./+:2: alloc log 96
+        live requests: 2 x 32
+      refused at ./+:2: alloc log 96
+        live requests: 2 x 32
+
+    """
+  with_tool(() => {
+    write_file("boot", "alloc clock 16\n")
+    write_file("+", "alloc badge 24\nalloc log 96\nfree badge\n")
+    write_file("leave", "free log\nalloc trend 120\nalloc a1 28\nalloc a2 28\n")
+    expect run_command("--sizes 32,128 --startup boot ./+ + leave ./+") == CommandResult { stdout }
+  })
+}
+
 // A file's name and its text.
 type Recording = (Text, List<u8>)
 
