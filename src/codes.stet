@@ -285,8 +285,6 @@ inline fn select_from<T: Plain>(
 
   var count: Size = 0, at: Size = 0
   while at + row_size <= stored.size {
-    invariant at <= stored.size and count <= kept.size
-
     var row: Row = [0; row_size]
     for lane in 0..row_size { row[lane] = widen(stored[at + lane]) }
     (packed, packed_count) = pack(row, least)
@@ -321,8 +319,6 @@ inline fn pack(row: Row, least: Code) -> (Row, Size) {
 
   var packed: Row = [0; row_size], mask: u32 = 0
   for lane in 0..row_size {
-    invariant mask < 1 << lane
-
     mask |= if row[lane] >= least { u32(1) << lane } else { 0 }
   }
 

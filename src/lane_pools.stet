@@ -172,8 +172,6 @@ simd fn LanePools.restock(edit self) {
 
   refused = copy @refused
   for pool in 0..@reserves.size {
-    invariant @lanes().are_restocked(before, pool)
-
     restock_pool(edit @at_hand[pool], edit @reserves[pool], refused)
   }
 
@@ -379,7 +377,6 @@ inline fn borrow<n>(
 
   var first = Int(holder.pool)
   while first + window <= at_hand.size {
-    invariant holder.pool == old holder.pool and holder.pool <= first <= at_hand.size
     invariant (first == holder.pool or first == holder.reach)
       and (first - holder.pool) % window == 0
 

@@ -238,7 +238,6 @@ simd fn Pools.borrower_count(self, pool: Size, first_slots: [Slot]) -> Count {
 
   (first, end) = (Int(first_slots[pool]), Int(first_slots[pool + 1]))
   spec larger = state.upward(pool + 1)
-  proof holders_between(state, just(pool), larger, end, state.sources.size)
   var count = 0
   tickets = @tickets[2 * first..2 * end]
   for slot in 0..tickets.size / 2 {
@@ -378,11 +377,7 @@ simd fn Pools.run_by_masks(edit self, events: [Code]) -> Size? {
   var blocks: ProofOnly<Blocks> = proof_only(before)
   refused_at =
     serve_by_masks(events, edit @tickets, edit @stacks, edit levels, stocked, scarce, edit blocks)
-  for pool, edit top in @tops {
-    invariant every done in 0..pool { @tops[done] == blocks.tops[done] }
-
-    top = u32.wrap(levels[pool])
-  }
+  for pool, edit top in @tops { top = u32.wrap(levels[pool]) }
 
   prove @blocks() == blocks
   refused_at

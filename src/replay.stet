@@ -124,8 +124,6 @@ fn replay_stretch(
   }
 
   timeline.each_piece(stretch, lowest, (piece_start, piece) => {
-    invariant tracks(pools.state(), counts, demand, lowest, min(piece_start, end))
-
     proof piece_keeps_track(
       pools.state(),
       counts,

@@ -129,23 +129,6 @@ spec fn is_stocked(at_hand: Int, reserve: Int, free: Int, refused: Int) -> Bool 
     and (refused < 0 or (at_hand + reserve == free and (reserve == 0 or at_hand == stock)))
 }
 
-spec fn Lanes.are_restocked(self, before: Lanes<n>, end: Int) -> Bool {
-  self == Lanes<n> { ..before, at_hand: @at_hand, reserves: @reserves, drift: @drift }
-    and @at_hand.size == before.at_hand.size
-    and @reserves.size == before.reserves.size
-    and end <= @reserves.size
-    and every pool, at_hand in @at_hand {
-      if pool >= end {
-        at_hand == before.at_hand[pool] and @reserves.get(pool) == before.reserves.get(pool)
-      } else {
-        every lane in 0..n {
-          free = Int(before.reserves[pool][lane]) + before.at_hand[pool][lane]
-          is_stocked(at_hand[lane], @reserves[pool][lane], free, @refused[lane])
-        }
-      }
-    }
-}
-
 // Each lane has dealt with the event as the rule does.
 spec fn Lanes.follow(self, before: Lanes<n>, code: Code) -> Bool {
   every lane in 0..n {

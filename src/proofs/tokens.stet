@@ -321,7 +321,6 @@ proof fn token_is_line_between(
   require bytes <= Int.max_value(), sizes.proper_pool(Int(bytes)) is not none
   claim is_token(read_line(first_line(text), sizes), key, released, bytes, sizes)
 
-  line_ends_at(text, if text[end] == '\n' { end } else { end + 1 })
   line = first_line(text)
   (id_start, id_end) = (keyword + 6 - Int(released), keyword + Int(cut.id_end))
   prove end == keyword + cut.line_end and text[id_start - 1] == ' '
