@@ -31,8 +31,23 @@ pub inline fn parse_first_line(text: [u8], scanner: Scanner) -> ParsedLine {
   if hides_text(line) { fail Problem.hidden_text }
   if line.size == text.size and not is_blank(line) { fail Problem.cut_short }
 
-  if not has_event(line) { return ParsedLine { size, event: none } }
-  event = match line.words().list() {
+  ParsedLine { size, event: if has_event(line) { parse_words(line, scanner) } else { none } }
+}
+
+fn parse_words(line: [u8], scanner: Scanner) -> LineEvent {
+  // A fifth word is enough to show that a line has too many, so no list is allocated for them.
+  var words = [line[..0]; 5], count: Size = 0
+  for word in line.words() {
+    invariant count < words.size and _rest.remaining() == line.word_list()[count..]
+    invariant count <= line.word_list().size
+      and every at in 0..count { words[at] == line.word_list()[at] }
+
+    words[count] = word
+    count += 1
+    if count == words.size { break }
+  }
+
+  match words[..count] {
     [first, ..] if first.starts_with("//") => fail Problem.slashes
     ["alloc", id, bytes] | [_, "alloc", id, bytes] => LineEvent {
       id,
@@ -41,8 +56,6 @@ pub inline fn parse_first_line(text: [u8], scanner: Scanner) -> ParsedLine {
     ["free", id] | [_, "free", id] => LineEvent { id, pool: none }
     else => fail Problem.not_an_event
   }
-
-  ParsedLine { size, event }
 }
 
 // Returns whether the line is neither blank nor a comment.
