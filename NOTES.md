@@ -57,13 +57,10 @@
   changes, such as lines added at its end, are ignored: the report is about the file as it was read.
 
 ### The counts
-- Bytes are block size times count. Any header or alignment has to be included in the sizes and the
-  requests.
 - A request for 0 bytes takes a block of the smallest pool.
 - A pool may get no blocks at all, or more than its own peak, since only the bytes are limited: one
   more large block can replace a hundred small ones.
 - The report doesn't mark a pool that got more than the margin's percentage.
 - A long trace with a few sizes is planned within seconds, even where trading single blocks for
-  minutes would save a little more. That limit on trades costs at most 1% of the bytes on the two
-  long workloads of test/waves.py, and on all but rare ones of their kind.
+  minutes would save a little more.
 - The same input always gives the same report, on any number of cores, so no limit is on the clock.
